@@ -1,0 +1,88 @@
+// The shape of a cell, as squares of a lattice. Every cell has a lattice of its own, so a shape
+// doesn't change when its cell drifts or turns.
+
+pub data Spot { x: Int, y: Int }
+
+// Two neighbors, by their positions in a list.
+pub data Link { a: Size, b: Size }
+
+pub type Shape { pub readonly spots: List<Spot>, pub readonly links: List<Link> }
+
+// The spots have to be different from each other. They keep their order.
+pub fn Shape.new(take spots: List<Spot>) -> Shape {
+  claim result.spots == spots
+
+  links = links_between(spots)
+  Shape { spots, links }
+}
+
+// The links come in four rounds, and no spot is in a round twice. If they were visited row by row,
+// molecules would be swept along the rows.
+fn links_between(spots: [Spot]) -> List<Link> {
+  var positions = Map<Spot, Size>(), links = List<Link>()
+  for position, spot in spots { positions[spot] = position }
+
+  for (right, down, parity) in [(1, 0, 0), (0, 1, 0), (1, 0, 1), (0, 1, 1)] {
+    for a, spot in spots {
+      if (spot.x * right + spot.y * down).floor_mod(2) != parity { continue }
+      b = positions.get(Spot { x: spot.x + right, y: spot.y + down }) else continue
+      links.push(Link { a, b })
+    }
+  }
+
+  links
+}
+
+// Those of `offered` that are new, and that would be joined to this shape if all were added.
+pub fn Shape.adjoining(self, offered: [Spot]) -> List<Spot> {
+  var seen = Set.of(@spots), spots = copy @spots
+  for spot in offered {
+    if seen.add(spot) { spots.push(spot) }
+  }
+
+  whole = Shape(spots)
+  piece = pieces(whole.spots.size, whole.links)
+  var joined = List<Spot>()
+  for position in @spots.size..whole.spots.size {
+    if piece.of[position] == 0 { joined.push(whole.spots[position]) }
+  }
+
+  joined
+}
+
+// `of` says which piece each item is in. Pieces are numbered from 0, in order of their first items.
+pub data Pieces { of: List<Size>, count: Size }
+
+// Sorts `count` items into the pieces that `links` join them into.
+pub fn pieces(count: Size, links: [Link]) -> Pieces {
+  // Each item points to an earlier one in its piece, unless it's the first.
+  var earlier = List.filled_by(count, item => Size(item))
+  for link in links {
+    a = first_in_piece(edit earlier, link.a)
+    b = first_in_piece(edit earlier, link.b)
+    earlier[max(a, b)] = min(a, b)
+  }
+
+  var found = Pieces { of: [], count: 0 }
+  for item, other in earlier {
+    if other == item {
+      found.of.push(found.count)
+      found.count += 1
+    } else {
+      found.of.push(found.of[other])
+    }
+  }
+
+  found
+}
+
+// This shortens the path as it goes, which keeps later searches quick.
+fn first_in_piece(edit earlier: [Size], from: Size) -> Size {
+  var item = from
+  while earlier[item] != item {
+    earlier[item] = earlier[earlier[item]]
+    item = earlier[item]
+  }
+
+  item
+}
