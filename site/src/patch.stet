@@ -28,19 +28,20 @@ pub fn Patch.attached(self, protein: Protein) -> Int {
 pub fn Patch.total(self, protein: Protein) -> Int { @free(protein) + @attached(protein) }
 
 // A chance is out of 65,536, and applies to each molecule on each tick. These were tuned so that a
-// rod 30 patches long sloshes from end to end, and keeps doing so on half or twice the usual dose.
+// rod 30 patches long sloshes from end to end, and keeps doing so on a third more or less of
+// either.
 const certain = 65_536
 pub type Chance = Int where 0 <= it <= certain
 
-const sticks_unaided = 13
-const sticks_per_stuck = 9
-const keen_grabs_per_stuck = 130
-const stuck_per_folded_grab = 16
-const lets_go = 2360
-const recharges = 1020
-const folds = 690
-const swims = 26_200
-const creeps = 2030
+const sticks_unaided = 10
+const sticks_per_stuck = 7
+const keen_grabs_per_stuck = 98
+const stuck_per_folded_grab = 21
+const lets_go = 1770
+const recharges = 750
+const folds = 510
+const swims = 28_800
+const creeps = 2400
 
 // A number that decides which way fractions of a molecule are rounded.
 pub type Luck = Int where 0 <= it < certain
