@@ -1,0 +1,120 @@
+// The places where a cell could divide. A candidate is a straight wall that leaves exactly two
+// daughters, each in one piece and large enough to live. In a ring, it has to cross twice.
+import ./shape { Link, Pieces, Shape, Spot, pieces }
+
+// These are in patches. A daughter's depth is her area over the length of her new wall, and the
+// limit on it rules out slivers.
+pub const smallest_mother = 380
+pub const smallest_daughter = 140
+const least_depth = 9
+
+// The directions that walls face, 15 degrees apart. Each is `facing_length` long.
+pub const facings: [Spot; 12] = [
+  Spot { x: 64, y: 0 },
+  Spot { x: 62, y: 17 },
+  Spot { x: 55, y: 32 },
+  Spot { x: 45, y: 45 },
+  Spot { x: 32, y: 55 },
+  Spot { x: 17, y: 62 },
+  Spot { x: 0, y: 64 },
+  Spot { x: -17, y: 62 },
+  Spot { x: -32, y: 55 },
+  Spot { x: -45, y: 45 },
+  Spot { x: -55, y: 32 },
+  Spot { x: -62, y: 17 },
+]
+
+const facing_length = 64
+
+// Parallel walls are a patch and a half apart, so the band between two is never broken up by the
+// lattice's corners.
+const band_width = 96
+
+// A wall runs between band `level` and the one before it. `severed` are the links that cross it.
+pub data Cut { facing: Spot, level: Int, severed: List<Link> }
+
+pub fn band_of(spot: Spot, facing: Spot) -> Int {
+  (spot.x * facing.x + spot.y * facing.y).floor_div(band_width)
+}
+
+// For each spot, whether it goes to the same daughter as the first spot does.
+pub fn Cut.sides(self, body: Shape) -> List<Bool> {
+  claim result.size == body.spots.size
+
+  severed = Set.of(@severed)
+  daughters = pieces(body.spots.size, body.links.filter(link => not severed.has(link)))
+  List.filled_by(body.spots.size, at => daughters.of[at] == 0)
+}
+
+pub fn candidates(body: Shape) -> List<Cut> {
+  if body.spots.size < smallest_mother { return [] }
+  facings.flat_map(facing => Slices(body, facing).cuts())
+}
+
+// A shape that's sliced by every wall of one facing. There are far fewer slices than spots, so it's
+// quick to ask what a cut would leave.
+type Slices { facing: Spot, areas: List<Size>, chords: List<Chord> }
+
+// Where two slices meet, from one edge of the cell to another.
+data Chord { slices: Link, level: Int, severed: List<Link> }
+
+fn Slices.new(body: Shape, facing: Spot) -> Slices {
+  bands = body.spots.map(spot => band_of(spot, facing))
+  slice = pieces(bands.size, body.links.filter(link => bands[link.a] == bands[link.b]))
+  var chords = Map<Link, Chord>()
+  for link in body.links {
+    (a, b) = (slice.of[link.a], slice.of[link.b])
+    if a == b { continue }
+    slices = Link { a: min(a, b), b: max(a, b) }
+    level = max(bands[link.a], bands[link.b])
+    chords.get_or_insert(slices, Chord { slices, level, severed: [] }).severed.push(link)
+  }
+
+  var areas = List.filled(slice.count, Size(0))
+  for number in slice.of { areas[number] += 1 }
+
+  Slices { facing, areas, chords: chords.values() }
+}
+
+// Tries each chord alone. One that doesn't part the cell is tried with each other on its line.
+fn Slices.cuts(self) -> List<Cut> {
+  var found = List<Cut>(), in_loops = List<Chord>()
+  for chord in @chords {
+    left = @left_by([chord])
+    if left.count == 1 {
+      in_loops.push(chord)
+    } else if @cut_along([chord], left) is some(cut) {
+      found.push(cut)
+    }
+  }
+
+  for position, chord in in_loops {
+    for other in in_loops[..position] {
+      if other.level != chord.level { continue }
+      if @cut_along([other, chord], @left_by([other, chord])) is some(cut) { found.push(cut) }
+    }
+  }
+
+  found.sorted_by(cut => cut.level)
+}
+
+fn Slices.left_by(self, wall: [Chord]) -> Pieces {
+  var kept = List<Link>()
+  for chord in @chords {
+    if wall.all(other => other.slices != chord.slices) { kept.push(chord.slices) }
+  }
+
+  pieces(@areas.size, kept)
+}
+
+fn Slices.cut_along(self, wall: [Chord], left: Pieces) -> Cut? {
+  if left.count != 2 { return none }
+  var daughters = [0, 0]
+  for slice, area in @areas { daughters[left.of[slice]] += area }
+
+  // A slanting wall crosses more links than its length.
+  severed = wall.flat_map(chord => chord.severed)
+  length = severed.size * facing_length / (@facing.x.abs() + @facing.y.abs())
+  if min(daughters[0], daughters[1]) < max(smallest_daughter, length * least_depth) { return none }
+  Cut { facing: @facing, level: wall[0].level, severed }
+}
