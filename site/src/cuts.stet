@@ -91,7 +91,8 @@ fn Slices.cuts(self) -> List<Cut> {
   for position, chord in in_loops {
     for other in in_loops[..position] {
       if other.level != chord.level { continue }
-      if @cut_along([other, chord], @left_by([other, chord])) is some(cut) { found.push(cut) }
+      both = [copy other, copy chord]
+      if @cut_along(both, @left_by(both)) is some(cut) { found.push(cut) }
     }
   }
 

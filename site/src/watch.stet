@@ -1,0 +1,127 @@
+// Measures how much MinD each part of the lining sees over time, and decides where the cell
+// divides.
+import ./cuts { Cut }
+import ./patch { Patch }
+import ./shape { Link }
+
+// These count readings. One slosh there and back takes about 55.
+const memory = 200
+pub const warm_up = 130
+pub const patience = 90
+
+// A cut is a clear low if its average is under this share of the whole lining's.
+pub const clear_percent = 85
+
+// `low_for` is how many readings in a row have found the cut to be a clear low.
+pub data Candidate { cut: Cut, average: Int = 0, low_for: Size = 0 }
+
+// `exposure` is like a long photograph. Each reading adds every patch's attached MinD, and fades
+// what was there a little, so that a cell whose waves have changed isn't held to its past.
+pub type Watch {
+  pub readonly candidates: List<Candidate>,
+  pub readonly exposure: List<Size>,
+  pub readonly overall: Int = 0,
+  pub readonly readings: Size = 0,
+}
+  claim @overall == mean_of(@exposure)
+  claim every candidate in @candidates {
+    candidate.average == mean_along(candidate.cut, @exposure)
+      and (candidate.low_for == 0 or is_clear(candidate.average, @overall))
+      and (candidate.low_for == 0 or candidate.low_for + warm_up <= @readings)
+  }
+
+pub fn Watch.new(cuts: [Cut], patch_count: Size) -> Watch {
+  claim result.readings == 0 and result.candidates.map(candidate => candidate.cut) == cuts
+
+  exposure = List.filled(patch_count, Size(0))
+  Watch {
+    candidates: cuts.map(cut => Candidate { cut, average: average_along(cut, exposure) }),
+    overall: average_of(exposure),
+    exposure,
+  }
+}
+
+// What the claims mean by an average: that of the whole lining, and that of the patches on both
+// sides of a wall. Both are rounded down.
+pub spec fn mean_of(exposure: [Size]) -> Int { exposure.sum() / max(exposure.size, 1) }
+
+pub spec fn mean_along(cut: Cut, exposure: [Size]) -> Int {
+  cut.severed.sum(link => beside(link, exposure)) / max(2 * cut.severed.size, 1)
+}
+
+spec fn beside(link: Link, exposure: [Size]) -> Int {
+  if max(link.a, link.b) < exposure.size { exposure[link.a] + exposure[link.b] } else { 0 }
+}
+
+fn average_of(exposure: [Size]) -> Int { exposure.sum() / max(exposure.size, 1) }
+
+fn average_along(cut: Cut, exposure: [Size]) -> Int {
+  claim result == mean_along(cut, exposure)
+
+  cut.severed.sum(link => exposure[link.a] + exposure[link.b]) / max(2 * cut.severed.size, 1)
+}
+
+pub fn is_clear(average: Int, overall: Int) -> Bool { average * 100 < overall * clear_percent }
+
+pub fn Watch.read(edit self, patches: [Patch]) {
+  claim @readings == old @readings + 1 and @candidates.size == old @candidates.size
+  claim every at, now in @candidates {
+    before = (old @candidates)[at]
+    counts = @readings > warm_up and is_clear(now.average, @overall)
+    now.cut == before.cut and now.low_for == (if counts { before.low_for + 1 } else { 0 })
+  }
+
+  for at, edit seen in @exposure { seen += patches[at].attached(:min_d) - seen / memory }
+
+  @overall = average_of(@exposure)
+  @readings += 1
+  for edit candidate in @candidates {
+    candidate.average = average_along(candidate.cut, @exposure)
+    is_low = @readings > warm_up and is_clear(candidate.average, @overall)
+    candidate.low_for = if is_low { candidate.low_for + 1 } else { 0 }
+  }
+}
+
+// The least visited candidate so far, or the first of them if there's a tie.
+pub fn Watch.lowest(self) -> read Candidate? { @candidates.min_by(candidate => candidate.average) }
+
+// Where the cell should divide, or none if it has to wait. It never settles for the second lowest,
+// even if that one has been clear for longer.
+pub fn Watch.verdict(self) -> Cut? {
+  claim if result is some(cut) {
+    average = mean_along(cut, @exposure)
+    (every other in @candidates { average <= mean_along(other.cut, @exposure) })
+      and average * 100 < mean_of(@exposure) * 85
+      and (any chosen in @candidates { chosen.cut == cut and chosen.low_for >= patience })
+      and @readings >= warm_up + patience
+  }
+
+  // It only waits for a reason.
+  claim if result is none and not @candidates.is_empty() {
+    any low in @candidates {
+      low.low_for < patience and (every other in @candidates { low.average <= other.average })
+    }
+  }
+
+  lowest = try @lowest()
+  if lowest.low_for >= patience { lowest.cut } else { none }
+}
+
+// A cell is never walled off on no evidence: not if it's empty, nor if its lining is visited
+// evenly.
+pub proof fn an_even_lining_never_divides(watch: Watch, level: Size) {
+  require every seen in watch.exposure { seen == level }
+  require every candidate in watch.candidates {
+    not candidate.cut.severed.is_empty()
+      and (every link in candidate.cut.severed { max(link.a, link.b) < watch.exposure.size })
+  }
+
+  claim watch.verdict() is none
+
+  exposure = watch.exposure
+  sum_bounds(exposure, seen => seen, level, level)
+  prove watch.overall <= level
+  prove every candidate in watch.candidates { candidate.average == level } by {
+    sum_bounds(candidate.cut.severed, link => beside(link, exposure), 2 * level, 2 * level)
+  }
+}
