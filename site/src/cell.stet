@@ -1,0 +1,149 @@
+// One cell's life: it's filled, it's watched until a clear low appears, it pinches in there, and it
+// parts into two.
+import ./cuts { Cut }
+import ./shape { Shape, Spot }
+import ./stock { Amounts, Stock }
+import ./watch { Watch }
+
+// These count ticks.
+pub const reading_interval = 24
+const settling_time = 240
+pub const pinching_time = 1100
+const longest_pinch = 2600
+
+// A wall that's closing. `sides` says which spots go to the first daughter.
+pub data Wall { cut: Cut, sides: List<Bool>, age: Size = 0, is_sealed: Bool = false }
+
+// `calm_for` is the number of ticks since the cell was last poured into or reshaped.
+pub type Cell {
+  pub readonly shape: Shape,
+  pub readonly stock: Stock,
+  pub readonly watch: Watch? = none,
+  pub readonly wall: Wall? = none,
+  calm_for: Size = 0,
+}
+  claim @stock.patches.size == @shape.spots.size
+  // A wall is only ever where the watch says. The watch stops while the wall closes.
+  claim if @wall is some(wall) {
+    @watch is some(watch) and watch.verdict() == wall.cut and wall.sides == wall.cut.sides(@shape)
+  }
+
+pub fn Cell.new(take spots: List<Spot>) -> Cell {
+  claim result.stock.supplied == Amounts {}
+
+  Cell { stock: Stock.empty(spots.size), shape: Shape(spots) }
+}
+
+// What was measured says nothing about the changed cell, so the watch starts over, and any wall is
+// given up.
+fn Cell.disturb(edit self) { (@watch, @wall, @calm_for) = (none, none, 0) }
+
+pub fn Cell.pour(edit self, at: Size, amounts: Amounts) {
+  claim @stock.supplied.min_d == old @stock.supplied.min_d + amounts.min_d
+  claim @stock.supplied.min_e == old @stock.supplied.min_e + amounts.min_e
+
+  @disturb()
+  @stock.pour(at, amounts)
+}
+
+// Adds those of the spots that join on. They bring no protein with them.
+pub fn Cell.grow(edit self, offered: [Spot]) {
+  claim @stock.supplied == old @stock.supplied
+
+  added = @shape.adjoining(offered)
+  if added.is_empty() { return }
+  @disturb()
+  @shape = Shape(@shape.spots + added)
+  @stock.add_empty_patches(added.size)
+}
+
+pub fn Cell.has_both_proteins(self) -> Bool {
+  @stock.supplied.min_d > 0 and @stock.supplied.min_e > 0
+}
+
+pub fn Cell.tick(edit self) {
+  claim @stock.supplied == old @stock.supplied
+
+  @stock.tick(@shape.links)
+  @calm_for += 1
+  if @calm_for % reading_interval != 0 { return }
+  if @wall is not none { @close_wall() } else { @take_reading() }
+}
+
+fn Cell.take_reading(edit self) {
+  if @wall is not none or @calm_for < settling_time or not @has_both_proteins() { return }
+  var watch = @watch.take() else Watch(cuts.candidates(@shape), @shape.spots.size)
+  watch.read(@stock.patches)
+  if watch.verdict() is some(cut) { @wall = Wall { cut, sides: cut.sides(@shape) } }
+  @watch = watch
+}
+
+// The last gap stays open until the slosh passes through level. A daughter that was shut off at low
+// tide might have too little MinD to keep a rhythm.
+fn Cell.close_wall(edit self) {
+  if edit @wall is some(wall) {
+    wall.age += reading_interval
+    if wall.age >= longest_pinch or (wall.age >= pinching_time and is_level(@stock, wall.sides)) {
+      wall.is_sealed = true
+    }
+  }
+}
+
+// Whether the first side has its share of the MinD by area, to within a twenty-fifth.
+fn is_level(stock: Stock, sides: [Bool]) -> Bool {
+  var held = 0, area = 0
+  for at, patch in stock.patches {
+    if not sides[at] { continue }
+    held += patch.total(:min_d)
+    area += 1
+  }
+
+  share = stock.supplied.min_d * area / max(sides.size, 1)
+  (held - share).abs() * 25 <= min(share, stock.supplied.min_d - share)
+}
+
+// The two cells that this one has become, once its wall is sealed.
+pub fn Cell.daughters(self) -> (Cell, Cell)? {
+  claim (result is not none) == (@wall?.is_sealed == true)
+
+  // They share each protein exactly.
+  claim if result is some((first, second)) {
+    first.stock.supplied.min_d + second.stock.supplied.min_d == @stock.supplied.min_d
+      and first.stock.supplied.min_e + second.stock.supplied.min_e == @stock.supplied.min_e
+  }
+
+  // They part along the watch's verdict, and every patch stays on its own side with all it holds.
+  claim if result is some((first, second)) {
+    @watch?.verdict() is some(cut)
+      and first.shape.spots == stock.those_on(@shape.spots, cut.sides(@shape), true)
+      and first.stock.patches == stock.those_on(@stock.patches, cut.sides(@shape), true)
+      and second.shape.spots == stock.those_on(@shape.spots, cut.sides(@shape), false)
+      and second.stock.patches == stock.those_on(@stock.patches, cut.sides(@shape), false)
+  }
+
+  if @wall is some(wall) and wall.is_sealed {
+    (first, second) = @stock.split(wall.sides)
+    return (
+      Cell { shape: Shape(@spots_on(wall.sides, true)), stock: first },
+      Cell { shape: Shape(@spots_on(wall.sides, false)), stock: second },
+    )
+  }
+
+  none
+}
+
+pub fn Cell.spots_on(self, sides: [Bool], side: Bool) -> List<Spot> {
+  require sides.size == @shape.spots.size
+  claim result == stock.those_on(@shape.spots, sides, side)
+  claim result.size == stock.those_on(@stock.patches, sides, side).size
+
+  var spots = List<Spot>()
+  for at, spot in @shape.spots {
+    invariant spots == stock.those_on(@shape.spots[..at], sides, side)
+    invariant spots.size == stock.those_on(@stock.patches[..at], sides, side).size
+
+    if sides[at] == side { spots.push(spot) }
+  }
+
+  spots
+}

@@ -1,0 +1,62 @@
+import ./samples { box }
+import ./patch
+
+// The usual dose, with a little more MinD toward the left to start the sloshing.
+fn filled_rod(length: Int, width: Int) -> Cell {
+  var rod = Cell(box(length, width))
+  for at, spot in box(length, width) {
+    rod.pour(at, Amounts { min_d: 1100 - 200 * spot.x / length, min_e: 800 })
+  }
+
+  rod
+}
+
+fn run_until_divided(edit cell: Cell, most_ticks: Int) -> (Cell, Cell)? {
+  for _ in 0..most_ticks {
+    cell.tick()
+    if cell.daughters() is some(both) { return both }
+  }
+
+  none
+}
+
+test "a rod divides at its middle, and its daughters share its protein exactly" {
+  var rod = filled_rod(36, 11)
+  supplied = rod.stock.supplied
+  (left, right) = run_until_divided(edit rod, 10_000) else panic("it didn't divide")
+  expect left.shape.spots.size + right.shape.spots.size == 36 * 11
+  expect (left.shape.spots.size - right.shape.spots.size).abs() <= 3 * 11
+  expect left.shape.spots.all(spot => spot.x < 21) and right.shape.spots.all(spot => spot.x >= 15)
+  expect left.stock.supplied.min_d + right.stock.supplied.min_d == supplied.min_d
+  expect left.stock.supplied.min_e + right.stock.supplied.min_e == supplied.min_e
+
+  // The wall waited for the slosh to pass through level.
+  for daughter in [left, right] {
+    expect 950 < daughter.stock.supplied.min_d / daughter.shape.spots.size < 1070
+  }
+}
+
+test "a cell with only one of the proteins isn't measured" (protein: patch.Protein) {
+  var rod = Cell(box(36, 11))
+  rod.pour(0, Amounts.only(protein, 400_000))
+  expect run_until_divided(edit rod, 600) is none and rod.watch is none
+}
+
+test "a cell that's flooded with MinE has no waves, and waits" {
+  var rod = filled_rod(36, 11)
+  for at in 0..36 * 11 { rod.pour(at, Amounts { min_e: 9000 }) }
+  expect run_until_divided(edit rod, 10_000) is none
+  expect rod.wall is none and (rod.watch?.readings else 0) > 400
+}
+
+test "pouring or growing calls off a wall, and starts the watch over" {
+  var poured = filled_rod(36, 11)
+  while poured.wall is none { poured.tick() }
+  var grown = copy poured, untouched = copy poured
+  poured.pour(0, Amounts { min_e: 1 })
+  grown.grow([Spot { x: 36, y: 0 }])
+  untouched.grow([Spot { x: 50, y: 50 }])
+  expect poured.wall is none and poured.watch is none
+  expect grown.wall is none and grown.watch is none and grown.stock.patches.size == 36 * 11 + 1
+  expect untouched.wall is not none
+}
