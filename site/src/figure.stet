@@ -1,0 +1,65 @@
+// Turns lines into the spots that they cover. The middle of spot (x, y) is the point (x, y).
+import shading { Vec2, vec2 }
+import ./shape { Spot }
+
+pub fn point_of(spot: Spot) -> Vec2 { vec2(F32(spot.x), F32(spot.y)) }
+
+pub fn spot_at(point: Vec2) -> Spot {
+  Spot { x: point.x.round().to_int_clamped(), y: point.y.round().to_int_clamped() }
+}
+
+// The spots that a round brush covers along a path, in the order that it reaches them.
+pub fn stroke(path: [Vec2], radius: F32) -> List<Spot> {
+  var seen = Set<Spot>(), spots = List<Spot>()
+  for k, to in path {
+    from = path[max(k - 1, 0)]
+    dabs = (to - from).length().to_int_clamped() + 1
+    for dab in 1..=dabs {
+      for spot in disc(from.mix(to, F32(dab) / F32(dabs)), radius) {
+        if seen.add(spot) { spots.push(spot) }
+      }
+    }
+  }
+
+  spots
+}
+
+pub fn disc(center: Vec2, radius: F32) -> List<Spot> {
+  spots_between(center - radius, center + radius)
+    .filter(spot => (point_of(spot) - center).length() < radius)
+}
+
+// The spots inside a path, once its ends are joined.
+pub fn enclosed_by(path: [Vec2]) -> List<Spot> {
+  first = path.first() else return []
+  var low = first, high = first
+  for point in path { (low, high) = (low.min(point), high.max(point)) }
+
+  spots_between(low, high).filter(spot => is_inside(point_of(spot), path))
+}
+
+// A ray from a point inside crosses the path an odd number of times.
+fn is_inside(point: Vec2, path: [Vec2]) -> Bool {
+  var crossings = 0
+  for k, from in path {
+    to = path[(k + 1) % path.size]
+    if (from.y > point.y) == (to.y > point.y) { continue }
+    if from.mix(to, (point.y - from.y) / (to.y - from.y)).x > point.x { crossings += 1 }
+  }
+
+  crossings % 2 == 1
+}
+
+fn spots_between(low: Vec2, high: Vec2) -> List<Spot> {
+  (first, last) = (spot_at(low), spot_at(high))
+  var spots = List<Spot>()
+  for y in first.y..=last.y {
+    for x in first.x..=last.x { spots.push(Spot { x, y }) }
+  }
+
+  spots
+}
+
+pub fn middle_of(spots: [Spot]) -> Vec2 {
+  vec2(F32(spots.sum(spot => spot.x)), F32(spots.sum(spot => spot.y))) / F32(max(spots.size, 1))
+}
