@@ -1,0 +1,100 @@
+// Draws the world, from the dish upward.
+import browser
+import gpu
+import graphics { Fragment, Frame, Texture }
+import shading { Camera2d, Rgb, Vec2, exp, noise, rgb, smoothstep, transparent, vec2 }
+import ./stain { Scope, line }
+import ./tiles { Texel, Tile }
+import ./world { World, steps_a_second }
+
+const bench = rgb(0.0018, 0.0027, 0.0056)
+const agar = rgb(0.004, 0.009, 0.02)
+const glass = rgb(0.03, 0.06, 0.11)
+
+// The glow is blurred, so it needs few pixels.
+const glow_pixels = 144
+
+pub fn draw(world: World, canvas: HTMLCanvasElement) {
+  var frame = Frame.new(canvas)
+  camera = Camera2d { top_left: world.size * -0.5, size: world.size }
+
+  // The specks' clock starts over now and then, since an F32 would get coarse.
+  seconds = F32(world.steps % 216_000) / F32(steps_a_second)
+  scope = Scope { seconds, pixel: camera.size.y / F32(frame.height) }
+  sheet = tiles.sheet_of(world)
+  (cells, texels) = (gpu.Buffer.of(sheet.tiles), gpu.Buffer.of(sheet.texels))
+  glow = draw_glow(edit frame, camera, cells, texels)
+
+  frame.render_to_screen(bench, (edit pass) => {
+    pass.camera = camera
+    pass.fill(
+      pixel => dish_color(
+        pixel.position_2d(),
+        camera.size,
+        pixel.sample(glow, pixel.uv).rgb(),
+        scope,
+      )
+    )
+    pass.draw_quads(
+      cells,
+      :premultiplied,
+      tile => tile.quad(),
+      (pixel, tile) => stain.color_at(pixel, tile, texels, scope),
+    )
+  })
+}
+
+// The light that the cells spill on the dish around them.
+fn draw_glow(
+  edit frame: Frame,
+  camera: Camera2d,
+  cells: gpu.Buffer<Tile>,
+  texels: gpu.Buffer<Texel>,
+) -> Texture {
+  var glow = frame.render_to_texture(glow_pixels, glow_pixels, transparent, (edit pass) => {
+    pass.camera = camera
+    pass.draw_quads(
+      cells,
+      :add,
+      tile => tile.quad(),
+      (pixel, tile) => {
+        texel = tile.sample(texels, tile.pose.to_cell(pixel.position_2d()))
+        stain.expose(stain.glow_of(texel)).with_alpha(smoothstep(0.3, 0.7, texel.cover))
+      },
+    )
+  })
+
+  for stride in [vec2(1.4, 0), vec2(0, 1.4)] {
+    glow = blurred(edit frame, glow, stride / camera.size)
+  }
+
+  glow
+}
+
+fn blurred(edit frame: Frame, source: Texture, stride: Vec2) -> Texture {
+  frame.render_to_texture(glow_pixels, glow_pixels, transparent, (edit pass) => pass.fill(pixel => {
+    var sum = shading.black
+    for k in -8..=8 {
+      sum += source.sample(pixel.uv + stride * F32(k)).rgb() * line(F32(k), 4)
+    }
+
+    sum / 7.1
+  }))
+}
+
+// A shallow tray with a ruled floor. Dust on the floor catches the cells' light.
+fn dish_color(place: Vec2, size: Vec2, glow: Rgb, scope: Scope) -> Rgb {
+  corner = place.abs() - size / 2 + 9
+  outside = corner.max(vec2(0, 0)).length() + min(max(corner.x, corner.y), 0) - 7.5
+
+  from_rule = (place / 10).map(x => shading.abs(shading.fract(x + 0.5) - 0.5)) * 10
+  rules = line(min(from_rule.x, from_rule.y), scope.pixel * 0.7)
+  dust = stain.specks(place / 2.2, 0.3, scope.seconds * 0.2, scope.pixel / 2.2)
+  lamp = 1.5 - (place / size).length_squared() * 2.4
+  floor = agar * (
+    lamp * (0.7 + noise(place * 0.05 + scope.seconds * 0.03) * 0.5 + rules * 0.4 + dust * 1.2)
+  ) + glow * (0.3 + rules * 0.1 + dust * 0.9)
+
+  rim = line(outside, 0.22) + exp(min(outside, 0) * 0.7) * 0.14
+  bench.mix(floor + (glass + glow) * rim, smoothstep(0.5, 0.2, outside))
+}
