@@ -12,15 +12,49 @@ pub fn Pose.to_dish(self, point: Vec2) -> Vec2 { @at + (point - @pivot).rotate(d
 
 pub fn Pose.to_cell(self, place: Vec2) -> Vec2 { @pivot + (place - @at).rotate(direction(-@angle)) }
 
-// `nearest` gives a patch for each spot in the outline's bounds.
-pub data Body { pose: Pose, outline: Outline, nearest: List<Int> }
+// A point on a body's edge, with which it feels its neighbors, and the way in from there.
+pub data Feeler { point: Vec2, inward: Vec2 }
+
+pub data Body {
+  pose: Pose,
+  outline: Outline,
+  nearest: List<Int>,  // A patch for each spot in the outline's bounds.
+  feelers: List<Feeler>,
+  reach: F32,  // How far it extends from its pivot.
+  area: F32,
+  velocity: Vec2 = Vec2.zero(),  // In patches for each step.
+  spin: F32 = 0,                 // In radians for each step.
+}
 
 // The spots stay where `pose` puts them, but the body turns about their middle.
 pub fn Body.new(spots: [Spot], pose: Pose) -> Body {
   (bounds, pivot) = (Bounds.around(spots), figure.middle_of(spots))
+  smooth = Outline.of(spots, bounds)
+  feelers = spots
+    .filter(spot => smooth.at(spot) < 0.68 and (spot.x + spot.y) % 2 == 0)
+    .map(spot => feeler_at(figure.point_of(spot), smooth))
   Body {
     pose: Pose { at: pose.to_dish(pivot), angle: pose.angle, pivot },
-    outline: Outline.of(spots, bounds),
+    outline: smooth,
     nearest: outline.nearest_spots(spots, bounds),
+    reach: feelers.map(feeler => (feeler.point - pivot).length()).max() else 0,
+    feelers,
+    area: F32(spots.size),
   }
+}
+
+fn feeler_at(point: Vec2, smooth: Outline) -> Feeler {
+  slope = vec2(
+    smooth.sample(point + vec2(1, 0)) - smooth.sample(point - vec2(1, 0)),
+    smooth.sample(point + vec2(0, 1)) - smooth.sample(point - vec2(0, 1)),
+  )
+  Feeler { point, inward: slope.normalize_or_zero() }
+}
+
+// How much this body covers a place in the dish, as an Outline measures it.
+pub fn Body.cover_at(self, place: Vec2) -> F32 { @outline.sample(@pose.to_cell(place)) }
+
+// A quick test, which is true if this body has any cover within `distance` of the place.
+pub fn Body.may_reach(self, place: Vec2, distance: F32) -> Bool {
+  (place - @pose.at).length() < @reach + distance + 5
 }

@@ -5,7 +5,7 @@ import graphics { Fragment, Frame, Texture }
 import shading { Camera2d, Rgb, Vec2, exp, noise, rgb, smoothstep, transparent, vec2 }
 import ./stain { Scope, line }
 import ./tiles { Texel, Tile }
-import ./world { World, steps_a_second }
+import ./world { World }
 
 const bench = rgb(0.0018, 0.0027, 0.0056)
 const agar = rgb(0.004, 0.009, 0.02)
@@ -17,10 +17,7 @@ const glow_pixels = 144
 pub fn draw(world: World, canvas: HTMLCanvasElement) {
   var frame = Frame.new(canvas)
   camera = Camera2d { top_left: world.size * -0.5, size: world.size }
-
-  // The specks' clock starts over now and then, since an F32 would get coarse.
-  seconds = F32(world.steps % 216_000) / F32(steps_a_second)
-  scope = Scope { seconds, pixel: camera.size.y / F32(frame.height) }
+  scope = Scope { seconds: world.seconds(), pixel: camera.size.y / F32(frame.height) }
   sheet = tiles.sheet_of(world)
   (cells, texels) = (gpu.Buffer.of(sheet.tiles), gpu.Buffer.of(sheet.texels))
   glow = draw_glow(edit frame, camera, cells, texels)

@@ -2,6 +2,7 @@
 import shading { Vec2, vec2 }
 import ./body { Body, Pose }
 import ./dish { Dish }
+import ./jostle
 import ./shape { Spot }
 import ./stock { Amounts }
 
@@ -25,7 +26,8 @@ pub type World {
 
 pub fn World.new() -> World { World {} }
 
-pub fn World.seconds(self) -> F32 { F32(@steps) / F32(steps_a_second) }
+// A clock for decoration. It starts over each hour, since an F32 would get coarse.
+pub fn World.seconds(self) -> F32 { F32(@steps % (3600 * steps_a_second)) / F32(steps_a_second) }
 
 // `aspect` is the picture's width over its height.
 pub fn World.resize(edit self, aspect: F32) {
@@ -50,6 +52,7 @@ pub fn World.step(edit self) {
   for id in @fillings.keys() { @fill_some(id) }
 
   @dish.run(ticks_a_step)
+  jostle.step(edit @bodies, @size, @seconds())
 }
 
 // A small cell is filled in about a second, and a large one in about the time of one slosh. The

@@ -1,0 +1,76 @@
+// Cells drift in the dish, and nudge each other and its sides out of the way. None of this affects
+// their chemistry.
+import shading { Vec2, direction, noise, vec2 }
+import ./body { Body }
+
+// A feeler is pushed away once it finds this much cover, which leaves a gap between cells.
+const touching: F32 = 0.06
+
+// Feelers are kept this far from the picture's edge, and the dish's corners have this radius.
+const margin: F32 = 4
+const corner_radius: F32 = 6
+
+const stiffness: F32 = 2.4
+const drag: F32 = 0.1
+const top_speed: F32 = 0.3
+
+// All the pushes on one body: their sum, and how they turn it.
+data Shove { force: Vec2 = Vec2.zero(), torque: F32 = 0 }
+
+// `size` is the dish's.
+pub fn step(edit bodies: Map<Int, Body>, size: Vec2, seconds: F32) {
+  shoves = bodies.map((id, _) => shove_on(id, bodies, size, seconds))
+  var position = 0
+  for _, edit body in bodies {
+    move(edit body, shoves[position])
+    position += 1
+  }
+}
+
+// Neighbors press straight in on a body's edge, as a fluid would. That always lessens an overlap,
+// however deep it is.
+fn shove_on(id: Int, bodies: Map<Int, Body>, size: Vec2, seconds: F32) -> Shove {
+  body = bodies.get(id) else return Shove {}
+  places = body.feelers.map(feeler => body.pose.to_dish(feeler.point))
+  var pressures = List.filled(places.size, F32(0))
+  for other_id, other in bodies {
+    if other_id == id or not other.may_reach(body.pose.at, body.reach) { continue }
+    for k, place in places {
+      if other.may_reach(place, 0) { pressures[k] += max(other.cover_at(place) - touching, 0) }
+    }
+  }
+
+  var shove = current(id, seconds)
+  turn = direction(body.pose.angle)
+  for k, place in places {
+    force = body.feelers[k].inward.rotate(turn) * pressures[k] + push_from_sides(place, size)
+    shove.force += force
+    shove.torque += (place - body.pose.at).cross(force)
+  }
+
+  shove
+}
+
+fn push_from_sides(place: Vec2, size: Vec2) -> Vec2 {
+  inner = size / 2 - margin - corner_radius
+  beyond = place - place.min(inner).max(-inner)
+  beyond.normalize_or_zero() * (-0.3 * max(beyond.length() - corner_radius, 0))
+}
+
+// A slow wandering, which is different for each cell.
+fn current(id: Int, seconds: F32) -> Shove {
+  (lane, time) = (F32(id % 1000) * 7.3, seconds * 0.09)
+  Shove {
+    force: (vec2(noise(vec2(lane, time)), noise(vec2(lane + 2.4, time))) - 0.5) * 0.2,
+    torque: (noise(vec2(lane + 4.8, time)) - 0.5) * 1.2,
+  }
+}
+
+fn move(edit body: Body, shove: Shove) {
+  inertia = body.area * (body.reach.powi(2) * 0.4 + 10)
+  body.velocity += shove.force * (stiffness / body.area) - body.velocity * drag
+  body.spin += shove.torque * (stiffness / inertia) - body.spin * drag
+  body.velocity = body.velocity * (top_speed / max(body.velocity.length(), top_speed))
+  body.pose.at += body.velocity
+  body.pose.angle += body.spin
+}
