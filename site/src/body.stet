@@ -1,6 +1,7 @@
 // What a cell has that the rules don't care about: where it lies in the dish, and how it looks.
 import shading { Vec2, direction, vec2 }
 import ./figure
+import ./groove { Groove }
 import ./outline { Bounds, Outline }
 import ./shape { Spot }
 
@@ -22,6 +23,7 @@ pub data Body {
   feelers: List<Feeler>,
   reach: F32,  // How far it extends from its pivot.
   area: F32,
+  groove: Groove = Groove {},
   velocity: Vec2 = Vec2.zero(),  // In patches for each step.
   spin: F32 = 0,                 // In radians for each step.
 }
@@ -41,6 +43,13 @@ pub fn Body.new(spots: [Spot], pose: Pose) -> Body {
     feelers,
     area: F32(spots.size),
   }
+}
+
+// The body of a daughter, who starts out just where her spots were.
+pub fn Body.daughter(self, spots: [Spot]) -> Body {
+  var daughter = Body(spots, @pose)
+  daughter.groove = @groove.inherited(@outline, daughter.outline)
+  daughter
 }
 
 fn feeler_at(point: Vec2, smooth: Outline) -> Feeler {

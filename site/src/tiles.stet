@@ -40,7 +40,7 @@ fn Sheet.add(edit self, id: Int, cell: Cell, body: Body) {
   for number, at in body.nearest {
     patch = cell.stock.patches[at]
     @texels.push(Texel {
-      cover: body.outline.cover[number],
+      cover: body.outline.cover[number] - body.groove.dent_at(number),
       stuck: F32(patch.stuck) * scale,
       pairs: F32(patch.pairs) * scale,
       free_d: F32(patch.free(:min_d)) * scale,

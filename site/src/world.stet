@@ -21,6 +21,7 @@ pub type World {
   pub readonly bodies: Map<Int, Body> = Map(),
   pub readonly size: Vec2 = vec2(long_side, short_side),
   pub readonly steps: Size = 0,
+  pub readonly divisions: Size = 0,
   fillings: Map<Int, Filling> = Map(),
 }
 
@@ -52,6 +53,12 @@ pub fn World.step(edit self) {
   for id in @fillings.keys() { @fill_some(id) }
 
   @dish.run(ticks_a_step)
+  for id in @dish.cells.keys() { @divide_if_ready(id) }
+
+  for id, edit body in @bodies {
+    if @dish.cells.get(id) is some(cell) { body.groove.follow(cell, body.outline) }
+  }
+
   jostle.step(edit @bodies, @size, @seconds())
 }
 
@@ -64,4 +71,15 @@ fn World.fill_some(edit self, id: Int) {
   for at in next..end { @dish.pour(id, at, dose) }
 
   if end < area { @fillings[id] = Filling { next: end, dose } }
+}
+
+fn World.divide_if_ready(edit self, id: Int) {
+  (first, second) = @dish.divide(id) else return
+  mother = @bodies.swap_remove(id) else panic("every cell has a body")
+  for daughter in [first, second] {
+    cell = @dish.cells.get(daughter) else panic("a daughter is in the dish")
+    @bodies[daughter] = mother.daughter(cell.shape.spots)
+  }
+
+  @divisions += 1
 }

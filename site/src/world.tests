@@ -1,0 +1,33 @@
+import ./dish { usual_dose }
+import ./figure
+
+fn with_rod(pose: Pose) -> World {
+  var world = World()
+  id = world.add(figure.stroke([vec2(-12, 0), vec2(12, 0)], 6.8), pose)
+  world.fill(id, 0, usual_dose)
+  world
+}
+
+test "filling gives every patch one dose, and then stops" {
+  var world = with_rod(Pose {})
+  for _ in 0..200 { world.step() }
+  rod = world.dish.cells.get(1) else panic("it's gone")
+  area = rod.shape.spots.size
+  expect rod.stock.supplied == Amounts { min_d: 1000 * area, min_e: 800 * area }
+}
+
+test "a rod pinches in at its middle, and its daughters start where its halves were" {
+  var world = with_rod(Pose { at: vec2(30, 10), angle: 1.57 })
+  var mother = world.bodies.values()[0]
+  while world.divisions == 0 and world.steps < 2400 {
+    mother = world.bodies.values()[0]
+    world.step()
+  }
+
+  dent_at = mother.outline.bounds.number_of(Spot { x: 0, y: 0 }) else panic("it's out of bounds")
+  expect mother.groove.dent_at(dent_at) > 0.35 and mother.groove.dent_at(dent_at + 10) < 0.01
+  expect world.bodies.keys() == [2, 3] and world.dish.cells.keys() == [2, 3]
+  for k, daughter in world.bodies.values() {
+    expect (daughter.pose.at - mother.pose.to_dish(vec2(F32(k * 18 - 9), 0))).length() < 1.2
+  }
+}
