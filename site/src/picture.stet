@@ -38,6 +38,12 @@ pub fn draw(world: World, canvas: HTMLCanvasElement) {
       tile => tile.quad(),
       (pixel, tile) => stain.color_at(pixel, tile, texels, scope),
     )
+    pass.draw_quads(
+      gpu.Buffer.of(sheet.threads),
+      :alpha,
+      thread => thread.quad(),
+      (pixel, thread) => thread.color_at(pixel.position_2d(), texels, scope),
+    )
   })
 }
 

@@ -17,8 +17,8 @@ pub table Slide | label: Str {
   coil          | "Coil"
 }
 
-// A wide cell needs this much to keep a spiral turning.
-const rich_dose = Amounts { min_d: 1500, min_e: 1300 }
+// A wide cell needs this much MinD to keep a spiral turning.
+const rich_dose = Amounts { min_d: 1600, min_e: 800 }
 
 pub data Specimen { spots: List<Spot>, at: Vec2, angle: F32 = 0, dose: Amounts = usual_dose }
 
@@ -26,11 +26,11 @@ pub data Specimen { spots: List<Spot>, at: Vec2, angle: F32 = 0, dose: Amounts =
 pub fn specimens_on(slide: Slide) -> List<Specimen> {
   match slide {
     :sampler => [
-      Specimen { spots: whirl(29), at: vec2(34, -14), dose: rich_dose },
-      Specimen { spots: arc(50, 1.5), at: vec2(34, -10), angle: 0.85 },
+      Specimen { spots: whirl(33), at: vec2(35, -16), dose: rich_dose },
+      Specimen { spots: arc(52, 1.4), at: vec2(32, -11), angle: 0.85 },
       Specimen { spots: star(3, 24, 7.5), at: vec2(-42, 20), angle: 0.2 },
       Specimen { spots: rod(38), at: vec2(-46, -34), angle: -0.3 },
-      Specimen { spots: rod(36), at: vec2(-14, -22), angle: 1.2 },
+      Specimen { spots: rod(36), at: vec2(-15, -24), angle: 1.2 },
     ]
     :rods => [
       Specimen { spots: rod(24), at: vec2(-52, -34), angle: -0.4 },
@@ -40,7 +40,7 @@ pub fn specimens_on(slide: Slide) -> List<Specimen> {
       Specimen { spots: rod(68), at: vec2(25, -1), angle: -0.1 },
       Specimen { spots: rod(118), at: vec2(0, 31), angle: 0.04 },
     ]
-    :spiral => [Specimen { spots: whirl(44), at: vec2(0, 0), dose: rich_dose }]
+    :spiral => [Specimen { spots: whirl(43), at: vec2(0, 0), dose: rich_dose }]
     :rings => [
       Specimen { spots: arc(35, tau), at: vec2(-24, 0) },
       Specimen { spots: whirl(13), at: vec2(-24, 0) },
@@ -90,6 +90,6 @@ fn star(arms: Int, reach: F32, radius: F32) -> List<Spot> {
 fn whirl(radius: F32) -> List<Spot> {
   figure.disc(vec2(0, 0), radius).sorted_by(spot => {
     point = point_of(spot)
-    shading.modulo(point.y.atan2(point.x) + point.length() * 0.08, F32(tau))
+    shading.modulo(point.y.atan2(point.x) + point.length() * 0.11, F32(tau))
   })
 }

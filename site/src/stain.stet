@@ -90,5 +90,8 @@ pub fn specks(point: Vec2, share: F32, time: F32, pixel: F32) -> F32 {
   (rank, x, y) = (shading.random(seed), shading.random(seed +% 1), shading.random(seed +% 2))
   wander = vec2((x * 40 + time * (1.5 + y * 2)).sin(), (y * 40 + time * (1.5 + x * 2)).sin())
   distance = (point - square - 0.5 - wander * 0.28).length()
-  line(distance, clamp(pixel * 0.9, 0.1, 0.16)) * smoothstep(rank, rank + 0.12, share)
+
+  // A speck that's blurred to fill a pixel is dimmed to match.
+  radius = clamp(pixel * 0.8, 0.1, 0.16)
+  line(distance, radius) * smoothstep(rank, rank + 0.12, share) * (0.1 / radius)
 }

@@ -5,6 +5,7 @@ import ./body { Body, Pose }
 import ./cell { Cell }
 import ./dish { usual_dose }
 import ./figure { point_of }
+import ./threads { Thread }
 import ./world { World }
 
 // The proteins are measured in usual doses of MinD.
@@ -12,29 +13,31 @@ pub data Texel { cover: F32, stuck: F32, pairs: F32, free_d: F32, free_e: F32 }
 pub Texel is vector
 
 // A cell's texels start at `first`, and the first of them is at `corner` in its own lattice.
-pub data Tile { pose: Pose, corner: Vec2, first: i32, width: i32, height: i32, seed: F32 }
+pub data Tile { pose: Pose, corner: Vec2, first: i32, width: i32, height: i32 }
 
-pub data Sheet { tiles: List<Tile> = [], texels: List<Texel> = [] }
+pub data Sheet { tiles: List<Tile> = [], texels: List<Texel> = [], threads: List<Thread> = [] }
 
 pub fn sheet_of(world: World) -> Sheet {
   var sheet = Sheet {}
   for id, cell in world.dish.cells {
-    if world.bodies.get(id) is some(body) { sheet.add(id, cell, body) }
+    if world.bodies.get(id) is some(body) { sheet.add(cell, body) }
   }
 
   sheet
 }
 
-fn Sheet.add(edit self, id: Int, cell: Cell, body: Body) {
+fn Sheet.add(edit self, cell: Cell, body: Body) {
   bounds = body.outline.bounds
-  @tiles.push(Tile {
+  tile = Tile {
     pose: body.pose,
     corner: point_of(bounds.corner),
     first: i32(@texels.size),
     width: i32(bounds.width),
     height: i32(bounds.height),
-    seed: shading.random(id) * 100,
-  })
+  }
+
+  @tiles.push(tile)
+  @threads.append(threads.threads_of(cell, tile))
 
   scale = 1 / F32(usual_dose.min_d)
   for number, at in body.nearest {

@@ -10,7 +10,7 @@ pub const warm_up = 130
 pub const patience = 90
 
 // A cut is a clear low if its average is under this share of the whole lining's.
-pub const clear_percent = 85
+pub const clear_percent = 80
 
 // `low_for` is how many readings in a row have found the cut to be a clear low.
 pub data Candidate { cut: Cut, average: Int = 0, low_for: Size = 0 }
@@ -91,7 +91,7 @@ pub fn Watch.verdict(self) -> Cut? {
   claim if result is some(cut) {
     average = mean_along(cut, @exposure)
     (every other in @candidates { average <= mean_along(other.cut, @exposure) })
-      and average * 100 < mean_of(@exposure) * 85
+      and average * 100 < mean_of(@exposure) * 80
       and (any chosen in @candidates { chosen.cut == cut and chosen.low_for >= patience })
       and @readings >= warm_up + patience
   }

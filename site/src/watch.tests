@@ -17,10 +17,10 @@ test "the verdict is the lowest cut, and comes at the 220th reading and no soone
   expect watch.verdict() == three_cuts[2]
 }
 
-test "a low is clear at 84% of the lining's average, and not at 86%" {
+test "a low is clear at 79% of the lining's average, and not at 81%" {
   var clear = Watch(three_cuts, 6), faint = Watch(three_cuts, 6)
-  show(edit clear, [1080, 1080, 840, 840, 1080, 1080], 1000)
-  show(edit faint, [1070, 1070, 860, 860, 1070, 1070], 1000)
+  show(edit clear, [1105, 1105, 790, 790, 1105, 1105], 1000)
+  show(edit faint, [1095, 1095, 810, 810, 1095, 1095], 1000)
   expect clear.verdict() == three_cuts[1] and faint.verdict() is none
 }
 
