@@ -8,6 +8,9 @@ pub const smallest_mother = 380
 pub const smallest_daughter = 140
 const least_depth = 9
 
+// A mother is at most this many times the size of either daughter, so she can't just shed her tips.
+const most_lopsided = 5
+
 // The directions that walls face, 15 degrees apart. Each is `facing_length` long.
 pub const facings: [Spot; 12] = [
   Spot { x: 64, y: 0 },
@@ -116,6 +119,8 @@ fn Slices.cut_along(self, wall: [Chord], left: Pieces) -> Cut? {
   // A slanting wall crosses more links than its length.
   severed = wall.flat_map(chord => chord.severed)
   length = severed.size * facing_length / (@facing.x.abs() + @facing.y.abs())
-  if min(daughters[0], daughters[1]) < max(smallest_daughter, length * least_depth) { return none }
+  smaller = min(daughters[0], daughters[1])
+  if smaller < smallest_daughter or smaller < length * least_depth { return none }
+  if smaller * most_lopsided < daughters[0] + daughters[1] { return none }
   Cut { facing: @facing, level: wall[0].level, severed }
 }

@@ -23,6 +23,12 @@ test "a rod can be cut across anywhere but near its ends, and never along its le
   expect cuts.all(cut => cut.facing != facings[6])
 }
 
+test "each daughter of a long rod gets at least a fifth of it" {
+  rod = Shape(box(120, 10))
+  first_areas = candidates(rod).map(cut => cut.sides(rod).count(is_first => is_first))
+  expect first_areas.min() == 240 and first_areas.max() == 960
+}
+
 test "a small cell has no candidates" {
   expect candidates(Shape(box(37, 10))).is_empty()
   expect not candidates(Shape(box(38, 10))).is_empty()
@@ -37,7 +43,7 @@ test "a ring is cut in two places at once" {
 
 test "a wall across one arm of a horseshoe leaves the other arm alone" {
   horseshoe = Shape(spots_where(30, 40, (x, y) => y >= 30 or not (10 <= x < 20)))
-  level = candidates(horseshoe).filter(cut => cut.facing == facings[6] and cut.level == 12)
+  level = candidates(horseshoe).filter(cut => cut.facing == facings[6] and cut.level == 17)
   expect level.map(cut => cut.severed.size) == [10, 10]
 }
 

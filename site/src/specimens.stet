@@ -47,7 +47,7 @@ pub fn specimens_on(slide: Slide) -> List<Specimen> {
       Specimen { spots: arc(17, tau), at: vec2(45, 18) },
       Specimen { spots: rod(36), at: vec2(43, -27), angle: 0.4 },
     ]
-    :starfish => [Specimen { spots: star(5, 41, 9), at: vec2(0, 3), angle: -0.5 * F32(pi) }]
+    :starfish => [Specimen { spots: star(5, 36, 11), at: vec2(0, 3), angle: -0.5 * F32(pi) }]
     :coil => [Specimen { spots: coil(), at: vec2(0, 2) }]
   }
 }
