@@ -44,6 +44,12 @@ pub fn draw(world: World, canvas: HTMLCanvasElement) {
       thread => thread.quad(),
       (pixel, thread) => thread.color_at(pixel.position_2d(), texels, scope),
     )
+    pass.draw_quads(
+      gpu.Buffer.of(world.ripples.map(ripple => ripple.ring())),
+      :add,
+      ring => ring.quad(),
+      (pixel, ring) => ring.color_at(pixel.position_2d(), scope),
+    )
   })
 }
 

@@ -4,13 +4,11 @@ import graphics { Fragment }
 import shading {
   Rgb, Rgba, Vec2, clamp, direction, exp, ln, noise, rgb, saturate, smoothstep, vec2,
 }
+import ./palette { envelope, min_d_color, min_e_color }
 import ./tiles { Texel, Tile }
 
-pub const min_d_color = rgb(0.01, 0.8, 0.62)
-pub const min_e_color = rgb(1, 0.07, 0.24)
 const contested = rgb(0.13, 0.2, 1)
 const cytoplasm = rgb(0.003, 0.005, 0.022)
-const envelope = rgb(0.3, 0.42, 0.62)
 
 // `pixel` is the width of one of the screen's pixels, in patches.
 pub data Scope { seconds: F32, pixel: F32 }

@@ -1,16 +1,16 @@
 // The golden threads that show a cell making up its mind. Each candidate that's a clear low gets a
 // faint one, and the lowest gets a dashed one, whose gaps close as it holds.
 import gpu
-import shading { Quad, Rgba, Vec2, fract, rgb, smoothstep }
+import shading { Quad, Rgba, Vec2, fract, smoothstep }
 import ./cell { Cell }
 import ./cuts { Cut }
 import ./figure { point_of }
+import ./palette { gold }
 import ./shape { Shape }
 import ./stain { Scope, line }
 import ./tiles { Texel, Tile }
 import ./watch { patience }
 
-pub const gold = rgb(1, 0.62, 0.13)
 const most_rivals = 14
 
 // The ends are in the cell's lattice. `solid` is the share of each dash that's drawn, and `width`

@@ -1,8 +1,11 @@
 // The dish, with a body for each of its cells. Distances are in patches, from the dish's middle.
-import shading { Vec2, vec2 }
+import shading { Rgb, Vec2, vec2 }
 import ./body { Body, Pose }
 import ./dish { Dish }
+import ./figure
 import ./jostle
+import ./palette
+import ./ripples { Ring, Ripple }
 import ./shape { Spot }
 import ./stock { Amounts }
 
@@ -22,6 +25,7 @@ pub type World {
   pub readonly size: Vec2 = vec2(long_side, short_side),
   pub readonly steps: Size = 0,
   pub readonly divisions: Size = 0,
+  pub readonly ripples: List<Ripple> = [],
   fillings: Map<Int, Filling> = Map(),
 }
 
@@ -60,6 +64,7 @@ pub fn World.step(edit self) {
   }
 
   jostle.step(edit @bodies, @size, @seconds())
+  ripples.spread(edit @ripples)
 }
 
 // A small cell is filled in about a second, and a large one in about the time of one slosh. The
@@ -71,9 +76,13 @@ fn World.fill_some(edit self, id: Int) {
   for at in next..end { @dish.pour(id, at, dose) }
 
   if end < area { @fillings[id] = Filling { next: end, dose } }
+  if @steps % 4 == 0 and next < end and @place_of(id, next) is some(place) {
+    @ripple(place, 5, palette.color_of(if @steps % 8 == 0 { :min_d } else { :min_e }))
+  }
 }
 
 fn World.divide_if_ready(edit self, id: Int) {
+  neck = @neck_of(id)
   (first, second) = @dish.divide(id) else return
   mother = @bodies.swap_remove(id) else panic("every cell has a body")
   for daughter in [first, second] {
@@ -82,4 +91,22 @@ fn World.divide_if_ready(edit self, id: Int) {
   }
 
   @divisions += 1
+  if neck is some(place) { @ripple(place, 22, palette.gold) }
+}
+
+// Where one of a cell's patches is in the dish.
+fn World.place_of(self, id: Int, at: Size) -> Vec2? {
+  spot = try @dish.cells.get(id)?.shape.spots.get(at)
+  @bodies.get(id)?.pose.to_dish(figure.point_of(spot))
+}
+
+fn World.neck_of(self, id: Int) -> Vec2? {
+  cell = try @dish.cells.get(id)
+  wall = try cell.wall
+  @bodies.get(id)?.pose
+    .to_dish(figure.middle_of(wall.cut.severed.map(link => cell.shape.spots[link.a])))
+}
+
+fn World.ripple(edit self, at: Vec2, radius: F32, color: Rgb) {
+  @ripples.push(Ripple { widest: Ring { at, radius, color } })
 }

@@ -14,6 +14,7 @@ test "filling gives every patch one dose, and then stops" {
   rod = world.dish.cells.get(1) else panic("it's gone")
   area = rod.shape.spots.size
   expect rod.stock.supplied == Amounts { min_d: 1000 * area, min_e: 800 * area }
+  expect world.ripples.is_empty()
 }
 
 test "a rod pinches in at its middle, and its daughters start where its halves were" {
@@ -27,6 +28,7 @@ test "a rod pinches in at its middle, and its daughters start where its halves w
   dent_at = mother.outline.bounds.number_of(Spot { x: 0, y: 0 }) else panic("it's out of bounds")
   expect mother.groove.dent_at(dent_at) > 0.35 and mother.groove.dent_at(dent_at + 10) < 0.01
   expect world.bodies.keys() == [2, 3] and world.dish.cells.keys() == [2, 3]
+  expect world.ripples.size == 1 and (world.ripples[0].widest.at - mother.pose.at).length() < 2
   for k, daughter in world.bodies.values() {
     expect (daughter.pose.at - mother.pose.to_dish(vec2(F32(k * 18 - 9), 0))).length() < 1.2
   }
