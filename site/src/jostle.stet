@@ -4,7 +4,7 @@ import shading { Vec2, direction, noise, vec2 }
 import ./body { Body }
 
 // A feeler is pushed away once it finds this much cover, which leaves a gap between cells.
-const touching: F32 = 0.06
+pub const touching: F32 = 0.06
 
 // Feelers are kept this far from the picture's edge, and the dish's corners have this radius.
 const margin: F32 = 4
@@ -51,7 +51,7 @@ fn shove_on(id: Int, bodies: Map<Int, Body>, size: Vec2, seconds: F32) -> Shove 
   shove
 }
 
-fn push_from_sides(place: Vec2, size: Vec2) -> Vec2 {
+pub fn push_from_sides(place: Vec2, size: Vec2) -> Vec2 {
   inner = size / 2 - margin - corner_radius
   beyond = place - place.min(inner).max(-inner)
   beyond.normalize_or_zero() * (-0.3 * max(beyond.length() - corner_radius, 0))

@@ -56,6 +56,16 @@ fn blurred(cover: [F32], stride: Int) -> List<F32> {
 
 pub fn Outline.at(self, spot: Spot) -> F32 { @cover[@bounds.number_of(spot) else return 0] }
 
+// The spots that are inside the edge.
+pub fn Outline.spots(self) -> List<Spot> {
+  var spots = List<Spot>()
+  for number, cover in @cover {
+    if cover > edge { spots.push(@bounds.spot(number)) }
+  }
+
+  spots
+}
+
 pub fn Outline.sample(self, point: Vec2) -> F32 {
   Spot { x, y } = figure.spot_at(point - 0.5)
   part = point - vec2(F32(x), F32(y))

@@ -4,7 +4,9 @@ import ./body { Body, Pose }
 import ./dish { Dish }
 import ./figure
 import ./jostle
+import ./outline
 import ./palette
+import ./patch { Protein }
 import ./ripples { Ring, Ripple }
 import ./shape { Spot }
 import ./stock { Amounts }
@@ -16,8 +18,11 @@ pub const ticks_a_step = 6
 const long_side: F32 = 150
 const short_side: F32 = 110
 
+// The most patches that all the cells together may have. It leaves them room to move apart.
+const most_patches = 7500
+
 // A pipette that's working its way through a cell's patches, in the order they were drawn.
-data Filling { next: Size, dose: Amounts }
+data Filling { id: Int, next: Size, end: Size, dose: Amounts }
 
 pub type World {
   pub readonly dish: Dish = Dish(),
@@ -26,7 +31,7 @@ pub type World {
   pub readonly steps: Size = 0,
   pub readonly divisions: Size = 0,
   pub readonly ripples: List<Ripple> = [],
-  fillings: Map<Int, Filling> = Map(),
+  fillings: List<Filling> = [],
 }
 
 pub fn World.new() -> World { World {} }
@@ -40,6 +45,39 @@ pub fn World.resize(edit self, aspect: F32) {
   @size = vec2(aspect, 1) * max(least.x / aspect, least.y)
 }
 
+pub fn World.cell_at(self, place: Vec2) -> Int? {
+  for id, body in @bodies {
+    if body.cover_at(place) > outline.edge { return id }
+  }
+
+  none
+}
+
+fn World.room_left(self) -> Int {
+  var room = most_patches
+  for _, cell in @dish.cells { room -= cell.shape.spots.size }
+
+  max(room, 0)
+}
+
+// Whether there's too little room left to draw a cell.
+pub fn World.is_full(self) -> Bool { @room_left() < 150 }
+
+// Those of the spots that a cell in this pose could take: they're inside the dish, clear of every
+// cell but their `owner`, and no more than there's room for.
+pub fn World.free_among(self, spots: [Spot], pose: Pose, owner: Int?) -> List<Spot> {
+  var free = spots.filter(spot => {
+    place = pose.to_dish(figure.point_of(spot))
+    jostle.push_from_sides(place, @size) == Vec2.zero()
+      and @bodies.all((id, body) => id == owner or body.cover_at(place) < jostle.touching)
+  })
+
+  free.truncate(@room_left())
+  free
+}
+
+// ## What the student does
+
 // Adds an empty cell, and returns its number.
 pub fn World.add(edit self, spots: [Spot], pose: Pose) -> Int {
   id = @dish.add(spots)
@@ -47,14 +85,47 @@ pub fn World.add(edit self, spots: [Spot], pose: Pose) -> Int {
   id
 }
 
+pub fn World.grow(edit self, id: Int, spots: [Spot]) {
+  pose = @bodies.get(id)?.pose else return
+  added = @dish.cells.get(id)?.shape.adjoining(spots) else return
+  if added.is_empty() { return }
+  @dish.grow(id, @free_among(added, pose, id))
+  if @dish.cells.get(id) is some(cell) { @bodies[id] = Body(cell.shape.spots, pose) }
+}
+
+// One squirt of a pipette. A larger cell gets a larger one, or it would take too long to change.
+pub fn World.pour(edit self, place: Vec2, radius: F32, protein: Protein) {
+  id = @cell_at(place) else return
+  point = @bodies.get(id)?.pose.to_cell(place) else return
+  spots = copy @dish.cells.get(id)?.shape.spots else return
+  if @dish.flasks.of(protein) == 0 { return }
+  for at, spot in spots {
+    if (figure.point_of(spot) - point).length() > radius { continue }
+    @dish.pour(id, at, Amounts.only(protein, 30 + spots.size / 50))
+  }
+
+  if @ripples.all(ripple => ripple.age > 0.15 or ripple.widest.radius != 2 * radius) {
+    @ripple(place, 2 * radius, palette.color_of(protein))
+  }
+}
+
+pub fn World.rinse(edit self, id: Int) {
+  body = @bodies.swap_remove(id) else return
+  @dish.rinse(id)
+  @ripple(body.pose.at, body.reach + 6, palette.envelope)
+}
+
 // Starts giving a dose to each of a cell's patches, from patch `first` on.
 pub fn World.fill(edit self, id: Int, first: Size, dose: Amounts) {
-  _ = @fillings.get_or_insert(id, Filling { next: first, dose })
+  end = @dish.cells.get(id)?.shape.spots.size else return
+  @fillings.push(Filling { id, next: first, end, dose })
 }
+
+// ## What happens by itself
 
 pub fn World.step(edit self) {
   @steps += 1
-  for id in @fillings.keys() { @fill_some(id) }
+  for filling in replace(edit @fillings, []) { @fill_some(filling) }
 
   @dish.run(ticks_a_step)
   for id in @dish.cells.keys() { @divide_if_ready(id) }
@@ -69,14 +140,14 @@ pub fn World.step(edit self) {
 
 // A small cell is filled in about a second, and a large one in about the time of one slosh. The
 // patches that are filled first start first, and that sets the waves going.
-fn World.fill_some(edit self, id: Int) {
-  Filling { next, dose } = @fillings.swap_remove(id) else return
-  area = @dish.cells.get(id)?.shape.spots.size else return
-  end = min(next + max(7, area / 190), area)
-  for at in next..end { @dish.pour(id, at, dose) }
+fn World.fill_some(edit self, filling: Filling) {
+  Filling { id, next, end, dose } = filling
+  place = @place_of(id, next) else return
+  stop = min(next + max(7, end / 190), end)
+  for at in next..stop { @dish.pour(id, at, dose) }
 
-  if end < area { @fillings[id] = Filling { next: end, dose } }
-  if @steps % 4 == 0 and next < end and @place_of(id, next) is some(place) {
+  if stop < end { @fillings.push(Filling { ..filling, next: stop }) }
+  if @steps % 4 == 0 {
     @ripple(place, 5, palette.color_of(if @steps % 8 == 0 { :min_d } else { :min_e }))
   }
 }

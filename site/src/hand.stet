@@ -1,0 +1,106 @@
+// The student's hand, and what each tool does while it's pressed on the dish.
+import shading { Vec2, vec2 }
+import ./body { Pose }
+import ./dish { usual_dose }
+import ./figure
+import ./palette
+import ./ripples { Ring }
+import ./shape { Shape, Spot }
+import ./world { World }
+
+pub table Tool | label: Str  | hint: Str {
+  draw         | "Draw"      | "Drag to draw a cell, or start inside one to add to it. A closed loop fills in."
+  pour_min_d   | "Pour MinD" | "Hold over a cell to pour in MinD, which sticks where it has stuck before."
+  pour_min_e   | "Pour MinE" | "Hold over a cell to pour in MinE, which pries MinD loose."
+  rinse        | "Rinse"     | "Touch a cell to rinse it away. Its protein goes back in the flasks."
+}
+
+const brush_radius: F32 = 6.8
+const pipette_radius: F32 = 5
+
+// A new cell needs this many free spots under the brush.
+const smallest_cell = 80
+
+// A line that's being drawn on a cell, in that cell's lattice. Its patches from `first_new` on were
+// added by this line.
+data Line { id: Int, path: List<Vec2>, first_new: Size }
+
+// If `fills` is true, what's drawn gets the usual dose of both proteins.
+pub type Hand {
+  pub tool: Tool = :draw,
+  pub fills: Bool = true,
+  pub place: Vec2? = none,
+  is_pressed: Bool = false,
+  line: Line? = none,
+}
+
+pub fn Hand.new() -> Hand { Hand {} }
+
+pub fn Hand.press(edit self, edit world: World, place: Vec2) {
+  @release(edit world)
+  (@place, @is_pressed) = (place, true)
+  if @tool == :draw { @line = start_line(edit world, place) }
+  @work(edit world)
+}
+
+pub fn Hand.release(edit self, edit world: World) {
+  @is_pressed = false
+  var line = @line.take() else return
+  if @place is some(place) { line.extend(edit world, place) }
+  line.finish(edit world)
+  if @fills { world.fill(line.id, line.first_new, usual_dose) }
+}
+
+// This is called 60 times a second, however fast the world is running.
+pub fn Hand.work(edit self, edit world: World) {
+  place = @place else return
+  if not @is_pressed { return }
+  match @tool {
+    :draw => if edit @line is some(line) { line.extend(edit world, place) }
+    :pour_min_d => world.pour(place, pipette_radius, :min_d)
+    :pour_min_e => world.pour(place, pipette_radius, :min_e)
+    :rinse => if world.cell_at(place) is some(id) { world.rinse(id) }
+  }
+}
+
+// The ring that shows where the tool is.
+pub fn Hand.tip(self) -> Ring? {
+  at = try @place
+  match @tool {
+    :draw => Ring { at, radius: brush_radius, color: palette.envelope * 0.5 }
+    :pour_min_d => Ring { at, radius: pipette_radius, color: palette.min_d_color }
+    :pour_min_e => Ring { at, radius: pipette_radius, color: palette.min_e_color }
+    :rinse => Ring { at, radius: 2, color: palette.envelope }
+  }
+}
+
+fn start_line(edit world: World, place: Vec2) -> Line? {
+  if world.cell_at(place) is some(id) {
+    point = try world.bodies.get(id)?.pose.to_cell(place)
+    return Line { id, path: [point], first_new: try world.dish.cells.get(id)?.shape.spots.size }
+  }
+
+  // Neighbors can break the dab into pieces, and only the one under the brush's middle is kept.
+  middle = [figure.spot_at(place)]
+  free = world.free_among(figure.disc(place, brush_radius), Pose {}, none)
+  spots = middle + Shape(middle).adjoining(free)
+  if spots.size < smallest_cell { return none }
+  Line { id: world.add(spots, Pose {}), path: [place], first_new: 0 }
+}
+
+fn Line.extend(edit self, edit world: World, place: Vec2) {
+  to = world.bodies.get(@id)?.pose.to_cell(place) else return
+  from = @path[@path.size - 1]
+  if (to - from).length() < 1.5 { return }
+  @path.push(to)
+  world.grow(@id, figure.stroke([from, to], brush_radius))
+}
+
+fn Line.finish(self, edit world: World) {
+  if @path.size == 1 { return }
+  is_loop = (@path[0] - @path[@path.size - 1]).length() < 2.2 * brush_radius
+  if is_loop { world.grow(@id, figure.enclosed_by(@path)) }
+
+  // A crack that's too narrow to see is closed, so that what looks joined is joined.
+  world.grow(@id, world.bodies.get(@id)?.outline.spots() else return)
+}

@@ -1,0 +1,119 @@
+import ./cell { Cell }
+import ./stock { Amounts }
+
+fn drag(edit world: World, path: [Vec2], tool: Tool = :draw, fills: Bool = true) {
+  var hand = Hand { tool, fills }
+  hand.press(edit world, path[0])
+  for place in path[1..] {
+    hand.place = place
+    hand.work(edit world)
+  }
+
+  hand.release(edit world)
+}
+
+fn run(edit world: World, steps: Int) {
+  for _ in 0..steps { world.step() }
+}
+
+fn cell_in(world: World, id: Int) -> read Cell {
+  world.dish.cells.get(id) else panic("no such cell")
+}
+
+const corners = [vec2(-20, -20), vec2(20, -20), vec2(20, 20), vec2(-20, 20)]
+
+test "a drag draws one cell along its path, which is then filled" {
+  var world = World()
+  drag(edit world, [vec2(-20, 10), vec2(20, 10)])
+  expect world.cell_at(vec2(-24, 10)) == 1 and world.cell_at(vec2(24, 14)) == 1
+  expect world.cell_at(vec2(0, 18)) is none and world.cell_at(vec2(0, -10)) is none
+  run(edit world, 120)
+  area = cell_in(world, 1).shape.spots.size
+  expect cell_in(world, 1).stock.supplied == Amounts { min_d: 1000 * area, min_e: 800 * area }
+}
+
+test "a closed loop fills in, and an open one doesn't" {
+  var closed = World(), open = World()
+  drag(edit closed, corners + [vec2(-20, -12)])
+  drag(edit open, corners)
+  expect closed.cell_at(vec2(0, 0)) == 1 and open.cell_at(vec2(0, 0)) is none
+}
+
+test "a line that starts inside a cell adds to it, and only the new part is filled" {
+  var world = World()
+  id = world.add(figure.disc(vec2(0, 0), 8), Pose { at: vec2(30, 20), angle: 2 })
+  before = cell_in(world, id).shape.spots.size
+  drag(edit world, [vec2(30, 20), vec2(30, -10)])
+  expect world.dish.cells.size == 1 and world.cell_at(vec2(30, -10)) == id
+  run(edit world, 120)
+  added = cell_in(world, id).shape.spots.size - before
+  expect cell_in(world, id).stock.supplied.min_d == 1000 * added
+}
+
+test "a cell that's added to while it's being filled gets no patch dosed twice" {
+  var world = World(), hand = Hand()
+  drag(edit world, [vec2(-20, 0), vec2(20, 0)])
+  hand.press(edit world, vec2(0, 0))
+  hand.place = vec2(0, 30)
+  hand.work(edit world)
+  run(edit world, 200)
+  hand.release(edit world)
+  run(edit world, 200)
+  expect cell_in(world, 1).stock.supplied.min_d == 1000 * cell_in(world, 1).shape.spots.size
+}
+
+test "a line stops at another cell, and at the side of the dish" {
+  var world = World()
+  drag(edit world, [vec2(0, -40), vec2(0, 90)])
+  drag(edit world, [vec2(-30, 0), vec2(30, 0)])
+  expect cell_in(world, 1).shape.spots.all(spot => spot.y < 53)
+  expect cell_in(world, 2).shape.spots.all(spot => spot.x < -7)
+  expect world.cell_at(vec2(-12, 0)) == 2
+}
+
+test "the dish only holds so much" {
+  var world = World()
+  drag(edit world, corners.map(place => place * vec2(3.2, 2.1)) + [vec2(-64, -42)])
+  drag(edit world, [vec2(0, 25)])
+  expect world.is_full() and world.dish.cells.size == 1
+  expect cell_in(world, 1).shape.spots.size <= 7500
+}
+
+test "each pipette pours its own protein, where it's held" {
+  var world = World()
+  drag(edit world, [vec2(-20, 0), vec2(20, 0)], fills: false)
+  run(edit world, 5)
+  drag(edit world, [vec2(-20, 0)], tool: :pour_min_d)
+  drag(edit world, [vec2(20, 0)], tool: :pour_min_e)
+  drag(edit world, [vec2(0, 30)], tool: :pour_min_e)
+  rod = cell_in(world, 1)
+  expect rod.has_both_proteins()
+  for at, spot in rod.shape.spots {
+    expect rod.stock.patches[at].total(:min_d) == 0 or spot.x < -14
+    expect rod.stock.patches[at].total(:min_e) == 0 or spot.x > 14
+  }
+}
+
+test "rinsing a cell, even as it's being filled, returns all of its protein" {
+  var world = World()
+  drag(edit world, [vec2(-20, 0), vec2(20, 0)])
+  run(edit world, 10)
+  drag(edit world, [vec2(0, 30), vec2(0, 0)], tool: :rinse)
+  run(edit world, 10)
+  expect world.bodies.is_empty() and world.dish.flasks == dish.whole_stock
+}
+
+data Gesture { tool: Tool, from: (i8, i8), to: (i8, i8) }
+
+test "whatever the hand does, each cell is in one piece and has a body" (gestures: [Gesture; 4]) {
+  var world = World()
+  for Gesture { tool, from, to } in gestures {
+    drag(edit world, [from, to].map(((x, y)) => vec2(F32(x), F32(y)) * 0.15 + vec2(55, 35)), tool)
+    world.step()
+  }
+
+  expect Set.of(world.bodies.keys()) == Set.of(world.dish.cells.keys())
+  for _, cell in world.dish.cells {
+    expect shape.pieces(cell.shape.spots.size, cell.shape.links).count == 1
+  }
+}
