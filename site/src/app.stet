@@ -1,56 +1,60 @@
-// The page: it steps the world 60 times a second, and draws it on each frame.
+// The page: the dish, its tools, and a notebook beside it.
 import browser
-import gpu
-import graphics
-import ./picture
-import ./specimens
-import ./world { World, steps_a_second }
+import shading { Vec2, vec2 }
+import widgets/shortcuts
+import widgets/tooltips
+import ./controls { Slides, Toolbar }
+import ./session
 
-const step_ms = 1000.0 / F64(steps_a_second)
-
-var screen: HTMLCanvasElement? = none
-var has_gpu: Bool? = none
-
-// A browser may take its GPU away, as after a long sleep, and then have none for a while.
-task find_gpu {
-  loop {
-    @has_gpu = await gpu.start()
-    if @has_gpu == true {
-      await gpu.lost()
-      @has_gpu = none
-    }
-
-    await sleep(2s)
-  }
-}
-
-// The world keeps nothing on the GPU, so it outlives one.
-task play {
-  run while @screen is some(canvas)
-
-  var world = World()
-  specimens.lay_out(edit world, :sampler)
-  var last_frame = await Window.next_frame(), unspent = step_ms / 4.0
-  loop {
-    now = await Window.next_frame()
-
-    // Steps are all the same length. A hidden tab gets no frames, so the gap is limited.
-    unspent = min(unspent + now - last_frame, 4.25 * step_ms)
-    last_frame = now
-    graphics.resize_to_display(canvas)
-    world.resize(F32(max(canvas.width, 1)) / F32(max(canvas.height, 1)))
-    while unspent >= step_ms {
-      world.step()
-      unspent -= step_ms
-    }
-
-    if @has_gpu == true { picture.draw(world, canvas) }
-  }
-}
+var keys = shortcuts.Listener()
 
 view Page() {
-  <main>
-    <canvas role="img" aria-label="A dish of cells" on.mount={@screen = element}></canvas>
-    if @has_gpu == false { <p>"This page needs WebGPU."</p> }
+  <main
+    class="lab dark"
+    on.keydown={if @keys.press(event, controls.commands) is some(id) { controls.run(id) }}
+  >
+    <header>
+      <h1>"Finding the Cell's Middle"</h1>
+      <p>
+        <b class="min_d">"MinD"</b>
+        " sticks to a cell's lining, and "
+        <b class="min_e">"MinE"</b>
+        " pries it loose. The place that their waves visit least becomes "
+        <b class="wall">"the dividing wall"</b>
+        "."
+      </p>
+    </header>
+    <div class="bench">
+      <Dish/>
+      <p class="hint" role="status">
+        if session.has_gpu == false {
+          "This page needs WebGPU."
+        } else {
+          {session.settings.tool.hint}
+        }
+      </p>
+      <Toolbar/>
+    </div>
+    <aside>
+      <Slides/>
+    </aside>
+    <tooltips.Tooltips/>
   </main>
+}
+
+view Dish() {
+  <canvas
+    role="img"
+    aria-label="A dish of cells, with waves of protein sweeping through them"
+    on.mount={await session.play(element)}
+    on.pointerdown={if event.button == 0 { session.send(:press(point_of(event))) }}
+    on.pointermove={session.send(:move(point_of(event)))}
+    on.pointerup={session.send(:release)}
+    on.pointercancel={session.send(:release)}
+    on.pointerleave={session.send(:leave)}
+  ></canvas>
+}
+
+fn point_of(event: PointerEvent) -> Vec2 {
+  vec2(F32(event.x / max(event.width, 1.0)), F32(event.y / max(event.height, 1.0)))
 }

@@ -1,56 +1,132 @@
-import test_tabs { BrowserTab, TestColor, css, open_blank_tab, open_tab, wait }
+import test_tabs { BrowserTab, TestColor, css, open_tab, role, wait }
+import ./eyes {
+  brightness, color_at, colors_along, draw_rod, hold, is_dark, is_gold, is_min_d, is_min_e, look,
+  open_dish, open_empty_dish, point_at,
+}
 
 with test_tabs
 
-const canvas = css("canvas")
+const fill_switch = "Fill what I draw with both proteins"
 
-// The GPU is drawn in software, so nothing is drawn until a test looks.
-fn open_dish() -> BrowserTab {
-  tab = open_blank_tab()
-  tab.add_gpu()
-  tab.resize(900, 600)
-  tab.set_frame_rate(15)
-  tab.set_gpu_drawing(false)
-  tab.visit("/")
-  tab
+fn span(from: Int, to: Int, stride: Int = 1) -> List<Int> {
+  List.filled_by((to - from) / stride + 1, k => from + k * stride)
 }
 
-fn look(tab: BrowserTab) {
-  tab.set_gpu_drawing(true)
-  wait(140ms)
-  tab.set_gpu_drawing(false)
-}
-
-// The pixel that shows a place in the dish, which is at least 150 by 110 patches.
-fn pixel_of(tab: BrowserTab, x: F64, y: F64) -> (F64, F64) {
-  box = tab.bounding_box(canvas)
-  scale = min(box.width / 150.0, box.height / 110.0)
-  (box.width / 2.0 + x * scale, box.height / 2.0 + y * scale)
-}
-
-fn color_at(tab: BrowserTab, x: F64, y: F64) -> TestColor {
-  (across, down) = pixel_of(tab, x, y)
-  tab.color_at(canvas, across, down)
-}
-
-// The colors at each patch along a level line.
-fn colors_along(tab: BrowserTab, xs: [Int], y: F64) -> List<TestColor> {
-  xs.map(x => color_at(tab, F64(x), y))
-}
-
-fn is_min_d(color: TestColor) -> Bool { color.g > 110 and color.g > color.r + 50 }
-fn is_min_e(color: TestColor) -> Bool { color.r > 130 and color.r > color.g + 50 }
-fn is_dark(color: TestColor) -> Bool { max(color.r, color.g) < 60 }
-
-test "both proteins show in the round cell, and the dish beside it is dark" {
+test "the first screen has both proteins in the round cell, and a dark dish beside it" {
+  set_time_limit(2m)
   tab = open_dish()
-  wait(4s)
   look(tab)
-  across_cell = colors_along(tab, List.filled_by(18, k => 8 + 3 * k), -14.0)
+  across_cell = colors_along(tab, span(5, 65, 3), -16.0) + colors_along(tab, span(11, 59, 3), -32.0)
   expect across_cell.any(is_min_d) and across_cell.any(is_min_e)
   expect is_dark(color_at(tab, -66.0, -10.0))
 }
 
+test "a cell appears where it's drawn, shows what's poured in, and can be rinsed away" {
+  set_time_limit(2m)
+  tab = open_empty_dish()
+  tab.click(fill_switch)
+  draw_rod(tab, 30.0, 20.0)
+  look(tab)
+  edge = List.filled_by(12, k => color_at(tab, 30.0, 12.0 + F64(k) * 0.25))
+  expect edge.any(color => brightness(color) > 250)
+  expect is_dark(color_at(tab, 30.0, 20.0))
+
+  tab.click("Pour MinD")
+  hold(tab, 18.0, 20.0, 2s)
+  tab.hover(css("h1"))
+  wait(1s)
+  look(tab)
+  expect is_min_d(color_at(tab, 18.0, 20.0)) and is_dark(color_at(tab, 18.0, -20.0))
+  expect not colors_along(tab, span(14, 46, 2), 20.0).any(is_min_e)
+
+  tab.press("4")
+  hold(tab, 40.0, 20.0, 140ms)
+  wait(1s)
+  look(tab)
+  expect is_dark(color_at(tab, 18.0, 20.0))
+}
+
+test "a ring follows the pointer, in the color of the pipette's protein" {
+  set_time_limit(2m)
+  tab = open_empty_dish()
+  tab.click("Pour MinE")
+  expect tab.has_text(role(:status), "pries MinD loose")
+  point_at(tab, -30.0, 10.0)
+  look(tab)
+  expect is_min_e(color_at(tab, -35.0, 10.0)) and is_dark(color_at(tab, -30.0, 10.0))
+}
+
+test "pausing holds the waves still" {
+  set_time_limit(2m)
+  tab = open_empty_dish()
+  draw_rod(tab, 0.0, 0.0)
+  wait(2s)
+  tab.press("p")
+  look(tab)
+  before = colors_along(tab, span(-15, 15, 5), 0.0)
+  wait(1s)
+  look(tab)
+  expect colors_along(tab, span(-15, 15, 5), 0.0) == before
+  tab.click("Play")
+  wait(1s)
+  look(tab)
+  expect colors_along(tab, span(-15, 15, 5), 0.0) != before
+}
+
+// The rod drifts by a few patches while it's watched. Taking the darker of two rows leaves out
+// specks.
+fn across_middle(tab: BrowserTab) -> List<TestColor> {
+  List.filled_by(41, k => {
+    (upper, lower) =
+      (color_at(tab, -28.0 + F64(k) * 0.35, 10.0), color_at(tab, -28.0 + F64(k) * 0.35, 10.7))
+    if brightness(upper) < brightness(lower) { upper } else { lower }
+  })
+}
+
+// Whether there's a dark stretch with a bright edge close by on each side.
+fn has_gap(colors: [TestColor]) -> Bool {
+  List.filled_by(colors.size - 20, k => k + 10).any(k => {
+    edge = brightness(colors[k]) + 120
+    colors[k - 10..k].any(c => brightness(c) > edge)
+      and colors[k..k + 10].any(c => brightness(c) > edge)
+  })
+}
+
+test "a rod gets a golden wall at its middle, and parts there" {
+  set_time_limit(3m)
+  tab = open_empty_dish()
+  draw_rod(tab, -20.0, 10.0)
+  wait(5s)
+  look(tab)
+  whole = across_middle(tab)
+  expect not whole.any(is_gold) and not has_gap(whole)
+
+  wait(13s)
+  look(tab)
+  expect colors_along(tab, span(-23, -17), 10.0).any(is_gold)
+  expect not colors_along(tab, span(-36, -26, 2) + span(-14, -4, 2), 10.0).any(is_gold)
+
+  wait(6s)
+  look(tab)
+  parted = across_middle(tab)
+  expect not parted.any(is_gold) and has_gap(parted)
+}
+
+test "the cells outlive a lost GPU" {
+  set_time_limit(2m)
+  tab = open_empty_dish()
+  draw_rod(tab, 0.0, 0.0)
+  wait(1500ms)
+  tab.click("Pause")
+  look(tab)
+  before = color_at(tab, 5.0, 0.0)
+  tab.lose_gpu(missing_for: 1s)
+  wait(5s)
+  look(tab)
+  expect color_at(tab, 5.0, 0.0) == before and not is_dark(before)
+}
+
 test "a browser with no GPU is told so" {
-  expect open_tab("/").is_visible("This page needs WebGPU.")
+  tab = open_tab("/")
+  expect tab.texts(role(:status)) == ["This page needs WebGPU."]
 }

@@ -3,9 +3,9 @@ import browser
 import gpu
 import graphics { Fragment, Frame, Texture }
 import shading { Camera2d, Rgb, Vec2, exp, noise, rgb, smoothstep, transparent, vec2 }
+import ./lab { Lab }
 import ./stain { Scope, line }
 import ./tiles { Texel, Tile }
-import ./world { World }
 
 const bench = rgb(0.0018, 0.0027, 0.0056)
 const agar = rgb(0.004, 0.009, 0.02)
@@ -14,12 +14,16 @@ const glass = rgb(0.03, 0.06, 0.11)
 // The glow is blurred, so it needs few pixels.
 const glow_pixels = 144
 
-pub fn draw(world: World, canvas: HTMLCanvasElement) {
+pub fn draw(lab: Lab, canvas: HTMLCanvasElement) {
+  world = lab.world
   var frame = Frame.new(canvas)
   camera = Camera2d { top_left: world.size * -0.5, size: world.size }
   scope = Scope { seconds: world.seconds(), pixel: camera.size.y / F32(frame.height) }
   sheet = tiles.sheet_of(world)
   (cells, texels) = (gpu.Buffer.of(sheet.tiles), gpu.Buffer.of(sheet.texels))
+  var rings = world.ripples.map(ripple => ripple.ring())
+  if lab.hand.tip() is some(tip) { rings.push(tip) }
+
   glow = draw_glow(edit frame, camera, cells, texels)
 
   frame.render_to_screen(bench, (edit pass) => {
@@ -45,7 +49,7 @@ pub fn draw(world: World, canvas: HTMLCanvasElement) {
       (pixel, thread) => thread.color_at(pixel.position_2d(), texels, scope),
     )
     pass.draw_quads(
-      gpu.Buffer.of(world.ripples.map(ripple => ripple.ring())),
+      gpu.Buffer.of(rings),
       :add,
       ring => ring.quad(),
       (pixel, ring) => ring.color_at(pixel.position_2d(), scope),

@@ -26,7 +26,7 @@ pub data Specimen { spots: List<Spot>, at: Vec2, angle: F32 = 0, dose: Amounts =
 pub fn specimens_on(slide: Slide) -> List<Specimen> {
   match slide {
     :sampler => [
-      Specimen { spots: whirl(33), at: vec2(35, -16), dose: rich_dose },
+      Specimen { spots: whirl(32.5), at: vec2(35, -16), dose: rich_dose },
       Specimen { spots: arc(52, 1.4), at: vec2(32, -11), angle: 0.85 },
       Specimen { spots: star(3, 24, 7.5), at: vec2(-42, 20), angle: 0.2 },
       Specimen { spots: rod(38), at: vec2(-46, -34), angle: -0.3 },
@@ -40,10 +40,10 @@ pub fn specimens_on(slide: Slide) -> List<Specimen> {
       Specimen { spots: rod(68), at: vec2(25, -1), angle: -0.1 },
       Specimen { spots: rod(118), at: vec2(0, 31), angle: 0.04 },
     ]
-    :spiral => [Specimen { spots: whirl(43), at: vec2(0, 0), dose: rich_dose }]
+    :spiral => [Specimen { spots: whirl(43.5), at: vec2(0, 0), dose: rich_dose }]
     :rings => [
       Specimen { spots: arc(35, tau), at: vec2(-24, 0) },
-      Specimen { spots: whirl(13), at: vec2(-24, 0) },
+      Specimen { spots: whirl(13.5), at: vec2(-24, 0) },
       Specimen { spots: arc(17, tau), at: vec2(45, 18) },
       Specimen { spots: rod(36), at: vec2(43, -27), angle: 0.4 },
     ]

@@ -1,0 +1,78 @@
+// Helpers for tests that look at the page.
+import test_tabs { BrowserTab, TestColor, css, open_blank_tab, wait }
+
+pub const canvas = css("canvas")
+
+// The GPU is drawn in software, so nothing is drawn until a test looks.
+pub fn open_dish() -> BrowserTab {
+  tab = open_blank_tab()
+  tab.add_gpu()
+  tab.resize(960, 560)
+  tab.set_frame_rate(15)
+  tab.set_gpu_drawing(false)
+  tab.visit("/")
+  tab
+}
+
+pub fn look(tab: BrowserTab) {
+  tab.set_gpu_drawing(true)
+  wait(140ms)
+  tab.set_gpu_drawing(false)
+}
+
+// The pixel that shows a place in the dish, which is at least 150 by 110 patches.
+fn pixel_of(tab: BrowserTab, x: F64, y: F64) -> (F64, F64) {
+  box = tab.bounding_box(canvas)
+  scale = min(box.width / 150.0, box.height / 110.0)
+  (box.width / 2.0 + x * scale, box.height / 2.0 + y * scale)
+}
+
+pub fn color_at(tab: BrowserTab, x: F64, y: F64) -> TestColor {
+  (across, down) = pixel_of(tab, x, y)
+  tab.color_at(canvas, across, down)
+}
+
+// The colors at each patch along a level line.
+pub fn colors_along(tab: BrowserTab, xs: [Int], y: F64) -> List<TestColor> {
+  xs.map(x => color_at(tab, F64(x), y))
+}
+
+pub fn is_min_d(color: TestColor) -> Bool { color.g > 110 and color.g > color.r + 50 }
+pub fn is_min_e(color: TestColor) -> Bool { color.r > 130 and color.r > color.g + 50 }
+pub fn is_dark(color: TestColor) -> Bool { max(color.r, color.g) < 60 }
+
+pub fn is_gold(color: TestColor) -> Bool {
+  color.r > 200 and color.g > 160 and color.b < color.g - 25
+}
+
+pub fn brightness(color: TestColor) -> Int { color.r + color.g + color.b }
+
+pub fn open_empty_dish() -> BrowserTab {
+  tab = open_dish()
+  tab.click("An empty dish")
+  wait(140ms)
+  tab
+}
+
+pub fn point_at(tab: BrowserTab, x: F64, y: F64) {
+  (across, down) = pixel_of(tab, x, y)
+  tab.point_at(canvas, across, down)
+}
+
+pub fn hold(tab: BrowserTab, x: F64, y: F64, time: Duration) {
+  point_at(tab, x, y)
+  tab.pointer_down()
+  wait(time)
+  tab.pointer_up()
+  wait(70ms)
+}
+
+// Draws a level rod, which reaches 18.8 patches each way from this middle.
+pub fn draw_rod(tab: BrowserTab, x: F64, y: F64) {
+  point_at(tab, x - 12.0, y)
+  tab.pointer_down()
+  point_at(tab, x + 12.0, y)
+  tab.pointer_up()
+  tab.hover(css("h1"))
+  wait(70ms)
+}

@@ -1,0 +1,64 @@
+// Everything that's going on: the world, and the student's hand in it. It knows nothing of the
+// page.
+import shading { Vec2 }
+import ./hand { Hand, Tool }
+import ./specimens { Slide }
+import ./world { World }
+
+// `steps` is how many the world takes in a sixtieth of a second.
+pub table Speed | label: Str | steps: Int {
+  paused        | "Pause"    | 0
+  normal        | "Play"     | 1
+  fast          | "Fast"     | 3
+}
+
+// What the controls are set to.
+pub data Settings { tool: Tool = :draw, speed: Speed = :normal, fills: Bool = true }
+
+// Something that the student did. A point runs from (0, 0) to (1, 1) across the picture.
+pub type Order = press(Vec2) | move(Vec2) | release | leave | show(Slide) | clear
+
+// `slide` is the one that the dish started from, if any.
+pub type Lab { pub readonly world: World, pub readonly hand: Hand, pub readonly slide: Slide? }
+
+// The first picture is of cells that are already filled and alive.
+const head_start = 350
+
+pub fn Lab.new(aspect: F32) -> Lab {
+  var lab = Lab { world: World(), hand: Hand(), slide: none }
+  lab.resize(aspect)
+  lab.start_over(:sampler)
+  for _ in 0..head_start { lab.world.step() }
+
+  lab
+}
+
+pub fn Lab.resize(edit self, aspect: F32) { @world.resize(aspect) }
+
+pub fn Lab.obey(edit self, order: Order, settings: Settings) {
+  (@hand.tool, @hand.fills) = (settings.tool, settings.fills)
+  match order {
+    :press(point) => @hand.press(edit @world, @place_of(point))
+    :move(point) => @hand.place = @place_of(point)
+    :release => @hand.release(edit @world)
+    :leave => @hand.place = none
+    :show(slide) => @start_over(slide)
+    :clear => @start_over(none)
+  }
+}
+
+fn Lab.place_of(self, point: Vec2) -> Vec2 { (point.map(shading.saturate) - 0.5) * @world.size }
+
+fn Lab.start_over(edit self, slide: Slide?) {
+  aspect = @world.size.x / @world.size.y
+  (@world, @hand, @slide) = (World(), Hand(), slide)
+  @world.resize(aspect)
+  if slide is some(chosen) { specimens.lay_out(edit @world, chosen) }
+}
+
+// A sixtieth of a second.
+pub fn Lab.step(edit self, settings: Settings) {
+  @hand.tool = settings.tool
+  @hand.work(edit @world)
+  for _ in 0..settings.speed.steps { @world.step() }
+}

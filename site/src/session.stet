@@ -1,0 +1,64 @@
+// The page's state, and the loop that steps the lab and draws it. Handlers leave orders here, which
+// the loop carries out before the next frame.
+import browser
+import gpu
+import graphics
+import ./hand { Tool }
+import ./lab { Lab, Order, Settings, Speed }
+import ./picture
+import ./world { steps_a_second }
+
+const step_ms = 1000.0 / F64(steps_a_second)
+
+// On a slow machine the world slows down, and the page keeps answering.
+const most_steps_a_frame = 4
+
+pub var has_gpu: Bool? = none
+pub var settings = Settings {}
+var orders: List<Order> = []
+
+pub fn send(order: Order) { @orders.push(order) }
+pub fn set_tool(tool: Tool) { @settings.tool = tool }
+pub fn set_speed(speed: Speed) { @settings.speed = speed }
+pub fn set_fills(fills: Bool) { @settings.fills = fills }
+
+// A browser may take its GPU away, as after a long sleep, and then have none for a while.
+task find_gpu {
+  loop {
+    @has_gpu = await gpu.start()
+    if @has_gpu == true {
+      await gpu.lost()
+      @has_gpu = none
+    }
+
+    await sleep(2s)
+  }
+}
+
+// The lab keeps nothing on the GPU, so it outlives one.
+pub fn play(canvas: HTMLCanvasElement) {
+  var last_frame = await Window.next_frame(), unspent = step_ms / 4.0
+  var lab = Lab(fit(canvas))
+  loop {
+    now = await Window.next_frame()
+    unspent = min(unspent + now - last_frame, (F64(most_steps_a_frame) + 0.25) * step_ms)
+    last_frame = now
+    lab.resize(fit(canvas))
+    if not @orders.is_empty() {
+      for order in replace(edit @orders, []) { lab.obey(order, @settings) }
+    }
+
+    while unspent >= step_ms {
+      lab.step(@settings)
+      unspent -= step_ms
+    }
+
+    if @has_gpu == true { picture.draw(lab, canvas) }
+  }
+}
+
+// Gives the canvas as many pixels as it covers, and returns its width over its height.
+fn fit(canvas: HTMLCanvasElement) -> F32 {
+  graphics.resize_to_display(canvas)
+  F32(max(canvas.width, 1)) / F32(max(canvas.height, 1))
+}
