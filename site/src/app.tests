@@ -112,6 +112,17 @@ test "a rod gets a golden wall at its middle, and parts there" {
   expect not parted.any(is_gold) and has_gap(parted)
 }
 
+test "a rod's averages are high at both ends, with an orange valley between" {
+  set_time_limit(2m)
+  tab = open_empty_dish()
+  draw_rod(tab, 0.0, 0.0)
+  tab.click("Averages")
+  wait(9s)
+  look(tab)
+  for end in colors_along(tab, [-14, 14], 0.0) { expect end.g > end.r + 40 and end.b > end.r + 60 }
+  expect colors_along(tab, span(-6, 6), 0.0).count(color => color.r > color.b + 80) >= 3
+}
+
 test "the cells outlive a lost GPU" {
   set_time_limit(2m)
   tab = open_empty_dish()

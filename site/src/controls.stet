@@ -6,7 +6,7 @@ import ./lab { Speed }
 import ./session
 import ./specimens { Slide }
 
-pub type Action = use_tool(Tool) | toggle_pause
+pub type Action = use_tool(Tool) | toggle_pause | toggle_averages
 
 pub const commands: List<shortcuts.Command<Action>> = [
   shortcuts.Command { id: :use_tool(:draw), label: "Draw", keys: "1" },
@@ -14,11 +14,13 @@ pub const commands: List<shortcuts.Command<Action>> = [
   shortcuts.Command { id: :use_tool(:pour_min_e), label: "Pour MinE", keys: "3" },
   shortcuts.Command { id: :use_tool(:rinse), label: "Rinse", keys: "4" },
   shortcuts.Command { id: :toggle_pause, label: "Pause or play", keys: "p" },
+  shortcuts.Command { id: :toggle_averages, label: "Waves or averages", keys: "a" },
 ]
 
 pub fn run(chosen: Action) {
   match chosen {
     :use_tool(tool) => session.set_tool(tool)
+    :toggle_averages => session.show_averages(not session.settings.shows_averages)
     :toggle_pause =>
       session.set_speed(if session.settings.speed == :paused { :normal } else { :paused })
   }
@@ -41,6 +43,18 @@ pub view Toolbar() {
             :rinse => <Icon name={icons.eraser}/>
           }
           {tool.label}
+        </button>
+      }
+    </div>
+    <div class="segmented" role="group" aria-label="View">
+      for (label, is_averages) in [("Waves", false), ("Averages", true)] key is_averages {
+        <button
+          aria-pressed={session.settings.shows_averages == is_averages}
+          data-tip="Switch between the waves and their time average"
+          data-tip-keys="A"
+          on.click={session.show_averages(is_averages)}
+        >
+          {label}
         </button>
       }
     </div>

@@ -13,13 +13,23 @@ pub table Speed | label: Str | steps: Int {
 }
 
 // What the controls are set to.
-pub data Settings { tool: Tool = :draw, speed: Speed = :normal, fills: Bool = true }
+pub data Settings {
+  tool: Tool = :draw,
+  speed: Speed = :normal,
+  fills: Bool = true,
+  shows_averages: Bool = false,
+}
 
 // Something that the student did. A point runs from (0, 0) to (1, 1) across the picture.
 pub type Order = press(Vec2) | move(Vec2) | release | leave | show(Slide) | clear
 
-// `slide` is the one that the dish started from, if any.
-pub type Lab { pub readonly world: World, pub readonly hand: Hand, pub readonly slide: Slide? }
+// `slide` is the one that the dish started from, if any. `averaging` fades between the two views.
+pub type Lab {
+  pub readonly world: World,
+  pub readonly hand: Hand,
+  pub readonly slide: Slide?,
+  pub readonly averaging: F32 = 0,
+}
 
 // The first picture is of cells that are already filled and alive.
 const head_start = 350
@@ -59,6 +69,7 @@ fn Lab.start_over(edit self, slide: Slide?) {
 // A sixtieth of a second.
 pub fn Lab.step(edit self, settings: Settings) {
   @hand.tool = settings.tool
+  @averaging = shading.saturate(@averaging + (if settings.shows_averages { 0.06 } else { -0.06 }))
   @hand.work(edit @world)
   for _ in 0..settings.speed.steps { @world.step() }
 }

@@ -18,7 +18,12 @@ pub fn draw(lab: Lab, canvas: HTMLCanvasElement) {
   world = lab.world
   var frame = Frame.new(canvas)
   camera = Camera2d { top_left: world.size * -0.5, size: world.size }
-  scope = Scope { seconds: world.seconds(), pixel: camera.size.y / F32(frame.height) }
+  scope = Scope {
+    seconds: world.seconds(),
+    pixel: camera.size.y / F32(frame.height),
+    averaging: lab.averaging,
+  }
+
   sheet = tiles.sheet_of(world)
   (cells, texels) = (gpu.Buffer.of(sheet.tiles), gpu.Buffer.of(sheet.texels))
   var rings = world.ripples.map(ripple => ripple.ring())
@@ -32,7 +37,7 @@ pub fn draw(lab: Lab, canvas: HTMLCanvasElement) {
       pixel => dish_color(
         pixel.position_2d(),
         camera.size,
-        pixel.sample(glow, pixel.uv).rgb(),
+        pixel.sample(glow, pixel.uv).rgb() * (1 - scope.averaging * 0.8),
         scope,
       )
     )

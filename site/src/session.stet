@@ -20,6 +20,7 @@ var orders: List<Order> = []
 pub fn send(order: Order) { @orders.push(order) }
 pub fn set_tool(tool: Tool) { @settings.tool = tool }
 pub fn set_speed(speed: Speed) { @settings.speed = speed }
+pub fn show_averages(is_shown: Bool) { @settings.shows_averages = is_shown }
 pub fn set_fills(fills: Bool) { @settings.fills = fills }
 
 // A browser may take its GPU away, as after a long sleep, and then have none for a while.

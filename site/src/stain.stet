@@ -2,16 +2,18 @@
 import gpu
 import graphics { Fragment }
 import shading {
-  Rgb, Rgba, Vec2, clamp, direction, exp, ln, noise, rgb, saturate, smoothstep, vec2,
+  Rgb, Rgba, Vec2, clamp, direction, exp, fract, ln, noise, rgb, saturate, smoothstep, vec2,
 }
-import ./palette { envelope, min_d_color, min_e_color }
+import ./palette { envelope, gold, min_d_color, min_e_color }
 import ./tiles { Texel, Tile }
+import ./watch { clear_percent }
 
 const contested = rgb(0.13, 0.2, 1)
 const cytoplasm = rgb(0.003, 0.005, 0.022)
 
-// `pixel` is the width of one of the screen's pixels, in patches.
-pub data Scope { seconds: F32, pixel: F32 }
+// `pixel` is the width of one of the screen's pixels, in patches. As `averaging` goes from 0.0 to
+// 1.0, the waves give way to their time average.
+pub data Scope { seconds: F32, pixel: F32, averaging: F32 }
 
 // The light that the attached proteins give off. It passes through violet as MinE takes over,
 // since an even mix of their own colors would be gray.
@@ -36,20 +38,37 @@ pub fn color_at(pixel: Fragment, tile: Tile, texels: gpu.Buffer<Texel>, scope: S
   texel = tile.sample(texels, point)
   depth = depth_of(texel.cover)
   (across, down) = pixel.gradients_of(vec2(depth, 0))
+  chart = chart_of(texel.visits, pixel.width_of(_ => texel.visits))
   inward = vec2(across.x, down.x).normalize_or_zero()
 
   // The lining curves away at the edge, so the eye looks through more of it there.
-  glow = glow_of(texel)
+  glow = glow_of(texel) * (1 - scope.averaging * 0.85)
   edge_on = exp(-max(depth - 0.4, 0) * 1.3)
   body =
     interior(point, texel, scope) + glow * (0.62 + edge_on * 1.1) + molecules(point, texel, scope)
   glint = saturate(inward.dot(vec2(0.55, 0.83))).powi(6) * line(depth - 1.7, 0.55) * 0.1
   skin = line(depth - 0.1, max(0.2, scope.pixel * 0.8))
-  lit = body + envelope * (glint + edge_on * 0.035) + (envelope * 0.55 + glow * 1.2) * skin
+  lit = body * (1 - scope.averaging * 0.9)
+    + chart * scope.averaging
+    + envelope * (glint + edge_on * 0.035)
+    + (envelope * 0.55 + glow * 1.2) * skin
 
   inside = smoothstep(-scope.pixel, scope.pixel, depth + 0.15)
   shadow = smoothstep(-4.5, 0, depth).powi(2) * 0.45
   (expose(lit) * inside).with_alpha(max(inside, shadow))
+}
+
+// A contour map of the time average, which is orange where that's low enough to divide. `blur` is
+// how much it changes across one pixel.
+fn chart_of(visits: F32, blur: F32) -> Rgb {
+  clear = F32(clear_percent) / 100
+  height = saturate((visits - 0.65) / 0.75)
+  land = rgb(0.004, 0.008, 0.07).mix(rgb(0.005, 0.3, 0.4), height.powi(2))
+  valley = rgb(0.32, 0.035, 0.025).mix(rgb(1, 0.26, 0.02), smoothstep(clear, 0.6, visits))
+  width = blur * 0.7 + 0.0001
+  contour = line((fract(visits * 10) - 0.5).abs() / 10 - 0.05, width) * smoothstep(0, 0.0005, blur)
+  land.mix(valley, smoothstep(clear + width, clear - width, visits)) * (1 + contour * 0.8)
+    + gold * (line(visits - clear, width) * 0.5)
 }
 
 // Lets bright colors fade gently toward white.

@@ -8,8 +8,9 @@ import ./figure { point_of }
 import ./threads { Thread }
 import ./world { World }
 
-// The proteins are measured in usual doses of MinD.
-pub data Texel { cover: F32, stuck: F32, pairs: F32, free_d: F32, free_e: F32 }
+// The proteins are measured in usual doses of MinD. `visits` is the time average of attached MinD,
+// where 1.0 is that of the whole lining.
+pub data Texel { cover: F32, stuck: F32, pairs: F32, free_d: F32, free_e: F32, visits: F32 }
 pub Texel is vector
 
 // A cell's texels start at `first`, and the first of them is at `corner` in its own lattice.
@@ -48,8 +49,17 @@ fn Sheet.add(edit self, cell: Cell, body: Body) {
       pairs: F32(patch.pairs) * scale,
       free_d: F32(patch.free(:min_d)) * scale,
       free_e: F32(patch.free(:min_e)) * scale,
+      visits: visits_at(cell, at),
     })
   }
+}
+
+fn visits_at(cell: Cell, at: Int) -> F32 {
+  if cell.watch is some(watch) and watch.overall > 0 {
+    return F32(watch.exposure[at]) / F32(watch.overall)
+  }
+
+  1
 }
 
 // The quad stops a texel short on each side, so that `sample` never reads another cell's.
@@ -84,7 +94,8 @@ fn row(texels: gpu.Buffer<Texel>, middle: i32, part: F32) -> Texel {
 }
 
 fn texel(texels: gpu.Buffer<Texel>, number: i32) -> Texel {
-  texels.items().get(number) else Texel { cover: 0, stuck: 0, pairs: 0, free_d: 0, free_e: 0 }
+  texels.items().get(number)
+    else Texel { cover: 0, stuck: 0, pairs: 0, free_d: 0, free_e: 0, visits: 0 }
 }
 
 // A quadratic B-spline, for `part` from -0.5 to 0.5.
