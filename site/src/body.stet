@@ -1,8 +1,10 @@
-// What a cell has that the rules don't care about: where it lies in the dish, and how it looks.
+// What a cell has that the rules don't care about: where it lies in the dish, how it looks, and a
+// record of its pulse.
 import shading { Vec2, direction, vec2 }
 import ./figure
 import ./groove { Groove }
 import ./outline { Bounds, Outline }
+import ./rhythm { Rhythm }
 import ./shape { Spot }
 
 // Places a cell's own lattice in the dish: its point `pivot` is at `at`, and it's turned about
@@ -23,6 +25,7 @@ pub data Body {
   feelers: List<Feeler>,
   reach: F32,  // How far it extends from its pivot.
   area: F32,
+  rhythm: Rhythm,
   groove: Groove = Groove {},
   velocity: Vec2 = Vec2.zero(),  // In patches for each step.
   spin: F32 = 0,                 // In radians for each step.
@@ -42,6 +45,7 @@ pub fn Body.new(spots: [Spot], pose: Pose) -> Body {
     reach: feelers.map(feeler => (feeler.point - pivot).length()).max() else 0,
     feelers,
     area: F32(spots.size),
+    rhythm: Rhythm(spots),
   }
 }
 

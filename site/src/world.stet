@@ -7,6 +7,7 @@ import ./jostle
 import ./outline
 import ./palette
 import ./patch { Protein }
+import ./rhythm
 import ./ripples { Ring, Ripple }
 import ./shape { Spot }
 import ./stock { Amounts }
@@ -131,7 +132,9 @@ pub fn World.step(edit self) {
   for id in @dish.cells.keys() { @divide_if_ready(id) }
 
   for id, edit body in @bodies {
-    if @dish.cells.get(id) is some(cell) { body.groove.follow(cell, body.outline) }
+    cell = @dish.cells.get(id) else continue
+    body.groove.follow(cell, body.outline)
+    if @steps % rhythm.steps_a_sample == 0 { body.rhythm.listen(cell.stock.patches) }
   }
 
   jostle.step(edit @bodies, @size, @seconds())

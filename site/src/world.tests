@@ -33,3 +33,11 @@ test "a rod pinches in at its middle, and its daughters start where its halves w
     expect (daughter.pose.at - mother.pose.to_dish(vec2(F32(k * 18 - 9), 0))).length() < 1.2
   }
 }
+
+test "both daughters keep a rhythm, and each has her own" {
+  var world = with_rod(Pose {})
+  for _ in 0..2700 { world.step() }
+  periods = world.bodies.values().map(body => body.rhythm.period() else 0)
+  expect periods.size == 2 and periods.all(period => 150 < period < 300)
+  expect periods[0] != periods[1]
+}
