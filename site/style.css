@@ -34,8 +34,26 @@ canvas { width: 100%; height: 100%; touch-action: none; cursor: crosshair; }
 .toolbar { display: flex; flex-wrap: wrap; justify-content: center; gap: 0.5rem 1rem; }
 
 aside { grid-area: notes; overflow-y: auto; padding: 0 1.2rem 0 0.8rem; }
-aside section { display: grid; gap: 0.55rem; padding: 0.85rem 0; border-top: 1px solid var(--rule); }
+aside section { display: grid; gap: 0.55rem; padding: 0.75rem 0; border-top: 1px solid var(--rule); }
 .slides { display: flex; flex-wrap: wrap; gap: 0.35rem; }
+aside p, figure { margin: 0; }
+h2, .tally p { display: flex; justify-content: space-between; align-items: baseline; gap: 0.5rem; }
+h2 small, figcaption, .tally .muted, .shares { font-size: 0.86rem; font-weight: 400; color: var(--muted-foreground); }
+
+/* These change many times a second, and mustn't move what's around them. */
+.tally, .shares { font-variant-numeric: tabular-nums; }
+.status-line { min-height: 2lh; }
+
+figure svg { display: block; width: 100%; border-bottom: 1px solid var(--rule); }
+figcaption { margin-top: 0.15rem; text-align: start; }
+.bars rect { fill: #1d5f70; }
+.bars .lowest { fill: var(--wall); }
+.bars line { stroke: var(--wall); stroke-dasharray: 3 3; opacity: 0.7; }
+.pulse polyline { fill: none; stroke: currentColor; stroke-width: 1.5; stroke-linejoin: round; }
+
+.gauge { height: 5px; margin: 2px 0; border-radius: 3px; overflow: hidden; background: color-mix(in srgb, currentColor 22%, transparent); }
+.gauge div { height: 100%; background: currentColor; }
+.flasks { display: grid; grid-template-columns: 1fr 1fr; gap: 1rem; }
 
 @media (max-width: 50rem) {
   .lab { grid-template: "header" "bench" "notes" / minmax(0, 1fr); height: auto; }

@@ -4,6 +4,7 @@ import shading { Vec2, vec2 }
 import widgets/shortcuts
 import widgets/tooltips
 import ./controls { Slides, Toolbar }
+import ./notebook { CellPage, DishPage }
 import ./session
 
 var keys = shortcuts.Listener()
@@ -29,6 +30,8 @@ view Page() {
       <p class="hint" role="status">
         if session.has_gpu == false {
           "This page needs WebGPU."
+        } else if session.latest.is_full and session.settings.tool == :draw {
+          "The dish is full. Rinse a cell away to make room."
         } else {
           {session.settings.tool.hint}
         }
@@ -37,6 +40,8 @@ view Page() {
     </div>
     <aside>
       <Slides/>
+      <CellPage cell={session.latest.chosen}/>
+      <DishPage notes={session.latest}/>
     </aside>
     <tooltips.Tooltips/>
   </main>

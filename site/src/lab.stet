@@ -23,11 +23,13 @@ pub data Settings {
 // Something that the student did. A point runs from (0, 0) to (1, 1) across the picture.
 pub type Order = press(Vec2) | move(Vec2) | release | leave | show(Slide) | clear
 
-// `slide` is the one that the dish started from, if any. `averaging` fades between the two views.
+// `slide` is the one that the dish started from, if any. `averaging` fades between the two views,
+// and `chosen` is the cell that the notebook is about.
 pub type Lab {
   pub readonly world: World,
   pub readonly hand: Hand,
   pub readonly slide: Slide?,
+  pub readonly chosen: Int? = none,
   pub readonly averaging: F32 = 0,
 }
 
@@ -61,7 +63,7 @@ fn Lab.place_of(self, point: Vec2) -> Vec2 { (point.map(shading.saturate) - 0.5)
 
 fn Lab.start_over(edit self, slide: Slide?) {
   aspect = @world.size.x / @world.size.y
-  (@world, @hand, @slide) = (World(), Hand(), slide)
+  (@world, @hand, @slide, @chosen) = (World(), Hand(), slide, none)
   @world.resize(aspect)
   if slide is some(chosen) { specimens.lay_out(edit @world, chosen) }
 }
@@ -72,4 +74,18 @@ pub fn Lab.step(edit self, settings: Settings) {
   @averaging = shading.saturate(@averaging + (if settings.shows_averages { 0.06 } else { -0.06 }))
   @hand.work(edit @world)
   for _ in 0..settings.speed.steps { @world.step() }
+
+  @chosen = @choose()
+}
+
+// The notebook is open at the cell that was last pointed at. When that divides, it follows a
+// daughter.
+fn Lab.choose(self) -> Int? {
+  if @hand.place is some(place) and @world.cell_at(place) is some(id) { return id }
+  if @chosen is some(id) and @world.dish.cells.has(id) { return id }
+  if @world.last_division is some(division) and @chosen == division.mother {
+    return division.daughters.0
+  }
+
+  @world.dish.cells.keys().last()
 }

@@ -24,7 +24,7 @@ pub fn draw(lab: Lab, canvas: HTMLCanvasElement) {
     averaging: lab.averaging,
   }
 
-  sheet = tiles.sheet_of(world)
+  sheet = tiles.sheet_of(world, lab.chosen)
   (cells, texels) = (gpu.Buffer.of(sheet.tiles), gpu.Buffer.of(sheet.texels))
   var rings = world.ripples.map(ripple => ripple.ring())
   if lab.hand.tip() is some(tip) { rings.push(tip) }
@@ -57,7 +57,7 @@ pub fn draw(lab: Lab, canvas: HTMLCanvasElement) {
       gpu.Buffer.of(rings),
       :add,
       ring => ring.quad(),
-      (pixel, ring) => ring.color_at(pixel.position_2d(), scope),
+      (pixel, ring) => ring.color_at(pixel.position_2d(), camera.size, scope),
     )
   })
 }

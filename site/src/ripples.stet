@@ -1,5 +1,5 @@
 // Rings of light, which spread where a drop lands or a cell parts, and mark the tip of the tool.
-import shading { Quad, Rgb, Rgba, Vec2 }
+import shading { Quad, Rgb, Rgba, Vec2, smoothstep }
 import ./stain { Scope, line }
 
 pub data Ring { at: Vec2, radius: F32, color: Rgb }
@@ -20,7 +20,11 @@ pub fn Ripple.ring(self) -> Ring {
 
 pub fn Ring.quad(self) -> Quad { Quad.square(@at, @radius + 3) }
 
-pub fn Ring.color_at(self, place: Vec2, scope: Scope) -> Rgba {
+pub fn Ring.color_at(self, place: Vec2, dish_size: Vec2, scope: Scope) -> Rgba {
+  room = dish_size / 2 - place.abs()
+  in_dish = smoothstep(1, 3, min(room.x, room.y))
   outside = (place - @at).length() - @radius
-  @color.with_alpha(line(outside, max(0.16, scope.pixel)) * 0.8 + line(outside + 0.6, 1.3) * 0.1)
+  (@color * in_dish).with_alpha(
+    line(outside, max(0.16, scope.pixel)) * 0.8 + line(outside + 0.6, 1.3) * 0.1
+  )
 }

@@ -5,16 +5,19 @@ import gpu
 import graphics
 import ./hand { Tool }
 import ./lab { Lab, Order, Settings, Speed }
+import ./notes { Notes }
 import ./picture
 import ./world { steps_a_second }
 
 const step_ms = 1000.0 / F64(steps_a_second)
+const notes_ms = 60.0
 
 // On a slow machine the world slows down, and the page keeps answering.
 const most_steps_a_frame = 4
 
 pub var has_gpu: Bool? = none
 pub var settings = Settings {}
+pub var latest = Notes {}
 var orders: List<Order> = []
 
 pub fn send(order: Order) { @orders.push(order) }
@@ -39,7 +42,7 @@ task find_gpu {
 // The lab keeps nothing on the GPU, so it outlives one.
 pub fn play(canvas: HTMLCanvasElement) {
   var last_frame = await Window.next_frame(), unspent = step_ms / 4.0
-  var lab = Lab(fit(canvas))
+  var lab = Lab(fit(canvas)), next_notes = last_frame
   loop {
     now = await Window.next_frame()
     unspent = min(unspent + now - last_frame, (F64(most_steps_a_frame) + 0.25) * step_ms)
@@ -52,6 +55,11 @@ pub fn play(canvas: HTMLCanvasElement) {
     while unspent >= step_ms {
       lab.step(@settings)
       unspent -= step_ms
+    }
+
+    if now >= next_notes {
+      @latest = notes.notes_on(lab.world, lab.chosen)
+      next_notes = now + notes_ms
     }
 
     if @has_gpu == true { picture.draw(lab, canvas) }

@@ -55,7 +55,8 @@ pub fn color_at(pixel: Fragment, tile: Tile, texels: gpu.Buffer<Texel>, scope: S
 
   inside = smoothstep(-scope.pixel, scope.pixel, depth + 0.15)
   shadow = smoothstep(-4.5, 0, depth).powi(2) * 0.45
-  (expose(lit) * inside).with_alpha(max(inside, shadow))
+  mark = if tile.is_chosen { line(depth + 1.3, scope.pixel * 0.9) * 0.5 } else { 0 }
+  (expose(lit) * inside + envelope * mark).with_alpha(max(inside, shadow))
 }
 
 // A contour map of the time average, which is orange where that's low enough to divide. `blur` is

@@ -14,20 +14,20 @@ pub data Texel { cover: F32, stuck: F32, pairs: F32, free_d: F32, free_e: F32, v
 pub Texel is vector
 
 // A cell's texels start at `first`, and the first of them is at `corner` in its own lattice.
-pub data Tile { pose: Pose, corner: Vec2, first: i32, width: i32, height: i32 }
+pub data Tile { pose: Pose, corner: Vec2, first: i32, width: i32, height: i32, is_chosen: Bool }
 
 pub data Sheet { tiles: List<Tile> = [], texels: List<Texel> = [], threads: List<Thread> = [] }
 
-pub fn sheet_of(world: World) -> Sheet {
+pub fn sheet_of(world: World, chosen: Int?) -> Sheet {
   var sheet = Sheet {}
   for id, cell in world.dish.cells {
-    if world.bodies.get(id) is some(body) { sheet.add(cell, body) }
+    if world.bodies.get(id) is some(body) { sheet.add(cell, body, id == chosen) }
   }
 
   sheet
 }
 
-fn Sheet.add(edit self, cell: Cell, body: Body) {
+fn Sheet.add(edit self, cell: Cell, body: Body, is_chosen: Bool) {
   bounds = body.outline.bounds
   tile = Tile {
     pose: body.pose,
@@ -35,6 +35,7 @@ fn Sheet.add(edit self, cell: Cell, body: Body) {
     first: i32(@texels.size),
     width: i32(bounds.width),
     height: i32(bounds.height),
+    is_chosen,
   }
 
   @tiles.push(tile)

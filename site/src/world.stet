@@ -25,12 +25,21 @@ const most_patches = 7500
 // A pipette that's working its way through a cell's patches, in the order they were drawn.
 data Filling { id: Int, next: Size, end: Size, dose: Amounts }
 
+// What a mother had, what each daughter got, and the step at which they parted.
+pub data Division {
+  mother: Int,
+  daughters: (Int, Int),
+  supplied: Amounts,
+  shares: (Amounts, Amounts),
+  step: Int,
+}
+
 pub type World {
   pub readonly dish: Dish = Dish(),
   pub readonly bodies: Map<Int, Body> = Map(),
   pub readonly size: Vec2 = vec2(long_side, short_side),
   pub readonly steps: Size = 0,
-  pub readonly divisions: Size = 0,
+  pub readonly last_division: Division? = none,
   pub readonly ripples: List<Ripple> = [],
   fillings: List<Filling> = [],
 }
@@ -156,7 +165,7 @@ fn World.fill_some(edit self, filling: Filling) {
 }
 
 fn World.divide_if_ready(edit self, id: Int) {
-  neck = @neck_of(id)
+  (neck, supplied) = (@neck_of(id), @supplied_to(id))
   (first, second) = @dish.divide(id) else return
   mother = @bodies.swap_remove(id) else panic("every cell has a body")
   for daughter in [first, second] {
@@ -164,8 +173,20 @@ fn World.divide_if_ready(edit self, id: Int) {
     @bodies[daughter] = mother.daughter(cell.shape.spots)
   }
 
-  @divisions += 1
+  shares = (@supplied_to(first), @supplied_to(second))
+  @last_division = Division {
+    mother: id,
+    daughters: (first, second),
+    supplied,
+    shares,
+    step: @steps,
+  }
+
   if neck is some(place) { @ripple(place, 22, palette.gold) }
+}
+
+fn World.supplied_to(self, id: Int) -> Amounts {
+  @dish.cells.get(id)?.stock.supplied else Amounts {}
 }
 
 // Where one of a cell's patches is in the dish.

@@ -20,7 +20,7 @@ test "filling gives every patch one dose, and then stops" {
 test "a rod pinches in at its middle, and its daughters start where its halves were" {
   var world = with_rod(Pose { at: vec2(30, 10), angle: 1.57 })
   var mother = world.bodies.values()[0]
-  while world.divisions == 0 and world.steps < 2400 {
+  while world.last_division is none and world.steps < 2400 {
     mother = world.bodies.values()[0]
     world.step()
   }

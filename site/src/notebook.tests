@@ -1,0 +1,84 @@
+import test_tabs { BrowserTab, css, role, wait }
+import ./eyes { draw_rod, hold, open_dish, open_empty_dish, point_at }
+
+with test_tabs
+
+const cell_tallies = css(`[aria-label="The chosen cell"] .tally`)
+
+fn numbers_in(text: Str) -> List<Int> {
+  text.replace(",", "").split(' ').list().filter_map(word => word.to_int())
+}
+
+fn flasks(tab: BrowserTab) -> List<Int> { tab.texts(css(".flasks .tally")).flat_map(numbers_in) }
+
+test "an empty dish has full flasks, and a new cell asks for what it lacks" {
+  set_time_limit(2m)
+  tab = open_empty_dish()
+  expect tab.is_visible("No cells yet") and flasks(tab) == [12_000_000, 10_000_000]
+  tab.click("Fill what I draw with both proteins")
+  draw_rod(tab, 0.0, 0.0)
+  expect tab.is_visible("It needs MinD and MinE. Pour some in.")
+  tab.click("Pour MinE")
+  hold(tab, 0.0, 0.0, 300ms)
+  expect tab.is_visible("It needs MinD. Pour some in.")
+  poured = numbers_in(tab.texts(cell_tallies)[1])[0]
+  expect poured > 0 and flasks(tab) == [12_000_000, 10_000_000 - poured]
+}
+
+test "the figures add up, before a division and after it" {
+  set_time_limit(3m)
+  tab = open_empty_dish()
+  draw_rod(tab, 0.0, 0.0)
+  tab.click("Fast")
+  wait(4500ms)
+  expect tab.has_text(css(".status-line"), "A clear low, at ")
+  expect tab.count(css(".bars rect")) > 5 and tab.count(css(".bars rect.lowest")) == 1
+  expect tab.texts(css(".pulse")) == ["Its tip lights up every 4.1 seconds."]
+
+  // The rod has 457 patches.
+  supplies = [457_000, 365_600]
+  expect flasks(tab) == [12_000_000 - supplies[0], 10_000_000 - supplies[1]]
+  for k, tally in tab.texts(cell_tallies) {
+    [supplied, attached, free] = numbers_in(tally) else panic("a figure is missing")
+    expect supplied == supplies[k] and attached + free == supplied and attached > 0
+    if k == 1 { expect free > attached }
+  }
+
+  wait(4s)
+  expect tab.has_text(css("aside"), "2 cells in the dish")
+  expect tab.texts(css("h2"))[1].starts_with("Cell 2 ")
+  expect tab.texts(css(".shares p"))[0] == "Cell 1 was the last to divide:"
+  for k, row in tab.texts(css(".shares p"))[1..] {
+    [whole, first, second] = numbers_in(row) else panic("a figure is missing")
+    expect whole == supplies[k] and first + second == whole
+    expect numbers_in(tab.texts(cell_tallies)[k])[0] == first
+  }
+}
+
+test "the notebook turns to the cell that's pointed at" {
+  set_time_limit(2m)
+  tab = open_dish()
+  tab.click("Rods")
+  point_at(tab, -52.0, -34.0)
+  wait(200ms)
+  expect tab.texts(css("h2"))[1].starts_with("Cell 1 ")
+    and tab.has_text(css("aside"), "6 cells in the dish")
+  point_at(tab, 0.0, 31.0)
+  wait(200ms)
+  expect tab.texts(css("h2"))[1].starts_with("Cell 6 ")
+}
+
+test "the page says when the dish is full" {
+  set_time_limit(2m)
+  tab = open_empty_dish()
+  point_at(tab, -60.0, -40.0)
+  tab.pointer_down()
+  for (x, y) in [(60.0, -40.0), (60.0, 40.0), (-60.0, 40.0), (-60.0, -38.0)] {
+    point_at(tab, x, y)
+    wait(70ms)
+  }
+
+  tab.pointer_up()
+  wait(140ms)
+  expect tab.texts(role(:status)) == ["The dish is full. Rinse a cell away to make room."]
+}
