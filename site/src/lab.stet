@@ -3,6 +3,7 @@
 import shading { Vec2 }
 import ./hand { Hand, Tool }
 import ./specimens { Slide }
+import ./tour { Tour }
 import ./world { World }
 
 // `steps` is how many the world takes in a sixtieth of a second.
@@ -23,21 +24,19 @@ pub data Settings {
 // Something that the student did. A point runs from (0, 0) to (1, 1) across the picture.
 pub type Order = press(Vec2) | move(Vec2) | release | leave | show(Slide) | clear
 
-// `slide` is the one that the dish started from, if any. `averaging` fades between the two views,
-// and `chosen` is the cell that the notebook is about.
 pub type Lab {
-  pub readonly world: World,
-  pub readonly hand: Hand,
-  pub readonly slide: Slide?,
-  pub readonly chosen: Int? = none,
-  pub readonly averaging: F32 = 0,
+  pub readonly world: World = World(),
+  pub readonly hand: Hand = Hand(),
+  pub readonly tour: Tour = Tour {},
+  pub readonly chosen: Int? = none,  // The cell that the notebook is about.
+  pub readonly averaging: F32 = 0,   // This fades between the two views.
 }
 
 // The first picture is of cells that are already filled and alive.
 const head_start = 350
 
 pub fn Lab.new(aspect: F32) -> Lab {
-  var lab = Lab { world: World(), hand: Hand(), slide: none }
+  var lab = Lab {}
   lab.resize(aspect)
   lab.start_over(:sampler)
   for _ in 0..head_start { lab.world.step() }
@@ -49,8 +48,12 @@ pub fn Lab.resize(edit self, aspect: F32) { @world.resize(aspect) }
 
 pub fn Lab.obey(edit self, order: Order, settings: Settings) {
   (@hand.tool, @hand.fills) = (settings.tool, settings.fills)
+  @tour.hold_on(@world.steps)
   match order {
-    :press(point) => @hand.press(edit @world, @place_of(point))
+    :press(point) => {
+      @tour.begin(none)
+      @hand.press(edit @world, @place_of(point))
+    }
     :move(point) => @hand.place = @place_of(point)
     :release => @hand.release(edit @world)
     :leave => @hand.place = none
@@ -63,7 +66,8 @@ fn Lab.place_of(self, point: Vec2) -> Vec2 { (point.map(shading.saturate) - 0.5)
 
 fn Lab.start_over(edit self, slide: Slide?) {
   aspect = @world.size.x / @world.size.y
-  (@world, @hand, @slide, @chosen) = (World(), Hand(), slide, none)
+  (@world, @hand, @chosen) = (World(), Hand(), none)
+  @tour.begin(slide)
   @world.resize(aspect)
   if slide is some(chosen) { specimens.lay_out(edit @world, chosen) }
 }
@@ -75,6 +79,8 @@ pub fn Lab.step(edit self, settings: Settings) {
   @hand.work(edit @world)
   for _ in 0..settings.speed.steps { @world.step() }
 
+  if @world.last_division is some(division) { @tour.hold_on(division.step) }
+  if @tour.step(@world.steps) is some(next) { @start_over(next) }
   @chosen = @choose()
 }
 

@@ -59,6 +59,8 @@ pub fn draw(lab: Lab, canvas: HTMLCanvasElement) {
       ring => ring.quad(),
       (pixel, ring) => ring.color_at(pixel.position_2d(), camera.size, scope),
     )
+    veil = lab.tour.veil
+    if veil > 0 { pass.fill_with_alpha(:alpha, _ => bench.with_alpha(veil)) }
   })
 }
 

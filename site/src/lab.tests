@@ -1,0 +1,42 @@
+import shading { vec2 }
+
+fn run(edit lab: Lab, seconds: Int) {
+  for _ in 0..seconds * 60 { lab.step(Settings {}) }
+}
+
+// An empty dish that counts as the last slide, since nothing ever happens in it.
+fn quiet_lab() -> Lab { Lab { tour: Tour { slide: :coil } } }
+
+test "after a long lull, the picture fades out and the first slide comes round again" {
+  var lab = quiet_lab()
+  run(edit lab, 50)
+  expect lab.tour.veil == 0 and lab.world.dish.cells.is_empty()
+  run(edit lab, 1)
+  expect lab.tour.veil > 0.5 and lab.world.dish.cells.size == 5
+  run(edit lab, 1)
+  expect lab.tour.veil == 0 and lab.tour.slide == :sampler
+}
+
+test "moving the pointer puts off the next slide, and pressing ends the tour" {
+  var watched = quiet_lab(), touched = quiet_lab()
+  touched.obey(:press(vec2(0.5, 0.5)), Settings { tool: :rinse })
+  touched.obey(:release, Settings { tool: :rinse })
+  run(edit touched, 200)
+  run(edit watched, 40)
+  watched.obey(:move(vec2(0.5, 0.5)), Settings {})
+  run(edit watched, 40)
+  expect watched.world.dish.cells.is_empty() and touched.world.dish.cells.is_empty()
+}
+
+test "a tall window gets the same cells, all inside its dish" {
+  slide = each(Slide.all)
+  var lab = Lab {}
+  lab.resize(0.6)
+  lab.obey(:show(slide), Settings {})
+  for _, body in lab.world.bodies {
+    for feeler in body.feelers {
+      room = lab.world.size / 2 - body.pose.to_dish(feeler.point).abs()
+      expect min(room.x, room.y) > 0
+    }
+  }
+}
