@@ -23,7 +23,8 @@ pub type Cell {
   calm_for: Size = 0,
 }
   claim @stock.patches.size == @shape.spots.size
-  // A wall is only ever where the watch says. The watch stops while the wall closes.
+  // There's a wall as soon as the watch gives a verdict, and only there. The watch then stops.
+  claim if @wall is none { @watch?.verdict() is none }
   claim if @wall is some(wall) {
     @watch is some(watch) and watch.verdict() == wall.cut and wall.sides == wall.cut.sides(@shape)
   }
