@@ -4,6 +4,7 @@ import shading { Vec2, vec2 }
 import widgets/shortcuts
 import widgets/tooltips
 import ./controls { Slides, Toolbar }
+import ./lab { Order }
 import ./notebook { CellPage, DishPage }
 import ./session
 
@@ -48,15 +49,30 @@ view Page() {
 }
 
 view Dish() {
+  // While one pointer is down, any other is ignored. Otherwise a line would jump between fingers.
+  var holder: Int? = none
+
+  fn press(event: PointerEvent) {
+    if event.button != 0 or @holder is not none { return }
+    @holder = event.id
+    session.send(:press(point_of(event)))
+  }
+
+  fn pass_on(event: PointerEvent, order: Order) {
+    if @holder is some(id) and id != event.id { return }
+    if order == :release { @holder = none }
+    session.send(order)
+  }
+
   <canvas
     role="img"
     aria-label="A dish of cells, with waves of protein sweeping through them"
     on.mount={await session.play(element)}
-    on.pointerdown={if event.button == 0 { session.send(:press(point_of(event))) }}
-    on.pointermove={session.send(:move(point_of(event)))}
-    on.pointerup={session.send(:release)}
-    on.pointercancel={session.send(:release)}
-    on.pointerleave={session.send(:leave)}
+    on.pointerdown={press(event)}
+    on.pointermove={pass_on(event, :move(point_of(event)))}
+    on.pointerup={pass_on(event, :release)}
+    on.pointercancel={pass_on(event, :release)}
+    on.pointerleave={pass_on(event, :leave)}
   ></canvas>
 }
 

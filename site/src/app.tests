@@ -137,6 +137,25 @@ test "the cells outlive a lost GPU" {
   expect color_at(tab, 5.0, 0.0) == before and not is_dark(before)
 }
 
+test "on a phone, everything fits, and a second finger doesn't spoil a line" {
+  set_time_limit(2m)
+  tab = open_empty_dish()
+  tab.resize(390, 800)
+  wait(140ms)
+  expect not tab.overflows_horizontally(css("html"))
+  tab.finger_down(eyes.canvas, 100.0, 100.0)
+  tab.finger_down(eyes.canvas, 300.0, 400.0, finger: 2)
+  tab.finger_move(eyes.canvas, 300.0, 300.0, finger: 2)
+  tab.finger_up(finger: 2)
+  tab.finger_move(eyes.canvas, 250.0, 100.0)
+  tab.finger_up()
+  wait(2s)
+  look(tab)
+  expect tab.has_text(css("aside"), "1 cell in the dish")
+  expect not is_dark(tab.color_at(eyes.canvas, 200.0, 100.0))
+  expect is_dark(tab.color_at(eyes.canvas, 300.0, 300.0))
+}
+
 test "a browser with no GPU is told so" {
   tab = open_tab("/")
   expect tab.texts(role(:status)) == ["This page needs WebGPU."]
