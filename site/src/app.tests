@@ -46,6 +46,35 @@ test "a cell appears where it's drawn, shows what's poured in, and can be rinsed
   expect is_dark(color_at(tab, 18.0, 20.0))
 }
 
+test "the cell that the notebook is about has a second line round it" {
+  set_time_limit(2m)
+  tab = open_empty_dish()
+  tab.click("Pause")
+  draw_rod(tab, -30.0, 0.0)
+  draw_rod(tab, 30.0, 0.0)
+  look(tab)
+  for (x, is_chosen) in [(-30.0, false), (30.0, true)] {
+    below = List.filled_by(6, k => color_at(tab, x, 7.5 + F64(k) * 0.2))
+    expect below.any(color => brightness(color) > 220) == is_chosen
+  }
+}
+
+test "rinsing spreads a ripple, which passes" {
+  set_time_limit(2m)
+  tab = open_empty_dish()
+  draw_rod(tab, 0.0, 0.0)
+  tab.click("Rinse")
+  hold(tab, 0.0, 0.0, 70ms)
+  tab.click("Pause")
+  look(tab)
+  downward = List.filled_by(45, k => 4.0 + F64(k) * 0.4)
+  expect downward.any(y => not is_dark(color_at(tab, 0.0, y)))
+  tab.click("Play")
+  wait(1s)
+  look(tab)
+  expect downward.all(y => is_dark(color_at(tab, 0.0, y)))
+}
+
 test "a ring follows the pointer, in the color of the pipette's protein" {
   set_time_limit(2m)
   tab = open_empty_dish()

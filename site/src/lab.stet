@@ -60,6 +60,9 @@ pub fn Lab.obey(edit self, order: Order, settings: Settings) {
     :show(slide) => @start_over(slide)
     :clear => @start_over(none)
   }
+
+  // A quick tap has come and gone before the next step.
+  @chosen = @choose()
 }
 
 fn Lab.place_of(self, point: Vec2) -> Vec2 { (point.map(shading.saturate) - 0.5) * @world.size }

@@ -21,8 +21,8 @@ pub view CellPage(cell: CellNotes?) {
   </section>
 }
 
-// The chart's foot is at 40% of the lining's average, and its top at 130%.
-fn height_of(percent: Int) -> F64 { F64(percent.clamp(42, 130) - 40) * 0.6 }
+// The chart's foot is at 50% of the lining's average, and its top at 125%.
+fn height_of(percent: Int) -> F64 { F64(percent.clamp(53, 125) - 50) * 0.72 }
 
 view Bars(bars: List<Bar>) {
   width = 300.0 / F64(max(bars.size, 1))
