@@ -1,0 +1,41 @@
+test "no two specimens on a slide overlap, and the flasks can fill them all" {
+  slide = each(Slide.all)
+  var world = World()
+  lay_out(edit world, slide)
+  for id, body in world.bodies {
+    for feeler in body.feelers {
+      place = body.pose.to_dish(feeler.point)
+      expect world.bodies.all((other_id, other) => other_id == id or other.cover_at(place) < 0.5)
+    }
+  }
+
+  needed = specimens_on(slide).sum(specimen => specimen.spots.size * specimen.dose.min_d)
+  expect needed < dish.whole_stock.min_d and not world.is_full()
+}
+
+// The direction from the cell's middle toward the MinD that's attached near it.
+fn heading_of_wave(world: World) -> Vec2 {
+  cell = world.dish.cells.get(1) else panic("it divided")
+  var sum = vec2(0, 0)
+  for at, spot in cell.shape.spots {
+    if point_of(spot).length() < 18 { sum += point_of(spot) * F32(cell.stock.patches[at].stuck) }
+  }
+
+  sum.normalize_or_zero()
+}
+
+test "the spiral keeps turning one way, and so has no clear low to divide at" {
+  set_time_limit(3m)
+  var world = World()
+  lay_out(edit world, :spiral)
+  for _ in 0..900 { world.step() }
+  var turned: F32 = 0
+  for _ in 0..60 {
+    before = heading_of_wave(world)
+    for _ in 0..10 { world.step() }
+    turned += before.cross(heading_of_wave(world)).atan2(before.dot(heading_of_wave(world)))
+  }
+
+  expect turned.abs() > 2 * F32(tau)
+  expect world.dish.cells.get(1)?.wall is none
+}
