@@ -39,6 +39,10 @@ test "a cell appears where it's drawn, shows what's poured in, and can be rinsed
   expect is_min_d(color_at(tab, 18.0, 20.0)) and is_dark(color_at(tab, 18.0, -20.0))
   expect not colors_along(tab, span(14, 46, 2), 20.0).any(is_min_e)
 
+  // A speck is much whiter than the pixel beside it.
+  reds = List.filled_by(40, k => color_at(tab, 16.0 + F64(k) * 0.25, 20.0).r)
+  expect span(1, 39).any(k => reds[k] > reds[k - 1] + 20)
+
   tab.press("4")
   hold(tab, 40.0, 20.0, 140ms)
   wait(1s)
@@ -73,6 +77,20 @@ test "rinsing spreads a ripple, which passes" {
   wait(1s)
   look(tab)
   expect downward.all(y => is_dark(color_at(tab, 0.0, y)))
+}
+
+test "a cell that's turned is drawn whole, and turned the right way" {
+  set_time_limit(2m)
+  tab = open_dish()
+  tab.click("Pause")
+  tab.click("Sampler")
+  look(tab)
+
+  // The cells are still empty, and so are a deeper blue than the dish. These places are at the two
+  // ends of the curved one and of the steep rod, and then beside that rod.
+  places = [(62.0, 31.0), (3.5, 32.5), (-11.0, -14.0), (-19.0, -34.0), (-22.0, -12.0)]
+  colors = places.map(((x, y)) => color_at(tab, x, y))
+  expect colors.map(color => color.b > color.g + 25) == [true, true, true, true, false]
 }
 
 test "a ring follows the pointer, in the color of the pipette's protein" {
@@ -130,10 +148,19 @@ test "a rod gets a golden wall at its middle, and parts there" {
   whole = across_middle(tab)
   expect not whole.any(is_gold) and not has_gap(whole)
 
-  wait(13s)
+  // The thread comes first, while the low is still being held.
+  wait(10s)
   look(tab)
-  expect colors_along(tab, span(-23, -17), 10.0).any(is_gold)
-  expect not colors_along(tab, span(-36, -26, 2) + span(-14, -4, 2), 10.0).any(is_gold)
+  expect tab.has_text(css("aside"), "A clear low")
+  expect [9.3, 10.0, 10.7].any(
+    y => span(0, 24).any(k => is_gold(color_at(tab, -24.0 + F64(k) / 3.0, y)))
+  )
+
+  wait(3s)
+  look(tab)
+  expect tab.is_visible("Dividing at its least visited cut.")
+  expect across_middle(tab).any(is_gold)
+  expect not colors_along(tab, span(-38, -28, 2) + span(-16, -4, 2), 10.0).any(is_gold)
 
   wait(6s)
   look(tab)

@@ -2,11 +2,11 @@ import ./samples { box }
 import ./shape { Shape }
 
 // A rod 30 patches long and 4 wide, with the usual dose, and a little more MinD toward the left.
-fn filled_rod() -> (Shape, Stock) {
+fn filled_rod(min_d: Int = 1000, min_e: Int = 800) -> (Shape, Stock) {
   rod = Shape(box(30, 4))
   var stock = Stock.empty(rod.spots.size)
   for at, spot in rod.spots {
-    stock.pour(at, Amounts { min_d: 1290 - 20 * spot.x, min_e: 800 })
+    stock.pour(at, Amounts { min_d: min_d + 290 - 20 * spot.x, min_e })
   }
 
   (rod, stock)
@@ -26,6 +26,18 @@ test "MinD sloshes from one end of a rod to the other, again and again" {
 
   // A round trip takes about 1,300 ticks.
   expect 8 <= crossings <= 10
+}
+
+test "a rod still sloshes on a third more or less of either protein" {
+  (min_d, min_e) = each((670, 800), (1330, 800), (1000, 530), (1000, 1070))
+  var (rod, stock) = filled_rod(min_d, min_e)
+  var leads = List<Int>()
+  for _ in 0..12_000 {
+    stock.tick(rod.links)
+    leads.push(stock.patches[0].attached(:min_d) - stock.patches[29].attached(:min_d))
+  }
+
+  expect leads[9000..].any(lead => lead > 300) and leads[9000..].any(lead => lead < -300)
 }
 
 test "the census finds all that was poured, some of it free and some attached" {

@@ -21,7 +21,9 @@ pub data Sheet { tiles: List<Tile> = [], texels: List<Texel> = [], threads: List
 pub fn sheet_of(world: World, chosen: Int?) -> Sheet {
   var sheet = Sheet {}
   for id, cell in world.dish.cells {
-    if world.bodies.get(id) is some(body) { sheet.add(cell, body, id == chosen and world.bodies.size > 1) }
+    if world.bodies.get(id) is some(body) {
+      sheet.add(cell, body, id == chosen and world.bodies.size > 1)
+    }
   }
 
   sheet

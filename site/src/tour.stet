@@ -15,7 +15,7 @@ pub fn Tour.hold_on(edit self, step: Int) { @last_event = max(@last_event, step)
 
 // Returns the next slide when it's time for it.
 pub fn Tour.step(edit self, now: Int) -> Slide? {
-  is_over = @slide is some(_) and now - @last_event > longest_lull
+  is_over = @slide is not none and now - @last_event > longest_lull
   @veil = (@veil + (if is_over { 0.02 } else { -0.02 })).clamp(0, 1)
   if not is_over or @veil < 1 { return none }
   Slide.all[(Int(try @slide) + 1) % Slide.all.size]

@@ -1,0 +1,14 @@
+import ./figure
+
+test "the shaders see a neck where a wall is closing, and a whole cell elsewhere" {
+  var world = World()
+  id = world.add(figure.stroke([vec2(-12, 0), vec2(12, 0)], 6.8), Pose {})
+  world.fill(id, 0, usual_dose)
+  while (world.dish.cells.get(id)?.wall?.age else 0) < 1000 { world.step() }
+
+  sheet = sheet_of(world, none)
+  texels = gpu.Buffer.of(sheet.texels)
+  covers = List.filled_by(21, k => sheet.tiles[0].sample(texels, vec2(F32(k - 10), 0)).cover)
+  expect 0.5 < (covers[8..13].min() else 0) < 0.65
+  expect covers[0] > 0.98 and covers[20] > 0.98
+}
