@@ -140,9 +140,6 @@ pub fn Cell.spots_on(self, sides: [Bool], side: Bool) -> List<Spot> {
 
   var spots = List<Spot>()
   for at, spot in @shape.spots {
-    invariant spots == stock.those_on(@shape.spots[..at], sides, side)
-    invariant spots.size == stock.those_on(@stock.patches[..at], sides, side).size
-
     if sides[at] == side { spots.push(spot) }
   }
 

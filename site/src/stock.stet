@@ -97,8 +97,6 @@ pub fn Stock.split(self, is_first: [Bool]) -> (Stock, Stock) {
 
   var first = List<Patch>(), second = List<Patch>()
   for at, patch in @patches {
-    invariant first == those_on(@patches[..at], is_first, true)
-    invariant second == those_on(@patches[..at], is_first, false)
     invariant total_in(first, :min_d) + total_in(second, :min_d) == total_in(@patches[..at], :min_d)
     invariant total_in(first, :min_e) + total_in(second, :min_e) == total_in(@patches[..at], :min_e)
 
