@@ -1,10 +1,11 @@
 // Draws the world, from the dish upward.
 import browser
 import gpu
-import graphics { Fragment, Frame, Texture }
+import graphics { Frame, RenderPass, Texture }
 import shading { Camera2d, Rgb, Vec2, exp, noise, rgb, smoothstep, transparent, vec2 }
 import ./lab { Lab }
 import ./stain { Scope, line }
+import ./threads { Thread }
 import ./tiles { Texel, Tile }
 
 const bench = rgb(0.0018, 0.0027, 0.0056)
@@ -26,42 +27,57 @@ pub fn draw(lab: Lab, canvas: HTMLCanvasElement) {
 
   sheet = tiles.sheet_of(world, lab.chosen)
   (cells, texels) = (gpu.Buffer.of(sheet.tiles), gpu.Buffer.of(sheet.texels))
-  var rings = world.ripples.map(ripple => ripple.ring())
-  if lab.hand.tip() is some(tip) { rings.push(tip) }
-
   glow = draw_glow(edit frame, camera, cells, texels)
-
   frame.render_to_screen(bench, (edit pass) => {
     pass.camera = camera
-    pass.fill(
-      pixel => dish_color(
-        pixel.position_2d(),
-        camera.size,
-        pixel.sample(glow, pixel.uv).rgb() * (1 - scope.averaging * 0.8),
-        scope,
-      )
-    )
-    pass.draw_quads(
-      cells,
-      :premultiplied,
-      tile => tile.quad(),
-      (pixel, tile) => stain.color_at(pixel, tile, texels, scope),
-    )
-    pass.draw_quads(
-      gpu.Buffer.of(sheet.threads),
-      :alpha,
-      thread => thread.quad(),
-      (pixel, thread) => thread.color_at(pixel.position_2d(), texels, scope),
-    )
-    pass.draw_quads(
-      gpu.Buffer.of(rings),
-      :add,
-      ring => ring.quad(),
-      (pixel, ring) => ring.color_at(pixel.position_2d(), camera.size, scope),
-    )
+    draw_dish(edit pass, glow, scope)
+    draw_cells(edit pass, cells, gpu.Buffer.of(sheet.threads), texels, scope)
+    draw_rings(edit pass, lab, scope)
     veil = lab.tour.veil
     if veil > 0 { pass.fill_with_alpha(:alpha, _ => bench.with_alpha(veil)) }
   })
+}
+
+fn draw_dish(edit pass: RenderPass, glow: Texture, scope: Scope) {
+  size = pass.camera.size
+  pass.fill(pixel => {
+    light = pixel.sample(glow, pixel.uv).rgb() * (1 - scope.averaging * 0.8)
+    dish_color(pixel.position_2d(), size, light, scope)
+  })
+}
+
+fn draw_cells(
+  edit pass: RenderPass,
+  cells: gpu.Buffer<Tile>,
+  threads: gpu.Buffer<Thread>,
+  texels: gpu.Buffer<Texel>,
+  scope: Scope,
+) {
+  pass.draw_quads(
+    cells,
+    :premultiplied,
+    tile => tile.quad(),
+    (pixel, tile) => stain.color_at(pixel, tile, texels, scope),
+  )
+  pass.draw_quads(
+    threads,
+    :alpha,
+    thread => thread.quad(),
+    (pixel, thread) => thread.color_at(pixel.position_2d(), texels, scope),
+  )
+}
+
+fn draw_rings(edit pass: RenderPass, lab: Lab, scope: Scope) {
+  size = pass.camera.size
+  var rings = lab.world.ripples.map(ripple => ripple.ring())
+  if lab.hand.tip() is some(tip) { rings.push(tip) }
+
+  pass.draw_quads(
+    gpu.Buffer.of(rings),
+    :add,
+    ring => ring.quad(),
+    (pixel, ring) => ring.color_at(pixel.position_2d(), size, scope),
+  )
 }
 
 // The light that the cells spill on the dish around them.

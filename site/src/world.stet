@@ -114,6 +114,7 @@ pub fn World.pour(edit self, place: Vec2, radius: F32, protein: Protein) {
     @dish.pour(id, at, Amounts.only(protein, 30 + spots.size / 50))
   }
 
+  // A pipette that's held squirts 60 times a second, which would be too many ripples.
   if @ripples.all(ripple => ripple.age > 0.15 or ripple.widest.radius != 2 * radius) {
     @ripple(place, 2 * radius, palette.color_of(protein))
   }
