@@ -28,9 +28,12 @@ rates were tuned for watching, and aren't measurements. Cells don't grow by them
 
 The brief leaves these open, and they were decided as follows.
 
-- A **candidate cut** is a straight wall, at a multiple of 15 degrees, that leaves exactly two
-  daughters. Each needs 140 patches and a fifth of her mother, and can't be a sliver. A cell of under
-  380 patches has none.
+- A **candidate cut** is a straight wall that leaves exactly two daughters, each in one piece. It
+  may cross the cell any number of times, and may spare an arm that its line runs through. Walls
+  face a multiple of 15 degrees, and parallel ones are a patch and a half apart.
+- Each daughter needs 140 patches and a fifth of her mother. Nor can she be a **sliver**, whose area
+  is under 9 times the length of her new wall in whole patches. A cell of under 380 patches has no
+  candidates.
 - The **measured average** is of attached MinD along the wall, and slowly forgets older readings.
 - A **clear low** is under 80% of the whole lining's average, and has been for 90 readings in a row
   (6 seconds), after 130 to warm up. It needn't beat a second low elsewhere, and a tie goes to the
@@ -70,7 +73,7 @@ It's all in site/src.
 
 | Part | Files |
 |-|-|
-| The rules, in whole numbers | patch, shape, stock, cuts, watch, cell, dish |
+| The rules, in whole numbers | patch, shape, stock, partings, cuts, watch, cell, dish |
 | Where cells lie, and what's done to them | world, body, outline, groove, jostle, rhythm, figure, hand, specimens, tour, lab |
 | The picture | picture, tiles, stain, threads, ripples, palette |
 | The page | app, session, controls, notes, notebook |

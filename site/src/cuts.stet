@@ -1,6 +1,8 @@
 // The places where a cell could divide. A candidate is a straight wall that leaves exactly two
-// daughters, each in one piece and large enough to live. In a ring, it has to cross twice.
-import ./shape { Link, Pieces, Shape, Spot, pieces }
+// daughters, each in one piece and large enough to live. In a ring it has to cross twice, and in a
+// window frame three times.
+import ./partings { partings }
+import ./shape { Link, Shape, Spot, pieces }
 
 // These are in patches. A daughter's depth is her area over the length of her new wall, and the
 // limit on it rules out slivers.
@@ -79,48 +81,38 @@ fn Slices.new(body: Shape, facing: Spot) -> Slices {
   Slices { facing, areas, chords: chords.values() }
 }
 
-// Tries each chord alone. One that doesn't part the cell is tried with each other on its line.
 fn Slices.cuts(self) -> List<Cut> {
-  var found = List<Cut>(), in_loops = List<Chord>()
-  for chord in @chords {
-    left = @left_by([chord])
-    if left.count == 1 {
-      in_loops.push(chord)
-    } else if @cut_along([chord], left) is some(cut) {
-      found.push(cut)
-    }
-  }
-
-  for position, chord in in_loops {
-    for other in in_loops[..position] {
-      if other.level != chord.level { continue }
-      both = [copy other, copy chord]
-      if @cut_along(both, @left_by(both)) is some(cut) { found.push(cut) }
-    }
-  }
-
-  found.sorted_by(cut => cut.level)
+  levels = Set.of(@chords.map(chord => chord.level)).into_list()
+  levels.sorted().flat_map(level => @cuts_at(level))
 }
 
-fn Slices.left_by(self, wall: [Chord]) -> Pieces {
-  var kept = List<Link>()
+// Cuts all along one line, and tries each way to put the parts back together as two daughters.
+fn Slices.cuts_at(self, level: Int) -> List<Cut> {
+  var on_line = List<Chord>(), elsewhere = List<Link>()
   for chord in @chords {
-    if wall.all(other => other.slices != chord.slices) { kept.push(chord.slices) }
+    if chord.level == level { on_line.push(chord) } else { elsewhere.push(chord.slices) }
   }
 
-  pieces(@areas.size, kept)
+  part = pieces(@areas.size, elsewhere)
+  joints = on_line.map(chord => Link { a: part.of[chord.slices.a], b: part.of[chord.slices.b] })
+  partings(part.count, joints).filter_map(leaves => {
+    var daughters = [0, 0], severed = List<Link>()
+    for slice, area in @areas { daughters[Int(leaves[part.of[slice]])] += area }
+
+    for at, joint in joints {
+      if leaves[joint.a] != leaves[joint.b] { severed.extend(on_line[at].severed) }
+    }
+
+    cut = Cut { facing: @facing, level, severed }
+    if cut.can_leave(daughters[0], daughters[1]) { cut } else { none }
+  })
 }
 
-fn Slices.cut_along(self, wall: [Chord], left: Pieces) -> Cut? {
-  if left.count != 2 { return none }
-  var daughters = [0, 0]
-  for slice, area in @areas { daughters[left.of[slice]] += area }
-
+// Whether daughters of these areas are large enough.
+fn Cut.can_leave(self, first: Int, second: Int) -> Bool {
   // A slanting wall crosses more links than its length.
-  severed = wall.flat_map(chord => chord.severed)
-  length = severed.size * facing_length / (@facing.x.abs() + @facing.y.abs())
-  smaller = min(daughters[0], daughters[1])
-  if smaller < smallest_daughter or smaller < length * least_depth { return none }
-  if smaller * most_lopsided < daughters[0] + daughters[1] { return none }
-  Cut { facing: @facing, level: wall[0].level, severed }
+  length = @severed.size * facing_length / (@facing.x.abs() + @facing.y.abs())
+  smaller = min(first, second)
+  smaller >= max(smallest_daughter, length * least_depth)
+    and smaller * most_lopsided >= first + second
 }

@@ -1,3 +1,5 @@
+import random
+import ./plain_cuts { PlainCut, plain_cuts }
 import ./samples { box, spots_where }
 
 fn expect_two_whole_daughters(body: Shape, cut: Cut) {
@@ -55,4 +57,59 @@ test "any candidate leaves two whole daughters, in any shape" (bits: u16, pick: 
   if not cuts.is_empty() {
     expect_two_whole_daughters(body, cuts[Int(pick) % cuts.size])
   }
+}
+
+// Each candidate is one that the slow search finds, and none is missing or there twice.
+fn expect_all_candidates(spots: [Spot]) {
+  body = Shape(spots)
+  var missing = Set.of(plain_cuts(spots))
+  for cut in candidates(body) {
+    sides = cut.sides(body)
+    expect missing.swap_remove(PlainCut { facing: cut.facing, level: cut.level, sides })
+    between = body.links.filter(link => sides[link.a] != sides[link.b])
+    expect cut.severed.size == between.size and Set.of(cut.severed) == Set.of(between)
+  }
+
+  expect missing.map(cut => (cut.facing, cut.level)) == []
+}
+
+test "a window frame with four panes is cut in three places at once" {
+  frame = spots_where(63, 63, (x, y) => x % 25 < 13 or y % 25 < 13)
+  expect_all_candidates(frame)
+  cuts = candidates(Shape(frame))
+  expect cuts.size == 300
+  expect cuts.any(cut => cut.facing == facings[0] and cut.severed.size == 3 * 13)
+}
+
+test "a ladder is cut through all seven rungs, and a ring inside a ring through either or both" {
+  ladder = spots_where(52, 30, (x, y) => x % 8 < 4 or not (8 <= y < 22))
+  expect candidates(Shape(ladder)).any(cut => cut.facing == facings[6] and cut.severed.size == 28)
+  expect_all_candidates(ladder)
+  expect_all_candidates(spots_where(44, 44, (x, y) => {
+    depth = min(min(x, 43 - x), min(y, 43 - y))
+    depth < 5 or 8 <= depth < 14 or (depth < 8 and 20 <= y < 24)
+  }))
+}
+
+test "the limits on a mother and on her daughters hold to the very patch" {
+  // In turn: 379 and 380 patches, daughters near 140, near a fifth, and near a depth of 9.
+  (width, height) = each((38, 10), (40, 10), (100, 9), (21, 20), (18, 24))
+  spots = box(width, height)
+  expect_all_candidates(spots)
+  expect_all_candidates(spots[1..])
+}
+
+test "a shape that's already in two pieces has no candidates" {
+  expect candidates(Shape(spots_where(60, 10, (x, _) => x != 30))).is_empty()
+}
+
+// Three blocks in four are there, and a few patches aren't, which makes pinholes and ragged edges.
+test "in any shape, the candidates are just those that a slow search finds" (seed: u64) {
+  var rng = random.new(seed)
+  blocks = List.filled_by(36, _ => rng.below(4) > 0)
+  (left, top) = (rng.below(60), rng.below(60))
+  var spots = spots_where(30, 30, (x, y) => blocks[y / 5 * 6 + x / 5] and rng.below(60) > 0)
+    .map(spot => Spot { x: spot.x - left, y: spot.y - top })
+  rng.shuffle(edit spots)
+  expect_all_candidates(spots[..1] + Shape(spots[..1]).adjoining(spots))
 }
