@@ -23,6 +23,10 @@ pub type Cell {
   calm_for: Size = 0,
 }
   claim @stock.patches.size == @shape.spots.size
+  // The watch is over the whole lining, and over every candidate of the shape as it is now.
+  claim if @watch is some(watch) {
+    watch.exposure.size == @shape.spots.size and watch.cuts() == cuts.candidates(@shape)
+  }
   // There's a wall as soon as the watch gives a verdict, and only there. The watch then stops.
   claim if @wall is none { @watch?.verdict() is none }
   claim if @wall is some(wall) {

@@ -60,3 +60,14 @@ test "pouring or growing calls off a wall, and starts the watch over" {
   expect grown.wall is none and grown.watch is none and grown.stock.patches.size == 36 * 11 + 1
   expect untouched.wall is not none
 }
+
+test "an upright rod is cut straight across too" {
+  var rod = Cell(box(11, 36))
+  for at, spot in box(11, 36) {
+    rod.pour(at, Amounts { min_d: 1100 - 5 * spot.y, min_e: 800 })
+  }
+
+  (top, bottom) = run_until_divided(edit rod, 10_000) else panic("it didn't divide")
+  expect rod.watch?.candidates.count(candidate => candidate.cut.facing == Spot { x: 0, y: 64 }) == 7
+  expect top.shape.spots.all(spot => spot.y < 21) and bottom.shape.spots.all(spot => spot.y >= 15)
+}

@@ -31,7 +31,8 @@ pub type Watch {
   }
 
 pub fn Watch.new(cuts: [Cut], patch_count: Size) -> Watch {
-  claim result.readings == 0 and result.candidates.map(candidate => candidate.cut) == cuts
+  claim result.readings == 0 and result.cuts() == cuts
+  claim result.exposure.size == patch_count and (every seen in result.exposure { seen == 0 })
 
   exposure = List.filled(patch_count, Size(0))
   Watch {
@@ -40,6 +41,8 @@ pub fn Watch.new(cuts: [Cut], patch_count: Size) -> Watch {
     exposure,
   }
 }
+
+pub spec fn Watch.cuts(self) -> [Cut] { @candidates.map(candidate => candidate.cut) }
 
 // What the claims mean by an average: that of the whole lining, and that of the patches on both
 // sides of a wall. Both are rounded down.
@@ -65,6 +68,7 @@ pub fn is_clear(average: Int, overall: Int) -> Bool { average * 100 < overall * 
 
 pub fn Watch.read(edit self, patches: [Patch]) {
   claim @readings == old @readings + 1 and @candidates.size == old @candidates.size
+  claim @cuts() == (old self).cuts() and @exposure.size == old @exposure.size
   claim every at, now in @candidates {
     before = (old @candidates)[at]
     counts = @readings > warm_up and is_clear(now.average, @overall)
