@@ -27,7 +27,7 @@ pub type Watch {
   claim every candidate in @candidates {
     candidate.average == mean_along(candidate.cut, @exposure)
       and (candidate.low_for == 0 or is_clear(candidate.average, @overall))
-      and (candidate.low_for == 0 or candidate.low_for + warm_up <= @readings)
+      and (candidate.low_for == 0 or candidate.low_for + 130 <= @readings)
   }
 
 pub fn Watch.new(cuts: [Cut], patch_count: Size) -> Watch {
@@ -64,15 +64,36 @@ fn average_along(cut: Cut, exposure: [Size]) -> Int {
   cut.severed.sum(link => exposure[link.a] + exposure[link.b]) / max(2 * cut.severed.size, 1)
 }
 
-pub fn is_clear(average: Int, overall: Int) -> Bool { average * 100 < overall * clear_percent }
+// The claims in this file spell out README.md's numbers, so that they notice a change to a
+// constant.
+pub fn is_clear(average: Int, overall: Int) -> Bool {
+  claim result == (average * 100 < overall * 80)
+
+  average * 100 < overall * clear_percent
+}
 
 pub fn Watch.read(edit self, patches: [Patch]) {
   claim @readings == old @readings + 1 and @candidates.size == old @candidates.size
   claim @cuts() == (old self).cuts() and @exposure.size == old @exposure.size
   claim every at, now in @candidates {
     before = (old @candidates)[at]
-    counts = @readings > warm_up and is_clear(now.average, @overall)
+    counts = @readings > 130 and is_clear(now.average, @overall)
     now.cut == before.cut and now.low_for == (if counts { before.low_for + 1 } else { 0 })
+  }
+
+  // Each patch forgets a 200th of what it has seen, and adds the MinD that's attached to it now.
+  claim every at, before in old @exposure {
+    at < patches.size
+      and @exposure[at] == before - before / 200 + patches[at].stuck + patches[at].pairs
+  }
+
+  // So a patch that always has less MinD than another never comes to look more visited.
+  claim every a, less in old @exposure {
+    every b, more in old @exposure {
+      if less <= more and patches[a].attached(:min_d) <= patches[b].attached(:min_d) {
+        @exposure[a] <= @exposure[b]
+      }
+    }
   }
 
   for at, edit seen in @exposure { seen += patches[at].attached(:min_d) - seen / memory }
@@ -96,19 +117,32 @@ pub fn Watch.verdict(self) -> Cut? {
     average = mean_along(cut, @exposure)
     (every other in @candidates { average <= mean_along(other.cut, @exposure) })
       and average * 100 < mean_of(@exposure) * 80
-      and (any chosen in @candidates { chosen.cut == cut and chosen.low_for >= patience })
-      and @readings >= warm_up + patience
+      and (any chosen in @candidates { chosen.cut == cut and chosen.low_for >= 90 })
+      and @readings >= 130 + 90
   }
 
-  // It only waits for a reason.
+  // It only waits for a reason, and a tie goes to the first.
+  claim every at, low in @candidates {
+    if @is_first_lowest(at) {
+      result == (if low.low_for >= 90 { some(low.cut) } else { none })
+    }
+  }
+
   claim if result is none and not @candidates.is_empty() {
     any low in @candidates {
-      low.low_for < patience and (every other in @candidates { low.average <= other.average })
+      low.low_for < 90 and (every other in @candidates { low.average <= other.average })
     }
   }
 
   lowest = try @lowest()
   if lowest.low_for >= patience { lowest.cut } else { none }
+}
+
+pub spec fn Watch.is_first_lowest(self, at: Int) -> Bool {
+  low = @candidates.get(at) else return false
+  every k, other in @candidates {
+    if k < at { low.average < other.average } else { low.average <= other.average }
+  }
 }
 
 // A cell is never walled off on no evidence: not if it's empty, nor if its lining is visited

@@ -63,3 +63,30 @@ test "only attached MinD is measured, with or without a MinE on it" {
   watch.read([Patch { ready: 1, spent: 2, keen: 4, folded: 8, stuck: 16, pairs: 32 }])
   expect watch.exposure == [48]
 }
+
+test "old readings fade to half in about 140, and a steady level settles at 200 times itself" {
+  var watch = Watch([], 2)
+  show(edit watch, [1_000_000, 500], 1)
+  show(edit watch, [0, 500], 138)
+  expect 500_000 < watch.exposure[0] < 502_000
+  show(edit watch, [0, 500], 3000)
+  expect watch.exposure[0] < 200 and watch.exposure[1] == 200 * 500
+}
+
+test "when the waves change, the verdict moves to the new low" {
+  var watch = Watch(three_cuts, 6)
+  show(edit watch, [100, 100, 900, 900, 900, 900], 2000)
+  show(edit watch, [900, 900, 900, 900, 100, 100], 300)
+  expect watch.verdict() == three_cuts[2]
+}
+
+test "a second low that has been clear for longer doesn't win, and the cell waits for the lowest" {
+  var watch = Watch(three_cuts, 6)
+  show(edit watch, [500, 500, 9000, 9000, 5000, 5000], 150)
+  while watch.candidates[2].low_for == 0 { show(edit watch, [500, 500, 9000, 9000, 0, 0], 1) }
+  show(edit watch, [3000, 3000, 9000, 9000, 0, 0], 85)
+  show(edit watch, [200_000, 200_000, 900_000, 900_000, 0, 0], 1)
+  expect watch.candidates[0].low_for >= 90 and watch.verdict() is none
+  show(edit watch, [3000, 3000, 9000, 9000, 0, 0], 3)
+  expect watch.verdict() == three_cuts[2]
+}
