@@ -20,7 +20,7 @@ pub type Cell {
   pub readonly stock: Stock,
   pub readonly watch: Watch? = none,
   pub readonly wall: Wall? = none,
-  calm_for: Size = 0,
+  pub readonly calm_for: Size = 0,
 }
   claim @stock.patches.size == @shape.spots.size
   // The watch is over the whole lining, and over every candidate of the shape as it is now.
@@ -31,6 +31,17 @@ pub type Cell {
   claim if @wall is none { @watch?.verdict() is none }
   claim if @wall is some(wall) {
     @watch is some(watch) and watch.verdict() == wall.cut and wall.sides == wall.cut.sides(@shape)
+  }
+  // A cell is watched once it has been calm for 240 ticks with both proteins, and only then.
+  claim (@watch is not none)
+    == (@calm_for >= 240 and @stock.supplied.min_d > 0 and @stock.supplied.min_e > 0)
+  // It never stalls: from then on, every 24th tick has brought a reading, or gone into its wall.
+  claim if @watch is some(watch) {
+    watch.readings * 24 + (@wall?.age else 0) == (@calm_for - 240) / 24 * 24 + 24
+  }
+  // A wall takes at least 1,100 ticks to close, and is never left open at 2,600.
+  claim if @wall is some(wall) {
+    if wall.is_sealed { wall.age >= 1100 } else { wall.age < 2600 }
   }
 
 pub fn Cell.new(take spots: List<Spot>) -> Cell {
@@ -62,49 +73,81 @@ pub fn Cell.grow(edit self, offered: [Spot]) {
   @stock.add_empty_patches(added.size)
 }
 
-pub fn Cell.has_both_proteins(self) -> Bool {
-  @stock.supplied.min_d > 0 and @stock.supplied.min_e > 0
-}
-
 pub fn Cell.tick(edit self) {
-  claim @stock.supplied == old @stock.supplied
+  claim @stock.supplied == old @stock.supplied and identical(@shape, old @shape)
+  claim @calm_for == old @calm_for + 1
+
+  // The watch only changes by a reading of this cell's patches, as they are now.
+  claim if @watch is some(watch) {
+    before = old @watch else Watch(cuts.candidates(@shape), @shape.spots.size)
+    watch == old @watch or watch.is_read_from(before, @stock.patches)
+  }
+
+  // A wall is never given up or moved, and is sealed at the first look that finds it ready.
+  claim if old @wall is some(before) {
+    @wall is some(wall)
+      and wall.cut == before.cut
+      and wall.age >= before.age
+      and wall.is_sealed == (before.is_sealed or (wall.age > before.age and wall.is_ready(@stock)))
+  }
 
   @stock.tick(@shape.links)
   @calm_for += 1
   if @calm_for % reading_interval != 0 { return }
-  if @wall is not none { @close_wall() } else { @take_reading() }
+  if edit @wall is some(wall) {
+    wall.close(@stock)
+  } else if @calm_for >= settling_time and @stock.has_both_proteins() {
+    @wall = take_reading(edit @watch, @shape, @stock)
+  }
 }
 
-fn Cell.take_reading(edit self) {
-  if @wall is not none or @calm_for < settling_time or not @has_both_proteins() { return }
-  var watch = @watch.take() else Watch(cuts.candidates(@shape), @shape.spots.size)
-  watch.read(@stock.patches)
-  if watch.verdict() is some(cut) { @wall = Wall { cut, sides: cut.sides(@shape) } }
-  @watch = watch
+// Returns the wall that the reading starts, if it does.
+fn take_reading(edit kept: Watch?, body: Shape, held: Stock) -> Wall? {
+  var watch = kept.take() else Watch(cuts.candidates(body), body.spots.size)
+  watch.read(held.patches)
+  wall = watch.verdict().map(cut => Wall { cut, sides: cut.sides(body) })
+  kept = watch
+  wall
 }
 
 // The last gap stays open until the slosh passes through level. A daughter that was shut off at low
 // tide might have too little MinD to keep a rhythm.
-fn Cell.close_wall(edit self) {
-  if edit @wall is some(wall) {
-    wall.age += reading_interval
-    if wall.age >= longest_pinch or (wall.age >= pinching_time and is_level(@stock, wall.sides)) {
-      wall.is_sealed = true
-    }
+fn Wall.close(edit self, held: Stock) {
+  @age += reading_interval
+  if @age >= longest_pinch or (@age >= pinching_time and is_level(held, @sides)) {
+    @is_sealed = true
   }
 }
 
-// Whether the first side has its share of the MinD by area, to within a twenty-fifth.
-fn is_level(stock: Stock, sides: [Bool]) -> Bool {
-  var held = 0, area = 0
-  for at, patch in stock.patches {
+// What the claims mean by ready: it has had its time, and the MinD is level or has had long enough.
+pub spec fn Wall.is_ready(self, held: Stock) -> Bool {
+  @age >= 2600 or (@age >= 1100 and is_fairly_shared(held, @sides))
+}
+
+// Each daughter would get her share of the MinD by area, to within 4% of the smaller share.
+pub spec fn is_fairly_shared(held: Stock, sides: [Bool]) -> Bool {
+  first = stock.those_on(held.patches, sides, true)
+  share = held.supplied.min_d * first.size / max(sides.size, 1)
+  error = (first.sum(patch => patch.total(:min_d)) - share).abs()
+  error * 100 <= 4 * min(share, held.supplied.min_d - share)
+}
+
+fn is_level(held: Stock, sides: [Bool]) -> Bool {
+  claim result == is_fairly_shared(held, sides)
+
+  var min_d = 0, area = 0
+  for at, patch in held.patches {
+    invariant area == stock.those_on(held.patches[..at], sides, true).size
+    invariant min_d == stock.those_on(held.patches[..at], sides, true).sum(p => p.total(:min_d))
+    invariant at <= sides.size
+
     if not sides[at] { continue }
-    held += patch.total(:min_d)
+    min_d += patch.total(:min_d)
     area += 1
   }
 
-  share = stock.supplied.min_d * area / max(sides.size, 1)
-  (held - share).abs() * 25 <= min(share, stock.supplied.min_d - share)
+  share = held.supplied.min_d * area / max(sides.size, 1)
+  (min_d - share).abs() * 25 <= min(share, held.supplied.min_d - share)
 }
 
 // The two cells that this one has become, once its wall is sealed.

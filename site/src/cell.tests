@@ -71,3 +71,23 @@ test "an upright rod is cut straight across too" {
   expect rod.watch?.candidates.count(candidate => candidate.cut.facing == Spot { x: 0, y: 64 }) == 7
   expect top.shape.spots.all(spot => spot.y < 21) and bottom.shape.spots.all(spot => spot.y >= 15)
 }
+
+test "a calm cell is first read at its 240th tick, and then at every 24th" {
+  var rod = filled_rod(36, 11), read_at = List<Int>()
+  for tick in 1..=320 {
+    before = rod.watch?.readings
+    rod.tick()
+    if rod.watch?.readings != before { read_at.push(tick) }
+  }
+
+  expect read_at == [240, 264, 288, 312]
+}
+
+test "a wall closes in the end, even if the MinD never comes level" {
+  // With next to no MinE, the MinD stays stuck at the end where it was poured.
+  var rod = Cell(box(36, 11))
+  rod.pour(0, Amounts { min_d: 100_000, min_e: 1 })
+  while rod.wall is none and rod.calm_for < 10_000 { rod.tick() }
+  expect run_until_divided(edit rod, 2615) is none
+  expect run_until_divided(edit rod, 1) is not none
+}

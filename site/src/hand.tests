@@ -87,7 +87,7 @@ test "each pipette pours its own protein, where it's held" {
   drag(edit world, [vec2(20, 0)], tool: :pour_min_e)
   drag(edit world, [vec2(0, 30)], tool: :pour_min_e)
   rod = cell_in(world, 1)
-  expect rod.has_both_proteins()
+  expect rod.stock.has_both_proteins()
   for at, spot in rod.shape.spots {
     expect rod.stock.patches[at].total(:min_d) == 0 or spot.x < -14
     expect rod.stock.patches[at].total(:min_e) == 0 or spot.x > 14

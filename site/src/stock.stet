@@ -33,6 +33,8 @@ fn Stock.holding(take patches: List<Patch>) -> Stock {
   Stock { patches, supplied }
 }
 
+pub fn Stock.has_both_proteins(self) -> Bool { @supplied.min_d > 0 and @supplied.min_e > 0 }
+
 // Where the molecules of one protein are at the moment.
 pub data Census { free: Int = 0, attached: Int = 0 }
 

@@ -72,22 +72,27 @@ pub fn is_clear(average: Int, overall: Int) -> Bool {
   average * 100 < overall * clear_percent
 }
 
-pub fn Watch.read(edit self, patches: [Patch]) {
-  claim @readings == old @readings + 1 and @candidates.size == old @candidates.size
-  claim @cuts() == (old self).cuts() and @exposure.size == old @exposure.size
-  claim every at, now in @candidates {
-    before = (old @candidates)[at]
-    counts = @readings > 130 and is_clear(now.average, @overall)
-    now.cut == before.cut and now.low_for == (if counts { before.low_for + 1 } else { 0 })
-  }
-
+// Whether this watch is `before` after one more reading of these patches.
+pub spec fn Watch.is_read_from(self, before: Watch, patches: [Patch]) -> Bool {
   // Each patch forgets a 200th of what it has seen, and adds the MinD that's attached to it now.
-  claim every at, before in old @exposure {
-    at < patches.size
-      and @exposure[at] == before - before / 200 + patches[at].stuck + patches[at].pairs
+  is_exposed = @exposure.size == before.exposure.size <= patches.size
+    and every at, seen in before.exposure {
+      @exposure[at] == seen - seen / 200 + patches[at].stuck + patches[at].pairs
+    }
+
+  // After the warm-up, each clear low has held for one more reading, and any other cut starts over.
+  is_counted = @candidates.size == before.candidates.size and every at, now in @candidates {
+    counts = @readings > 130 and is_clear(now.average, @overall)
+    now.low_for == (if counts { before.candidates[at].low_for + 1 } else { 0 })
   }
 
-  // So a patch that always has less MinD than another never comes to look more visited.
+  @readings == before.readings + 1 and @cuts() == before.cuts() and is_exposed and is_counted
+}
+
+pub fn Watch.read(edit self, patches: [Patch]) {
+  claim @is_read_from(old self, patches)
+
+  // A patch that always has less MinD than another never comes to look more visited.
   claim every a, less in old @exposure {
     every b, more in old @exposure {
       if less <= more and patches[a].attached(:min_d) <= patches[b].attached(:min_d) {

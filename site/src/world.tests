@@ -1,5 +1,7 @@
+import ./cell
 import ./dish { usual_dose }
 import ./figure
+import ./watch
 
 fn with_rod(pose: Pose) -> World {
   var world = World()
@@ -40,4 +42,10 @@ test "both daughters keep a rhythm, and each has her own" {
   periods = world.bodies.values().map(body => body.rhythm.period() else 0)
   expect periods.size == 2 and periods.all(period => 150 < period < 300)
   expect periods[0] != periods[1]
+}
+
+test "a low has to hold for 6 seconds, and a wall's last gap stays open for about 4" {
+  ticks_a_second = steps_a_second * ticks_a_step
+  expect watch.patience * cell.reading_interval == 6 * ticks_a_second
+  expect (2600 - cell.pinching_time) / ticks_a_second == 4
 }
