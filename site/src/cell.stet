@@ -45,10 +45,13 @@ pub type Cell {
   }
 
 pub fn Cell.new(take spots: List<Spot>) -> Cell {
-  claim result.stock.supplied == Amounts {}
+  claim result.stock.supplied == Amounts {} and result.shape.spots == spots and result.is_fresh()
 
   Cell { stock: Stock.empty(spots.size), shape: Shape(spots) }
 }
+
+// Nothing has been measured, no wall is closing, and the wait for calm has just begun.
+pub spec fn Cell.is_fresh(self) -> Bool { @watch is none and @wall is none and @calm_for == 0 }
 
 // What was measured says nothing about the changed cell, so the watch starts over, and any wall is
 // given up.
@@ -57,6 +60,8 @@ fn Cell.disturb(edit self) { (@watch, @wall, @calm_for) = (none, none, 0) }
 pub fn Cell.pour(edit self, at: Size, amounts: Amounts) {
   claim @stock.supplied.min_d == old @stock.supplied.min_d + amounts.min_d
   claim @stock.supplied.min_e == old @stock.supplied.min_e + amounts.min_e
+  claim stock.is_poured(@stock.patches, old @stock.patches, at, amounts)
+  claim identical(@shape, old @shape) and @is_fresh()
 
   @disturb()
   @stock.pour(at, amounts)
@@ -65,6 +70,9 @@ pub fn Cell.pour(edit self, at: Size, amounts: Amounts) {
 // Adds those of the spots that join on. They bring no protein with them.
 pub fn Cell.grow(edit self, offered: [Spot]) {
   claim @stock.supplied == old @stock.supplied
+  claim @shape.spots == old (@shape.spots + @shape.adjoining(offered))
+  claim @stock.patches[..old @stock.patches.size] == old @stock.patches
+  claim if @shape.spots == old @shape.spots { identical(self, old self) } else { @is_fresh() }
 
   added = @shape.adjoining(offered)
   if added.is_empty() { return }
@@ -159,6 +167,9 @@ pub fn Cell.daughters(self) -> (Cell, Cell)? {
     first.stock.supplied.min_d + second.stock.supplied.min_d == @stock.supplied.min_d
       and first.stock.supplied.min_e + second.stock.supplied.min_e == @stock.supplied.min_e
   }
+
+  // Neither is held to what was measured in her mother.
+  claim if result is some((first, second)) { first.is_fresh() and second.is_fresh() }
 
   // They part along the watch's verdict, and every patch stays on its own side with all it holds.
   claim if result is some((first, second)) {

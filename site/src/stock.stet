@@ -57,7 +57,7 @@ pub fn Stock.census(self, protein: Protein) -> Census {
 pub fn Stock.pour(edit self, at: Size, amounts: Amounts) {
   claim @supplied.min_d == old @supplied.min_d + amounts.min_d
   claim @supplied.min_e == old @supplied.min_e + amounts.min_e
-  claim @patches.size == old @patches.size
+  claim is_poured(@patches, old @patches, at, amounts)
 
   @patches[at].ready += amounts.min_d
   @patches[at].folded += amounts.min_e
@@ -65,8 +65,20 @@ pub fn Stock.pour(edit self, at: Size, amounts: Amounts) {
   @supplied.min_e += amounts.min_e
 }
 
+// The patch at `at` has that much more of each protein free, and nothing else has changed.
+pub spec fn is_poured(patches: [Patch], before: [Patch], at: Size, amounts: Amounts) -> Bool {
+  patches.size == before.size and every k, patch in before {
+    (ready, folded) = (patches[k].ready, patches[k].folded)
+    added = if k == at { amounts } else { Amounts {} }
+    patches[k] == Patch { ..patch, ready, folded }
+      and ready == patch.ready + added.min_d
+      and folded == patch.folded + added.min_e
+  }
+}
+
 pub fn Stock.add_empty_patches(edit self, count: Size) {
   claim @supplied == old @supplied and @patches.size == old @patches.size + count
+  claim @patches[..old @patches.size] == old @patches
 
   @patches.grow_by(count, Patch {})
 }
