@@ -94,6 +94,7 @@ pub fn Cell.tick(edit self) {
   // A wall is never given up or moved, and is sealed at the first look that finds it ready.
   claim if old @wall is some(before) {
     @wall is some(wall)
+      and @watch == old @watch
       and wall.cut == before.cut
       and wall.age >= before.age
       and wall.is_sealed == (before.is_sealed or (wall.age > before.age and wall.is_ready(@stock)))
@@ -107,6 +108,30 @@ pub fn Cell.tick(edit self) {
   } else if @calm_for >= settling_time and @stock.has_both_proteins() {
     @wall = take_reading(edit @watch, @shape, @stock)
   }
+}
+
+pub fn Cell.run(edit self, ticks: Size) {
+  claim @has_run_from(old self, ticks)
+
+  for done in 0..ticks {
+    invariant @has_run_from(old self, done)
+
+    @tick()
+  }
+}
+
+// It's the same cell with the same amounts, that many ticks later. A wall that it had started is
+// still at its cut, and 2,616 ticks are enough to seal it.
+pub spec fn Cell.has_run_from(self, before: Cell, ticks: Int) -> Bool {
+  identical(@shape, before.shape)
+    and @stock.supplied == before.stock.supplied
+    and @calm_for == before.calm_for + ticks
+    and if before.wall is some(started) {
+      @wall is some(wall)
+        and @watch == before.watch
+        and wall.cut == started.cut
+        and (wall.is_sealed or (ticks < 2616 and not started.is_sealed))
+    }
 }
 
 // Returns the wall that the reading starts, if it does.

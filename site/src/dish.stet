@@ -17,9 +17,20 @@ pub type Dish { pub readonly cells: Map<Int, Cell>, pub readonly flasks: Amounts
 
 pub fn Dish.new() -> Dish { Dish { cells: Map(), flasks: whole_stock } }
 
+// Every cell but these is just as it was, and no other has come or gone.
+pub spec fn Dish.differs_only_in(self, before: Dish, ids: [Int]) -> Bool {
+  every id: Int {
+    ids.has(id) or identical(@cells.get(id), before.cells.get(id))
+  }
+}
+
 // Adds an empty cell, and returns its number.
 pub fn Dish.add(edit self, take spots: List<Spot>) -> Int {
-  claim @flasks == old @flasks
+  claim @flasks == old @flasks and @differs_only_in(old self, [result])
+  claim not (old @cells).has(result)
+  claim @cells.get(result) is some(cell)
+    and cell.shape.spots == spots
+    and cell.stock.supplied == Amounts {}
 
   @cells[@next_id] = Cell(spots)
   @next_id += 1
@@ -27,7 +38,19 @@ pub fn Dish.add(edit self, take spots: List<Spot>) -> Int {
 }
 
 pub fn Dish.grow(edit self, id: Int, spots: [Spot]) {
-  claim @flasks == old @flasks
+  claim @flasks == old @flasks and @differs_only_in(old self, [id])
+  claim @cells.get(id)?.stock.supplied == (old @cells).get(id)?.stock.supplied
+
+  // The cell takes the spots that join on, and starts over if there are any.
+  claim if (old @cells).get(id) is some(before) {
+    @cells.get(id) is some(cell)
+      and cell.shape.spots == before.shape.spots + before.shape.adjoining(spots)
+      and if cell.shape.spots == before.shape.spots {
+        identical(cell, before)
+      } else {
+        cell.is_fresh()
+      }
+  }
 
   if edit @cells.get(id) is some(cell) { cell.grow(spots) }
 }
@@ -37,6 +60,22 @@ pub fn Dish.pour(edit self, id: Int, at: Size, wanted: Amounts) {
   claim if (old @cells).has(id) {
     @flasks.min_d == max(old @flasks.min_d - wanted.min_d, 0)
       and @flasks.min_e == max(old @flasks.min_e - wanted.min_e, 0)
+  }
+
+  // All that leaves the flasks goes into that patch of that cell, which starts over.
+  claim @differs_only_in(old self, [id])
+  claim if @flasks == old @flasks {
+    identical(self, old self)
+  } else {
+    (old @cells).get(id) is some(before)
+      and @cells.get(id) is some(cell)
+      and cell.stock.supplied.min_d
+        == before.stock.supplied.min_d + old @flasks.min_d - @flasks.min_d
+      and cell.stock.supplied.min_e
+        == before.stock.supplied.min_e + old @flasks.min_e - @flasks.min_e
+      and stock.is_poured(cell.stock.patches, before.stock.patches, at, (old self).can_give(wanted))
+      and identical(cell.shape, before.shape)
+      and cell.is_fresh()
   }
 
   poured = Amounts {
@@ -52,9 +91,16 @@ pub fn Dish.pour(edit self, id: Int, at: Size, wanted: Amounts) {
   }
 }
 
+pub spec fn Dish.can_give(self, wanted: Amounts) -> Amounts {
+  Amounts { min_d: min(wanted.min_d, @flasks.min_d), min_e: min(wanted.min_e, @flasks.min_e) }
+}
+
 // Takes a cell out, and returns its protein to the flasks.
 pub fn Dish.rinse(edit self, id: Int) {
-  claim not @cells.has(id)
+  spec held = (old @cells).get(id)?.stock.supplied else Amounts {}
+  claim not @cells.has(id) and @differs_only_in(old self, [id])
+  claim @flasks.min_d == old @flasks.min_d + held.min_d
+  claim @flasks.min_e == old @flasks.min_e + held.min_e
 
   cell = @cells.swap_remove(id) else return
   @flasks.min_d += cell.stock.supplied.min_d
@@ -62,11 +108,12 @@ pub fn Dish.rinse(edit self, id: Int) {
 }
 
 pub fn Dish.run(edit self, ticks: Size) {
-  claim @flasks == old @flasks
-
-  for _, edit cell in @cells {
-    for _ in 0..ticks { cell.tick() }
+  claim @flasks == old @flasks and @cells.keys() == old @cells.keys()
+  claim every id, before in old @cells {
+    @cells.get(id) is some(cell) and cell.has_run_from(before, ticks)
   }
+
+  for _, edit cell in @cells { cell.run(ticks) }
 }
 
 // Replaces a cell by its daughters if its wall is sealed, and returns their numbers.
@@ -77,6 +124,10 @@ pub fn Dish.divide(edit self, id: Int) -> (Int, Int)? {
       and identical(@cells.get(first), some(daughters.0))
       and identical(@cells.get(second), some(daughters.1))
       and not @cells.has(id)
+      and first != second
+      and not (old @cells).has(first)
+      and not (old @cells).has(second)
+      and @differs_only_in(old self, [id, first, second])
   } else {
     identical(self, old self) and @cells.get(id)?.daughters() is none
   }

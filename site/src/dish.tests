@@ -48,3 +48,32 @@ test "nothing that a student does makes or loses a molecule" (deeds: List<Deed>)
     expect count_all(dish, :min_d) == 12_000_000 and count_all(dish, :min_e) == 10_000_000
   }
 }
+
+test "each cell holds just what was poured into it" (deeds: List<Deed>) {
+  var dish = Dish(), ledger = Map<Int, (Int, Int)>()
+  for deed in [Deed.add, :add] + deeds {
+    match deed {
+      :add => ledger[dish.add(box(2, 2))] = (0, 0)
+      :grow(id) => dish.grow(id % 4, box(3, 2))
+      :pour(id, min_d, min_e) => {
+        left_d = 12_000_000 - ledger.values().sum(held => held.0)
+        left_e = 10_000_000 - ledger.values().sum(held => held.1)
+        dish.pour(id % 4, 3, Amounts { min_d, min_e })
+        if edit ledger.get(id % 4) is some(held) {
+          held = (held.0 + min(Int(min_d), left_d), held.1 + min(Int(min_e), left_e))
+        }
+      }
+      :rinse(id) => {
+        dish.rinse(id % 4)
+        _ = ledger.swap_remove(id % 4)
+      }
+      :run => dish.run(5)
+    }
+
+    expect dish.cells.size == ledger.size
+    for id, held in ledger {
+      patches = dish.cells.get(id)?.stock.patches else panic("it's gone")
+      expect (patches.sum(p => p.total(:min_d)), patches.sum(p => p.total(:min_e))) == held
+    }
+  }
+}
