@@ -116,9 +116,19 @@ pub fn Dish.run(edit self, ticks: Size) {
   for _, edit cell in @cells { cell.run(ticks) }
 }
 
+// The flasks are as they were, and so is each cell that was there, unless its wall was sealed and
+// it's gone.
+pub spec fn Dish.has_only_divided_since(self, before: Dish) -> Bool {
+  @flasks == before.flasks and @next_id >= before.next_id and every id: Int {
+    id >= before.next_id
+      or identical(@cells.get(id), before.cells.get(id))
+      or (not @cells.has(id) and before.cells.get(id)?.wall?.is_sealed == true)
+  }
+}
+
 // Replaces a cell by its daughters if its wall is sealed, and returns their numbers.
 pub fn Dish.divide(edit self, id: Int) -> (Int, Int)? {
-  claim @flasks == old @flasks
+  claim @has_only_divided_since(old self)
   claim if result is some((first, second)) {
     (old @cells).get(id)?.daughters() is some(daughters)
       and identical(@cells.get(first), some(daughters.0))

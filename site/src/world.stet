@@ -43,6 +43,8 @@ pub type World {
   pub readonly ripples: List<Ripple> = [],
   fillings: List<Filling> = [],
 }
+  // No cell is unseen, and nothing is drawn that isn't a cell.
+  claim every id: Int { @bodies.has(id) == @dish.cells.has(id) }
 
 pub fn World.new() -> World { World {} }
 
@@ -135,11 +137,22 @@ pub fn World.fill(edit self, id: Int, first: Size, dose: Amounts) {
 // ## What happens by itself
 
 pub fn World.step(edit self) {
+  // A cell parts in the very step in which its wall is sealed.
+  claim every _, cell in @dish.cells { cell.wall?.is_sealed != true }
+
+  // Unless a cell is being filled, nothing leaves the flasks, and each cell that hasn't divided has
+  // had its six ticks and kept its amounts.
+  claim if old @fillings.is_empty() {
+    @dish.flasks == old @dish.flasks and every id, before in old @dish.cells {
+      if @dish.cells.get(id) is some(cell) { cell.has_run_from(before, 6) }
+    }
+  }
+
   @steps += 1
   for filling in replace(edit @fillings, []) { @fill_some(filling) }
 
   @dish.run(ticks_a_step)
-  for id in @dish.cells.keys() { @divide_if_ready(id) }
+  @divide_all_ready()
 
   for id, edit body in @bodies {
     cell = @dish.cells.get(id) else continue
@@ -165,7 +178,30 @@ fn World.fill_some(edit self, filling: Filling) {
   }
 }
 
+fn World.divide_all_ready(edit self) {
+  claim every _, cell in @dish.cells { cell.wall?.is_sealed != true }
+  claim @dish.has_only_divided_since(old @dish)
+
+  ids = @dish.cells.keys()
+  for at, id in ids {
+    invariant every other, cell in @dish.cells {
+      cell.wall?.is_sealed != true or ids[at..].has(other)
+    }
+
+    invariant @dish.has_only_divided_since(old @dish)
+
+    @divide_if_ready(id)
+  }
+}
+
 fn World.divide_if_ready(edit self, id: Int) {
+  claim @dish.has_only_divided_since(old @dish)
+  claim every other, cell in @dish.cells {
+    if cell.wall?.is_sealed == true {
+      other != id and identical((old @dish).cells.get(other), some(cell))
+    }
+  }
+
   (neck, supplied) = (@neck_of(id), @supplied_to(id))
   (first, second) = @dish.divide(id) else return
   mother = @bodies.swap_remove(id) else panic("every cell has a body")
