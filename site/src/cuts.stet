@@ -36,7 +36,8 @@ const facing_length = 64
 const band_width = 96
 
 // A wall runs between band `level` and the one before it. `severed` are the links that cross it.
-pub data Cut { facing: Spot, level: Int, severed: List<Link> }
+// With none, its average would be 0, and it would pass for the lowest.
+pub data Cut { facing: Spot, level: Int, severed: List<Link> } where not severed.is_empty()
 
 pub fn band_of(spot: Spot, facing: Spot) -> Int {
   (spot.x * facing.x + spot.y * facing.y).floor_div(band_width)
@@ -45,6 +46,9 @@ pub fn band_of(spot: Spot, facing: Spot) -> Int {
 // For each spot, whether it goes to the same daughter as the first spot does.
 pub fn Cut.sides(self, body: Shape) -> List<Bool> {
   claim result.size == body.spots.size
+
+  // Neighbors are only ever parted by the wall.
+  claim every link in body.links { @severed.has(link) or result[link.a] == result[link.b] }
 
   severed = Set.of(@severed)
   daughters = pieces(body.spots.size, body.links.filter(link => not severed.has(link)))

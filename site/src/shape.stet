@@ -55,16 +55,71 @@ pub data Pieces { of: List<Size>, count: Size }
 
 // Sorts `count` items into the pieces that `links` join them into.
 pub fn pieces(count: Size, links: [Link]) -> Pieces {
+  claim result.of.size == count and is_even_across(result.of, links)
+
+  // Two items only share a piece if links join them, so no coloring can tell them apart without
+  // changing color across a link.
+  claim every colors: List<Size> {
+    if colors.size == count and is_even_across(colors, links) { follows(colors, result.of) }
+  }
+
   // Each item points to an earlier one in its piece, unless it's the first.
   var earlier = List.filled_by(count, item => Size(item))
-  for link in links {
+  for at, link in links {
+    invariant earlier.size == count and points_back(earlier)
+    invariant every colors: List<Size> {
+      if colors.size == count {
+        is_even_along(colors, earlier) == is_even_across(colors, links[..at])
+      }
+    }
+
     a = first_in_piece(edit earlier, link.a)
     b = first_in_piece(edit earlier, link.b)
     earlier[max(a, b)] = min(a, b)
   }
 
+  number_pieces(earlier)
+}
+
+// The two ends of each link have the same color.
+pub spec fn is_even_across(colors: [Size], links: [Link]) -> Bool {
+  every link in links {
+    max(link.a, link.b) < colors.size and colors[link.a] == colors[link.b]
+  }
+}
+
+// Items that are in the same piece have the same color.
+pub spec fn follows(colors: [Size], piece_of: [Size]) -> Bool {
+  piece_of.size <= colors.size and every a, piece in piece_of {
+    every b, other in piece_of { piece != other or colors[a] == colors[b] }
+  }
+}
+
+spec fn points_back(earlier: [Size]) -> Bool {
+  every item, other in earlier { other <= item }
+}
+
+spec fn is_even_along(colors: [Size], earlier: [Size]) -> Bool {
+  every item, other in earlier {
+    max(item, other) < colors.size and colors[item] == colors[other]
+  }
+}
+
+fn number_pieces(earlier: [Size]) -> Pieces {
+  proved require points_back(earlier)
+  claim result.of.size == earlier.size and is_even_along(result.of, earlier)
+  claim every colors: List<Size> {
+    if is_even_along(colors, earlier) { follows(colors, result.of) }
+  }
+
   var found = Pieces { of: [], count: 0 }
   for item, other in earlier {
+    invariant found.of.size == item and is_even_along(found.of, earlier[..item])
+    invariant every piece in found.of { piece < found.count }
+    invariant every colors: List<Size> {
+      if is_even_along(colors, earlier) { follows(colors, found.of) }
+    }
+
     if other == item {
       found.of.push(found.count)
       found.count += 1
@@ -78,8 +133,25 @@ pub fn pieces(count: Size, links: [Link]) -> Pieces {
 
 // This shortens the path as it goes, which keeps later searches quick.
 fn first_in_piece(edit earlier: [Size], from: Size) -> Size {
+  proved require points_back(earlier)
+  claim points_back(earlier) and result <= from < earlier.size and earlier[result] == result
+  claim every item, other in old earlier { other != item or earlier[item] == item }
+  claim every colors: List<Size> {
+    is_even_along(colors, earlier) == is_even_along(colors, old earlier)
+      and if is_even_along(colors, earlier) { colors[result] == colors[from] }
+  }
+
   var item = from
   while earlier[item] != item {
+    invariant points_back(earlier) and (item == from or item < from < earlier.size)
+    invariant every k, other in old earlier { other != k or earlier[k] == k }
+    invariant every colors: List<Size> {
+      is_even_along(colors, earlier) == is_even_along(colors, old earlier)
+        and if from < earlier.size and is_even_along(colors, earlier) {
+          colors[item] == colors[from]
+        }
+    }
+
     earlier[item] = earlier[earlier[item]]
     item = earlier[item]
   }

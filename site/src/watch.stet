@@ -25,6 +25,9 @@ pub type Watch {
 }
   claim @overall == mean_of(@exposure)
   claim every candidate in @candidates {
+    every link in candidate.cut.severed { max(link.a, link.b) < @exposure.size }
+  }
+  claim every candidate in @candidates {
     candidate.average == mean_along(candidate.cut, @exposure)
       and (candidate.low_for == 0 or is_clear(candidate.average, @overall))
       and (candidate.low_for == 0 or candidate.low_for + 130 <= @readings)
@@ -60,6 +63,7 @@ fn average_of(exposure: [Size]) -> Int { exposure.sum() / max(exposure.size, 1) 
 
 fn average_along(cut: Cut, exposure: [Size]) -> Int {
   claim result == mean_along(cut, exposure)
+  claim every link in cut.severed { max(link.a, link.b) < exposure.size }
 
   cut.severed.sum(link => exposure[link.a] + exposure[link.b]) / max(2 * cut.severed.size, 1)
 }
@@ -154,10 +158,6 @@ pub spec fn Watch.is_first_lowest(self, at: Int) -> Bool {
 // evenly.
 pub proof fn an_even_lining_never_divides(watch: Watch, level: Size) {
   require every seen in watch.exposure { seen == level }
-  require every candidate in watch.candidates {
-    not candidate.cut.severed.is_empty()
-      and (every link in candidate.cut.severed { max(link.a, link.b) < watch.exposure.size })
-  }
 
   claim watch.verdict() is none
 
