@@ -1,5 +1,5 @@
 // Whether the items on one side can all be reached from each other without leaving it.
-fn holds_together(group: [Bool], side: Bool, links: [Link]) -> Bool {
+fn is_in_one_piece(group: [Bool], side: Bool, links: [Link]) -> Bool {
   var reached: List<Int> = [group.find(side) else return false]
   for _ in group {
     for link in links {
@@ -23,8 +23,8 @@ test "however five items are linked, each way to part them is found once" {
     every_group =
       List.filled_by(16, deal => List.filled_by(5, item => ((deal * 2) >> item) & 1 == 1))
     expected = every_group.filter(group => {
-      holds_together(group, true, links)
-        and holds_together(group, false, links)
+      is_in_one_piece(group, true, links)
+        and is_in_one_piece(group, false, links)
         and links.any(link => group[link.a] != group[link.b])
     })
 

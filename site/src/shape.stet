@@ -56,6 +56,7 @@ pub data Pieces { of: List<Size>, count: Size }
 // Sorts `count` items into the pieces that `links` join them into.
 pub fn pieces(count: Size, links: [Link]) -> Pieces {
   claim result.of.size == count and is_even_across(result.of, links)
+  claim (every piece in result.of { piece < result.count }) and (count == 0 or result.of[0] == 0)
 
   // Two items only share a piece if links join them, so no coloring can tell them apart without
   // changing color across a link.
@@ -108,6 +109,8 @@ spec fn is_even_along(colors: [Size], earlier: [Size]) -> Bool {
 fn number_pieces(earlier: [Size]) -> Pieces {
   proved require points_back(earlier)
   claim result.of.size == earlier.size and is_even_along(result.of, earlier)
+  claim every piece in result.of { piece < result.count }
+  claim earlier.is_empty() or result.of[0] == 0
   claim every colors: List<Size> {
     if is_even_along(colors, earlier) { follows(colors, result.of) }
   }
@@ -116,6 +119,7 @@ fn number_pieces(earlier: [Size]) -> Pieces {
   for item, other in earlier {
     invariant found.of.size == item and is_even_along(found.of, earlier[..item])
     invariant every piece in found.of { piece < found.count }
+    invariant if item == 0 { found.count == 0 } else { found.of[0] == 0 }
     invariant every colors: List<Size> {
       if is_even_along(colors, earlier) { follows(colors, found.of) }
     }
