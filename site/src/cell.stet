@@ -32,6 +32,8 @@ pub type Cell {
   claim if @wall is some(wall) {
     @watch is some(watch) and watch.verdict() == wall.cut and wall.sides == wall.cut.sides(@shape)
   }
+  // A wall is straight, and leaves two daughters that are each in one piece and large enough.
+  claim if @wall is some(wall) { wall.cut.parts(@shape, wall.sides) }
   // A cell is watched once it has been calm for 240 ticks with both proteins, and only then.
   claim (@watch is not none)
     == (@calm_for >= 240 and @stock.supplied.min_d > 0 and @stock.supplied.min_e > 0)
@@ -193,6 +195,12 @@ pub fn Cell.daughters(self) -> (Cell, Cell)? {
       and first.stock.supplied.min_e + second.stock.supplied.min_e == @stock.supplied.min_e
   }
 
+  // Neither is a crumb.
+  claim if result is some((first, second)) {
+    smaller = min(first.shape.spots.size, second.shape.spots.size)
+    smaller >= 140 and smaller * 5 >= @shape.spots.size
+  }
+
   // Neither is held to what was measured in her mother.
   claim if result is some((first, second)) { first.is_fresh() and second.is_fresh() }
 
@@ -220,6 +228,7 @@ pub fn Cell.spots_on(self, sides: [Bool], side: Bool) -> List<Spot> {
   require sides.size == @shape.spots.size
   claim result == stock.those_on(@shape.spots, sides, side)
   claim result.size == stock.those_on(@stock.patches, sides, side).size
+  claim result.size == sides.count(other => other == side)
 
   var spots = List<Spot>()
   for at, spot in @shape.spots {

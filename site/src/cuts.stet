@@ -1,8 +1,10 @@
 // The places where a cell could divide. A candidate is a straight wall that leaves exactly two
 // daughters, each in one piece and large enough to live. In a ring it has to cross twice, and in a
 // window frame three times.
-import ./partings { partings }
+import ./partings { holds_together }
 import ./shape { Link, Shape, Spot, pieces }
+
+part proofs/cuts
 
 // These are in patches. A daughter's depth is her area over the length of her new wall, and the
 // limit on it rules out slivers.
@@ -43,73 +45,202 @@ pub fn band_of(spot: Spot, facing: Spot) -> Int {
   (spot.x * facing.x + spot.y * facing.y).floor_div(band_width)
 }
 
+// README.md's rule for a candidate, with its numbers spelled out. `sides` says which daughter each
+// spot goes to.
+pub spec fn Cut.parts(self, body: Shape, sides: [Bool]) -> Bool {
+  is_between_daughters = every link in body.links {
+    max(link.a, link.b) < sides.size and @severed.has(link) == (sides[link.a] != sides[link.b])
+  }
+
+  sides.size == body.spots.size
+    and (every link in @severed { crosses(link, body, @facing, @level) })
+    and is_between_daughters
+    and holds_together(sides, body.links)
+    and are_large_enough(sides, @severed.size, @facing)
+}
+
+// It's one of the shape's links, and its ends are on opposite sides of the line.
+pub spec fn crosses(link: Link, body: Shape, facing: Spot, level: Int) -> Bool {
+  body.links.has(link)
+    and max(link.a, link.b) < body.spots.size
+    and is_beyond(body.spots[link.a], facing, level) != is_beyond(body.spots[link.b], facing, level)
+}
+
+pub spec fn is_beyond(spot: Spot, facing: Spot, level: Int) -> Bool {
+  spot.x * facing.x + spot.y * facing.y >= level * 96
+}
+
+pub spec fn are_large_enough(sides: [Bool], links_severed: Int, facing: Spot) -> Bool {
+  smaller = min(sides.count(side => side), sides.count(side => not side))
+  length = links_severed * 64 / max(facing.x.abs() + facing.y.abs(), 1)
+  smaller >= 140 and smaller * 5 >= sides.size and smaller >= 9 * length
+}
+
+pub spec fn Cut.is_sound(self, body: Shape) -> Bool {
+  any sides: List<Bool> { @parts(body, sides) }
+}
+
 // For each spot, whether it goes to the same daughter as the first spot does.
 pub fn Cut.sides(self, body: Shape) -> List<Bool> {
   claim result.size == body.spots.size
+  claim if @is_sound(body) { @parts(body, result) }
 
   // Neighbors are only ever parted by the wall.
   claim every link in body.links { @severed.has(link) or result[link.a] == result[link.b] }
 
   severed = Set.of(@severed)
   daughters = pieces(body.spots.size, body.links.filter(link => not severed.has(link)))
-  List.filled_by(body.spots.size, at => daughters.of[at] == 0)
+  with_first = List.filled_by(body.spots.size, at => daughters.of[at] == 0)
+  prove every sides: List<Bool> {
+    if @parts(body, sides) { @parts(body, with_first) }
+  } by {
+    spec colors = colors_of(sides)
+    prove partings.is_even_within(daughters.of, sides, body.links)
+    prove partings.is_one_color(daughters.of, sides, sides[0])
+    prove shape.follows(colors, daughters.of)
+    prove every at, side in sides { with_first[at] == (side == sides[0]) }
+    proof either_may_be_first(sides, with_first, body.links)
+  }
+
+  with_first
 }
 
 pub fn candidates(body: Shape) -> List<Cut> {
+  claim every cut in result {
+    cut.is_sound(body) and facings.has(cut.facing) and body.spots.size >= 380
+  }
+
   if body.spots.size < smallest_mother { return [] }
   facings.flat_map(facing => Slices(body, facing).cuts())
 }
 
 // A shape that's sliced by every wall of one facing. There are far fewer slices than spots, so it's
 // quick to ask what a cut would leave.
-type Slices { facing: Spot, areas: List<Size>, chords: List<Chord> }
+type Slices {
+  facing: Spot,
+  areas: List<Size>,
+  chords: List<Chord>,
+  body: ProofOnly<Shape>,
+  of: ProofOnly<List<Size>>,  // Which slice each spot is in.
+}
+  claim @of.size == @body.spots.size and is_grouping(@of, @areas.size, @body.links)
+  claim every slice, area in @areas { area == @of.count(other => other == slice) }
+  claim every chord in @chords { chord.is_in(@body, @facing, @of) }
+  claim every link in @body.links {
+    @of[link.a] == @of[link.b] or any chord in @chords { chord.severed.has(link) }
+  }
 
 // Where two slices meet, from one edge of the cell to another.
 data Chord { slices: Link, level: Int, severed: List<Link> }
 
 fn Slices.new(body: Shape, facing: Spot) -> Slices {
+  claim identical(result.body, body) and result.facing == facing
+
   bands = body.spots.map(spot => band_of(spot, facing))
   slice = pieces(bands.size, body.links.filter(link => bands[link.a] == bands[link.b]))
-  var chords = Map<Link, Chord>()
-  for link in body.links {
+  var chords = Map<(Link, Int), Chord>()
+  for at, link in body.links {
+    invariant every key, chord in chords {
+      key == (chord.slices, chord.level) and chord.is_in(body, facing, slice.of)
+    }
+
+    invariant every done in body.links[..at] {
+      max(done.a, done.b) < bands.size
+        and (slice.of[done.a] == slice.of[done.b]
+          or any _, chord in chords { chord.severed.has(done) })
+    }
+
     (a, b) = (slice.of[link.a], slice.of[link.b])
     if a == b { continue }
     slices = Link { a: min(a, b), b: max(a, b) }
     level = max(bands[link.a], bands[link.b])
-    chords.get_or_insert(slices, Chord { slices, level, severed: [] }).severed.push(link)
+    prove crosses(link, body, facing, level)
+    chords.get_or_insert((slices, level), Chord { slices, level, severed: [] }).severed.push(link)
   }
 
   var areas = List.filled(slice.count, Size(0))
-  for number in slice.of { areas[number] += 1 }
+  for at, number in slice.of {
+    invariant every k, area in areas { area == slice.of[..at].count(other => other == k) }
 
-  Slices { facing, areas, chords: chords.values() }
+    areas[number] += 1
+  }
+
+  Slices {
+    facing,
+    areas,
+    chords: chords.values(),
+    body: proof_only(body),
+    of: proof_only(slice.of),
+  }
 }
 
 fn Slices.cuts(self) -> List<Cut> {
+  claim every cut in result { cut.is_sound(@body) and cut.facing == @facing }
+
   levels = Set.of(@chords.map(chord => chord.level)).into_list()
   levels.sorted().flat_map(level => @cuts_at(level))
 }
 
 // Cuts all along one line, and tries each way to put the parts back together as two daughters.
 fn Slices.cuts_at(self, level: Int) -> List<Cut> {
-  var on_line = List<Chord>(), elsewhere = List<Link>()
-  for chord in @chords {
-    if chord.level == level { on_line.push(chord) } else { elsewhere.push(chord.slices) }
-  }
+  claim every cut in result { cut.is_sound(@body) and cut.facing == @facing }
 
+  on_line = @chords.filter(chord => chord.level == level)
+  elsewhere = @chords.filter(chord => chord.level != level).map(chord => chord.slices)
   part = pieces(@areas.size, elsewhere)
   joints = on_line.map(chord => Link { a: part.of[chord.slices.a], b: part.of[chord.slices.b] })
-  partings(part.count, joints).filter_map(leaves => {
-    var daughters = [0, 0], severed = List<Link>()
-    for slice, area in @areas { daughters[Int(leaves[part.of[slice]])] += area }
+  var found = List<Cut>()
+  for group in partings.partings(part.count, joints) {
+    invariant every cut in found { cut.is_sound(@body) and cut.facing == @facing }
 
-    for at, joint in joints {
-      if leaves[joint.a] != leaves[joint.b] { severed.extend(on_line[at].severed) }
+    leaves = part.of.map(number => group[number])
+    prove is_grouping(part.of, group.size, @joints())
+    proof still_holds_together(group, joints, part.of, @joints())
+    if @cut_between(leaves, level) is some(cut) { found.push(cut) }
+  }
+
+  found
+}
+
+// The wall between the slices that leave and those that stay, if both daughters are large enough.
+fn Slices.cut_between(self, leaves: [Bool], level: Int) -> Cut? {
+  proved require leaves.size == @areas.size and holds_together(leaves, @joints())
+  proved require every chord in @chords {
+    chord.level == level or leaves[chord.slices.a] == leaves[chord.slices.b]
+  }
+
+  claim if result is some(cut) { cut.is_sound(@body) and cut.facing == @facing }
+
+  spec sides = @of.map(slice => leaves[slice])
+  proof still_holds_together(leaves, @joints(), @of, @body.links)
+
+  var leaving = 0, staying = 0
+  for slice, area in @areas {
+    invariant leaving == @of.count(other => other < slice and leaves[other])
+    invariant staying == @of.count(other => other < slice and not leaves[other])
+
+    if leaves[slice] { leaving += area } else { staying += area }
+  }
+
+  prove leaving == sides.count(side => side) and staying == sides.count(side => not side)
+
+  var severed = List<Link>()
+  for at, chord in @chords {
+    invariant every link in severed {
+      crosses(link, @body, @facing, level) and sides[link.a] != sides[link.b]
     }
 
-    cut = Cut { facing: @facing, level, severed }
-    if cut.can_leave(daughters[0], daughters[1]) { cut } else { none }
-  })
+    invariant every done in @chords[..at] {
+      every link in done.severed { severed.has(link) or sides[link.a] == sides[link.b] }
+    }
+
+    if leaves[chord.slices.a] != leaves[chord.slices.b] { severed.extend(chord.severed) }
+  }
+
+  cut = Cut { facing: @facing, level, severed }
+  if not cut.can_leave(leaving, staying) { return none }
+  prove cut.parts(@body, sides)
+  cut
 }
 
 // Whether daughters of these areas are large enough.
