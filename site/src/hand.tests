@@ -115,5 +115,6 @@ test "whatever the hand does, each cell is in one piece and has a body" (gesture
   expect Set.of(world.bodies.keys()) == Set.of(world.dish.cells.keys())
   for _, cell in world.dish.cells {
     expect shape.pieces(cell.shape.spots.size, cell.shape.links).count == 1
+    expect Set.of(cell.shape.spots).size == cell.shape.spots.size
   }
 }

@@ -1,12 +1,40 @@
 // The shape of a cell, as squares of a lattice. Every cell has a lattice of its own, so a shape
 // doesn't change when its cell drifts or turns.
 
+part proofs/shape
+
 pub data Spot { x: Int, y: Int }
 
 // Two neighbors, by their positions in a list.
 pub data Link { a: Size, b: Size }
 
 pub type Shape { pub readonly spots: List<Spot>, pub readonly links: List<Link> }
+  claim every link in @links { joins_neighbors(link, @spots) }
+  claim links_all_neighbors(@links, @spots)
+
+pub spec fn joins_neighbors(link: Link, spots: [Spot]) -> Bool {
+  max(link.a, link.b) < spots.size and is_next(spots[link.a], spots[link.b])
+}
+
+// This says nothing if a spot is there twice.
+pub spec fn links_all_neighbors(links: [Link], spots: [Spot]) -> Bool {
+  not are_all_different(spots) or every a, spot in spots {
+    every b, other in spots {
+      if is_next(spot, other) { links.has(Link { a, b }) }
+    }
+  }
+}
+
+// The other is just to the right of the spot, or just below it.
+pub spec fn is_next(spot: Spot, other: Spot) -> Bool {
+  (other.x == spot.x + 1 and other.y == spot.y) or (other.x == spot.x and other.y == spot.y + 1)
+}
+
+pub spec fn are_all_different(spots: [Spot]) -> Bool {
+  every a, spot in spots {
+    every b, other in spots { a == b or spot != other }
+  }
+}
 
 // The spots have to be different from each other. They keep their order.
 pub fn Shape.new(take spots: List<Spot>) -> Shape {
@@ -19,11 +47,23 @@ pub fn Shape.new(take spots: List<Spot>) -> Shape {
 // The links come in four rounds, and no spot is in a round twice. If they were visited row by row,
 // molecules would be swept along the rows.
 fn links_between(spots: [Spot]) -> List<Link> {
-  var positions = Map<Spot, Size>(), links = List<Link>()
-  for position, spot in spots { positions[spot] = position }
+  claim every link in result { joins_neighbors(link, spots) }
+  claim links_all_neighbors(result, spots)
 
-  for (right, down, parity) in [(1, 0, 0), (0, 1, 0), (1, 0, 1), (0, 1, 1)] {
+  var positions = Map<Spot, Size>(), links = List<Link>()
+  for position, spot in spots {
+    invariant every known, at in positions { at < position and spots[at] == known }
+    invariant every known in spots[..position] { positions.has(known) }
+
+    positions[spot] = position
+  }
+
+  for round, (right, down, parity) in [(1, 0, 0), (0, 1, 0), (1, 0, 1), (0, 1, 1)] {
+    invariant is_linked_up_to(links, spots, round, 0)
+
     for a, spot in spots {
+      invariant is_linked_up_to(links, spots, round, a)
+
       if (spot.x * right + spot.y * down).floor_mod(2) != parity { continue }
       b = positions.get(Spot { x: spot.x + right, y: spot.y + down }) else continue
       links.push(Link { a, b })
@@ -93,16 +133,6 @@ pub spec fn is_even_across(colors: [Size], links: [Link]) -> Bool {
 pub spec fn follows(colors: [Size], piece_of: [Size]) -> Bool {
   piece_of.size <= colors.size and every a, piece in piece_of {
     every b, other in piece_of { piece != other or colors[a] == colors[b] }
-  }
-}
-
-spec fn points_back(earlier: [Size]) -> Bool {
-  every item, other in earlier { other <= item }
-}
-
-spec fn is_even_along(colors: [Size], earlier: [Size]) -> Bool {
-  every item, other in earlier {
-    max(item, other) < colors.size and colors[item] == colors[other]
   }
 }
 

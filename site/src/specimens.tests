@@ -13,6 +13,13 @@ test "no two specimens on a slide overlap, and the flasks can fill them all" {
   expect needed < dish.whole_stock.min_d and not world.is_full()
 }
 
+test "each specimen is in one piece, and has no spot twice" {
+  for specimen in specimens_on(each(Slide.all)) {
+    expect Set.of(specimen.spots).size == specimen.spots.size
+    expect shape.pieces(specimen.spots.size, shape.Shape(specimen.spots).links).count == 1
+  }
+}
+
 // The direction from the cell's middle toward the MinD that's attached near it.
 fn heading_of_wave(world: World) -> Vec2 {
   cell = world.dish.cells.get(1) else panic("it divided")
