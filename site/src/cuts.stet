@@ -94,7 +94,7 @@ pub fn Cut.sides(self, body: Shape) -> List<Bool> {
   prove every sides: List<Bool> {
     if @parts(body, sides) { @parts(body, with_first) }
   } by {
-    spec colors = colors_of(sides)
+    spec colors = partings.colors_of(sides)
     prove partings.is_even_within(daughters.of, sides, body.links)
     prove partings.is_one_color(daughters.of, sides, sides[0])
     prove shape.follows(colors, daughters.of)

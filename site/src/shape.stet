@@ -96,7 +96,7 @@ pub data Pieces { of: List<Size>, count: Size }
 // Sorts `count` items into the pieces that `links` join them into.
 pub fn pieces(count: Size, links: [Link]) -> Pieces {
   claim result.of.size == count and is_even_across(result.of, links)
-  claim (every piece in result.of { piece < result.count }) and (count == 0 or result.of[0] == 0)
+  claim is_numbering(result.of, result.count)
 
   // Two items only share a piece if links join them, so no coloring can tell them apart without
   // changing color across a link.
@@ -122,6 +122,15 @@ pub fn pieces(count: Size, links: [Link]) -> Pieces {
   number_pieces(earlier)
 }
 
+// It starts with 0, and uses just the numbers below `count`.
+pub spec fn is_numbering(piece_of: [Size], count: Int) -> Bool {
+  (piece_of.first() else 0) == 0
+    and (every piece in piece_of { piece < count })
+    and (every number in 0..count {
+      any piece in piece_of { piece == number }
+    })
+}
+
 // The two ends of each link have the same color.
 pub spec fn is_even_across(colors: [Size], links: [Link]) -> Bool {
   every link in links {
@@ -139,8 +148,7 @@ pub spec fn follows(colors: [Size], piece_of: [Size]) -> Bool {
 fn number_pieces(earlier: [Size]) -> Pieces {
   proved require points_back(earlier)
   claim result.of.size == earlier.size and is_even_along(result.of, earlier)
-  claim every piece in result.of { piece < result.count }
-  claim earlier.is_empty() or result.of[0] == 0
+  claim is_numbering(result.of, result.count)
   claim every colors: List<Size> {
     if is_even_along(colors, earlier) { follows(colors, result.of) }
   }
@@ -148,8 +156,7 @@ fn number_pieces(earlier: [Size]) -> Pieces {
   var found = Pieces { of: [], count: 0 }
   for item, other in earlier {
     invariant found.of.size == item and is_even_along(found.of, earlier[..item])
-    invariant every piece in found.of { piece < found.count }
-    invariant if item == 0 { found.count == 0 } else { found.of[0] == 0 }
+    invariant is_numbering(found.of, found.count)
     invariant every colors: List<Size> {
       if is_even_along(colors, earlier) { follows(colors, found.of) }
     }

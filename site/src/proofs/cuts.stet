@@ -61,10 +61,6 @@ spec fn color_of(group: Int, colors: [Size], of: [Size]) -> Size {
   colors.get(item) else 0
 }
 
-spec fn colors_of(sides: [Bool]) -> [Size] {
-  sides.map(side => Size(if side { 1 } else { 0 }))
-}
-
 proof fn either_may_be_first(sides: [Bool], renamed: [Bool], links: [Link]) {
   require renamed.size == sides.size > 0 and holds_together(sides, links)
   require every at, side in sides { renamed[at] == (side == sides[0]) }
