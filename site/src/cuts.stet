@@ -47,16 +47,26 @@ pub fn band_of(spot: Spot, facing: Spot) -> Int {
 
 // README.md's rule for a candidate, with its numbers spelled out. `sides` says which daughter each
 // spot goes to.
-pub spec fn Cut.parts(self, body: Shape, sides: [Bool]) -> Bool {
-  is_between_daughters = every link in body.links {
-    max(link.a, link.b) < sides.size and @severed.has(link) == (sides[link.a] != sides[link.b])
-  }
-
+pub spec fn is_wall(body: Shape, facing: Spot, level: Int, sides: [Bool]) -> Bool {
   sides.size == body.spots.size
-    and (every link in @severed { crosses(link, body, @facing, @level) })
-    and is_between_daughters
+    and (any link in body.links { is_between(link, sides) })
+    and (every link in body.links {
+      if is_between(link, sides) { crosses(link, body, facing, level) }
+    })
     and holds_together(sides, body.links)
-    and are_large_enough(sides, @severed.size, @facing)
+    and are_large_enough(sides, body.links.count(link => is_between(link, sides)), facing)
+}
+
+// This cut is such a wall, and severs just the links between its daughters.
+pub spec fn Cut.parts(self, body: Shape, sides: [Bool]) -> Bool {
+  is_wall(body, @facing, @level, sides)
+    and (every link in @severed { body.links.has(link) })
+    and (every link in body.links { @severed.has(link) == is_between(link, sides) })
+    and @severed.size == body.links.count(link => is_between(link, sides))
+}
+
+pub spec fn is_between(link: Link, sides: [Bool]) -> Bool {
+  max(link.a, link.b) < sides.size and sides[link.a] != sides[link.b]
 }
 
 // It's one of the shape's links, and its ends are on opposite sides of the line.
@@ -80,6 +90,16 @@ pub spec fn Cut.is_sound(self, body: Shape) -> Bool {
   any sides: List<Bool> { @parts(body, sides) }
 }
 
+pub spec fn has_all_walls(cuts: [Cut], body: Shape, facing: Spot, level: Int) -> Bool {
+  every sides: List<Bool> {
+    if sides.first() == false and is_wall(body, facing, level, sides) {
+      any cut in cuts {
+        cut.facing == facing and cut.level == level and cut.parts(body, sides)
+      }
+    }
+  }
+}
+
 // For each spot, whether it goes to the same daughter as the first spot does.
 pub fn Cut.sides(self, body: Shape) -> List<Bool> {
   claim result.size == body.spots.size
@@ -99,6 +119,11 @@ pub fn Cut.sides(self, body: Shape) -> List<Bool> {
     prove partings.is_one_color(daughters.of, sides, sides[0])
     prove shape.follows(colors, daughters.of)
     prove every at, side in sides { with_first[at] == (side == sides[0]) }
+    proof count_same(
+      body.links,
+      link => is_between(link, sides),
+      link => is_between(link, with_first),
+    )
     proof either_may_be_first(sides, with_first, body.links)
   }
 
@@ -108,6 +133,13 @@ pub fn Cut.sides(self, body: Shape) -> List<Bool> {
 pub fn candidates(body: Shape) -> List<Cut> {
   claim every cut in result {
     cut.is_sound(body) and facings.has(cut.facing) and body.spots.size >= 380
+  }
+
+  // None is left out. Naming the first spot's side `false` loses no wall.
+  claim if body.spots.size >= 380 {
+    every facing in facings {
+      every level: Int { has_all_walls(result, body, facing, level) }
+    }
   }
 
   if body.spots.size < smallest_mother { return [] }
@@ -124,6 +156,15 @@ type Slices {
   of: ProofOnly<List<Size>>,  // Which slice each spot is in.
 }
   claim @of.size == @body.spots.size and is_grouping(@of, @areas.size, @body.links)
+  claim every colors: List<Size> {
+    if is_even_in_bands(colors, @body, @facing) { shape.follows(colors, @of) }
+  }
+  claim every leaves: List<Bool> {
+    leaves.size != @areas.size
+      or @chords.sum(chord => chord.links_severed_by(leaves))
+        == @body.links.count(link => is_between(link, spread(leaves, @of)))
+  }
+  claim @facing.x.abs() <= 64 and @facing.y.abs() <= 64
   claim every slice, area in @areas { area == @of.count(other => other == slice) }
   claim every chord in @chords { chord.is_in(@body, @facing, @of) }
   claim every link in @body.links {
@@ -134,6 +175,7 @@ type Slices {
 data Chord { slices: Link, level: Int, severed: List<Link> }
 
 fn Slices.new(body: Shape, facing: Spot) -> Slices {
+  proved require facing.x.abs() <= 64 and facing.y.abs() <= 64
   claim identical(result.body, body) and result.facing == facing
 
   bands = body.spots.map(spot => band_of(spot, facing))
@@ -148,6 +190,12 @@ fn Slices.new(body: Shape, facing: Spot) -> Slices {
       max(done.a, done.b) < bands.size
         and (slice.of[done.a] == slice.of[done.b]
           or any _, chord in chords { chord.severed.has(done) })
+    }
+
+    invariant every leaves: List<Bool> {
+      leaves.size != slice.count
+        or chords.values().sum(chord => chord.links_severed_by(leaves))
+          == body.links[..at].count(done => is_between(done, spread(leaves, slice.of)))
     }
 
     (a, b) = (slice.of[link.a], slice.of[link.b])
@@ -176,42 +224,95 @@ fn Slices.new(body: Shape, facing: Spot) -> Slices {
 
 fn Slices.cuts(self) -> List<Cut> {
   claim every cut in result { cut.is_sound(@body) and cut.facing == @facing }
+  claim every level: Int { has_all_walls(result, @body, @facing, level) }
 
-  levels = Set.of(@chords.map(chord => chord.level)).into_list()
-  levels.sorted().flat_map(level => @cuts_at(level))
+  levels = Set.of(@chords.map(chord => chord.level)).into_list().sorted()
+  var found = List<Cut>()
+  for at, level in levels {
+    invariant every cut in found { cut.is_sound(@body) and cut.facing == @facing }
+    invariant every done in levels[..at] { has_all_walls(found, @body, @facing, done) }
+
+    found.append(@cuts_at(level))
+  }
+
+  prove every level: Int {
+    every sides: List<Bool> {
+      if sides.first() == false and is_wall(@body, @facing, level, sides) { levels.has(level) }
+    }
+  } by {
+    runs_between_slices(self, level, sides)
+  }
+
+  found
 }
 
 // Cuts all along one line, and tries each way to put the parts back together as two daughters.
 fn Slices.cuts_at(self, level: Int) -> List<Cut> {
   claim every cut in result { cut.is_sound(@body) and cut.facing == @facing }
+  claim has_all_walls(result, @body, @facing, level)
 
   on_line = @chords.filter(chord => chord.level == level)
   elsewhere = @chords.filter(chord => chord.level != level).map(chord => chord.slices)
   part = pieces(@areas.size, elsewhere)
   joints = on_line.map(chord => Link { a: part.of[chord.slices.a], b: part.of[chord.slices.b] })
+  groups = partings.partings(part.count, joints)
+  prove is_grouping(part.of, part.count, @joints())
+  prove every chord in @chords {
+    max(chord.slices.a, chord.slices.b) < @areas.size
+      and if chord.level == level {
+        any joint in joints { stands_for(joint, chord.slices, part.of) }
+      } else {
+        part.of[chord.slices.a] == part.of[chord.slices.b]
+      }
+  }
+
   var found = List<Cut>()
-  for group in partings.partings(part.count, joints) {
+  for at, group in groups {
     invariant every cut in found { cut.is_sound(@body) and cut.facing == @facing }
+    invariant every tried in groups[..at] {
+      sides = spread(spread(tried, part.of), @of)
+      if is_wall(@body, @facing, level, sides) {
+        any cut in found { cut.level == level and cut.parts(@body, sides) }
+      }
+    }
 
     leaves = part.of.map(number => group[number])
-    prove is_grouping(part.of, group.size, @joints())
+    prove leaves == spread(group, part.of)
     proof still_holds_together(group, joints, part.of, @joints())
     if @cut_between(leaves, level) is some(cut) { found.push(cut) }
+  }
+
+  prove every sides: List<Bool> {
+    if sides.first() == false and is_wall(@body, @facing, level, sides) {
+      any group in groups { spread(spread(group, part.of), @of) == sides }
+    }
+  } by {
+    spec leaves = gathered(sides, @of, @areas.size)
+    proof runs_between_slices(self, level, sides)
+    prove shape.is_even_across(partings.colors_of(leaves), elsewhere)
+    prove shape.follows(partings.colors_of(leaves), part.of)
+    proof is_parting_of_groups(leaves, @joints(), part.of, part.count, joints)
+    spec wanted = gathered(leaves, part.of, part.count)
+    prove wanted.size == part.count and partings.is_parting(wanted, part.count, joints)
+    prove groups.has(wanted)
   }
 
   found
 }
 
 // The wall between the slices that leave and those that stay, if both daughters are large enough.
-fn Slices.cut_between(self, leaves: [Bool], level: Int) -> Cut? {
+fn Slices.cut_between(self, leaves: List<Bool>, level: Int) -> Cut? {
+  spec sides = spread(leaves, @of)
   proved require leaves.size == @areas.size and holds_together(leaves, @joints())
   proved require every chord in @chords {
     chord.level == level or leaves[chord.slices.a] == leaves[chord.slices.b]
   }
 
-  claim if result is some(cut) { cut.is_sound(@body) and cut.facing == @facing }
+  claim (result is not none) == is_wall(@body, @facing, level, sides)
+  claim if result is some(cut) {
+    cut.facing == @facing and cut.level == level and cut.parts(@body, sides) and cut.is_sound(@body)
+  }
 
-  spec sides = @of.map(slice => leaves[slice])
   proof still_holds_together(leaves, @joints(), @of, @body.links)
 
   var leaving = 0, staying = 0
@@ -226,6 +327,7 @@ fn Slices.cut_between(self, leaves: [Bool], level: Int) -> Cut? {
 
   var severed = List<Link>()
   for at, chord in @chords {
+    invariant severed.size == @chords[..at].sum(done => done.links_severed_by(leaves))
     invariant every link in severed {
       crosses(link, @body, @facing, level) and sides[link.a] != sides[link.b]
     }

@@ -96,7 +96,7 @@ pub data Pieces { of: List<Size>, count: Size }
 // Sorts `count` items into the pieces that `links` join them into.
 pub fn pieces(count: Size, links: [Link]) -> Pieces {
   claim result.of.size == count and is_even_across(result.of, links)
-  claim is_numbering(result.of, result.count)
+  claim is_numbering(result.of, result.count) and result.count <= result.of.size
 
   // Two items only share a piece if links join them, so no coloring can tell them apart without
   // changing color across a link.
@@ -148,7 +148,7 @@ pub spec fn follows(colors: [Size], piece_of: [Size]) -> Bool {
 fn number_pieces(earlier: [Size]) -> Pieces {
   proved require points_back(earlier)
   claim result.of.size == earlier.size and is_even_along(result.of, earlier)
-  claim is_numbering(result.of, result.count)
+  claim is_numbering(result.of, result.count) and result.count <= result.of.size
   claim every colors: List<Size> {
     if is_even_along(colors, earlier) { follows(colors, result.of) }
   }
@@ -156,7 +156,7 @@ fn number_pieces(earlier: [Size]) -> Pieces {
   var found = Pieces { of: [], count: 0 }
   for item, other in earlier {
     invariant found.of.size == item and is_even_along(found.of, earlier[..item])
-    invariant is_numbering(found.of, found.count)
+    invariant is_numbering(found.of, found.count) and found.count <= item
     invariant every colors: List<Size> {
       if is_even_along(colors, earlier) { follows(colors, found.of) }
     }
