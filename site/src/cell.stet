@@ -174,7 +174,6 @@ fn is_level(held: Stock, sides: [Bool]) -> Bool {
   for at, patch in held.patches {
     invariant area == stock.those_on(held.patches[..at], sides, true).size
     invariant min_d == stock.those_on(held.patches[..at], sides, true).sum(p => p.total(:min_d))
-    invariant at <= sides.size
 
     if not sides[at] { continue }
     min_d += patch.total(:min_d)

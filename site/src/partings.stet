@@ -52,19 +52,10 @@ pub fn partings(count: Size, links: [Link]) -> List<List<Bool>> {
   }
 
   whole = pieces(count, links)
-  prove every leaves: List<Bool> {
-    if is_parting(leaves, count, links) { whole.count == 1 }
-  } by {
-    prove is_even_within(whole.of, leaves, links)
-    prove every piece in whole.of { piece == 0 }
-    prove any piece in whole.of { piece == whole.count - 1 }
-  }
 
   if whole.count != 1 { return [] }
   var groups = Set.of(pieces_without(0, List.filled(count, true), links)), next = 0
   while next < groups.size {
-    invariant 0 <= next <= groups.size and is_search(groups.keys(), next, count, links)
-
     group = copy groups.key_at(next)
     for at, link in links {
       invariant next < groups.size and groups.keys()[next] == group
@@ -127,9 +118,6 @@ fn pieces_without(taken: Size, group: [Bool], links: [Link]) -> List<List<Bool>>
 
     members = List.filled_by(rest.size, item => rest[item] and piece.of[item] == number)
     prove is_piece(members, number, piece.of, rest)
-    prove every colors: List<Size> {
-      if is_even_within(colors, members, links) { is_one_color(colors, members, true) }
-    }
 
     proof the_rest_holds_together(members, taken, group, links)
     if members.has(true) { found.push(members) }

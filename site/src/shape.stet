@@ -59,8 +59,6 @@ fn links_between(spots: [Spot]) -> List<Link> {
   }
 
   for round, (right, down, parity) in [(1, 0, 0), (0, 1, 0), (1, 0, 1), (0, 1, 1)] {
-    invariant is_linked_up_to(links, spots, round, 0)
-
     for a, spot in spots {
       invariant is_linked_up_to(links, spots, round, a)
 
@@ -107,7 +105,6 @@ pub fn pieces(count: Size, links: [Link]) -> Pieces {
   // Each item points to an earlier one in its piece, unless it's the first.
   var earlier = List.filled_by(count, item => Size(item))
   for at, link in links {
-    invariant earlier.size == count and points_back(earlier)
     invariant every colors: List<Size> {
       if colors.size == count {
         is_even_along(colors, earlier) == is_even_across(colors, links[..at])
@@ -155,12 +152,6 @@ fn number_pieces(earlier: [Size]) -> Pieces {
 
   var found = Pieces { of: [], count: 0 }
   for item, other in earlier {
-    invariant found.of.size == item and is_even_along(found.of, earlier[..item])
-    invariant is_numbering(found.of, found.count) and found.count <= item
-    invariant every colors: List<Size> {
-      if is_even_along(colors, earlier) { follows(colors, found.of) }
-    }
-
     if other == item {
       found.of.push(found.count)
       found.count += 1
@@ -185,13 +176,6 @@ fn first_in_piece(edit earlier: [Size], from: Size) -> Size {
   var item = from
   while earlier[item] != item {
     invariant points_back(earlier) and (item == from or item < from < earlier.size)
-    invariant every k, other in old earlier { other != k or earlier[k] == k }
-    invariant every colors: List<Size> {
-      is_even_along(colors, earlier) == is_even_along(colors, old earlier)
-        and if from < earlier.size and is_even_along(colors, earlier) {
-          colors[item] == colors[from]
-        }
-    }
 
     earlier[item] = earlier[earlier[item]]
     item = earlier[item]

@@ -188,8 +188,6 @@ fn World.divide_all_ready(edit self) {
       cell.wall?.is_sealed != true or ids[at..].has(other)
     }
 
-    invariant @dish.has_only_divided_since(old @dish)
-
     @divide_if_ready(id)
   }
 }

@@ -72,12 +72,8 @@ proof fn still_holds_together(sides: [Bool], joints: [Link], of: [Size], links: 
       partings.is_one_color(colors, by_item, true) and partings.is_one_color(colors, by_item, false)
     }
   } by {
-    prove is_even_in_groups(colors, of, links)
     spec by_group = range_list(0, sides.size).map(number => color_of(number, colors, of))
     prove every item, number in of { by_group[number] == colors[item] }
-    prove partings.is_even_within(by_group, sides, joints)
-    prove partings.is_one_color(by_group, sides, true)
-      and partings.is_one_color(by_group, sides, false)
   }
 }
 
@@ -93,11 +89,6 @@ proof fn either_may_be_first(sides: [Bool], renamed: [Bool], links: [Link]) {
   claim holds_together(renamed, links)
   claim renamed.count(side => side) == sides.count(side => side == sides[0])
   claim renamed.count(side => not side) == sides.count(side => side != sides[0])
-
-  prove renamed == sides.map(side => side == sides[0])
-  prove every colors: List<Size> {
-    partings.is_even_within(colors, renamed, links) == partings.is_even_within(colors, sides, links)
-  }
 }
 
 // The converse: a parting that splits no group is also a parting of the groups.

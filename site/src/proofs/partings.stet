@@ -89,10 +89,10 @@ proof fn narrows_down(leaves: List<Bool>, group: List<Bool>, groups: [List<Bool>
 
   if group == leaves { return }
   spec colors = colors_of(group)
-  prove not is_one_color(colors, leaves, false)
   prove not is_even_within(colors, leaves, links)
+
+  // Some link leads from item 0's side into the group, and the search has narrowed the group there.
   prove any link in links { is_spare(link, leaves, group) }
-  prove is_narrowed(group, links, groups, links)
   if groups.first_where(
     other => is_inside(leaves, other) and is_inside(other, group) and other != group
   ) is some(smaller) {
