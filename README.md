@@ -73,7 +73,7 @@ It's all in site/src.
 
 | Part | Files |
 |-|-|
-| The rules, in whole numbers | patch, shape, stock, partings, cuts, watch, cell, dish |
+| The rules, in whole numbers | patch, shape, stock, partings, slices, cuts, watch, cell, dish |
 | Where cells lie, and what's done to them | world, body, outline, groove, jostle, rhythm, figure, hand, specimens, tour, lab |
 | The picture | picture, tiles, stain, threads, ripples, palette |
 | The page | app, session, controls, notes, notebook |

@@ -51,9 +51,7 @@ pub fn partings(count: Size, links: [Link]) -> List<List<Bool>> {
     if is_parting(leaves, count, links) { result.has(leaves) }
   }
 
-  whole = pieces(count, links)
-
-  if whole.count != 1 { return [] }
+  if pieces(count, links).count != 1 { return [] }
   var groups = Set.of(pieces_without(0, List.filled(count, true), links)), next = 0
   while next < groups.size {
     group = copy groups.key_at(next)
