@@ -61,8 +61,12 @@ isn't proved.
 - Finding the candidates, and working out which side of a cut each patch is on. So it's only tested
   that a daughter is in one piece and large enough.
 - That what's measured is the attached MinD, and that a wall which has started does close.
-- That the chemistry makes waves, that a rod divides at its middle, that its daughters keep a
-  rhythm, and that the spiral keeps turning.
+- That the chemistry makes waves, that a rod's daughters keep a rhythm, and that the spiral keeps
+  turning.
+- Where a drawn rod divides, with the usual dose. One that's 32 to 38 patches long does so at its
+  middle, and the smaller daughter gets at least 44% of it. **A longer rod needn't.** From 44 to 74
+  patches, its least visited cut is nearer one end, and the first division cuts off a fifth to a
+  third. Other lengths aren't tested.
 - The tools, the drifting, the notebook's figures and the picture. Page tests look at pixels for
   both proteins, the outline, the wall, the gap between daughters, the averages and the ripples.
   They use a software GPU, and the page hasn't been tried on a real one.

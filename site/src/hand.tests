@@ -118,3 +118,24 @@ test "whatever the hand does, each cell is in one piece and has a body" (gesture
     expect Set.of(cell.shape.spots).size == cell.shape.spots.size
   }
 }
+
+// Draws a rod that's this long from tip to tip, and returns its smaller daughter's share of the
+// area.
+fn percent_at_first_division(length: Int, angle: F32) -> Int {
+  var world = World()
+  reach = shading.direction(angle) * (F32(length) / 2 - brush_radius)
+  drag(edit world, [-reach + 0.3, reach + 0.3])
+  while world.last_division is none and world.steps < 6000 { world.step() }
+  (first, second) = (cell_in(world, 2).shape.spots.size, cell_in(world, 3).shape.spots.size)
+  min(first, second) * 100 / (first + second)
+}
+
+test "a drawn rod 32 to 38 patches long divides at its middle, whichever way it lies" {
+  set_time_limit(2m)
+  expect percent_at_first_division(each(32..=38), each(0, 0.6, 1.57, 2.3)) >= 44
+}
+
+test "a drawn rod 44 to 74 patches long first divides nearer one end" {
+  set_time_limit(2m)
+  expect 20 <= percent_at_first_division(44 + 6 * each(0..=5), each(0, 2.3)) <= 33
+}
