@@ -34,7 +34,7 @@ pub type Slices {
 data Chord { slices: Link, level: Int, severed: List<Link> }
 
 pub fn Slices.new(body: Shape, facing: Spot) -> Slices {
-  proved require facing.x.abs() <= 64 and facing.y.abs() <= 64
+  require facing.x.abs() <= 64 and facing.y.abs() <= 64
   claim identical(result.body, body) and result.facing == facing
 
   bands = body.spots.map(spot => band_of(spot, facing))
