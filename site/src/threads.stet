@@ -13,55 +13,71 @@ import ./watch { patience }
 
 const most_rivals = 14
 
+// How far a thread runs on past the cell's edge, in patches.
+const overshoot: F32 = 1.5
+
 // The ends are in the cell's lattice. `solid` is the share of each dash that's drawn, and `width`
 // is in patches.
 pub data Thread { tile: Tile, from: Vec2, to: Vec2, light: F32, width: F32, solid: F32 = 1 }
 
 pub fn threads_of(cell: Cell, tile: Tile) -> List<Thread> {
   if cell.wall is some(wall) {
-    (from, to) = ends_of(wall.cut, cell.shape)
-    closed = smoothstep(0, 500, F32(wall.age))
-    return [Thread { tile, from, to, light: 1, width: 0.3 + closed * 0.25 }]
+    width = 0.3 + smoothstep(0, 500, F32(wall.age)) * 0.25
+    return stretches_of(wall.cut, cell.shape)
+      .map(((from, to)) => Thread { tile, from, to, light: 1, width })
   }
 
   watch = cell.watch else return []
-  var lows = List<Int>()
+  var lows = List<Int>(), threads = List<Thread>()
   for at, candidate in watch.candidates {
     if candidate.low_for > 0 { lows.push(at) }
   }
 
   lows.sort_by(at => watch.candidates[at].average)
-  List.filled_by(min(lows.size, most_rivals + 1), rank => {
-    candidate = watch.candidates[lows[rank]]
-    (from, to) = ends_of(candidate.cut, cell.shape)
+  lows.truncate(most_rivals + 1)
+  for rank, at in lows {
+    candidate = watch.candidates[at]
     held = min(F32(candidate.low_for) / F32(patience), 1)
     appeared = smoothstep(0, 0.15, held)
-    if rank == 0 {
-      Thread { tile, from, to, light: appeared, width: 0.28, solid: 0.3 + held * 0.7 }
-    } else {
-      Thread {
-        tile,
-        from,
-        to,
-        light: appeared * (1 - held * 0.7) * 0.5 / F32(rank + 1).sqrt(),
-        width: 0.1,
-      }
+    faint = appeared * (1 - held * 0.7) * 0.5 / F32(rank + 1).sqrt()
+    for (from, to) in stretches_of(candidate.cut, cell.shape) {
+      threads.push(
+        if rank == 0 {
+          Thread { tile, from, to, light: appeared, width: 0.28, solid: 0.3 + held * 0.7 }
+        } else {
+          Thread { tile, from, to, light: faint, width: 0.1 }
+        }
+      )
     }
-  })
+  }
+
+  threads
 }
 
-// The straight line through the links that a cut severs, which overshoots the cell a little.
-fn ends_of(cut: Cut, body: Shape) -> (Vec2, Vec2) {
+// The ends of each stretch where a cut's line severs the cell. One line from end to end would also
+// mark any arm in between that the cut spares.
+fn stretches_of(cut: Cut, body: Shape) -> List<(Vec2, Vec2)> {
   normal = point_of(cut.facing).normalize_or_zero()
   along = normal.perpendicular()
-  var offset: F32 = 0, least: F32 = 1e9, most: F32 = -1e9
+  var offset: F32 = 0, crossings = List<F32>()
   for link in cut.severed {
     crossing = point_of(body.spots[link.a]).mix(point_of(body.spots[link.b]), 0.5)
     offset += crossing.dot(normal) / F32(cut.severed.size)
-    (least, most) = (min(least, crossing.dot(along)), max(most, crossing.dot(along)))
+    crossings.push(crossing.dot(along))
   }
 
-  (normal * offset + along * (least - 1.5), normal * offset + along * (most + 1.5))
+  crossings.sort_with((a, b) => a < b)
+  var stretches = List<(Vec2, Vec2)>(), start = crossings[0]
+  for k, end in crossings {
+    next = crossings.get(k + 1)
+    if next is some(beyond) and beyond - end < 2 * overshoot { continue }
+    stretches.push(
+      (normal * offset + along * (start - overshoot), normal * offset + along * (end + overshoot))
+    )
+    start = next else end
+  }
+
+  stretches
 }
 
 pub fn Thread.quad(self) -> Quad {
