@@ -91,3 +91,14 @@ test "a wall closes in the end, even if the MinD never comes level" {
   expect run_until_divided(edit rod, 2615) is none
   expect run_until_divided(edit rod, 1) is not none
 }
+
+test "being watched or pinched doesn't change the waves" {
+  var rod = filled_rod(36, 11)
+  var alone = copy rod.stock
+  for _ in 0..8000 {
+    rod.tick()
+    alone.tick(rod.shape.links)
+  }
+
+  expect rod.wall?.is_sealed == true and rod.stock == alone
+}

@@ -139,3 +139,33 @@ test "a drawn rod 44 to 74 patches long first divides nearer one end" {
   set_time_limit(2m)
   expect 20 <= percent_at_first_division(44 + 6 * each(0..=5), each(0, 2.3)) <= 33
 }
+
+test "rinsing one cell leaves another, which goes on being filled" {
+  var world = World()
+  drag(edit world, [vec2(-20, -20), vec2(20, -20)])
+  drag(edit world, [vec2(-20, 20), vec2(20, 20)])
+  run(edit world, 10)
+  drag(edit world, [vec2(0, -20)], tool: :rinse)
+  run(edit world, 120)
+  area = cell_in(world, 2).shape.spots.size
+  expect world.dish.cells.keys() == [2]
+  expect cell_in(world, 2).stock.supplied == Amounts { min_d: 1000 * area, min_e: 800 * area }
+}
+
+test "a tool that's only pointed at a cell does nothing to it" (tool: Tool) {
+  var world = World(), hand = Hand { tool }
+  drag(edit world, [vec2(-20, 0), vec2(20, 0)], fills: false)
+  before = copy world.dish
+  hand.press(edit world, vec2(0, 90))
+  hand.release(edit world)
+  hand.place = vec2(0, 0)
+  hand.work(edit world)
+  expect world.dish == before
+}
+
+test "a crack that's too narrow to see is closed" {
+  // The two legs cover the rows up to 6, and from 8.
+  var world = World()
+  drag(edit world, [vec2(-30, 0), vec2(20, 0), vec2(20, 14), vec2(0, 14)])
+  expect cell_in(world, 1).shape.spots.has(Spot { x: 5, y: 7 })
+}

@@ -1,4 +1,7 @@
 import shading { vec2 }
+import ./body { Pose }
+import ./dish
+import ./figure
 
 fn run(edit lab: Lab, seconds: Int) {
   for _ in 0..seconds * 60 { lab.step(Settings {}) }
@@ -39,4 +42,26 @@ test "a tall window gets the same cells, all inside its dish" {
       expect min(room.x, room.y) > 0
     }
   }
+}
+
+test "a division puts off the next slide" {
+  var lab = quiet_lab()
+  id = lab.world.add(figure.stroke([vec2(-12, 0), vec2(12, 0)], 6.8), Pose {})
+  lab.world.fill(id, 0, dish.usual_dose)
+  run(edit lab, 30)
+  division = lab.world.last_division else panic("it didn't divide")
+  while lab.tour.veil == 0 and lab.world.steps < 9000 { lab.step(Settings {}) }
+  expect lab.world.steps == division.step + 50 * 60 + 1
+}
+
+test "the slides come in turn" {
+  var tour = Tour { slide: :sampler }, seen = List<Slide>()
+  for _ in 0..6 * 60 {
+    if seen.size < 6 and tour.step(50 * 60 + 1) is some(next) {
+      seen.push(next)
+      tour.begin(next)
+    }
+  }
+
+  expect seen == [:rods, :spiral, :rings, :starfish, :coil, :sampler]
 }

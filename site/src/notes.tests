@@ -1,6 +1,8 @@
 import shading { vec2 }
 import ./body { Pose }
+import ./cuts
 import ./figure
+import ./shape
 
 fn with_rod(length: F32) -> World {
   var world = World()
@@ -40,4 +42,28 @@ test "a short rod can't be cut, and a flooded one has no clear low" {
 
   expect notes_on(short, 1).chosen?.status == :uncuttable
   expect notes_on(flooded, 1).chosen?.status is some(:no_clear_low(90..=100))
+}
+
+test "the notes give each protein's own counts, and each daughter's own share" {
+  var world = with_rod(24)
+  while world.last_division is none and world.steps < 2400 { world.step() }
+  shares = notes_on(world, none).last_division?.shares else panic("it didn't divide")
+  expect shares.0 != shares.1
+  for (id, share) in [(2, shares.0), (3, shares.1)] {
+    patches = world.dish.cells.get(id)?.stock.patches else panic("it's gone")
+    counts = notes_on(world, id).chosen?.counts else panic("it has no notes")
+    [min_d, min_e] = counts else panic("a count is missing")
+    expect min_d.supplied == share.min_d and min_e.supplied == share.min_e
+    expect min_d.census.free == patches.sum(one => one.ready + one.spent)
+    expect min_d.census.attached == patches.sum(one => one.stuck + one.pairs)
+    expect min_e.census.free == patches.sum(one => one.keen + one.folded)
+    expect min_e.census.attached == patches.sum(one => one.pairs)
+  }
+}
+
+test "a bar is its cut's average as a percentage of the whole lining's" {
+  cut = cuts.Cut { facing: cuts.facings[0], level: 0, severed: [shape.Link { a: 0, b: 1 }] }
+  var measured = Watch([cut], 4)
+  measured.read([700, 880, 1210, 1210].map(stuck => patch.Patch { stuck }))
+  expect bars_of(measured) == [Bar { percent: 79, is_lowest: true }]
 }
