@@ -2,6 +2,10 @@ import shading { vec2 }
 import ./body { Pose }
 import ./dish
 import ./figure
+import ./notes
+import ./patch { Protein }
+import ./shape
+import ./tiles
 
 fn run(edit lab: Lab, seconds: Int) {
   for _ in 0..seconds * 60 { lab.step(Settings {}) }
@@ -64,4 +68,48 @@ test "the slides come in turn" {
   }
 
   expect seen == [:rods, :spiral, :rings, :starfish, :coil, :sampler]
+}
+
+type Move = press(Tool, i8, i8) | move(i8, i8) | release | wait(u8)
+
+// Every molecule is counted a patch at a time, and what the page reads is worked out.
+fn expect_in_order(lab: Lab) {
+  cells = lab.world.dish.cells.values()
+  for (protein, whole) in [(Protein.min_d, 12_000_000), (Protein.min_e, 10_000_000)] {
+    in_cells = cells.sum(cell => cell.stock.patches.sum(patch => patch.total(protein)))
+    expect lab.world.dish.flasks.of(protein) + in_cells == whole
+  }
+
+  for cell in cells {
+    expect Set.of(cell.shape.spots).size == cell.shape.spots.size
+    expect shape.pieces(cell.shape.spots.size, cell.shape.links).count == 1
+  }
+
+  expect (notes.notes_on(lab.world, lab.chosen).chosen is none) == cells.is_empty()
+  expect tiles.sheet_of(lab.world, lab.chosen).tiles.size == cells.size
+}
+
+test "whatever is done to a cell as it divides, the dish stays in order" (moves: [Move; 8]) {
+  set_time_limit(2m)
+  var lab = Lab {}, settings = Settings {}
+  id = lab.world.add(figure.stroke([vec2(-12, 0), vec2(12, 0)], 6.8), Pose {})
+  lab.world.fill(id, 0, dish.usual_dose)
+  while (lab.world.dish.cells.get(id)?.wall?.age else 0) < 1000 and lab.world.steps < 2400 {
+    lab.world.step()
+  }
+
+  for move in moves {
+    match move {
+      :press(tool, x, y) => {
+        settings.tool = tool
+        lab.obey(:press(vec2(F32(x), F32(y)) / 800 + 0.5), settings)
+      }
+      :move(x, y) => lab.obey(:move(vec2(F32(x), F32(y)) / 800 + 0.5), settings)
+      :release => lab.obey(:release, settings)
+      :wait(steps) => for _ in 0..steps { lab.step(settings) }
+    }
+
+    lab.step(settings)
+    expect_in_order(lab)
+  }
 }
