@@ -34,46 +34,76 @@ The brief leaves these open, and they were decided as follows.
 - Each daughter needs 140 patches and a fifth of her mother. Nor can she be a **sliver**, whose area
   is under 9 times the length of her new wall in whole patches. A cell of under 380 patches has no
   candidates.
-- The **measured average** is of attached MinD along the wall, and slowly forgets older readings.
+- The **measured average** is of attached MinD, over the patches on both sides of the wall. Each
+  reading forgets a 200th of what came before. There are 15 readings a second, at normal speed.
 - A **clear low** is under 80% of the whole lining's average, and has been for 90 readings in a row
   (6 seconds), after 130 to warm up. It needn't beat a second low elsewhere, and a tie goes to the
   first candidate. A steady spiral may have no clear low, and then it waits.
-- A cell is only measured once it has both proteins. Pouring or drawing on it starts the measuring
-  over, and calls off a wall that's closing.
-- A wall's last gap stays open for up to about four more seconds, until the MinD is nearly level.
+- A cell is only measured once it has both proteins, and has been left alone for two thirds of a
+  second. Pouring or drawing on it starts the measuring over, and calls off a wall that's closing.
+- A wall takes about three seconds to close. Its last gap stays open for up to about four more,
+  until the MinD is nearly level: each daughter has her share by area, to within 4% of the smaller
+  share.
 
 ### Proved
 
-These hold for any shape and any sequence of actions, for calls that return. That nothing panics
-isn't proved.
+These hold for any shape and any sequence of actions, for calls that return. That nothing panics or
+runs forever isn't proved. They count time in ticks, of which there are 360 a second.
+
+**The proteins** (stock.stet, cell.stet, dish.stet)
 
 - In every cell, each protein's free and attached counts sum to the amount supplied, and none is
-  negative. Only pouring changes that amount (stock.stet, cell.stet).
-- The flasks and the cells together always hold the whole stock of each protein (dish.stet).
+  negative. The flasks and the cells together always hold the whole stock.
+- Only pouring changes a cell's amount. All that leaves the flasks goes into the patch of the cell
+  that was named, and rinsing returns just what that cell held. Adding, growing, pouring into,
+  rinsing or dividing one cell leaves every other as it was, and running changes no cell's amount.
 - Two daughters share each protein exactly, and every patch goes to one of them with all that it
-  holds (cell.stet).
-- A cell divides only along a cut whose measured average is the lowest among its candidates, and
-  only once that has been a clear low for long enough. It starts its wall as soon as that's so. A
-  lining that's visited evenly never gives a verdict (watch.stet, cell.stet).
+  holds.
+
+**The candidates** (cuts.stet, shape.stet)
+
+- They're just the walls that are described above, in the twelve directions of a table. Each is
+  straight and leaves two daughters that are in one piece and large enough, and no such wall is
+  left out.
+- "In one piece" goes by the links between patches. Only neighbors are linked, and all neighbors
+  are, provided that no spot is in the shape twice.
+
+**Dividing** (watch.stet, cell.stet, world.stet)
+
+- A cell with both proteins is read at its 240th calm tick and at every 24th after that, until it
+  has a wall. Each reading adds the MinD that's attached to its own patches, and forgets a 200th.
+- It divides only along the cut whose measured average is the lowest among all the candidates of its
+  shape, and only once that has been a clear low for long enough. It starts its wall as soon as
+  that's so. A lining that's visited evenly never gives a verdict.
+- A wall that has started is sealed within 2,616 ticks, at the same cut, unless the cell is poured
+  into, drawn on or rinsed away. The cell parts in that very step of the world.
+- A pour that brings any protein, or a line that adds any patch, starts the measuring over and calls
+  off the wall. Daughters start afresh.
+
+### Checked as it runs
+
+- A cut severs at least one link. The proof about an even lining relies on that.
 
 ### Only tested
 
-- Finding the candidates, and working out which side of a cut each patch is on. So it's only tested
-  that a daughter is in one piece and large enough.
-- That what's measured is the attached MinD, and that a wall which has started does close.
-- That the chemistry makes waves, that a rod's daughters keep a rhythm, and that the spiral keeps
-  turning.
+- That the table's twelve directions are 15 degrees apart. The candidates are also compared with a
+  slow search that shares no code with them (plain_cuts.tests).
+- Which spots a line adds to a cell, and so that a drawn cell is in one piece and has no spot twice.
+- Which cell and patches a tool or a filling pours into, and how much it asks for.
+- That the page steps the world, and so how long anything takes in seconds.
+- That a tick runs the chemistry and that this makes waves, that a rod's daughters keep a rhythm,
+  and that the spiral keeps turning.
 - Where a drawn rod divides, with the usual dose. One that's 32 to 38 patches long does so at its
   middle, and the smaller daughter gets at least 44% of it. **A longer rod needn't.** From 44 to 74
   patches, its least visited cut is nearer one end, and the first division cuts off a fifth to a
   third. Other lengths aren't tested.
-- The tools, the drifting, the notebook's figures and the picture. Page tests look at pixels for
-  both proteins, the outline, the wall, the gap between daughters, the averages and the ripples.
-  They use a software GPU, and the page hasn't been tried on a real one.
+- The tools, the tour, the drifting, the notebook's figures and the picture. Page tests look at
+  pixels for both proteins, the outline, the wall, the gap between daughters, the averages and the
+  ripples. They use a software GPU, and the page hasn't been tried on a real one.
 
 ## The code
 
-It's all in site/src.
+It's all in site/src. The lemmas about shapes and cuts are in site/src/proofs.
 
 | Part | Files |
 |-|-|
