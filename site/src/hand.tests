@@ -169,3 +169,23 @@ test "a crack that's too narrow to see is closed" {
   drag(edit world, [vec2(-30, 0), vec2(20, 0), vec2(20, 14), vec2(0, 14)])
   expect cell_in(world, 1).shape.spots.has(Spot { x: 5, y: 7 })
 }
+
+test "a line along the side of the dish leaves no cell that can't be seen or rinsed" {
+  var world = World(), hand = Hand()
+  world.resize(1.5)
+  hand.press(edit world, vec2(-60, 20))
+  for place in [vec2(-60, 35)] + List.filled_by(60, k => vec2(F32(2 * k - 60), 55)) {
+    hand.place = place
+    hand.work(edit world)
+    world.step()
+  }
+
+  hand.release(edit world)
+  run(edit world, 4000)
+  expect world.dish.cells.size > 1
+  for y in -55..=55 by 2 {
+    drag(edit world, List.filled_by(83, k => vec2(F32(2 * k - 82), F32(y))), tool: :rinse)
+  }
+
+  expect world.dish.cells.keys() == [] and world.dish.flasks == dish.whole_stock
+}
