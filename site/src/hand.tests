@@ -1,4 +1,6 @@
+import random
 import ./cell { Cell }
+import ./outline
 import ./stock { Amounts }
 
 fn drag(edit world: World, path: [Vec2], tool: Tool = :draw, fills: Bool = true) {
@@ -188,4 +190,28 @@ test "a line along the side of the dish leaves no cell that can't be seen or rin
   }
 
   expect world.dish.cells.keys() == [] and world.dish.flasks == dish.whole_stock
+}
+
+// Anywhere in the picture. One place in three is at its very edge, as when the pointer has left it.
+fn any_place(edit rng: random.Rng, world: World) -> Vec2 {
+  point = vec2(F32(rng.float()), F32(rng.float())) * 1.22 - 0.11
+  (point.map(shading.saturate) - 0.5) * world.size
+}
+
+test "however a line is hemmed in, what it draws shows as one cell" (seed: u64) {
+  set_time_limit(2m)
+  var rng = random.new(seed), world = World()
+  world.resize(F32(0.6 + rng.float() * 1.2))
+  for _ in 0..4 {
+    drag(edit world, List.filled_by(3, _ => any_place(edit rng, world)))
+  }
+
+  for id, body in world.bodies {
+    shown = Shape(body.outline.spots())
+    expect shape.pieces(shown.spots.size, shown.links).count == 1
+    for spot in cell_in(world, id).shape.spots {
+      if body.outline.at(spot) > outline.edge { continue }
+      expect figure.disc(figure.point_of(spot), 3).any(near => body.outline.at(near) > outline.edge)
+    }
+  }
 }
