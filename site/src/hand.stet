@@ -3,9 +3,11 @@ import shading { Vec2, vec2 }
 import ./body { Pose }
 import ./dish { usual_dose }
 import ./figure
+import ./jostle
 import ./palette
 import ./ripples { Ring }
 import ./shape { Shape, Spot }
+import ./thickness
 import ./world { World }
 
 pub table Tool | label: Str  | hint: Str {
@@ -83,13 +85,15 @@ fn start_line(edit world: World, place: Vec2) -> Line? {
   // Neighbors can break the dab into pieces, and only the one under the brush's middle is kept.
   middle = [figure.spot_at(place)]
   free = world.free_among(figure.disc(place, brush_radius), Pose {}, none)
-  spots = middle + Shape(middle).adjoining(free)
+  core = free.filter(spot => (figure.point_of(spot) - place).length() < 4)
+  spots = middle + Shape(middle).adjoining(thickness.reachable(free, core))
   if spots.size < smallest_cell { return none }
   Line { id: world.add(spots, Pose {}), path: [place], first_new: 0 }
 }
 
+// The brush slides along the dish's sides, so a line goes on when the pointer strays outside.
 fn Line.extend(edit self, edit world: World, place: Vec2) {
-  to = world.bodies.get(@id)?.pose.to_cell(place) else return
+  to = world.bodies.get(@id)?.pose.to_cell(jostle.within_sides(place, world.size)) else return
   from = @path[@path.size - 1]
   if (to - from).length() < 1.5 { return }
   @path.push(to)

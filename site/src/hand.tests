@@ -198,8 +198,7 @@ fn any_place(edit rng: random.Rng, world: World) -> Vec2 {
   (point.map(shading.saturate) - 0.5) * world.size
 }
 
-test "however a line is hemmed in, what it draws shows as one cell" (seed: u64) {
-  set_time_limit(2m)
+fn expect_each_line_to_show(seed: u64) {
   var rng = random.new(seed), world = World()
   world.resize(F32(0.6 + rng.float() * 1.2))
   for _ in 0..4 {
@@ -214,4 +213,13 @@ test "however a line is hemmed in, what it draws shows as one cell" (seed: u64) 
       expect figure.disc(figure.point_of(spot), 3).any(near => body.outline.at(near) > outline.edge)
     }
   }
+}
+
+test "however a line is hemmed in, what it draws shows as one cell" (seed: u64) {
+  set_time_limit(2m)
+  expect_each_line_to_show(seed)
+}
+
+test "a line doesn't slip past a neighbor's tip on a neck that can't be seen" {
+  expect_each_line_to_show(18_276_007_734_260_027_386)
 }

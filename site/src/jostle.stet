@@ -57,6 +57,12 @@ pub fn push_from_sides(place: Vec2, size: Vec2) -> Vec2 {
   beyond.normalize_or_zero() * (-0.3 * max(beyond.length() - corner_radius, 0))
 }
 
+// The nearest place that's no closer to the dish's sides than cells come.
+pub fn within_sides(place: Vec2, size: Vec2) -> Vec2 {
+  inner = size / 2 - margin
+  place.min(inner).max(-inner)
+}
+
 // A slow wandering, which is different for each cell.
 fn current(id: Int, seconds: F32) -> Shove {
   (lane, time) = (F32(id % 1000) * 7.3, seconds * 0.09)

@@ -11,6 +11,7 @@ import ./rhythm
 import ./ripples { Ring, Ripple }
 import ./shape { Spot }
 import ./stock { Amounts }
+import ./thickness
 
 pub const steps_a_second = 60
 pub const ticks_a_step = 6
@@ -99,9 +100,10 @@ pub fn World.add(edit self, spots: [Spot], pose: Pose) -> Int {
 
 pub fn World.grow(edit self, id: Int, spots: [Spot]) {
   pose = @bodies.get(id)?.pose else return
-  added = @dish.cells.get(id)?.shape.adjoining(spots) else return
+  shape = @dish.cells.get(id)?.shape else return
+  added = thickness.reachable(@free_among(shape.adjoining(spots), pose, id), shape.spots)
   if added.is_empty() { return }
-  @dish.grow(id, @free_among(added, pose, id))
+  @dish.grow(id, added)
   if @dish.cells.get(id) is some(cell) { @bodies[id] = Body(cell.shape.spots, pose) }
 }
 
