@@ -223,3 +223,10 @@ test "however a line is hemmed in, what it draws shows as one cell" (seed: u64) 
 test "a line doesn't slip past a neighbor's tip on a neck that can't be seen" {
   expect_each_line_to_show(18_276_007_734_260_027_386)
 }
+
+test "a loop fills in even if the line runs on past its start, or goes round twice" {
+  var world = World()
+  turns: F32 = each(1.1, 1.5, 2)
+  drag(edit world, List.filled_by(81, k => shading.direction(F32(k) / 80 * turns * 6.283) * 25))
+  expect world.cell_at(vec2(0, 0)) == 1
+}
