@@ -230,3 +230,25 @@ test "a loop fills in even if the line runs on past its start, or goes round twi
   drag(edit world, List.filled_by(81, k => shading.direction(F32(k) / 80 * turns * 6.283) * 25))
   expect world.cell_at(vec2(0, 0)) == 1
 }
+
+// Whether any floor is shut in by these spots, so that it can't be reached from outside them.
+fn has_hole(spots: [Spot]) -> Bool {
+  (bounds, taken) = (outline.Bounds.around(spots), Set.of(spots))
+  floor =
+    Shape(List.filled_by(bounds.area(), k => bounds.spot(k)).filter(spot => not taken.has(spot)))
+  shape.pieces(floor.spots.size, floor.links).count > 1
+}
+
+test "one line on an open floor never leaves a hole, wherever it meets itself" (seed: u64) {
+  set_time_limit(2m)
+  var rng = random.new(seed), world = World()
+  drag(edit world, List.filled_by(2 + rng.below(7), _ => any_place(edit rng, world) * 0.55))
+  expect not has_hole(cell_in(world, 1).shape.spots)
+}
+
+test "a ring is drawn as two lines, and stays hollow" {
+  var world = World()
+  drag(edit world, corners)
+  drag(edit world, [corners[3], corners[0]])
+  expect has_hole(cell_in(world, 1).shape.spots) and world.cell_at(vec2(0, 0)) is none
+}
