@@ -1,6 +1,6 @@
 // Turns lines into the spots that they cover. The middle of spot (x, y) is the point (x, y).
 import shading { Vec2, vec2 }
-import ./shape { Spot }
+import ./shape { Shape, Spot }
 
 pub fn point_of(spot: Spot) -> Vec2 { vec2(F32(spot.x), F32(spot.y)) }
 
@@ -29,25 +29,19 @@ pub fn disc(center: Vec2, radius: F32) -> List<Spot> {
     .filter(spot => (point_of(spot) - center).length() < radius)
 }
 
-// The spots inside a path, once its ends are joined.
-pub fn enclosed_by(path: [Vec2]) -> List<Spot> {
-  first = path.first() else return []
+// The spots that these ones shut off from the outside.
+pub fn enclosed_by(wall: [Spot]) -> List<Spot> {
+  first = point_of(wall.first() else return [])
   var low = first, high = first
-  for point in path { (low, high) = (low.min(point), high.max(point)) }
-
-  spots_between(low, high).filter(spot => is_inside(point_of(spot), path))
-}
-
-// A ray from a point inside crosses the path an odd number of times.
-fn is_inside(point: Vec2, path: [Vec2]) -> Bool {
-  var crossings = 0
-  for k, from in path {
-    to = path[(k + 1) % path.size]
-    if (from.y > point.y) == (to.y > point.y) { continue }
-    if from.mix(to, (point.y - from.y) / (to.y - from.y)).x > point.x { crossings += 1 }
+  for spot in wall {
+    (low, high) = (low.min(point_of(spot)), high.max(point_of(spot)))
   }
 
-  crossings % 2 == 1
+  // The floor's first spot is beyond the wall's corner, so it's outside.
+  taken = Set.of(wall)
+  floor = spots_between(low - 1, high + 1).filter(spot => not taken.has(spot))
+  outside = Set.of(floor[..1] + Shape(floor[..1]).adjoining(floor))
+  floor.filter(spot => not outside.has(spot))
 }
 
 fn spots_between(low: Vec2, high: Vec2) -> List<Spot> {

@@ -5,10 +5,10 @@ test "a stroke covers its path without gaps or repeats, from start to end" {
   expect middle_of(spots) == vec2(10, 0)
 }
 
-test "a path encloses its inside, and not its notch" {
-  notched = [vec2(-0.5, -0.5), vec2(9.5, -0.5), vec2(4.5, 4.7), vec2(9.5, 9.5), vec2(-0.5, 9.5)]
-  inside = enclosed_by(notched)
+test "a wall encloses its inside, and not its notch" {
+  notched = [vec2(-1, -1), vec2(10, -1), vec2(5.5, 4.7), vec2(10, 10), vec2(-1, 10), vec2(-1, -1)]
+  inside = enclosed_by(stroke(notched, 0.9))
   expect inside.has(Spot { x: 0, y: 0 }) and inside.has(Spot { x: 4, y: 5 })
   expect not inside.has(Spot { x: 8, y: 5 }) and not inside.has(Spot { x: -1, y: 5 })
-  expect enclosed_by([]).is_empty()
+  expect enclosed_by(stroke(notched[..5], 0.9)).is_empty() and enclosed_by([]).is_empty()
 }

@@ -4,6 +4,7 @@ import ./body { Pose }
 import ./dish { usual_dose }
 import ./figure
 import ./jostle
+import ./outline { Bounds, Outline }
 import ./palette
 import ./ripples { Ring }
 import ./shape { Shape, Spot }
@@ -23,9 +24,9 @@ const pipette_radius: F32 = 5
 // A new cell needs this many free spots under the brush.
 const smallest_cell = 80
 
-// A line that's being drawn on a cell, in that cell's lattice. Its patches from `first_new` on were
-// added by this line.
-data Line { id: Int, path: List<Vec2>, first_new: Size }
+// A line that's being drawn on a cell, in that cell's lattice. `trail` is all that the brush has
+// swept on its way to `tip`. The cell's patches from `first_new` on were added by this line.
+data Line { id: Int, tip: Vec2, first_new: Size, trail: Set<Spot> = Set() }
 
 // If `fills` is true, what's drawn gets the usual dose of both proteins.
 pub type Hand {
@@ -79,7 +80,7 @@ pub fn Hand.tip(self) -> Ring? {
 fn start_line(edit world: World, place: Vec2) -> Line? {
   if world.cell_at(place) is some(id) {
     point = try world.bodies.get(id)?.pose.to_cell(place)
-    return Line { id, path: [point], first_new: try world.dish.cells.get(id)?.shape.spots.size }
+    return Line { id, tip: point, first_new: try world.dish.cells.get(id)?.shape.spots.size }
   }
 
   // Neighbors can break the dab into pieces, and only the one under the brush's middle is kept.
@@ -88,23 +89,27 @@ fn start_line(edit world: World, place: Vec2) -> Line? {
   core = free.filter(spot => (figure.point_of(spot) - place).length() < 4)
   spots = middle + Shape(middle).adjoining(thickness.reachable(free, core))
   if spots.size < smallest_cell { return none }
-  Line { id: world.add(spots, Pose {}), path: [place], first_new: 0 }
+  Line { id: world.add(spots, Pose {}), tip: place, first_new: 0 }
 }
 
 // The brush slides along the dish's sides, so a line goes on when the pointer strays outside.
 fn Line.extend(edit self, edit world: World, place: Vec2) {
   to = world.bodies.get(@id)?.pose.to_cell(jostle.within_sides(place, world.size)) else return
-  from = @path[@path.size - 1]
-  if (to - from).length() < 1.5 { return }
-  @path.push(to)
-  world.grow(@id, figure.stroke([from, to], brush_radius))
+  if (to - @tip).length() < 1.5 { return }
+  swept = figure.stroke([@tip, to], brush_radius)
+  @tip = to
+  @trail.extend(swept)
+  world.grow(@id, swept)
 }
 
 fn Line.finish(self, edit world: World) {
-  if @path.size == 1 { return }
-  is_loop = (@path[0] - @path[@path.size - 1]).length() < 2.2 * brush_radius
-  if is_loop { world.grow(@id, figure.enclosed_by(@path)) }
+  if @trail.is_empty() { return }
 
   // A crack that's too narrow to see is closed, so that what looks joined is joined.
   world.grow(@id, world.bodies.get(@id)?.outline.spots() else return)
+
+  // Likewise, a loop is closed if it looks closed.
+  swept = @trail.keys()
+  looks = Outline.of(swept, Bounds.around(swept)).spots()
+  world.grow(@id, figure.enclosed_by(swept + looks))
 }
