@@ -252,3 +252,15 @@ test "a ring is drawn as two lines, and stays hollow" {
   drag(edit world, [corners[3], corners[0]])
   expect has_hole(cell_in(world, 1).shape.spots) and world.cell_at(vec2(0, 0)) is none
 }
+
+fn straight(from: Vec2, to: Vec2) -> List<Vec2> {
+  List.filled_by(41, k => from.mix(to, F32(k) / 40))
+}
+
+test "a line that starts just beside a cell, or at the side of the dish, is still drawn" {
+  var world = World()
+  drag(edit world, [vec2(-50, 0)])
+  before = copy cell_in(world, 1)
+  drag(edit world, straight(each(vec2(-42, 0), vec2(0, -53)), vec2(30, 0)))
+  expect world.cell_at(vec2(30, 0)) == 2 and cell_in(world, 1) == before
+}
