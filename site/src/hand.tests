@@ -264,3 +264,13 @@ test "a line that starts just beside a cell, or at the side of the dish, is stil
   drag(edit world, straight(each(vec2(-42, 0), vec2(0, -53)), vec2(30, 0)))
   expect world.cell_at(vec2(30, 0)) == 2 and cell_in(world, 1) == before
 }
+
+test "a line that ends on open floor draws there, wherever it starts" (seed: u64) {
+  var rng = random.new(seed), world = World()
+  drag(edit world, [vec2(-30, -25), vec2(-30, 25)])
+
+  // It doesn't start behind that rod, which would stop it.
+  start = any_place(edit rng, world).max(vec2(-30, -55))
+  drag(edit world, straight(start, vec2(40, 0)))
+  expect world.cell_at(vec2(40, 0)) is not none
+}
