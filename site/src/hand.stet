@@ -42,14 +42,15 @@ pub fn Hand.new() -> Hand { Hand {} }
 pub fn Hand.press(edit self, edit world: World, place: Vec2) {
   @release(edit world)
   (@place, @is_pressed) = (place, true)
-  if @tool == :draw { @line = start_line(edit world, place) }
+  if @tool == :draw { @line = line_on_cell(world, place) }
   @work(edit world)
 }
 
 pub fn Hand.release(edit self, edit world: World) {
+  if @is_pressed and @tool == :draw and @place is some(place) { @draw(edit world, place) }
+
   @is_pressed = false
   var line = @line.take() else return
-  if @place is some(place) { line.extend(edit world, place) }
   line.finish(edit world)
   if @fills { world.fill(line.id, line.first_new, usual_dose) }
 }
@@ -59,7 +60,7 @@ pub fn Hand.work(edit self, edit world: World) {
   place = @place else return
   if not @is_pressed { return }
   match @tool {
-    :draw => if edit @line is some(line) { line.extend(edit world, place) }
+    :draw => @draw(edit world, place)
     :pour_min_d => world.pour(place, pipette_radius, :min_d)
     :pour_min_e => world.pour(place, pipette_radius, :min_e)
     :rinse => if world.cell_at(place) is some(id) { world.rinse(id) }
@@ -77,12 +78,22 @@ pub fn Hand.tip(self) -> Ring? {
   }
 }
 
-fn start_line(edit world: World, place: Vec2) -> Line? {
-  if world.cell_at(place) is some(id) {
-    point = try world.bodies.get(id)?.pose.to_cell(place)
-    return Line { id, tip: point, first_new: try world.dish.cells.get(id)?.shape.spots.size }
+// A line that didn't start on a cell begins a new one, at the first place that has room.
+fn Hand.draw(edit self, edit world: World, place: Vec2) {
+  if edit @line is some(line) {
+    line.extend(edit world, place)
+  } else {
+    @line = start_cell(edit world, place)
   }
+}
 
+fn line_on_cell(world: World, place: Vec2) -> Line? {
+  id = try world.cell_at(place)
+  tip = try world.bodies.get(id)?.pose.to_cell(place)
+  Line { id, tip, first_new: try world.dish.cells.get(id)?.shape.spots.size }
+}
+
+fn start_cell(edit world: World, place: Vec2) -> Line? {
   // Neighbors can break the dab into pieces, and only the one under the brush's middle is kept.
   middle = [figure.spot_at(place)]
   free = world.free_among(figure.disc(place, brush_radius), Pose {}, none)
