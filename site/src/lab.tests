@@ -113,3 +113,27 @@ test "whatever is done to a cell as it divides, the dish stays in order" (moves:
     expect_in_order(lab)
   }
 }
+
+// Rods that are just alike, 30 patches apart, which all divide in the same step.
+fn lab_of_rods(count: Int) -> Lab {
+  var lab = Lab {}
+  for k in 0..count {
+    pose = Pose { at: vec2(0, F32(k * 30 - 30)) }
+    id = lab.world.add(figure.stroke([vec2(-12, 0), vec2(12, 0)], 6.8), pose)
+    lab.world.fill(id, 0, dish.usual_dose)
+  }
+
+  lab
+}
+
+fn glance_at(edit lab: Lab, place: Vec2) {
+  lab.obey(:move(place / lab.world.size + 0.5), Settings {})
+  lab.obey(:leave, Settings {})
+}
+
+test "the notebook follows its own cell's daughter when another cell divides at the same time" {
+  var lab = lab_of_rods(2)
+  glance_at(edit lab, vec2(0, -30))
+  while lab.chosen == 1 and lab.world.steps < 2400 { lab.step(Settings {}) }
+  expect lab.world.dish.cells.size == 4 and lab.chosen == 3
+}
