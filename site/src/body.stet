@@ -26,6 +26,7 @@ pub data Body {
   reach: F32,  // How far it extends from its pivot.
   area: F32,
   rhythm: Rhythm,
+  mother: Int? = none,  // The cell that it parted from, until it's reshaped.
   groove: Groove = Groove {},
   velocity: Vec2 = Vec2.zero(),  // In patches for each step.
   spin: F32 = 0,                 // In radians for each step.
@@ -50,8 +51,9 @@ pub fn Body.new(spots: [Spot], pose: Pose) -> Body {
 }
 
 // The body of a daughter, who starts out just where her spots were.
-pub fn Body.daughter(self, spots: [Spot]) -> Body {
+pub fn Body.daughter(self, mother: Int, spots: [Spot]) -> Body {
   var daughter = Body(spots, @pose)
+  daughter.mother = mother
   daughter.groove = @groove.inherited(@outline, daughter.outline)
   daughter
 }

@@ -41,6 +41,7 @@ pub fn Lab.new(aspect: F32) -> Lab {
   lab.start_over(:sampler)
   for _ in 0..head_start { lab.world.step() }
 
+  lab.chosen = lab.choose()
   lab
 }
 
@@ -91,9 +92,9 @@ pub fn Lab.step(edit self, settings: Settings) {
 // daughter.
 fn Lab.choose(self) -> Int? {
   if @hand.place is some(place) and @world.cell_at(place) is some(id) { return id }
-  if @chosen is some(id) and @world.dish.cells.has(id) { return id }
-  if @world.last_division is some(division) and @chosen == division.mother {
-    return division.daughters.0
+  if @chosen is some(id) {
+    if @world.dish.cells.has(id) { return id }
+    if @world.daughters_of(id) is [first, ..] { return first }
   }
 
   @world.dish.cells.keys().last()

@@ -27,13 +27,7 @@ const most_patches = 7500
 data Filling { id: Int, next: Size, end: Size, dose: Amounts }
 
 // What a mother had, what each daughter got, and the step at which they parted.
-pub data Division {
-  mother: Int,
-  daughters: (Int, Int),
-  supplied: Amounts,
-  shares: (Amounts, Amounts),
-  step: Int,
-}
+pub data Division { mother: Int, supplied: Amounts, shares: (Amounts, Amounts), step: Int }
 
 pub type World {
   pub readonly dish: Dish = Dish(),
@@ -64,6 +58,11 @@ pub fn World.cell_at(self, place: Vec2) -> Int? {
   }
 
   none
+}
+
+// The two cells that this one has just become, if it has divided.
+pub fn World.daughters_of(self, mother: Int) -> List<Int> {
+  @bodies.keys().filter(id => @bodies.get(id)?.mother == mother).sorted()
 }
 
 fn World.room_left(self) -> Int {
@@ -207,17 +206,11 @@ fn World.divide_if_ready(edit self, id: Int) {
   mother = @bodies.swap_remove(id) else panic("every cell has a body")
   for daughter in [first, second] {
     cell = @dish.cells.get(daughter) else panic("a daughter is in the dish")
-    @bodies[daughter] = mother.daughter(cell.shape.spots)
+    @bodies[daughter] = mother.daughter(id, cell.shape.spots)
   }
 
   shares = (@supplied_to(first), @supplied_to(second))
-  @last_division = Division {
-    mother: id,
-    daughters: (first, second),
-    supplied,
-    shares,
-    step: @steps,
-  }
+  @last_division = Division { mother: id, supplied, shares, step: @steps }
 
   if neck is some(place) { @ripple(place, 22, palette.gold) }
 }
