@@ -274,3 +274,27 @@ test "a line that ends on open floor draws there, wherever it starts" (seed: u64
   drag(edit world, straight(start, vec2(40, 0)))
   expect world.cell_at(vec2(40, 0)) is not none
 }
+
+fn with_filled_rod() -> World {
+  var world = World()
+  drag(edit world, [vec2(-12, 0), vec2(12, 0)])
+  world
+}
+
+fn move_to(edit hand: Hand, edit world: World, place: Vec2, steps: Int) {
+  hand.place = place
+  for _ in 0..steps {
+    hand.work(edit world)
+    world.step()
+  }
+}
+
+test "a line goes on when its cell divides under the brush" {
+  var world = with_filled_rod(), hand = Hand()
+  while (cell_in(world, 1).wall?.age else 0) < 1000 { world.step() }
+  hand.press(edit world, vec2(12, 0))
+  while world.last_division is none { move_to(edit hand, edit world, vec2(12, 0), 1) }
+  move_to(edit hand, edit world, vec2(12, 30), 1)
+  hand.release(edit world)
+  expect world.cell_at(vec2(12, 30)) == 3
+}
