@@ -298,3 +298,22 @@ test "a line goes on when its cell divides under the brush" {
   hand.release(edit world)
   expect world.cell_at(vec2(12, 30)) == 3
 }
+
+test "wherever the brush rests while its cell divides, the line goes on, and is filled just once" {
+  set_time_limit(2m)
+  var world = with_filled_rod(), hand = Hand()
+  run(edit world, 120)
+  (start, rest) = (vec2(each(-12, 12), 0), vec2(each(-22, -9, 9, 22), each(0, 8)))
+  hand.press(edit world, start)
+  while world.last_division is none and world.steps < 9000 {
+    move_to(edit hand, edit world, rest, 1)
+  }
+
+  end = vec2(rest.x * 2, 35)
+  move_to(edit hand, edit world, end, 1)
+  hand.release(edit world)
+  expect world.dish.cells.size == 2 and world.cell_at(end) is not none
+  run(edit world, 120)
+  cells = world.dish.cells.values()
+  expect cells.sum(one => one.stock.supplied.min_d) == 1000 * cells.sum(one => one.shape.spots.size)
+}
