@@ -25,8 +25,8 @@ const pipette_radius: F32 = 5
 const smallest_cell = 80
 
 // A line that's being drawn on a cell, in that cell's lattice. `trail` is all that the brush has
-// swept on its way to `tip`. The cell's patches from `first_new` on were added by this line.
-data Line { id: Int, tip: Vec2, first_new: Size, trail: Set<Spot> = Set() }
+// swept on its way to `tip`, and `began_with` are the spots that the cell already had.
+data Line { id: Int, tip: Vec2, began_with: Set<Spot> = Set(), trail: Set<Spot> = Set() }
 
 // If `fills` is true, what's drawn gets the usual dose of both proteins.
 pub type Hand {
@@ -47,16 +47,18 @@ pub fn Hand.press(edit self, edit world: World, place: Vec2) {
 }
 
 pub fn Hand.release(edit self, edit world: World) {
+  @follow_division(edit world)
   if @is_pressed and @tool == :draw and @place is some(place) { @draw(edit world, place) }
 
   @is_pressed = false
-  var line = @line.take() else return
+  line = @line.take() else return
   line.finish(edit world)
-  if @fills { world.fill(line.id, line.first_new, usual_dose) }
+  if @fills { line.fill(edit world, line.id) }
 }
 
 // This is called 60 times a second, however fast the world is running.
 pub fn Hand.work(edit self, edit world: World) {
+  @follow_division(edit world)
   place = @place else return
   if not @is_pressed { return }
   match @tool {
@@ -87,10 +89,22 @@ fn Hand.draw(edit self, edit world: World, place: Vec2) {
   }
 }
 
+// If the line's cell has divided, it goes on in the daughter that's nearer the brush. Daughters
+// keep their mother's lattice.
+fn Hand.follow_division(edit self, edit world: World) {
+  if edit @line is some(line) and world.daughters_of(line.id) is [first, second] {
+    is_on_first = line.distance_to(world, first) <= line.distance_to(world, second)
+    line.id = if is_on_first { first } else { second }
+    if @fills {
+      line.fill(edit world, if is_on_first { second } else { first })
+    }
+  }
+}
+
 fn line_on_cell(world: World, place: Vec2) -> Line? {
   id = try world.cell_at(place)
   tip = try world.bodies.get(id)?.pose.to_cell(place)
-  Line { id, tip, first_new: try world.dish.cells.get(id)?.shape.spots.size }
+  Line { id, tip, began_with: Set.of(try world.dish.cells.get(id)?.shape.spots) }
 }
 
 fn start_cell(edit world: World, place: Vec2) -> Line? {
@@ -100,7 +114,7 @@ fn start_cell(edit world: World, place: Vec2) -> Line? {
   core = free.filter(spot => (figure.point_of(spot) - place).length() < 4)
   spots = middle + Shape(middle).adjoining(thickness.reachable(free, core))
   if spots.size < smallest_cell { return none }
-  Line { id: world.add(spots, Pose {}), tip: place, first_new: 0 }
+  Line { id: world.add(spots, Pose {}), tip: place }
 }
 
 // The brush slides along the dish's sides, so a line goes on when the pointer strays outside.
@@ -123,4 +137,15 @@ fn Line.finish(self, edit world: World) {
   swept = @trail.keys()
   looks = Outline.of(swept, Bounds.around(swept)).spots()
   world.grow(@id, figure.enclosed_by(swept + looks))
+}
+
+// Gives the usual dose to the patches that this line added to a cell, which come after the rest.
+fn Line.fill(self, edit world: World, id: Int) {
+  first_new = world.dish.cells.get(id)?.shape.spots.count(spot => @began_with.has(spot)) else return
+  world.fill(id, first_new, usual_dose)
+}
+
+fn Line.distance_to(self, world: World, id: Int) -> F32 {
+  spots = world.dish.cells.get(id)?.shape.spots else panic("a daughter is in the dish")
+  spots.map(spot => (figure.point_of(spot) - @tip).length()).min() else panic("a cell has spots")
 }

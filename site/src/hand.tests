@@ -281,20 +281,18 @@ fn with_filled_rod() -> World {
   world
 }
 
-fn move_to(edit hand: Hand, edit world: World, place: Vec2, steps: Int) {
+fn move_to(edit hand: Hand, edit world: World, place: Vec2) {
   hand.place = place
-  for _ in 0..steps {
-    hand.work(edit world)
-    world.step()
-  }
+  hand.work(edit world)
+  world.step()
 }
 
 test "a line goes on when its cell divides under the brush" {
   var world = with_filled_rod(), hand = Hand()
   while (cell_in(world, 1).wall?.age else 0) < 1000 { world.step() }
   hand.press(edit world, vec2(12, 0))
-  while world.last_division is none { move_to(edit hand, edit world, vec2(12, 0), 1) }
-  move_to(edit hand, edit world, vec2(12, 30), 1)
+  while world.last_division is none { move_to(edit hand, edit world, vec2(12, 0)) }
+  move_to(edit hand, edit world, vec2(12, 30))
   hand.release(edit world)
   expect world.cell_at(vec2(12, 30)) == 3
 }
@@ -303,14 +301,22 @@ test "wherever the brush rests while its cell divides, the line goes on, and is 
   set_time_limit(2m)
   var world = with_filled_rod(), hand = Hand()
   run(edit world, 120)
-  (start, rest) = (vec2(each(-12, 12), 0), vec2(each(-22, -9, 9, 22), each(0, 8)))
-  hand.press(edit world, start)
-  while world.last_division is none and world.steps < 9000 {
-    move_to(edit hand, edit world, rest, 1)
+
+  // It adds a little at one end or both. Much more, still unfilled, and there's no clear low.
+  (tip, rest) = (vec2(each(-14, 14), 0), vec2(each(-14, -9, 9, 14), 0))
+  hand.press(edit world, vec2(0, 0))
+  move_to(edit hand, edit world, tip)
+
+  // The brush keeps to its place on the cell, which would otherwise drift and be added to.
+  var place = rest
+  while world.bodies.get(1)?.pose is some(pose) and world.steps < 9000 {
+    place = pose.to_dish(rest)
+    move_to(edit hand, edit world, place)
   }
 
-  end = vec2(rest.x * 2, 35)
-  move_to(edit hand, edit world, end, 1)
+  // It leaves sideways, since the other daughter would stop it, as any cell does.
+  end = place + vec2(0, 35)
+  move_to(edit hand, edit world, end)
   hand.release(edit world)
   expect world.dish.cells.size == 2 and world.cell_at(end) is not none
   run(edit world, 120)
