@@ -158,3 +158,10 @@ test "the notebook is open at a cell from the very first frame" {
   lab = Lab(1.5)
   expect notes.notes_on(lab.world, lab.chosen).chosen is not none
 }
+
+test "pausing as the picture fades keeps the slide" {
+  var lab = quiet_lab()
+  while lab.tour.veil < 0.3 { lab.step(Settings {}) }
+  for _ in 0..120 { lab.step(Settings { speed: :paused }) }
+  expect lab.tour.slide == :coil and lab.tour.veil == 0
+}
