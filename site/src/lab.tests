@@ -165,3 +165,11 @@ test "pausing as the picture fades keeps the slide" {
   for _ in 0..120 { lab.step(Settings { speed: :paused }) }
   expect lab.tour.slide == :coil and lab.tour.veil == 0
 }
+
+test "at whatever moment of the tour it's paused, the world stays just as it was" {
+  var lab = quiet_lab()
+  for _ in 0..each(0..=12) * 10 + 50 * 60 - 20 { lab.step(Settings {}) }
+  before = copy lab.world
+  for _ in 0..120 { lab.step(Settings { speed: :paused }) }
+  expect lab.world == before and lab.tour.veil == 0
+}
