@@ -83,6 +83,7 @@ pub fn Lab.step(edit self, settings: Settings) {
   @hand.work(edit @world)
   for _ in 0..settings.speed.steps { @world.step() }
 
+  if settings.speed == :paused { @tour.hold_on(@world.steps) }
   if @world.last_division is some(division) { @tour.hold_on(division.step) }
   if @tour.step(@world.steps) is some(next) { @start_over(next) }
   @chosen = @choose()
