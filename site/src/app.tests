@@ -216,3 +216,24 @@ test "a browser with no GPU is told so" {
   tab = open_tab("/")
   expect tab.texts(role(:status)) == ["This page needs WebGPU."]
 }
+
+fn press_times(tab: BrowserTab, key: Str, times: Int) {
+  for _ in 0..times {
+    tab.press(key)
+    wait(70ms)
+  }
+}
+
+test "a cell can be drawn with the keyboard alone" {
+  set_time_limit(2m)
+  tab = open_empty_dish()
+  tab.focus(eyes.canvas)
+  tab.key_down("space")
+  press_times(tab, "right", 10)
+  tab.key_up("space")
+  wait(2s)
+  look(tab)
+  expect tab.has_text(css("aside"), "1 cell in the dish")
+  expect not colors_along(tab, span(10, 28, 2), 0.0).all(is_dark)
+  expect is_dark(color_at(tab, -24.0, 0.0))
+}
