@@ -3,6 +3,7 @@ import ./eyes {
   brightness, color_at, colors_along, draw_rod, hold, is_dark, is_gold, is_min_d, is_min_e, look,
   open_dish, open_empty_dish, point_at,
 }
+import ./hand { Tool }
 
 with test_tabs
 
@@ -236,4 +237,57 @@ test "a cell can be drawn with the keyboard alone" {
   expect tab.has_text(css("aside"), "1 cell in the dish")
   expect not colors_along(tab, span(10, 28, 2), 0.0).all(is_dark)
   expect is_dark(color_at(tab, -24.0, 0.0))
+}
+
+// Uses a tool on the paused Rods slide, and returns the notebook's text. It presses a third of the
+// way to the left of the middle, which is on a rod, and drags down by a sixth.
+fn notebook_after(tool: Tool, uses_keys: Bool) -> List<Text> {
+  tab = open_dish()
+  for label in ["Pause", "Rods", tool.label] { tab.click(label) }
+  if uses_keys {
+    tab.focus(eyes.canvas)
+    press_times(tab, "left", 20)
+    tab.key_down("space")
+    press_times(tab, "down", 10)
+    tab.key_up("space")
+  } else {
+    box = tab.bounding_box(eyes.canvas)
+    tab.point_at(eyes.canvas, box.width / 6.0, box.height / 2.0)
+    wait(20 * 70ms)
+    tab.pointer_down()
+    for k in 1..=10 {
+      tab.point_at(eyes.canvas, box.width / 6.0, box.height * F64(30 + k) / 60.0)
+      wait(70ms)
+    }
+
+    tab.pointer_up()
+  }
+
+  tab.click("Play")
+  wait(4s)
+  notebook = tab.texts(css("h2")) + tab.texts(css(".flasks .tally"))
+  tab.close()
+  notebook
+}
+
+test "each tool does the same from the keyboard as it does under the pointer" {
+  set_time_limit(4m)
+  tool = each(Tool.all)
+  expect notebook_after(tool, true) == notebook_after(tool, false)
+}
+
+test "a pipette that's held by a key lets go when the focus leaves the dish" {
+  set_time_limit(2m)
+  tab = open_empty_dish()
+  tab.click(fill_switch)
+  draw_rod(tab, 12.0, 0.0)
+  tab.click("Pour MinE")
+  tab.focus(eyes.canvas)
+  tab.key_down("space")
+  wait(300ms)
+  tab.press("tab")
+  wait(300ms)
+  flasks = tab.texts(css(".flasks .tally"))
+  wait(1s)
+  expect tab.texts(css(".flasks .tally")) == flasks and flasks[1] != "MinE 10,000,000"
 }
