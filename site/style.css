@@ -29,7 +29,9 @@ h1 { margin: 0; font: 400 1.55rem/1.2 Georgia, "Times New Roman", serif; }
 h2 { margin: 0; font-size: 0.9rem; font-weight: 600; }
 
 .bench { grid-area: bench; display: grid; grid-template: minmax(0, 1fr) auto auto / minmax(0, 1fr); padding: 0.5rem 0.5rem 0.8rem; }
-canvas { width: 100%; height: 100%; touch-action: none; cursor: crosshair; }
+canvas { grid-area: 1 / 1; width: 100%; height: 100%; touch-action: none; cursor: crosshair; }
+#dish-keys { grid-area: 1 / 1; place-self: start center; margin: 1.2rem; padding: 0.3rem 0.8rem; border-radius: 1rem; background: var(--bench); pointer-events: none; }
+canvas:not(:focus-visible) + #dish-keys { visibility: hidden; }
 .hint { margin: 0.2rem 0 0.6rem; text-align: center; color: var(--muted-foreground); }
 .toolbar { display: flex; flex-wrap: wrap; justify-content: center; gap: 0.5rem 1rem; }
 

@@ -48,32 +48,79 @@ view Page() {
   </main>
 }
 
+// What can hold a tool down on the dish.
+type Holder = pointer(id: Int) | keyboard
+
+// An arrow key moves the tool by this share of the picture.
+const key_stride: F32 = 1.0 / 60.0
+
 view Dish() {
-  // While one pointer is down, any other is ignored. Otherwise a line would jump between fingers.
-  var holder: Int? = none
+  // While one holder is down, any other is ignored. Otherwise a line would jump between fingers.
+  var holder: Holder? = none
+  var point = vec2(0.5, 0.5)
 
-  fn press(event: PointerEvent) {
-    if event.button != 0 or @holder is not none { return }
-    @holder = event.id
-    session.send(:press(point_of(event)))
-  }
+  fn pass_on(from: Holder, order: Order) {
+    if @holder is some(other) and other != from { return }
+    match order {
+      :press(to) => (@holder, @point) = (from, to)
+      :move(to) => @point = to.map(shading.saturate)
+      :release => @holder = none
+      else => {}
+    }
 
-  fn pass_on(event: PointerEvent, order: Order) {
-    if @holder is some(id) and id != event.id { return }
-    if order == :release { @holder = none }
     session.send(order)
   }
 
+  fn press(from: Holder, at: Vec2) {
+    if @holder is none { pass_on(from, :press(at)) }
+  }
+
+  fn press_key(event: KeyEvent) {
+    if event.ctrl or event.alt or event.meta { return }
+    if event.key == " " {
+      press(:keyboard, @point)
+    } else {
+      heading = heading_of(event.key) else return
+      pass_on(:keyboard, :move(@point + heading * key_stride))
+    }
+
+    event.prevent_default()
+  }
+
+  // A click doesn't give it the focus, or a shortcut would then bring up the hint about keys.
   <canvas
-    role="img"
+    role="application"
+    tabindex="0"
     aria-label="A dish of cells, with waves of protein sweeping through them"
+    aria-describedby="dish-keys"
     on.mount={await session.play(element)}
-    on.pointerdown={press(event)}
-    on.pointermove={pass_on(event, :move(point_of(event)))}
-    on.pointerup={pass_on(event, :release)}
-    on.pointercancel={pass_on(event, :release)}
-    on.pointerleave={pass_on(event, :leave)}
+    on.mousedown={event.prevent_default()}
+    on.pointerdown={if event.button == 0 { press(:pointer(event.id), point_of(event)) }}
+    on.pointermove={pass_on(:pointer(event.id), :move(point_of(event)))}
+    on.pointerup={pass_on(:pointer(event.id), :release)}
+    on.pointercancel={pass_on(:pointer(event.id), :release)}
+    on.pointerleave={pass_on(:pointer(event.id), :leave)}
+    on.keydown={press_key(event)}
+    on.keyup={
+      if event.key == " " { pass_on(:keyboard, :release) }
+      if event.key == "Tab" { pass_on(:keyboard, :move(@point)) }
+    }
+    on.blur={
+      pass_on(:keyboard, :release)
+      pass_on(:keyboard, :leave)
+    }
   ></canvas>
+  <p id="dish-keys">"The arrow keys move the tool. Hold Space to use it."</p>
+}
+
+fn heading_of(key: Str) -> Vec2? {
+  match key {
+    "ArrowLeft" => vec2(-1, 0)
+    "ArrowRight" => vec2(1, 0)
+    "ArrowUp" => vec2(0, -1)
+    "ArrowDown" => vec2(0, 1)
+    else => none
+  }
 }
 
 fn point_of(event: PointerEvent) -> Vec2 {

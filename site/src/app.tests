@@ -218,19 +218,12 @@ test "a browser with no GPU is told so" {
   expect tab.texts(role(:status)) == ["This page needs WebGPU."]
 }
 
-fn press_times(tab: BrowserTab, key: Str, times: Int) {
-  for _ in 0..times {
-    tab.press(key)
-    wait(70ms)
-  }
-}
-
 test "a cell can be drawn with the keyboard alone" {
   set_time_limit(2m)
   tab = open_empty_dish()
   tab.focus(eyes.canvas)
   tab.key_down("space")
-  press_times(tab, "right", 10)
+  for _ in 0..10 { tab.press("right") }
   tab.key_up("space")
   wait(2s)
   look(tab)
@@ -239,41 +232,44 @@ test "a cell can be drawn with the keyboard alone" {
   expect is_dark(color_at(tab, -24.0, 0.0))
 }
 
-// Uses a tool on the paused Rods slide, and returns the notebook's text. It presses a third of the
-// way to the left of the middle, which is on a rod, and drags down by a sixth.
-fn notebook_after(tool: Tool, uses_keys: Bool) -> List<Text> {
-  tab = open_dish()
-  for label in ["Pause", "Rods", tool.label] { tab.click(label) }
+// Draws two rods, drags a tool down from the left one, and returns what the notebook then says. An
+// arrow key moves by a 60th of the picture, and 200 ms is just three frames.
+fn notebook_after(tab: BrowserTab, tool: Tool, uses_keys: Bool) -> List<Text> {
+  for label in ["Pause", "An empty dish", "Draw"] { tab.click(label) }
+  draw_rod(tab, -50.0, 0.0)
+  draw_rod(tab, 0.0, 0.0)
+  tab.click(tool.label)
+  point_at(tab, 0.0, 0.0)
   if uses_keys {
     tab.focus(eyes.canvas)
-    press_times(tab, "left", 20)
+    for _ in 0..20 { tab.press("left") }
     tab.key_down("space")
-    press_times(tab, "down", 10)
+    wait(200ms)
+    for _ in 0..10 { tab.press("down") }
+    wait(200ms)
     tab.key_up("space")
   } else {
     box = tab.bounding_box(eyes.canvas)
     tab.point_at(eyes.canvas, box.width / 6.0, box.height / 2.0)
-    wait(20 * 70ms)
     tab.pointer_down()
-    for k in 1..=10 {
-      tab.point_at(eyes.canvas, box.width / 6.0, box.height * F64(30 + k) / 60.0)
-      wait(70ms)
-    }
-
+    wait(200ms)
+    tab.point_at(eyes.canvas, box.width / 6.0, box.height * 4.0 / 6.0)
+    wait(200ms)
     tab.pointer_up()
   }
 
+  wait(200ms)
   tab.click("Play")
-  wait(4s)
-  notebook = tab.texts(css("h2")) + tab.texts(css(".flasks .tally"))
-  tab.close()
-  notebook
+  wait(1400ms)
+  tab.texts(css("h2")) + tab.texts(css(".flasks .tally"))
 }
 
 test "each tool does the same from the keyboard as it does under the pointer" {
   set_time_limit(4m)
-  tool = each(Tool.all)
-  expect notebook_after(tool, true) == notebook_after(tool, false)
+  tab = open_dish()
+  by_pointer = Tool.all.map(tool => notebook_after(tab, tool, false))
+  expect Tool.all.map(tool => notebook_after(tab, tool, true)) == by_pointer
+  expect Set.of(by_pointer).size == Tool.all.size
 }
 
 test "a pipette that's held by a key lets go when the focus leaves the dish" {
