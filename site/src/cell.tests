@@ -42,7 +42,7 @@ test "a cell with only one of the proteins isn't measured" (protein: patch.Prote
   expect run_until_divided(edit rod, 600) is none and rod.watch is none
 }
 
-test "a cell that's flooded with MinE has no waves, and waits" {
+test "a cell that's flooded with MinE has no clear low, and waits" {
   var rod = filled_rod(36, 11)
   for at in 0..36 * 11 { rod.pour(at, Amounts { min_e: 9000 }) }
   expect run_until_divided(edit rod, 10_000) is none

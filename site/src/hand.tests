@@ -323,3 +323,36 @@ test "wherever the brush rests while its cell divides, the line goes on, and is 
   cells = world.dish.cells.values()
   expect cells.sum(one => one.stock.supplied.min_d) == 1000 * cells.sum(one => one.shape.spots.size)
 }
+
+fn period_of(world: World) -> Int {
+  world.bodies.get(1)?.rhythm.period() else panic("it has no rhythm")
+}
+
+test "a flood of MinE quickens a rod's waves, and leaves it no clear low" {
+  set_time_limit(2m)
+  var world = with_filled_rod(), hand = Hand { tool: :pour_min_e }
+  run(edit world, 900)
+  before = period_of(world)
+
+  // That's 10 seconds' worth, or the whole flask.
+  hand.press(edit world, vec2(0, 0))
+  for _ in 0..each(600, 3600) { move_to(edit hand, edit world, vec2(0, 0)) }
+  hand.release(edit world)
+  run(edit world, 2400)
+  expect period_of(world) * 2 < before and world.last_division is none
+}
+
+test "a rod that's filled by hand divides, unless both proteins are poured in at its very middle" {
+  set_time_limit(2m)
+  (x, divides) = each((0, false), (3, true), (12, true))
+  var world = World()
+  drag(edit world, [vec2(-12, 0), vec2(12, 0)], fills: false)
+  for (tool, steps) in [(Tool.pour_min_d, 150), (Tool.pour_min_e, 120)] {
+    var hand = Hand { tool }
+    hand.press(edit world, vec2(F32(x), 0))
+    for _ in 0..steps { move_to(edit hand, edit world, vec2(F32(x), 0)) }
+  }
+
+  run(edit world, 7200)
+  expect (world.last_division is not none) == divides
+}

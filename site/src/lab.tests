@@ -173,3 +173,19 @@ test "at whatever moment of the tour it's paused, the world stays just as it was
   for _ in 0..120 { lab.step(Settings { speed: :paused }) }
   expect lab.world == before and lab.tour.veil == 0
 }
+
+test "a sixtieth of a second is no steps when paused, one at normal speed, and three when fast" {
+  (speed, steps) = each((Speed.paused, 0), (Speed.normal, 1), (Speed.fast, 3))
+  var lab = Lab {}
+  lab.step(Settings { speed })
+  expect lab.world.steps == steps
+}
+
+test "what's drawn is filled only if the switch is on" {
+  settings = Settings { fills: each(false, true) }
+  var lab = Lab {}
+  lab.obey(:press(vec2(0.5, 0.5)), settings)
+  lab.obey(:release, settings)
+  run(edit lab, 1)
+  expect lab.world.dish.cells.get(1)?.stock.has_both_proteins() == settings.fills
+}
