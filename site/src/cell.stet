@@ -117,13 +117,14 @@ pub fn Cell.run(edit self, ticks: Size) {
 
   for done in 0..ticks {
     invariant @has_run_from(old self, done)
+    invariant if old @wall is none and @wall is some(wall) { wall.age + @calm_for % 24 <= done }
 
     @tick()
   }
 }
 
 // It's the same cell with the same amounts, that many ticks later. A wall that it had started is
-// still at its cut, and 2,616 ticks are enough to seal it.
+// still at its cut, and 2,616 ticks are enough to seal it. A new one takes at least 1,100.
 pub spec fn Cell.has_run_from(self, before: Cell, ticks: Int) -> Bool {
   identical(@shape, before.shape)
     and @stock.supplied == before.stock.supplied
@@ -133,6 +134,8 @@ pub spec fn Cell.has_run_from(self, before: Cell, ticks: Int) -> Bool {
         and @watch == before.watch
         and wall.cut == started.cut
         and (wall.is_sealed or (ticks < 2616 and not started.is_sealed))
+    } else {
+      ticks >= 1100 or @wall?.is_sealed != true
     }
 }
 

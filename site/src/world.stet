@@ -141,16 +141,23 @@ pub fn World.step(edit self) {
   // A cell parts in the very step in which its wall is sealed.
   claim every _, cell in @dish.cells { cell.wall?.is_sealed != true }
 
-  // Unless a cell is being filled, nothing leaves the flasks, and each cell that hasn't divided has
-  // had its six ticks and kept its amounts.
-  claim if old @fillings.is_empty() {
-    @dish.flasks == old @dish.flasks and every id, before in old @dish.cells {
-      if @dish.cells.get(id) is some(cell) { cell.has_run_from(before, 6) }
+  // Unless a cell is being filled, nothing leaves the flasks.
+  claim if old @fillings.is_empty() { @dish.flasks == old @dish.flasks }
+
+  // Whatever else is being filled, any other cell has had its six ticks and kept its amounts. It's
+  // only gone if it had a wall.
+  claim every id, before in old @dish.cells {
+    if not (old @fillings.map(filling => filling.id)).has(id) {
+      if @dish.cells.get(id) is some(cell) {
+        cell.has_run_from(before, 6)
+      } else {
+        before.wall is not none
+      }
     }
   }
 
   @steps += 1
-  for filling in replace(edit @fillings, []) { @fill_some(filling) }
+  @fill_all()
 
   @dish.run(ticks_a_step)
   @divide_all_ready()
@@ -165,9 +172,23 @@ pub fn World.step(edit self) {
   ripples.spread(edit @ripples)
 }
 
+fn World.fill_all(edit self) {
+  claim if old @fillings.is_empty() { identical(@dish, old @dish) }
+  claim @dish.differs_only_in(old @dish, old @fillings.map(filling => filling.id))
+
+  waiting = replace(edit @fillings, [])
+  for filling in waiting {
+    invariant @dish.differs_only_in(old @dish, waiting.map(other => other.id))
+
+    @fill_some(filling)
+  }
+}
+
 // A small cell is filled in about a second, and a large one in about the time of one slosh. The
 // patches that are filled first start first, and that sets the waves going.
 fn World.fill_some(edit self, filling: Filling) {
+  claim @dish.differs_only_in(old @dish, [filling.id])
+
   Filling { id, next, end, dose } = filling
   place = @place_of(id, next) else return
   stop = min(next + max(7, end / 190), end)
