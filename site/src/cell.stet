@@ -116,6 +116,7 @@ pub fn Cell.run(edit self, ticks: Size) {
   claim @has_run_from(old self, ticks)
 
   for done in 0..ticks {
+    // The claim holds after each tick, and a new wall is no older than the run.
     invariant @has_run_from(old self, done)
     invariant if old @wall is none and @wall is some(wall) { wall.age + @calm_for % 24 <= done }
 

@@ -176,12 +176,7 @@ fn World.fill_all(edit self) {
   claim if old @fillings.is_empty() { identical(@dish, old @dish) }
   claim @dish.differs_only_in(old @dish, old @fillings.map(filling => filling.id))
 
-  waiting = replace(edit @fillings, [])
-  for filling in waiting {
-    invariant @dish.differs_only_in(old @dish, waiting.map(other => other.id))
-
-    @fill_some(filling)
-  }
+  for filling in replace(edit @fillings, []) { @fill_some(filling) }
 }
 
 // A small cell is filled in about a second, and a large one in about the time of one slosh. The
