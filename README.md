@@ -9,16 +9,37 @@ wall. The cell parts there, and each daughter takes up a rhythm of her own.
     stet test    # runs the tests, some of them in Chromium
     stet prove   # proves the claims
 
+## Questions for the owner
+
+The brief doesn't settle these. Each says what the page does today.
+
+1. **Should a student's dish be kept?** A slide's button, "An empty dish" and a reload each discard
+   it at once, and a rinse can't be undone. It could ask first, or offer a way back.
+2. **Should every rod divide at its middle?** One that's over about 40 patches long, or three times
+   its width, may first divide nearer an end, since that's its least visited cut. Changing that
+   means retuning the chemistry, or bending the rule.
+3. **Should a rod divide however it's filled?** If both proteins are poured in by hand within about
+   2 patches of its middle, its waves can run from the middle to both ends. It then has no clear
+   low, and was still waiting after eight minutes. A little more noise might tip it into sloshing.
+4. **Should a cell with no waves divide?** With MinD poured in at one end and a trace of MinE, it
+   divides at the other, since that's a clear low. It could be made to wait for a rhythm.
+
 ## What you can do
 
-- **Draw** a cell of any shape (key 1). A closed loop fills in, and a line that starts inside a cell
-  adds to it. What you draw is filled with both proteins, unless you switch that off.
-- **Pour** in more MinD (2) or MinE (3). A flood of MinE stops the waves, and the cell then waits.
+- **Draw** a cell of any shape (key 1). A line that starts inside a cell adds to it. A line stops at
+  another cell, and slides along the side of the dish. Whatever one line closes off fills in, so
+  draw a ring as two lines. What you draw is filled with both proteins while the flasks last, unless
+  you switch that off.
+- **Pour** in more MinD (2) or MinE (3). More MinE quickens the waves, and a flood of it can leave no
+  clear low, so that the cell waits.
 - **Rinse** a cell away (4), which returns its protein to the flasks.
-- **See the averages** (A) that a cell decides by, as a contour map. Pause (P), or run it fast.
-- **Point at a cell** to read its counts, its candidate cuts and its rhythm.
-- **Just watch.** There are six slides. Until you press on the dish, the next one comes up after 50
-  seconds in which nothing has divided and the pointer hasn't moved over it.
+- **See the averages** (A) that a cell decides by, as a contour map. Pause (P), or run it three
+  times as fast. All times, here and in the notebook, are those of normal speed.
+- **Point at a cell** to read its counts, its rhythm, and the cuts that are parallel to its lowest.
+- **Use the keyboard.** Tab to the dish, move the tool with the arrow keys, and hold Space to use it.
+- **Just watch.** There are six slides. The next one comes up after 50 seconds in which nothing has
+  divided, the tool hasn't moved and it hasn't been paused. Pressing on the dish stops that, until
+  you choose a slide.
 
 ## Its rules
 
@@ -28,6 +49,7 @@ rates were tuned for watching, and aren't measurements. Cells don't grow by them
 
 The brief leaves these open, and they were decided as follows.
 
+- A drawn cell is nowhere thinner than about 4 patches, since a thinner part wouldn't show.
 - A **candidate cut** is a straight wall that leaves exactly two daughters, each in one piece. It
   may cross the cell any number of times, and may spare an arm that its line runs through. Walls
   face a multiple of 15 degrees, and parallel ones are a patch and a half apart.
@@ -52,11 +74,13 @@ runs forever isn't proved. They count time in ticks, of which there are 360 a se
 
 **The proteins** (stock.stet, cell.stet, dish.stet)
 
-- In every cell, each protein's free and attached counts sum to the amount supplied, and none is
-  negative. The flasks and the cells together always hold the whole stock.
+- In every cell, each protein's free and attached counts sum to the amount supplied. The flasks and
+  the cells together always hold the whole stock.
 - Only pouring changes a cell's amount. All that leaves the flasks goes into the patch of the cell
   that was named, and rinsing returns just what that cell held. Adding, growing, pouring into,
   rinsing or dividing one cell leaves every other as it was, and running changes no cell's amount.
+- While one cell is being filled, every other runs as usual. Left alone, a cell only leaves the dish
+  once it has a wall.
 - Two daughters share each protein exactly, and every patch goes to one of them with all that it
   holds.
 
@@ -82,13 +106,15 @@ runs forever isn't proved. They count time in ticks, of which there are 360 a se
 
 ### Checked as it runs
 
+- No count of molecules goes below zero.
 - A cut severs at least one link. The proof about an even lining relies on that.
 
 ### Only tested
 
 - That the table's twelve directions are 15 degrees apart. The candidates are also compared with a
   slow search that shares no code with them (plain_cuts.tests).
-- Which spots a line adds to a cell, and so that a drawn cell is in one piece and has no spot twice.
+- Which spots a line adds to a cell, and so that a drawn cell is in one piece, shows as one, and has
+  no spot twice.
 - Which cell and patches a tool or a filling pours into, and how much it asks for.
 - That the page steps the world, and so how long anything takes in seconds.
 - That a tick runs the chemistry and that this makes waves, that a rod's daughters keep a rhythm,
@@ -97,7 +123,7 @@ runs forever isn't proved. They count time in ticks, of which there are 360 a se
   middle, and the smaller daughter gets at least 44% of it. **A longer rod needn't.** From 44 to 74
   patches, its least visited cut is nearer one end, and the first division cuts off a fifth to a
   third. Other lengths aren't tested.
-- The tools, the tour, the drifting, the notebook's figures and the picture. Page tests look at
+- The tools, the keys, the tour, the drifting, the notebook's figures and the picture. Page tests look at
   pixels for both proteins, the outline, the wall, the gap between daughters, the averages and the
   ripples. They use a software GPU, and the page hasn't been tried on a real one.
 
@@ -108,7 +134,7 @@ It's all in site/src. The lemmas about shapes and cuts are in site/src/proofs.
 | Part | Files |
 |-|-|
 | The rules, in whole numbers | patch, shape, stock, partings, slices, cuts, watch, cell, dish |
-| Where cells lie, and what's done to them | world, body, outline, groove, jostle, rhythm, figure, hand, specimens, tour, lab |
+| Where cells lie, and what's done to them | world, body, outline, groove, jostle, rhythm, figure, thickness, hand, specimens, tour, lab |
 | The picture | picture, tiles, stain, threads, ripples, palette |
 | The page | app, session, controls, notes, notebook |
 
