@@ -30,13 +30,13 @@ The brief doesn't settle these. Each says what the page does today.
   another cell, and slides along the side of the dish. Whatever one line closes off fills in, so
   draw a ring as two lines. What you draw is filled with both proteins while the flasks last, unless
   you switch that off.
-- **Pour** in more MinD (2) or MinE (3). More MinE quickens the waves, and a flood of it can leave no
-  clear low, so that the cell waits.
+- **Pour** in more MinD (2) or MinE (3). More MinE quickens the waves, and a flood of it can leave
+  no clear low, so that the cell waits.
 - **Rinse** a cell away (4), which returns its protein to the flasks.
 - **See the averages** (A) that a cell decides by, as a contour map. Pause (P), or run it three
   times as fast. All times, here and in the notebook, are those of normal speed.
 - **Point at a cell** to read its counts, its rhythm, and the cuts that are parallel to its lowest.
-- **Use the keyboard.** Tab to the dish, move the tool with the arrow keys, and hold Space to use it.
+- **Use the keyboard.** Tab to the dish, move the tool with the arrows, and hold Space to use it.
 - **Just watch.** There are six slides. The next one comes up after 50 seconds in which nothing has
   divided, the tool hasn't moved and it hasn't been paused. Pressing on the dish stops that, until
   you choose a slide.
@@ -123,9 +123,9 @@ runs forever isn't proved. They count time in ticks, of which there are 360 a se
   middle, and the smaller daughter gets at least 44% of it. **A longer rod needn't.** From 44 to 74
   patches, its least visited cut is nearer one end, and the first division cuts off a fifth to a
   third. Other lengths aren't tested.
-- The tools, the keys, the tour, the drifting, the notebook's figures and the picture. Page tests look at
-  pixels for both proteins, the outline, the wall, the gap between daughters, the averages and the
-  ripples. They use a software GPU, and the page hasn't been tried on a real one.
+- The tools, the keys, the tour, the drifting, the notebook's figures and the picture. Page tests
+  look at pixels for both proteins, the outline, the wall, the gap between daughters, the averages
+  and the ripples. They use a software GPU, and the page hasn't been tried on a real one.
 
 ## The code
 
