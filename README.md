@@ -9,20 +9,35 @@ wall. The cell parts there, and each daughter takes up a rhythm of her own.
     stet test    # runs the tests, some of them in Chromium
     stet prove   # proves the claims
 
-## Questions for the owner
+## What the owner has settled
 
-The brief doesn't settle these. Each says what the page does today.
+**A student's dish is kept.** A dish is the student's once they have pressed on it, so long as it
+has a cell. When a slide's button or "An empty dish" replaces such a dish, it's put aside.
 
-1. **Should a student's dish be kept?** A slide's button, "An empty dish" and a reload each discard
-   it at once, and a rinse can't be undone. It could ask first, or offer a way back.
-2. **Should every rod divide at its middle?** One that's over about 40 patches long, or three times
-   its width, may first divide nearer an end, since that's its least visited cut. Changing that
-   means retuning the chemistry, or bending the rule.
-3. **Should a rod divide however it's filled?** If both proteins are poured in by hand within about
-   2 patches of its middle, its waves can run from the middle to both ends. It then has no clear
-   low, and was still waiting after eight minutes. A little more noise might tip it into sloshing.
-4. **Should a cell with no waves divide?** With MinD poured in at one end and a trace of MinE, it
-   divides at the other, since that's a clear low. It could be made to wait for a rhythm.
+- "Back to my dish" brings it back as it was left: its cells and their numbers, the counts, the
+  measuring, any closing wall or filling, and the flasks. No time passes for it meanwhile. It fits
+  the window as that now is, and the tour doesn't take it away.
+- One dish is kept. A later dish of the student's takes its place. A slide that was only watched
+  never does, nor does a dish with no cells.
+- If the dish in view is also the student's, going back swaps the two. Otherwise the button goes.
+- Going back leaves the tool, the view, the speed and the fill switch as they are set.
+- **A rinse and a reload are final.** A reload loses the kept dish too.
+- Only the slide that's showing is lit, until the student presses on it.
+
+**Dividing follows the brief, with no added noise and no further wait.** So a long rod may divide
+off its middle, a rod that's filled at its very middle may wait for good, and a cell with no waves
+may divide at a clear low. The page explains what's going on:
+
+- Beside each protein's amount is its percentage of the usual dose for that cell's area, rounded
+  down. The usual dose is 1,000 MinD and 800 MinE for each patch.
+- If a cell has both proteins, and 15 seconds of listening find no rhythm, the notebook says so. It
+  names each protein that's under 60% of the usual dose as too scarce.
+- If a cell has a rhythm, has been measured for 40 seconds and has no clear low, it adds that such a
+  pattern can last, and that pouring near one end or drawing on it may change it.
+- For a protein that a cell lacks, it says that the flask is empty and that rinsing a cell refills
+  it, or else that the cell is about to be filled, or else to pour some in. It never says to pour
+  from an empty flask.
+- The averages have a key, which says that a low near a tip may be too close to the end for a wall.
 
 ## What you can do
 
