@@ -46,3 +46,27 @@ test "the spiral keeps turning one way, and so has no clear low to divide at" {
   expect turned.abs() > 2 * F32(tau)
   expect world.dish.cells.get(1)?.wall is none
 }
+
+// Each division is its step, the mother's number, and the first daughter's MinD. The figures are
+// recorded, and not worked out, so that any change to when or where a cell divides is noticed.
+test "each slide's cells divide when and where they always have" {
+  set_time_limit(2m)
+  (slide, recorded) = each(
+    (Slide.sampler, "1197 5 205471, 1205 4 218247, 1261 2 645949"),
+    (Slide.rods, "1192 2 199334, 1205 4 218247, 1309 5 216454"),
+    (Slide.rings, "1190 2 287772, 1197 4 205471, 1299 1 1496141, 1307 3 754181"),
+    (Slide.starfish, "1689 1 1958479"),
+    (Slide.coil, "1290 1 2778555"),
+  )
+
+  var world = World(), seen = List<Text>()
+  lay_out(edit world, slide)
+  for _ in 0..1800 {
+    world.step()
+    if world.last_division is some(division) and division.step == world.steps {
+      seen.push("{division.step} {division.mother} {division.shares.0.min_d}")
+    }
+  }
+
+  expect seen.join(", ") == recorded
+}
