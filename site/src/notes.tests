@@ -1,7 +1,8 @@
-import shading { vec2 }
+import shading { Vec2, vec2 }
 import ./body { Pose }
 import ./cuts
 import ./figure
+import ./hand { Hand, Tool }
 import ./shape
 
 fn with_rod(length: F32) -> World {
@@ -66,4 +67,52 @@ test "a bar is its cut's average as a percentage of the whole lining's" {
   var measured = Watch([cut], 4)
   measured.read([700, 880, 1210, 1210].map(stuck => patch.Patch { stuck }))
   expect bars_of(measured) == [Bar { percent: 79, is_lowest: true }]
+}
+
+// Holds a tool down at one place, for this many sixtieths of a second.
+fn hold(edit world: World, tool: Tool, place: Vec2, steps: Int) {
+  var hand = Hand()
+  hand.tool = tool
+  hand.press(edit world, place)
+  for _ in 0..steps {
+    hand.work(edit world)
+    world.step()
+  }
+}
+
+// Drags for 24 patches through the dish's middle, and returns the hand, which is still pressed.
+fn begin_rod(edit world: World, fills: Bool) -> Hand {
+  var hand = Hand()
+  hand.fills = fills
+  hand.press(edit world, vec2(-12, 0))
+  hand.place = vec2(12, 0)
+  hand.work(edit world)
+  hand
+}
+
+fn draw_rod(edit world: World, fills: Bool) {
+  var hand = begin_rod(edit world, fills)
+  hand.release(edit world)
+}
+
+fn run(edit world: World, seconds: Int) {
+  for _ in 0..seconds * 60 { world.step() }
+}
+
+fn page_of(world: World, id: Int) -> CellNotes {
+  notes_on(world, id).chosen else panic("it has no notes")
+}
+
+test "a cell that lacks MinE is told that its flask is empty, until a rinse refills it" {
+  set_time_limit(2m)
+  var world = World()
+  _ = world.add(figure.stroke([vec2(-50, -30), vec2(50, -30)], 6.8), Pose {})
+  while world.dish.flasks.min_e > 0 { hold(edit world, :pour_min_e, vec2(0, -30), 60) }
+  draw_rod(edit world, true)
+  run(edit world, 2)
+  expect page_of(world, 2).status.sentence()
+    == "It has no MinE, and the MinE flask is empty. Rinsing a cell refills it."
+
+  world.rinse(1)
+  expect page_of(world, 2).status.sentence() == "It needs MinE. Pour some in."
 }
