@@ -7,13 +7,19 @@ import ./stock { Amounts, Census }
 import ./watch { Watch, warm_up }
 import ./world { Division, World }
 
-pub data Notes {
-  cell_count: Int = 0,
-  flasks: Amounts = dish.whole_stock,
-  is_full: Bool = false,
-  last_division: Division? = none,
-  chosen: CellNotes? = none,
+pub type Notes {
+  pub readonly cell_count: Int = 0,
+  pub readonly flasks: Amounts = dish.whole_stock,
+  pub readonly is_full: Bool = false,
+  pub readonly last_division: Division? = none,
+  pub readonly chosen: CellNotes? = none,
 }
+  // The notebook never says to pour from an empty flask.
+  claim if @chosen is some(page) {
+    every protein: Protein { not page.says_to_pour(protein) or @flasks.of(protein) > 0 }
+  }
+
+pub fn Notes.new() -> Notes { Notes {} }
 
 // `period` is in steps, and `bars` are the cuts that are parallel to the lowest, in order.
 pub data CellNotes {
@@ -23,6 +29,10 @@ pub data CellNotes {
   bars: List<Bar>,
   samples: List<Sample>,
   period: Int?,
+}
+
+pub spec fn CellNotes.says_to_pour(self, protein: Protein) -> Bool {
+  @status is :lacking(proteins) and proteins.has(protein)
 }
 
 pub data Count { key protein: Protein, census: Census, supplied: Int }

@@ -116,3 +116,41 @@ test "a cell that lacks MinE is told that its flask is empty, until a rinse refi
   world.rinse(1)
   expect page_of(world, 2).status.sentence() == "It needs MinE. Pour some in."
 }
+
+const any_proteins: List<List<Protein>> = [[], [:min_d], [:min_e], [:min_d, :min_e]]
+
+// Empties these flasks into a small cell, out of the way.
+fn use_up(edit world: World, proteins: [Protein]) {
+  id = world.add(figure.disc(vec2(0, 0), 3), Pose { at: vec2(50, 35) })
+  for protein in proteins { world.fill(id, 0, Amounts.only(protein, 99_000_000)) }
+
+  world.step()
+}
+
+// What a reader would pour: the proteins that are named with the word, or else just before it. If
+// none is named, that could be either.
+fn told_to_pour(words: Str) -> List<Protein> {
+  sentences = words.split('.').list()
+  at = sentences.find_where(sentence => sentence.lower_ascii().contains("pour")) else return []
+  for sentence in reverse sentences[max(at - 1, 0)..=at] {
+    named = Protein.all.filter(protein => sentence.contains(protein.label))
+    if not named.is_empty() { return named }
+  }
+
+  Protein.all
+}
+
+test "whatever a cell lacks and whichever flasks are empty, it's told what will work" {
+  (held, empty) = (any_proteins[each(0..4)], any_proteins[each(0..4)])
+  var world = World()
+  draw_rod(edit world, false)
+  for protein in held {
+    hold(edit world, if protein == :min_d { :pour_min_d } else { :pour_min_e }, vec2(0, 0), 1)
+  }
+
+  use_up(edit world, empty)
+  words = page_of(world, 1).status.sentence()
+  lacking = Protein.all.filter(protein => not held.has(protein))
+  expect told_to_pour(words) == lacking.filter(protein => not empty.has(protein))
+  expect words.contains("Rinsing a cell refills") == lacking.any(protein => empty.has(protein))
+}

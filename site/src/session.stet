@@ -17,7 +17,7 @@ const most_steps_a_frame = 4
 
 pub var has_gpu: Bool? = none
 pub var settings = Settings {}
-pub var latest = Notes {}
+pub var latest = Notes()
 var orders: List<Order> = []
 
 pub fn send(order: Order) { @orders.push(order) }
