@@ -32,7 +32,7 @@ pub data CellNotes {
 }
 
 pub spec fn CellNotes.says_to_pour(self, protein: Protein) -> Bool {
-  @status is :lacking(proteins) and proteins.has(protein)
+  @status is :lacking(lack) and lack.to_pour.has(protein)
 }
 
 pub data Count { key protein: Protein, census: Census, supplied: Int }
@@ -40,8 +40,11 @@ pub data Count { key protein: Protein, census: Census, supplied: Int }
 // `percent` is of the whole lining's average.
 pub data Bar { percent: Int, is_lowest: Bool }
 
+// The proteins that a cell has none of, by what can be done about each.
+pub data Lack { to_pour: List<Protein> = [], run_out: List<Protein> = [] }
+
 pub type Status =
-  | lacking(List<Protein>)
+  | lacking(Lack)
   | settling
   | uncuttable
   | measuring
@@ -64,7 +67,7 @@ fn notes_on_cell(world: World, id: Int) -> CellNotes? {
   pulse = try world.bodies.get(id)?.rhythm
   CellNotes {
     id,
-    status: status_of(cell),
+    status: status_of(cell, world.dish.flasks),
     counts: Protein.all.map(protein => Count {
       protein,
       census: cell.stock.census(protein),
@@ -76,15 +79,22 @@ fn notes_on_cell(world: World, id: Int) -> CellNotes? {
   }
 }
 
-fn status_of(cell: Cell) -> Status {
-  lacking = Protein.all.filter(protein => cell.stock.supplied.of(protein) == 0)
-  if not lacking.is_empty() { return :lacking(lacking) }
+fn status_of(cell: Cell, flasks: Amounts) -> Status {
+  if not cell.stock.has_both_proteins() { return :lacking(lack_of(cell, flasks)) }
   if cell.wall is not none { return :dividing }
   watch = cell.watch else return :settling
   lowest = watch.lowest() else return :uncuttable
   if watch.readings <= warm_up { return :measuring }
   percent = percent_of(lowest.average, watch)
   if lowest.low_for == 0 { :no_clear_low(percent) } else { :holding(percent) }
+}
+
+fn lack_of(cell: Cell, flasks: Amounts) -> Lack {
+  lacking = Protein.all.filter(protein => cell.stock.supplied.of(protein) == 0)
+  Lack {
+    to_pour: lacking.filter(protein => flasks.of(protein) > 0),
+    run_out: lacking.filter(protein => flasks.of(protein) == 0),
+  }
 }
 
 fn bars_of(watch: Watch) -> List<Bar> {
@@ -108,8 +118,7 @@ fn percent_of(average: Int, watch: Watch) -> Int {
 
 pub fn Status.sentence(self) -> Text {
   match self {
-    :lacking(proteins) =>
-      "It needs {proteins.map(protein => Text(protein.label)).join(" and ")}. Pour some in."
+    :lacking(lack) => lack.advice()
     :settling => "Settling, before it's measured."
     :uncuttable => "No cut leaves two daughters that are large enough. Draw on it to add more."
     :measuring => "Measuring where the waves go."
@@ -119,4 +128,22 @@ pub fn Status.sentence(self) -> Text {
       "A clear low, at {percent}% of the average. It divides there if that holds."
     :dividing => "Dividing at its least visited cut."
   }
+}
+
+fn Lack.advice(self) -> Text {
+  var parts = List<Text>()
+  if not @to_pour.is_empty() { parts.push("It needs {names_of(@to_pour)}. Pour some in.") }
+  match @run_out {
+    [] => {}
+    [one] => parts.push(
+      "It has no {one.label}, and the {one.label} flask is empty. Rinsing a cell refills it."
+    )
+    else => parts.push("It has no protein, and both flasks are empty. Rinsing a cell refills them.")
+  }
+
+  parts.join(" ")
+}
+
+fn names_of(proteins: [Protein]) -> Text {
+  proteins.map(protein => Text(protein.label)).join(" and ")
 }
