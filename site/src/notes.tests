@@ -154,3 +154,9 @@ test "whatever a cell lacks and whichever flasks are empty, it's told what will 
   expect told_to_pour(words) == lacking.filter(protein => not empty.has(protein))
   expect words.contains("Rinsing a cell refills") == lacking.any(protein => empty.has(protein))
 }
+
+test "a rod that's drawn while paused is about to be filled" {
+  var world = World()
+  draw_rod(edit world, true)
+  expect page_of(world, 1).status.sentence() == "It's about to be filled with MinD and MinE."
+}
