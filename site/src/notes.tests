@@ -4,6 +4,7 @@ import ./cuts
 import ./figure
 import ./hand { Hand, Tool }
 import ./shape
+import ./specimens
 
 fn with_rod(length: F32) -> World {
   var world = World()
@@ -159,4 +160,45 @@ test "a rod that's drawn while paused is about to be filled" {
   var world = World()
   draw_rod(edit world, true)
   expect page_of(world, 1).status.sentence() == "It's about to be filled with MinD and MinE."
+}
+
+// Ways to come by a cell that has no protein yet.
+type Making = drawn | added_to | only_touched | beside_another | on_a_slide
+
+// The hand is still pressed, if it was used.
+fn make(edit world: World, making: Making, fills: Bool) -> Hand {
+  var hand = Hand()
+  hand.fills = fills
+  if making == :drawn { return begin_rod(edit world, fills) }
+  if making == :on_a_slide {
+    specimens.lay_out(edit world, :starfish)
+    return hand
+  }
+
+  draw_rod(edit world, false)
+  hand.press(edit world, vec2(0, if making == :beside_another { -30 } else { 0 }))
+  if making == :added_to { hand.place = vec2(0, 15) }
+  hand.work(edit world)
+  hand
+}
+
+test "the notebook says that a cell's about to be filled just if it is, and never to pour too" {
+  set_time_limit(2m)
+  var world = World()
+  empty = any_proteins[each(0..4)]
+  use_up(edit world, empty)
+  var hand = make(edit world, each(Making.all), each(false, true))
+  if each(false, true) { hand.release(edit world) }
+  words = page_of(world, 2).status.sentence()
+
+  // What it gets when the student lets go, and only waits.
+  hand.release(edit world)
+  world.step()
+  got = world.dish.cells.get(2)?.stock.supplied else panic("it's gone")
+  coming = Protein.all.filter(protein => got.of(protein) > 0)
+  promise = words.split('.').list().first_where(part => part.contains("about to be filled")) else ""
+  expect Protein.all.filter(protein => promise.contains(protein.label)) == coming
+  expect told_to_pour(words)
+    == Protein.all.filter(one => not coming.has(one) and not empty.has(one))
+  expect words.contains("Rinsing a cell refills") == not empty.is_empty()
 }
