@@ -69,6 +69,13 @@ pub fn Hand.work(edit self, edit world: World) {
   }
 }
 
+// Whether the line that's being drawn has added to this cell, and will fill that when it ends.
+pub fn Hand.will_fill(self, world: World, id: Int) -> Bool {
+  line = @line else return false
+  spots = world.dish.cells.get(id)?.shape.spots else return false
+  @fills and line.id == id and spots.any(spot => not line.began_with.has(spot))
+}
+
 // The ring that shows where the tool is.
 pub fn Hand.tip(self) -> Ring? {
   at = try @place

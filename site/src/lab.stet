@@ -78,7 +78,7 @@ fn Lab.start_over(edit self, slide: Slide?) {
 
 // A sixtieth of a second.
 pub fn Lab.step(edit self, settings: Settings) {
-  @hand.tool = settings.tool
+  (@hand.tool, @hand.fills) = (settings.tool, settings.fills)
   @averaging = shading.saturate(@averaging + (if settings.shows_averages { 0.06 } else { -0.06 }))
   @hand.work(edit @world)
   for _ in 0..settings.speed.steps { @world.step() }

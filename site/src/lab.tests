@@ -85,7 +85,7 @@ fn expect_in_order(lab: Lab) {
     expect shape.pieces(cell.shape.spots.size, cell.shape.links).count == 1
   }
 
-  expect (notes.notes_on(lab.world, lab.chosen).chosen is none) == cells.is_empty()
+  expect (notes.notes_on(lab.world, lab.hand, lab.chosen).chosen is none) == cells.is_empty()
   expect tiles.sheet_of(lab.world, lab.chosen).tiles.size == cells.size
 }
 
@@ -156,7 +156,7 @@ test "the notebook stays with the cell that was pointed at, however many divide 
 test "the notebook is open at a cell from the very first frame" {
   set_time_limit(2m)
   lab = Lab(1.5)
-  expect notes.notes_on(lab.world, lab.chosen).chosen is not none
+  expect notes.notes_on(lab.world, lab.hand, lab.chosen).chosen is not none
 }
 
 test "pausing as the picture fades keeps the slide" {
@@ -188,4 +188,14 @@ test "what's drawn is filled only if the switch is on" {
   lab.obey(:release, settings)
   run(edit lab, 1)
   expect lab.world.dish.cells.get(1)?.stock.has_both_proteins() == settings.fills
+}
+
+test "the notebook's advice on a line that's being drawn follows the fill switch" {
+  var lab = Lab {}
+  lab.obey(:press(vec2(0.5, 0.5)), Settings {})
+  for (fills, start) in [(true, "It's about to be filled"), (false, "It needs")] {
+    lab.step(Settings { fills })
+    page = notes.notes_on(lab.world, lab.hand, lab.chosen).chosen else panic("it has no notes")
+    expect page.status.sentence().starts_with(start)
+  }
 }

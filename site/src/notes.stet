@@ -1,6 +1,7 @@
 // What the notebook says, as plain values that are taken from the world a few times a second.
 import ./cell { Cell }
 import ./dish
+import ./hand { Hand }
 import ./patch { Protein }
 import ./rhythm { Sample }
 import ./stock { Amounts, Census }
@@ -41,7 +42,7 @@ pub data Count { key protein: Protein, census: Census, supplied: Int }
 pub data Bar { percent: Int, is_lowest: Bool }
 
 // The proteins that a cell has none of, by what can be done about each.
-pub data Lack { to_pour: List<Protein> = [], run_out: List<Protein> = [] }
+pub data Lack { coming: List<Protein>, to_pour: List<Protein>, run_out: List<Protein> }
 
 pub type Status =
   | lacking(Lack)
@@ -52,22 +53,23 @@ pub type Status =
   | holding(percent: Int)
   | dividing
 
-pub fn notes_on(world: World, chosen: Int?) -> Notes {
+pub fn notes_on(world: World, hand: Hand, chosen: Int?) -> Notes {
   Notes {
     cell_count: world.dish.cells.size,
     flasks: world.dish.flasks,
     is_full: world.is_full(),
     last_division: world.last_division,
-    chosen: if chosen is some(id) { notes_on_cell(world, id) } else { none },
+    chosen: if chosen is some(id) { notes_on_cell(world, hand, id) } else { none },
   }
 }
 
-fn notes_on_cell(world: World, id: Int) -> CellNotes? {
+fn notes_on_cell(world: World, hand: Hand, id: Int) -> CellNotes? {
   cell = try world.dish.cells.get(id)
   pulse = try world.bodies.get(id)?.rhythm
+  due = Protein.all.filter(protein => world.will_fill(id, protein) or hand.will_fill(world, id))
   CellNotes {
     id,
-    status: status_of(cell, world.dish.flasks),
+    status: status_of(cell, world.dish.flasks, due),
     counts: Protein.all.map(protein => Count {
       protein,
       census: cell.stock.census(protein),
@@ -79,8 +81,9 @@ fn notes_on_cell(world: World, id: Int) -> CellNotes? {
   }
 }
 
-fn status_of(cell: Cell, flasks: Amounts) -> Status {
-  if not cell.stock.has_both_proteins() { return :lacking(lack_of(cell, flasks)) }
+// `due` are the proteins that the cell is about to be filled with, if their flasks have any.
+fn status_of(cell: Cell, flasks: Amounts, due: [Protein]) -> Status {
+  if not cell.stock.has_both_proteins() { return :lacking(lack_of(cell, flasks, due)) }
   if cell.wall is not none { return :dividing }
   watch = cell.watch else return :settling
   lowest = watch.lowest() else return :uncuttable
@@ -89,10 +92,11 @@ fn status_of(cell: Cell, flasks: Amounts) -> Status {
   if lowest.low_for == 0 { :no_clear_low(percent) } else { :holding(percent) }
 }
 
-fn lack_of(cell: Cell, flasks: Amounts) -> Lack {
+fn lack_of(cell: Cell, flasks: Amounts, due: [Protein]) -> Lack {
   lacking = Protein.all.filter(protein => cell.stock.supplied.of(protein) == 0)
   Lack {
-    to_pour: lacking.filter(protein => flasks.of(protein) > 0),
+    coming: lacking.filter(protein => flasks.of(protein) > 0 and due.has(protein)),
+    to_pour: lacking.filter(protein => flasks.of(protein) > 0 and not due.has(protein)),
     run_out: lacking.filter(protein => flasks.of(protein) == 0),
   }
 }
@@ -132,6 +136,10 @@ pub fn Status.sentence(self) -> Text {
 
 fn Lack.advice(self) -> Text {
   var parts = List<Text>()
+  if not @coming.is_empty() {
+    parts.push("It's about to be filled with {names_of(@coming)}.")
+  }
+
   if not @to_pour.is_empty() { parts.push("It needs {names_of(@to_pour)}. Pour some in.") }
   match @run_out {
     [] => {}

@@ -15,19 +15,19 @@ fn with_rod(length: F32) -> World {
 
 test "a rod goes through each stage in turn" {
   var world = with_rod(24), seen = List<Text>()
-  while notes_on(world, 1).chosen is some(rod) {
+  while notes_on(world, Hand(), 1).chosen is some(rod) {
     word = rod.status.sentence().first_bytes(7)
     if seen.last() != word { seen.push(word) }
     for _ in 0..10 { world.step() }
   }
 
-  expect seen == ["It need", "Settlin", "Measuri", "A clear", "Dividin"]
+  expect seen == ["It's ab", "Settlin", "Measuri", "A clear", "Dividin"]
 }
 
 test "a rod's bars dip below the mark at its middle" {
   var world = with_rod(24)
   for _ in 0..800 { world.step() }
-  rod = notes_on(world, 1).chosen else panic("it's gone")
+  rod = notes_on(world, Hand(), 1).chosen else panic("it's gone")
   lowest = rod.bars.find_where(bar => bar.is_lowest) else panic("none is lowest")
   expect (2 * lowest + 1 - rod.bars.size).abs() <= 2 and rod.bars.count(bar => bar.is_lowest) == 1
   expect rod.status == :holding(rod.bars[lowest].percent)
@@ -42,18 +42,18 @@ test "a short rod can't be cut, and a flooded one has no clear low" {
     flooded.step()
   }
 
-  expect notes_on(short, 1).chosen?.status == :uncuttable
-  expect notes_on(flooded, 1).chosen?.status is some(:no_clear_low(90..=100))
+  expect notes_on(short, Hand(), 1).chosen?.status == :uncuttable
+  expect notes_on(flooded, Hand(), 1).chosen?.status is some(:no_clear_low(90..=100))
 }
 
 test "the notes give each protein's own counts, and each daughter's own share" {
   var world = with_rod(24)
   while world.last_division is none and world.steps < 2400 { world.step() }
-  shares = notes_on(world, none).last_division?.shares else panic("it didn't divide")
+  shares = notes_on(world, Hand(), none).last_division?.shares else panic("it didn't divide")
   expect shares.0 != shares.1
   for (id, share) in [(2, shares.0), (3, shares.1)] {
     patches = world.dish.cells.get(id)?.stock.patches else panic("it's gone")
-    counts = notes_on(world, id).chosen?.counts else panic("it has no notes")
+    counts = notes_on(world, Hand(), id).chosen?.counts else panic("it has no notes")
     [min_d, min_e] = counts else panic("a count is missing")
     expect min_d.supplied == share.min_d and min_e.supplied == share.min_e
     expect min_d.census.free == patches.sum(one => one.ready + one.spent)
@@ -100,8 +100,8 @@ fn run(edit world: World, seconds: Int) {
   for _ in 0..seconds * 60 { world.step() }
 }
 
-fn page_of(world: World, id: Int) -> CellNotes {
-  notes_on(world, id).chosen else panic("it has no notes")
+fn page_of(world: World, id: Int, hand: Hand = Hand()) -> CellNotes {
+  notes_on(world, hand, id).chosen else panic("it has no notes")
 }
 
 test "a cell that lacks MinE is told that its flask is empty, until a rinse refills it" {
@@ -189,7 +189,7 @@ test "the notebook says that a cell's about to be filled just if it is, and neve
   use_up(edit world, empty)
   var hand = make(edit world, each(Making.all), each(false, true))
   if each(false, true) { hand.release(edit world) }
-  words = page_of(world, 2).status.sentence()
+  words = page_of(world, 2, hand).status.sentence()
 
   // What it gets when the student lets go, and only waits.
   hand.release(edit world)

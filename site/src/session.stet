@@ -58,7 +58,7 @@ pub fn play(canvas: HTMLCanvasElement) {
     }
 
     if now >= next_notes {
-      @latest = notes.notes_on(lab.world, lab.chosen)
+      @latest = notes.notes_on(lab.world, lab.hand, lab.chosen)
       next_notes = now + notes_ms
     }
 

@@ -135,6 +135,11 @@ pub fn World.fill(edit self, id: Int, first: Size, dose: Amounts) {
   @fillings.push(Filling { id, next: first, end, dose })
 }
 
+// Whether a filling has yet to ask the flask for some of this protein, for this cell.
+pub fn World.will_fill(self, id: Int, protein: Protein) -> Bool {
+  @fillings.any(one => one.id == id and one.next < one.end and one.dose.of(protein) > 0)
+}
+
 // ## What happens by itself
 
 pub fn World.step(edit self) {
