@@ -44,6 +44,7 @@ h2 small, figcaption, .tally .muted, .shares { font-size: 0.86rem; font-weight: 
 
 /* These change many times a second, and mustn't move what's around them. */
 .tally, .shares { font-variant-numeric: tabular-nums; }
+.dose { margin-inline-end: auto; }
 .status-line { min-height: 2lh; }
 
 figure svg { display: block; width: 100%; border-bottom: 1px solid var(--rule); }

@@ -83,9 +83,9 @@ view Tally(count: Count) {
 
   <div class="tally">
     <p>
-      <b class={count.protein.name}>{count.protein.label}</b> <span>
-        " {count.supplied.with_commas()} supplied"
-      </span>
+      <b class={count.protein.name}>{count.protein.label}</b>
+      <span class="dose muted">" {count.percent.with_commas()}% of usual dose"</span>
+      <span>" {count.supplied.with_commas()} supplied"</span>
     </p>
     <Gauge protein={count.protein} part={attached} whole={count.supplied}/>
     <p class="muted">

@@ -82,3 +82,17 @@ test "the page says when the dish is full" {
   wait(140ms)
   expect tab.texts(role(:status)) == ["The dish is full. Rinse a cell away to make room."]
 }
+
+test "a rod that's drawn while paused is about to be filled, and then has the usual dose" {
+  set_time_limit(2m)
+  tab = open_empty_dish()
+  tab.click("Pause")
+  draw_rod(tab, 0.0, 0.0)
+  expect tab.texts(css(".status-line")) == ["It's about to be filled with MinD and MinE."]
+  expect tab.texts(css(".dose")) == ["0% of usual dose", "0% of usual dose"]
+  tab.click("Play")
+  wait(2s)
+  [min_d, min_e] = tab.texts(cell_tallies) else panic("a protein is missing")
+  expect min_d.starts_with("MinD 100% of usual dose 457,000 supplied")
+  expect min_e.starts_with("MinE 100% of usual dose 365,600 supplied")
+}

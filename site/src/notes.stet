@@ -36,7 +36,8 @@ pub spec fn CellNotes.says_to_pour(self, protein: Protein) -> Bool {
   @status is :lacking(lack) and lack.to_pour.has(protein)
 }
 
-pub data Count { key protein: Protein, census: Census, supplied: Int }
+// `percent` is of the usual dose for the cell's area.
+pub data Count { key protein: Protein, census: Census, supplied: Int, percent: Int }
 
 // `percent` is of the whole lining's average.
 pub data Bar { percent: Int, is_lowest: Bool }
@@ -70,15 +71,22 @@ fn notes_on_cell(world: World, hand: Hand, id: Int) -> CellNotes? {
   CellNotes {
     id,
     status: status_of(cell, world.dish.flasks, due),
-    counts: Protein.all.map(protein => Count {
-      protein,
-      census: cell.stock.census(protein),
-      supplied: cell.stock.supplied.of(protein),
-    }),
+    counts: Protein.all.map(protein => count_of(cell, protein)),
     bars: if cell.watch is some(watch) { bars_of(watch) } else { [] },
     samples: pulse.samples,
     period: pulse.period(),
   }
+}
+
+fn count_of(cell: Cell, protein: Protein) -> Count {
+  // The percentage is rounded down.
+  spec usual = cell.shape.spots.size * (if protein == :min_d { 1000 } else { 800 })
+  claim result.protein == protein and result.supplied == cell.stock.supplied.of(protein)
+  claim result.percent * usual <= result.supplied * 100 < (result.percent + 1) * usual
+
+  supplied = cell.stock.supplied.of(protein)
+  percent = supplied * 100 / (cell.shape.spots.size * dish.usual_dose.of(protein))
+  Count { protein, census: cell.stock.census(protein), supplied, percent }
 }
 
 // `due` are the proteins that the cell is about to be filled with, if their flasks have any.

@@ -111,6 +111,7 @@ test "a cell that lacks MinE is told that its flask is empty, until a rinse refi
   while world.dish.flasks.min_e > 0 { hold(edit world, :pour_min_e, vec2(0, -30), 60) }
   draw_rod(edit world, true)
   run(edit world, 2)
+  expect percents_of(page_of(world, 2)) == [100, 0]
   expect page_of(world, 2).status.sentence()
     == "It has no MinE, and the MinE flask is empty. Rinsing a cell refills it."
 
@@ -201,4 +202,19 @@ test "the notebook says that a cell's about to be filled just if it is, and neve
   expect told_to_pour(words)
     == Protein.all.filter(one => not coming.has(one) and not empty.has(one))
   expect words.contains("Rinsing a cell refills") == not empty.is_empty()
+}
+
+fn percents_of(page: CellNotes) -> List<Int> { page.counts.map(count => count.percent) }
+
+test "a percentage is of the usual dose for the cell's area, and is rounded down" {
+  (dose, percents) = each(
+    (Amounts { min_d: 1000, min_e: 800 }, (100, 100)),
+    (Amounts { min_d: 999, min_e: 7 }, (99, 0)),
+    (Amounts { min_d: 1600, min_e: 480 }, (160, 60)),
+  )
+
+  var world = World()
+  world.fill(world.add(figure.disc(vec2(0, 0), each(5, 9)), Pose {}), 0, dose)
+  run(edit world, 1)
+  expect percents_of(page_of(world, 1)) == [percents.0, percents.1]
 }
