@@ -1,10 +1,9 @@
 // The notebook beside the dish: one cell's measurements, and the totals for the whole dish.
 import ./dish { whole_stock }
-import ./notes { Bar, CellNotes, Count, Notes }
+import ./notes { Bar, Beat, CellNotes, Count, Notes }
 import ./patch { Protein }
 import ./rhythm { Sample, most_samples }
 import ./watch { clear_percent }
-import ./world { steps_a_second }
 
 pub view CellPage(cell: CellNotes?) {
   <section aria-label="The chosen cell">
@@ -12,7 +11,7 @@ pub view CellPage(cell: CellNotes?) {
       <h2>"Cell {chosen.id}" <small>" Point at another to read it"</small></h2>
       <p class="status-line">{chosen.status.sentence()}</p>
       if chosen.status != :uncuttable { <Bars bars={chosen.bars}/> }
-      <Pulse samples={chosen.samples} period={chosen.period}/>
+      <Pulse samples={chosen.samples} beat={chosen.beat}/>
       for count in chosen.counts { <Tally count={count}/> }
     } else {
       <h2>"No cells yet"</h2>
@@ -49,19 +48,13 @@ view Bars(bars: List<Bar>) {
   </figure>
 }
 
-view Pulse(samples: List<Sample>, period: Int?) {
+view Pulse(samples: List<Sample>, beat: Beat) {
   <figure class="pulse">
     <svg viewBox="0 0 300 40" role="img" aria-label="The proteins attached at one tip, over time">
       <polyline class="min_d" points={points_of(samples, :min_d)}/>
       <polyline class="min_e" points={points_of(samples, :min_e)}/>
     </svg>
-    <figcaption>
-      if period is some(steps) {
-        "Its tip lights up every {(F64(steps) / F64(steps_a_second)).to_fixed(1)} seconds."
-      } else {
-        "Listening at its tip for a rhythm."
-      }
-    </figcaption>
+    <figcaption>{beat.sentence()}</figcaption>
   </figure>
 }
 

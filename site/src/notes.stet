@@ -3,10 +3,13 @@ import ./cell { Cell }
 import ./dish
 import ./hand { Hand }
 import ./patch { Protein }
-import ./rhythm { Sample }
+import ./rhythm { Rhythm, Sample, most_samples }
 import ./stock { Amounts, Census }
 import ./watch { Watch, warm_up }
-import ./world { Division, World }
+import ./world { Division, World, steps_a_second }
+
+// A protein is too scarce under this percentage of the usual dose.
+const scarce_percent = 60
 
 pub type Notes {
   pub readonly cell_count: Int = 0,
@@ -22,14 +25,14 @@ pub type Notes {
 
 pub fn Notes.new() -> Notes { Notes {} }
 
-// `period` is in steps, and `bars` are the cuts that are parallel to the lowest, in order.
+// `bars` are the cuts that are parallel to the lowest, in order.
 pub data CellNotes {
   id: Int,
   status: Status,
   counts: List<Count>,
   bars: List<Bar>,
   samples: List<Sample>,
-  period: Int?,
+  beat: Beat,
 }
 
 pub spec fn CellNotes.says_to_pour(self, protein: Protein) -> Bool {
@@ -41,6 +44,9 @@ pub data Count { key protein: Protein, census: Census, supplied: Int, percent: I
 
 // `percent` is of the whole lining's average.
 pub data Bar { percent: Int, is_lowest: Bool }
+
+// What's been heard at a cell's tip.
+pub type Beat = listening | period(steps: Int) | no_rhythm(scarce: List<Protein>)
 
 // The proteins that a cell has none of, by what can be done about each.
 pub data Lack { coming: List<Protein>, to_pour: List<Protein>, run_out: List<Protein> }
@@ -68,13 +74,14 @@ fn notes_on_cell(world: World, hand: Hand, id: Int) -> CellNotes? {
   cell = try world.dish.cells.get(id)
   pulse = try world.bodies.get(id)?.rhythm
   due = Protein.all.filter(protein => world.will_fill(id, protein) or hand.will_fill(world, id))
+  counts = Protein.all.map(protein => count_of(cell, protein))
   CellNotes {
     id,
     status: status_of(cell, world.dish.flasks, due),
-    counts: Protein.all.map(protein => count_of(cell, protein)),
+    counts,
     bars: if cell.watch is some(watch) { bars_of(watch) } else { [] },
     samples: pulse.samples,
-    period: pulse.period(),
+    beat: beat_of(pulse, counts),
   }
 }
 
@@ -87,6 +94,13 @@ fn count_of(cell: Cell, protein: Protein) -> Count {
   supplied = cell.stock.supplied.of(protein)
   percent = supplied * 100 / (cell.shape.spots.size * dish.usual_dose.of(protein))
   Count { protein, census: cell.stock.census(protein), supplied, percent }
+}
+
+// It listens for as long as a rhythm's record goes back, which is 15 seconds.
+fn beat_of(pulse: Rhythm, counts: [Count]) -> Beat {
+  if pulse.period() is some(steps) { return :period(steps) }
+  if pulse.heard_with_both < most_samples { return :listening }
+  :no_rhythm(counts.filter(count => count.percent < scarce_percent).map(count => count.protein))
 }
 
 // `due` are the proteins that the cell is about to be filled with, if their flasks have any.
@@ -139,6 +153,17 @@ pub fn Status.sentence(self) -> Text {
     :holding(percent) =>
       "A clear low, at {percent}% of the average. It divides there if that holds."
     :dividing => "Dividing at its least visited cut."
+  }
+}
+
+pub fn Beat.sentence(self) -> Text {
+  match self {
+    :listening => "Listening at its tip for a rhythm."
+    :period(steps) =>
+      "Its tip lights up every {(F64(steps) / F64(steps_a_second)).to_fixed(1)} seconds."
+    :no_rhythm([]) => "It has no rhythm."
+    :no_rhythm([one]) => "It has no rhythm. {one.label} is too scarce."
+    :no_rhythm(both) => "It has no rhythm. {names_of(both)} are too scarce."
   }
 }
 

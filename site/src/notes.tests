@@ -218,3 +218,60 @@ test "a percentage is of the usual dose for the cell's area, and is rounded down
   run(edit world, 1)
   expect percents_of(page_of(world, 1)) == [percents.0, percents.1]
 }
+
+test "a rod with a trace of MinE has no rhythm for want of it, and divides all the same" {
+  var world = World()
+  draw_rod(edit world, false)
+  hold(edit world, :pour_min_d, vec2(-12, 0), 180)
+  hold(edit world, :pour_min_e, vec2(12, 0), 0)
+  run(edit world, 17)
+  expect percents_of(page_of(world, 1))[1] < 5
+  expect page_of(world, 1).beat.sentence() == "It has no rhythm. MinE is too scarce."
+
+  // These are the step and the share from before the notebook said so.
+  run(edit world, 10)
+  expect world.last_division?.step == 1532 and world.last_division?.shares.0.min_d == 384_423
+}
+
+test "a rod that has had a second's pouring of each protein has too little of both" {
+  var world = World()
+  draw_rod(edit world, false)
+  hold(edit world, :pour_min_d, vec2(each(-12, 0), 0), 60)
+  hold(edit world, :pour_min_e, vec2(each(0, 12), 0), 60)
+  run(edit world, 30)
+  expect percents_of(page_of(world, 1)) == [39, 50]
+  expect page_of(world, 1).beat.sentence() == "It has no rhythm. MinD and MinE are too scarce."
+}
+
+test "it listens for 15 seconds from when a cell has both proteins, however long that took" {
+  var world = World()
+  draw_rod(edit world, false)
+  hold(edit world, :pour_min_d, vec2(0, 0), 30)
+  run(edit world, each(0, 20))
+  expect page_of(world, 1).beat.sentence() == "Listening at its tip for a rhythm."
+  hold(edit world, :pour_min_e, vec2(0, 0), 0)
+  for _ in 0..15 * 60 - 1 { world.step() }
+  expect page_of(world, 1).beat == :listening
+  world.step()
+  expect page_of(world, 1).beat is :no_rhythm(_)
+}
+
+test "only a protein that's under 60% is too scarce, and only if there's no rhythm" {
+  (min_d, min_e, words) = each(
+    (60, 60, "It has no rhythm."),
+    (59, 60, "It has no rhythm. MinD is too scarce."),
+    (300, 59, "It has no rhythm. MinE is too scarce."),
+  )
+
+  counts = [(Protein.min_d, min_d), (Protein.min_e, min_e)].map(((protein, percent)) => Count {
+    protein,
+    census: Census {},
+    supplied: 1,
+    percent,
+  })
+
+  var pulse = Rhythm { tip: 0, heard_with_both: 180 }
+  expect beat_of(pulse, counts).sentence() == words
+  pulse.samples = List.filled_by(180, at => Sample { min_d: at % 30 * 30, min_e: 0 })
+  expect beat_of(pulse, counts).sentence() == "Its tip lights up every 2.5 seconds."
+}

@@ -11,8 +11,9 @@ const faintest_beat = 120
 
 pub data Sample { min_d: Int, min_e: Int }
 
-// `tip` is the patch that's listened to. The newest sample is last.
-pub data Rhythm { tip: Int, samples: List<Sample> = [] }
+// `tip` is the patch that's listened to. The newest sample is last. `heard_with_both` counts the
+// samples since the cell got both proteins, before which it couldn't have beaten.
+pub data Rhythm { tip: Int, samples: List<Sample> = [], heard_with_both: Size = 0 }
 
 // Waves swing the most at a cell's far ends.
 pub fn Rhythm.new(spots: [Spot]) -> Rhythm {
@@ -21,7 +22,8 @@ pub fn Rhythm.new(spots: [Spot]) -> Rhythm {
   Rhythm { tip: spots.find_where(spot => spot == farthest) else 0 }
 }
 
-pub fn Rhythm.listen(edit self, patches: [Patch]) {
+pub fn Rhythm.listen(edit self, patches: [Patch], has_both_proteins: Bool) {
+  if has_both_proteins { @heard_with_both += 1 }
   patch = patches[@tip]
   @samples.push(Sample { min_d: patch.attached(:min_d), min_e: patch.attached(:min_e) })
   if @samples.size > most_samples { _ = @samples.remove(0) }

@@ -2,7 +2,7 @@ import ./samples { box }
 
 fn hear(count: Int, level: fn(Int) -> Int) -> Rhythm {
   var rhythm = Rhythm { tip: 0 }
-  for at in 0..count { rhythm.listen([Patch { stuck: level(at) }]) }
+  for at in 0..count { rhythm.listen([Patch { stuck: level(at) }], true) }
   rhythm
 }
 

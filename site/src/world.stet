@@ -170,7 +170,9 @@ pub fn World.step(edit self) {
   for id, edit body in @bodies {
     cell = @dish.cells.get(id) else continue
     body.groove.follow(cell, body.outline)
-    if @steps % rhythm.steps_a_sample == 0 { body.rhythm.listen(cell.stock.patches) }
+    if @steps % rhythm.steps_a_sample == 0 {
+      body.rhythm.listen(cell.stock.patches, cell.stock.has_both_proteins())
+    }
   }
 
   jostle.step(edit @bodies, @size, @seconds())
