@@ -96,3 +96,24 @@ test "a rod that's drawn while paused is about to be filled, and then has the us
   expect min_d.starts_with("MinD 100% of usual dose 457,000 supplied")
   expect min_e.starts_with("MinE 100% of usual dose 365,600 supplied")
 }
+
+test "a rod that's filled at its middle gets advice in the end, which goes when it's poured on" {
+  set_time_limit(4m)
+  tab = open_empty_dish()
+  tab.click("Fill what I draw with both proteins")
+  draw_rod(tab, 0.0, 0.0)
+  for label in ["Pause", "Pour MinD"] { tab.click(label) }
+  hold(tab, 0.0, 0.0, 2500ms)
+  tab.click("Pour MinE")
+  hold(tab, 0.0, 0.0, 2s)
+  tab.click("Fast")
+  wait(10s)
+  expect tab.count(css(".stalemate")) == 0 and tab.has_text(css(".pulse"), "lights up every")
+  wait(5s)
+  expect tab.texts(css(".stalemate")) == [
+    "No low has held so far, and such a pattern can last. Pouring near one end, or drawing on it, may change it.",
+  ]
+
+  hold(tab, 0.0, 0.0, 140ms)
+  expect tab.count(css(".stalemate")) == 0
+}

@@ -1,15 +1,20 @@
 // What the notebook says, as plain values that are taken from the world a few times a second.
-import ./cell { Cell }
+import ./cell { Cell, reading_interval }
 import ./dish
 import ./hand { Hand }
 import ./patch { Protein }
 import ./rhythm { Rhythm, Sample, most_samples }
 import ./stock { Amounts, Census }
 import ./watch { Watch, warm_up }
-import ./world { Division, World, steps_a_second }
+import ./world { Division, World, steps_a_second, ticks_a_step }
 
 // A protein is too scarce under this percentage of the usual dose.
 const scarce_percent = 60
+
+const steps_a_reading = reading_interval / ticks_a_step
+
+// A pattern that has given no clear low in this many readings may never give one.
+const long_measuring = 40 * steps_a_second / steps_a_reading
 
 pub type Notes {
   pub readonly cell_count: Int = 0,
@@ -29,6 +34,7 @@ pub fn Notes.new() -> Notes { Notes {} }
 pub data CellNotes {
   id: Int,
   status: Status,
+  stalemate: Stalemate?,
   counts: List<Count>,
   bars: List<Bar>,
   samples: List<Sample>,
@@ -36,7 +42,8 @@ pub data CellNotes {
 }
 
 pub spec fn CellNotes.says_to_pour(self, protein: Protein) -> Bool {
-  @status is :lacking(lack) and lack.to_pour.has(protein)
+  (@status is :lacking(lack) and lack.to_pour.has(protein))
+    or (@stalemate is some(stalemate) and stalemate.to_pour.has(protein))
 }
 
 // `percent` is of the usual dose for the cell's area.
@@ -44,6 +51,9 @@ pub data Count { key protein: Protein, census: Census, supplied: Int, percent: I
 
 // `percent` is of the whole lining's average.
 pub data Bar { percent: Int, is_lowest: Bool }
+
+// A rhythm that has gone on for long with no clear low. Pouring in any of `to_pour` may change it.
+pub data Stalemate { to_pour: List<Protein> }
 
 // What's been heard at a cell's tip.
 pub type Beat = listening | period(steps: Int) | no_rhythm(scarce: List<Protein>)
@@ -75,13 +85,15 @@ fn notes_on_cell(world: World, hand: Hand, id: Int) -> CellNotes? {
   pulse = try world.bodies.get(id)?.rhythm
   due = Protein.all.filter(protein => world.will_fill(id, protein) or hand.will_fill(world, id))
   counts = Protein.all.map(protein => count_of(cell, protein))
+  beat = beat_of(pulse, counts)
   CellNotes {
     id,
     status: status_of(cell, world.dish.flasks, due),
+    stalemate: stalemate_of(cell, beat, world.dish.flasks),
     counts,
     bars: if cell.watch is some(watch) { bars_of(watch) } else { [] },
     samples: pulse.samples,
-    beat: beat_of(pulse, counts),
+    beat,
   }
 }
 
@@ -123,6 +135,18 @@ fn lack_of(cell: Cell, flasks: Amounts, due: [Protein]) -> Lack {
   }
 }
 
+fn stalemate_of(cell: Cell, beat: Beat, flasks: Amounts) -> Stalemate? {
+  :period(period) = beat else return none
+  watch = try cell.watch
+  lowest = try watch.lowest()
+  if cell.wall is not none or watch.readings < long_measuring { return none }
+
+  // The averages rise and fall with the waves, so a cut may dip under the mark once in each beat.
+  // That's part of the pattern, and advice that came and went with it couldn't be read.
+  if lowest.low_for * steps_a_reading >= period { return none }
+  Stalemate { to_pour: Protein.all.filter(protein => flasks.of(protein) > 0) }
+}
+
 fn bars_of(watch: Watch) -> List<Bar> {
   lowest = watch.lowest() else return []
   var bars = List<Bar>()
@@ -154,6 +178,16 @@ pub fn Status.sentence(self) -> Text {
       "A clear low, at {percent}% of the average. It divides there if that holds."
     :dividing => "Dividing at its least visited cut."
   }
+}
+
+pub fn Stalemate.advice(self) -> Text {
+  remedy = match @to_pour {
+    [] => "Drawing on it"
+    [one] => "Pouring {one.label} near one end, or drawing on it,"
+    else => "Pouring near one end, or drawing on it,"
+  }
+
+  "No low has held so far, and such a pattern can last. {remedy} may change it."
 }
 
 pub fn Beat.sentence(self) -> Text {

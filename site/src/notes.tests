@@ -275,3 +275,66 @@ test "only a protein that's under 60% is too scarce, and only if there's no rhyt
   pulse.samples = List.filled_by(180, at => Sample { min_d: at % 30 * 30, min_e: 0 })
   expect beat_of(pulse, counts).sentence() == "Its tip lights up every 2.5 seconds."
 }
+
+// It beats from the middle to both ends.
+fn with_rod_filled_at_its_middle() -> World {
+  var world = World()
+  draw_rod(edit world, false)
+  hold(edit world, :pour_min_d, vec2(0, 0), 150)
+  hold(edit world, :pour_min_e, vec2(0, 0), 120)
+  world
+}
+
+fn readings_of(world: World) -> Int { world.dish.cells.get(1)?.watch?.readings else 0 }
+
+test "after 40 seconds of measuring, a pattern with no clear low gets advice, until it's poured on" {
+  var world = with_rod_filled_at_its_middle(), dips = 0
+  while readings_of(world) < 55 * 15 {
+    page = page_of(world, 1)
+    expect (page.stalemate is not none) == (readings_of(world) >= 40 * 15)
+    if page.stalemate is not none and page.status is :holding(_) { dips += 1 }
+    for _ in 0..4 { world.step() }
+  }
+
+  // The advice stayed while its best cut dipped under the mark with each beat.
+  expect dips > 0
+  hold(edit world, :pour_min_d, vec2(12, 0), 0)
+  expect page_of(world, 1).stalemate is none
+}
+
+test "that advice goes once a low has held for a whole beat, before the wall begins" {
+  // This rod takes nearly a minute to divide.
+  var world = World(), seen = List<(Bool, Bool)>()
+  id = world.add(figure.stroke([vec2(0, 0), vec2(60, 0)], 6.8), Pose {})
+  world.fill(id, 0, Amounts { min_d: 800, min_e: 1200 })
+  while notes_on(world, Hand(), id).chosen is some(page) and world.steps < 6000 {
+    advised_and_dividing = (page.stalemate is not none, page.status == :dividing)
+    if seen.last() != advised_and_dividing { seen.push(advised_and_dividing) }
+    for _ in 0..10 { world.step() }
+  }
+
+  expect seen == [(false, false), (true, false), (false, false), (false, true)]
+}
+
+test "a cell with no rhythm, or with no cuts, gets no such advice" {
+  var faint = World(), short = with_rod(16)
+  draw_rod(edit faint, false)
+  hold(edit faint, :pour_min_d, vec2(0, 0), 60)
+  hold(edit faint, :pour_min_e, vec2(0, 0), 60)
+  run(edit faint, 45)
+  run(edit short, 45)
+  (quiet, uncut) = (page_of(faint, 1), page_of(short, 1))
+  expect quiet.status is :no_clear_low(_) and quiet.beat is :no_rhythm(_)
+  expect uncut.status == :uncuttable and uncut.beat is :period(_)
+  expect quiet.stalemate is none and uncut.stalemate is none
+}
+
+test "that advice only says to pour from a flask that has some" {
+  empty = any_proteins[each(0..4)]
+  var world = with_rod_filled_at_its_middle()
+  run(edit world, 45)
+  use_up(edit world, empty)
+  words = page_of(world, 1).stalemate?.advice() else panic("it has no advice")
+  expect told_to_pour(words) == Protein.all.filter(protein => not empty.has(protein))
+  expect words.lower_ascii().contains("drawing on it") and words.contains("can last")
+}
