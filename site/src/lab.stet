@@ -22,7 +22,10 @@ pub data Settings {
 }
 
 // Something that the student did. A point runs from (0, 0) to (1, 1) across the picture.
-pub type Order = press(Vec2) | move(Vec2) | release | leave | show(Slide) | clear
+pub type Order = press(Vec2) | move(Vec2) | release | leave | show(Slide) | clear | go_back
+
+// A dish of the student's that has been put aside, and the cell that the notebook was about.
+pub data Kept { world: World, chosen: Int? }
 
 pub type Lab {
   pub readonly world: World = World(),
@@ -30,7 +33,10 @@ pub type Lab {
   pub readonly tour: Tour = Tour {},
   pub readonly chosen: Int? = none,  // The cell that the notebook is about.
   pub readonly averaging: F32 = 0,   // This fades between the two views.
+  pub readonly kept: Kept? = none,
 }
+  // There's never an empty dish to go back to.
+  claim if @kept is some(kept) { not kept.world.dish.cells.is_empty() }
 
 // The first picture is of cells that are already filled and alive.
 const head_start = 350
@@ -58,8 +64,15 @@ pub fn Lab.obey(edit self, order: Order, settings: Settings) {
     :move(point) => @hand.place = @place_of(point)
     :release => @hand.release(edit @world)
     :leave => @hand.place = none
-    :show(slide) => @start_over(slide)
-    :clear => @start_over(none)
+    :show(slide) => {
+      @put_aside()
+      @start_over(slide)
+    }
+    :clear => {
+      @put_aside()
+      @start_over(none)
+    }
+    :go_back => @go_back()
   }
 
   // A quick tap has come and gone before the next step.
@@ -68,12 +81,33 @@ pub fn Lab.obey(edit self, order: Order, settings: Settings) {
 
 fn Lab.place_of(self, point: Vec2) -> Vec2 { (point.map(shading.saturate) - 0.5) * @world.size }
 
+// Keeps the dish in view if it's the student's. A line that's still being drawn ends first, or it
+// would never be filled.
+fn Lab.put_aside(edit self) {
+  @hand.release(edit @world)
+  if @tour.slide is none and not @world.dish.cells.is_empty() {
+    @kept = Kept { world: @world, chosen: @chosen }
+  }
+}
+
+fn Lab.go_back(edit self) {
+  Kept { world, chosen } = @kept.take() else return
+  @put_aside()
+  @bring_out(world, none)
+  @chosen = chosen
+}
+
 fn Lab.start_over(edit self, slide: Slide?) {
+  @bring_out(World(), slide)
+  if slide is some(chosen) { specimens.lay_out(edit @world, chosen) }
+}
+
+// Replaces the dish in view, and fits the new one to the window.
+fn Lab.bring_out(edit self, take world: World, slide: Slide?) {
   aspect = @world.size.x / @world.size.y
-  (@world, @hand, @chosen) = (World(), Hand(), none)
+  (@world, @hand, @chosen) = (world, Hand(), none)
   @tour.begin(slide)
   @world.resize(aspect)
-  if slide is some(chosen) { specimens.lay_out(edit @world, chosen) }
 }
 
 // A sixtieth of a second.

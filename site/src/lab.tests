@@ -5,6 +5,7 @@ import ./figure
 import ./notes
 import ./patch { Protein }
 import ./shape
+import ./stock { Amounts }
 import ./tiles
 
 fn run(edit lab: Lab, seconds: Int) {
@@ -198,4 +199,116 @@ test "the notebook's advice on a line that's being drawn follows the fill switch
     page = notes.notes_on(lab.world, lab.hand, lab.chosen).chosen else panic("it has no notes")
     expect page.status.sentence().starts_with(start)
   }
+}
+
+fn order(edit lab: Lab, orders: [Order]) {
+  for one in orders { lab.obey(one, Settings {}) }
+}
+
+fn point_of(lab: Lab, x: F32, y: F32) -> Vec2 { vec2(x, y) / lab.world.size + 0.5 }
+
+// Drags for 24 patches along a row.
+fn draw_rod(edit lab: Lab, y: F32) {
+  order(edit lab, [:press(point_of(lab, -12, y)), :move(point_of(lab, 12, y)), :release, :leave])
+}
+
+test "a dish that's put aside as its wall closes comes back as it was, and divides the same" {
+  set_time_limit(3m)
+  var lab = Lab {}
+  draw_rod(edit lab, 0)
+  while (lab.world.dish.cells.get(1)?.wall?.age else 0) < 500 { lab.step(Settings {}) }
+  var left = copy lab.world
+
+  order(edit lab, [:show(:coil)])
+  while lab.tour.slide == :coil { lab.step(Settings { speed: :fast }) }
+  order(edit lab, [:show(:rings), :go_back])
+  expect lab.world == left and lab.kept is none and lab.tour.slide is none
+  expect lab.world.dish.flasks == Amounts { min_d: 11_543_000, min_e: 9_634_400 }
+
+  // The tour would have moved on by then.
+  run(edit lab, 60)
+  for _ in 0..60 * 60 { left.step() }
+  expect lab.world == left and left.dish.cells.keys() == [2, 3]
+}
+
+test "going back swaps two dishes of the student's, and an empty one isn't kept" {
+  var lab = Lab {}, counts = List<Int>()
+  draw_rod(edit lab, 0)
+  order(edit lab, [:clear])
+  draw_rod(edit lab, -20)
+  draw_rod(edit lab, 20)
+  for next in [Order.go_back, :go_back, :clear, :clear, :go_back, :go_back] {
+    order(edit lab, [next])
+    counts.push(lab.world.dish.cells.size)
+  }
+
+  expect counts == [1, 2, 0, 0, 2, 2] and lab.kept is none
+}
+
+test "a slide is the student's once it's pressed on, and not for being pointed at" {
+  var lab = Lab {}
+  presses = each(false, true)
+  order(edit lab, [:show(:rods), :move(vec2(0, 0))])
+  if presses { order(edit lab, [:press(vec2(0, 0)), :release]) }
+  order(edit lab, [:show(:starfish), :go_back])
+  expect lab.world.dish.cells.size == (if presses { 6 } else { 1 })
+}
+
+test "a line that's still being drawn is kept, and filled when its dish comes back" {
+  var lab = Lab {}
+  order(edit lab, [:press(point_of(lab, -12, 0)), :move(point_of(lab, 12, 0)), :clear])
+  order(edit lab, [:move(point_of(lab, 12, 30)), :release, :go_back])
+  run(edit lab, 2)
+  expect lab.world.dish.cells.get(1)?.stock.supplied == Amounts { min_d: 457_000, min_e: 365_600 }
+}
+
+test "a dish comes back to fit the window as it now is, with the notebook at the same cell" {
+  var lab = Lab {}
+  order(edit lab, [:press(point_of(lab, 62, 0)), :release])
+  draw_rod(edit lab, 30)
+  glance_at(edit lab, vec2(62, 0))
+  order(edit lab, [:show(:rods)])
+  lab.resize(0.5)
+  order(edit lab, [:go_back])
+  expect lab.world.size == vec2(110, 220) and lab.chosen == 1
+  run(edit lab, 3)
+  for _, body in lab.world.bodies {
+    expect body.feelers.all(feeler => body.pose.to_dish(feeler.point).x.abs() < 55)
+  }
+}
+
+type Choice = dab(u8) | rinse_all | watch | clear | go_back | wait
+
+test "whatever is chosen, the dish to go back to is the last one of the student's" (
+  choices: [Choice; 12],
+) {
+  set_time_limit(2m)
+  var lab = Lab {}, is_pressed_on = false
+  var mine: World? = none
+  for choice in choices {
+    before = copy lab.world
+    replaced = if is_pressed_on and before.dish.cells.size > 0 { some(before) } else { none }
+    match choice {
+      :dab(x) => {
+        order(edit lab, [:press(point_of(lab, F32(x % 4) * 30 - 45, -40)), :release])
+        is_pressed_on = true
+      }
+      :rinse_all => for id in before.bodies.keys() { lab.world.rinse(id) }
+      :watch | :clear => {
+        order(edit lab, [if choice == :watch { Order.show(:starfish) } else { Order.clear }])
+        if replaced is not none { mine = replaced }
+        is_pressed_on = false
+      }
+      :go_back => {
+        order(edit lab, [:go_back])
+        expect lab.world == (mine else before)
+        if mine is not none { (mine, is_pressed_on) = (replaced, true) }
+      }
+      :wait => for _ in 0..5 { lab.step(Settings {}) }
+    }
+
+    expect lab.kept?.world == mine
+  }
+
+  expect_in_order(lab)
 }
