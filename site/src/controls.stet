@@ -93,6 +93,12 @@ pub view Slides() {
       >
         "An empty dish"
       </button>
+      if session.has_kept_dish {
+        <button class="small" on.click={session.send(:go_back)}>
+          <Icon name={icons.undo_2}/>
+          "Back to my dish"
+        </button>
+      }
     </div>
     <label>
       <input

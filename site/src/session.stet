@@ -18,6 +18,7 @@ const most_steps_a_frame = 4
 pub var has_gpu: Bool? = none
 pub var settings = Settings {}
 pub var latest = Notes()
+pub var has_kept_dish = false
 var orders: List<Order> = []
 
 pub fn send(order: Order) { @orders.push(order) }
@@ -59,6 +60,7 @@ pub fn play(canvas: HTMLCanvasElement) {
 
     if now >= next_notes {
       @latest = notes.notes_on(lab.world, lab.hand, lab.chosen)
+      @has_kept_dish = lab.kept is not none
       next_notes = now + notes_ms
     }
 
