@@ -82,10 +82,17 @@ pub view Slides() {
     <h2>"Start from"</h2>
     <div class="slides">
       for slide in Slide.all {
-        <button class="small" on.click={session.send(:show(slide))}>{slide.label}</button>
+        <button
+          class="small"
+          class.primary={session.slide == slide}
+          aria-pressed={session.slide == slide}
+          on.click={session.send(:show(slide))}
+        >
+          {slide.label}
+        </button>
       }
       <button
-        class="small primary"
+        class="small"
         on.click={
           session.set_tool(:draw)
           session.send(:clear)

@@ -1,5 +1,5 @@
 import test_tabs { BrowserTab, css, wait }
-import ./eyes { color_at, draw_rod, is_dark, look, open_empty_dish }
+import ./eyes { color_at, draw_rod, hold, is_dark, look, open_dish, open_empty_dish }
 
 with test_tabs
 
@@ -47,4 +47,27 @@ test "the button swaps two dishes of the student's, and a reload forgets them" {
   tab.reload()
   wait(140ms)
   expect not tab.is_visible(back)
+}
+
+fn lit(tab: BrowserTab) -> List<Text> {
+  labels = tab.texts(css(".slides .primary"))
+  expect tab.texts(css(`.slides [aria-pressed="true"]`)) == labels
+  labels
+}
+
+test "only the slide that's showing is lit, until it's pressed on" {
+  set_time_limit(2m)
+  tab = open_dish()
+  wait(140ms)
+  expect lit(tab) == ["Sampler"]
+  choose(tab, "Rods")
+  expect lit(tab) == ["Rods"] and not tab.is_visible(back)
+  hold(tab, 0.0, 0.0, 70ms)
+  expect lit(tab) == []
+  choose(tab, "Coil")
+  expect lit(tab) == ["Coil"]
+  choose(tab, back)
+  expect lit(tab) == [] and tab.is_visible("6 cells in the dish")
+  choose(tab, "An empty dish")
+  expect lit(tab) == []
 }

@@ -7,6 +7,7 @@ import ./hand { Tool }
 import ./lab { Lab, Order, Settings, Speed }
 import ./notes { Notes }
 import ./picture
+import ./specimens { Slide }
 import ./world { steps_a_second }
 
 const step_ms = 1000.0 / F64(steps_a_second)
@@ -18,6 +19,7 @@ const most_steps_a_frame = 4
 pub var has_gpu: Bool? = none
 pub var settings = Settings {}
 pub var latest = Notes()
+pub var slide: Slide? = none  // The one that's showing, until it's pressed on.
 pub var has_kept_dish = false
 var orders: List<Order> = []
 
@@ -60,7 +62,7 @@ pub fn play(canvas: HTMLCanvasElement) {
 
     if now >= next_notes {
       @latest = notes.notes_on(lab.world, lab.hand, lab.chosen)
-      @has_kept_dish = lab.kept is not none
+      (@slide, @has_kept_dish) = (lab.tour.slide, lab.kept is not none)
       next_notes = now + notes_ms
     }
 
