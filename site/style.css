@@ -28,10 +28,14 @@ html, body { margin: 0; background: var(--bench); }
 h1 { margin: 0; font: 400 1.55rem/1.2 Georgia, "Times New Roman", serif; }
 h2 { margin: 0; font-size: 0.9rem; font-weight: 600; }
 
-.bench { grid-area: bench; display: grid; grid-template: minmax(0, 1fr) auto auto / minmax(0, 1fr); padding: 0.5rem 0.5rem 0.8rem; }
+.bench { grid-area: bench; display: grid; grid-template: minmax(0, 1fr) auto auto auto / minmax(0, 1fr); padding: 0.5rem 0.5rem 0.8rem; }
 canvas { grid-area: 1 / 1; width: 100%; height: 100%; touch-action: none; cursor: crosshair; }
 #dish-keys { grid-area: 1 / 1; place-self: start center; margin: 1.2rem; padding: 0.3rem 0.8rem; border-radius: 1rem; background: var(--bench); pointer-events: none; }
 canvas:not(:focus-visible) + #dish-keys { visibility: hidden; }
+.key { display: flex; flex-wrap: wrap; justify-content: center; align-items: center; gap: 0 0.5rem; font-size: 0.78rem; line-height: 1.3; }
+.key.unused { visibility: hidden; }
+.key svg { width: 7rem; height: 0.6rem; shape-rendering: crispEdges; }
+.key p { margin: 0; text-align: center; color: var(--muted-foreground); }
 .hint { margin: 0.2rem 0 0.6rem; text-align: center; color: var(--muted-foreground); }
 .toolbar { display: flex; flex-wrap: wrap; justify-content: center; gap: 0.5rem 1rem; }
 
@@ -44,7 +48,8 @@ h2 small, figcaption, .tally .muted, .shares { font-size: 0.86rem; font-weight: 
 
 /* These change many times a second, and mustn't move what's around them. */
 .tally, .shares { font-variant-numeric: tabular-nums; }
-.dose { margin-inline-end: auto; }
+.tally .dose { margin-inline-end: auto; font-size: 0.78rem; }
+.dose + span { white-space: nowrap; }
 .status-line { min-height: 2lh; }
 
 figure svg { display: block; width: 100%; border-bottom: 1px solid var(--rule); }

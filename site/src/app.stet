@@ -7,6 +7,7 @@ import ./controls { Slides, Toolbar }
 import ./lab { Order }
 import ./notebook { CellPage, DishPage }
 import ./session
+import ./stain
 
 var keys = shortcuts.Listener()
 
@@ -28,6 +29,7 @@ view Page() {
     </header>
     <div class="bench">
       <Dish/>
+      <AveragesKey is_shown={session.settings.shows_averages}/>
       <p class="hint" role="status">
         if session.has_gpu == false {
           "This page needs WebGPU."
@@ -46,6 +48,29 @@ view Page() {
     </aside>
     <tooltips.Tooltips/>
   </main>
+}
+
+// It keeps its room while it's hidden. Otherwise the dish would change size with the view, and push
+// its cells about.
+view AveragesKey(is_shown: Bool) {
+  colors = stain.chart_scale()
+
+  <div class="key" class.unused={not is_shown} role="group" aria-label="Key to the averages">
+    <span>"Least visited"</span>
+    <svg
+      viewBox="0 0 {colors.size} 1"
+      preserveAspectRatio="none"
+      role="img"
+      aria-label="from orange, through dark blue, to blue-green"
+    >
+      for at, color in colors key at {
+        (red, green, blue) = (color.r * 255, color.g * 255, color.b * 255)
+        <rect x={at} width="1" height="1" fill="rgb({red.round()} {green.round()} {blue.round()})"/>
+      }
+    </svg>
+    <span>"Most visited"</span>
+    <p>"A low near a tip may be too close to the end for a wall."</p>
+  </div>
 }
 
 // What can hold a tool down on the dish.

@@ -169,6 +169,9 @@ test "a rod gets a golden wall at its middle, and parts there" {
   expect not parted.any(is_gold) and has_gap(parted)
 }
 
+fn is_peak(color: TestColor) -> Bool { color.g > color.r + 40 and color.b > color.r + 60 }
+fn is_valley(color: TestColor) -> Bool { color.r > color.b + 80 }
+
 test "a rod's averages are high at both ends, with an orange valley between" {
   set_time_limit(2m)
   tab = open_empty_dish()
@@ -176,8 +179,41 @@ test "a rod's averages are high at both ends, with an orange valley between" {
   tab.click("Averages")
   wait(9s)
   look(tab)
-  for end in colors_along(tab, [-14, 14], 0.0) { expect end.g > end.r + 40 and end.b > end.r + 60 }
-  expect colors_along(tab, span(-6, 6), 0.0).count(color => color.r > color.b + 80) >= 3
+  for end in colors_along(tab, [-14, 14], 0.0) { expect is_peak(end) }
+  expect colors_along(tab, span(-6, 6), 0.0).count(is_valley) >= 3
+}
+
+fn fill_of(tab: BrowserTab, end: Str) -> TestColor {
+  fill = tab.attribute(css(".key rect:{end}-child"), "fill") else panic("it has no fill")
+  [r, g, b] = fill[4..fill.size - 1].split(' ').list().filter_map(word => word.to_int())
+    else panic("it isn't a color")
+  TestColor { r, g, b, a: 255 }
+}
+
+test "the averages have a key in their own colors, in view on a phone too, and the waves don't" {
+  set_time_limit(2m)
+  (width, height) = each((960, 576), (390, 800), (320, 568))
+  key = css(".key")
+  tab = open_dish()
+  tab.resize(width, height)
+  dish = tab.bounding_box(eyes.canvas)
+  expect not tab.is_visible(key)
+  tab.click("Averages")
+  expect tab.texts(css(".key > *")) == [
+    "Least visited",
+    "",
+    "Most visited",
+    "A low near a tip may be too close to the end for a wall.",
+  ]
+
+  box = tab.bounding_box(key)
+  expect tab.is_visible(key) and tab.bounding_box(eyes.canvas) == dish
+  expect box.y >= dish.y + dish.height
+  expect box.x >= 0.0 and box.x + box.width <= F64(width)
+  expect box.y >= 0.0 and box.y + box.height <= F64(height)
+  expect is_valley(fill_of(tab, "first")) and is_peak(fill_of(tab, "last"))
+  tab.click("Waves")
+  expect not tab.is_visible(key) and not tab.screen().contains("Least visited")
 }
 
 test "the cells outlive a lost GPU" {

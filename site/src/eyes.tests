@@ -7,7 +7,7 @@ pub const canvas = css("canvas")
 pub fn open_dish() -> BrowserTab {
   tab = open_blank_tab()
   tab.add_gpu()
-  tab.resize(960, 560)
+  tab.resize(960, 576)
   tab.set_frame_rate(15)
   tab.set_gpu_drawing(false)
   tab.visit("/")

@@ -72,6 +72,11 @@ fn chart_of(visits: F32, blur: F32) -> Rgb {
     + gold * (line(visits - clear, width) * 0.5)
 }
 
+// The map's colors as the screen shows them, from 60% of the lining's average to 140%.
+pub fn chart_scale() -> List<Rgb> {
+  List.filled_by(41, k => expose(chart_of(0.6 + F32(k) * 0.02, 0)).to_srgb())
+}
+
 // Lets bright colors fade gently toward white.
 pub fn expose(light: Rgb) -> Rgb {
   spill = (light.r + light.g + light.b).powi(2) * 0.009
