@@ -39,6 +39,9 @@ pub type Hand {
 
 pub fn Hand.new() -> Hand { Hand {} }
 
+// No tool is held down, and no line is being drawn.
+pub spec fn Hand.is_lifted(self) -> Bool { not @is_pressed and @line is none }
+
 pub fn Hand.press(edit self, edit world: World, place: Vec2) {
   @release(edit world)
   (@place, @is_pressed) = (place, true)
@@ -47,6 +50,8 @@ pub fn Hand.press(edit self, edit world: World, place: Vec2) {
 }
 
 pub fn Hand.release(edit self, edit world: World) {
+  claim if old @is_lifted() { identical(world, old world) }
+
   @follow_division(edit world)
   if @is_pressed and @tool == :draw and @place is some(place) { @draw(edit world, place) }
 

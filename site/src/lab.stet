@@ -51,9 +51,43 @@ pub fn Lab.new(aspect: F32) -> Lab {
   lab
 }
 
-pub fn Lab.resize(edit self, aspect: F32) { @world.resize(aspect) }
+pub fn Lab.resize(edit self, aspect: F32) {
+  claim identical(@kept, old @kept) and @world.is_refitted(old @world)
+
+  @world.resize(aspect)
+}
 
 pub fn Lab.obey(edit self, order: Order, settings: Settings) {
+  spec goes_back = order is :go_back and old @kept is not none
+  spec replaces = goes_back or order is :show(_) | :clear
+  spec was_students = old @tour.slide is none and not old @world.dish.cells.is_empty()
+
+  // A dish of the student's is never replaced without being kept, and no other dish ever is kept.
+  claim if not replaces { identical(@kept, old @kept) }
+  claim if replaces and (old @hand.is_lifted() or old @tour.slide is not none) {
+    if was_students {
+      @kept is some(kept) and identical(kept.world, old @world)
+    } else {
+      identical(@kept, if goes_back { none } else { old @kept })
+    }
+  }
+
+  // It comes back just as it was left.
+  claim if order is :go_back {
+    if old @kept is some(kept) {
+      @world.is_refitted(kept.world)
+    } else {
+      identical(@world, old @world)
+    }
+  }
+
+  // The tour has a slide from when that's chosen, until it's pressed on or replaced.
+  claim @tour.slide == match order {
+    :show(slide) => some(slide)
+    :press(_) | :clear => none
+    else => if goes_back { none } else { old @tour.slide }
+  }
+
   (@hand.tool, @hand.fills) = (settings.tool, settings.fills)
   @tour.hold_on(@world.steps)
   match order {
@@ -112,6 +146,10 @@ fn Lab.bring_out(edit self, take world: World, slide: Slide?) {
 
 // A sixtieth of a second.
 pub fn Lab.step(edit self, settings: Settings) {
+  // No time passes for a dish that's put aside, and the tour never replaces one of the student's.
+  claim identical(@kept, old @kept)
+  claim if old @tour.slide is none { @tour.slide is none and Lab.bring_out never called }
+
   (@hand.tool, @hand.fills) = (settings.tool, settings.fills)
   @averaging = shading.saturate(@averaging + (if settings.shows_averages { 0.06 } else { -0.06 }))
   @hand.work(edit @world)

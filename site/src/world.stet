@@ -52,6 +52,11 @@ pub fn World.resize(edit self, aspect: F32) {
   @size = vec2(aspect, 1) * max(least.x / aspect, least.y)
 }
 
+// Nothing differs but the dish's size.
+pub spec fn World.is_refitted(self, before: World) -> Bool {
+  identical(self, World { ..before, size: @size })
+}
+
 pub fn World.cell_at(self, place: Vec2) -> Int? {
   for id, body in @bodies {
     if body.cover_at(place) > outline.edge { return id }
