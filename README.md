@@ -81,6 +81,14 @@ The brief leaves these open, and they were decided as follows.
 - A wall takes about three seconds to close. Its last gap stays open for up to about four more,
   until the MinD is nearly level: each daughter has her share by area, to within 4% of the smaller
   share.
+- The 15 seconds of **listening** count from when a cell has both proteins. Drawing on it starts
+  them over, and pouring doesn't.
+- A cut may dip under 80% once in each beat, as in a rod that's filled at its middle. The **advice
+  on a lasting pattern** stays through those dips, and goes when a low has held for a whole beat.
+  If a flask is empty, it only suggests pouring from the other.
+- A line that's still being drawn when its dish is **put aside** ends there, and is filled as usual.
+  If the window has since got narrower, the dish's sides nudge the cells back in as it plays.
+- "An empty dish" also picks the Draw tool.
 
 ### Proved
 
@@ -119,6 +127,20 @@ runs forever isn't proved. They count time in ticks, of which there are 360 a se
 - A pour that brings any protein, or a line that adds any patch, starts the measuring over and calls
   off the wall. Daughters start afresh.
 
+**The kept dish** (lab.stet)
+
+- A dish of the student's that's replaced while no tool is held down is kept just as it was. A slide
+  that was only watched never takes its place, and a dish with no cells is never kept.
+- Nothing changes it while it's put aside. It comes back the same in all but the dish's size, so it
+  and its flasks hold the whole stock. A dish of the student's that was in view is kept in turn.
+- The tour never replaces a dish that has been pressed on or brought back.
+
+**The notebook** (notes.stet)
+
+- The proteins that it lists for pouring never include one whose flask is empty. Putting that list
+  into words is only tested.
+- A percentage is of the usual dose for the cell's area, rounded down.
+
 ### Checked as it runs
 
 - No count of molecules goes below zero.
@@ -138,6 +160,10 @@ runs forever isn't proved. They count time in ticks, of which there are 360 a se
   middle, and the smaller daughter gets at least 44% of it. **A longer rod needn't.** From 44 to 74
   patches, its least visited cut is nearer one end, and the first division cuts off a fifth to a
   third. Other lengths aren't tested.
+- That each slide's cells first divide at the steps, and with the shares, that were recorded.
+- Keeping a dish while a tool is held down, and that one which comes back fits the window.
+- The notebook's words, and when it says that a cell is about to be filled, has no rhythm, or has a
+  pattern that can last. Also the lit slide, the button to go back, and the key.
 - The tools, the keys, the tour, the drifting, the notebook's figures and the picture. Page tests
   look at pixels for both proteins, the outline, the wall, the gap between daughters, the averages
   and the ripples. They use a software GPU, and the page hasn't been tried on a real one.
@@ -158,4 +184,5 @@ in a cell are drawn in proportion to those counts, and aren't single molecules.
 
 The page uses Stet's look, icons, shortcuts and tooltips. It leaves out extra/data_table, since the
 counts are gauges and not rows to sort; extra/zoomable, since the whole dish is always in view and a
-drag has to draw; and toasts, since divisions come too often to announce.
+drag has to draw; toasts, since divisions come too often to announce, and the way back to a dish has
+to stay in view; and extra/undo, since just one dish is kept, and it isn't a step in a history.
