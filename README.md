@@ -129,8 +129,8 @@ runs forever isn't proved. They count time in ticks, of which there are 360 a se
 
 **The kept dish** (lab.stet)
 
-- A dish of the student's that's replaced while no tool is held down is kept just as it was. A slide
-  that was only watched never takes its place, and a dish with no cells is never kept.
+- A dish of the student's that's replaced is kept just as it was, unless a line was being drawn on
+  it. A slide that was only watched never takes its place, and a dish with no cells is never kept.
 - Nothing changes it while it's put aside. It comes back the same in all but the dish's size, so it
   and its flasks hold the whole stock. A dish of the student's that was in view is kept in turn.
 - The tour never replaces a dish that has been pressed on or brought back.
@@ -161,7 +161,7 @@ runs forever isn't proved. They count time in ticks, of which there are 360 a se
   patches, its least visited cut is nearer one end, and the first division cuts off a fifth to a
   third. Other lengths aren't tested.
 - That each slide's cells first divide at the steps, and with the shares, that were recorded.
-- Keeping a dish while a tool is held down, and that one which comes back fits the window.
+- Keeping a dish while a line is being drawn, and that one which comes back fits the window.
 - The notebook's words, and when it says that a cell is about to be filled, has no rhythm, or has a
   pattern that can last. Also the lit slide, the button to go back, and the key.
 - The tools, the keys, the tour, the drifting, the notebook's figures and the picture. Page tests

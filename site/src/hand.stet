@@ -39,8 +39,7 @@ pub type Hand {
 
 pub fn Hand.new() -> Hand { Hand {} }
 
-// No tool is held down, and no line is being drawn.
-pub spec fn Hand.is_lifted(self) -> Bool { not @is_pressed and @line is none }
+pub spec fn Hand.has_line(self) -> Bool { @line is not none }
 
 pub fn Hand.press(edit self, edit world: World, place: Vec2) {
   @release(edit world)
@@ -50,12 +49,18 @@ pub fn Hand.press(edit self, edit world: World, place: Vec2) {
 }
 
 pub fn Hand.release(edit self, edit world: World) {
-  claim if old @is_lifted() { identical(world, old world) }
-
   @follow_division(edit world)
   if @is_pressed and @tool == :draw and @place is some(place) { @draw(edit world, place) }
 
   @is_pressed = false
+  @end_line(edit world)
+}
+
+// Finishes and fills any line, as far as it has been drawn.
+pub fn Hand.end_line(edit self, edit world: World) {
+  claim if not old @has_line() { identical(world, old world) }
+
+  @follow_division(edit world)
   line = @line.take() else return
   line.finish(edit world)
   if @fills { line.fill(edit world, line.id) }

@@ -64,7 +64,7 @@ pub fn Lab.obey(edit self, order: Order, settings: Settings) {
 
   // A dish of the student's is never replaced without being kept, and no other dish ever is kept.
   claim if not replaces { identical(@kept, old @kept) }
-  claim if replaces and (old @hand.is_lifted() or old @tour.slide is not none) {
+  claim if replaces and (not old @hand.has_line() or old @tour.slide is not none) {
     if was_students {
       @kept is some(kept) and identical(kept.world, old @world)
     } else {
@@ -118,7 +118,7 @@ fn Lab.place_of(self, point: Vec2) -> Vec2 { (point.map(shading.saturate) - 0.5)
 // Keeps the dish in view if it's the student's. A line that's still being drawn ends first, or it
 // would never be filled.
 fn Lab.put_aside(edit self) {
-  @hand.release(edit @world)
+  @hand.end_line(edit @world)
   if @tour.slide is none and not @world.dish.cells.is_empty() {
     @kept = Kept { world: @world, chosen: @chosen }
   }

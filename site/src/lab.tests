@@ -256,10 +256,22 @@ test "a slide is the student's once it's pressed on, and not for being pointed a
 
 test "a line that's still being drawn is kept, and filled when its dish comes back" {
   var lab = Lab {}
-  order(edit lab, [:press(point_of(lab, -12, 0)), :move(point_of(lab, 12, 0)), :clear])
-  order(edit lab, [:move(point_of(lab, 12, 30)), :release, :go_back])
+  order(edit lab, [:press(point_of(lab, -12, 0)), :move(point_of(lab, 12, 0))])
+  lab.step(Settings {})
+  order(edit lab, [:clear, :move(point_of(lab, 12, 30)), :release, :go_back])
   run(edit lab, 2)
   expect lab.world.dish.cells.get(1)?.stock.supplied == Amounts { min_d: 457_000, min_e: 365_600 }
+}
+
+test "a tool that's held down as the dish is replaced draws nothing in it" {
+  var lab = Lab {}
+  draw_rod(edit lab, 0)
+  lab.obey(:press(point_of(lab, 0, 30)), Settings { tool: each(Tool.rinse, :pour_min_d) })
+  left = copy lab.world
+
+  // This button picks the brush as it's clicked.
+  lab.obey(:clear, Settings { tool: :draw })
+  expect lab.kept?.world == left
 }
 
 test "a dish comes back to fit the window as it now is, with the notebook at the same cell" {
