@@ -38,6 +38,37 @@ may divide at a clear low. The page explains what's going on:
   it, or else that the cell is about to be filled, or else to pour some in. It never says to pour
   from an empty flask.
 - The averages have a key, which says that a low near a tip may be too close to the end for a wall.
+- When a pouring tool's flask is empty, the hint under the dish says so.
+
+**Cells grow while the switch "Cells grow" is on.** With it off, every cell divides just as it
+would if there were no such switch, and the notebook suggests it for one that's too small to divide.
+
+- A cell grows if it has both proteins, has under 420 patches and has no wall closing. It first
+  rests for three seconds after it's born, drawn on, filled or poured into.
+- It lengthens along its longest direction and keeps its width, by 20 patches a second, until it
+  has 420. It grows at one end, and at the other if that's blocked.
+- Each new patch brings the usual dose out of the flasks, whatever the fill switch says. If either
+  flask is short of that, the patch isn't grown.
+- It never grows over another cell, past the dish's sides, or beyond the dish's 7,500 patches. It
+  goes on when there's room or protein again.
+- Growing starts the measuring over, but the trace of its rhythm carries on. A cell that isn't
+  growing is measured, and divides or waits, as any other does.
+- The notebook says that a cell is resting or growing, that it has no room, or which flask is short.
+- The switch belongs to the dish. It's on in the slide "Colony", and off in the other six. "An empty
+  dish" leaves it as it is, and "Back to my dish" brings back that dish's own. Flipping it counts as
+  pressing on the dish.
+
+**Every division adds a row to the dish's record,** with growth on or off, and a row never changes.
+
+- The dish shows each cell's number, and the notebook gives its patches, generation and mother. A
+  drawn cell or a slide's is of generation 1, and a daughter is one later than her mother.
+- A row has the dish's time, the mother's number, generation, age and patches, each daughter's
+  number and patches, and the smaller daughter's percentage of the patches. Times are in whole
+  seconds, and everything is rounded down. A division is **near the middle** at 40% or more.
+- "Divisions" opens and closes the record, while the dish stays in view and keeps running. It has
+  the rows, newest first, how many were near the middle, and a chart of the percentage against the
+  mother's patches. "Save as CSV" saves divisions.csv, oldest row first.
+- A rinse leaves the record alone. A new dish starts an empty one, and a kept dish keeps its own.
 
 ## What you can do
 
@@ -52,7 +83,7 @@ may divide at a clear low. The page explains what's going on:
   times as fast. All times, here and in the notebook, are those of normal speed.
 - **Point at a cell** to read its counts, its rhythm, and the cuts that are parallel to its lowest.
 - **Use the keyboard.** Tab to the dish, move the tool with the arrows, and hold Space to use it.
-- **Just watch.** There are six slides. The next one comes up after 50 seconds in which nothing has
+- **Just watch.** There are seven slides. The next one comes up after 50 seconds in which nothing has
   divided, the tool hasn't moved and it hasn't been paused. Pressing on the dish stops that, until
   you choose a slide.
 
@@ -60,7 +91,7 @@ may divide at a clear low. The page explains what's going on:
 
 A cell lies flat, on a lattice of patches that each have some interior and some lining. Molecules
 are counted in whole numbers. The chemistry follows published models of the Min system, but its
-rates were tuned for watching, and aren't measurements. Cells don't grow by themselves.
+rates were tuned for watching, and aren't measurements.
 
 The brief leaves these open, and they were decided as follows.
 
