@@ -6,6 +6,7 @@ import ./figure
 import ./jostle
 import ./outline { Bounds, Outline }
 import ./palette
+import ./patch { Protein }
 import ./ripples { Ring }
 import ./shape { Shape, Spot }
 import ./thickness
@@ -16,6 +17,13 @@ pub table Tool | label: Str  | hint: Str {
   pour_min_d   | "Pour MinD" | "Hold over a cell to pour in MinD, which sticks where it has stuck before."
   pour_min_e   | "Pour MinE" | "Hold over a cell to pour in MinE, which pries MinD loose."
   rinse        | "Rinse"     | "Touch a cell to rinse it away. Its protein goes back in the flasks."
+}
+
+// What the tool pours, if it's a pipette.
+pub table Tool.protein(self) -> Protein? {
+  :pour_min_d => :min_d
+  :pour_min_e => :min_e
+  else => none
 }
 
 const brush_radius: F32 = 6.8

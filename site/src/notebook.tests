@@ -117,3 +117,30 @@ test "a rod that's filled at its middle gets advice in the end, which goes when 
   hold(tab, 0.0, 0.0, 140ms)
   expect tab.count(css(".stalemate")) == 0
 }
+
+// Draws a long cell along the top of the dish, and pours into it until that flask reads 0.
+fn empty_flask(tab: BrowserTab, protein: Protein) {
+  point_at(tab, -55.0, -35.0)
+  tab.pointer_down()
+  point_at(tab, 55.0, -35.0)
+  tab.pointer_up()
+  for label in ["Pause", "Pour {protein.label}"] { tab.click(label) }
+  while flasks(tab)[Int(protein)] > 0 { hold(tab, 0.0, -35.0, 5s) }
+  tab.click("Play")
+}
+
+test "the hint says when a pipette's own flask is empty, until a rinse refills it" {
+  set_time_limit(4m)
+  (empty, other) = each((Protein.min_d, Protein.min_e), (Protein.min_e, Protein.min_d))
+  tab = open_empty_dish()
+  tab.click("Fill what I draw with both proteins")
+  empty_flask(tab, empty)
+  expect tab.texts(role(:status))
+    == ["The {empty.label} flask is empty. Rinsing a cell refills it."]
+  tab.click("Pour {other.label}")
+  expect tab.has_text(role(:status), "Hold over a cell to pour in {other.label}")
+  tab.click("Rinse")
+  hold(tab, 0.0, -35.0, 140ms)
+  tab.click("Pour {empty.label}")
+  expect tab.has_text(role(:status), "Hold over a cell to pour in {empty.label}")
+}
