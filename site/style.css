@@ -44,12 +44,13 @@ aside section { display: grid; gap: 0.55rem; padding: 0.75rem 0; border-top: 1px
 .slides { display: flex; flex-wrap: wrap; gap: 0.35rem; }
 aside p, figure { margin: 0; }
 h2, .tally p { display: flex; justify-content: space-between; align-items: baseline; gap: 0.5rem; }
-h2 small, figcaption, .tally .muted, .shares { font-size: 0.86rem; font-weight: 400; color: var(--muted-foreground); }
+h2 small, figcaption, .tally .muted, .shares, .lineage { font-size: 0.86rem; font-weight: 400; color: var(--muted-foreground); }
 
 /* These change many times a second, and mustn't move what's around them. */
-.tally, .shares { font-variant-numeric: tabular-nums; }
+.tally, .shares, .lineage { font-variant-numeric: tabular-nums; }
 .tally .dose { margin-inline-end: auto; font-size: 0.78rem; }
 .dose + span { white-space: nowrap; }
+aside .lineage { margin-top: -0.45rem; }
 .status-line { min-height: 2lh; }
 
 figure svg { display: block; width: 100%; border-bottom: 1px solid var(--rule); }

@@ -36,7 +36,7 @@ view Page() {
         } else if session.latest.is_full and session.settings.tool == :draw {
           "The dish is full. Rinse a cell away to make room."
         } else if session.settings.tool.protein() is some(protein)
-          and session.latest.flasks.of(protein) == 0 {
+            and session.latest.flasks.of(protein) == 0 {
           "The {protein.label} flask is empty. Rinsing a cell refills it."
         } else {
           {session.settings.tool.hint}

@@ -6,6 +6,7 @@ import ./stock { Amounts, Stock }
 import ./watch { Watch }
 
 // These count ticks.
+pub const ticks_a_second = 360
 pub const reading_interval = 24
 const settling_time = 240
 pub const pinching_time = 1100
@@ -14,14 +15,20 @@ const longest_pinch = 2600
 // A wall that's closing. `sides` says which spots go to the first daughter.
 pub data Wall { cut: Cut, sides: List<Bool>, age: Size = 0, is_sealed: Bool = false }
 
-// `calm_for` is the number of ticks since the cell was last poured into or reshaped.
+// `calm_for` is the number of ticks since the cell was last poured into or reshaped, and `age` the
+// number since it was born or first drawn.
 pub type Cell {
   pub readonly shape: Shape,
   pub readonly stock: Stock,
   pub readonly watch: Watch? = none,
   pub readonly wall: Wall? = none,
   pub readonly calm_for: Size = 0,
+  pub readonly age: Size = 0,
+  pub readonly generation: Size = 1,
 }
+  // Whatever is done to it, it stays of its generation, and only time adds to its age.
+  claim every method { @generation == old @generation }
+  claim every method except [tick, run] { @age == old @age }
   claim @stock.patches.size == @shape.spots.size
   // The watch is over the whole lining, and over every candidate of the shape as it is now.
   claim if @watch is some(watch) {
@@ -48,6 +55,7 @@ pub type Cell {
 
 pub fn Cell.new(take spots: List<Spot>) -> Cell {
   claim result.stock.supplied == Amounts {} and result.shape.spots == spots and result.is_fresh()
+  claim result.generation == 1 and result.age == 0
 
   Cell { stock: Stock.empty(spots.size), shape: Shape(spots) }
 }
@@ -85,7 +93,7 @@ pub fn Cell.grow(edit self, offered: [Spot]) {
 
 pub fn Cell.tick(edit self) {
   claim @stock.supplied == old @stock.supplied and identical(@shape, old @shape)
-  claim @calm_for == old @calm_for + 1
+  claim @calm_for == old @calm_for + 1 and @age == old @age + 1
 
   // The watch only changes by a reading of this cell's patches, as they are now.
   claim if @watch is some(watch) {
@@ -104,6 +112,7 @@ pub fn Cell.tick(edit self) {
 
   @stock.tick(@shape.links)
   @calm_for += 1
+  @age += 1
   if @calm_for % reading_interval != 0 { return }
   if edit @wall is some(wall) {
     wall.close(@stock)
@@ -130,6 +139,8 @@ pub spec fn Cell.has_run_from(self, before: Cell, ticks: Int) -> Bool {
   identical(@shape, before.shape)
     and @stock.supplied == before.stock.supplied
     and @calm_for == before.calm_for + ticks
+    and @age == before.age + ticks
+    and @generation == before.generation
     and if before.wall is some(started) {
       @wall is some(wall)
         and @watch == before.watch
@@ -207,6 +218,11 @@ pub fn Cell.daughters(self) -> (Cell, Cell)? {
   // Neither is held to what was measured in her mother.
   claim if result is some((first, second)) { first.is_fresh() and second.is_fresh() }
 
+  // Both are newborn, and of the next generation.
+  claim if result is some((first, second)) {
+    first.age == second.age == 0 and first.generation == second.generation == @generation + 1
+  }
+
   // They part along the watch's verdict, and every patch stays on its own side with all it holds.
   claim if result is some((first, second)) {
     @watch?.verdict() is some(cut)
@@ -218,9 +234,10 @@ pub fn Cell.daughters(self) -> (Cell, Cell)? {
 
   if @wall is some(wall) and wall.is_sealed {
     (first, second) = @stock.split(wall.sides)
+    generation = @generation + 1
     return (
-      Cell { shape: Shape(@spots_on(wall.sides, true)), stock: first },
-      Cell { shape: Shape(@spots_on(wall.sides, false)), stock: second },
+      Cell { shape: Shape(@spots_on(wall.sides, true)), stock: first, generation },
+      Cell { shape: Shape(@spots_on(wall.sides, false)), stock: second, generation },
     )
   }
 

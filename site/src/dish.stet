@@ -1,6 +1,7 @@
 // The dish of cells, and the flasks that they're filled from. There's a fixed stock of each
 // protein, and every molecule is either in a flask or in a cell.
-import ./cell { Cell }
+import ./cell { Cell, ticks_a_second }
+import ./record { Row }
 import ./shape { Spot }
 import ./stock { Amounts }
 
@@ -9,11 +10,26 @@ pub const whole_stock = Amounts { min_d: 12_000_000, min_e: 10_000_000 }
 // What one patch needs for a steady rhythm.
 pub const usual_dose = Amounts { min_d: 1000, min_e: 800 }
 
-// Cells are numbered from 1, and a number is never used again.
-pub type Dish { pub readonly cells: Map<Int, Cell>, pub readonly flasks: Amounts, next_id: Int = 1 }
+// Cells are numbered from 1, and a number is never used again. `ticks` is how long the dish has
+// run, and the record's oldest row is first.
+pub type Dish {
+  pub readonly cells: Map<Int, Cell>,
+  pub readonly flasks: Amounts,
+  pub readonly record: List<Row> = [],
+  pub readonly ticks: Size = 0,
+  next_id: Int = 1,
+}
   claim @flasks.min_d + @cells.values().sum(cell => cell.stock.supplied.min_d) == whole_stock.min_d
   claim @flasks.min_e + @cells.values().sum(cell => cell.stock.supplied.min_e) == whole_stock.min_e
   claim every id, _ in @cells { id < @next_id }
+  // Only a division touches the record, and only running moves the clock.
+  claim every method except [divide] { @record == old @record }
+  claim every method except [run] { @ticks == old @ticks }
+  // A cell that's in the record is gone for good, so none is there twice.
+  claim every row in @record { row.mother < @next_id and not @cells.has(row.mother) }
+  claim every later, row in @record {
+    every earlier in 0..later { @record[earlier].mother != row.mother }
+  }
 
 pub fn Dish.new() -> Dish { Dish { cells: Map(), flasks: whole_stock } }
 
@@ -109,10 +125,12 @@ pub fn Dish.rinse(edit self, id: Int) {
 
 pub fn Dish.run(edit self, ticks: Size) {
   claim @flasks == old @flasks and @cells.keys() == old @cells.keys()
+  claim @ticks == old @ticks + ticks
   claim every id, before in old @cells {
     @cells.get(id) is some(cell) and cell.has_run_from(before, ticks)
   }
 
+  @ticks += ticks
   for _, edit cell in @cells { cell.run(ticks) }
 }
 
@@ -142,10 +160,48 @@ pub fn Dish.divide(edit self, id: Int) -> (Int, Int)? {
     identical(self, old self) and @cells.get(id)?.daughters() is none
   }
 
-  (first, second) = try @cells.get(id)?.daughters()
+  // The record gains one row, which has this division's true numbers.
+  claim if result is some((first, second)) {
+    @record.last() is some(row)
+      and @record == old @record + [row]
+      and (row.mother, row.first, row.second) == (id, first, second)
+      and is_true(row, old self, self)
+  }
+
+  mother = try @cells.get(id)
+  (first, second) = try mother.daughters()
+  (first_patches, second_patches) = (first.shape.spots.size, second.shape.spots.size)
+  @record.push(Row {
+    seconds: @ticks / ticks_a_second,
+    mother: id,
+    generation: mother.generation,
+    age: mother.age / ticks_a_second,
+    patches: mother.shape.spots.size,
+    first: @next_id,
+    first_patches,
+    second: @next_id + 1,
+    second_patches,
+    percent: min(first_patches, second_patches) * 100 / mother.shape.spots.size,
+  })
+
   _ = @cells.swap_remove(id)
   @cells[@next_id] = first
   @cells[@next_id + 1] = second
   @next_id += 2
   (@next_id - 2, @next_id - 1)
+}
+
+// The row describes its mother as she was before, and its daughters as they are after. They share
+// her patches, and the times and the percentage are rounded down.
+spec fn is_true(row: Row, before: Dish, after: Dish) -> Bool {
+  mother = before.cells.get(row.mother) else return false
+  smaller = min(row.first_patches, row.second_patches)
+  row.seconds * 360 <= before.ticks < (row.seconds + 1) * 360
+    and row.age * 360 <= mother.age < (row.age + 1) * 360
+    and row.generation == mother.generation
+    and row.patches == mother.shape.spots.size == row.first_patches + row.second_patches
+    and row.first < row.second
+    and after.cells.get(row.first)?.shape.spots.size == row.first_patches
+    and after.cells.get(row.second)?.shape.spots.size == row.second_patches
+    and row.percent * row.patches <= smaller * 100 < (row.percent + 1) * row.patches
 }

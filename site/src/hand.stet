@@ -23,7 +23,7 @@ pub table Tool | label: Str  | hint: Str {
 pub table Tool.protein(self) -> Protein? {
   :pour_min_d => :min_d
   :pour_min_e => :min_e
-  else => none
+  else        => none
 }
 
 const brush_radius: F32 = 6.8

@@ -7,6 +7,7 @@ import ./patch { Protein }
 import ./shape
 import ./stock { Amounts }
 import ./tiles
+import ./record
 
 fn run(edit lab: Lab, seconds: Int) {
   for _ in 0..seconds * 60 { lab.step(Settings {}) }
@@ -323,4 +324,58 @@ test "whatever is chosen, the dish to go back to is the last one of the student'
   }
 
   expect_in_order(lab)
+}
+
+test "a division adds one row, with the dish's time and the mother's own age" {
+  var lab = Lab {}
+  run(edit lab, 7)
+  draw_rod(edit lab, 0)
+  run(edit lab, 25)
+  expect lab.world.dish.record == [
+    record.Row {
+      seconds: 27,
+      mother: 1,
+      generation: 1,
+      age: 20,
+      patches: 457,
+      first: 2,
+      first_patches: 222,
+      second: 3,
+      second_patches: 235,
+      percent: 48,
+    },
+  ]
+}
+
+fn lineage_of(lab: Lab, id: Int) -> Text {
+  notes.notes_on(lab.world, lab.hand, id).chosen?.lineage() else panic("it has no notes")
+}
+
+test "a daughter that's drawn on keeps her generation, her mother and her age" {
+  var lab = Lab {}
+  draw_rod(edit lab, 0)
+  run(edit lab, 30)
+  tip = lab.world.bodies.get(3)?.pose.at else panic("it didn't divide")
+  order(edit lab, [:press(point_of(lab, tip.x, tip.y)), :move(point_of(lab, tip.x + 19, tip.y))])
+  order(edit lab, [:release])
+  expect lineage_of(lab, 3).ends_with("generation 2, from cell 1")
+  run(edit lab, 30)
+  [first, second] = lab.world.dish.record else panic("it didn't divide again")
+  expect (second.mother, second.generation) == (3, 2)
+  expect (second.seconds - first.seconds - second.age) is 0 | 1
+  expect lineage_of(lab, 5) == "{second.second_patches} patches, generation 3, from cell 3"
+}
+
+test "cells that divide in the same step each get a row, which a rinse leaves alone" {
+  var lab = lab_of_rods(3)
+  run(edit lab, 25)
+  rows = copy lab.world.dish.record
+  expect rows.map(row => (row.mother, row.first, row.second)) == [(1, 4, 5), (2, 6, 7), (3, 8, 9)]
+  for id in 4..=8 { lab.world.rinse(id) }
+  expect lab.world.dish.record == rows and lineage_of(lab, 9).ends_with("from cell 3")
+
+  order(edit lab, [:clear])
+  expect lab.world.dish.record == []
+  order(edit lab, [:go_back])
+  expect lab.world.dish.record == rows
 }

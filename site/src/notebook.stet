@@ -9,6 +9,7 @@ pub view CellPage(cell: CellNotes?) {
   <section aria-label="The chosen cell">
     if cell is some(chosen) {
       <h2>"Cell {chosen.id}" <small>" Point at another to read it"</small></h2>
+      <p class="lineage muted">{chosen.lineage()}</p>
       <p class="status-line">{chosen.status.sentence()}</p>
       if chosen.stalemate is some(stalemate) { <p class="stalemate">{stalemate.advice()}</p> }
       if chosen.status != :uncuttable { <Bars bars={chosen.bars}/> }

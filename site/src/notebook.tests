@@ -32,6 +32,7 @@ test "the figures add up, before a division and after it" {
   tab.click("Fast")
   wait(4500ms)
   expect tab.has_text(css(".status-line"), "A clear low, at ")
+  expect tab.texts(css(".lineage")) == ["457 patches, generation 1, with no mother"]
   expect tab.count(css(".bars rect")) > 5 and tab.count(css(".bars rect.lowest")) == 1
   expect tab.texts(css(".pulse")) == ["Its tip lights up every 4.1 seconds."]
 
@@ -47,6 +48,7 @@ test "the figures add up, before a division and after it" {
   wait(4s)
   expect tab.has_text(css("aside"), "2 cells in the dish")
   expect tab.texts(css("h2"))[1].starts_with("Cell 2 ")
+  expect tab.texts(css(".lineage")) == ["222 patches, generation 2, from cell 1"]
   expect tab.texts(css(".shares p"))[0] == "Cell 1 was the last to divide:"
   for k, row in tab.texts(css(".shares p"))[1..] {
     [whole, first, second] = numbers_in(row) else panic("a figure is missing")

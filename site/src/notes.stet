@@ -3,6 +3,7 @@ import ./cell { Cell, reading_interval }
 import ./dish
 import ./hand { Hand }
 import ./patch { Protein }
+import ./record
 import ./rhythm { Rhythm, Sample, most_samples }
 import ./stock { Amounts, Census }
 import ./watch { Watch, warm_up }
@@ -33,6 +34,9 @@ pub fn Notes.new() -> Notes { Notes {} }
 // `bars` are the cuts that are parallel to the lowest, in order.
 pub data CellNotes {
   id: Int,
+  patches: Int,
+  generation: Int,
+  mother: Int?,
   status: Status,
   stalemate: Stalemate?,
   counts: List<Count>,
@@ -88,6 +92,9 @@ fn notes_on_cell(world: World, hand: Hand, id: Int) -> CellNotes? {
   beat = beat_of(pulse, counts)
   CellNotes {
     id,
+    patches: cell.shape.spots.size,
+    generation: cell.generation,
+    mother: record.mother_of(id, world.dish.record),
     status: status_of(cell, world.dish.flasks, due),
     stalemate: stalemate_of(cell, beat, world.dish.flasks),
     counts,
@@ -164,6 +171,11 @@ fn bars_of(watch: Watch) -> List<Bar> {
 // If nothing has attached anywhere, every cut is as visited as the rest.
 fn percent_of(average: Int, watch: Watch) -> Int {
   if watch.overall > 0 { average * 100 / watch.overall } else { 100 }
+}
+
+pub fn CellNotes.lineage(self) -> Text {
+  origin = if @mother is some(mother) { "from cell {mother}" } else { "with no mother" }
+  "{@patches.with_commas()} patches, generation {@generation}, {origin}"
 }
 
 pub fn Status.sentence(self) -> Text {

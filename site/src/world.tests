@@ -46,6 +46,7 @@ test "both daughters keep a rhythm, and each has her own" {
 
 test "a low has to hold for 6 seconds, and a wall's last gap stays open for about 4" {
   ticks_a_second = steps_a_second * ticks_a_step
+  expect ticks_a_second == cell.ticks_a_second
   expect watch.patience * cell.reading_interval == 6 * ticks_a_second
   expect (2600 - cell.pinching_time) / ticks_a_second == 4
 }
