@@ -1,6 +1,8 @@
 // What a cell has that the rules don't care about: where it lies in the dish, how it looks, and a
 // record of its pulse.
 import shading { Vec2, direction, vec2 }
+import ./cell { grown_size }
+import ./course
 import ./figure
 import ./groove { Groove }
 import ./outline { Bounds, Outline }
@@ -26,7 +28,8 @@ pub data Body {
   reach: F32,  // How far it extends from its pivot.
   area: F32,
   rhythm: Rhythm,
-  mother: Int? = none,  // The cell that it parted from, until it's reshaped.
+  courses: List<List<Spot>>,  // The spots that each end has yet to grow into.
+  mother: Int? = none,        // The cell that it parted from, until it's drawn on.
   groove: Groove = Groove {},
   velocity: Vec2 = Vec2.zero(),  // In patches for each step.
   spin: F32 = 0,                 // In radians for each step.
@@ -34,6 +37,10 @@ pub data Body {
 
 // The spots stay where `pose` puts them, but the body turns about their middle.
 pub fn Body.new(spots: [Spot], pose: Pose) -> Body {
+  Body.of(spots, pose, Rhythm(spots), course.courses_of(spots, grown_size - spots.size))
+}
+
+fn Body.of(spots: [Spot], pose: Pose, take rhythm: Rhythm, take courses: List<List<Spot>>) -> Body {
   (bounds, pivot) = (Bounds.around(spots), figure.middle_of(spots))
   smooth = Outline.of(spots, bounds)
   feelers = spots
@@ -46,8 +53,18 @@ pub fn Body.new(spots: [Spot], pose: Pose) -> Body {
     reach: feelers.map(feeler => (feeler.point - pivot).length()).max() else 0,
     feelers,
     area: F32(spots.size),
-    rhythm: Rhythm(spots),
+    rhythm,
+    courses,
   }
+}
+
+// Takes in the last of the spots, which the cell has just grown. Its trace and its drifting go on.
+pub fn Body.lengthen(edit self, spots: [Spot]) {
+  @rhythm.follow_tip(spots)
+  for edit ahead in @courses { ahead.retain(spot => spot != spots.last()) }
+
+  grown = Body.of(spots, @pose, @rhythm, @courses)
+  self = Body { ..grown, mother: @mother, velocity: @velocity, spin: @spin }
 }
 
 // The body of a daughter, who starts out just where her spots were.

@@ -1,6 +1,7 @@
 // One cell's life: it's filled, it's watched until a clear low appears, it pinches in there, and it
 // parts into two.
 import ./cuts { Cut }
+import ./patch { Patch }
 import ./shape { Shape, Spot }
 import ./stock { Amounts, Stock }
 import ./watch { Watch }
@@ -11,18 +12,24 @@ pub const reading_interval = 24
 const settling_time = 240
 pub const pinching_time = 1100
 const longest_pinch = 2600
+const resting_time = 3 * ticks_a_second
+
+// A cell grows by itself until it has this many patches.
+pub const grown_size = 420
 
 // A wall that's closing. `sides` says which spots go to the first daughter.
 pub data Wall { cut: Cut, sides: List<Bool>, age: Size = 0, is_sealed: Bool = false }
 
 // `calm_for` is the number of ticks since the cell was last poured into or reshaped, and `age` the
-// number since it was born or first drawn.
+// number since it was born or first drawn. If that last change was its own growing, it
+// `has_lengthened`, and needs no rest.
 pub type Cell {
   pub readonly shape: Shape,
   pub readonly stock: Stock,
   pub readonly watch: Watch? = none,
   pub readonly wall: Wall? = none,
   pub readonly calm_for: Size = 0,
+  pub readonly has_lengthened: Bool = false,
   pub readonly age: Size = 0,
   pub readonly generation: Size = 1,
 }
@@ -61,11 +68,16 @@ pub fn Cell.new(take spots: List<Spot>) -> Cell {
 }
 
 // Nothing has been measured, no wall is closing, and the wait for calm has just begun.
-pub spec fn Cell.is_fresh(self) -> Bool { @watch is none and @wall is none and @calm_for == 0 }
+pub spec fn Cell.is_unmeasured(self) -> Bool { @watch is none and @wall is none and @calm_for == 0 }
+
+// Its rest has just begun too.
+pub spec fn Cell.is_fresh(self) -> Bool { @is_unmeasured() and not @has_lengthened }
 
 // What was measured says nothing about the changed cell, so the watch starts over, and any wall is
 // given up.
-fn Cell.disturb(edit self) { (@watch, @wall, @calm_for) = (none, none, 0) }
+fn Cell.disturb(edit self) {
+  (@watch, @wall, @calm_for, @has_lengthened) = (none, none, 0, false)
+}
 
 pub fn Cell.pour(edit self, at: Size, amounts: Amounts) {
   claim @stock.supplied.min_d == old @stock.supplied.min_d + amounts.min_d
@@ -91,9 +103,50 @@ pub fn Cell.grow(edit self, offered: [Spot]) {
   @stock.add_empty_patches(added.size)
 }
 
+// Whether it would grow, given rest, room and protein.
+pub fn Cell.is_young(self) -> Bool {
+  claim result
+    == (@stock.supplied.min_d > 0
+      and @stock.supplied.min_e > 0
+      and @shape.spots.size < 420
+      and @wall is none)
+
+  @stock.has_both_proteins() and @shape.spots.size < grown_size and @wall is none
+}
+
+pub fn Cell.is_resting(self) -> Bool {
+  claim result == (not @has_lengthened and @calm_for < 1080)
+
+  not @has_lengthened and @calm_for < resting_time
+}
+
+// Grows one patch by itself, which comes with a dose.
+pub fn Cell.lengthen(edit self, spot: Spot, dose: Amounts) {
+  proved require @is_young() and not @is_resting()
+  require @shape.is_beside(spot)
+  claim @has_grown_from(old self, dose) and @shape.spots == old @shape.spots + [spot]
+
+  @disturb()
+  @has_lengthened = true
+  @shape = Shape(@shape.spots + [spot])
+  @stock.add_empty_patches(1)
+  @stock.pour(@shape.spots.size - 1, dose)
+}
+
+// It has one more patch, which holds just that dose. The rest hold what they did, and the measuring
+// starts over.
+pub spec fn Cell.has_grown_from(self, before: Cell, dose: Amounts) -> Bool {
+  @stock.patches == before.stock.patches + [Patch { ready: dose.min_d, folded: dose.min_e }]
+    and @stock.supplied.min_d == before.stock.supplied.min_d + dose.min_d
+    and @stock.supplied.min_e == before.stock.supplied.min_e + dose.min_e
+    and @is_unmeasured()
+    and @has_lengthened
+}
+
 pub fn Cell.tick(edit self) {
   claim @stock.supplied == old @stock.supplied and identical(@shape, old @shape)
   claim @calm_for == old @calm_for + 1 and @age == old @age + 1
+  claim @has_lengthened == old @has_lengthened
 
   // The watch only changes by a reading of this cell's patches, as they are now.
   claim if @watch is some(watch) {
@@ -139,6 +192,7 @@ pub spec fn Cell.has_run_from(self, before: Cell, ticks: Int) -> Bool {
   identical(@shape, before.shape)
     and @stock.supplied == before.stock.supplied
     and @calm_for == before.calm_for + ticks
+    and @has_lengthened == before.has_lengthened
     and @age == before.age + ticks
     and @generation == before.generation
     and if before.wall is some(started) {

@@ -1,6 +1,7 @@
 // The dish of cells, and the flasks that they're filled from. There's a fixed stock of each
 // protein, and every molecule is either in a flask or in a cell.
 import ./cell { Cell, ticks_a_second }
+import ./patch { Protein }
 import ./record { Row }
 import ./shape { Spot }
 import ./stock { Amounts }
@@ -69,6 +70,31 @@ pub fn Dish.grow(edit self, id: Int, spots: [Spot]) {
   }
 
   if edit @cells.get(id) is some(cell) { cell.grow(spots) }
+}
+
+// The flasks that have too little left for one more patch.
+pub fn Dish.short_flasks(self) -> List<Protein> {
+  claim result.has(:min_d) == (@flasks.min_d < 1000) and result.has(:min_e) == (@flasks.min_e < 800)
+
+  Protein.all.filter(protein => @flasks.of(protein) < usual_dose.of(protein))
+}
+
+// A cell grows one patch, which brings exactly the usual dose out of the flasks.
+pub fn Dish.lengthen(edit self, id: Int, spot: Spot) {
+  proved require @cells.get(id) is some(cell) and cell.is_young() and not cell.is_resting()
+  proved require @flasks.min_d >= 1000 and @flasks.min_e >= 800
+  claim @flasks.min_d == old @flasks.min_d - 1000 and @flasks.min_e == old @flasks.min_e - 800
+  claim @differs_only_in(old self, [id])
+  claim (old @cells).get(id) is some(before)
+    and @cells.get(id) is some(cell)
+    and cell.has_grown_from(before, Amounts { min_d: 1000, min_e: 800 })
+    and cell.shape.spots == before.shape.spots + [spot]
+
+  if edit @cells.get(id) is some(cell) {
+    cell.lengthen(spot, usual_dose)
+    @flasks.min_d -= usual_dose.min_d
+    @flasks.min_e -= usual_dose.min_e
+  }
 }
 
 // Pours into one patch as much of what's wanted as the flasks still hold.

@@ -49,6 +49,9 @@ pub fn Hand.new() -> Hand { Hand {} }
 
 pub spec fn Hand.has_line(self) -> Bool { @line is not none }
 
+// The cell that a line is being drawn on.
+pub fn Hand.drawn_on(self) -> Int? { @line?.id }
+
 pub fn Hand.press(edit self, edit world: World, place: Vec2) {
   @release(edit world)
   (@place, @is_pressed) = (place, true)

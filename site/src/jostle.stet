@@ -57,6 +57,16 @@ pub fn push_from_sides(place: Vec2, size: Vec2) -> Vec2 {
   beyond.normalize_or_zero() * (-0.3 * max(beyond.length() - corner_radius, 0))
 }
 
+// A growing end may lean this far into the gap that's kept round another cell, and this many
+// patches into the one at the dish's sides. That's short of touching either, and it lets a cell
+// push for room. Otherwise one with a sister at each end would never grow.
+pub const leaning: F32 = 0.2
+const leaning_on_sides: F32 = 1
+
+pub fn can_grow_to(place: Vec2, size: Vec2) -> Bool {
+  push_from_sides(place, size + 2 * leaning_on_sides) == Vec2.zero()
+}
+
 // The nearest place that's no closer to the dish's sides than cells come.
 pub fn within_sides(place: Vec2, size: Vec2) -> Vec2 {
   inner = size / 2 - margin

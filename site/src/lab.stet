@@ -153,7 +153,7 @@ pub fn Lab.step(edit self, settings: Settings) {
   (@hand.tool, @hand.fills) = (settings.tool, settings.fills)
   @averaging = shading.saturate(@averaging + (if settings.shows_averages { 0.06 } else { -0.06 }))
   @hand.work(edit @world)
-  for _ in 0..settings.speed.steps { @world.step() }
+  for _ in 0..settings.speed.steps { @world.step(drawn_on: @hand.drawn_on()) }
 
   if settings.speed == :paused { @tour.hold_on(@world.steps) }
   if @world.last_division is some(division) { @tour.hold_on(division.step) }

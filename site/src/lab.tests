@@ -379,3 +379,48 @@ test "cells that divide in the same step each get a row, which a rinse leaves al
   order(edit lab, [:go_back])
   expect lab.world.dish.record == rows
 }
+
+test "a cell rests under a brush that's held on it, so no patch that it grows is filled twice" {
+  var lab = Lab {}
+  lab.world.set_growth(true)
+  order(edit lab, [:press(vec2(0.5, 0.5)), :release])
+  run(edit lab, 5)
+  order(edit lab, [:press(vec2(0.5, 0.5))])
+  run(edit lab, 4)
+  order(edit lab, [:release])
+  run(edit lab, 5)
+  cell = lab.world.dish.cells.get(1) else panic("it's gone")
+  expect cell.shape.spots.size > 200 and cell.stock.supplied.min_d == 1000 * cell.shape.spots.size
+}
+
+// Drags for 48 patches, in a number of moves. Which end the rod sheds, and how much, turns on the
+// order in which its patches were drawn.
+fn draw_long_rod(edit lab: Lab, moves: Int) {
+  order(edit lab, [:press(point_of(lab, -24, 0))])
+  for k in 1..=moves {
+    order(edit lab, [:move(point_of(lab, -24 + 48 * F32(k) / F32(moves), 0))])
+    lab.step(Settings {})
+  }
+
+  order(edit lab, [:release, :leave])
+}
+
+// The steps and the shares were recorded before cells could grow.
+test "a long rod divides as it always has, and only its smaller daughter grows" {
+  set_time_limit(2m)
+  (moves, step, shares, percent, later) = each(
+    (3, 1312, (248, 521), 32, (389, 521)),
+    (4, 1317, (222, 547), 28, (362, 547)),
+    (8, 1325, (599, 170), 22, (599, 310)),
+  )
+
+  var lab = Lab {}
+  lab.world.set_growth(true)
+  draw_long_rod(edit lab, moves)
+  while lab.world.last_division is none and lab.world.steps < 2400 { lab.step(Settings {}) }
+  [row] = lab.world.dish.record else panic("it didn't divide")
+  expect lab.world.steps == step and (row.first_patches, row.second_patches) == shares
+  expect row.patches == 769 and row.percent == percent
+  run(edit lab, 10)
+  expect lab.world.dish.cells.values().map(cell => cell.shape.spots.size) == [later.0, later.1]
+}

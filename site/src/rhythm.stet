@@ -16,10 +16,20 @@ pub data Sample { min_d: Int, min_e: Int }
 pub data Rhythm { tip: Int, samples: List<Sample> = [], heard_with_both: Size = 0 }
 
 // Waves swing the most at a cell's far ends.
-pub fn Rhythm.new(spots: [Spot]) -> Rhythm {
+pub fn Rhythm.new(spots: [Spot]) -> Rhythm { Rhythm { tip: farthest_of(spots, spots) } }
+
+// Moves to the tip of the same end, which a growing cell would otherwise leave in its middle.
+pub fn Rhythm.follow_tip(edit self, spots: [Spot]) {
   middle = figure.middle_of(spots)
-  farthest = spots.max_by(spot => (figure.point_of(spot) - middle).length())
-  Rhythm { tip: spots.find_where(spot => spot == farthest) else 0 }
+  outward = figure.point_of(spots[@tip]) - middle
+  @tip = farthest_of(spots, spots.filter(spot => (figure.point_of(spot) - middle).dot(outward) > 0))
+}
+
+// The position in `spots` of the choice that's farthest from their middle.
+fn farthest_of(spots: [Spot], choices: [Spot]) -> Int {
+  middle = figure.middle_of(spots)
+  farthest = choices.max_by(spot => (figure.point_of(spot) - middle).length())
+  spots.find_where(spot => spot == farthest) else 0
 }
 
 pub fn Rhythm.listen(edit self, patches: [Patch], has_both_proteins: Bool) {

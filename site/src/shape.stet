@@ -30,6 +30,11 @@ pub spec fn is_next(spot: Spot, other: Spot) -> Bool {
   (other.x == spot.x + 1 and other.y == spot.y) or (other.x == spot.x and other.y == spot.y + 1)
 }
 
+// The spot isn't in this shape, and is a neighbor of one that is.
+pub fn Shape.is_beside(self, spot: Spot) -> Bool {
+  not @spots.has(spot) and @spots.any(own => (own.x - spot.x).abs() + (own.y - spot.y).abs() == 1)
+}
+
 pub spec fn are_all_different(spots: [Spot]) -> Bool {
   every a, spot in spots {
     every b, other in spots { a == b or spot != other }

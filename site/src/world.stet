@@ -1,6 +1,7 @@
 // The dish, with a body for each of its cells. Distances are in patches, from the dish's middle.
 import shading { Rgb, Vec2, vec2 }
 import ./body { Body, Pose }
+import ./cell { Cell }
 import ./dish { Dish }
 import ./figure
 import ./jostle
@@ -26,6 +27,12 @@ const most_patches = 7500
 // A pipette that's working its way through a cell's patches, in the order they were drawn.
 data Filling { id: Int, next: Size, end: Size, dose: Amounts }
 
+// A growing cell gains a patch in every this many steps, which is 20 a second.
+const steps_a_patch = 3
+
+// What a young cell is doing while growth is on.
+pub type Growth = resting | short_of(flasks: List<Protein>) | no_room | growing(next: Spot)
+
 // What a mother had, what each daughter got, and the step at which they parted.
 pub data Division { mother: Int, supplied: Amounts, shares: (Amounts, Amounts), step: Int }
 
@@ -36,6 +43,7 @@ pub type World {
   pub readonly steps: Size = 0,
   pub readonly last_division: Division? = none,
   pub readonly ripples: List<Ripple> = [],
+  pub readonly cells_grow: Bool = false,
   fillings: List<Filling> = [],
 }
   // No cell is unseen, and nothing is drawn that isn't a cell.
@@ -93,7 +101,31 @@ pub fn World.free_among(self, spots: [Spot], pose: Pose, owner: Int?) -> List<Sp
   free
 }
 
+// This is none unless growth is on and the cell is young. `drawn_on` is the cell that a line is
+// being drawn on. It rests, or the line would fill what it grew a second time.
+pub fn World.growth_of(self, id: Int, drawn_on: Int?) -> Growth? {
+  cell = try @dish.cells.get(id)
+  if not @cells_grow or not cell.is_young() { return none }
+  if cell.is_resting() or id == drawn_on { return :resting }
+  short = @dish.short_flasks()
+  if not short.is_empty() { return :short_of(short) }
+  if @room_left() == 0 { return :no_room }
+  :growing(@open_end_of(id) else return :no_room)
+}
+
+// The next spot at the first end that isn't blocked.
+fn World.open_end_of(self, id: Int) -> Spot? {
+  body = try @bodies.get(id)
+  body.courses.filter_map(ahead => ahead.first()).first_where(spot => {
+    place = body.pose.to_dish(figure.point_of(spot))
+    jostle.can_grow_to(place, @size)
+      and @bodies.all((other_id, other) => other_id == id or other.cover_at(place) < jostle.leaning)
+  })
+}
+
 // ## What the student does
+
+pub fn World.set_growth(edit self, cells_grow: Bool) { @cells_grow = cells_grow }
 
 // Adds an empty cell, and returns its number.
 pub fn World.add(edit self, spots: [Spot], pose: Pose) -> Int {
@@ -147,19 +179,20 @@ pub fn World.will_fill(self, id: Int, protein: Protein) -> Bool {
 
 // ## What happens by itself
 
-pub fn World.step(edit self) {
+// `drawn_on` is the cell that a line is being drawn on, if one is.
+pub fn World.step(edit self, drawn_on: Int? = none) {
   // A cell parts in the very step in which its wall is sealed.
   claim every _, cell in @dish.cells { cell.wall?.is_sealed != true }
 
-  // Unless a cell is being filled, nothing leaves the flasks.
-  claim if old @fillings.is_empty() { @dish.flasks == old @dish.flasks }
+  // Unless a cell is being filled or growth is on, nothing leaves the flasks.
+  claim if old @fillings.is_empty() and not @cells_grow { @dish.flasks == old @dish.flasks }
 
-  // Whatever else is being filled, any other cell has had its six ticks and kept its amounts. It's
-  // only gone if it had a wall.
+  // Whatever else is being filled, any other cell has had its six ticks and kept its amounts,
+  // unless it has grown. It's only gone if it had a wall.
   claim every id, before in old @dish.cells {
     if not (old @fillings.map(filling => filling.id)).has(id) {
       if @dish.cells.get(id) is some(cell) {
-        cell.has_run_from(before, 6)
+        cell.has_run_from(before, 6) or (@cells_grow and id != drawn_on and has_grown(cell, before))
       } else {
         before.wall is not none
       }
@@ -171,6 +204,7 @@ pub fn World.step(edit self) {
 
   @dish.run(ticks_a_step)
   @divide_all_ready()
+  @lengthen_all(drawn_on)
 
   for id, edit body in @bodies {
     cell = @dish.cells.get(id) else continue
@@ -182,6 +216,16 @@ pub fn World.step(edit self) {
 
   jostle.step(edit @bodies, @size, @seconds())
   ripples.spread(edit @ripples)
+}
+
+// It was young and had rested, and now has one more patch and exactly the usual dose more.
+spec fn has_grown(cell: Cell, before: Cell) -> Bool {
+  before.is_young()
+    and (before.has_lengthened or before.calm_for + 6 >= 1080)
+    and cell.shape.spots.size == before.shape.spots.size + 1
+    and cell.stock.supplied.min_d == before.stock.supplied.min_d + 1000
+    and cell.stock.supplied.min_e == before.stock.supplied.min_e + 800
+    and cell.is_unmeasured()
 }
 
 fn World.fill_all(edit self) {
@@ -241,6 +285,20 @@ fn World.divide_if_ready(edit self, id: Int) {
   @last_division = Division { mother: id, supplied, shares, step: @steps }
 
   if neck is some(place) { @ripple(place, 22, palette.gold) }
+}
+
+// The cells take turns, which spreads the work over the steps.
+fn World.lengthen_all(edit self, drawn_on: Int?) {
+  for id in @dish.cells.keys() {
+    if (@steps + id) % steps_a_patch == 0 { @lengthen(id, drawn_on) }
+  }
+}
+
+fn World.lengthen(edit self, id: Int, drawn_on: Int?) {
+  some(:growing(spot)) = @growth_of(id, drawn_on) else return
+  @dish.lengthen(id, spot)
+  cell = @dish.cells.get(id) else panic("it has just grown")
+  if edit @bodies.get(id) is some(body) { body.lengthen(cell.shape.spots) }
 }
 
 fn World.supplied_to(self, id: Int) -> Amounts {

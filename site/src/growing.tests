@@ -1,0 +1,225 @@
+// Cells that grow, in a world with no page.
+import shading { Vec2, vec2 }
+import ./body { Pose }
+import ./cell { Cell }
+import ./dish { usual_dose }
+import ./figure
+import ./hand { Hand, Tool }
+import ./shape { Shape, Spot, pieces }
+import ./stock { Amounts }
+import ./world { World }
+import ./samples
+
+fn growing_world() -> World {
+  var world = World()
+  world.set_growth(true)
+  world
+}
+
+fn drag(edit world: World, from: Vec2, to: Vec2, tool: Tool = :draw, fills: Bool = true) {
+  var hand = Hand()
+  (hand.tool, hand.fills) = (tool, fills)
+  hand.press(edit world, from)
+  hand.place = to
+  hand.release(edit world)
+}
+
+// Drags along a row through the middle of the dish.
+fn drag_of(edit world: World, length: F32) {
+  drag(edit world, vec2(-length / 2, 0), vec2(length / 2, 0))
+}
+
+fn run(edit world: World, seconds: Int) {
+  for _ in 0..seconds * 60 { world.step() }
+}
+
+fn run_until_divided(edit world: World, times: Int, most_seconds: Int) {
+  end = world.steps + most_seconds * 60
+  while world.dish.record.size < times and world.steps < end { world.step() }
+  expect world.dish.record.size == times
+}
+
+fn cell_in(world: World, id: Int) -> read Cell {
+  world.dish.cells.get(id) else panic("no such cell")
+}
+
+fn patches_of(world: World, id: Int) -> Int { cell_in(world, id).shape.spots.size }
+
+fn all_patches(world: World) -> Int { world.dish.cells.values().sum(one => one.shape.spots.size) }
+
+// What the flasks hold if each of this many patches has had the usual dose.
+fn flasks_after(patches: Int) -> Amounts {
+  Amounts { min_d: 12_000_000 - 1000 * patches, min_e: 10_000_000 - 800 * patches }
+}
+
+fn is_one_piece(spots: [Spot]) -> Bool { pieces(spots.size, Shape(spots).links).count == 1 }
+
+test "daughters stay stubs until growth is on, and then grow into rods and find their middles" {
+  set_time_limit(2m)
+  var world = World()
+  drag_of(edit world, 24)
+  run(edit world, 85)
+  expect (patches_of(world, 2), patches_of(world, 3)) == (222, 235)
+  expect world.dish.flasks == Amounts { min_d: 11_543_000, min_e: 9_634_400 }
+
+  world.set_growth(true)
+  run(edit world, 5)
+  expect (patches_of(world, 2), patches_of(world, 3)) == (322, 335)
+  run(edit world, 15)
+  for id in [2, 3] {
+    expect patches_of(world, id) == 420
+    expect cell_in(world, id).shape.spots.all(spot => spot.y.abs() <= 6)
+  }
+
+  expect world.dish.flasks == flasks_after(840)
+  run(edit world, 40)
+  expect world.dish.record[1..].map(row => row.percent >= 40) == [true, true]
+  expect world.dish.cells.values().map(one => one.generation) == [3, 3, 3, 3]
+}
+
+test "a dab and a short drag each grow into a rod, and divide near the middle within a minute" {
+  (length, patches) = each((F32(0), 145), (F32(16), 353))
+  var world = growing_world()
+  drag_of(edit world, length)
+  run(edit world, 3)
+  expect patches_of(world, 1) == patches
+  run_until_divided(edit world, 1, 57)
+  expect world.dish.record[0].patches == 420 and world.dish.record[0].percent >= 40
+}
+
+type Upset = born | drawn_on | filled | poured_into
+
+test "a cell rests for three seconds after it's born, drawn on, filled or poured into" {
+  var world = growing_world()
+  drag_of(edit world, 24)
+  run_until_divided(edit world, 1, 30)
+  upset = each(Upset.all)
+  if upset != :born { run(edit world, 4) }
+  middle = world.bodies.get(2)?.pose.at else panic("it's gone")
+  match upset {
+    :born => {}
+    :drawn_on => drag(edit world, middle, middle + vec2(0, 3), fills: false)
+    :poured_into => drag(edit world, middle, middle, tool: :pour_min_e)
+    :filled => {
+      world.fill(2, patches_of(world, 2) - 1, usual_dose)
+      world.step()
+    }
+  }
+
+  before = patches_of(world, 2)
+  for _ in 0..178 { world.step() }
+  expect patches_of(world, 2) == before
+  for _ in 0..4 { world.step() }
+  expect patches_of(world, 2) == before + 1
+}
+
+test "a cell doesn't grow without both proteins, nor while its wall is closing" {
+  var world = World()
+  world.fill(world.add(figure.disc(vec2(0, -30), 7), Pose {}), 0, Amounts { min_d: 1000 })
+  drag_of(edit world, 20)
+  while cell_in(world, 2).wall is none and world.steps < 2400 { world.step() }
+  before = all_patches(world)
+  world.set_growth(true)
+  run_until_divided(edit world, 1, 8)
+  expect world.dish.record[0].patches == 405 and all_patches(world) == before
+}
+
+test "growing starts the measuring over, while the trace carries on from the cell's tip" {
+  var world = World()
+  drag_of(edit world, 0)
+  run(edit world, 5)
+  world.set_growth(true)
+  run(edit world, 1)
+  expect cell_in(world, 1).watch is none and world.bodies.get(1)?.rhythm.samples.size == 72
+  run(edit world, 14)
+  body = world.bodies.get(1) else panic("it's gone")
+  tip = figure.point_of(cell_in(world, 1).shape.spots[body.rhythm.tip])
+  expect (tip - body.pose.pivot).length() > 16 and cell_in(world, 1).watch is not none
+}
+
+test "a patch is only grown if both flasks have its whole dose, and a rinse lets it go on" {
+  (left, grown) = each(
+    (Amounts { min_d: 50_000, min_e: 0 }, 0),
+    (Amounts { min_d: 50_000, min_e: 2399 }, 2),
+    (Amounts { min_d: 3000, min_e: 50_000 }, 3),
+    (Amounts { min_d: 999, min_e: 799 }, 0),
+  )
+
+  var world = World()
+  drag_of(edit world, 16)
+  run(edit world, 2)
+  hoard = world.add(figure.disc(vec2(0, -35), 12), Pose {})
+  last = patches_of(world, hoard) - 1
+  flasks = world.dish.flasks
+  world.fill(hoard, last, Amounts {
+    min_d: flasks.min_d - left.min_d,
+    min_e: flasks.min_e - left.min_e,
+  })
+
+  world.set_growth(true)
+  run(edit world, 10)
+  expect patches_of(world, 1) == 353 + grown
+  expect cell_in(world, 1).stock.supplied.min_d == 353_000 + 1000 * grown
+
+  world.rinse(hoard)
+  run(edit world, 4)
+  expect patches_of(world, 1) == 420 and world.dish.flasks == flasks_after(420)
+}
+
+test "a cell whose end is against the side of the dish grows at its other end" {
+  var world = growing_world()
+  side: F32 = each(-1, 1)
+  world.fill(world.add(samples.box(16, 13), Pose { at: vec2(side * 64 - 7.5, 0) }), 0, usual_dose)
+  for _ in 0..15 {
+    run(edit world, 1)
+    expect_apart(world)
+  }
+
+  expect patches_of(world, 1) == 420
+}
+
+// No patch is inside another cell's outline, or beyond the dish's rim. Newborn sisters touch.
+fn expect_apart(world: World) {
+  for id, body in world.bodies {
+    if cell_in(world, id).age < 360 { continue }
+    others = world.bodies.values()
+      .filter(other => other.pose != body.pose and other.may_reach(body.pose.at, body.reach))
+    for spot in cell_in(world, id).shape.spots {
+      place = body.pose.to_dish(figure.point_of(spot))
+      room = world.size / 2 - place.abs()
+      expect min(room.x, room.y) > 1.5 and others.all(other => other.cover_at(place) < 0.5)
+    }
+  }
+}
+
+test "one rod becomes a colony that fills the dish, and a rinse lets a cell grow again" {
+  set_time_limit(10m)
+  var world = growing_world()
+  drag_of(edit world, 24)
+  run(edit world, 2)
+  for _ in 2..240 {
+    before = copy world.dish.record
+    run(edit world, 1)
+    expect world.dish.record[..before.size] == before
+    expect all_patches(world) <= 7500 and world.dish.flasks == flasks_after(all_patches(world))
+    expect_apart(world)
+  }
+
+  rows = copy world.dish.record
+  expect world.dish.cells.size >= 16 and rows.size == world.dish.cells.size - 1
+  expect rows.count(row => row.percent >= 40) * 10 >= rows.size * 9
+  for id, body in world.bodies {
+    expect is_one_piece(cell_in(world, id).shape.spots) and is_one_piece(body.outline.spots())
+  }
+
+  ids = world.dish.cells.keys()
+  stunted = ids.min_by(id => patches_of(world, id)) else panic("there are cells")
+  expect world.growth_of(stunted, none) == :no_room
+  before = patches_of(world, stunted)
+  for id in ids {
+    if id != stunted { world.rinse(id) }
+  }
+
+  run(edit world, 2)
+  expect patches_of(world, stunted) == before + 40 and world.dish.record == rows
+}
