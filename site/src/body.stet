@@ -17,6 +17,9 @@ pub fn Pose.to_dish(self, point: Vec2) -> Vec2 { @at + (point - @pivot).rotate(d
 
 pub fn Pose.to_cell(self, place: Vec2) -> Vec2 { @pivot + (place - @at).rotate(direction(-@angle)) }
 
+// A spot with less cover than this is on a body's edge.
+const rim: F32 = 0.68
+
 // A point on a body's edge, with which it feels its neighbors, and the way in from there.
 pub data Feeler { point: Vec2, inward: Vec2 }
 
@@ -44,7 +47,7 @@ fn Body.of(spots: [Spot], pose: Pose, take rhythm: Rhythm, take courses: List<Li
   (bounds, pivot) = (Bounds.around(spots), figure.middle_of(spots))
   smooth = Outline.of(spots, bounds)
   feelers = spots
-    .filter(spot => smooth.at(spot) < 0.68 and (spot.x + spot.y) % 2 == 0)
+    .filter(spot => has_feeler(spot, smooth))
     .map(spot => feeler_at(figure.point_of(spot), smooth))
   Body {
     pose: Pose { at: pose.to_dish(pivot), angle: pose.angle, pivot },
@@ -73,6 +76,14 @@ pub fn Body.daughter(self, mother: Int, spots: [Spot]) -> Body {
   daughter.mother = mother
   daughter.groove = @groove.inherited(@outline, daughter.outline)
   daughter
+}
+
+// Every other spot of the edge has one, as on a checkerboard. But a diagonal edge may be all of the
+// other color, and then its spots have their own.
+fn has_feeler(spot: Spot, smooth: Outline) -> Bool {
+  if smooth.at(spot) >= rim { return false }
+  (spot.x + spot.y) % 2 == 0
+    or not spot.neighbors().any(other => outline.edge < smooth.at(other) < rim)
 }
 
 fn feeler_at(point: Vec2, smooth: Outline) -> Feeler {

@@ -75,7 +75,7 @@ fn End.course(self, own: [Spot], count: Int) -> List<Spot> {
   var seen = Set.of(own), waiting = List<(F32, Spot)>(), course = List<Spot>()
   var newest = own.list()
   while course.size < count {
-    for spot in newest.flat_map(neighbors_of) {
+    for spot in newest.flat_map(spot => spot.neighbors()) {
       if @reaches(spot) is some(distance) and seen.add(spot) { waiting.push((distance, spot)) }
     }
 
@@ -86,8 +86,4 @@ fn End.course(self, own: [Spot], count: Int) -> List<Spot> {
   }
 
   course
-}
-
-fn neighbors_of(spot: Spot) -> List<Spot> {
-  [(1, 0), (0, 1), (-1, 0), (0, -1)].map(((x, y)) => Spot { x: spot.x + x, y: spot.y + y })
 }

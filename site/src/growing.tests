@@ -72,7 +72,7 @@ test "daughters stay stubs until growth is on, and then grow into rods and find 
   }
 
   expect world.dish.flasks == flasks_after(840)
-  run(edit world, 40)
+  run_until_divided(edit world, 3, 40)
   expect world.dish.record[1..].map(row => row.percent >= 40) == [true, true]
   expect world.dish.cells.values().map(one => one.generation) == [3, 3, 3, 3]
 }
@@ -190,6 +190,19 @@ fn expect_apart(world: World) {
       expect min(room.x, room.y) > 1.5 and others.all(other => other.cover_at(place) < 0.5)
     }
   }
+}
+
+test "a colony of rods that lie on the diagonal doesn't crowd into itself" {
+  set_time_limit(10m)
+  var world = growing_world()
+  reach = shading.direction(0.8) * 12
+  drag(edit world, -reach, reach)
+  for _ in 0..180 {
+    run(edit world, 1)
+    expect_apart(world)
+  }
+
+  expect all_patches(world) == 7500
 }
 
 test "one rod becomes a colony that fills the dish, and a rinse lets a cell grow again" {

@@ -24,3 +24,11 @@ test "a cell that's over the side is brought back in" {
 test "a cell that's alone only drifts a little" {
   expect 0 < (settle([ball_at(20, 10)])[0] - vec2(20, 10)).length() < 3
 }
+
+test "a rod feels along both of its sides, whichever way it was drawn" {
+  along = direction(F32(each(0..12)) * 3.14159 / 12)
+  rod = Body(figure.stroke([along * -12, along * 12], each(6.2, 6.8)), Pose {})
+  for side in [along.perpendicular(), -along.perpendicular()] {
+    expect rod.feelers.count(feeler => (feeler.point - side * 6).length() < 6) >= 3
+  }
+}

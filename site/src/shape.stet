@@ -5,6 +5,10 @@ part proofs/shape
 
 pub data Spot { x: Int, y: Int }
 
+pub fn Spot.neighbors(self) -> List<Spot> {
+  [(1, 0), (0, 1), (-1, 0), (0, -1)].map(((x, y)) => Spot { x: @x + x, y: @y + y })
+}
+
 // Two neighbors, by their positions in a list.
 pub data Link { a: Size, b: Size }
 
