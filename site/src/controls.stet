@@ -116,5 +116,14 @@ pub view Slides() {
       />
       "Fill what I draw with both proteins"
     </label>
+    <label>
+      <input
+        type="checkbox"
+        role="switch"
+        checked={session.cells_grow}
+        on.change={session.set_growth(checked)}
+      />
+      "Cells grow"
+    </label>
   </section>
 }

@@ -71,3 +71,22 @@ test "only the slide that's showing is lit, until it's pressed on" {
   choose(tab, "An empty dish")
   expect lit(tab) == []
 }
+
+test "the growth switch shows the dish's own setting, and flipping it puts out the lit slide" {
+  set_time_limit(2m)
+  tab = open_dish()
+  expect not tab.is_checked("Cells grow")
+  choose(tab, "Colony")
+  expect lit(tab) == ["Colony"] and tab.is_checked("Cells grow")
+  expect tab.is_visible("1 cell in the dish")
+  choose(tab, "Cells grow")
+  expect lit(tab) == [] and not tab.is_checked("Cells grow")
+  choose(tab, "Cells grow")
+  for (label, is_on) in [("Rods", false), ("An empty dish", false), (back, true)] {
+    choose(tab, label)
+    expect tab.is_checked("Cells grow") == is_on
+  }
+
+  choose(tab, "An empty dish")
+  expect tab.is_checked("Cells grow")
+}

@@ -22,7 +22,15 @@ pub data Settings {
 }
 
 // Something that the student did. A point runs from (0, 0) to (1, 1) across the picture.
-pub type Order = press(Vec2) | move(Vec2) | release | leave | show(Slide) | clear | go_back
+pub type Order =
+  | press(Vec2)
+  | move(Vec2)
+  | release
+  | leave
+  | show(Slide)
+  | clear
+  | go_back
+  | set_growth(Bool)
 
 // A dish of the student's that has been put aside, and the cell that the notebook was about.
 pub data Kept { world: World, chosen: Int? }
@@ -81,10 +89,19 @@ pub fn Lab.obey(edit self, order: Order, settings: Settings) {
     }
   }
 
-  // The tour has a slide from when that's chosen, until it's pressed on or replaced.
+  // The switch is the dish's own. Only a slide sets it, and an empty dish takes it over.
+  claim @world.cells_grow == match order {
+    :set_growth(is_on) => is_on
+    :show(slide) => slide == :colony
+    :go_back => old (@kept?.world.cells_grow else @world.cells_grow)
+    else => old @world.cells_grow
+  }
+
+  // The tour has a slide from when that's chosen, until it's pressed on or replaced. Flipping the
+  // switch counts as pressing.
   claim @tour.slide == match order {
     :show(slide) => some(slide)
-    :press(_) | :clear => none
+    :press(_) | :set_growth(_) | :clear => none
     else => if goes_back { none } else { old @tour.slide }
   }
 
@@ -107,6 +124,10 @@ pub fn Lab.obey(edit self, order: Order, settings: Settings) {
       @start_over(none)
     }
     :go_back => @go_back()
+    :set_growth(is_on) => {
+      @tour.begin(none)
+      @world.set_growth(is_on)
+    }
   }
 
   // A quick tap has come and gone before the next step.
@@ -132,7 +153,9 @@ fn Lab.go_back(edit self) {
 }
 
 fn Lab.start_over(edit self, slide: Slide?) {
-  @bring_out(World(), slide)
+  var empty = World()
+  empty.set_growth(@world.cells_grow)
+  @bring_out(empty, slide)
   if slide is some(chosen) { specimens.lay_out(edit @world, chosen) }
 }
 

@@ -14,7 +14,7 @@ fn run(edit lab: Lab, seconds: Int) {
 }
 
 // An empty dish that counts as the last slide, since nothing ever happens in it.
-fn quiet_lab() -> Lab { Lab { tour: Tour { slide: :coil } } }
+fn quiet_lab() -> Lab { Lab { tour: Tour { slide: :colony } } }
 
 test "after a long lull, the picture fades out and the first slide comes round again" {
   var lab = quiet_lab()
@@ -62,17 +62,17 @@ test "a division puts off the next slide" {
 
 test "the slides come in turn" {
   var tour = Tour { slide: :sampler }, seen = List<Slide>()
-  for _ in 0..6 * 60 {
-    if seen.size < 6 and tour.step(50 * 60 + 1) is some(next) {
+  for _ in 0..7 * 60 {
+    if seen.size < 7 and tour.step(50 * 60 + 1) is some(next) {
       seen.push(next)
       tour.begin(next)
     }
   }
 
-  expect seen == [:rods, :spiral, :rings, :starfish, :coil, :sampler]
+  expect seen == [:rods, :spiral, :rings, :starfish, :coil, :colony, :sampler]
 }
 
-type Move = press(Tool, i8, i8) | move(i8, i8) | release | wait(u8)
+type Move = press(Tool, i8, i8) | move(i8, i8) | release | wait(u8) | set_growth(Bool)
 
 // Every molecule is counted a patch at a time, and what the page reads is worked out.
 fn expect_in_order(lab: Lab) {
@@ -108,6 +108,7 @@ test "whatever is done to a cell as it divides, the dish stays in order" (moves:
       }
       :move(x, y) => lab.obey(:move(vec2(F32(x), F32(y)) / 800 + 0.5), settings)
       :release => lab.obey(:release, settings)
+      :set_growth(is_on) => lab.obey(:set_growth(is_on), settings)
       :wait(steps) => for _ in 0..steps { lab.step(settings) }
     }
 
@@ -165,7 +166,7 @@ test "pausing as the picture fades keeps the slide" {
   var lab = quiet_lab()
   while lab.tour.veil < 0.3 { lab.step(Settings {}) }
   for _ in 0..120 { lab.step(Settings { speed: :paused }) }
-  expect lab.tour.slide == :coil and lab.tour.veil == 0
+  expect lab.tour.slide == :colony and lab.tour.veil == 0
 }
 
 test "at whatever moment of the tour it's paused, the world stays just as it was" {
@@ -382,8 +383,7 @@ test "cells that divide in the same step each get a row, which a rinse leaves al
 
 test "a cell rests under a brush that's held on it, so no patch that it grows is filled twice" {
   var lab = Lab {}
-  lab.world.set_growth(true)
-  order(edit lab, [:press(vec2(0.5, 0.5)), :release])
+  order(edit lab, [:set_growth(true), :press(vec2(0.5, 0.5)), :release])
   run(edit lab, 5)
   order(edit lab, [:press(vec2(0.5, 0.5))])
   run(edit lab, 4)
@@ -415,7 +415,7 @@ test "a long rod divides as it always has, and only its smaller daughter grows" 
   )
 
   var lab = Lab {}
-  lab.world.set_growth(true)
+  order(edit lab, [:set_growth(true)])
   draw_long_rod(edit lab, moves)
   while lab.world.last_division is none and lab.world.steps < 2400 { lab.step(Settings {}) }
   [row] = lab.world.dish.record else panic("it didn't divide")
@@ -423,4 +423,82 @@ test "a long rod divides as it always has, and only its smaller daughter grows" 
   expect row.patches == 769 and row.percent == percent
   run(edit lab, 10)
   expect lab.world.dish.cells.values().map(cell => cell.shape.spots.size) == [later.0, later.1]
+}
+
+test "growth is on in Colony alone, and an empty dish leaves the switch as it is" {
+  (slide, was_on) = (each(Slide.all), each(false, true))
+  var lab = Lab {}
+  order(edit lab, [:set_growth(was_on), :clear])
+  expect lab.world.cells_grow == was_on
+  order(edit lab, [:show(slide)])
+  expect lab.world.cells_grow == (slide.label == "Colony")
+}
+
+test "the tour switches growth on for Colony, and off again after it" {
+  var lab = Lab { tour: Tour { slide: :coil } }
+  run(edit lab, 52)
+  expect lab.tour.slide == :colony and lab.world.cells_grow
+  lab.world.rinse(1)
+  run(edit lab, 52)
+  expect lab.tour.slide == :sampler and not lab.world.cells_grow
+}
+
+test "a colony that's put aside comes back with its own switch, record and cells" {
+  set_time_limit(2m)
+  var lab = Lab {}
+  order(edit lab, [:set_growth(true)])
+  draw_rod(edit lab, 0)
+  while lab.world.dish.cells.size < 4 and lab.world.steps < 5400 { lab.step(Settings {}) }
+  left = copy lab.world
+  order(edit lab, [:show(:rods)])
+  run(edit lab, 5)
+  expect not lab.world.cells_grow and lab.world.dish.record == []
+  order(edit lab, [:go_back])
+  expect lab.world == left and left.cells_grow and left.dish.record.size == 3
+}
+
+fn patches_in(lab: Lab) -> Int {
+  lab.world.dish.cells.values().sum(cell => cell.shape.spots.size)
+}
+
+test "Colony has four cells within 90 seconds, and is the student's once growth is switched off" {
+  set_time_limit(2m)
+  var lab = Lab {}
+  order(edit lab, [:show(:colony)])
+  expect lab.world.dish.cells.size == 1
+  run(edit lab, 90)
+  expect lab.world.dish.cells.size >= 4 and lab.tour.slide == :colony
+  order(edit lab, [:set_growth(false)])
+  before = patches_in(lab)
+  run(edit lab, 80)
+  expect lab.tour.slide is none and patches_in(lab) == before
+}
+
+test "nothing grows while it's paused" {
+  var lab = Lab {}
+  order(edit lab, [:set_growth(true), :press(vec2(0.5, 0.5)), :release])
+  run(edit lab, 5)
+  before = patches_in(lab)
+  for _ in 0..120 { lab.step(Settings { speed: :paused }) }
+  expect before > 145 and patches_in(lab) == before
+}
+
+test "whatever the brush does to a growing cell, each patch gets just one dose" (
+  strokes: [(i8, i8, u8); 4],
+) {
+  set_time_limit(2m)
+  var lab = Lab {}
+  order(edit lab, [:set_growth(true), :press(vec2(0.5, 0.5)), :release])
+  run(edit lab, 4)
+  for (x, y, steps) in strokes {
+    order(edit lab, [:press(vec2(0.5, 0.5)), :move(point_of(lab, F32(x) / 32, F32(y) / 32))])
+    for _ in 0..steps { lab.step(Settings {}) }
+    order(edit lab, [:release])
+    for _ in 0..255 - steps { lab.step(Settings {}) }
+  }
+
+  run(edit lab, 1)
+  expect lab.world.dish.flasks.min_d == 12_000_000 - 1000 * patches_in(lab)
+  expect lab.world.dish.flasks.min_e == 10_000_000 - 800 * patches_in(lab)
+  expect_in_order(lab)
 }

@@ -21,6 +21,7 @@ pub var settings = Settings {}
 pub var latest = Notes()
 pub var slide: Slide? = none  // The one that's showing, until it's pressed on.
 pub var has_kept_dish = false
+pub var cells_grow = false  // The switch of the dish in view.
 var orders: List<Order> = []
 
 pub fn send(order: Order) { @orders.push(order) }
@@ -28,6 +29,12 @@ pub fn set_tool(tool: Tool) { @settings.tool = tool }
 pub fn set_speed(speed: Speed) { @settings.speed = speed }
 pub fn show_averages(is_shown: Bool) { @settings.shows_averages = is_shown }
 pub fn set_fills(fills: Bool) { @settings.fills = fills }
+
+// The switch moves at once, and doesn't wait for the loop to report back.
+pub fn set_growth(is_on: Bool) {
+  @cells_grow = is_on
+  send(:set_growth(is_on))
+}
 
 // A browser may take its GPU away, as after a long sleep, and then have none for a while.
 task find_gpu {
@@ -63,6 +70,7 @@ pub fn play(canvas: HTMLCanvasElement) {
     if now >= next_notes {
       @latest = notes.notes_on(lab.world, lab.hand, lab.chosen)
       (@slide, @has_kept_dish) = (lab.tour.slide, lab.kept is not none)
+      @cells_grow = lab.world.cells_grow
       next_notes = now + notes_ms
     }
 

@@ -15,6 +15,7 @@ pub table Slide | label: Str {
   rings         | "Rings"
   starfish      | "Starfish"
   coil          | "Coil"
+  colony        | "Colony"
 }
 
 // A wide cell needs this much MinD to keep a spiral turning.
@@ -49,10 +50,12 @@ pub fn specimens_on(slide: Slide) -> List<Specimen> {
     ]
     :starfish => [Specimen { spots: star(5, 36, 11), at: vec2(0, 3), angle: -0.5 * F32(pi) }]
     :coil => [Specimen { spots: coil(), at: vec2(0, 2) }]
+    :colony => [Specimen { spots: rod(38), at: vec2(0, 0), angle: -0.3 }]
   }
 }
 
 pub fn lay_out(edit world: World, slide: Slide) {
+  world.set_growth(slide == :colony)
   turn: F32 = if world.size.x >= world.size.y { 0 } else { 0.5 * F32(pi) }
   for specimen in specimens_on(slide) {
     pose = Pose { at: specimen.at.rotate(direction(turn)), angle: specimen.angle + turn }
