@@ -30,7 +30,9 @@ h2 { margin: 0; font-size: 0.9rem; font-weight: 600; }
 
 .bench { grid-area: bench; display: grid; grid-template: minmax(0, 1fr) auto auto auto / minmax(0, 1fr); padding: 0.5rem 0.5rem 0.8rem; }
 canvas { grid-area: 1 / 1; width: 100%; height: 100%; touch-action: none; cursor: crosshair; }
-#dish-keys { grid-area: 1 / 1; place-self: start center; margin: 1.2rem; padding: 0.3rem 0.8rem; border-radius: 1rem; background: var(--bench); pointer-events: none; }
+.numbers { grid-area: 1 / 1; position: relative; contain: strict; pointer-events: none; user-select: none; }
+.numbers span { position: absolute; translate: -50% -50%; padding: 0 0.3em; border-radius: 1em; font-size: 0.78rem; font-weight: 600; line-height: 1.25; color: white; background: rgb(6 9 17 / 0.6); }
+#dish-keys { z-index: 1; grid-area: 1 / 1; place-self: start center; margin: 1.2rem; padding: 0.3rem 0.8rem; border-radius: 1rem; background: var(--bench); pointer-events: none; }
 canvas:not(:focus-visible) + #dish-keys { visibility: hidden; }
 .key { display: flex; flex-wrap: wrap; justify-content: center; align-items: center; gap: 0 0.5rem; font-size: 0.78rem; line-height: 1.3; }
 .key.unused { visibility: hidden; }

@@ -139,6 +139,20 @@ view Dish() {
     }
   ></canvas>
   <p id="dish-keys">"The arrow keys move the tool. Hold Space to use it."</p>
+  if session.has_gpu == true { <Numbers/> }
+}
+
+view Numbers() {
+  <div
+    class="numbers"
+    role="group"
+    aria-label="The cells' numbers"
+    style.opacity={1 - session.veil}
+  >
+    for label in session.numbers {
+      <span style.left="{label.at.x * 100}%" style.top="{label.at.y * 100}%">"{label.id}"</span>
+    }
+  </div>
 }
 
 fn heading_of(key: Str) -> Vec2? {

@@ -323,3 +323,24 @@ test "a pipette that's held by a key lets go when the focus leaves the dish" {
   wait(1s)
   expect tab.texts(css(".flasks .tally")) == flasks and flasks[1] != "MinE 10,000,000"
 }
+
+test "each cell's number is shown on it, and doesn't get in the way of a tool" {
+  set_time_limit(3m)
+  numbers = css(".numbers span")
+  tab = open_empty_dish()
+  expect tab.count(numbers) == 0
+  draw_rod(tab, -30.0, 20.0)
+  expect tab.texts(numbers) == ["1"]
+  tab.click("Fast")
+  wait(9s)
+  expect tab.texts(numbers) == ["2", "3"]
+
+  // Pointing at a number turns the notebook to its cell.
+  dish = tab.bounding_box(eyes.canvas)
+  for (k, lineage) in [(1, "235 patches"), (0, "222 patches")] {
+    box = tab.bounding_boxes(numbers)[k]
+    tab.point_at(eyes.canvas, box.x + box.width / 2.0 - dish.x, box.y + box.height / 2.0 - dish.y)
+    wait(140ms)
+    expect tab.texts(css(".lineage")) == ["{lineage}, generation 2, from cell 1"]
+  }
+}

@@ -3,6 +3,7 @@
 import shading { Vec2, direction, vec2 }
 import ./cell { grown_size }
 import ./course
+import ./cuts { smallest_mother }
 import ./figure
 import ./groove { Groove }
 import ./outline { Bounds, Outline }
@@ -32,6 +33,7 @@ pub data Body {
   area: F32,
   rhythm: Rhythm,
   courses: List<List<Spot>>,  // The spots that each end has yet to grow into.
+  label: Vec2 = Vec2.zero(),  // Where its number is shown, in its own lattice.
   mother: Int? = none,        // The cell that it parted from, until it's drawn on.
   groove: Groove = Groove {},
   velocity: Vec2 = Vec2.zero(),  // In patches for each step.
@@ -40,7 +42,22 @@ pub data Body {
 
 // The spots stay where `pose` puts them, but the body turns about their middle.
 pub fn Body.new(spots: [Spot], pose: Pose) -> Body {
-  Body.of(spots, pose, Rhythm(spots), course.courses_of(spots, grown_size - spots.size))
+  var body = Body.of(spots, pose, Rhythm(spots), course.courses_of(spots, grown_size - spots.size))
+  body.label = body.place_for_label(spots)
+  body
+}
+
+// It's well inside the cell, even a ring or a coil. In a cell that may divide, it's halfway to a
+// tip, where it won't hide the wall.
+fn Body.place_for_label(self, spots: [Spot]) -> Vec2 {
+  tip = figure.point_of(spots[@rhythm.tip])
+  aim = if spots.size < smallest_mother { @pose.pivot } else { @pose.pivot.mix(tip, 0.5) }
+  deepest = spots.map(spot => @outline.at(spot)).max() else panic("a cell has spots")
+  spots
+      .filter(spot => @outline.at(spot) >= deepest * 0.98)
+      .map(figure.point_of)
+      .min_by(point => (point - aim).length())
+    else panic("the deepest spot is left")
 }
 
 fn Body.of(spots: [Spot], pose: Pose, take rhythm: Rhythm, take courses: List<List<Spot>>) -> Body {
@@ -67,7 +84,7 @@ pub fn Body.lengthen(edit self, spots: [Spot]) {
   for edit ahead in @courses { ahead.retain(spot => spot != spots.last()) }
 
   grown = Body.of(spots, @pose, @rhythm, @courses)
-  self = Body { ..grown, mother: @mother, velocity: @velocity, spin: @spin }
+  self = Body { ..grown, label: @label, mother: @mother, velocity: @velocity, spin: @spin }
 }
 
 // The body of a daughter, who starts out just where her spots were.

@@ -8,6 +8,7 @@ import ./hand { Hand, Tool }
 import ./shape { Shape, Spot, pieces }
 import ./stock { Amounts }
 import ./world { World }
+import ./notes
 import ./samples
 
 fn growing_world() -> World {
@@ -52,6 +53,10 @@ fn flasks_after(patches: Int) -> Amounts {
   Amounts { min_d: 12_000_000 - 1000 * patches, min_e: 10_000_000 - 800 * patches }
 }
 
+fn words_on(world: World, id: Int) -> Text {
+  notes.notes_on(world, Hand(), id).chosen?.sentence() else panic("it has no notes")
+}
+
 fn is_one_piece(spots: [Spot]) -> Bool { pieces(spots.size, Shape(spots).links).count == 1 }
 
 test "daughters stay stubs until growth is on, and then grow into rods and find their middles" {
@@ -61,10 +66,16 @@ test "daughters stay stubs until growth is on, and then grow into rods and find 
   run(edit world, 85)
   expect (patches_of(world, 2), patches_of(world, 3)) == (222, 235)
   expect world.dish.flasks == Amounts { min_d: 11_543_000, min_e: 9_634_400 }
+  expect words_on(world, 2)
+    == "It's too small to divide. Switch on “Cells grow”, or draw on it to add more."
 
   world.set_growth(true)
   run(edit world, 5)
   expect (patches_of(world, 2), patches_of(world, 3)) == (322, 335)
+  for id in [2, 3] {
+    expect words_on(world, id) == "Growing. It's measured once it stops."
+  }
+
   run(edit world, 15)
   for id in [2, 3] {
     expect patches_of(world, id) == 420
@@ -108,7 +119,7 @@ test "a cell rests for three seconds after it's born, drawn on, filled or poured
 
   before = patches_of(world, 2)
   for _ in 0..178 { world.step() }
-  expect patches_of(world, 2) == before
+  expect patches_of(world, 2) == before and words_on(world, 2) == "Resting, before it grows."
   for _ in 0..4 { world.step() }
   expect patches_of(world, 2) == before + 1
 }
@@ -138,11 +149,11 @@ test "growing starts the measuring over, while the trace carries on from the cel
 }
 
 test "a patch is only grown if both flasks have its whole dose, and a rinse lets it go on" {
-  (left, grown) = each(
-    (Amounts { min_d: 50_000, min_e: 0 }, 0),
-    (Amounts { min_d: 50_000, min_e: 2399 }, 2),
-    (Amounts { min_d: 3000, min_e: 50_000 }, 3),
-    (Amounts { min_d: 999, min_e: 799 }, 0),
+  (left, grown, short) = each(
+    (Amounts { min_d: 50_000, min_e: 0 }, 0, "the MinE flask is"),
+    (Amounts { min_d: 50_000, min_e: 2399 }, 2, "the MinE flask is"),
+    (Amounts { min_d: 3000, min_e: 50_000 }, 3, "the MinD flask is"),
+    (Amounts { min_d: 999, min_e: 799 }, 0, "both flasks are"),
   )
 
   var world = World()
@@ -160,10 +171,28 @@ test "a patch is only grown if both flasks have its whole dose, and a rinse lets
   run(edit world, 10)
   expect patches_of(world, 1) == 353 + grown
   expect cell_in(world, 1).stock.supplied.min_d == 353_000 + 1000 * grown
+  expect words_on(world, 1)
+    .starts_with("It can't grow, because {short} short. Rinsing a cell refills")
 
   world.rinse(hoard)
   run(edit world, 4)
   expect patches_of(world, 1) == 420 and world.dish.flasks == flasks_after(420)
+}
+
+test "a cell that has stopped short is measured, says both things, and divides as it would have" {
+  var world = World()
+  drag_of(edit world, 20)
+  run(edit world, 2)
+  hoard = world.add(figure.disc(vec2(0, -35), 12), Pose {})
+  world.fill(hoard, 0, Amounts { min_e: 10_000_000 })
+  var plain = copy world
+  world.set_growth(true)
+  run(edit world, 3)
+  expect words_on(world, 1)
+    == "It can't grow, because the MinE flask is short. Measuring where the waves go."
+  run(edit world, 22)
+  run(edit plain, 25)
+  expect world.dish.record.size == 1 and world.dish == plain.dish
 }
 
 test "a cell whose end is against the side of the dish grows at its other end" {
@@ -227,7 +256,8 @@ test "one rod becomes a colony that fills the dish, and a rinse lets a cell grow
 
   ids = world.dish.cells.keys()
   stunted = ids.min_by(id => patches_of(world, id)) else panic("there are cells")
-  expect world.growth_of(stunted, none) == :no_room
+  expect words_on(world, stunted) == "It has no room to grow. Rinsing another cell makes some."
+  expect ids.all(id => words_on(world, id).contains("no room") == (patches_of(world, id) < 420))
   before = patches_of(world, stunted)
   for id in ids {
     if id != stunted { world.rinse(id) }

@@ -10,7 +10,7 @@ pub view CellPage(cell: CellNotes?) {
     if cell is some(chosen) {
       <h2>"Cell {chosen.id}" <small>" Point at another to read it"</small></h2>
       <p class="lineage muted">{chosen.lineage()}</p>
-      <p class="status-line">{chosen.status.sentence()}</p>
+      <p class="status-line">{chosen.sentence()}</p>
       if chosen.stalemate is some(stalemate) { <p class="stalemate">{stalemate.advice()}</p> }
       if chosen.status != :uncuttable { <Bars bars={chosen.bars}/> }
       <Pulse samples={chosen.samples} beat={chosen.beat}/>

@@ -146,3 +146,30 @@ test "the hint says when a pipette's own flask is empty, until a rinse refills i
   tab.click("Pour {empty.label}")
   expect tab.has_text(role(:status), "Hold over a cell to pour in {empty.label}")
 }
+
+test "the notebook says why a short cell doesn't grow, and then that it does" {
+  set_time_limit(4m)
+  tab = open_empty_dish()
+  point_at(tab, -8.0, 0.0)
+  tab.pointer_down()
+  point_at(tab, 8.0, 0.0)
+  tab.pointer_up()
+  wait(2s)
+  expect tab.has_text(css(".status-line"), "Switch on “Cells grow”")
+  tab.click("Fill what I draw with both proteins")
+  empty_flask(tab, :min_e)
+  tab.click("Cells grow")
+  point_at(tab, 0.0, 0.0)
+  wait(10s)
+  expect tab.texts(css(".lineage, .status-line")) == [
+    "353 patches, generation 1, with no mother",
+    "It can't grow, because the MinE flask is short. Rinsing a cell refills it.",
+  ]
+
+  expect numbers_in(tab.texts(cell_tallies)[0])[0] == 353_000
+  tab.click("Rinse")
+  hold(tab, 0.0, -35.0, 140ms)
+  wait(1s)
+  expect tab.texts(css(".status-line")) == ["Growing. It's measured once it stops."]
+  expect 370 <= numbers_in(tab.texts(css(".lineage"))[0])[0] <= 380
+}

@@ -7,7 +7,7 @@ import ./record
 import ./rhythm { Rhythm, Sample, most_samples }
 import ./stock { Amounts, Census }
 import ./watch { Watch, warm_up }
-import ./world { Division, World, steps_a_second, ticks_a_step }
+import ./world { Division, Growth, World, steps_a_second, ticks_a_step }
 
 // A protein is too scarce under this percentage of the usual dose.
 const scarce_percent = 60
@@ -28,6 +28,10 @@ pub type Notes {
   claim if @chosen is some(page) {
     every protein: Protein { not page.says_to_pour(protein) or @flasks.of(protein) > 0 }
   }
+  // When it blames the flasks for a cell that can't grow, it names just those that are short.
+  claim if @chosen?.progress is some(:short_of(named)) {
+    named.has(:min_d) == (@flasks.min_d < 1000) and named.has(:min_e) == (@flasks.min_e < 800)
+  }
 
 pub fn Notes.new() -> Notes { Notes {} }
 
@@ -38,6 +42,7 @@ pub data CellNotes {
   generation: Int,
   mother: Int?,
   status: Status,
+  progress: Progress?,
   stalemate: Stalemate?,
   counts: List<Count>,
   bars: List<Bar>,
@@ -74,6 +79,9 @@ pub type Status =
   | holding(percent: Int)
   | dividing
 
+// What there is to say about a cell's growing.
+pub type Progress = switched_off | resting | growing | no_room | short_of(flasks: List<Protein>)
+
 pub fn notes_on(world: World, hand: Hand, chosen: Int?) -> Notes {
   Notes {
     cell_count: world.dish.cells.size,
@@ -90,12 +98,14 @@ fn notes_on_cell(world: World, hand: Hand, id: Int) -> CellNotes? {
   due = Protein.all.filter(protein => world.will_fill(id, protein) or hand.will_fill(world, id))
   counts = Protein.all.map(protein => count_of(cell, protein))
   beat = beat_of(pulse, counts)
+  status = status_of(cell, world.dish.flasks, due)
   CellNotes {
     id,
     patches: cell.shape.spots.size,
     generation: cell.generation,
     mother: record.mother_of(id, world.dish.record),
-    status: status_of(cell, world.dish.flasks, due),
+    status,
+    progress: progress_of(cell, status, world.growth_of(id, hand.drawn_on())),
     stalemate: stalemate_of(cell, beat, world.dish.flasks),
     counts,
     bars: if cell.watch is some(watch) { bars_of(watch) } else { [] },
@@ -131,6 +141,19 @@ fn status_of(cell: Cell, flasks: Amounts, due: [Protein]) -> Status {
   if watch.readings <= warm_up { return :measuring }
   percent = percent_of(lowest.average, watch)
   if lowest.low_for == 0 { :no_clear_low(percent) } else { :holding(percent) }
+}
+
+fn progress_of(cell: Cell, status: Status, growth: Growth?) -> Progress? {
+  match growth {
+    none => if status == :uncuttable and cell.is_young() { :switched_off } else { none }
+    some(:resting) => :resting
+    some(:growing(_)) => :growing
+    some(:short_of(flasks)) => :short_of(flasks)
+
+    // A cell that's pushing for room is blocked between one patch and the next. It has only stopped
+    // once it has settled, or the words would flicker.
+    some(:no_room) => if cell.has_lengthened and status == :settling { :growing } else { :no_room }
+  }
 }
 
 fn lack_of(cell: Cell, flasks: Amounts, due: [Protein]) -> Lack {
@@ -176,6 +199,27 @@ fn percent_of(average: Int, watch: Watch) -> Int {
 pub fn CellNotes.lineage(self) -> Text {
   origin = if @mother is some(mother) { "from cell {mother}" } else { "with no mother" }
   "{@patches.with_commas()} patches, generation {@generation}, {origin}"
+}
+
+pub fn CellNotes.sentence(self) -> Text {
+  (hindrance, remedy) = match @progress else return @status.sentence() {
+    :switched_off =>
+      return "It's too small to divide. Switch on “Cells grow”, or draw on it to add more."
+    :resting => return "Resting, before it grows."
+    :growing => return "Growing. It's measured once it stops."
+    :no_room => ("It has no room to grow.", "Rinsing another cell makes some.")
+    :short_of([one]) =>
+      ("It can't grow, because the {one.label} flask is short.", "Rinsing a cell refills it.")
+    :short_of(_) =>
+      ("It can't grow, because both flasks are short.", "Rinsing a cell refills them.")
+  }
+
+  // One that's large enough is measured meanwhile, and may divide.
+  if @status is :settling | :uncuttable {
+    "{hindrance} {remedy}"
+  } else {
+    "{hindrance} {@status.sentence()}"
+  }
 }
 
 pub fn Status.sentence(self) -> Text {

@@ -338,3 +338,16 @@ test "that advice only says to pour from a flask that has some" {
   expect told_to_pour(words) == Protein.all.filter(protein => not empty.has(protein))
   expect words.lower_ascii().contains("drawing on it") and words.contains("can last")
 }
+
+test "the switch is only suggested for a cell with no cuts that would grow" {
+  (length, status, is_suggested) = each(
+    (F32(16), Status.uncuttable, true),
+    (F32(20), Status.measuring, false),
+    (F32(24), Status.uncuttable, false),
+  )
+
+  var world = with_rod(length)
+  run(edit world, 2)
+  cell = world.dish.cells.get(1) else panic("it's gone")
+  expect (progress_of(cell, status, none) == :switched_off) == is_suggested
+}

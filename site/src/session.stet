@@ -5,6 +5,7 @@ import gpu
 import graphics
 import ./hand { Tool }
 import ./lab { Lab, Order, Settings, Speed }
+import ./labels { Label }
 import ./notes { Notes }
 import ./picture
 import ./specimens { Slide }
@@ -22,6 +23,8 @@ pub var latest = Notes()
 pub var slide: Slide? = none  // The one that's showing, until it's pressed on.
 pub var has_kept_dish = false
 pub var cells_grow = false  // The switch of the dish in view.
+pub var numbers: List<Label> = []
+pub var veil: F32 = 0  // How far the picture has faded.
 var orders: List<Order> = []
 
 pub fn send(order: Order) { @orders.push(order) }
@@ -74,6 +77,8 @@ pub fn play(canvas: HTMLCanvasElement) {
       next_notes = now + notes_ms
     }
 
+    // The numbers move with the picture, so they're set for every frame.
+    (@numbers, @veil) = (labels.labels_on(lab.world), lab.tour.veil)
     if @has_gpu == true { picture.draw(lab, canvas) }
   }
 }
