@@ -66,6 +66,15 @@ figcaption { margin-top: 0.15rem; text-align: start; }
 .gauge div { height: 100%; background: currentColor; }
 .flasks { display: grid; grid-template-columns: 1fr 1fr; gap: 1rem; }
 
+/* The record fills what's left of the column, and its seven columns are squeezed to fit. */
+aside:has(.record) { display: flex; flex-direction: column; }
+aside .record { flex: 1; display: flex; flex-direction: column; }
+.record header { display: flex; justify-content: space-between; align-items: center; }
+.record .rows { flex: 1 0 9rem; contain: size; margin: 0; padding: 0; }
+.record table { table-layout: auto; width: 100%; min-width: 0; }
+.record :is(th, td) { width: auto; height: auto; padding: 0.2rem 0.15rem; font-size: 0.72rem; line-height: 1.25; background: var(--bench); }
+.record th, .record th * { white-space: normal; font-size: 0.72rem; }
+
 @media (max-width: 50rem) {
   .lab { grid-template: "header" "bench" "notes" / minmax(0, 1fr); height: auto; }
   .lab > header { padding: 0.8rem 1rem 0.2rem; }

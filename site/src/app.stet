@@ -4,6 +4,7 @@ import shading { Vec2, vec2 }
 import widgets/shortcuts
 import widgets/tooltips
 import ./controls { Slides, Toolbar }
+import ./divisions { RecordPage }
 import ./lab { Order }
 import ./notebook { CellPage, DishPage }
 import ./session
@@ -46,8 +47,12 @@ view Page() {
     </div>
     <aside>
       <Slides/>
-      <CellPage cell={session.latest.chosen}/>
-      <DishPage notes={session.latest}/>
+      if session.shows_record {
+        <RecordPage rows={session.latest.record}/>
+      } else {
+        <CellPage cell={session.latest.chosen}/>
+        <DishPage notes={session.latest}/>
+      }
     </aside>
     <tooltips.Tooltips/>
   </main>

@@ -74,6 +74,11 @@ pub view Toolbar() {
         </button>
       }
     </div>
+    <div class="segmented">
+      <button aria-pressed={session.shows_record} on.click={session.toggle_record()}>
+        "Divisions"
+      </button>
+    </div>
   </div>
 }
 

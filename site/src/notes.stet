@@ -3,7 +3,7 @@ import ./cell { Cell, reading_interval }
 import ./dish
 import ./hand { Hand }
 import ./patch { Protein }
-import ./record
+import ./record { Row }
 import ./rhythm { Rhythm, Sample, most_samples }
 import ./stock { Amounts, Census }
 import ./watch { Watch, warm_up }
@@ -22,6 +22,7 @@ pub type Notes {
   pub readonly flasks: Amounts = dish.whole_stock,
   pub readonly is_full: Bool = false,
   pub readonly last_division: Division? = none,
+  pub readonly record: List<Row> = [],
   pub readonly chosen: CellNotes? = none,
 }
   // The notebook never says to pour from an empty flask.
@@ -88,6 +89,7 @@ pub fn notes_on(world: World, hand: Hand, chosen: Int?) -> Notes {
     flasks: world.dish.flasks,
     is_full: world.is_full(),
     last_division: world.last_division,
+    record: world.dish.record,
     chosen: if chosen is some(id) { notes_on_cell(world, hand, id) } else { none },
   }
 }

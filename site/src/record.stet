@@ -1,4 +1,9 @@
 // The record of a dish's divisions.
+import csv
+import fields
+
+// A division is near the middle if the smaller daughter gets at least this percentage.
+pub const near_percent = 40
 
 // One division. `seconds` is the dish's time, and `age` the mother's. `first` and `second` are the
 // daughters' numbers, and `percent` is the smaller one's share of the patches.
@@ -13,6 +18,30 @@ pub data Row {
   second: Int,
   second_patches: Int,
   percent: Int,
+}
+
+pub Row is csv.Csv
+pub Row is fields.Fields
+
+pub fn Row.is_near_middle(self) -> Bool { @percent >= near_percent }
+
+pub fn summary_of(rows: [Row]) -> Text {
+  if rows.is_empty() { return "No cell has divided in this dish yet." }
+  near = rows.count(row => row.is_near_middle())
+  verb = if near == 1 { "was" } else { "were" }
+  count = rows.size.with_noun("division", "divisions")
+  "{count} so far. {near} of {rows.size} {verb} near the middle, which is {near_percent}% or more."
+}
+
+// The header has the names of a Row's fields.
+pub fn csv_of(rows: [Row]) -> Text {
+  var out = csv.Writer.for_people(',', line_ending: :lf)
+  out.write_header<Row>()
+  for row in rows {
+    out.write_record(row) catch _ { panic("a row has only numbers") }
+  }
+
+  out.take_text()
 }
 
 // The cell that this one parted from, or none if it was drawn or came with a slide.

@@ -23,6 +23,7 @@ pub var latest = Notes()
 pub var slide: Slide? = none  // The one that's showing, until it's pressed on.
 pub var has_kept_dish = false
 pub var cells_grow = false  // The switch of the dish in view.
+pub var shows_record = false
 pub var numbers: List<Label> = []
 pub var veil: F32 = 0  // How far the picture has faded.
 var orders: List<Order> = []
@@ -32,6 +33,7 @@ pub fn set_tool(tool: Tool) { @settings.tool = tool }
 pub fn set_speed(speed: Speed) { @settings.speed = speed }
 pub fn show_averages(is_shown: Bool) { @settings.shows_averages = is_shown }
 pub fn set_fills(fills: Bool) { @settings.fills = fills }
+pub fn toggle_record() { @shows_record = not @shows_record }
 
 // The switch moves at once, and doesn't wait for the loop to report back.
 pub fn set_growth(is_on: Bool) {

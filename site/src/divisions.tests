@@ -1,0 +1,56 @@
+import test_tabs { BrowserTab, css, wait }
+import ./eyes { draw_rod, open_dish, open_empty_dish }
+
+with test_tabs
+
+const header =
+  "seconds,mother,generation,age,patches,first,first_patches,second,second_patches,percent\n"
+
+fn choose(tab: BrowserTab, label: Str) {
+  tab.click(label)
+  wait(140ms)
+}
+
+fn saved(tab: BrowserTab) -> Text {
+  choose(tab, "Save as CSV")
+  file = tab.downloads().last() else panic("nothing was saved")
+  expect file.name == "divisions.csv"
+  file.text()
+}
+
+fn summary(tab: BrowserTab) -> Text { tab.texts(css(".record .summary")).join("") }
+
+test "a rod's division comes into the open record, and goes with its dish" {
+  set_time_limit(4m)
+  tab = open_empty_dish()
+  choose(tab, "Divisions")
+  expect summary(tab) == "No cell has divided in this dish yet." and saved(tab) == header
+  draw_rod(tab, 0.0, 0.0)
+  tab.click("Fast")
+  wait(9s)
+  expect summary(tab) == "1 division so far. 1 of 1 was near the middle, which is 40% or more."
+  expect tab.texts(css(".record td")) == ["20", "1", "1", "20", "457", "2 (222) 3 (235)", "48%"]
+  file = saved(tab)
+  expect file == header + "20,1,1,20,457,2,222,3,235,48\n"
+
+  choose(tab, "Rods")
+  expect tab.count(css(".record td")) == 0 and saved(tab) == header
+  choose(tab, "Back to my dish")
+  expect saved(tab) == file and tab.count(css(".lineage")) == 0
+  choose(tab, "Divisions")
+  expect tab.count(css(".record")) == 0 and tab.count(css(".lineage")) == 1
+}
+
+test "the rows are newest first on the page, and oldest first in the file" {
+  set_time_limit(4m)
+  tab = open_dish()
+  for label in ["Rods", "Fast", "Divisions"] { tab.click(label) }
+  wait(8s)
+  expect tab.texts(css(".record td:nth-child(2)")) == ["5", "4", "2"]
+  expect summary(tab) == "3 divisions so far. 2 of 3 were near the middle, which is 40% or more."
+  expect saved(tab).lines()[1..] == [
+    "19,2,1,19,423,7,205,8,218,48",
+    "20,4,1,20,457,9,222,10,235,48",
+    "21,5,1,21,849,11,210,12,639,24",
+  ]
+}
