@@ -74,6 +74,13 @@ aside .record { flex: 1; display: flex; flex-direction: column; }
 .record table { table-layout: auto; width: 100%; min-width: 0; }
 .record :is(th, td) { width: auto; height: auto; padding: 0.2rem 0.15rem; font-size: 0.72rem; line-height: 1.25; background: var(--bench); }
 .record th, .record th * { white-space: normal; font-size: 0.72rem; }
+.chart { flex: none; width: 100%; max-height: 9.5rem; }
+.chart text { font-size: 11px; fill: var(--muted-foreground); }
+.chart .axis { fill: var(--foreground); }
+.chart line { stroke: #2a3650; }
+.chart rect { fill: var(--wall); opacity: 0.1; }
+.chart circle { fill: #8fb4ff; opacity: 0.8; }
+.chart .near { fill: var(--wall); }
 
 @media (max-width: 50rem) {
   .lab { grid-template: "header" "bench" "notes" / minmax(0, 1fr); height: auto; }

@@ -2,6 +2,7 @@
 import browser
 import icons { Icon }
 import extra/data_table { column }
+import ./chart { Chart }
 import ./record { Row }
 
 pub view RecordPage(rows: List<Row>) {
@@ -14,6 +15,7 @@ pub view RecordPage(rows: List<Row>) {
       </button>
     </header>
     <p class="summary">{record.summary_of(rows)}</p>
+    <Chart rows={rows}/>
     if not rows.is_empty() { <Rows rows={rows}/> }
   </section>
 }

@@ -1,4 +1,4 @@
-import test_tabs { BrowserTab, css, wait }
+import test_tabs { BoundingBox, BrowserTab, css, wait }
 import ./eyes { draw_rod, open_dish, open_empty_dish }
 
 with test_tabs
@@ -20,6 +20,28 @@ fn saved(tab: BrowserTab) -> Text {
 
 fn summary(tab: BrowserTab) -> Text { tab.texts(css(".record .summary")).join("") }
 
+fn figure_in(text: Str) -> F64 {
+  text.replace(",", "").replace("%", "").to_float() else panic("no figure")
+}
+
+// Reads each point's patches and percentage off the chart, by its outermost lines and their labels.
+fn points(tab: BrowserTab) -> List<(Int, Int)> {
+  (patches, percents) = (
+    tab.texts(css(".chart .patches")).map(figure_in),
+    tab.texts(css(".chart .percent")).map(figure_in),
+  )
+  lines = tab.bounding_boxes(css(".chart line")).map(middle_of)
+  [(_, low), _, _, (_, high), (first, _), _, _, _, (last, _)] =
+    lines else panic("a line is missing")
+  tab.bounding_boxes(css(".chart circle")).map(middle_of).map(((x, y)) => {
+    across = patches[0] + (patches[4] - patches[0]) * (x - first) / (last - first)
+    up = percents[0] + (percents[3] - percents[0]) * (y - low) / (high - low)
+    (across.round().to_int_clamped(), up.round().to_int_clamped())
+  })
+}
+
+fn middle_of(box: BoundingBox) -> (F64, F64) { (box.x + box.width / 2.0, box.y + box.height / 2.0) }
+
 test "a rod's division comes into the open record, and goes with its dish" {
   set_time_limit(4m)
   tab = open_empty_dish()
@@ -30,11 +52,12 @@ test "a rod's division comes into the open record, and goes with its dish" {
   wait(9s)
   expect summary(tab) == "1 division so far. 1 of 1 was near the middle, which is 40% or more."
   expect tab.texts(css(".record td")) == ["20", "1", "1", "20", "457", "2 (222) 3 (235)", "48%"]
+  expect points(tab) == [(457, 48)]
   file = saved(tab)
   expect file == header + "20,1,1,20,457,2,222,3,235,48\n"
 
   choose(tab, "Rods")
-  expect tab.count(css(".record td")) == 0 and saved(tab) == header
+  expect tab.count(css(".record td, .chart circle")) == 0 and saved(tab) == header
   choose(tab, "Back to my dish")
   expect saved(tab) == file and tab.count(css(".lineage")) == 0
   choose(tab, "Divisions")
@@ -48,6 +71,9 @@ test "the rows are newest first on the page, and oldest first in the file" {
   wait(8s)
   expect tab.texts(css(".record td:nth-child(2)")) == ["5", "4", "2"]
   expect summary(tab) == "3 divisions so far. 2 of 3 were near the middle, which is 40% or more."
+  expect points(tab) == [(423, 48), (457, 48), (849, 24)]
+  expect tab.count(css(".chart circle.near")) == 2
+  expect tab.texts(css(".chart .axis")) == ["Smaller daughter", "Mother's patches"]
   expect saved(tab).lines()[1..] == [
     "19,2,1,19,423,7,205,8,218,48",
     "20,4,1,20,457,9,222,10,235,48",
