@@ -85,8 +85,25 @@ aside .record { flex: 1; display: flex; flex-direction: column; }
 @media (max-width: 50rem) {
   .lab { grid-template: "header" "bench" "notes" / minmax(0, 1fr); height: auto; }
   .lab > header { padding: 0.8rem 1rem 0.2rem; }
-  .bench { height: max(24rem, 100dvh - 7.5rem); }
+  .bench { --scale: 1; grid-template-rows: calc(max(14rem, 100dvh - 19.25rem) * var(--scale)) auto auto auto; }
+  canvas, .numbers { width: calc(100% * var(--scale)); justify-self: center; }
   .hint { min-height: 3em; }
   .toolbar button { padding-inline: 0.55rem; }
   aside { padding: 0 1rem; }
+
+  /* The open record scrolls under a smaller dish. That keeps its proportions, or it would push its
+     cells about. */
+  .lab:has(.record) { grid-template: "bench" auto "notes" minmax(0, 1fr) / minmax(0, 1fr); height: 100dvh; }
+  .lab:has(.record) :is(.lab > header, .key.unused) { display: none; }
+  .lab:has(.record) .bench { --scale: 0.6; padding-bottom: 0.4rem; }
+  .lab:has(.record) .hint { min-height: 0; margin-bottom: 0.3rem; font-size: 0.78rem; }
+  .lab:has(.record) .numbers span { padding: 0 0.15em; font-size: 0.66rem; }
+  aside .record { order: -1; flex: 1 0 100%; gap: 0.3rem; padding: 0.4rem 0; box-sizing: border-box; }
+  .record .summary { font-size: 0.78rem; line-height: 1.3; }
+  .chart { max-height: clamp(7.5rem, 19dvh, 9.5rem); }
+}
+
+@media (max-width: 24.25rem) {
+  .toolbar { column-gap: 0.4rem; }
+  .toolbar button { padding-inline: 0.35rem; gap: 0.2rem; font-size: 0.78rem; }
 }

@@ -80,3 +80,39 @@ test "the rows are newest first on the page, and oldest first in the file" {
     "21,5,1,21,849,11,210,12,639,24",
   ]
 }
+
+fn is_within(box: BoundingBox, width: Int, height: Int) -> Bool {
+  box.x >= 0.0
+    and box.y >= 0.0
+    and box.x + box.width <= F64(width)
+    and box.y + box.height <= F64(height)
+}
+
+test "on a phone the dish, the chart and the rows are in view together, and nothing runs off" {
+  set_time_limit(4m)
+  tab = open_dish()
+  tab.resize(390, 800)
+  for label in ["Colony", "Fast"] { tab.click(label) }
+  wait(19s)
+  for (width, height) in [(390, 800), (375, 667), (320, 568)] {
+    tab.resize(width, height)
+    closed = tab.bounding_box(eyes.canvas)
+    choose(tab, "Divisions")
+    dish = tab.bounding_box(eyes.canvas)
+    expect tab.count(css(".chart circle")) == 3 and dish.height >= 150.0
+
+    // A dish of other proportions would push its cells about.
+    expect (dish.width / dish.height - closed.width / closed.height).abs() < 0.005
+    shown = tab.bounding_boxes(css("canvas, .toolbar, .chart"))
+      + tab.bounding_boxes(css(".record td"))[..7]
+    expect shown.all(box => is_within(box, width, height))
+    expect not shown[1..].any(box => box.overlaps(dish))
+    expect tab.bounding_boxes(css(".toolbar button, .record th"))
+      .all(box => is_within(box, width, height))
+    for part in [css("html"), css("aside"), css(".record .rows")] {
+      expect not tab.overflows_horizontally(part)
+    }
+
+    choose(tab, "Divisions")
+  }
+}
