@@ -23,7 +23,7 @@ html, body { margin: 0; background: var(--bench); }
   background: var(--bench);
 }
 
-.lab > header { grid-area: header; padding: 1.2rem 1.2rem 0.9rem 0.8rem; }
+.lab > header { grid-area: header; padding: 0.8rem 1.2rem 0.6rem 0.8rem; }
 .lab > header p { margin: 0.4rem 0 0; color: var(--muted-foreground); }
 h1 { margin: 0; font: 400 1.55rem/1.2 Georgia, "Times New Roman", serif; }
 h2 { margin: 0; font-size: 0.9rem; font-weight: 600; }
@@ -42,7 +42,7 @@ canvas:not(:focus-visible) + #dish-keys { visibility: hidden; }
 .toolbar { display: flex; flex-wrap: wrap; justify-content: center; gap: 0.5rem 1rem; }
 
 aside { grid-area: notes; overflow-y: auto; padding: 0 1.2rem 0 0.8rem; }
-aside section { display: grid; gap: 0.55rem; padding: 0.75rem 0; border-top: 1px solid var(--rule); }
+aside section { display: grid; gap: 0.4rem; padding: 0.55rem 0; border-top: 1px solid var(--rule); }
 .slides { display: flex; flex-wrap: wrap; gap: 0.35rem; }
 aside p, figure { margin: 0; }
 h2, .tally p { display: flex; justify-content: space-between; align-items: baseline; gap: 0.5rem; }
@@ -52,7 +52,7 @@ h2 small, figcaption, .tally .muted, .shares, .lineage { font-size: 0.86rem; fon
 .tally, .shares, .lineage { font-variant-numeric: tabular-nums; }
 .tally .dose { margin-inline-end: auto; font-size: 0.78rem; }
 .dose + span { white-space: nowrap; }
-aside .lineage { margin-top: -0.45rem; }
+aside .lineage { margin-top: -0.35rem; }
 .status-line { min-height: 2lh; }
 
 figure svg { display: block; width: 100%; border-bottom: 1px solid var(--rule); }

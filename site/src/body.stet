@@ -3,7 +3,6 @@
 import shading { Vec2, direction, vec2 }
 import ./cell { grown_size }
 import ./course
-import ./cuts { smallest_mother }
 import ./figure
 import ./groove { Groove }
 import ./outline { Bounds, Outline }
@@ -47,11 +46,10 @@ pub fn Body.new(spots: [Spot], pose: Pose) -> Body {
   body
 }
 
-// It's well inside the cell, even a ring or a coil. In a cell that may divide, it's halfway to a
-// tip, where it won't hide the wall.
+// It's well inside the cell, even a ring or a coil, and too near a tip to hide a wall.
 fn Body.place_for_label(self, spots: [Spot]) -> Vec2 {
   tip = figure.point_of(spots[@rhythm.tip])
-  aim = if spots.size < smallest_mother { @pose.pivot } else { @pose.pivot.mix(tip, 0.5) }
+  aim = tip + (@pose.pivot - tip).normalize_or_zero() * 7
   deepest = spots.map(spot => @outline.at(spot)).max() else panic("a cell has spots")
   spots
       .filter(spot => @outline.at(spot) >= deepest * 0.98)
@@ -78,13 +76,15 @@ fn Body.of(spots: [Spot], pose: Pose, take rhythm: Rhythm, take courses: List<Li
   }
 }
 
-// Takes in the last of the spots, which the cell has just grown. Its trace and its drifting go on.
+// Takes in the last of the spots, which the cell has just grown. Its trace and its drifting go on,
+// and its number glides after its tip.
 pub fn Body.lengthen(edit self, spots: [Spot]) {
   @rhythm.follow_tip(spots)
   for edit ahead in @courses { ahead.retain(spot => spot != spots.last()) }
 
   grown = Body.of(spots, @pose, @rhythm, @courses)
-  self = Body { ..grown, label: @label, mother: @mother, velocity: @velocity, spin: @spin }
+  label = @label.mix(grown.place_for_label(spots), 0.1)
+  self = Body { ..grown, label, mother: @mother, velocity: @velocity, spin: @spin }
 }
 
 // The body of a daughter, who starts out just where her spots were.

@@ -1,4 +1,7 @@
+import ./body { Pose }
 import ./specimens { Slide }
+import ./figure
+import ./dish
 
 test "each cell's number is on that cell, whatever its shape, in a wide window or a tall one" {
   var world = World()
@@ -9,4 +12,18 @@ test "each cell's number is on that cell, whatever its shape, in a wide window o
   for Label { id, at } in labels {
     expect (world.bodies.get(id)?.cover_at((at - 0.5) * world.size) else 0) > 0.95
   }
+}
+
+test "a number stays on its cell as that grows, and ends up clear of its middle" {
+  var world = World()
+  world.set_growth(true)
+  world.fill(world.add(figure.disc(shading.vec2(0, 0), 6.8), Pose {}), 0, dish.usual_dose)
+  for _ in 0..18 * 60 {
+    world.step()
+    body = world.bodies.values()[0]
+    expect body.outline.sample(body.label) > 0.95
+  }
+
+  body = world.bodies.values()[0]
+  expect body.area == 420 and (body.label - body.pose.pivot).length() > 7
 }
