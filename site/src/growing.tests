@@ -266,3 +266,14 @@ test "one rod becomes a colony that fills the dish, and a rinse lets a cell grow
   run(edit world, 2)
   expect patches_of(world, stunted) == before + 40 and world.dish.record == rows
 }
+
+test "a growing cell's beat is heard as it is, whichever end it grows at" {
+  var world = growing_world()
+  drag_of(edit world, 24)
+  run_until_divided(edit world, 1, 30)
+  run(edit world, 9)
+  for _ in 0..12 {
+    run(edit world, 1)
+    for _, body in world.bodies { expect 150 < (body.rhythm.period() else 0) < 300 }
+  }
+}

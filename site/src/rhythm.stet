@@ -9,6 +9,9 @@ pub const most_samples = 180
 // A smaller swing than this, in molecules, is only noise.
 const faintest_beat = 120
 
+// These were grown in the last second. Little has stuck to them yet, which would pass for a beat.
+const newest_patches = 20
+
 pub data Sample { min_d: Int, min_e: Int }
 
 // `tip` is the patch that's listened to. The newest sample is last. `heard_with_both` counts the
@@ -22,7 +25,9 @@ pub fn Rhythm.new(spots: [Spot]) -> Rhythm { Rhythm { tip: farthest_of(spots, sp
 pub fn Rhythm.follow_tip(edit self, spots: [Spot]) {
   middle = figure.middle_of(spots)
   outward = figure.point_of(spots[@tip]) - middle
-  @tip = farthest_of(spots, spots.filter(spot => (figure.point_of(spot) - middle).dot(outward) > 0))
+  settled = spots[..spots.size - newest_patches]
+  @tip =
+    farthest_of(spots, settled.filter(spot => (figure.point_of(spot) - middle).dot(outward) > 0))
 }
 
 // The position in `spots` of the choice that's farthest from their middle.
