@@ -136,7 +136,8 @@ pub fn Cell.lengthen(edit self, spot: Spot, dose: Amounts) {
 // It has one more patch, which holds just that dose. The rest hold what they did, and the measuring
 // starts over.
 pub spec fn Cell.has_grown_from(self, before: Cell, dose: Amounts) -> Bool {
-  @stock.patches == before.stock.patches + [Patch { ready: dose.min_d, folded: dose.min_e }]
+  @shape.spots.size == before.shape.spots.size + 1
+    and @stock.patches == before.stock.patches + [Patch { ready: dose.min_d, folded: dose.min_e }]
     and @stock.supplied.min_d == before.stock.supplied.min_d + dose.min_d
     and @stock.supplied.min_e == before.stock.supplied.min_e + dose.min_e
     and @is_unmeasured()

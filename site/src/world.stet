@@ -48,6 +48,13 @@ pub type World {
 }
   // No cell is unseen, and nothing is drawn that isn't a cell.
   claim every id: Int { @bodies.has(id) == @dish.cells.has(id) }
+  // Whatever happens, a row of the record is never changed or dropped.
+  claim every method {
+    @dish.record.size >= old @dish.record.size
+      and @dish.record[..old @dish.record.size] == old @dish.record
+  }
+  // Only the student, or a slide, flips the switch.
+  claim every method except [set_growth] { @cells_grow == old @cells_grow }
 
 pub fn World.new() -> World { World {} }
 
@@ -78,7 +85,11 @@ pub fn World.daughters_of(self, mother: Int) -> List<Int> {
   @bodies.keys().filter(id => @bodies.get(id)?.mother == mother).sorted()
 }
 
+spec fn World.patches(self) -> Int { @dish.cells.values().sum(cell => cell.shape.spots.size) }
+
 fn World.room_left(self) -> Int {
+  claim result == max(7500 - @patches(), 0)
+
   var room = most_patches
   for _, cell in @dish.cells { room -= cell.shape.spots.size }
 
@@ -289,12 +300,39 @@ fn World.divide_if_ready(edit self, id: Int) {
 
 // The cells take turns, which spreads the work over the steps.
 fn World.lengthen_all(edit self, drawn_on: Int?) {
-  for id in @dish.cells.keys() {
+  claim @has_only_grown_since(old self, drawn_on)
+
+  // Growing never takes the dish beyond its 7,500 patches.
+  claim @patches() <= max(old @patches(), 7500)
+
+  ids = @dish.cells.keys()
+  for at, id in ids {
+    invariant @has_only_grown_since(old self, drawn_on)
+    invariant every other in ids[at..] {
+      identical(@dish.cells.get(other), (old @dish).cells.get(other))
+    }
+
     if (@steps + id) % steps_a_patch == 0 { @lengthen(id, drawn_on) }
   }
 }
 
+// Each cell is as it was, or has grown one patch with the usual dose. With growth off, none has.
+spec fn World.has_only_grown_since(self, before: World, drawn_on: Int?) -> Bool {
+  (before.cells_grow or identical(@dish, before.dish)) and every id: Int {
+    identical(@dish.cells.get(id), before.dish.cells.get(id))
+      or (id != drawn_on
+        and before.dish.cells.get(id) is some(was)
+        and @dish.cells.get(id) is some(cell)
+        and was.is_young()
+        and not was.is_resting()
+        and cell.has_grown_from(was, Amounts { min_d: 1000, min_e: 800 }))
+  }
+}
+
 fn World.lengthen(edit self, id: Int, drawn_on: Int?) {
+  claim @has_only_grown_since(old self, drawn_on) and @dish.differs_only_in(old @dish, [id])
+  claim @patches() <= max(old @patches(), 7500)
+
   some(:growing(spot)) = @growth_of(id, drawn_on) else return
   @dish.lengthen(id, spot)
   cell = @dish.cells.get(id) else panic("it has just grown")
