@@ -81,6 +81,7 @@ would if there were no such switch, and the notebook suggests it for one that's 
 - **Rinse** a cell away (4), which returns its protein to the flasks.
 - **See the averages** (A) that a cell decides by, as a contour map. Pause (P), or run it three
   times as fast. All times, here and in the notebook, are those of normal speed.
+- **Let cells grow,** with the switch or the slide "Colony", and open **Divisions** to compare them.
 - **Point at a cell** to read its counts, its rhythm, and the cuts that are parallel to its lowest.
 - **Use the keyboard.** Tab to the dish, move the tool with the arrows, and hold Space to use it.
 - **Just watch.** There are seven slides. The next one comes up after 50 seconds in which nothing has
@@ -120,6 +121,17 @@ The brief leaves these open, and they were decided as follows.
 - A line that's still being drawn when its dish is **put aside** ends there, and is filled as usual.
   If the window has since got narrower, the dish's sides nudge the cells back in as it plays.
 - "An empty dish" also picks the Draw tool.
+- A cell's **longest direction** is square to where it's narrowest. It grows a round cap, as wide as
+  the end that it comes from, and starts at its blunter end, which is where a daughter was cut.
+- A growing end may come nearer to a neighbor or a side than cells drift, though not so near as to
+  touch. That **pushes them apart,** or a cell with a sister at each end would never grow.
+- A cell **rests while the brush is held on it,** even if the line adds nothing.
+- The notebook says "no room" once a cell has been blocked for two thirds of a second. If a flask is
+  short too, it names the flask. A cell of 380 or more that has stopped short may divide as it is.
+- A cell's **age** counts from its birth, or from when it was first drawn. Drawing on it changes
+  neither that nor its generation.
+- The open **record takes the notebook's place,** and stays open from dish to dish. On a phone the
+  dish is then drawn smaller, in the same proportions, so that its cells aren't pushed about.
 
 ### Proved
 
@@ -130,11 +142,12 @@ runs forever isn't proved. They count time in ticks, of which there are 360 a se
 
 - In every cell, each protein's free and attached counts sum to the amount supplied. The flasks and
   the cells together always hold the whole stock.
-- Only pouring changes a cell's amount. All that leaves the flasks goes into the patch of the cell
-  that was named, and rinsing returns just what that cell held. Adding, growing, pouring into,
-  rinsing or dividing one cell leaves every other as it was, and running changes no cell's amount.
-- While one cell is being filled, every other runs as usual. Left alone, a cell only leaves the dish
-  once it has a wall.
+- Only pouring and growing change a cell's amount. All that leaves the flasks goes into the patch
+  of the cell that was named, and rinsing returns just what that cell held. Adding, drawing on,
+  growing, pouring into, rinsing or dividing one cell leaves every other as it was, and running
+  changes no cell's amount.
+- While one cell is being filled, every other runs or grows as usual. Left alone, a cell only leaves
+  the dish once it has a wall.
 - Two daughters share each protein exactly, and every patch goes to one of them with all that it
   holds.
 
@@ -158,6 +171,27 @@ runs forever isn't proved. They count time in ticks, of which there are 360 a se
 - A pour that brings any protein, or a line that adds any patch, starts the measuring over and calls
   off the wall. Daughters start afresh.
 
+**Growing** (cell.stet, dish.stet, world.stet, lab.stet)
+
+- Each patch that a cell grows takes exactly 1,000 MinD and 800 MinE out of the flasks, and holds
+  just that. Its other patches keep what they had, and its measuring starts over.
+- A cell only grows if the switch is on, it has both proteins, it has under 420 patches, no wall is
+  closing, and it has rested for 1,080 ticks since it was born, poured into or added to by a line.
+  That it then does grow is only tested.
+- Growing never takes the dish beyond 7,500 patches.
+- With growth off, a cell that isn't being filled keeps its shape and its amounts through a step.
+- Choosing a slide turns the switch on just for Colony. An empty dish leaves it, going back brings
+  that dish's own, and flipping it ends the tour.
+
+**The record** (dish.stet, cell.stet, world.stet)
+
+- A division adds one row, and nothing else touches a dish's record. No row ever changes, and no
+  mother is there twice.
+- A row has the dish's time, the mother's number, generation, age and patches, and her daughters'
+  numbers and patches, which add up to hers. The first daughter has the lower number, and the times
+  and the percentage are rounded down. Showing and saving the rows is only tested.
+- A new cell is of generation 1, a daughter is one later than her mother, and nothing changes that.
+
 **The kept dish** (lab.stet)
 
 - A dish of the student's that's replaced is kept just as it was, unless a line was being drawn on
@@ -171,10 +205,12 @@ runs forever isn't proved. They count time in ticks, of which there are 360 a se
 - The proteins that it lists for pouring never include one whose flask is empty. Putting that list
   into words is only tested.
 - A percentage is of the usual dose for the cell's area, rounded down.
+- When it blames the flasks for a cell that can't grow, it lists just those that lack a dose.
 
 ### Checked as it runs
 
 - No count of molecules goes below zero.
+- A patch that a cell grows is a new one, and is beside one that it has.
 - A cut severs at least one link. The proof about an even lining relies on that.
 
 ### Only tested
@@ -190,11 +226,18 @@ runs forever isn't proved. They count time in ticks, of which there are 360 a se
 - Where a drawn rod divides, with the usual dose. One that's 32 to 38 patches long does so at its
   middle, and the smaller daughter gets at least 44% of it. **A longer rod needn't.** From 44 to 74
   patches, its least visited cut is nearer one end, and the first division cuts off a fifth to a
-  third. Other lengths aren't tested.
+  third. How much, and at which end, turns on the pace of the drag. Other lengths aren't tested.
 - That each slide's cells first divide at the steps, and with the shares, that were recorded.
+- Where and how fast a cell grows: that it keeps its width, shows as one piece, turns to its other
+  end, stays off other cells and inside the rim, and that its trace carries on. Also that a line
+  doesn't fill what a cell grew, and that the tour sets the switch.
+- That one rod becomes a colony, in which at least nine in ten divisions are near the middle.
+- The record's table, count, chart and file, and that they fit a phone. Also the numbers on the
+  cells, a cell's mother, and the hint about an empty flask.
 - Keeping a dish while a line is being drawn, and that one which comes back fits the window.
 - The notebook's words, and when it says that a cell is about to be filled, has no rhythm, or has a
-  pattern that can last. Also the lit slide, the button to go back, and the key.
+  pattern that can last, or is resting, growing or out of room. Also the lit slide, the button to go
+  back, and the key.
 - The tools, the keys, the tour, the drifting, the notebook's figures and the picture. Page tests
   look at pixels for both proteins, the outline, the wall, the gap between daughters, the averages
   and the ripples. They use a software GPU, and the page hasn't been tried on a real one.
@@ -205,15 +248,17 @@ It's all in site/src. The lemmas about shapes and cuts are in site/src/proofs.
 
 | Part | Files |
 |-|-|
-| The rules, in whole numbers | patch, shape, stock, partings, slices, cuts, watch, cell, dish |
-| Where cells lie, and what's done to them | world, body, outline, groove, jostle, rhythm, figure, thickness, hand, specimens, tour, lab |
-| The picture | picture, tiles, stain, threads, ripples, palette |
-| The page | app, session, controls, notes, notebook |
+| The rules, in whole numbers | patch, shape, stock, partings, slices, cuts, watch, cell, dish, record |
+| Where cells lie, and what's done to them | world, body, course, outline, groove, jostle, rhythm, figure, thickness, hand, specimens, tour, lab |
+| The picture | picture, tiles, stain, threads, ripples, palette, labels |
+| The page | app, session, controls, notes, notebook, divisions, chart |
 
 The CPU moves the molecules, so that their counts can be proved and outlive a lost GPU. The specks
 in a cell are drawn in proportion to those counts, and aren't single molecules.
 
-The page uses Stet's look, icons, shortcuts and tooltips. It leaves out extra/data_table, since the
-counts are gauges and not rows to sort; extra/zoomable, since the whole dish is always in view and a
-drag has to draw; toasts, since divisions come too often to announce, and the way back to a dish has
-to stay in view; and extra/undo, since just one dish is kept, and it isn't a step in a history.
+The page uses Stet's look, icons, shortcuts and tooltips, and extra/data_table for the record. It
+leaves out dialog's Sheet, which would shut off the dish while the record is open; extra/panes,
+since moving a divider would reshape the dish and push its cells about; extra/zoomable, since the
+whole dish is always in view and a drag has to draw; toasts, since divisions come too often to
+announce, and the way back to a dish has to stay in view; and extra/undo, since just one dish is
+kept, and it isn't a step in a history.
