@@ -21,7 +21,7 @@ has a cell. When a slide's button or "An empty dish" replaces such a dish, it's 
   never does, nor does a dish with no cells.
 - If the dish in view is also the student's, going back swaps the two. Otherwise the button goes.
 - Going back leaves the tool, the view, the speed and the fill switch as they are set.
-- **A rinse and a reload are final.** A reload loses the kept dish too.
+- **A reload is final,** and loses the kept dish too.
 - Only the slide that's showing is lit, until the student presses on it.
 
 **Dividing follows the brief, with no added noise and no further wait.** So a long rod may divide
@@ -69,6 +69,35 @@ would if there were no such switch, and the notebook suggests it for one that's 
   the rows, newest first, how many were near the middle, and a chart of the percentage against the
   mother's patches. "Save as CSV" saves divisions.csv, oldest row first.
 - A rinse leaves the record alone. A new dish starts an empty one, and a kept dish keeps its own.
+- The table's patches have a comma in their thousands, and the file's don't.
+
+**"Undo rinse" brings back the cell that was last rinsed from this dish.** A cell that comes back is
+just as it was when it was rinsed. A rinse is undone once at most, so no cell is ever there twice.
+
+- It comes back where it lay, with its number, shape, proteins, generation, mother and age. Its
+  measuring, its growing and any closing wall go on. No time passes for it while it's away.
+- The notebook opens at it. The tool, the view and the speed stay, and it works while paused.
+- Nothing else is wound back. The dish's time, the record and the other cells carry on.
+- There's one step only. A later rinse takes the earlier one's place, but a press of Rinse that
+  touches no cell doesn't. Once the cell is back, the button goes.
+- The offer belongs to the dish. A new dish has none, and a kept dish keeps its own.
+- The button is in view with the record open or shut, and on a phone. The dish doesn't change size
+  when it comes or goes.
+
+## A question for the owner
+
+**Should a rinsed cell's protein and room be held for it?** They aren't, since a rinse frees them
+for the other cells. So they may be gone by the time of the undo, which would then break an older
+rule. In just these cases it's refused, nothing changes, and a notice says why:
+
+- A flask has less than the cell held. The stock is fixed, and the cell can't come back with less.
+- The cell would take the dish beyond its 7,500 patches. In a full colony that's growing, the other
+  cells start on its room at once, so a rinse there can only be undone if the dish was paused.
+- Another cell lies across its place or inside it, or hems it in, so that five seconds of nudging
+  wouldn't part them. A cell that's merely in the way is nudged aside as the dish plays.
+
+The button stays after a refusal. But only a rinse frees protein or patches, and that takes the
+earlier one's place, so in the first two cases the cell is lost.
 
 ## What you can do
 
@@ -78,7 +107,7 @@ would if there were no such switch, and the notebook suggests it for one that's 
   you switch that off.
 - **Pour** in more MinD (2) or MinE (3). More MinE quickens the waves, and a flood of it can leave
   no clear low, so that the cell waits.
-- **Rinse** a cell away (4), which returns its protein to the flasks.
+- **Rinse** a cell away (4), which returns its protein to the flasks, and **undo** that (U).
 - **See the averages** (A) that a cell decides by, as a contour map. Pause (P), or run it three
   times as fast. All times, here and in the notebook, are those of normal speed.
 - **Let cells grow,** with the switch or the slide "Colony", and open **Divisions** to compare them.
@@ -132,6 +161,10 @@ The brief leaves these open, and they were decided as follows.
   neither that nor its generation.
 - The open **record takes the notebook's place,** and stays open from dish to dish. On a phone the
   dish is then drawn smaller, in the same proportions, so that its cells aren't pushed about.
+- A cell that's **rinsed as it's being filled** gets the rest when it comes back. A line that's
+  still being drawn on it ends first.
+- **Undoing a rinse lets go of Rinse,** if that's held down. The notebook then stays at the cell
+  until the tool is next moved or pressed, even if it's resting on another.
 
 ### Proved
 
