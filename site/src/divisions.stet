@@ -36,6 +36,7 @@ view Rows(rows: List<Row>) {
   <data_table.Table table={@table} label="Divisions, newest first" cards={false} class="rows">
     view cell(row, field) {
       match field {
+        "patches" => "{row.patches.with_commas()}"
         "first" => {
           <div>"{row.first} ({row.first_patches.with_commas()})"</div>
           <div>" {row.second} ({row.second_patches.with_commas()})"</div>

@@ -116,3 +116,19 @@ test "on a phone the dish, the chart and the rows are in view together, and noth
     choose(tab, "Divisions")
   }
 }
+
+test "a large mother's patches have a comma in the table, which still fits, and none in the file" {
+  set_time_limit(8m)
+  tab = open_dish()
+  tab.resize(390, 780)
+  for label in ["Rings", "Fast"] { tab.click(label) }
+  wait(25s / 3)
+  choose(tab, "Divisions")
+  row = tab.texts(css(".record td")).chunks(7).first_where(cells => cells[1] == "1")
+  expect row?.get(4) == "2,988"
+  expect saved(tab).lines().any(line => line.split(',').list() is [_, "1", _, _, "2988", ..])
+  tab.resize(320, 780)
+  for part in [css("html"), css("aside"), css(".record .rows")] {
+    expect not tab.overflows_horizontally(part)
+  }
+}
