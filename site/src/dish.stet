@@ -11,13 +11,19 @@ pub const whole_stock = Amounts { min_d: 12_000_000, min_e: 10_000_000 }
 // What one patch needs for a steady rhythm.
 pub const usual_dose = Amounts { min_d: 1000, min_e: 800 }
 
-// Cells are numbered from 1, and a number is never used again. `ticks` is how long the dish has
-// run, and the record's oldest row is first.
+// A cell as it was when it was rinsed. Its protein is back in the flasks, so this only says what it
+// would take out of them again.
+pub data Rinsed { id: Int, cell: Cell }
+
+// Cells are numbered from 1, and a number never goes to another. `ticks` is how long the dish has
+// run, and the record's oldest row is first. `rinsed` is the last cell to be rinsed, until it's
+// back.
 pub type Dish {
   pub readonly cells: Map<Int, Cell>,
   pub readonly flasks: Amounts,
   pub readonly record: List<Row> = [],
   pub readonly ticks: Size = 0,
+  pub readonly rinsed: Rinsed? = none,
   next_id: Int = 1,
 }
   claim @flasks.min_d + @cells.values().sum(cell => cell.stock.supplied.min_d) == whole_stock.min_d
@@ -30,6 +36,15 @@ pub type Dish {
   claim every row in @record { row.mother < @next_id and not @cells.has(row.mother) }
   claim every later, row in @record {
     every earlier in 0..later { @record[earlier].mother != row.mother }
+  }
+  // No time passes for a rinsed cell, and nothing else changes it.
+  claim every method except [rinse, undo_rinse] { identical(@rinsed, old @rinsed) }
+  // It's never there twice: it isn't in the dish, it hasn't divided, and no new cell gets its
+  // number.
+  claim if @rinsed is some(away) {
+    not @cells.has(away.id)
+      and away.id < @next_id
+      and every row in @record { row.mother != away.id }
   }
 
 pub fn Dish.new() -> Dish { Dish { cells: Map(), flasks: whole_stock } }
@@ -72,11 +87,12 @@ pub fn Dish.grow(edit self, id: Int, spots: [Spot]) {
   if edit @cells.get(id) is some(cell) { cell.grow(spots) }
 }
 
-// The flasks that have too little left for one more patch.
-pub fn Dish.short_flasks(self) -> List<Protein> {
-  claim result.has(:min_d) == (@flasks.min_d < 1000) and result.has(:min_e) == (@flasks.min_e < 800)
+// The flasks that have less left than is wanted.
+pub fn Dish.short_flasks(self, wanted: Amounts) -> List<Protein> {
+  claim result.has(:min_d) == (@flasks.min_d < wanted.min_d)
+  claim result.has(:min_e) == (@flasks.min_e < wanted.min_e)
 
-  Protein.all.filter(protein => @flasks.of(protein) < usual_dose.of(protein))
+  Protein.all.filter(protein => @flasks.of(protein) < wanted.of(protein))
 }
 
 // A cell grows one patch, which brings exactly the usual dose out of the flasks.
@@ -144,9 +160,45 @@ pub fn Dish.rinse(edit self, id: Int) {
   claim @flasks.min_d == old @flasks.min_d + held.min_d
   claim @flasks.min_e == old @flasks.min_e + held.min_e
 
+  // It takes the place of any that was rinsed earlier, just as it is.
+  claim if (old @cells).get(id) is some(cell) {
+    identical(@rinsed, some(Rinsed { id, cell }))
+  } else {
+    identical(self, old self)
+  }
+
   cell = @cells.swap_remove(id) else return
   @flasks.min_d += cell.stock.supplied.min_d
   @flasks.min_e += cell.stock.supplied.min_e
+  @rinsed = Rinsed { id, cell }
+}
+
+// Puts the rinsed cell back, and takes its protein out of the flasks again.
+pub fn Dish.undo_rinse(edit self) {
+  proved require @rinsed is some(away) and @can_refill(away.cell)
+  claim @has_got_back(old self)
+
+  Rinsed { id, cell } = @rinsed.take() else panic("a cell was rinsed")
+  @flasks.min_d -= cell.stock.supplied.min_d
+  @flasks.min_e -= cell.stock.supplied.min_e
+  @cells[id] = cell
+}
+
+pub spec fn Dish.can_refill(self, cell: Cell) -> Bool {
+  @flasks.min_d >= cell.stock.supplied.min_d and @flasks.min_e >= cell.stock.supplied.min_e
+}
+
+// The rinsed cell is back just as it was, and can't come back again. Nothing else is wound back.
+pub spec fn Dish.has_got_back(self, before: Dish) -> Bool {
+  before.rinsed is some(away)
+    and identical(@cells.get(away.id), some(away.cell))
+    and @rinsed is none
+    and not before.cells.has(away.id)
+    and @differs_only_in(before, [away.id])
+    and @flasks.min_d == before.flasks.min_d - away.cell.stock.supplied.min_d
+    and @flasks.min_e == before.flasks.min_e - away.cell.stock.supplied.min_e
+    and @record == before.record
+    and @ticks == before.ticks
 }
 
 pub fn Dish.run(edit self, ticks: Size) {

@@ -2,7 +2,7 @@
 import shading { Rgb, Vec2, vec2 }
 import ./body { Body, Pose }
 import ./cell { Cell }
-import ./dish { Dish }
+import ./dish { Dish, usual_dose }
 import ./figure
 import ./jostle
 import ./outline
@@ -27,6 +27,12 @@ const most_patches = 7500
 // A pipette that's working its way through a cell's patches, in the order they were drawn.
 data Filling { id: Int, next: Size, end: Size, dose: Amounts }
 
+// What the dish's rinsed cell had here: its body, and any filling that hadn't finished.
+data Belongings { body: Body, fillings: List<Filling> }
+
+// Why a rinsed cell can't come back.
+pub type Refusal = short_of(flasks: List<Protein>) | dish_full
+
 // A growing cell gains a patch in every this many steps, which is 20 a second.
 const steps_a_patch = 3
 
@@ -45,6 +51,7 @@ pub type World {
   pub readonly ripples: List<Ripple> = [],
   pub readonly cells_grow: Bool = false,
   fillings: List<Filling> = [],
+  belongings: Belongings? = none,
 }
   // No cell is unseen, and nothing is drawn that isn't a cell.
   claim every id: Int { @bodies.has(id) == @dish.cells.has(id) }
@@ -55,6 +62,11 @@ pub type World {
   }
   // Only the student, or a slide, flips the switch.
   claim every method except [set_growth] { @cells_grow == old @cells_grow }
+  // A rinsed cell has its belongings, and no time passes for either.
+  claim (@belongings is none) == (@dish.rinsed is none)
+  claim every method except [rinse, undo_rinse] {
+    identical(@dish.rinsed, old @dish.rinsed) and identical(@belongings, old @belongings)
+  }
 
 pub fn World.new() -> World { World {} }
 
@@ -118,7 +130,7 @@ pub fn World.growth_of(self, id: Int, drawn_on: Int?) -> Growth? {
   cell = try @dish.cells.get(id)
   if not @cells_grow or not cell.is_young() { return none }
   if cell.is_resting() or id == drawn_on { return :resting }
-  short = @dish.short_flasks()
+  short = @dish.short_flasks(usual_dose)
   if not short.is_empty() { return :short_of(short) }
   if @room_left() == 0 { return :no_room }
   :growing(@open_end_of(id) else return :no_room)
@@ -175,6 +187,24 @@ pub fn World.rinse(edit self, id: Int) {
   body = @bodies.swap_remove(id) else return
   @dish.rinse(id)
   @ripple(body.pose.at, body.reach + 6, palette.envelope)
+  @belongings = Belongings { body, fillings: @fillings.filter(filling => filling.id == id) }
+  @fillings.retain(filling => filling.id != id)
+}
+
+// Brings back the cell that was last rinsed, if there is one, and returns its number. Its protein
+// and its room weren't held for it, so this fails with a Refusal if other cells have taken them.
+pub fn World.undo_rinse(edit self) -> Int? {
+  away = try @dish.rinsed
+  short = @dish.short_flasks(away.cell.stock.supplied)
+  if not short.is_empty() { fail Refusal.short_of(short) }
+  if away.cell.shape.spots.size > @room_left() { fail Refusal.dish_full }
+
+  id = away.id
+  Belongings { body, fillings } = @belongings.take() else panic("a rinsed cell has belongings")
+  @dish.undo_rinse()
+  @bodies[id] = body
+  @fillings.append(fillings)
+  id
 }
 
 // Starts giving a dose to each of a cell's patches, from patch `first` on.

@@ -1,5 +1,4 @@
 import ./cell
-import ./dish { usual_dose }
 import ./figure
 import ./watch
 

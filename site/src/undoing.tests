@@ -1,0 +1,121 @@
+// Rinses that are undone, in a world with no page.
+import shading { Vec2, vec2 }
+import ./body { Pose }
+import ./cell { Cell }
+import ./dish
+import ./hand { Hand }
+import ./record
+import ./samples { box }
+import ./stock { Amounts }
+import ./world { Refusal, World }
+
+fn drag(edit world: World, from: Vec2, to: Vec2) {
+  var hand = Hand()
+  hand.press(edit world, from)
+  hand.place = to
+  hand.release(edit world)
+}
+
+fn tap(edit world: World, place: Vec2) { drag(edit world, place, place) }
+
+fn with_rod() -> World {
+  var world = World()
+  drag(edit world, vec2(-12, 0), vec2(12, 0))
+  world
+}
+
+fn run(edit world: World, seconds: Int) {
+  for _ in 0..seconds * 60 { world.step() }
+}
+
+fn cell_in(world: World, id: Int) -> read Cell {
+  world.dish.cells.get(id) else panic("no such cell")
+}
+
+fn expect_refused(edit world: World, refusal: Refusal) {
+  before = copy world
+  var reason: Refusal? = none
+  _ = world.undo_rinse() catch why { reason = why }
+  expect reason == refusal and world == before
+}
+
+test "a rod comes back where it lay, and divides at the age that it would have" {
+  var world = with_rod()
+  run(edit world, 10)
+  before = copy world
+  expect world.undo_rinse() is none and world == before
+  world.rinse(1)
+  run(edit world, 30)
+  expect world.dish.flasks == dish.whole_stock
+
+  expect world.undo_rinse() == 1
+  expect world.dish.cells == before.dish.cells and world.bodies == before.bodies
+  expect cell_in(world, 1).stock.supplied == Amounts { min_d: 457_000, min_e: 365_600 }
+  expect world.dish.flasks == Amounts { min_d: 11_543_000, min_e: 9_634_400 }
+  expect world.undo_rinse() is none
+  run(edit world, 11)
+  expect record.csv_of(world.dish.record).lines()[1..] == ["50,1,1,20,457,2,222,3,235,48"]
+}
+
+test "a wall that was closing waits, and then goes on at the same cut" {
+  var world = with_rod()
+  while (cell_in(world, 1).wall?.age else 0) < 500 { world.step() }
+  wall = copy cell_in(world, 1).wall
+  world.rinse(1)
+  run(edit world, 10)
+  expect world.dish.record == []
+  expect world.undo_rinse() == 1 and cell_in(world, 1).wall == wall
+  run(edit world, 6)
+  expect world.dish.record.map(row => (row.first_patches, row.second_patches)) == [(222, 235)]
+}
+
+test "a cell that's drawn meanwhile is left alone, and no number is used twice" {
+  var world = with_rod()
+  world.rinse(1)
+  tap(edit world, vec2(50, 35))
+  run(edit world, 5)
+  other = copy cell_in(world, 2)
+  expect world.undo_rinse() == 1 and cell_in(world, 2) == other
+  tap(edit world, vec2(-50, -35))
+  expect world.dish.cells.keys().sorted() == [1, 2, 3]
+}
+
+test "a cell that's rinsed as it's being filled gets the rest, and gets it once" {
+  var world = with_rod()
+  for _ in 0..each(0, 20) { world.step() }
+  world.rinse(1)
+  run(edit world, each(0, 2))
+  expect world.undo_rinse() == 1 and world.will_fill(1, :min_d)
+  run(edit world, 2)
+  expect cell_in(world, 1).stock.supplied == Amounts { min_d: 457_000, min_e: 365_600 }
+}
+
+test "a cell comes back if the flasks have just enough for it, and not if one is a molecule short" {
+  (less_d, less_e) = (each(0, 1), each(0, 1))
+  left = Amounts { min_d: 457_000 - less_d, min_e: 365_600 - less_e }
+  var world = with_rod()
+  run(edit world, 2)
+  world.rinse(1)
+  dose = Amounts { min_d: 12_000_000 - left.min_d, min_e: 10_000_000 - left.min_e }
+  world.fill(world.add(box(10, 10), Pose { at: vec2(40, 30) }), 99, dose)
+  world.step()
+  expect world.dish.flasks == left
+  match (less_d, less_e) {
+    (0, 0) => expect world.undo_rinse() == 1 and world.dish.flasks == Amounts {}
+    (1, 0) => expect_refused(edit world, :short_of([:min_d]))
+    (0, 1) => expect_refused(edit world, :short_of([:min_e]))
+    else => expect_refused(edit world, :short_of([:min_d, :min_e]))
+  }
+}
+
+test "a cell comes back if that makes just 7,500 patches, and not if it makes one more" {
+  var world = World()
+  total = each(7500, 7501)
+  world.rinse(world.add(box(10, 10), Pose { at: vec2(55, 0) }))
+  _ = world.add(box(90, 90)[..total - 100], Pose { at: vec2(-65, -45) })
+  if total == 7500 {
+    expect world.undo_rinse() == 1
+  } else {
+    expect_refused(edit world, :dish_full)
+  }
+}
