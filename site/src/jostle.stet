@@ -2,6 +2,7 @@
 // their chemistry.
 import shading { Vec2, direction, noise, vec2 }
 import ./body { Body }
+import ./outline
 
 // A feeler is pushed away once it finds this much cover, which leaves a gap between cells.
 pub const touching: F32 = 0.06
@@ -25,6 +26,40 @@ pub fn step(edit bodies: Map<Int, Body>, size: Vec2, seconds: F32) {
     move(edit body, shoves[position])
     position += 1
   }
+}
+
+// An overlap that lasts this many steps, which is five seconds, is taken to be stuck.
+const longest_overlap = 300
+
+// Tries out whether a body that's put among these would be nudged clear of them. It mostly is, in
+// about a second. But one that lies across or inside another is pressed evenly, and stays there.
+pub fn would_make_room(
+  bodies: Map<Int, Body>,
+  id: Int,
+  body: Body,
+  size: Vec2,
+  seconds: F32,
+) -> Bool {
+  var trial = copy bodies
+  trial[id] = body
+  for _ in 0..longest_overlap {
+    if is_clear(id, trial) { return true }
+    step(edit trial, size, seconds)
+  }
+
+  false
+}
+
+fn is_clear(id: Int, bodies: Map<Int, Body>) -> Bool {
+  body = bodies.get(id) else panic("it's among them")
+  bodies.all(
+    (other_id, other) => other_id == id or not (enters(body, other) or enters(other, body))
+  )
+}
+
+// Whether any of a body's edge is inside the other.
+fn enters(body: Body, other: Body) -> Bool {
+  body.feelers.any(feeler => other.cover_at(body.pose.to_dish(feeler.point)) > outline.edge)
 }
 
 // Neighbors press straight in on a body's edge, as a fluid would. That always lessens an overlap,

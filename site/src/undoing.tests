@@ -3,9 +3,11 @@ import shading { Vec2, vec2 }
 import ./body { Pose }
 import ./cell { Cell }
 import ./dish
+import ./figure
 import ./hand { Hand }
 import ./record
 import ./samples { box }
+import ./specimens { Slide }
 import ./stock { Amounts }
 import ./world { Refusal, World }
 
@@ -118,4 +120,67 @@ test "a cell comes back if that makes just 7,500 patches, and not if it makes on
   } else {
     expect_refused(edit world, :dish_full)
   }
+}
+
+// No patch of this cell is inside another's outline.
+fn lies_apart(world: World, id: Int) -> Bool {
+  pose = world.bodies.get(id)?.pose else panic("no such cell")
+  places = cell_in(world, id).shape.spots.map(spot => pose.to_dish(figure.point_of(spot)))
+  world.bodies.all(
+    (other_id, other) => other_id == id or places.all(at => other.cover_at(at) < 0.5)
+  )
+}
+
+test "a cell that's in the way is nudged aside, and the rod still comes back where it lay" {
+  (from, to) =
+    each((vec2(-12, 0), vec2(12, 0)), (vec2(0, 0), vec2(0, 0)), (vec2(0, 0), vec2(0, 24)))
+
+  var world = with_rod()
+  body = copy world.bodies.get(1)
+  world.rinse(1)
+  drag(edit world, from, to)
+  expect world.undo_rinse() == 1 and world.bodies.get(1) == body and not lies_apart(world, 1)
+  run(edit world, 3)
+  expect lies_apart(world, 1) and lies_apart(world, 2)
+}
+
+test "a cell doesn't come back across another, inside one, or round one" {
+  (rod, disc) = (figure.stroke([vec2(-30, 0), vec2(30, 0)], 6.8), figure.disc(vec2(0, 0), 30))
+  dab = figure.disc(vec2(5, 0), 6.8)
+  (rinsed, other) = each((rod, rod), (dab, disc), (disc, dab))
+  var world = World()
+  world.rinse(world.add(rinsed, Pose {}))
+  _ = world.add(other, Pose { angle: 1.4 })
+  expect_refused(edit world, :place_taken)
+}
+
+test "any cell of any slide comes straight back, even a sister who has only just parted" {
+  set_time_limit(4m)
+  var world = World()
+  specimens.lay_out(edit world, each(Slide.all))
+  while world.dish.record.is_empty() and world.steps < 1500 { world.step() }
+  before = copy world
+  for id in before.bodies.keys() {
+    world.rinse(id)
+    expect world.undo_rinse() == id
+  }
+
+  expect world.dish == before.dish and world.bodies == before.bodies
+}
+
+test "a colony makes way for a cell whose gap it has closed, until it has filled the dish" {
+  set_time_limit(10m)
+  var world = World()
+  specimens.lay_out(edit world, :colony)
+  run(edit world, 135)
+  id = world.bodies.keys()[0]
+  world.rinse(id)
+  run(edit world, 10)
+  var left_away = copy world
+  expect world.undo_rinse() == id and not lies_apart(world, id)
+  run(edit world, 2)
+  expect world.bodies.keys().all(other => lies_apart(world, other))
+
+  run(edit left_away, 30)
+  expect_refused(edit left_away, :dish_full)
 }

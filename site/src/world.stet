@@ -31,7 +31,7 @@ data Filling { id: Int, next: Size, end: Size, dose: Amounts }
 data Belongings { body: Body, fillings: List<Filling> }
 
 // Why a rinsed cell can't come back.
-pub type Refusal = short_of(flasks: List<Protein>) | dish_full
+pub type Refusal = short_of(flasks: List<Protein>) | dish_full | place_taken
 
 // A growing cell gains a patch in every this many steps, which is 20 a second.
 const steps_a_patch = 3
@@ -200,10 +200,13 @@ pub fn World.undo_rinse(edit self) -> Int? {
   if away.cell.shape.spots.size > @room_left() { fail Refusal.dish_full }
 
   id = away.id
-  Belongings { body, fillings } = @belongings.take() else panic("a rinsed cell has belongings")
+  Belongings { body, fillings } = @belongings else panic("a rinsed cell has belongings")
+  if not jostle.would_make_room(@bodies, id, body, @size, @seconds()) { fail Refusal.place_taken }
+
   @dish.undo_rinse()
   @bodies[id] = body
   @fillings.append(fillings)
+  @belongings = none
   id
 }
 
