@@ -86,8 +86,17 @@ pub fn Hand.work(edit self, edit world: World) {
     :draw => @draw(edit world, place)
     :pour_min_d => world.pour(place, pipette_radius, :min_d)
     :pour_min_e => world.pour(place, pipette_radius, :min_e)
-    :rinse => if world.cell_at(place) is some(id) { world.rinse(id) }
+    :rinse => if world.cell_at(place) is some(id) {
+      // A key can pick Rinse in the middle of a line, whose cell would then come back unfilled.
+      if @drawn_on() == id { @end_line(edit world) }
+      world.rinse(id)
+    }
   }
+}
+
+// A Rinse that's still held down would take a cell away again as soon as it came back.
+pub fn Hand.stop_rinsing(edit self) {
+  if @tool == :rinse { @is_pressed = false }
 }
 
 // Whether the line that's being drawn has added to this cell, and will fill that when it ends.

@@ -30,6 +30,7 @@ pub type Order =
   | show(Slide)
   | clear
   | go_back
+  | undo_rinse
   | set_growth(Bool)
 
 // A dish of the student's that has been put aside, and the cell that the notebook was about.
@@ -42,6 +43,8 @@ pub type Lab {
   pub readonly chosen: Int? = none,  // The cell that the notebook is about.
   pub readonly averaging: F32 = 0,   // This fades between the two views.
   pub readonly kept: Kept? = none,
+  // After an undo, the notebook ignores the tool until that's next used.
+  follows_tool: Bool = true,
 }
   // There's never an empty dish to go back to.
   claim if @kept is some(kept) { not kept.world.dish.cells.is_empty() }
@@ -65,6 +68,7 @@ pub fn Lab.resize(edit self, aspect: F32) {
   @world.resize(aspect)
 }
 
+// Fails with a Refusal if a rinse can't be undone.
 pub fn Lab.obey(edit self, order: Order, settings: Settings) {
   spec goes_back = order is :go_back and old @kept is not none
   spec replaces = goes_back or order is :show(_) | :clear
@@ -107,6 +111,7 @@ pub fn Lab.obey(edit self, order: Order, settings: Settings) {
 
   (@hand.tool, @hand.fills) = (settings.tool, settings.fills)
   @tour.hold_on(@world.steps)
+  if order is :press(_) | :move(_) { @follows_tool = true }
   match order {
     :press(point) => {
       @tour.begin(none)
@@ -124,6 +129,7 @@ pub fn Lab.obey(edit self, order: Order, settings: Settings) {
       @start_over(none)
     }
     :go_back => @go_back()
+    :undo_rinse => @undo_rinse()
     :set_growth(is_on) => {
       @tour.begin(none)
       @world.set_growth(is_on)
@@ -150,6 +156,12 @@ fn Lab.go_back(edit self) {
   @put_aside()
   @bring_out(world, none)
   @chosen = chosen
+}
+
+fn Lab.undo_rinse(edit self) {
+  id = @world.undo_rinse() else return
+  @hand.stop_rinsing()
+  (@chosen, @follows_tool) = (id, false)
 }
 
 fn Lab.start_over(edit self, slide: Slide?) {
@@ -187,7 +199,10 @@ pub fn Lab.step(edit self, settings: Settings) {
 // The notebook is open at the cell that was last pointed at. When that divides, it follows a
 // daughter.
 fn Lab.choose(self) -> Int? {
-  if @hand.place is some(place) and @world.cell_at(place) is some(id) { return id }
+  if @follows_tool and @hand.place is some(place) and @world.cell_at(place) is some(id) {
+    return id
+  }
+
   if @chosen is some(id) {
     if @world.dish.cells.has(id) { return id }
     if @world.daughters_of(id) is [first, ..] { return first }

@@ -72,7 +72,7 @@ test "the slides come in turn" {
   expect seen == [:rods, :spiral, :rings, :starfish, :coil, :colony, :sampler]
 }
 
-type Move = press(Tool, i8, i8) | move(i8, i8) | release | wait(u8) | set_growth(Bool)
+type Move = press(Tool, i8, i8) | move(i8, i8) | release | wait(u8) | set_growth(Bool) | undo_rinse
 
 // Every molecule is counted a patch at a time, and what the page reads is worked out.
 fn expect_in_order(lab: Lab) {
@@ -110,6 +110,9 @@ test "whatever is done to a cell as it divides, the dish stays in order" (moves:
       :release => lab.obey(:release, settings)
       :set_growth(is_on) => lab.obey(:set_growth(is_on), settings)
       :wait(steps) => for _ in 0..steps { lab.step(settings) }
+
+      // A line may have crossed its place, and the dish has to be in order after a refusal too.
+      :undo_rinse => lab.obey(:undo_rinse, settings) catch why { expect why == :place_taken }
     }
 
     lab.step(settings)
@@ -500,5 +503,145 @@ test "whatever the brush does to a growing cell, each patch gets just one dose" 
   run(edit lab, 1)
   expect lab.world.dish.flasks.min_d == 12_000_000 - 1000 * patches_in(lab)
   expect lab.world.dish.flasks.min_e == 10_000_000 - 800 * patches_in(lab)
+  expect_in_order(lab)
+}
+
+const rinsing = Settings { tool: :rinse }
+
+fn point_on(lab: Lab, id: Int) -> Vec2 {
+  place = lab.world.bodies.get(id)?.pose.at else panic("no such cell")
+  point_of(lab, place.x, place.y)
+}
+
+fn rinse_at(edit lab: Lab, point: Vec2) {
+  for one in [Order.press(point), :release] { lab.obey(one, rinsing) }
+}
+
+test "only the last cell to be rinsed comes back, and only once" {
+  var lab = Lab {}
+  draw_rod(edit lab, 0)
+  run(edit lab, 25)
+  for point in [point_on(lab, 2), point_on(lab, 3), point_of(lab, 0, 40)] {
+    rinse_at(edit lab, point)
+  }
+
+  order(edit lab, [:undo_rinse])
+  expect lab.world.dish.cells.keys() == [3] and lab.chosen == 3 and lab.world.dish.record.size == 1
+  expect lineage_of(lab, 3) == "235 patches, generation 2, from cell 1"
+  before = copy lab.world
+  order(edit lab, [:undo_rinse])
+  expect lab.world == before
+}
+
+test "a growing cell comes back while it's paused, and then grows on with no new rest" {
+  paused = Settings { speed: :paused }
+  var lab = Lab {}
+  order(edit lab, [:set_growth(true), :press(vec2(0.5, 0.5)), :release])
+  run(edit lab, 6)
+  (cells, patches) = (copy lab.world.dish.cells, patches_in(lab))
+  rinse_at(edit lab, point_on(lab, 1))
+  lab.step(paused)
+  expect lab.world.dish.cells.is_empty()
+  lab.obey(:undo_rinse, paused)
+  lab.step(paused)
+  expect lab.world.dish.cells == cells and 145 < patches < 400
+  run(edit lab, 1)
+  expect patches_in(lab) == patches + 20
+  run(edit lab, 15)
+  expect patches_in(lab) == 420
+}
+
+test "a new dish has no rinse to undo, and a kept one has its own, unless it has no cells" {
+  var lab = Lab {}
+  draw_rod(edit lab, 0)
+  run(edit lab, 25)
+  rinse_at(edit lab, point_on(lab, 2))
+  order(edit lab, [:show(:rods), :undo_rinse])
+  expect lab.world.dish.rinsed is none and lab.world.dish.cells.size == 6
+  expect lab.tour.slide == :rods
+
+  // Each of the two dishes has now lost its own cell 2.
+  rinse_at(edit lab, point_on(lab, 2))
+  for lineage in [
+    "222 patches, generation 2, from cell 1",
+    "423 patches, generation 1, with no mother",
+  ] {
+    order(edit lab, [:go_back, :undo_rinse])
+    expect lineage_of(lab, 2) == lineage
+  }
+
+  order(edit lab, [:clear])
+  draw_rod(edit lab, 0)
+  rinse_at(edit lab, point_on(lab, 1))
+  order(edit lab, [:clear, :undo_rinse])
+  expect lab.world.dish.cells.is_empty() and lab.kept?.world.dish.cells.size == 6
+}
+
+test "the notebook opens at the cell that comes back, though the tool rests on another" {
+  var lab = lab_of_rods(2)
+  rinse_at(edit lab, point_on(lab, 1))
+  order(edit lab, [:move(point_on(lab, 2)), :undo_rinse])
+  run(edit lab, 1)
+  expect lab.chosen == 1
+  order(edit lab, [:move(point_on(lab, 2))])
+  expect lab.chosen == 2
+}
+
+test "a Rinse that's still held down doesn't take the cell again, until it's pressed again" {
+  var lab = lab_of_rods(1)
+  point = point_on(lab, 1)
+  for one in [Order.press(point), :undo_rinse, :move(point)] {
+    lab.obey(one, rinsing)
+    lab.step(rinsing)
+  }
+
+  expect lab.world.dish.cells.has(1)
+  rinse_at(edit lab, point)
+  expect lab.world.dish.rinsed?.id == 1
+}
+
+test "a cell that's rinsed in the middle of its line is filled when it comes back" {
+  var lab = Lab {}
+  order(edit lab, [:press(point_of(lab, -12, 0)), :move(point_of(lab, 12, 0))])
+  lab.step(Settings {})
+  lab.step(rinsing)
+  expect lab.world.dish.cells.is_empty()
+  order(edit lab, [:release, :undo_rinse])
+  run(edit lab, 2)
+  expect lab.world.dish.cells.get(1)?.stock.supplied == Amounts { min_d: 457_000, min_e: 365_600 }
+}
+
+type Slip = dab(u8) | rinse(u8) | undo | wait
+
+// There are three places, which are too far apart for a cell at one to be in the way at another.
+test "whatever is done, an undo brings back just the last cell to be rinsed" (slips: [Slip; 16]) {
+  set_time_limit(2m)
+  var lab = Lab {}
+  var away: (Int, World)? = none
+  for slip in slips {
+    before = copy lab.world
+    match slip {
+      :dab(k) => order(edit lab, [:press(point_of(lab, F32(k % 3) * 50 - 50, 0)), :release])
+      :rinse(k) => {
+        rinse_at(edit lab, point_of(lab, F32(k % 3) * 50 - 50, 0))
+        gone = before.bodies.keys().first_where(id => not lab.world.bodies.has(id))
+        if gone is some(id) { away = (id, before) }
+      }
+      :undo => {
+        var (cells, bodies) = (copy before.dish.cells, copy before.bodies)
+        if away.take() is some((id, then)) {
+          cells[id] = then.dish.cells.get(id) else panic("it was there")
+          bodies[id] = then.bodies.get(id) else panic("it was there")
+        }
+
+        order(edit lab, [:undo_rinse])
+        expect lab.world.dish.cells == cells and lab.world.bodies == bodies
+      }
+      :wait => for _ in 0..5 { lab.step(Settings {}) }
+    }
+
+    expect lab.world.dish.rinsed?.id == away.map(((id, _)) => id)
+  }
+
   expect_in_order(lab)
 }
