@@ -39,6 +39,12 @@ canvas:not(:focus-visible) + #dish-keys { visibility: hidden; }
 .key svg { width: 7rem; height: 0.6rem; shape-rendering: crispEdges; }
 .key p { margin: 0; text-align: center; color: var(--muted-foreground); }
 .hint { margin: 0.2rem 0 0.6rem; text-align: center; color: var(--muted-foreground); }
+
+/* The last column keeps room for "Undo rinse". Otherwise the hint could wrap when that comes, and
+   the dish would change size. */
+.hint-row { display: grid; grid-template-columns: 1fr auto minmax(7.5rem, 1fr); align-items: center; }
+.hint-row .hint { grid-column: 2; }
+.hint-row button { justify-self: start; margin: 0 0 0.4rem 0.6rem; white-space: nowrap; }
 .toolbar { display: flex; flex-wrap: wrap; justify-content: center; gap: 0.5rem 1rem; }
 
 aside { grid-area: notes; overflow-y: auto; padding: 0 1.2rem 0 0.8rem; }
@@ -82,14 +88,22 @@ aside .record { flex: 1; display: flex; flex-direction: column; }
 .chart circle { fill: #8fb4ff; opacity: 0.8; }
 .chart .near { fill: var(--wall); }
 
+/* Some hints need two lines here, and the dish mustn't change size from one to the next. */
+@media (width < 60rem) {
+  .hint { align-content: center; min-height: 3em; }
+}
+
 @media (max-width: 50rem) {
   .lab { grid-template: "header" "bench" "notes" / minmax(0, 1fr); height: auto; }
   .lab > header { padding: 0.8rem 1rem 0.2rem; }
   .bench { --scale: 1; grid-template-rows: calc(max(14rem, 100dvh - 19.25rem) * var(--scale)) auto auto auto; }
   canvas, .numbers { width: calc(100% * var(--scale)); justify-self: center; }
-  .hint { min-height: 3em; }
   .toolbar button { padding-inline: 0.55rem; }
   aside { padding: 0 1rem; }
+
+  /* Here the dish's height is fixed, so the hint only makes room while the button is there. */
+  .hint-row { grid-template-columns: 1fr auto 1fr; }
+  .hint-row:has(button) .hint { min-height: 2.625rem; font-size: 0.78rem; line-height: 1.1; }
 
   /* The open record scrolls under a smaller dish. That keeps its proportions, or it would push its
      cells about. */

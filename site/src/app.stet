@@ -2,8 +2,9 @@
 import browser
 import shading { Vec2, vec2 }
 import widgets/shortcuts
+import widgets/toasts
 import widgets/tooltips
-import ./controls { Slides, Toolbar }
+import ./controls { Slides, Toolbar, UndoRinse }
 import ./divisions { RecordPage }
 import ./lab { Order }
 import ./notebook { CellPage, DishPage }
@@ -31,18 +32,21 @@ view Page() {
     <div class="bench">
       <Dish/>
       <AveragesKey is_shown={session.settings.shows_averages}/>
-      <p class="hint" role="status">
-        if session.has_gpu == false {
-          "This page needs WebGPU."
-        } else if session.latest.is_full and session.settings.tool == :draw {
-          "The dish is full. Rinse a cell away to make room."
-        } else if session.settings.tool.protein() is some(protein)
-            and session.latest.flasks.of(protein) == 0 {
-          "The {protein.label} flask is empty. Rinsing a cell refills it."
-        } else {
-          {session.settings.tool.hint}
-        }
-      </p>
+      <div class="hint-row">
+        <p class="hint" role="status">
+          if session.has_gpu == false {
+            "This page needs WebGPU."
+          } else if session.latest.is_full and session.settings.tool == :draw {
+            "The dish is full. Rinse a cell away to make room."
+          } else if session.settings.tool.protein() is some(protein)
+              and session.latest.flasks.of(protein) == 0 {
+            "The {protein.label} flask is empty. Rinsing a cell refills it."
+          } else {
+            {session.settings.tool.hint}
+          }
+        </p>
+        if session.has_rinsed_cell { <UndoRinse/> }
+      </div>
       <Toolbar/>
     </div>
     <aside>
@@ -54,6 +58,7 @@ view Page() {
         <DishPage notes={session.latest}/>
       }
     </aside>
+    <toasts.ToastList/>
     <tooltips.Tooltips/>
   </main>
 }

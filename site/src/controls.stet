@@ -6,7 +6,7 @@ import ./lab { Speed }
 import ./session
 import ./specimens { Slide }
 
-pub type Action = use_tool(Tool) | toggle_pause | toggle_averages
+pub type Action = use_tool(Tool) | toggle_pause | toggle_averages | undo_rinse
 
 pub const commands: List<shortcuts.Command<Action>> = [
   shortcuts.Command { id: :use_tool(:draw), label: "Draw", keys: "1" },
@@ -15,11 +15,13 @@ pub const commands: List<shortcuts.Command<Action>> = [
   shortcuts.Command { id: :use_tool(:rinse), label: "Rinse", keys: "4" },
   shortcuts.Command { id: :toggle_pause, label: "Pause or play", keys: "p" },
   shortcuts.Command { id: :toggle_averages, label: "Waves or averages", keys: "a" },
+  shortcuts.Command { id: :undo_rinse, label: "Undo rinse", keys: "u" },
 ]
 
 pub fn run(chosen: Action) {
   match chosen {
     :use_tool(tool) => session.set_tool(tool)
+    :undo_rinse => session.send(:undo_rinse)
     :toggle_averages => session.show_averages(not session.settings.shows_averages)
     :toggle_pause =>
       session.set_speed(if session.settings.speed == :paused { :normal } else { :paused })
@@ -80,6 +82,18 @@ pub view Toolbar() {
       </button>
     </div>
   </div>
+}
+
+pub view UndoRinse() {
+  <button
+    class="small"
+    data-tip="Bring back the last cell that was rinsed"
+    data-tip-keys="U"
+    on.click={run(:undo_rinse)}
+  >
+    <Icon name={icons.undo_2}/>
+    "Undo rinse"
+  </button>
 }
 
 pub view Slides() {

@@ -1,9 +1,14 @@
 import test_tabs { BrowserTab, css, wait }
-import ./eyes { color_at, draw_rod, hold, is_dark, look, open_dish, open_empty_dish }
+import ./eyes {
+  brightness, color_at, draw_rod, hold, is_dark, look, open_dish, open_empty_dish, point_at,
+  rinse_cell,
+}
+import ./hand { Tool }
 
 with test_tabs
 
 const back = "Back to my dish"
+const undo = "Undo rinse"
 
 fn choose(tab: BrowserTab, label: Str) {
   tab.click(label)
@@ -89,4 +94,107 @@ test "the growth switch shows the dish's own setting, and flipping it puts out t
 
   choose(tab, "An empty dish")
   expect tab.is_checked("Cells grow")
+}
+
+test "the button comes with a rinse, brings the cell back while it's paused, and goes" {
+  set_time_limit(4m)
+  tab = open_empty_dish()
+  draw_rod(tab, 0.0, 0.0)
+  wait(3s)
+  for label in ["Pause", "Averages"] { choose(tab, label) }
+  notebook = tab.texts(css("aside section"))
+  expect not tab.is_visible(undo)
+  rinse_cell(tab, "1")
+  expect tab.is_visible("No cells yet")
+  look(tab)
+  bare = brightness(color_at(tab, 12.0, 0.0))
+
+  choose(tab, undo)
+  expect tab.texts(css("aside section")) == notebook and not tab.is_visible(undo)
+  expect tab.texts(css(".flasks .tally")) == ["MinD 11,543,000", "MinE 9,634,400"]
+  expect tab.texts(css(`.toolbar [aria-pressed="true"]`)) == ["Rinse", "Averages", ""]
+  expect tab.attribute("Pause", "aria-pressed") == "true"
+  look(tab)
+  expect brightness(color_at(tab, 12.0, 0.0)) > bare + 80
+
+  // The keys still work, though the button had the focus when it went.
+  rinse_cell(tab, "1")
+  press_u(tab)
+  expect tab.texts(css("aside section")) == notebook
+  rinse_cell(tab, "1")
+  tab.reload()
+  wait(140ms)
+  expect not tab.is_visible(undo)
+}
+
+fn press_u(tab: BrowserTab) {
+  tab.press("u")
+  wait(140ms)
+}
+
+test "the offer goes with its dish, and U brings back only the last cell to be rinsed" {
+  set_time_limit(8m)
+  numbers = css(".numbers span")
+  tab = open_empty_dish()
+  draw_rod(tab, 0.0, 0.0)
+  tab.click("Fast")
+  wait(25s / 3)
+  rinse_cell(tab, "2")
+  choose(tab, "Rods")
+  press_u(tab)
+  expect not tab.is_visible(undo) and tab.count(numbers) == 6
+  for label in [back, undo] { choose(tab, label) }
+  expect tab.texts(css(".lineage")) == ["222 patches, generation 2, from cell 1"]
+
+  for number in ["2", "3"] { rinse_cell(tab, number) }
+  hold(tab, 0.0, 40.0, 70ms)
+  for _ in 0..2 {
+    press_u(tab)
+    expect tab.texts(numbers) == ["3"] and not tab.is_visible(undo)
+    expect tab.texts(css(".lineage")) == ["235 patches, generation 2, from cell 1"]
+  }
+
+  expect tab.attribute("Rinse", "aria-pressed") == "true"
+  choose(tab, "Divisions")
+  expect tab.texts(css(".record td:nth-child(2)")) == ["1"]
+}
+
+test "the button is in view below the dish, which keeps its size whatever the hint says" {
+  set_time_limit(8m)
+  (width, height) = each((1280, 720), (960, 576), (860, 600), (390, 780), (320, 568))
+  tab = open_empty_dish()
+  tab.click("Pause")
+  draw_rod(tab, 0.0, 0.0)
+  tab.resize(width, height)
+  wait(140ms)
+  dish = tab.bounding_box(eyes.canvas)
+  rinse_cell(tab, "1")
+  for tool in Tool.all {
+    tab.click(tool.label)
+    box = tab.bounding_box(undo)
+    expect tab.bounding_box(eyes.canvas) == dish and not tab.overflows_horizontally(css("html"))
+    expect box.x + box.width <= F64(width) and box.y + box.height <= F64(height)
+    expect not tab.bounding_boxes(css("canvas, .hint, .toolbar")).any(part => part.overlaps(box))
+  }
+}
+
+test "an undo that's refused says why, and the dish plays on" {
+  set_time_limit(4m)
+  notice =
+    "The cell can't come back, because another cell has taken its place, and can't be nudged aside."
+  tab = open_empty_dish()
+  draw_rod(tab, 0.0, 0.0)
+  rinse_cell(tab, "1")
+  choose(tab, "Draw")
+  point_at(tab, 0.0, -20.0)
+  tab.pointer_down()
+  point_at(tab, 0.0, 20.0)
+  tab.pointer_up()
+  wait(140ms)
+  expect not tab.is_visible(notice)
+  choose(tab, undo)
+  expect tab.is_visible(notice) and tab.is_visible(undo)
+  expect tab.texts(css(".numbers span")) == ["2"]
+  rinse_cell(tab, "2")
+  expect tab.is_visible("No cells yet")
 }

@@ -1,5 +1,5 @@
 import test_tabs { BoundingBox, BrowserTab, css, wait }
-import ./eyes { draw_rod, open_dish, open_empty_dish }
+import ./eyes { draw_rod, open_dish, rinse_cell, open_empty_dish }
 
 with test_tabs
 
@@ -117,7 +117,7 @@ test "on a phone the dish, the chart and the rows are in view together, and noth
   }
 }
 
-test "a large mother's patches have a comma in the table, which still fits, and none in the file" {
+test "on a phone, a large mother's row has a comma, and a rinse is undone with the record open" {
   set_time_limit(8m)
   tab = open_dish()
   tab.resize(390, 780)
@@ -127,8 +127,20 @@ test "a large mother's patches have a comma in the table, which still fits, and 
   row = tab.texts(css(".record td")).chunks(7).first_where(cells => cells[1] == "1")
   expect row?.get(4) == "2,988"
   expect saved(tab).lines().any(line => line.split(',').list() is [_, "1", _, _, "2988", ..])
-  tab.resize(320, 780)
-  for part in [css("html"), css("aside"), css(".record .rows")] {
-    expect not tab.overflows_horizontally(part)
+  choose(tab, "Pause")
+  for (width, height) in [(390, 780), (320, 780), (320, 568)] {
+    tab.resize(width, height)
+    wait(140ms)
+    (dish, cells) = (tab.bounding_box(eyes.canvas), tab.texts(css(".numbers span")).sorted())
+    rinse_cell(tab, cells[0])
+    expect is_within(tab.bounding_box("Undo rinse"), width, height)
+    expect tab.bounding_box(eyes.canvas) == dish
+    for part in [css("html"), css("aside"), css(".record .rows")] {
+      expect not tab.overflows_horizontally(part)
+    }
+
+    choose(tab, "Undo rinse")
+    expect tab.bounding_box(eyes.canvas) == dish
+    expect tab.texts(css(".numbers span")).sorted() == cells
   }
 }

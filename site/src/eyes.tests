@@ -76,3 +76,13 @@ pub fn draw_rod(tab: BrowserTab, x: F64, y: F64) {
   tab.hover(css("h1"))
   wait(70ms)
 }
+
+// Picks Rinse, and touches the cell that shows this number.
+pub fn rinse_cell(tab: BrowserTab, number: Str) {
+  tab.press("4")
+  (dish, box) = (tab.bounding_box(canvas), tab.bounding_box(css(".numbers span", text: number)))
+  tab.point_at(canvas, box.x + box.width / 2.0 - dish.x, box.y + box.height / 2.0 - dish.y)
+  tab.pointer_down()
+  tab.pointer_up()
+  wait(140ms)
+}

@@ -7,7 +7,7 @@ import ./record { Row }
 import ./rhythm { Rhythm, Sample, most_samples }
 import ./stock { Amounts, Census }
 import ./watch { Watch, warm_up }
-import ./world { Division, Growth, World, steps_a_second, ticks_a_step }
+import ./world { Division, Growth, Refusal, World, steps_a_second, ticks_a_step }
 
 // A protein is too scarce under this percentage of the usual dose.
 const scarce_percent = 60
@@ -257,6 +257,17 @@ pub fn Beat.sentence(self) -> Text {
     :no_rhythm([one]) => "It has no rhythm. {one.label} is too scarce."
     :no_rhythm(both) => "It has no rhythm. {names_of(both)} are too scarce."
   }
+}
+
+// These don't advise a rinse, since that would take the place of the one that's to be undone.
+pub fn sentence_on(refusal: Refusal) -> Text {
+  reason = match refusal {
+    :short_of(flasks) => "too much of its {names_of(flasks)} has gone to other cells"
+    :dish_full => "the dish is now too full to hold it"
+    :place_taken => "another cell has taken its place, and can't be nudged aside"
+  }
+
+  "The cell can't come back, because {reason}."
 }
 
 fn Lack.advice(self) -> Text {

@@ -351,3 +351,12 @@ test "the switch is only suggested for a cell with no cuts that would grow" {
   cell = world.dish.cells.get(1) else panic("it's gone")
   expect (progress_of(cell, status, none) == :switched_off) == is_suggested
 }
+
+test "a refusal to undo a rinse names the flasks that are short, or the full dish" {
+  expect sentence_on(:short_of([:min_e]))
+    == "The cell can't come back, because too much of its MinE has gone to other cells."
+  expect sentence_on(:short_of([:min_d, :min_e]))
+    == "The cell can't come back, because too much of its MinD and MinE has gone to other cells."
+  expect sentence_on(:dish_full)
+    == "The cell can't come back, because the dish is now too full to hold it."
+}

@@ -3,6 +3,7 @@
 import browser
 import gpu
 import graphics
+import widgets/toasts
 import ./hand { Tool }
 import ./lab { Lab, Order, Settings, Speed }
 import ./labels { Label }
@@ -22,6 +23,7 @@ pub var settings = Settings {}
 pub var latest = Notes()
 pub var slide: Slide? = none  // The one that's showing, until it's pressed on.
 pub var has_kept_dish = false
+pub var has_rinsed_cell = false
 pub var cells_grow = false  // The switch of the dish in view.
 pub var shows_record = false
 pub var numbers: List<Label> = []
@@ -64,7 +66,9 @@ pub fn play(canvas: HTMLCanvasElement) {
     last_frame = now
     lab.resize(fit(canvas))
     if not @orders.is_empty() {
-      for order in replace(edit @orders, []) { lab.obey(order, @settings) }
+      for order in replace(edit @orders, []) {
+        lab.obey(order, @settings) catch why { toasts.show(notes.sentence_on(why), duration: 8s) }
+      }
     }
 
     while unspent >= step_ms {
@@ -75,7 +79,7 @@ pub fn play(canvas: HTMLCanvasElement) {
     if now >= next_notes {
       @latest = notes.notes_on(lab.world, lab.hand, lab.chosen)
       (@slide, @has_kept_dish) = (lab.tour.slide, lab.kept is not none)
-      @cells_grow = lab.world.cells_grow
+      (@cells_grow, @has_rinsed_cell) = (lab.world.cells_grow, lab.world.dish.rinsed is not none)
       next_notes = now + notes_ms
     }
 
