@@ -93,6 +93,19 @@ pub fn Lab.obey(edit self, order: Order, settings: Settings) {
     }
   }
 
+  // An undo brings the rinsed cell back and opens the notebook at it, or else changes nothing.
+  claim if order is :undo_rinse {
+    if succeeds and old @world.dish.rinsed is some(away) {
+      @world.dish.has_got_back(old @world.dish) and @chosen == away.id
+    } else {
+      identical(@world, old @world)
+    }
+  }
+
+  // Nothing else is ever refused, and a new dish has no rinse to undo.
+  claim succeeds or order is :undo_rinse
+  claim if order is :show(_) | :clear { @world.dish.rinsed is none }
+
   // The switch is the dish's own. Only a slide sets it, and an empty dish takes it over.
   claim @world.cells_grow == match order {
     :set_growth(is_on) => is_on

@@ -184,16 +184,47 @@ pub fn World.pour(edit self, place: Vec2, radius: F32, protein: Protein) {
 }
 
 pub fn World.rinse(edit self, id: Int) {
+  // The cell and its body are kept just as they are. With no such cell, the earlier one stays.
+  claim if (old @dish).cells.has(id) {
+    @dish.rinsed?.id == id
+      and identical(@dish.rinsed?.cell, (old @dish).cells.get(id))
+      and identical(@belongings?.body, (old @bodies).get(id))
+  } else {
+    identical(self, old self)
+  }
+
   body = @bodies.swap_remove(id) else return
   @dish.rinse(id)
-  @ripple(body.pose.at, body.reach + 6, palette.envelope)
   @belongings = Belongings { body, fillings: @fillings.filter(filling => filling.id == id) }
   @fillings.retain(filling => filling.id != id)
+  @ripple(body.pose.at, body.reach + 6, palette.envelope)
 }
 
 // Brings back the cell that was last rinsed, if there is one, and returns its number. Its protein
 // and its room weren't held for it, so this fails with a Refusal if other cells have taken them.
 pub fn World.undo_rinse(edit self) -> Int? {
+  claim if succeeds { result == old @dish.rinsed?.id }
+  claim if succeeds and result is some(id) {
+    @dish.has_got_back(old @dish)
+      and identical(@bodies.get(id), old @belongings?.body)
+      and every other: Int {
+        other == id or identical(@bodies.get(other), (old @bodies).get(other))
+      }
+  } else {
+    identical(self, old self)
+  }
+
+  // It's only refused for want of protein, patches or a place.
+  claim if old @dish.rinsed is some(away) and old @belongings is some(kept) {
+    succeeds
+      or not (old @dish).can_refill(away.cell)
+      or old @patches() + away.cell.shape.spots.size > 7500
+      or not jostle.would_make_room(old @bodies, away.id, kept.body, old @size, old @seconds())
+  }
+
+  // It never takes the dish beyond its 7,500 patches.
+  claim @patches() <= max(old @patches(), 7500)
+
   away = try @dish.rinsed
   short = @dish.short_flasks(away.cell.stock.supplied)
   if not short.is_empty() { fail Refusal.short_of(short) }
