@@ -233,6 +233,19 @@ runs forever isn't proved. They count time in ticks, of which there are 360 a se
   and its flasks hold the whole stock. A dish of the student's that was in view is kept in turn.
 - The tour never replaces a dish that has been pressed on or brought back.
 
+**Undoing a rinse** (dish.stet, world.stet, lab.stet)
+
+- A rinse keeps its cell just as it is, in place of any earlier one, and rinsing no cell changes
+  nothing. Nothing changes that cell while it's away, and a new dish has none.
+- It comes back the same in every part, with its number and where it lay, and takes just what it
+  held out of the flasks. The other cells, the record and the dish's time stay as they are. The
+  notebook is then open at it.
+- A rinse is undone once at most. The cell that's on offer is never in the dish or a mother in the
+  record, and no new cell gets its number.
+- An undo never takes the dish beyond 7,500 patches. It's only refused for want of protein or
+  patches, or if a trial of the nudging doesn't clear its place, and the world is then unchanged.
+  That trial is only tested.
+
 **The notebook** (notes.stet)
 
 - The proteins that it lists for pouring never include one whose flask is empty. Putting that list
@@ -252,7 +265,8 @@ runs forever isn't proved. They count time in ticks, of which there are 360 a se
   slow search that shares no code with them (plain_cuts.tests).
 - Which spots a line adds to a cell, and so that a drawn cell is in one piece, shows as one, and has
   no spot twice.
-- Which cell and patches a tool or a filling pours into, and how much it asks for.
+- Which cell and patches a tool or a filling pours into, and how much it asks for. Also which cell
+  a press of Rinse touches.
 - That the page steps the world, and so how long anything takes in seconds.
 - That a tick runs the chemistry and that this makes waves, that a rod's daughters keep a rhythm,
   and that the spiral keeps turning.
@@ -267,6 +281,9 @@ runs forever isn't proved. They count time in ticks, of which there are 360 a se
 - That one rod becomes a colony, in which at least nine in ten divisions are near the middle.
 - The record's table, count, chart and file, and that they fit a phone. Also the numbers on the
   cells, a cell's mother, and the hint about an empty flask.
+- That a cell which comes back is nudged clear of any in its way, or else refused, and that its
+  filling goes on. Also the button, the key and the notice, that a held Rinse lets go, and that the
+  notebook stays at the cell.
 - Keeping a dish while a line is being drawn, and that one which comes back fits the window.
 - The notebook's words, and when it says that a cell is about to be filled, has no rhythm, or has a
   pattern that can last, or is resting, growing or out of room. Also the lit slide, the button to go
@@ -289,9 +306,9 @@ It's all in site/src. The lemmas about shapes and cuts are in site/src/proofs.
 The CPU moves the molecules, so that their counts can be proved and outlive a lost GPU. The specks
 in a cell are drawn in proportion to those counts, and aren't single molecules.
 
-The page uses Stet's look, icons, shortcuts and tooltips, and extra/data_table for the record. It
-leaves out dialog's Sheet, which would shut off the dish while the record is open; extra/panes,
-since moving a divider would reshape the dish and push its cells about; extra/zoomable, since the
-whole dish is always in view and a drag has to draw; toasts, since divisions come too often to
-announce, and the way back to a dish has to stay in view; and extra/undo, since just one dish is
-kept, and it isn't a step in a history.
+The page uses Stet's look, icons, shortcuts and tooltips, extra/data_table for the record, and a
+toast for an undo that's refused. It leaves out dialog's Sheet, which would shut off the dish while
+the record is open; extra/panes, since moving a divider would reshape the dish and push its cells
+about; extra/zoomable, since the whole dish is always in view and a drag has to draw; other toasts,
+since divisions come too often to announce, and the way back to a dish or a cell has to stay in
+view; and extra/undo, since it winds a whole value back, and the rest of a dish has to carry on.
