@@ -16,7 +16,12 @@ var keys = shortcuts.Listener()
 view Page() {
   <main
     class="lab dark"
-    on.keydown={if @keys.press(event, controls.commands) is some(id) { controls.run(id) }}
+    on.keydown={
+      id = @keys.press(event, controls.commands) else return
+
+      // An undo that's refused is slow to work out, so a key that's held only asks once.
+      if id != :undo_rinse or not event.repeat { controls.run(id) }
+    }
   >
     <header>
       <h1>"Finding the Cell's Middle"</h1>

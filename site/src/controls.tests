@@ -194,6 +194,15 @@ test "an undo that's refused says why, and the dish plays on" {
   expect not tab.is_visible(notice)
   choose(tab, undo)
   expect tab.is_visible(notice) and tab.is_visible(undo)
+
+  // A key that's held repeats, and isn't tried again.
+  tab.key_down("u")
+  wait(9s)
+  expect not tab.is_visible(notice)
+  tab.key_repeat("u")
+  wait(140ms)
+  expect not tab.is_visible(notice)
+  tab.key_up("u")
   expect tab.texts(css(".numbers span")) == ["2"]
   rinse_cell(tab, "2")
   expect tab.is_visible("No cells yet")
