@@ -164,7 +164,8 @@ The brief leaves these open, and they were decided as follows.
 - A cell that's **rinsed as it's being filled** gets the rest when it comes back. A line that's
   still being drawn on it ends first.
 - **Undoing a rinse lets go of Rinse,** if that's held down. The notebook then stays at the cell
-  until the tool is next moved or pressed, even if it's resting on another.
+  until the tool is next moved or pressed, even if it's resting on another. An open record stays
+  open, so the notebook shows the cell once that's shut.
 
 ### Proved
 
