@@ -112,7 +112,9 @@ test "whatever is done to a cell as it divides, the dish stays in order" (moves:
       :wait(steps) => for _ in 0..steps { lab.step(settings) }
 
       // A line may have crossed its place, and the dish has to be in order after a refusal too.
-      :undo_rinse => lab.obey(:undo_rinse, settings) catch why { expect why == :place_taken }
+      :undo_rinse => lab.obey(:undo_rinse, settings) catch why {
+        if why != :place_taken { fail why }
+      }
     }
 
     lab.step(settings)
