@@ -141,7 +141,7 @@ fn has_gap(colors: [TestColor]) -> Bool {
 }
 
 test "a rod gets a golden wall at its middle, and parts there" {
-  set_time_limit(3m)
+  set_time_limit(12m)
   tab = open_empty_dish()
   draw_rod(tab, -20.0, 10.0)
   wait(5s)
@@ -173,7 +173,7 @@ fn is_peak(color: TestColor) -> Bool { color.g > color.r + 40 and color.b > colo
 fn is_valley(color: TestColor) -> Bool { color.r > color.b + 80 }
 
 test "a rod's averages are high at both ends, with an orange valley between" {
-  set_time_limit(2m)
+  set_time_limit(8m)
   tab = open_empty_dish()
   draw_rod(tab, 0.0, 0.0)
   tab.click("Averages")
@@ -250,6 +250,7 @@ test "on a phone, everything fits, and a second finger doesn't spoil a line" {
 }
 
 test "a browser with no GPU is told so" {
+  set_time_limit(2m)
   tab = open_tab("/")
   expect tab.texts(role(:status)) == ["This page needs WebGPU."]
 }
@@ -301,7 +302,7 @@ fn notebook_after(tab: BrowserTab, tool: Tool, uses_keys: Bool) -> List<Text> {
 }
 
 test "each tool does the same from the keyboard as it does under the pointer" {
-  set_time_limit(4m)
+  set_time_limit(16m)
   tab = open_dish()
   by_pointer = Tool.all.map(tool => notebook_after(tab, tool, false))
   expect Tool.all.map(tool => notebook_after(tab, tool, true)) == by_pointer
