@@ -170,16 +170,20 @@ The brief leaves these open, and they were decided as follows.
 ### Proved
 
 These hold for any shape and any sequence of actions, for calls that return. That nothing panics or
-runs forever isn't proved. They count time in ticks, of which there are 360 a second.
+runs forever isn't proved. They count time in ticks, of which there are 360 a second, and a step of
+the world is six ticks. Filling what's drawn counts as pouring.
+
+They're about what happens to a cell once it's picked. Which cells and patches a tool or a filling
+acts on, and what the page shows, are only tested.
 
 **The proteins** (stock.stet, cell.stet, dish.stet)
 
 - In every cell, each protein's free and attached counts sum to the amount supplied. The flasks and
   the cells together always hold the whole stock.
-- Only pouring and growing change a cell's amount. All that leaves the flasks goes into the patch
-  of the cell that was named, and rinsing returns just what that cell held. Adding, drawing on,
-  growing, pouring into, rinsing or dividing one cell leaves every other as it was, and running
-  changes no cell's amount.
+- Only pouring and growing change a cell's amount. All that a pour takes from the flasks goes into
+  the patch that it's aimed at, and rinsing returns just what the cell held.
+- Adding, drawing on, growing, pouring into, rinsing or dividing one cell leaves every other's
+  shape, proteins and measuring as they were.
 - While one cell is being filled, every other runs or grows as usual. Left alone, a cell only leaves
   the dish once it has a wall.
 - Two daughters share each protein exactly, and every patch goes to one of them with all that it
@@ -187,19 +191,19 @@ runs forever isn't proved. They count time in ticks, of which there are 360 a se
 
 **The candidates** (cuts.stet, shape.stet)
 
-- They're just the walls that are described above, in the twelve directions of a table. Each is
-  straight and leaves two daughters that are in one piece and large enough, and no such wall is
-  left out.
-- "In one piece" goes by the links between patches. Only neighbors are linked, and all neighbors
-  are, provided that no spot is in the shape twice.
+- They're just the walls that are described above, in twelve fixed directions. Each is straight and
+  leaves two daughters that are in one piece and large enough, and no such wall is left out.
+- "In one piece" means joined through patches that are side by side. This relies on a cell never
+  having two patches at the same spot, which is only tested.
 
 **Dividing** (watch.stet, cell.stet, world.stet)
 
-- A cell with both proteins is read at its 240th calm tick and at every 24th after that, until it
-  has a wall. Each reading adds the MinD that's attached to its own patches, and forgets a 200th.
-- It divides only along the cut whose measured average is the lowest among all the candidates of its
-  shape, and only once that has been a clear low for long enough. It starts its wall as soon as
-  that's so. A lining that's visited evenly never gives a verdict.
+- A cell with both proteins is first read once it has been left alone for 240 ticks, and then every
+  24, until it has a wall. Each reading adds the MinD that's attached to its own patches, and
+  forgets a 200th.
+- It divides only along the candidate whose measured average was the lowest when its wall started.
+  The wall starts as soon as the lowest has been a clear low for 90 readings in a row, and never
+  before. A lining that's visited evenly never starts one.
 - A wall that has started is sealed within 2,616 ticks, at the same cut, unless the cell is poured
   into, drawn on or rinsed away. The cell parts in that very step of the world.
 - A pour that brings any protein, or a line that adds any patch, starts the measuring over and calls
@@ -213,7 +217,7 @@ runs forever isn't proved. They count time in ticks, of which there are 360 a se
   closing, and it has rested for 1,080 ticks since it was born, poured into or added to by a line.
   That it then does grow is only tested.
 - Growing never takes the dish beyond 7,500 patches.
-- With growth off, a cell that isn't being filled keeps its shape and its amounts through a step.
+- With growth off, a cell that's left alone keeps its shape and its amounts until it divides.
 - Choosing a slide turns the switch on just for Colony. An empty dish leaves it, going back brings
   that dish's own, and flipping it ends the tour.
 
@@ -228,8 +232,9 @@ runs forever isn't proved. They count time in ticks, of which there are 360 a se
 
 **The kept dish** (lab.stet)
 
-- A dish of the student's that's replaced is kept just as it was, unless a line was being drawn on
-  it. A slide that was only watched never takes its place, and a dish with no cells is never kept.
+- A dish of the student's that's replaced is kept just as it was. If a line was being drawn on it,
+  keeping it is only tested.
+- A slide that was only watched never takes its place, and a dish with no cells is never kept.
 - Nothing changes it while it's put aside. It comes back the same in all but the dish's size, so it
   and its flasks hold the whole stock. A dish of the student's that was in view is kept in turn.
 - The tour never replaces a dish that has been pressed on or brought back.
@@ -239,13 +244,14 @@ runs forever isn't proved. They count time in ticks, of which there are 360 a se
 - A rinse keeps its cell just as it is, in place of any earlier one, and rinsing no cell changes
   nothing. Nothing changes that cell while it's away, and a new dish has none.
 - It comes back the same in every part, with its number and where it lay, and takes just what it
-  held out of the flasks. The other cells, the record and the dish's time stay as they are. The
-  notebook is then open at it.
+  held out of the flasks. The other cells, the record and the dish's time stay as they are, and the
+  notebook turns to it. That an unfinished filling then goes on is only tested.
 - A rinse is undone once at most. The cell that's on offer is never in the dish or a mother in the
   record, and no new cell gets its number.
-- An undo never takes the dish beyond 7,500 patches. It's only refused for want of protein or
-  patches, or if a trial of the nudging doesn't clear its place, and the world is then unchanged.
-  That trial is only tested.
+- An undo never takes the dish beyond 7,500 patches, and one that's refused changes nothing.
+- It's only refused for want of protein or patches, or because its place is judged to be taken.
+  That judging is only tested, so **it isn't proved that a cell can come back,** even straight after
+  its rinse.
 
 **The notebook** (notes.stet)
 
@@ -265,9 +271,9 @@ runs forever isn't proved. They count time in ticks, of which there are 360 a se
 - That the table's twelve directions are 15 degrees apart. The candidates are also compared with a
   slow search that shares no code with them (plain_cuts.tests).
 - Which spots a line adds to a cell, and so that a drawn cell is in one piece, shows as one, and has
-  no spot twice.
+  no spot twice. Also that drawing stops at the dish's 7,500 patches.
 - Which cell and patches a tool or a filling pours into, and how much it asks for. Also which cell
-  a press of Rinse touches.
+  or cells a press of Rinse takes.
 - That the page steps the world, and so how long anything takes in seconds.
 - That a tick runs the chemistry and that this makes waves, that a rod's daughters keep a rhythm,
   and that the spiral keeps turning.
@@ -282,10 +288,9 @@ runs forever isn't proved. They count time in ticks, of which there are 360 a se
 - That one rod becomes a colony, in which at least nine in ten divisions are near the middle.
 - The record's table, count, chart and file, and that they fit a phone. Also the numbers on the
   cells, a cell's mother, and the hint about an empty flask.
-- That a cell which comes back is nudged clear of any in its way, or else refused, and that its
-  filling goes on. Also the button, the key and the notice, that a held Rinse lets go, and that the
-  notebook stays at the cell.
-- Keeping a dish while a line is being drawn, and that one which comes back fits the window.
+- That a cell which comes back is nudged clear of any in its way, or else refused. Also the button,
+  the key and the notice, that a held Rinse lets go, and that the notebook stays at the cell.
+- That a dish which comes back fits the window.
 - The notebook's words, and when it says that a cell is about to be filled, has no rhythm, or has a
   pattern that can last, or is resting, growing or out of room. Also the lit slide, the button to go
   back, and the key.
