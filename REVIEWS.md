@@ -3,8 +3,8 @@
 ## 2027-01-09, of fb82ba3
 
 Places are in patches from the dish's middle, with y downward. "The rod" is a drag from (-12, 0) to
-(12, 0) in an empty dish, with filling on. Each bug was seen on the page, in Chromium with a software
-GPU.
+(12, 0) in an empty dish, with filling on. Each bug was seen on the page, in Chromium with a
+software GPU.
 
 ### Bugs, worst first
 
@@ -45,8 +45,8 @@ These follow README.md, but could cost a student a cell or mislead them.
 
 - **A slip in a full colony can't be undone.** After 200 seconds of Colony, each of six cells that I
   rinsed was refused one second later, and from then on. The button stays, though it can't work.
-  This is README.md's open question. In the other six slides, and in Colony up to 120 seconds, no
-  undo was refused, up to 30 seconds after its rinse.
+  This is README.md's open question. In the other six slides, and in Colony up to 120 seconds, none
+  of the undos that I tried was refused, up to 30 seconds after its rinse.
 - **One drag of Rinse takes every cell that it crosses, and only the last comes back.** In Rods, a
   drag over cells 1, 2 and 3 lost 1 and 2. That's the slip of a student who thinks that the tool is
   Draw. Should an undo cover the whole press, or a press take just one cell?
