@@ -68,3 +68,61 @@ These follow README.md, but could cost a student a cell or mislead them.
 - The notebook's rhythm for two rods, at 36 pairs of doses each.
 
 I didn't try a real GPU or a real phone.
+
+## 2027-01-09, a second review, of 4cbcf08
+
+The code is the same as above, so those findings stand, and I looked elsewhere. Places are as above.
+The bug and the owner's three cases were each seen on the page, in Chromium with a software GPU.
+
+### A bug
+
+**A division can show three cells, because one daughter is drawn as two.**
+
+- Input: in a window of 960 by 576, choose "An empty dish", and pause. Draw one line through
+  (-20, 20), (-20, 30), (-30, 20) and (5, -35), and another through (-20, 30), (-20, -5), (-35, -15)
+  and (-25, -25), going straight from each point to the next. Play for 68 seconds.
+- Right: cell 3 parts into two daughters that each show as one cell. SPEC.md has a wall give two,
+  and README.md has it leave "exactly two daughters, each in one piece".
+- Seen: the record says that cell 3 became 4 (444) and 5 (734), but the dish shows three separate
+  bodies. One is a small drop with the number 5. Another is a long rod with no number, and there's
+  bare floor between them. The notebook gives that rod 734 patches, which counts the drop too, and
+  one click of Rinse on the rod, at (0, -28), takes both. U undoes that.
+- It can last. With the lines (-15, 5), (15, 0), (30, -10), (-25, 10) and then (15, 0), (-20, 20),
+  (0, 30), cell 7 is born at 62 seconds as two lobes that meet at a point. It's too small to divide,
+  and looks the same a minute later.
+- With no page, a daughter's outline was in two pieces in 6 of 490 random drawings of one or two
+  lines, within 75 to 100 seconds. I saw none in the seven slides, or in 140 drawings of V, U, Z
+  and L. The claims allow it, since they count patches as joined however thin the neck is.
+
+### For the owner to decide
+
+None of these breaks a rule in README.md.
+
+- **The tour wipes Colony's record while it's being read.** Choose Colony, open Divisions, and pick
+  Fast. The dish fills, with 31 rows, in about a minute. Some 17 seconds later the next slide comes
+  up, though the pointer is on the record. The rows and the chart are gone, with no way back. At
+  normal speed the student has 50 seconds. Should an open record hold the tour?
+- **On a phone, reading a slide's cell costs the kept dish.** A finger can only point by pressing.
+  Draw a cell, choose Rods, tap cell 2 to read it, and choose Spiral. "Back to my dish" now brings
+  back Rods, which the tap didn't change, and the drawn dish is gone for good. With a mouse, the
+  same reading is only watching. Should a press that changes nothing make a slide the student's?
+- **P flips between Pause and Play on every repeat while it's held,** so a long press may leave the
+  dish running. A held U asks just once.
+
+### What else I tried, and found right
+
+- On the page: swapping two dishes with the record open, and saving each one's file; the dish's size
+  under each tool, at twelve widths from 801 to 1,280; the open record at 320 by 568 and 667 by 331;
+  the shortcuts after the undo's button has gone; hiding the tab as a wall closes; and losing the
+  GPU between a rinse and its undo.
+- Also on the page: a loop too large for the dish, which stops at 7,500 patches and says that the
+  dish is full; and pouring both flasks dry. The counts that I read added up.
+- With no page: 400 random dishes that were drawn after a rinse. Of the 290 undos that were allowed,
+  none left cells overlapping 15 seconds later.
+- Each slide with growth on for 200 seconds, in a wide dish and a tall one, where no cells
+  overlapped. In Colony, at four proportions, every division was near the middle.
+- 288 short rods, drawn at twelve paces. Each that had 380 patches divided, with 44% or more for the
+  smaller daughter. A level drag of 18 patches, and some of 19, leave a rod just too small to divide,
+  and the notebook says so.
+
+Nothing panicked. I didn't try a real GPU, a real phone or Caps Lock.
