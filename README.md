@@ -84,11 +84,9 @@ just as it was when it was rinsed. A rinse is undone once at most, so no cell is
 - The button is in view with the record open or shut, and on a phone. The dish doesn't change size
   when it comes or goes.
 
-## A question for the owner
-
-**Should a rinsed cell's protein and room be held for it?** They aren't, since a rinse frees them
-for the other cells. So they may be gone by the time of the undo, which would then break an older
-rule. In just these cases it's refused, nothing changes, and a notice says why:
+**A rinsed cell's protein and room aren't held for it,** since a rinse is how a student frees them.
+So they may be gone by the time of the undo. In just these cases it's refused, even in a full
+colony. Nothing changes, and a notice says why:
 
 - A flask has less than the cell held. The stock is fixed, and the cell can't come back with less.
 - The cell would take the dish beyond its 7,500 patches. In a full colony that's growing, the other
@@ -98,6 +96,10 @@ rule. In just these cases it's refused, nothing changes, and a notice says why:
 
 The button stays after a refusal. But only a rinse frees protein or patches, and that takes the
 earlier one's place, so in the first two cases the cell is lost.
+
+**A loop fills in only as far as the dish's 7,500 patches allow.**
+
+**An open record doesn't hold the tour.** Pausing or pressing on the dish does.
 
 ## What you can do
 
