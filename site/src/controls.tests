@@ -77,6 +77,23 @@ test "only the slide that's showing is lit, until it's pressed on" {
   expect lit(tab) == []
 }
 
+test "on a phone, tapping a slide's cell reads it, and my own dish is still there to go back to" {
+  set_time_limit(4m)
+  tab = open_dish(is_phone: true)
+  choose(tab, "An empty dish")
+  draw_rod(tab, 0.0, 0.0)
+  choose(tab, "Rods")
+  (across, down) = eyes.pixel_of_cell(tab, "2")
+  tab.finger_down(eyes.canvas, across, down)
+  wait(70ms)
+  tab.finger_up()
+  wait(140ms)
+  expect lit(tab) == []
+    and tab.texts(css(".lineage")) == ["423 patches, generation 1, with no mother"]
+  for label in ["Spiral", back] { choose(tab, label) }
+  expect tab.texts(css(".numbers span")) == ["1"] and not tab.is_visible(back)
+}
+
 test "the growth switch shows the dish's own setting, and flipping it puts out the lit slide" {
   set_time_limit(2m)
   tab = open_dish()

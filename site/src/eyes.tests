@@ -4,10 +4,16 @@ import test_tabs { BrowserTab, TestColor, css, open_blank_tab, wait }
 pub const canvas = css("canvas")
 
 // The GPU is drawn in software, so nothing is drawn until a test looks.
-pub fn open_dish() -> BrowserTab {
+pub fn open_dish(is_phone: Bool = false) -> BrowserTab {
   tab = open_blank_tab()
   tab.add_gpu()
-  tab.resize(960, 576)
+  if is_phone {
+    tab.add_touch_screen()
+    tab.resize(390, 780)
+  } else {
+    tab.resize(960, 576)
+  }
+
   tab.set_frame_rate(15)
   tab.set_gpu_drawing(false)
   tab.visit("/")
@@ -77,11 +83,17 @@ pub fn draw_rod(tab: BrowserTab, x: F64, y: F64) {
   wait(70ms)
 }
 
+// The pixel of the picture at which a cell shows this number.
+pub fn pixel_of_cell(tab: BrowserTab, number: Str) -> (F64, F64) {
+  (dish, box) = (tab.bounding_box(canvas), tab.bounding_box(css(".numbers span", text: number)))
+  (box.x + box.width / 2.0 - dish.x, box.y + box.height / 2.0 - dish.y)
+}
+
 // Picks Rinse, and touches the cell that shows this number.
 pub fn rinse_cell(tab: BrowserTab, number: Str) {
   tab.press("4")
-  (dish, box) = (tab.bounding_box(canvas), tab.bounding_box(css(".numbers span", text: number)))
-  tab.point_at(canvas, box.x + box.width / 2.0 - dish.x, box.y + box.height / 2.0 - dish.y)
+  (across, down) = pixel_of_cell(tab, number)
+  tab.point_at(canvas, across, down)
   tab.pointer_down()
   tab.pointer_up()
   wait(140ms)

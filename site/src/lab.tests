@@ -647,3 +647,44 @@ test "whatever is done, an undo brings back just the last cell to be rinsed" (sl
 
   expect_in_order(lab)
 }
+
+// Draws the rod, and then shows Rods, in a phone's tall dish.
+fn rods_after_my_own() -> Lab {
+  var lab = Lab {}
+  lab.resize(0.8)
+  draw_rod(edit lab, 0)
+  order(edit lab, [:show(:rods)])
+  lab
+}
+
+fn hold_at(edit lab: Lab, point: Vec2, tool: Tool, steps: Int) {
+  lab.obey(:press(point), Settings { tool })
+  for _ in 0..steps { lab.step(Settings { tool }) }
+  lab.obey(:release, Settings { tool })
+}
+
+fn bare_corner(lab: Lab) -> Vec2 { point_of(lab, 48, 64) }
+
+test "a tap that changes nothing puts out a slide's light, and doesn't cost the kept dish" {
+  (tool, is_on_cell) = each((Tool.draw, true), (Tool.rinse, false), (Tool.pour_min_d, false))
+  var lab = rods_after_my_own()
+  mine = copy lab.kept?.world
+  hold_at(edit lab, if is_on_cell { point_on(lab, 2) } else { bare_corner(lab) }, tool, 6)
+  expect lab.tour.slide is none and lab.chosen == (if is_on_cell { 2 } else { 6 })
+  order(edit lab, [:show(:spiral), :go_back])
+  expect lab.world.dish.cells.size == 1 and lab.world == mine and lab.kept is none
+}
+
+test "a slide is the student's once it's poured into, rinsed, drawn on or has its switch flipped" {
+  var lab = rods_after_my_own()
+  (tool, cells) = each((some(Tool.rinse), 5), (some(:pour_min_d), 6), (some(:draw), 7), (none, 6))
+  match tool {
+    some(:draw) => hold_at(edit lab, bare_corner(lab), :draw, 0)
+    some(other) => hold_at(edit lab, point_on(lab, 2), other, 30)
+    none => order(edit lab, [:set_growth(true)])
+  }
+
+  changed = copy lab.world
+  order(edit lab, [:show(:spiral), :go_back])
+  expect lab.world == changed and changed.dish.cells.size == cells
+}
