@@ -91,6 +91,25 @@ fn expect_in_order(lab: Lab) {
   expect tiles.sheet_of(lab.world, lab.chosen).tiles.size == cells.size
 }
 
+// Does a move near the dish's middle. A press also picks its tool.
+fn make(edit lab: Lab, edit settings: Settings, move: Move) {
+  match move {
+    :press(tool, x, y) => {
+      settings.tool = tool
+      lab.obey(:press(vec2(F32(x), F32(y)) / 800 + 0.5), settings)
+    }
+    :move(x, y) => lab.obey(:move(vec2(F32(x), F32(y)) / 800 + 0.5), settings)
+    :release => lab.obey(:release, settings)
+    :set_growth(is_on) => lab.obey(:set_growth(is_on), settings)
+    :wait(steps) => for _ in 0..steps { lab.step(settings) }
+
+    // A line may have crossed its place, and the dish has to be in order after a refusal too.
+    :undo_rinse => lab.obey(:undo_rinse, settings) catch why {
+      if why != :place_taken { fail why }
+    }
+  }
+}
+
 test "whatever is done to a cell as it divides, the dish stays in order" (moves: [Move; 8]) {
   set_time_limit(2m)
   var lab = Lab {}, settings = Settings {}
@@ -101,22 +120,7 @@ test "whatever is done to a cell as it divides, the dish stays in order" (moves:
   }
 
   for move in moves {
-    match move {
-      :press(tool, x, y) => {
-        settings.tool = tool
-        lab.obey(:press(vec2(F32(x), F32(y)) / 800 + 0.5), settings)
-      }
-      :move(x, y) => lab.obey(:move(vec2(F32(x), F32(y)) / 800 + 0.5), settings)
-      :release => lab.obey(:release, settings)
-      :set_growth(is_on) => lab.obey(:set_growth(is_on), settings)
-      :wait(steps) => for _ in 0..steps { lab.step(settings) }
-
-      // A line may have crossed its place, and the dish has to be in order after a refusal too.
-      :undo_rinse => lab.obey(:undo_rinse, settings) catch why {
-        if why != :place_taken { fail why }
-      }
-    }
-
+    make(edit lab, edit settings, move)
     lab.step(settings)
     expect_in_order(lab)
   }
@@ -687,4 +691,26 @@ test "a slide is the student's once it's poured into, rinsed, drawn on or has it
   changed = copy lab.world
   order(edit lab, [:show(:spiral), :go_back])
   expect lab.world == changed and changed.dish.cells.size == cells
+}
+
+// It's paused, so only the student can change anything.
+test "whatever is done to a slide, it takes the kept dish's place just if it has been changed" (
+  moves: [Move; 6],
+) {
+  set_time_limit(2m)
+  var lab = Lab {}, settings = Settings { speed: :paused }, is_changed = false
+  draw_rod(edit lab, 0)
+  order(edit lab, [:show(:colony)])
+  (mine, slide) = (copy lab.kept?.world, copy lab.world)
+  for move in moves {
+    make(edit lab, edit settings, move)
+    if lab.world.dish != slide.dish or not lab.world.cells_grow { is_changed = true }
+
+    // Any line ends as its dish is put aside, which may add to its cell.
+    var ended = copy lab.world, hand = copy lab.hand, later = copy lab
+    hand.end_line(edit ended)
+    later.obey(:clear, settings)
+    is_students = (is_changed or ended.dish != slide.dish) and not ended.dish.cells.is_empty()
+    expect later.kept?.world == (if is_students { some(ended) } else { mine })
+  }
 }
