@@ -11,9 +11,11 @@ wall. The cell parts there, and each daughter takes up a rhythm of her own.
 
 ## What the owner has settled
 
-**A student's dish is kept.** A dish is the student's once they have pressed on it, so long as it
-has a cell. When a slide's button or "An empty dish" replaces such a dish, it's put aside.
+**A student's dish is kept.** A dish is the student's once they have changed it, so long as it has a
+cell. When a slide's button or "An empty dish" replaces such a dish, it's put aside.
 
+- They change it by drawing a patch, pouring in some protein, rinsing a cell or flipping "Cells
+  grow". Any other press still stops the tour, but the slide counts as only watched.
 - "Back to my dish" brings it back as it was left: its cells and their numbers, the counts, the
   measuring, any closing wall or filling, and the flasks. No time passes for it meanwhile. It fits
   the window as that now is, and the tour doesn't take it away.
@@ -55,8 +57,8 @@ would if there were no such switch, and the notebook suggests it for one that's 
   growing is measured, and divides or waits, as any other does.
 - The notebook says that a cell is resting or growing, that it has no room, or which flask is short.
 - The switch belongs to the dish. It's on in the slide "Colony", and off in the other six. "An empty
-  dish" leaves it as it is, and "Back to my dish" brings back that dish's own. Flipping it counts as
-  pressing on the dish.
+  dish" leaves it as it is, and "Back to my dish" brings back that dish's own. Flipping it also
+  counts as pressing on the dish.
 
 **Every division adds a row to the dish's record,** with growth on or off, and a row never changes.
 
@@ -232,14 +234,16 @@ acts on, and what the page shows, are only tested.
   and the percentage are rounded down. Showing and saving the rows is only tested.
 - A new cell is of generation 1, a daughter is one later than her mother, and nothing changes that.
 
-**The kept dish** (lab.stet)
+**The kept dish** (world.stet, lab.stet)
 
+- A slide starts out as only watched. It becomes the student's just when drawing, pouring, rinsing
+  or the switch changes it, and then stays theirs. Time passing never makes it so.
 - A dish of the student's that's replaced is kept just as it was. If a line was being drawn on it,
   keeping it is only tested.
 - A slide that was only watched never takes its place, and a dish with no cells is never kept.
 - Nothing changes it while it's put aside. It comes back the same in all but the dish's size, so it
   and its flasks hold the whole stock. A dish of the student's that was in view is kept in turn.
-- The tour never replaces a dish that has been pressed on or brought back.
+- The tour never replaces a dish that has been pressed on, changed or brought back.
 
 **Undoing a rinse** (dish.stet, world.stet, lab.stet)
 

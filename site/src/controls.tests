@@ -70,9 +70,11 @@ test "only the slide that's showing is lit, until it's pressed on" {
   hold(tab, 0.0, 0.0, 70ms)
   expect lit(tab) == []
   choose(tab, "Coil")
-  expect lit(tab) == ["Coil"]
-  choose(tab, back)
-  expect lit(tab) == [] and tab.is_visible("6 cells in the dish")
+  expect lit(tab) == ["Coil"] and not tab.is_visible(back)
+  choose(tab, "Rods")
+  hold(tab, 0.0, 15.0, 70ms)
+  for label in ["Coil", back] { choose(tab, label) }
+  expect lit(tab) == [] and tab.is_visible("7 cells in the dish")
   choose(tab, "An empty dish")
   expect lit(tab) == []
 }

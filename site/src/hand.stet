@@ -48,6 +48,7 @@ pub type Hand {
 pub fn Hand.new() -> Hand { Hand {} }
 
 pub spec fn Hand.has_line(self) -> Bool { @line is not none }
+pub spec fn Hand.is_idle(self) -> Bool { not @is_pressed and @line is none }
 
 // The cell that a line is being drawn on.
 pub fn Hand.drawn_on(self) -> Int? { @line?.id }

@@ -48,6 +48,10 @@ pub type Lab {
 }
   // There's never an empty dish to go back to.
   claim if @kept is some(kept) { not kept.world.dish.cells.is_empty() }
+  // Nor is there ever a slide that the student hasn't changed.
+  claim if @kept is some(kept) { kept.world.is_students }
+  // The tour only has a slide that's as it was laid out, and that no tool is at work on.
+  claim if @tour.slide is not none { not @world.is_students and @hand.is_idle() }
 
 // The first picture is of cells that are already filled and alive.
 const head_start = 350
@@ -72,7 +76,7 @@ pub fn Lab.resize(edit self, aspect: F32) {
 pub fn Lab.obey(edit self, order: Order, settings: Settings) {
   spec goes_back = order is :go_back and old @kept is not none
   spec replaces = goes_back or order is :show(_) | :clear
-  spec was_students = old @tour.slide is none and not old @world.dish.cells.is_empty()
+  spec was_students = old @world.is_students and not old @world.dish.cells.is_empty()
 
   // A dish of the student's is never replaced without being kept, and no other dish ever is kept.
   claim if not replaces { identical(@kept, old @kept) }
@@ -83,6 +87,10 @@ pub fn Lab.obey(edit self, order: Order, settings: Settings) {
       identical(@kept, if goes_back { none } else { old @kept })
     }
   }
+
+  // A slide starts out as only watched, and a dish of the student's stays theirs.
+  claim if order is :show(_) { not @world.is_students }
+  claim if old @world.is_students and not replaces { @world.is_students }
 
   // It comes back just as it was left.
   claim if order is :go_back {
@@ -159,7 +167,7 @@ fn Lab.place_of(self, point: Vec2) -> Vec2 { (point.map(shading.saturate) - 0.5)
 // would never be filled.
 fn Lab.put_aside(edit self) {
   @hand.end_line(edit @world)
-  if @tour.slide is none and not @world.dish.cells.is_empty() {
+  if @world.is_students and not @world.dish.cells.is_empty() {
     @kept = Kept { world: @world, chosen: @chosen }
   }
 }
@@ -179,7 +187,7 @@ fn Lab.undo_rinse(edit self) {
 
 fn Lab.start_over(edit self, slide: Slide?) {
   var empty = World()
-  empty.set_growth(@world.cells_grow)
+  if slide is none { empty.set_growth(@world.cells_grow) }
   @bring_out(empty, slide)
   if slide is some(chosen) { specimens.lay_out(edit @world, chosen) }
 }

@@ -256,13 +256,12 @@ test "going back swaps two dishes of the student's, and an empty one isn't kept"
   expect counts == [1, 2, 0, 0, 2, 2] and lab.kept is none
 }
 
-test "a slide is the student's once it's pressed on, and not for being pointed at" {
+test "a slide isn't the student's for being pointed at, or pressed on where nothing can be drawn" {
   var lab = Lab {}
-  presses = each(false, true)
   order(edit lab, [:show(:rods), :move(vec2(0, 0))])
-  if presses { order(edit lab, [:press(vec2(0, 0)), :release]) }
+  if each(false, true) { order(edit lab, [:press(vec2(0, 0)), :release]) }
   order(edit lab, [:show(:starfish), :go_back])
-  expect lab.world.dish.cells.size == (if presses { 6 } else { 1 })
+  expect lab.world.dish.cells.size == 1
 }
 
 test "a line that's still being drawn is kept, and filled when its dish comes back" {
@@ -306,26 +305,26 @@ test "whatever is chosen, the dish to go back to is the last one of the student'
   choices: [Choice; 12],
 ) {
   set_time_limit(2m)
-  var lab = Lab {}, is_pressed_on = false
+  var lab = Lab {}, is_changed = false
   var mine: World? = none
   for choice in choices {
     before = copy lab.world
-    replaced = if is_pressed_on and before.dish.cells.size > 0 { some(before) } else { none }
+    replaced = if is_changed and before.dish.cells.size > 0 { some(before) } else { none }
     match choice {
       :dab(x) => {
         order(edit lab, [:press(point_of(lab, F32(x % 4) * 30 - 45, -40)), :release])
-        is_pressed_on = true
+        if lab.world.dish != before.dish { is_changed = true }
       }
       :rinse_all => for id in before.bodies.keys() { lab.world.rinse(id) }
       :watch | :clear => {
         order(edit lab, [if choice == :watch { Order.show(:starfish) } else { Order.clear }])
         if replaced is not none { mine = replaced }
-        is_pressed_on = false
+        is_changed = false
       }
       :go_back => {
         order(edit lab, [:go_back])
         expect lab.world == (mine else before)
-        if mine is not none { (mine, is_pressed_on) = (replaced, true) }
+        if mine is not none { (mine, is_changed) = (replaced, true) }
       }
       :wait => for _ in 0..5 { lab.step(Settings {}) }
     }
@@ -713,4 +712,16 @@ test "whatever is done to a slide, it takes the kept dish's place just if it has
     is_students = (is_changed or ended.dish != slide.dish) and not ended.dish.cells.is_empty()
     expect later.kept?.world == (if is_students { some(ended) } else { mine })
   }
+}
+
+test "a slide that was pressed on and then left to divide is still only watched" {
+  var lab = Lab {}
+  draw_rod(edit lab, 0)
+  order(edit lab, [:show(:colony)])
+  mine = copy lab.kept?.world
+  hold_at(edit lab, point_on(lab, 1), :draw, 6)
+  run(edit lab, 30)
+  expect lab.world.dish.cells.size == 2
+  order(edit lab, [:go_back])
+  expect lab.world == mine and lab.kept is none
 }

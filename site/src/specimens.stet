@@ -62,6 +62,8 @@ pub fn lay_out(edit world: World, slide: Slide) {
     id = world.add(specimen.spots, pose)
     world.fill(id, 0, specimen.dose)
   }
+
+  world.mark_as_slide()
 }
 
 const girth: F32 = 6.8

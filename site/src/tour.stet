@@ -4,7 +4,7 @@ import ./world { steps_a_second }
 
 const longest_lull = 50 * steps_a_second
 
-// There's no `slide` once the student has worked on the dish, so their work is never taken away.
+// There's no `slide` once the student has pressed on the dish, so their work is never taken away.
 // `veil` runs from 0.0 to 1.0 as the picture fades out.
 pub data Tour { slide: Slide? = none, last_event: Int = 0, veil: F32 = 0 }
 

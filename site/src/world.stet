@@ -50,6 +50,7 @@ pub type World {
   pub readonly last_division: Division? = none,
   pub readonly ripples: List<Ripple> = [],
   pub readonly cells_grow: Bool = false,
+  pub readonly is_students: Bool = false,
   fillings: List<Filling> = [],
   belongings: Belongings? = none,
 }
@@ -62,6 +63,14 @@ pub type World {
   }
   // Only the student, or a slide, flips the switch.
   claim every method except [set_growth] { @cells_grow == old @cells_grow }
+  // It becomes the student's when they change it or flip its switch, and in no other way.
+  claim every pub method except [mark_as_slide, undo_rinse, step] {
+    @is_students
+      == (old @is_students or not identical(@dish, old @dish) or @cells_grow != old @cells_grow)
+  }
+  claim every method except [mark_as_slide, set_growth, add, grow, pour, rinse] {
+    @is_students == old @is_students
+  }
   // A rinsed cell has its belongings, and no time passes for either.
   claim (@belongings is none) == (@dish.rinsed is none)
   claim every method except [rinse, undo_rinse] {
@@ -146,14 +155,20 @@ fn World.open_end_of(self, id: Int) -> Spot? {
   })
 }
 
+// What's been done so far was the laying out of a slide, and not the student's work.
+pub fn World.mark_as_slide(edit self) { @is_students = false }
+
 // ## What the student does
 
-pub fn World.set_growth(edit self, cells_grow: Bool) { @cells_grow = cells_grow }
+pub fn World.set_growth(edit self, cells_grow: Bool) {
+  if cells_grow != @cells_grow { (@cells_grow, @is_students) = (cells_grow, true) }
+}
 
 // Adds an empty cell, and returns its number.
 pub fn World.add(edit self, spots: [Spot], pose: Pose) -> Int {
   id = @dish.add(spots)
   @bodies[id] = Body(spots, pose)
+  @is_students = true
   id
 }
 
@@ -162,8 +177,12 @@ pub fn World.grow(edit self, id: Int, spots: [Spot]) {
   shape = @dish.cells.get(id)?.shape else return
   added = thickness.reachable(@free_among(shape.adjoining(spots), pose, id), shape.spots)
   if added.is_empty() { return }
+  had = shape.spots.size
   @dish.grow(id, added)
-  if @dish.cells.get(id) is some(cell) { @bodies[id] = Body(cell.shape.spots, pose) }
+  if @dish.cells.get(id) is some(cell) {
+    @bodies[id] = Body(cell.shape.spots, pose)
+    if cell.shape.spots.size > had { @is_students = true }
+  }
 }
 
 // One squirt of a pipette. A larger cell gets a larger one, or it would take too long to change.
@@ -175,6 +194,7 @@ pub fn World.pour(edit self, place: Vec2, radius: F32, protein: Protein) {
   for at, spot in spots {
     if (figure.point_of(spot) - point).length() > radius { continue }
     @dish.pour(id, at, Amounts.only(protein, 30 + spots.size / 50))
+    @is_students = true
   }
 
   // A pipette that's held squirts 60 times a second, which would be too many ripples.
@@ -195,6 +215,7 @@ pub fn World.rinse(edit self, id: Int) {
 
   body = @bodies.swap_remove(id) else return
   @dish.rinse(id)
+  @is_students = true
   @belongings = Belongings { body, fillings: @fillings.filter(filling => filling.id == id) }
   @fillings.retain(filling => filling.id != id)
   @ripple(body.pose.at, body.reach + 6, palette.envelope)
