@@ -178,6 +178,47 @@ test "the offer goes with its dish, and U brings back only the last cell to be r
   expect tab.texts(css(".record td:nth-child(2)")) == ["1"]
 }
 
+type Holder = mouse | finger | space
+
+test "a drag of Rinse over three cells takes the first, by the mouse, a finger or Space" {
+  set_time_limit(8m)
+  numbers = css(".numbers span")
+  tab = open_dish()
+  for label in ["Pause", "Rods", "Rinse"] { choose(tab, label) }
+  path = ["1", "2", "3"].map(number => eyes.pixel_of_cell(tab, number))
+  (left, row) = (20.0, path[0].1)
+  for holder in Holder.all {
+    tab.point_at(eyes.canvas, left, row)
+    tab.focus(eyes.canvas)
+    match holder {
+      :mouse => tab.pointer_down()
+      :finger => tab.finger_down(eyes.canvas, left, row)
+      :space => tab.key_down("space")
+    }
+
+    for (across, down) in path {
+      match holder {
+        :mouse => tab.point_at(eyes.canvas, across, down)
+        :finger => tab.finger_move(eyes.canvas, across, down)
+        :space => for _ in 0..12 { tab.press("right") }
+      }
+
+      wait(70ms)
+    }
+
+    match holder {
+      :mouse => tab.pointer_up()
+      :finger => tab.finger_up()
+      :space => tab.key_up("space")
+    }
+
+    wait(140ms)
+    expect tab.texts(numbers).sorted() == ["2", "3", "4", "5", "6"]
+    press_u(tab)
+    expect tab.count(numbers) == 6
+  }
+}
+
 test "the button is in view below the dish, which keeps its size whatever the hint says" {
   set_time_limit(8m)
   (width, height) = each((1280, 720), (960, 576), (860, 600), (390, 780), (320, 568))

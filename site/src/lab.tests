@@ -725,3 +725,59 @@ test "a slide that was pressed on and then left to divide is still only watched"
   order(edit lab, [:go_back])
   expect lab.world == mine and lab.kept is none
 }
+
+const rinsing_paused = Settings { tool: :rinse, speed: :paused }
+
+fn numbers_in(lab: Lab) -> List<Int> { lab.world.dish.cells.keys().sorted() }
+
+fn paused_rods() -> Lab {
+  var lab = Lab {}
+  order(edit lab, [:show(:rods)])
+  run(edit lab, 5)
+  lab
+}
+
+test "a drag of Rinse takes only the first cell that it touches, however quick it is" {
+  var lab = paused_rods()
+  (start, steps) = (point_of(lab, -70, -34), each(1, 0))
+
+  // The quickest drag passes over cell 1 between two of the pointer's reports.
+  path = [1, 2, 3].map(id => point_on(lab, id))[each(0, 1)..].list()
+  lab.obey(:press(start), rinsing_paused)
+  expect lab.world.dish.rinsed is none
+  for point in path {
+    lab.obey(:move(point), rinsing_paused)
+    for _ in 0..steps { lab.step(rinsing_paused) }
+  }
+
+  lab.obey(:release, rinsing_paused)
+  expect numbers_in(lab) == [2, 3, 4, 5, 6]
+  order(edit lab, [:undo_rinse])
+  expect numbers_in(lab) == [1, 2, 3, 4, 5, 6]
+}
+
+test "two clicks of Rinse take two cells, and the second comes back" {
+  var lab = paused_rods()
+  for id in [2, 3] { rinse_at(edit lab, point_on(lab, id)) }
+  expect numbers_in(lab) == [1, 4, 5, 6]
+  order(edit lab, [:undo_rinse])
+  expect numbers_in(lab) == [1, 3, 4, 5, 6]
+}
+
+test "Rinse that's held where two cells overlap takes one, which comes back" {
+  var lab = Lab {}
+  draw_rod(edit lab, 0)
+  run(edit lab, 3)
+  rinse_at(edit lab, point_on(lab, 1))
+  order(edit lab, [:press(point_of(lab, -4, 4)), :move(point_of(lab, 20, 4)), :release])
+  run(edit lab, 3)
+  order(edit lab, [:undo_rinse])
+  expect lab.world.bodies.count((_, body) => body.cover_at(vec2(4, 2)) > 0.5) == 2
+
+  lab.obey(:press(point_of(lab, 4, 2)), rinsing_paused)
+  for _ in 0..60 { lab.step(rinsing_paused) }
+  lab.obey(:release, rinsing_paused)
+  expect numbers_in(lab).size == 1
+  order(edit lab, [:undo_rinse])
+  expect numbers_in(lab) == [1, 2]
+}
