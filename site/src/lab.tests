@@ -781,3 +781,37 @@ test "Rinse that's held where two cells overlap takes one, which comes back" {
   order(edit lab, [:undo_rinse])
   expect numbers_in(lab) == [1, 2]
 }
+
+type Meanwhile = move(i8, i8) | leave | pick(Tool) | undo | wait
+
+// The cells lie anywhere near the middle, so some overlap.
+test "whatever happens while Rinse is held, the press takes one cell at most" (
+  places: [(i8, i8); 4],
+  start: (i8, i8),
+  events: [Meanwhile; 8],
+) {
+  set_time_limit(2m)
+  var lab = Lab {}, settings = rinsing_paused
+  for (x, y) in places {
+    _ = lab.world.add(figure.disc(vec2(0, 0), 6.8), Pose { at: vec2(F32(x), F32(y)) / 8 })
+  }
+
+  lab.obey(:press(point_of(lab, F32(start.0) / 6, F32(start.1) / 6)), settings)
+  var taken = 4 - lab.world.dish.cells.size
+  for event in events {
+    before = numbers_in(lab)
+    match event {
+      :move(x, y) => lab.obey(:move(point_of(lab, F32(x) / 6, F32(y) / 6)), settings)
+      :leave => lab.obey(:leave, settings)
+      :pick(tool) => settings.tool = tool
+      :undo => lab.obey(:undo_rinse, settings) catch why {
+        if why != :place_taken { fail why }
+      }
+      :wait => lab.step(settings)
+    }
+
+    taken += before.count(id => not lab.world.dish.cells.has(id))
+  }
+
+  expect taken <= 1
+}
