@@ -73,6 +73,10 @@ would if there were no such switch, and the notebook suggests it for one that's 
 - A rinse leaves the record alone. A new dish starts an empty one, and a kept dish keeps its own.
 - The table's patches have a comma in their thousands, and the file's don't.
 
+**A press of Rinse takes one cell at most,** which is the first that it touches, however long it's
+held and wherever it's dragged. Where cells overlap, it takes just one of them. That goes for the
+mouse, a finger and Space.
+
 **"Undo rinse" brings back the cell that was last rinsed from this dish.** A cell that comes back is
 just as it was when it was rinsed. A rinse is undone once at most, so no cell is ever there twice.
 
@@ -245,8 +249,9 @@ acts on, and what the page shows, are only tested.
   and its flasks hold the whole stock. A dish of the student's that was in view is kept in turn.
 - The tour never replaces a dish that has been pressed on, changed or brought back.
 
-**Undoing a rinse** (dish.stet, world.stet, lab.stet)
+**Rinsing, and undoing it** (dish.stet, world.stet, lab.stet)
 
+- From one press to the next, one cell at most is rinsed.
 - A rinse keeps its cell just as it is, in place of any earlier one, and rinsing no cell changes
   nothing. Nothing changes that cell while it's away, and a new dish has none.
 - It comes back the same in every part, with its number and where it lay, and takes just what it
@@ -279,7 +284,7 @@ acts on, and what the page shows, are only tested.
 - Which spots a line adds to a cell, and so that a drawn cell is in one piece, shows as one, and has
   no spot twice. Also that drawing stops at the dish's 7,500 patches.
 - Which cell and patches a tool or a filling pours into, and how much it asks for. Also which cell
-  or cells a press of Rinse takes.
+  a press of Rinse takes, and that the page reports each press just once.
 - That the page steps the world, and so how long anything takes in seconds.
 - That a tick runs the chemistry and that this makes waves, that a rod's daughters keep a rhythm,
   and that the spiral keeps turning.

@@ -8,14 +8,18 @@ pub fn spot_at(point: Vec2) -> Spot {
   Spot { x: point.x.round().to_int_clamped(), y: point.y.round().to_int_clamped() }
 }
 
+// These are under a patch apart, and leave out `from` itself.
+pub fn points_between(from: Vec2, to: Vec2) -> List<Vec2> {
+  count = (to - from).length().to_int_clamped() + 1
+  List.filled_by(count, k => from.mix(to, F32(k + 1) / F32(count)))
+}
+
 // The spots that a round brush covers along a path, in the order that it reaches them.
 pub fn stroke(path: [Vec2], radius: F32) -> List<Spot> {
   var seen = Set<Spot>(), spots = List<Spot>()
   for k, to in path {
-    from = path[max(k - 1, 0)]
-    dabs = (to - from).length().to_int_clamped() + 1
-    for dab in 1..=dabs {
-      for spot in disc(from.mix(to, F32(dab) / F32(dabs)), radius) {
+    for dab in points_between(path[max(k - 1, 0)], to) {
+      for spot in disc(dab, radius) {
         if seen.add(spot) { spots.push(spot) }
       }
     }

@@ -42,6 +42,7 @@ pub type Hand {
   pub fills: Bool = true,
   pub place: Vec2? = none,
   is_pressed: Bool = false,
+  has_rinsed: Bool = false,  // Only the last cell can be brought back, so a press takes just one.
   line: Line? = none,
 }
 
@@ -49,15 +50,23 @@ pub fn Hand.new() -> Hand { Hand {} }
 
 pub spec fn Hand.has_line(self) -> Bool { @line is not none }
 pub spec fn Hand.is_idle(self) -> Bool { not @is_pressed and @line is none }
+pub spec fn Hand.may_rinse(self) -> Bool { @is_pressed and not @has_rinsed }
 
 // The cell that a line is being drawn on.
 pub fn Hand.drawn_on(self) -> Int? { @line?.id }
 
 pub fn Hand.press(edit self, edit world: World, place: Vec2) {
   @release(edit world)
-  (@place, @is_pressed) = (place, true)
+  (@place, @is_pressed, @has_rinsed) = (place, true, false)
   if @tool == :draw { @line = line_on_cell(world, place) }
   @work(edit world)
+}
+
+// Rinse doesn't wait for the next step, by when a quick drag may have passed its first cell.
+pub fn Hand.move_to(edit self, edit world: World, place: Vec2) {
+  if @is_pressed and @tool == :rinse { @rinse_between(edit world, @place else place, place) }
+
+  @place = place
 }
 
 pub fn Hand.release(edit self, edit world: World) {
@@ -87,15 +96,22 @@ pub fn Hand.work(edit self, edit world: World) {
     :draw => @draw(edit world, place)
     :pour_min_d => world.pour(place, pipette_radius, :min_d)
     :pour_min_e => world.pour(place, pipette_radius, :min_e)
-    :rinse => if world.cell_at(place) is some(id) {
-      // A key can pick Rinse in the middle of a line, whose cell would then come back unfilled.
-      if @drawn_on() == id { @end_line(edit world) }
-      world.rinse(id)
-    }
+    :rinse => @rinse_between(edit world, place, place)
   }
 }
 
-// A Rinse that's still held down would take a cell away again as soon as it came back.
+fn Hand.rinse_between(edit self, edit world: World, from: Vec2, to: Vec2) {
+  if @has_rinsed { return }
+  id = world.first_cell_between(from, to) else return
+
+  // A key can pick Rinse in the middle of a line, whose cell would then come back unfilled.
+  @follow_division(edit world)
+  if @drawn_on() == id { @end_line(edit world) }
+  world.rinse(id)
+  @has_rinsed = true
+}
+
+// A Rinse that's held down on the bare dish could take a cell away again as soon as it came back.
 pub fn Hand.stop_rinsing(edit self) {
   if @tool == :rinse { @is_pressed = false }
 }

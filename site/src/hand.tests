@@ -7,7 +7,7 @@ fn drag(edit world: World, path: [Vec2], tool: Tool = :draw, fills: Bool = true)
   var hand = Hand { tool, fills }
   hand.press(edit world, path[0])
   for place in path[1..] {
-    hand.place = place
+    hand.move_to(edit world, place)
     hand.work(edit world)
   }
 
@@ -186,7 +186,7 @@ test "a line along the side of the dish leaves no cell that can't be seen or rin
   run(edit world, 4000)
   expect world.dish.cells.size > 1
   for y in -55..=55 by 2 {
-    drag(edit world, List.filled_by(83, k => vec2(F32(2 * k - 82), F32(y))), tool: :rinse)
+    for x in -82..=82 by 2 { drag(edit world, [vec2(F32(x), F32(y))], tool: :rinse) }
   }
 
   expect world.dish.cells.keys() == [] and world.dish.flasks == dish.whole_stock

@@ -101,6 +101,11 @@ pub fn Lab.obey(edit self, order: Order, settings: Settings) {
     }
   }
 
+  // A press may rinse one cell, and then nothing can until the next press.
+  spec may_rinse = order is :press(_) or old @hand.may_rinse()
+  claim World.rinse.calls.size <= (if may_rinse { 1 } else { 0 })
+  claim if @hand.may_rinse() { may_rinse and World.rinse never called }
+
   // An undo brings the rinsed cell back and opens the notebook at it, or else changes nothing.
   claim if order is :undo_rinse {
     if succeeds and old @world.dish.rinsed is some(away) {
@@ -138,7 +143,7 @@ pub fn Lab.obey(edit self, order: Order, settings: Settings) {
       @tour.begin(none)
       @hand.press(edit @world, @place_of(point))
     }
-    :move(point) => @hand.place = @place_of(point)
+    :move(point) => @hand.move_to(edit @world, @place_of(point))
     :release => @hand.release(edit @world)
     :leave => @hand.place = none
     :show(slide) => {
@@ -205,6 +210,10 @@ pub fn Lab.step(edit self, settings: Settings) {
   // No time passes for a dish that's put aside, and the tour never replaces one of the student's.
   claim identical(@kept, old @kept)
   claim if old @tour.slide is none { @tour.slide is none and Lab.bring_out never called }
+
+  // However long a press is held, it rinses one cell at most.
+  claim World.rinse.calls.size <= (if old @hand.may_rinse() { 1 } else { 0 })
+  claim if @hand.may_rinse() { old @hand.may_rinse() and World.rinse never called }
 
   (@hand.tool, @hand.fills) = (settings.tool, settings.fills)
   @averaging = shading.saturate(@averaging + (if settings.shows_averages { 0.06 } else { -0.06 }))

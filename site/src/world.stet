@@ -101,6 +101,14 @@ pub fn World.cell_at(self, place: Vec2) -> Int? {
   none
 }
 
+pub fn World.first_cell_between(self, from: Vec2, to: Vec2) -> Int? {
+  for place in figure.points_between(from, to) {
+    if @cell_at(place) is some(id) { return id }
+  }
+
+  none
+}
+
 // The two cells that this one has just become, if it has divided.
 pub fn World.daughters_of(self, mother: Int) -> List<Int> {
   @bodies.keys().filter(id => @bodies.get(id)?.mother == mother).sorted()
