@@ -1,8 +1,9 @@
 // Daughters with thin necks, as the shaders see them.
+import random
 import shading { Vec2, vec2 }
-import ./body { Body }
+import ./body { Body, Pose }
+import ./figure
 import ./hand { Hand }
-import ./labels
 import ./shape { Shape, Spot }
 import ./world { World }
 
@@ -56,4 +57,29 @@ test "a daughter whose two lobes meet at a point is plainly one body" {
   draw(edit world, [vec2(15, 0), vec2(-20, 20), vec2(0, 30)])
   run(edit world, 75)
   expect world.bodies.has(7) and world.bodies.all((_, body) => is_plainly_one(body))
+}
+
+// Up to five lumps of any size, on necks of any length that may be only one patch wide.
+fn any_shape(edit rng: random.Rng) -> List<Spot> {
+  var spots = figure.disc(vec2(0, 0), 6), at = vec2(0, 0)
+  for _ in 0..=rng.below(4) {
+    next = at + shading.direction(F32(rng.float()) * 6.283) * F32(rng.below(22))
+    spots += figure.stroke([at, next], 0.8 + F32(rng.float()) * 1.6)
+    spots += figure.disc(next, F32(rng.float()) * 7)
+    at = next
+  }
+
+  spots[..1] + Shape(spots[..1]).adjoining(spots)
+}
+
+test "whatever shape a cell has, it's plainly one body, and has all of its lumps" (seed: u64) {
+  set_time_limit(2m)
+  var rng = random.new(seed)
+  spots = any_shape(edit rng)
+  (body, own) = (Body(spots, Pose {}), Set.of(spots))
+  expect is_plainly_one(body)
+  for spot in spots {
+    is_deep = figure.disc(figure.point_of(spot), 3).all(near => own.has(near))
+    expect not is_deep or body.outline.at(spot) > 0.5
+  }
 }
