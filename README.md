@@ -103,6 +103,10 @@ colony. Nothing changes, and a notice says why:
 The button stays after a refusal. But only a rinse frees protein or patches, and that takes the
 earlier one's place, so in the first two cases the cell is lost.
 
+**Each cell shows as one body.** A wall may leave a daughter a neck that's too thin to show. It's
+then drawn 5 to 7 patches wide, and the tools and her neighbors meet it as it's drawn. She has no
+more patches for that, and divides as she would have. A closing wall never pinches right through.
+
 **A loop fills in only as far as the dish's 7,500 patches allow.**
 
 **An open record doesn't hold the tour.** Pausing or pressing on the dish does.
@@ -283,6 +287,7 @@ acts on, and what the page shows, are only tested.
   slow search that shares no code with them (plain_cuts.tests).
 - Which spots a line adds to a cell, and so that a drawn cell is in one piece, shows as one, and has
   no spot twice. Also that drawing stops at the dish's 7,500 patches.
+- That a cell of any shape shows as one body, even as its wall closes or just after it's born.
 - Which cell and patches a tool or a filling pours into, and how much it asks for. Also which cell
   a press of Rinse takes, and that the page reports each press just once.
 - That the page steps the world, and so how long anything takes in seconds.
@@ -316,7 +321,7 @@ It's all in site/src. The lemmas about shapes and cuts are in site/src/proofs.
 | Part | Files |
 |-|-|
 | The rules, in whole numbers | patch, shape, stock, partings, slices, cuts, watch, cell, dish, record |
-| Where cells lie, and what's done to them | world, body, course, outline, groove, jostle, rhythm, figure, thickness, hand, specimens, tour, lab |
+| Where cells lie, and what's done to them | world, body, course, outline, necks, groove, jostle, rhythm, figure, thickness, hand, specimens, tour, lab |
 | The picture | picture, tiles, stain, threads, ripples, palette, labels |
 | The page | app, session, controls, notes, notebook, divisions, chart |
 

@@ -169,6 +169,23 @@ test "a rod gets a golden wall at its middle, and parts there" {
   expect not parted.any(is_gold) and has_gap(parted)
 }
 
+test "a daughter's thin neck is in the picture, so each body has a number" {
+  set_time_limit(12m)
+  tab = open_empty_dish()
+  tab.click("Pause")
+  eyes.draw_line(tab, [(-20.0, 20.0), (-20.0, 30.0), (-30.0, 20.0), (5.0, -35.0)])
+  eyes.draw_line(tab, [(-20.0, 30.0), (-20.0, -5.0), (-35.0, -15.0), (-25.0, -25.0)])
+  tab.click("Play")
+  wait(68s)
+  look(tab)
+  expect tab.texts(css(".numbers span")).sorted() == ["4", "5", "6", "7"]
+  expect tab.is_visible("4 cells in the dish")
+
+  // This is the way from the drop to the rod, and then the floor in the crook between them.
+  expect not colors_along(tab, span(-21, -12), -15.5).any(is_dark)
+  expect is_dark(color_at(tab, -15.0, -23.0))
+}
+
 fn is_peak(color: TestColor) -> Bool { color.g > color.r + 40 and color.b > color.r + 60 }
 fn is_valley(color: TestColor) -> Bool { color.r > color.b + 80 }
 

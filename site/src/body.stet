@@ -5,7 +5,8 @@ import ./cell { grown_size }
 import ./course
 import ./figure
 import ./groove { Groove }
-import ./outline { Bounds, Outline }
+import ./necks
+import ./outline { Outline }
 import ./rhythm { Rhythm }
 import ./shape { Spot }
 
@@ -59,15 +60,15 @@ fn Body.place_for_label(self, spots: [Spot]) -> Vec2 {
 }
 
 fn Body.of(spots: [Spot], pose: Pose, take rhythm: Rhythm, take courses: List<List<Spot>>) -> Body {
-  (bounds, pivot) = (Bounds.around(spots), figure.middle_of(spots))
-  smooth = Outline.of(spots, bounds)
-  feelers = spots
+  (shown, pivot) = (necks.widen(spots), figure.middle_of(spots))
+  smooth = shown.outline
+  feelers = (spots + Set.of(shown.necks).into_list().filter(spot => not spots.has(spot)))
     .filter(spot => has_feeler(spot, smooth))
     .map(spot => feeler_at(figure.point_of(spot), smooth))
   Body {
     pose: Pose { at: pose.to_dish(pivot), angle: pose.angle, pivot },
     outline: smooth,
-    nearest: outline.nearest_spots(spots, bounds),
+    nearest: outline.nearest_spots(spots, smooth.bounds),
     reach: feelers.map(feeler => (feeler.point - pivot).length()).max() else 0,
     feelers,
     area: F32(spots.size),

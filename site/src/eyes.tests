@@ -83,6 +83,18 @@ pub fn draw_rod(tab: BrowserTab, x: F64, y: F64) {
   wait(70ms)
 }
 
+// Goes straight from each point to the next, in a frame each.
+pub fn draw_line(tab: BrowserTab, path: [(F64, F64)]) {
+  for k, (x, y) in path {
+    point_at(tab, x, y)
+    if k == 0 { tab.pointer_down() }
+    wait(70ms)
+  }
+
+  tab.pointer_up()
+  wait(70ms)
+}
+
 // The pixel of the picture at which a cell shows this number.
 pub fn pixel_of_cell(tab: BrowserTab, number: Str) -> (F64, F64) {
   (dish, box) = (tab.bounding_box(canvas), tab.bounding_box(css(".numbers span", text: number)))

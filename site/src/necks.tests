@@ -2,9 +2,8 @@
 import random
 import shading { Vec2, vec2 }
 import ./body { Body, Pose }
-import ./figure
 import ./hand { Hand }
-import ./shape { Shape, Spot }
+import ./shape { Shape }
 import ./world { World }
 
 fn draw(edit world: World, path: [Vec2]) {
@@ -23,7 +22,7 @@ fn run(edit world: World, seconds: Int) {
 }
 
 // How many separate parts of a body have more than this much cover.
-fn parts_over(body: Body, level: F32) -> Int {
+pub fn parts_over(body: Body, level: F32) -> Int {
   var spots = List<Spot>()
   for number, cover in body.outline.cover {
     if cover - body.groove.dent_at(number) > level { spots.push(body.outline.bounds.spot(number)) }
@@ -45,8 +44,10 @@ test "a daughter who's a drop and a rod on a thin neck shows as one body, with h
   for seconds in [68, 32] {
     run(edit world, seconds)
     expect world.dish.record.any(row => (row.mother, row.second, row.second_patches) == (3, 5, 734))
-    expect world.bodies.all((_, body) => is_plainly_one(body))
-    expect world.bodies.all((_, body) => body.outline.sample(body.label) > 0.9)
+    for _, body in world.bodies {
+      expect if body.groove.is_closing { parts_over(body, 0.5) == 1 } else { is_plainly_one(body) }
+      expect body.outline.sample(body.label) > 0.9
+    }
   }
 }
 
