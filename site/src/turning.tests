@@ -1,0 +1,67 @@
+// Windows that change shape, in a lab with no page.
+import shading { Vec2, vec2 }
+import ./figure
+import ./lab { Lab, Order, Settings }
+import ./world { World }
+
+// The picture's proportions on a phone of 780 by 390, and of 390 by 780.
+const on_its_side: F32 = 764.0 / 224.0
+const upright: F32 = 374.0 / 472.0
+
+fn order(edit lab: Lab, orders: [Order]) {
+  for one in orders { lab.obey(one, Settings {}) }
+}
+
+fn point_of(lab: Lab, place: Vec2) -> Vec2 { place / lab.world.size + 0.5 }
+
+fn drag(edit lab: Lab, from: Vec2, to: Vec2) {
+  order(edit lab, [:press(point_of(lab, from)), :move(point_of(lab, to)), :release])
+}
+
+fn rinse(edit lab: Lab, id: Int) {
+  place = lab.world.bodies.get(id)?.pose.at else panic("no such cell")
+  for one in [Order.press(point_of(lab, place)), :release] {
+    lab.obey(one, Settings { tool: :rinse })
+  }
+}
+
+fn empty_lab(aspect: F32) -> Lab {
+  var lab = Lab(aspect)
+  order(edit lab, [:clear])
+  lab
+}
+
+fn three_rods() -> Lab {
+  var lab = empty_lab(on_its_side)
+  drag(edit lab, vec2(20, 40), vec2(110, 40))
+  drag(edit lab, vec2(-60, 30), vec2(-30, 30))
+  drag(edit lab, vec2(20, 0), vec2(120, 0))
+  lab
+}
+
+// Every patch is inside the dish's rim, and none is inside another cell's outline.
+fn expect_apart(world: World) {
+  for id, body in world.bodies {
+    for spot in world.dish.cells.get(id)?.shape.spots else panic("a body has a cell") {
+      place = body.pose.to_dish(figure.point_of(spot))
+      room = world.size / 2 - place.abs()
+      expect min(room.x, room.y) > 1.5
+      expect world.bodies.all((other_id, other) => other_id == id or other.cover_at(place) < 0.5)
+    }
+  }
+}
+
+test "turning a phone leaves long rods apart, even in a kept dish, and a rinse can be undone" {
+  set_time_limit(2m)
+  var lab = three_rods()
+  is_kept = each(false, true)
+  if is_kept { order(edit lab, [:show(:spiral)]) }
+  lab.resize(upright)
+  if is_kept { order(edit lab, [:go_back]) }
+  for _ in 0..15 * 60 { lab.step(Settings {}) }
+  expect_apart(lab.world)
+  rinse(edit lab, 1)
+  expect not lab.world.dish.cells.has(1)
+  order(edit lab, [:undo_rinse])
+  expect lab.world.dish.cells.keys().sorted() == [1, 2, 3]
+}
