@@ -1,6 +1,8 @@
 // Windows that change shape, in a lab with no page.
+import random
 import shading { Vec2, vec2 }
 import ./figure
+import ./hand { Hand }
 import ./lab { Lab, Order, Settings }
 import ./world { World }
 
@@ -64,4 +66,30 @@ test "turning a phone leaves long rods apart, even in a kept dish, and a rinse c
   expect not lab.world.dish.cells.has(1)
   order(edit lab, [:undo_rinse])
   expect lab.world.dish.cells.keys().sorted() == [1, 2, 3]
+}
+
+fn any_aspect(edit rng: random.Rng) -> F32 { F32(4).pow(F32(rng.float()) * 2 - 1) }
+
+fn draw_anywhere(edit world: World, edit rng: random.Rng) {
+  var hand = Hand()
+  from = (vec2(F32(rng.float()), F32(rng.float())) - 0.5) * world.size
+  hand.press(edit world, from)
+  hand.move_to(edit world, from + shading.direction(F32(rng.float()) * 6.283) * 60)
+  hand.release(edit world)
+}
+
+test "whatever shapes the window takes, every cell stays in the dish and off the rest" (seed: u64) {
+  set_time_limit(4m)
+  var rng = random.new(seed), world = World()
+  for _ in 0..4 {
+    draw_anywhere(edit world, edit rng)
+
+    // A cell may be away while the window changes, and the window may change many times.
+    world.rinse(rng.below(4))
+    for _ in 0..=rng.below(3) { world.resize(any_aspect(edit rng)) }
+    _ = world.undo_rinse()
+    expect_apart(world)
+    for _ in 0..10 { world.step() }
+    expect_apart(world)
+  }
 }
