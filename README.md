@@ -107,6 +107,11 @@ earlier one's place, so in the first two cases the cell is lost.
 then drawn 5 to 7 patches wide, and the tools and her neighbors meet it as it's drawn. She has no
 more patches for that, and divides as she would have. A closing wall never pinches right through.
 
+**A change in the window's shape leaves the cells apart,** and so does going back to a dish that was
+kept at another shape. The dish takes the new shape as far as it can, but a side stops short of any
+cell, and of the place of a rinsed one that can be brought back. The whole dish is then shown
+smaller, with bare bench beside it, until the window next changes. There's no limit to this.
+
 **A loop fills in only as far as the dish's 7,500 patches allow.**
 
 **An open record doesn't hold the tour.** Pausing or pressing on the dish does.
@@ -160,7 +165,6 @@ The brief leaves these open, and they were decided as follows.
   on a lasting pattern** stays through those dips, and goes when a low has held for a whole beat.
   If a flask is empty, it only suggests pouring from the other.
 - A line that's still being drawn when its dish is **put aside** ends there, and is filled as usual.
-  If the window has since got narrower, the dish's sides nudge the cells back in as it plays.
 - "An empty dish" also picks the Draw tool.
 - A cell's **longest direction** is square to where it's narrowest. It grows a round cap, as wide as
   the end that it comes from, and starts at its blunter end, which is where a daughter was cut.
@@ -249,8 +253,9 @@ acts on, and what the page shows, are only tested.
 - A dish of the student's that's replaced is kept just as it was. If a line was being drawn on it,
   keeping it is only tested.
 - A slide that was only watched never takes its place, and a dish with no cells is never kept.
-- Nothing changes it while it's put aside. It comes back the same in all but the dish's size, so it
-  and its flasks hold the whole stock. A dish of the student's that was in view is kept in turn.
+- Nothing changes it while it's put aside. It comes back the same in all but the size of the dish
+  and its picture, so it and its flasks hold the whole stock. A dish of the student's that was in
+  view is kept in turn.
 - The tour never replaces a dish that has been pressed on, changed or brought back.
 
 **Rinsing, and undoing it** (dish.stet, world.stet, lab.stet)
@@ -306,7 +311,8 @@ acts on, and what the page shows, are only tested.
   cells, a cell's mother, and the hint about an empty flask.
 - That a cell which comes back is nudged clear of any in its way, or else refused. Also the button,
   the key and the notice, that a held Rinse lets go, and that the notebook stays at the cell.
-- That a dish which comes back fits the window.
+- That a dish fits the window, and that its sides stop short of the cells, when the window changes
+  or the dish comes back.
 - The notebook's words, and when it says that a cell is about to be filled, has no rhythm, or has a
   pattern that can last, or is resting, growing or out of room. Also the lit slide, the button to go
   back, and the key.

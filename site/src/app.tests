@@ -266,6 +266,41 @@ test "on a phone, everything fits, and a second finger doesn't spoil a line" {
   expect is_dark(tab.color_at(eyes.canvas, 300.0, 300.0))
 }
 
+test "a phone that's turned shows all of its dish, and a tool still lands where it's pointed" {
+  set_time_limit(4m)
+  numbers = css(".numbers span")
+  tab = open_empty_dish()
+  tab.click("Pause")
+  tab.resize(780, 390)
+  wait(140ms)
+  for (from, to, y) in [(20.0, 110.0, 40.0), (-60.0, -30.0, 30.0), (20.0, 120.0, 0.0)] {
+    eyes.draw_line(tab, [(from, y), (to, y)])
+  }
+
+  tab.resize(390, 780)
+  tab.click("Play")
+  wait(15s)
+  tab.click("Pause")
+  look(tab)
+
+  // Each cell is drawn under its number, and the dish's floor doesn't reach the picture's top.
+  dish = tab.bounding_box(eyes.canvas)
+  for number in ["1", "2", "3"] {
+    (across, down) = eyes.pixel_of_cell(tab, number)
+    expect 0.0 < across < dish.width and 0.0 < down < dish.height
+    around = span(-12, 12).map(k => tab.color_at(eyes.canvas, across, down + F64(k)))
+    expect not around.all(is_dark)
+  }
+
+  (bench, floor) = (tab.color_at(eyes.canvas, 187.0, 40.0), tab.color_at(eyes.canvas, 187.0, 170.0))
+  expect bench == tab.color_at(eyes.canvas, 1.0, 1.0) and floor.b > bench.b + 10
+  eyes.rinse_cell(tab, "1")
+  expect tab.texts(numbers).sorted() == ["2", "3"]
+  tab.press("u")
+  wait(140ms)
+  expect tab.texts(numbers).sorted() == ["1", "2", "3"]
+}
+
 test "a browser with no GPU is told so" {
   set_time_limit(2m)
   tab = open_tab("/")

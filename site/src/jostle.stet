@@ -92,6 +92,16 @@ pub fn push_from_sides(place: Vec2, size: Vec2) -> Vec2 {
   beyond.normalize_or_zero() * (-0.3 * max(beyond.length() - corner_radius, 0))
 }
 
+// The smallest dish whose straight sides leave this body where it lies.
+pub fn size_to_hold(body: Body) -> Vec2 {
+  var farthest = Vec2.zero()
+  for feeler in body.feelers {
+    farthest = farthest.max(body.pose.to_dish(feeler.point).abs())
+  }
+
+  (farthest + margin) * 2
+}
+
 // A growing end may lean this far into the gap that's kept round another cell, and this many
 // patches into the one at the dish's sides. That's short of touching either, and it lets a cell
 // push for room. Otherwise one with a sister at each end would never grow.

@@ -166,7 +166,7 @@ pub fn Lab.obey(edit self, order: Order, settings: Settings) {
   @chosen = @choose()
 }
 
-fn Lab.place_of(self, point: Vec2) -> Vec2 { (point.map(shading.saturate) - 0.5) * @world.size }
+fn Lab.place_of(self, point: Vec2) -> Vec2 { (point.map(shading.saturate) - 0.5) * @world.view }
 
 // Keeps the dish in view if it's the student's. A line that's still being drawn ends first, or it
 // would never be filled.
@@ -199,7 +199,7 @@ fn Lab.start_over(edit self, slide: Slide?) {
 
 // Replaces the dish in view, and fits the new one to the window.
 fn Lab.bring_out(edit self, take world: World, slide: Slide?) {
-  aspect = @world.size.x / @world.size.y
+  aspect = @world.aspect
   (@world, @hand, @chosen) = (world, Hand(), none)
   @tour.begin(slide)
   @world.resize(aspect)

@@ -139,7 +139,7 @@ fn lab_of_rods(count: Int) -> Lab {
 }
 
 fn glance_at(edit lab: Lab, place: Vec2) {
-  lab.obey(:move(place / lab.world.size + 0.5), Settings {})
+  lab.obey(:move(place / lab.world.view + 0.5), Settings {})
   lab.obey(:leave, Settings {})
 }
 
@@ -216,7 +216,7 @@ fn order(edit lab: Lab, orders: [Order]) {
   for one in orders { lab.obey(one, Settings {}) }
 }
 
-fn point_of(lab: Lab, x: F32, y: F32) -> Vec2 { vec2(x, y) / lab.world.size + 0.5 }
+fn point_of(lab: Lab, x: F32, y: F32) -> Vec2 { vec2(x, y) / lab.world.view + 0.5 }
 
 // Drags for 24 patches along a row.
 fn draw_rod(edit lab: Lab, y: F32) {
@@ -292,10 +292,13 @@ test "a dish comes back to fit the window as it now is, with the notebook at the
   order(edit lab, [:show(:rods)])
   lab.resize(0.5)
   order(edit lab, [:go_back])
-  expect lab.world.size == vec2(110, 220) and lab.chosen == 1
+
+  // The dab reaches to 68, and cells keep 4 patches from the sides.
+  expect lab.world.size == vec2(144, 220) and lab.chosen == 1
+  expect (lab.world.view - vec2(144, 288)).length() < 0.001
   run(edit lab, 3)
   for _, body in lab.world.bodies {
-    expect body.feelers.all(feeler => body.pose.to_dish(feeler.point).x.abs() < 55)
+    expect body.feelers.all(feeler => body.pose.to_dish(feeler.point).x.abs() < 69)
   }
 }
 

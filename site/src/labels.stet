@@ -6,5 +6,5 @@ import ./world { World }
 pub data Label { key id: Int, at: Vec2 }
 
 pub fn labels_on(world: World) -> List<Label> {
-  world.bodies.map((id, body) => Label { id, at: body.pose.to_dish(body.label) / world.size + 0.5 })
+  world.bodies.map((id, body) => Label { id, at: body.pose.to_dish(body.label) / world.view + 0.5 })
 }

@@ -10,7 +10,7 @@ test "each cell's number is on that cell, whatever its shape, in a wide window o
   labels = labels_on(world)
   expect labels.map(label => label.id) == world.dish.cells.keys()
   for Label { id, at } in labels {
-    expect (world.bodies.get(id)?.cover_at((at - 0.5) * world.size) else 0) > 0.95
+    expect (world.bodies.get(id)?.cover_at((at - 0.5) * world.view) else 0) > 0.95
   }
 }
 

@@ -18,7 +18,7 @@ const glow_pixels = 144
 pub fn draw(lab: Lab, canvas: HTMLCanvasElement) {
   world = lab.world
   var frame = Frame.new(canvas)
-  camera = Camera2d { top_left: world.size * -0.5, size: world.size }
+  camera = Camera2d { top_left: world.view * -0.5, size: world.view }
   scope = Scope {
     seconds: world.seconds(),
     pixel: camera.size.y / F32(frame.height),
@@ -30,7 +30,7 @@ pub fn draw(lab: Lab, canvas: HTMLCanvasElement) {
   glow = draw_glow(edit frame, camera, cells, texels)
   frame.render_to_screen(bench, (edit pass) => {
     pass.camera = camera
-    draw_dish(edit pass, glow, scope)
+    draw_dish(edit pass, world.size, glow, scope)
     draw_cells(edit pass, cells, gpu.Buffer.of(sheet.threads), texels, scope)
     draw_rings(edit pass, lab, scope)
     veil = lab.tour.veil
@@ -38,8 +38,7 @@ pub fn draw(lab: Lab, canvas: HTMLCanvasElement) {
   })
 }
 
-fn draw_dish(edit pass: RenderPass, glow: Texture, scope: Scope) {
-  size = pass.camera.size
+fn draw_dish(edit pass: RenderPass, size: Vec2, glow: Texture, scope: Scope) {
   pass.fill(pixel => {
     light = pixel.sample(glow, pixel.uv).rgb() * (1 - scope.averaging * 0.8)
     dish_color(pixel.position_2d(), size, light, scope)
@@ -68,7 +67,7 @@ fn draw_cells(
 }
 
 fn draw_rings(edit pass: RenderPass, lab: Lab, scope: Scope) {
-  size = pass.camera.size
+  size = lab.world.size
   var rings = lab.world.ripples.map(ripple => ripple.ring())
   if lab.hand.tip() is some(tip) { rings.push(tip) }
 

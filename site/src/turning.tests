@@ -14,7 +14,7 @@ fn order(edit lab: Lab, orders: [Order]) {
   for one in orders { lab.obey(one, Settings {}) }
 }
 
-fn point_of(lab: Lab, place: Vec2) -> Vec2 { place / lab.world.size + 0.5 }
+fn point_of(lab: Lab, place: Vec2) -> Vec2 { place / lab.world.view + 0.5 }
 
 fn drag(edit lab: Lab, from: Vec2, to: Vec2) {
   order(edit lab, [:press(point_of(lab, from)), :move(point_of(lab, to)), :release])
@@ -41,8 +41,10 @@ fn three_rods() -> Lab {
   lab
 }
 
-// Every patch is inside the dish's rim, and none is inside another cell's outline.
+// The whole dish is in view, every patch is inside its rim, and none is inside another cell's
+// outline.
 fn expect_apart(world: World) {
+  expect world.size.x < world.view.x + 0.01 and world.size.y < world.view.y + 0.01
   for id, body in world.bodies {
     for spot in world.dish.cells.get(id)?.shape.spots else panic("a body has a cell") {
       place = body.pose.to_dish(figure.point_of(spot))
@@ -66,6 +68,33 @@ test "turning a phone leaves long rods apart, even in a kept dish, and a rinse c
   expect not lab.world.dish.cells.has(1)
   order(edit lab, [:undo_rinse])
   expect lab.world.dish.cells.keys().sorted() == [1, 2, 3]
+}
+
+test "a dish is only drawn smaller while its cells need that" {
+  var lab = three_rods()
+  before = copy lab.world
+  lab.resize(upright)
+  expect lab.world.size == vec2(260, 150) and lab.world.bodies == before.bodies
+  lab.resize(on_its_side)
+  expect lab.world == before
+
+  lab.resize(upright)
+  order(edit lab, [:clear])
+  drag(edit lab, vec2(-12, 0), vec2(12, 0))
+  fresh = copy lab.world
+  expect fresh.view == fresh.size and fresh.size.x < 120
+  lab.resize(on_its_side)
+  expect lab.world.view == before.view and lab.world.size == before.size
+}
+
+test "drawing at the picture's edge after each turn doesn't make the dish ever larger" {
+  var lab = empty_lab(on_its_side)
+  for turn in 0..8 {
+    order(edit lab, [:press(vec2(0.5, 0.5)), :move(vec2(1, 1)), :release])
+    lab.resize(if turn % 2 == 0 { upright } else { on_its_side })
+    expect lab.world.size.x < 376 and lab.world.size.y < 151
+    expect_apart(lab.world)
+  }
 }
 
 fn any_aspect(edit rng: random.Rng) -> F32 { F32(4).pow(F32(rng.float()) * 2 - 1) }

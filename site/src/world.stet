@@ -42,10 +42,14 @@ pub type Growth = resting | short_of(flasks: List<Protein>) | no_room | growing(
 // What a mother had, what each daughter got, and the step at which they parted.
 pub data Division { mother: Int, supplied: Amounts, shares: (Amounts, Amounts), step: Int }
 
+// `size` is the dish's, and `view` is all that the picture shows, whose width over its height is
+// `aspect`. They're the same unless the cells need a dish of another shape.
 pub type World {
   pub readonly dish: Dish = Dish(),
   pub readonly bodies: Map<Int, Body> = Map(),
   pub readonly size: Vec2 = vec2(long_side, short_side),
+  pub readonly view: Vec2 = vec2(long_side, short_side),
+  pub readonly aspect: F32 = long_side / short_side,
   pub readonly steps: Size = 0,
   pub readonly last_division: Division? = none,
   pub readonly ripples: List<Ripple> = [],
@@ -82,15 +86,24 @@ pub fn World.new() -> World { World {} }
 // A clock for decoration. It starts over each hour, since an F32 would get coarse.
 pub fn World.seconds(self) -> F32 { F32(@steps % (3600 * steps_a_second)) / F32(steps_a_second) }
 
-// `aspect` is the picture's width over its height.
+// A side that closed in on the cells would push them through each other. So it stops short of them,
+// and of a rinsed cell's place, and the picture takes in more.
 pub fn World.resize(edit self, aspect: F32) {
+  claim @is_refitted(old self)
+
+  if aspect == @aspect { return }
   least = if aspect >= 1 { vec2(long_side, short_side) } else { vec2(short_side, long_side) }
-  @size = vec2(aspect, 1) * max(least.x / aspect, least.y)
+  usual = vec2(aspect, 1) * max(least.x / aspect, least.y)
+  var needed = if @belongings is some(away) { jostle.size_to_hold(away.body) } else { Vec2.zero() }
+  for _, body in @bodies { needed = needed.max(jostle.size_to_hold(body)) }
+
+  @size = usual.max(needed.min(@size))
+  (@view, @aspect) = (usual * max(@size.x / usual.x, @size.y / usual.y), aspect)
 }
 
-// Nothing differs but the dish's size.
+// Nothing differs but the sizes of the dish and its picture.
 pub spec fn World.is_refitted(self, before: World) -> Bool {
-  identical(self, World { ..before, size: @size })
+  identical(self, World { ..before, size: @size, view: @view, aspect: @aspect })
 }
 
 pub fn World.cell_at(self, place: Vec2) -> Int? {
