@@ -1,5 +1,5 @@
 // Lines that are held while their cell divides, in a world with no page.
-import shading { Vec2, vec2 }
+import shading { vec2 }
 import ./hand { Hand }
 import ./stock { Amounts }
 import ./world { World }
@@ -37,5 +37,24 @@ test "a line that goes on where its cell's sister was is filled in full" {
   hand.release(edit world)
   run(edit world, edit hand, 3 * 60)
   expect world.dish.cells.size == 2 and patches_in(world) > 457
+  expect_one_dose_each(world)
+}
+
+test "wherever a line goes as its cell divides, each patch gets just one dose" (
+  start: i8,
+  hold: u8,
+  path: [(i8, i8, u8); 3],
+) {
+  set_time_limit(4m)
+  var world = rod_whose_wall_is_closing(), hand = Hand()
+  hand.press(edit world, vec2(F32(start) / 8, 0))
+  run(edit world, edit hand, 90 + Int(hold))
+  for (x, y, steps) in path {
+    hand.move_to(edit world, vec2(F32(x) / 5, F32(y) / 10))
+    run(edit world, edit hand, Int(steps) / 4)
+  }
+
+  hand.release(edit world)
+  while world.bodies.any((id, _) => world.will_fill(id, :min_d)) { world.step() }
   expect_one_dose_each(world)
 }
