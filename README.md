@@ -112,6 +112,9 @@ kept at another shape. The dish takes the new shape as far as it can, but a side
 cell, and of the place of a rinsed one that can be brought back. The whole dish is then shown
 smaller, with bare bench beside it, until the window next changes. There's no limit to this.
 
+**With filling on, each patch that a line adds gets the usual dose just once,** while the flasks
+last, whichever daughter it ends up in.
+
 **A loop fills in only as far as the dish's 7,500 patches allow.**
 
 **An open record doesn't hold the tour.** Pausing or pressing on the dish does.
@@ -293,8 +296,9 @@ acts on, and what the page shows, are only tested.
 - Which spots a line adds to a cell, and so that a drawn cell is in one piece, shows as one, and has
   no spot twice. Also that drawing stops at the dish's 7,500 patches.
 - That a cell of any shape shows as one body, even as its wall closes or just after it's born.
-- Which cell and patches a tool or a filling pours into, and how much it asks for. Also which cell
-  a press of Rinse takes, and that the page reports each press just once.
+- Which cell and patches a tool or a filling pours into, and how much it asks for, and so that each
+  patch of a line gets one dose. Also which cell a press of Rinse takes, and that the page reports
+  each press just once.
 - That the page steps the world, and so how long anything takes in seconds.
 - That a tick runs the chemistry and that this makes waves, that a rod's daughters keep a rhythm,
   and that the spiral keeps turning.

@@ -152,6 +152,9 @@ fn Hand.follow_division(edit self, edit world: World) {
     if @fills {
       line.fill(edit world, if is_on_first { second } else { first })
     }
+
+    // The line may go on to spots that were her sister's, and those are new to her.
+    line.began_with = Set.of(spots_of(world, line.id).filter(spot => line.began_with.has(spot)))
   }
 }
 
@@ -200,6 +203,10 @@ fn Line.fill(self, edit world: World, id: Int) {
 }
 
 fn Line.distance_to(self, world: World, id: Int) -> F32 {
-  spots = world.dish.cells.get(id)?.shape.spots else panic("a daughter is in the dish")
-  spots.map(spot => (figure.point_of(spot) - @tip).length()).min() else panic("a cell has spots")
+  spots_of(world, id).map(spot => (figure.point_of(spot) - @tip).length()).min()
+    else panic("a cell has spots")
+}
+
+fn spots_of(world: World, daughter: Int) -> [Spot] {
+  world.dish.cells.get(daughter)?.shape.spots else panic("a daughter is in the dish")
 }
