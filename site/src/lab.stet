@@ -80,7 +80,7 @@ pub fn Lab.obey(edit self, order: Order, settings: Settings) {
 
   // A dish of the student's is never replaced without being kept, and no other dish ever is kept.
   claim if not replaces { identical(@kept, old @kept) }
-  claim if replaces and (not old @hand.has_line() or old @tour.slide is not none) {
+  claim if replaces and not old @hand.has_line() {
     if was_students {
       @kept is some(kept) and identical(kept.world, old @world)
     } else {
@@ -199,6 +199,8 @@ fn Lab.start_over(edit self, slide: Slide?) {
 
 // Replaces the dish in view, and fits the new one to the window.
 fn Lab.bring_out(edit self, take world: World, slide: Slide?) {
+  proved require slide is none or not world.is_students
+
   aspect = @world.aspect
   (@world, @hand, @chosen) = (world, Hand(), none)
   @tour.begin(slide)
@@ -210,6 +212,7 @@ pub fn Lab.step(edit self, settings: Settings) {
   // No time passes for a dish that's put aside, and the tour never replaces one of the student's.
   claim identical(@kept, old @kept)
   claim if old @tour.slide is none { @tour.slide is none and Lab.bring_out never called }
+  claim if old @world.is_students { @world.is_students }
 
   // However long a press is held, it rinses one cell at most.
   claim World.rinse.calls.size <= (if old @hand.may_rinse() { 1 } else { 0 })

@@ -213,6 +213,9 @@ pub fn World.pour(edit self, place: Vec2, radius: F32, protein: Protein) {
   spots = copy @dish.cells.get(id)?.shape.spots else return
   if @dish.flasks.of(protein) == 0 { return }
   for at, spot in spots {
+    invariant (identical(@dish, old @dish) and @is_students == old @is_students)
+      or (@is_students and @dish.flasks.of(protein) < old @dish.flasks.of(protein))
+
     if (figure.point_of(spot) - point).length() > radius { continue }
     @dish.pour(id, at, Amounts.only(protein, 30 + spots.size / 50))
     @is_students = true
