@@ -105,7 +105,8 @@ earlier one's place, so in the first two cases the cell is lost.
 
 **Each cell shows as one body.** A wall may leave a daughter a neck that's too thin to show. It's
 then drawn 5 to 7 patches wide, and the tools and her neighbors meet it as it's drawn. She has no
-more patches for that, and divides as she would have. A closing wall never pinches right through.
+more patches for that, and divides as she would have, though a line that's drawn on her may fill the
+neck out. A closing wall never pinches right through.
 
 **A change in the window's shape leaves the cells apart,** and so does going back to a dish that was
 kept at another shape. The dish takes the new shape as far as it can, but a side stops short of any
@@ -179,7 +180,7 @@ The brief leaves these open, and they were decided as follows.
 - A cell's **age** counts from its birth, or from when it was first drawn. Drawing on it changes
   neither that nor its generation.
 - The open **record takes the notebook's place,** and stays open from dish to dish. On a phone the
-  dish is then drawn smaller, in the same proportions, so that its cells aren't pushed about.
+  dish is then drawn smaller, in the same proportions, so that it keeps its shape.
 - A cell that's **rinsed as it's being filled** gets the rest when it comes back. A line that's
   still being drawn on it ends first.
 - **Undoing a rinse lets go of Rinse,** if that's held down. The notebook then stays at the cell
@@ -340,7 +341,7 @@ in a cell are drawn in proportion to those counts, and aren't single molecules.
 
 The page uses Stet's look, icons, shortcuts and tooltips, extra/data_table for the record, and a
 toast for an undo that's refused. It leaves out dialog's Sheet, which would shut off the dish while
-the record is open; extra/panes, since moving a divider would reshape the dish and push its cells
-about; extra/zoomable, since the whole dish is always in view and a drag has to draw; other toasts,
-since divisions come too often to announce, and the way back to a dish or a cell has to stay in
-view; and extra/undo, since it winds a whole value back, and the rest of a dish has to carry on.
+the record is open; extra/panes, since moving a divider would reshape the dish; extra/zoomable,
+since the whole dish is always in view and a drag has to draw; other toasts, since divisions come
+too often to announce, and the way back to a dish or a cell has to stay in view; and extra/undo,
+since it winds a whole value back, and the rest of a dish has to carry on.

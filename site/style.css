@@ -105,8 +105,7 @@ aside .record { flex: 1; display: flex; flex-direction: column; }
   .hint-row { grid-template-columns: 1fr auto 1fr; }
   .hint-row:has(button) .hint { min-height: 2.625rem; font-size: 0.78rem; line-height: 1.1; }
 
-  /* The open record scrolls under a smaller dish. That keeps its proportions, or it would push its
-     cells about. */
+  /* The open record scrolls under a smaller dish. That keeps its proportions, and so its shape. */
   .lab:has(.record) { grid-template: "bench" auto "notes" minmax(0, 1fr) / minmax(0, 1fr); height: 100dvh; }
   .lab:has(.record) :is(.lab > header, .key.unused) { display: none; }
   .lab:has(.record) .bench { --scale: 0.6; padding-bottom: 0.4rem; }

@@ -68,8 +68,7 @@ view Page() {
   </main>
 }
 
-// It keeps its room while it's hidden. Otherwise the dish would change size with the view, and push
-// its cells about.
+// It keeps its room while it's hidden. Otherwise the dish would change size with the view.
 view AveragesKey(is_shown: Bool) {
   colors = stain.chart_scale()
 

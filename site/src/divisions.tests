@@ -101,7 +101,7 @@ test "on a phone the dish, the chart and the rows are in view together, and noth
     dish = tab.bounding_box(eyes.canvas)
     expect tab.count(css(".chart circle")) == 3 and dish.height >= 150.0
 
-    // A dish of other proportions would push its cells about.
+    // A picture of other proportions would reshape the dish.
     expect (dish.width / dish.height - closed.width / closed.height).abs() < 0.005
     shown = tab.bounding_boxes(css("canvas, .toolbar, .chart"))
       + tab.bounding_boxes(css(".record td"))[..7]

@@ -67,7 +67,7 @@ pub type World {
   }
   // Only the student, or a slide, flips the switch.
   claim every method except [set_growth] { @cells_grow == old @cells_grow }
-  // It becomes the student's when they change it or flip its switch, and in no other way.
+  // A dish becomes the student's when they change it or flip its switch, and in no other way.
   claim every pub method except [mark_as_slide, undo_rinse, step] {
     @is_students
       == (old @is_students or not identical(@dish, old @dish) or @cells_grow != old @cells_grow)
