@@ -2,10 +2,7 @@ import random
 import shading { vec2 }
 import ./figure
 import ./outline { Bounds, Outline }
-import ./samples { box }
-import ./shape { Shape, pieces }
-
-fn is_one_piece(spots: [Spot]) -> Bool { pieces(spots.size, Shape(spots).links).count == 1 }
+import ./samples { box, is_one_piece }
 
 test "a dab grows into a rod of its own width, at either end" {
   dab = figure.disc(vec2(0, 0), 6.8)

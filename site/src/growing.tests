@@ -1,15 +1,17 @@
 // Cells that grow, in a world with no page.
-import shading { Vec2, vec2 }
+import shading { vec2 }
 import ./body { Pose }
-import ./cell { Cell }
 import ./dish { usual_dose }
 import ./figure
-import ./hand { Hand, Tool }
-import ./shape { Shape, Spot, pieces }
+import ./hand { Hand }
+import ./notes
+import ./samples { box, is_one_piece }
 import ./stock { Amounts }
 import ./world { World }
-import ./notes
-import ./samples
+import ./world_helpers {
+  cell_in, drag, expect_apart, flasks_after, patches_in, patches_of, place_cell, rod_path, run,
+  run_steps, run_until_divided,
+}
 
 fn growing_world() -> World {
   var world = World()
@@ -17,73 +19,35 @@ fn growing_world() -> World {
   world
 }
 
-fn drag(edit world: World, from: Vec2, to: Vec2, tool: Tool = :draw, fills: Bool = true) {
-  var hand = Hand()
-  (hand.tool, hand.fills) = (tool, fills)
-  hand.press(edit world, from)
-  hand.place = to
-  hand.release(edit world)
-}
-
-// Drags along a row through the middle of the dish.
-fn drag_of(edit world: World, length: F32) {
-  drag(edit world, vec2(-length / 2, 0), vec2(length / 2, 0))
-}
-
-fn run(edit world: World, seconds: Int) {
-  for _ in 0..seconds * 60 { world.step() }
-}
-
-fn run_until_divided(edit world: World, times: Int, most_seconds: Int) {
-  end = world.steps + most_seconds * 60
-  while world.dish.record.size < times and world.steps < end { world.step() }
-  expect world.dish.record.size == times
-}
-
-fn cell_in(world: World, id: Int) -> read Cell {
-  world.dish.cells.get(id) else panic("no such cell")
-}
-
-fn patches_of(world: World, id: Int) -> Int { cell_in(world, id).shape.spots.size }
-
-fn all_patches(world: World) -> Int { world.dish.cells.values().sum(one => one.shape.spots.size) }
-
-// What the flasks hold if each of this many patches has had the usual dose.
-fn flasks_after(patches: Int) -> Amounts {
-  Amounts { min_d: 12_000_000 - 1000 * patches, min_e: 10_000_000 - 800 * patches }
-}
-
 fn words_on(world: World, id: Int) -> Text {
   notes.notes_on(world, Hand(), id).chosen?.sentence() else panic("it has no notes")
 }
 
-fn is_one_piece(spots: [Spot]) -> Bool { pieces(spots.size, Shape(spots).links).count == 1 }
-
 test "daughters stay stubs until growth is on, and then grow into rods and find their middles" {
   set_time_limit(2m)
   var world = World()
-  drag_of(edit world, 24)
-  run(edit world, 85)
+  drag(edit world, rod_path())
+  run(edit world, 85s)
   expect (patches_of(world, 2), patches_of(world, 3)) == (222, 235)
   expect world.dish.flasks == Amounts { min_d: 11_543_000, min_e: 9_634_400 }
   expect words_on(world, 2)
     == "It's too small to divide. Switch on “Cells grow”, or draw on it to add more."
 
   world.set_growth(true)
-  run(edit world, 5)
+  run(edit world, 5s)
   expect (patches_of(world, 2), patches_of(world, 3)) == (322, 335)
   for id in [2, 3] {
     expect words_on(world, id) == "Growing. It's measured once it stops."
   }
 
-  run(edit world, 15)
+  run(edit world, 15s)
   for id in [2, 3] {
     expect patches_of(world, id) == 420
     expect cell_in(world, id).shape.spots.all(spot => spot.y.abs() <= 6)
   }
 
   expect world.dish.flasks == flasks_after(840)
-  run_until_divided(edit world, 3, 40)
+  run_until_divided(edit world, 3, 40s)
   expect world.dish.record[1..].map(row => row.percent >= 40) == [true, true]
   expect world.dish.cells.values().map(one => one.generation) == [3, 3, 3, 3]
 }
@@ -91,10 +55,10 @@ test "daughters stay stubs until growth is on, and then grow into rods and find 
 test "a dab and a short drag each grow into a rod, and divide near the middle within a minute" {
   (length, patches) = each((F32(0), 145), (F32(16), 353))
   var world = growing_world()
-  drag_of(edit world, length)
-  run(edit world, 3)
+  drag(edit world, rod_path(length: length))
+  run(edit world, 3s)
   expect patches_of(world, 1) == patches
-  run_until_divided(edit world, 1, 57)
+  run_until_divided(edit world, 1, 57s)
   expect world.dish.record[0].patches == 420 and world.dish.record[0].percent >= 40
 }
 
@@ -102,15 +66,15 @@ type Upset = born | drawn_on | filled | poured_into
 
 test "a cell rests for three seconds after it's born, drawn on, filled or poured into" {
   var world = growing_world()
-  drag_of(edit world, 24)
-  run_until_divided(edit world, 1, 30)
+  drag(edit world, rod_path())
+  run_until_divided(edit world, 1, 30s)
   upset = each(Upset.all)
-  if upset != :born { run(edit world, 4) }
+  if upset != :born { run(edit world, 4s) }
   middle = world.bodies.get(2)?.pose.at else panic("it's gone")
   match upset {
     :born => {}
-    :drawn_on => drag(edit world, middle, middle + vec2(0, 3), fills: false)
-    :poured_into => drag(edit world, middle, middle, tool: :pour_min_e)
+    :drawn_on => drag(edit world, [middle, middle + vec2(0, 3)], fills: false)
+    :poured_into => drag(edit world, [middle], tool: :pour_min_e)
     :filled => {
       world.fill(2, patches_of(world, 2) - 1, usual_dose)
       world.step()
@@ -118,31 +82,31 @@ test "a cell rests for three seconds after it's born, drawn on, filled or poured
   }
 
   before = patches_of(world, 2)
-  for _ in 0..178 { world.step() }
+  run_steps(edit world, 178)
   expect patches_of(world, 2) == before and words_on(world, 2) == "Resting, before it grows."
-  for _ in 0..4 { world.step() }
+  run_steps(edit world, 4)
   expect patches_of(world, 2) == before + 1
 }
 
 test "a cell doesn't grow without both proteins, nor while its wall is closing" {
   var world = World()
   world.fill(world.add(figure.disc(vec2(0, -30), 7), Pose {}), 0, Amounts { min_d: 1000 })
-  drag_of(edit world, 20)
+  drag(edit world, rod_path(length: 20))
   while cell_in(world, 2).wall is none and world.steps < 2400 { world.step() }
-  before = all_patches(world)
+  before = patches_in(world)
   world.set_growth(true)
-  run_until_divided(edit world, 1, 8)
-  expect world.dish.record[0].patches == 405 and all_patches(world) == before
+  run_until_divided(edit world, 1, 8s)
+  expect world.dish.record[0].patches == 405 and patches_in(world) == before
 }
 
 test "growing starts the measuring over, while the trace carries on from the cell's tip" {
   var world = World()
-  drag_of(edit world, 0)
-  run(edit world, 5)
+  drag(edit world, rod_path(length: 0))
+  run(edit world, 5s)
   world.set_growth(true)
-  run(edit world, 1)
+  run(edit world, 1s)
   expect cell_in(world, 1).watch is none and world.bodies.get(1)?.rhythm.samples.size == 72
-  run(edit world, 14)
+  run(edit world, 14s)
   body = world.bodies.get(1) else panic("it's gone")
   tip = figure.point_of(cell_in(world, 1).shape.spots[body.rhythm.tip])
   expect (tip - body.pose.pivot).length() > 16 and cell_in(world, 1).watch is not none
@@ -157,8 +121,8 @@ test "a patch is only grown if both flasks have its whole dose, and a rinse lets
   )
 
   var world = World()
-  drag_of(edit world, 16)
-  run(edit world, 2)
+  drag(edit world, rod_path(length: 16))
+  run(edit world, 2s)
   hoard = world.add(figure.disc(vec2(0, -35), 12), Pose {})
   last = patches_of(world, hoard) - 1
   flasks = world.dish.flasks
@@ -168,82 +132,68 @@ test "a patch is only grown if both flasks have its whole dose, and a rinse lets
   })
 
   world.set_growth(true)
-  run(edit world, 10)
+  run(edit world, 10s)
   expect patches_of(world, 1) == 353 + grown
   expect cell_in(world, 1).stock.supplied.min_d == 353_000 + 1000 * grown
   expect words_on(world, 1)
     .starts_with("It can't grow, because {short} short. Rinsing a cell refills")
 
   world.rinse(hoard)
-  run(edit world, 4)
+  run(edit world, 4s)
   expect patches_of(world, 1) == 420 and world.dish.flasks == flasks_after(420)
 }
 
 test "a cell that has stopped short is measured, says both things, and divides as it would have" {
   var world = World()
-  drag_of(edit world, 20)
-  run(edit world, 2)
+  drag(edit world, rod_path(length: 20))
+  run(edit world, 2s)
   hoard = world.add(figure.disc(vec2(0, -35), 12), Pose {})
   world.fill(hoard, 0, Amounts { min_e: 10_000_000 })
   var plain = copy world
   world.set_growth(true)
-  run(edit world, 3)
+  run(edit world, 3s)
   expect words_on(world, 1)
     == "It can't grow, because the MinE flask is short. Measuring where the waves go."
-  run(edit world, 22)
-  run(edit plain, 25)
+  run(edit world, 22s)
+  run(edit plain, 25s)
   expect world.dish.record.size == 1 and world.dish == plain.dish
 }
 
 test "a cell whose end is against the side of the dish grows at its other end" {
   var world = growing_world()
   side: F32 = each(-1, 1)
-  world.fill(world.add(samples.box(16, 13), Pose { at: vec2(side * 64 - 7.5, 0) }), 0, usual_dose)
+  place_cell(edit world, box(16, 13), pose: Pose { at: vec2(side * 64 - 7.5, 0) })
   for _ in 0..15 {
-    run(edit world, 1)
+    run(edit world, 1s)
     expect_apart(world)
   }
 
   expect patches_of(world, 1) == 420
 }
 
-// No patch is inside another cell's outline, or beyond the dish's rim. Newborn sisters touch.
-fn expect_apart(world: World) {
-  for id, body in world.bodies {
-    if cell_in(world, id).age < 360 { continue }
-    others = world.bodies.values()
-      .filter(other => other.pose != body.pose and other.may_reach(body.pose.at, body.reach))
-    for spot in cell_in(world, id).shape.spots {
-      place = body.pose.to_dish(figure.point_of(spot))
-      room = world.size / 2 - place.abs()
-      expect min(room.x, room.y) > 1.5 and others.all(other => other.cover_at(place) < 0.5)
-    }
-  }
-}
-
 test "a colony of rods that lie on the diagonal doesn't crowd into itself" {
   set_time_limit(10m)
   var world = growing_world()
   reach = shading.direction(0.8) * 12
-  drag(edit world, -reach, reach)
+  drag(edit world, [-reach, reach])
   for _ in 0..180 {
-    run(edit world, 1)
+    run(edit world, 1s)
     expect_apart(world)
   }
 
-  expect all_patches(world) == 7500
+  expect patches_in(world) == 7500
 }
 
 test "one rod becomes a colony that fills the dish, and a rinse lets a cell grow again" {
   set_time_limit(10m)
   var world = growing_world()
-  drag_of(edit world, 24)
-  run(edit world, 2)
+  drag(edit world, rod_path())
+  run(edit world, 2s)
   for _ in 2..240 {
     before = copy world.dish.record
-    run(edit world, 1)
+    run(edit world, 1s)
     expect world.dish.record[..before.size] == before
-    expect all_patches(world) <= 7500 and world.dish.flasks == flasks_after(all_patches(world))
+    expect patches_in(world) <= 7500 and world.dish.flasks == flasks_after(patches_in(world))
     expect_apart(world)
   }
 
@@ -263,17 +213,17 @@ test "one rod becomes a colony that fills the dish, and a rinse lets a cell grow
     if id != stunted { world.rinse(id) }
   }
 
-  run(edit world, 2)
+  run(edit world, 2s)
   expect patches_of(world, stunted) == before + 40 and world.dish.record == rows
 }
 
 test "a growing cell's beat is heard as it is, whichever end it grows at" {
   var world = growing_world()
-  drag_of(edit world, 24)
-  run_until_divided(edit world, 1, 30)
-  run(edit world, 9)
+  drag(edit world, rod_path())
+  run_until_divided(edit world, 1, 30s)
+  run(edit world, 9s)
   for _ in 0..12 {
-    run(edit world, 1)
+    run(edit world, 1s)
     for _, body in world.bodies { expect 150 < (body.rhythm.period() else 0) < 300 }
   }
 }

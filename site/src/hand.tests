@@ -1,25 +1,8 @@
 import random
-import ./cell { Cell }
 import ./outline
-import ./stock { Amounts }
-
-fn drag(edit world: World, path: [Vec2], tool: Tool = :draw, fills: Bool = true) {
-  var hand = Hand { tool, fills }
-  hand.press(edit world, path[0])
-  for place in path[1..] {
-    hand.move_to(edit world, place)
-    hand.work(edit world)
-  }
-
-  hand.release(edit world)
-}
-
-fn run(edit world: World, steps: Int) {
-  for _ in 0..steps { world.step() }
-}
-
-fn cell_in(world: World, id: Int) -> read Cell {
-  world.dish.cells.get(id) else panic("no such cell")
+import ./world_helpers {
+  begin_drag, cell_in, dose_for, drag, hold, move_on, patches_of, run, run_steps, wall_age,
+  with_drawn_rod,
 }
 
 const corners = [vec2(-20, -20), vec2(20, -20), vec2(20, 20), vec2(-20, 20)]
@@ -29,9 +12,8 @@ test "a drag draws one cell along its path, which is then filled" {
   drag(edit world, [vec2(-20, 10), vec2(20, 10)])
   expect world.cell_at(vec2(-24, 10)) == 1 and world.cell_at(vec2(24, 14)) == 1
   expect world.cell_at(vec2(0, 18)) is none and world.cell_at(vec2(0, -10)) is none
-  run(edit world, 120)
-  area = cell_in(world, 1).shape.spots.size
-  expect cell_in(world, 1).stock.supplied == Amounts { min_d: 1000 * area, min_e: 800 * area }
+  run(edit world, 2s)
+  expect cell_in(world, 1).stock.supplied == dose_for(patches_of(world, 1))
 }
 
 test "a closed loop fills in, and an open one doesn't" {
@@ -44,24 +26,22 @@ test "a closed loop fills in, and an open one doesn't" {
 test "a line that starts inside a cell adds to it, and only the new part is filled" {
   var world = World()
   id = world.add(figure.disc(vec2(0, 0), 8), Pose { at: vec2(30, 20), angle: 2 })
-  before = cell_in(world, id).shape.spots.size
+  before = patches_of(world, id)
   drag(edit world, [vec2(30, 20), vec2(30, -10)])
   expect world.dish.cells.size == 1 and world.cell_at(vec2(30, -10)) == id
-  run(edit world, 120)
-  added = cell_in(world, id).shape.spots.size - before
+  run(edit world, 2s)
+  added = patches_of(world, id) - before
   expect cell_in(world, id).stock.supplied.min_d == 1000 * added
 }
 
 test "a cell that's added to while it's being filled gets no patch dosed twice" {
-  var world = World(), hand = Hand()
+  var world = World()
   drag(edit world, [vec2(-20, 0), vec2(20, 0)])
-  hand.press(edit world, vec2(0, 0))
-  hand.place = vec2(0, 30)
-  hand.work(edit world)
-  run(edit world, 200)
+  var hand = begin_drag(edit world, [vec2(0, 0), vec2(0, 30)])
+  run_steps(edit world, 200)
   hand.release(edit world)
-  run(edit world, 200)
-  expect cell_in(world, 1).stock.supplied.min_d == 1000 * cell_in(world, 1).shape.spots.size
+  run_steps(edit world, 200)
+  expect cell_in(world, 1).stock.supplied.min_d == 1000 * patches_of(world, 1)
 }
 
 test "a line stops at another cell, and at the side of the dish" {
@@ -78,13 +58,13 @@ test "the dish only holds so much" {
   drag(edit world, corners.map(place => place * vec2(3.2, 2.1)) + [vec2(-64, -42)])
   drag(edit world, [vec2(0, 25)])
   expect world.is_full() and world.dish.cells.size == 1
-  expect cell_in(world, 1).shape.spots.size <= 7500
+  expect patches_of(world, 1) <= 7500
 }
 
 test "each pipette pours its own protein, where it's held" {
   var world = World()
   drag(edit world, [vec2(-20, 0), vec2(20, 0)], fills: false)
-  run(edit world, 5)
+  run_steps(edit world, 5)
   drag(edit world, [vec2(-20, 0)], tool: :pour_min_d)
   drag(edit world, [vec2(20, 0)], tool: :pour_min_e)
   drag(edit world, [vec2(0, 30)], tool: :pour_min_e)
@@ -99,9 +79,9 @@ test "each pipette pours its own protein, where it's held" {
 test "rinsing a cell, even as it's being filled, returns all of its protein" {
   var world = World()
   drag(edit world, [vec2(-20, 0), vec2(20, 0)])
-  run(edit world, 10)
+  run_steps(edit world, 10)
   drag(edit world, [vec2(0, 30), vec2(0, 0)], tool: :rinse)
-  run(edit world, 10)
+  run_steps(edit world, 10)
   expect world.bodies.is_empty() and world.dish.flasks == dish.whole_stock
 }
 
@@ -110,7 +90,11 @@ data Gesture { tool: Tool, from: (i8, i8), to: (i8, i8) }
 test "whatever the hand does, each cell is in one piece and has a body" (gestures: [Gesture; 4]) {
   var world = World()
   for Gesture { tool, from, to } in gestures {
-    drag(edit world, [from, to].map(((x, y)) => vec2(F32(x), F32(y)) * 0.15 + vec2(55, 35)), tool)
+    drag(
+      edit world,
+      [from, to].map(((x, y)) => vec2(F32(x), F32(y)) * 0.15 + vec2(55, 35)),
+      tool: tool,
+    )
     world.step()
   }
 
@@ -128,7 +112,7 @@ fn percent_at_first_division(length: Int, angle: F32) -> Int {
   reach = shading.direction(angle) * (F32(length) / 2 - brush_radius)
   drag(edit world, [-reach + 0.3, reach + 0.3])
   while world.last_division is none and world.steps < 6000 { world.step() }
-  (first, second) = (cell_in(world, 2).shape.spots.size, cell_in(world, 3).shape.spots.size)
+  (first, second) = (patches_of(world, 2), patches_of(world, 3))
   min(first, second) * 100 / (first + second)
 }
 
@@ -146,12 +130,11 @@ test "rinsing one cell leaves another, which goes on being filled" {
   var world = World()
   drag(edit world, [vec2(-20, -20), vec2(20, -20)])
   drag(edit world, [vec2(-20, 20), vec2(20, 20)])
-  run(edit world, 10)
+  run_steps(edit world, 10)
   drag(edit world, [vec2(0, -20)], tool: :rinse)
-  run(edit world, 120)
-  area = cell_in(world, 2).shape.spots.size
+  run(edit world, 2s)
   expect world.dish.cells.keys() == [2]
-  expect cell_in(world, 2).stock.supplied == Amounts { min_d: 1000 * area, min_e: 800 * area }
+  expect cell_in(world, 2).stock.supplied == dose_for(patches_of(world, 2))
 }
 
 test "a tool that's only pointed at a cell does nothing to it" (tool: Tool) {
@@ -160,7 +143,7 @@ test "a tool that's only pointed at a cell does nothing to it" (tool: Tool) {
   before = copy world.dish
   hand.press(edit world, vec2(0, 90))
   hand.release(edit world)
-  hand.place = vec2(0, 0)
+  hand.move_to(edit world, vec2(0, 0))
   hand.work(edit world)
   expect world.dish == before
 }
@@ -177,13 +160,11 @@ test "a line along the side of the dish leaves no cell that can't be seen or rin
   world.resize(1.5)
   hand.press(edit world, vec2(-60, 20))
   for place in [vec2(-60, 35)] + List.filled_by(60, k => vec2(F32(2 * k - 60), 55)) {
-    hand.place = place
-    hand.work(edit world)
-    world.step()
+    move_on(edit world, edit hand, place)
   }
 
   hand.release(edit world)
-  run(edit world, 4000)
+  run_steps(edit world, 4000)
   expect world.dish.cells.size > 1
   for y in -55..=55 by 2 {
     for x in -82..=82 by 2 { drag(edit world, [vec2(F32(x), F32(y))], tool: :rinse) }
@@ -275,51 +256,39 @@ test "a line that ends on open floor draws there, wherever it starts" (seed: u64
   expect world.cell_at(vec2(40, 0)) is not none
 }
 
-fn with_filled_rod() -> World {
-  var world = World()
-  drag(edit world, [vec2(-12, 0), vec2(12, 0)])
-  world
-}
-
-fn move_to(edit hand: Hand, edit world: World, place: Vec2) {
-  hand.place = place
-  hand.work(edit world)
-  world.step()
-}
-
 test "a line goes on when its cell divides under the brush" {
-  var world = with_filled_rod(), hand = Hand()
-  while (cell_in(world, 1).wall?.age else 0) < 1000 { world.step() }
+  var world = with_drawn_rod(), hand = Hand()
+  while wall_age(world, 1) < 1000 { world.step() }
   hand.press(edit world, vec2(12, 0))
-  while world.last_division is none { move_to(edit hand, edit world, vec2(12, 0)) }
-  move_to(edit hand, edit world, vec2(12, 30))
+  while world.last_division is none { move_on(edit world, edit hand, vec2(12, 0)) }
+  move_on(edit world, edit hand, vec2(12, 30))
   hand.release(edit world)
   expect world.cell_at(vec2(12, 30)) == 3
 }
 
 test "wherever the brush rests while its cell divides, the line goes on, and is filled just once" {
   set_time_limit(2m)
-  var world = with_filled_rod(), hand = Hand()
-  run(edit world, 120)
+  var world = with_drawn_rod(), hand = Hand()
+  run(edit world, 2s)
 
   // It adds a little at one end or both. Much more, still unfilled, and there's no clear low.
   (tip, rest) = (vec2(each(-14, 14), 0), vec2(each(-14, -9, 9, 14), 0))
   hand.press(edit world, vec2(0, 0))
-  move_to(edit hand, edit world, tip)
+  move_on(edit world, edit hand, tip)
 
   // The brush keeps to its place on the cell, which would otherwise drift and be added to.
   var place = rest
   while world.bodies.get(1)?.pose is some(pose) and world.steps < 9000 {
     place = pose.to_dish(rest)
-    move_to(edit hand, edit world, place)
+    move_on(edit world, edit hand, place)
   }
 
   // It leaves sideways, since the other daughter would stop it, as any cell does.
   end = place + vec2(0, 35)
-  move_to(edit hand, edit world, end)
+  move_on(edit world, edit hand, end)
   hand.release(edit world)
   expect world.dish.cells.size == 2 and world.cell_at(end) is not none
-  run(edit world, 120)
+  run(edit world, 2s)
   cells = world.dish.cells.values()
   expect cells.sum(one => one.stock.supplied.min_d) == 1000 * cells.sum(one => one.shape.spots.size)
 }
@@ -330,29 +299,22 @@ fn period_of(world: World) -> Int {
 
 test "a flood of MinE quickens a rod's waves, and leaves it no clear low" {
   set_time_limit(2m)
-  var world = with_filled_rod(), hand = Hand { tool: :pour_min_e }
-  run(edit world, 900)
+  var world = with_drawn_rod()
+  run(edit world, 15s)
   before = period_of(world)
 
   // That's 10 seconds' worth, or the whole flask.
-  hand.press(edit world, vec2(0, 0))
-  for _ in 0..each(600, 3600) { move_to(edit hand, edit world, vec2(0, 0)) }
-  hand.release(edit world)
-  run(edit world, 2400)
+  hold(edit world, :pour_min_e, vec2(0, 0), each(600, 3600))
+  run(edit world, 40s)
   expect period_of(world) * 2 < before and world.last_division is none
 }
 
 test "a rod that's filled by hand divides, unless both proteins are poured in at its very middle" {
   set_time_limit(2m)
   (x, divides) = each((0, false), (3, true), (12, true))
-  var world = World()
-  drag(edit world, [vec2(-12, 0), vec2(12, 0)], fills: false)
-  for (tool, steps) in [(Tool.pour_min_d, 150), (Tool.pour_min_e, 120)] {
-    var hand = Hand { tool }
-    hand.press(edit world, vec2(F32(x), 0))
-    for _ in 0..steps { move_to(edit hand, edit world, vec2(F32(x), 0)) }
-  }
-
-  run(edit world, 7200)
+  var world = with_drawn_rod(fills: false)
+  hold(edit world, :pour_min_d, vec2(F32(x), 0), 150)
+  hold(edit world, :pour_min_e, vec2(F32(x), 0), 120)
+  run(edit world, 120s)
   expect (world.last_division is not none) == divides
 }

@@ -1,7 +1,6 @@
-import ./body { Pose }
-import ./specimens { Slide }
 import ./figure
-import ./dish
+import ./specimens { Slide }
+import ./world_helpers { place_cell }
 
 test "each cell's number is on that cell, whatever its shape, in a wide window or a tall one" {
   var world = World()
@@ -17,7 +16,7 @@ test "each cell's number is on that cell, whatever its shape, in a wide window o
 test "a number stays on its cell as that grows, and ends up clear of its middle" {
   var world = World()
   world.set_growth(true)
-  world.fill(world.add(figure.disc(shading.vec2(0, 0), 6.8), Pose {}), 0, dish.usual_dose)
+  place_cell(edit world, figure.disc(shading.vec2(0, 0), 6.8))
   for _ in 0..18 * 60 {
     world.step()
     body = world.bodies.values()[0]

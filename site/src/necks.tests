@@ -1,25 +1,10 @@
 // Daughters with thin necks, as the shaders see them.
 import random
-import shading { Vec2, vec2 }
+import shading { vec2 }
 import ./body { Body, Pose }
-import ./hand { Hand }
 import ./shape { Shape }
 import ./world { World }
-
-fn draw(edit world: World, path: [Vec2]) {
-  var hand = Hand()
-  hand.press(edit world, path[0])
-  for place in path[1..] {
-    hand.move_to(edit world, place)
-    hand.work(edit world)
-  }
-
-  hand.release(edit world)
-}
-
-fn run(edit world: World, seconds: Int) {
-  for _ in 0..seconds * 60 { world.step() }
-}
+import ./world_helpers { drag, run }
 
 // How many separate parts of a body have more than this much cover.
 pub fn parts_over(body: Body, level: F32) -> Int {
@@ -39,10 +24,10 @@ fn is_plainly_one(body: Body) -> Bool {
 test "a daughter who's a drop and a rod on a thin neck shows as one body, with her number" {
   set_time_limit(2m)
   var world = World()
-  draw(edit world, [vec2(-20, 20), vec2(-20, 30), vec2(-30, 20), vec2(5, -35)])
-  draw(edit world, [vec2(-20, 30), vec2(-20, -5), vec2(-35, -15), vec2(-25, -25)])
-  for seconds in [68, 32] {
-    run(edit world, seconds)
+  drag(edit world, [vec2(-20, 20), vec2(-20, 30), vec2(-30, 20), vec2(5, -35)])
+  drag(edit world, [vec2(-20, 30), vec2(-20, -5), vec2(-35, -15), vec2(-25, -25)])
+  for time in [68s, 32s] {
+    run(edit world, time)
     expect world.dish.record.any(row => (row.mother, row.second, row.second_patches) == (3, 5, 734))
     for _, body in world.bodies {
       expect if body.groove.is_closing { parts_over(body, 0.5) == 1 } else { is_plainly_one(body) }
@@ -54,9 +39,9 @@ test "a daughter who's a drop and a rod on a thin neck shows as one body, with h
 test "a daughter whose two lobes meet at a point is plainly one body" {
   set_time_limit(2m)
   var world = World()
-  draw(edit world, [vec2(-15, 5), vec2(15, 0), vec2(30, -10), vec2(-25, 10)])
-  draw(edit world, [vec2(15, 0), vec2(-20, 20), vec2(0, 30)])
-  run(edit world, 75)
+  drag(edit world, [vec2(-15, 5), vec2(15, 0), vec2(30, -10), vec2(-25, 10)])
+  drag(edit world, [vec2(15, 0), vec2(-20, 20), vec2(0, 30)])
+  run(edit world, 75s)
   expect world.bodies.has(7) and world.bodies.all((_, body) => is_plainly_one(body))
 }
 

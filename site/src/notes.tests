@@ -1,32 +1,35 @@
-import shading { Vec2, vec2 }
+import shading { vec2 }
 import ./body { Pose }
 import ./cuts
 import ./figure
-import ./hand { Hand, Tool }
+import ./hand { Hand }
 import ./shape
 import ./specimens
+import ./world_helpers {
+  begin_drag, drag, hold, rod_path, run, run_steps, with_drawn_rod, with_placed_rod,
+}
 
-fn with_rod(length: F32) -> World {
-  var world = World()
-  id = world.add(figure.stroke([vec2(0, 0), vec2(length, 0)], 6.8), Pose {})
-  world.fill(id, 0, dish.usual_dose)
-  world
+// A rod that's placed along a path of this length, from the dish's middle.
+fn with_rod_of(length: F32) -> World { with_placed_rod(path: [vec2(0, 0), vec2(length, 0)]) }
+
+fn page_of(world: World, id: Int, hand: Hand = Hand()) -> CellNotes {
+  notes_on(world, hand, id).chosen else panic("it has no notes")
 }
 
 test "a rod goes through each stage in turn" {
-  var world = with_rod(24), seen = List<Text>()
+  var world = with_rod_of(24), seen = List<Text>()
   while notes_on(world, Hand(), 1).chosen is some(rod) {
     word = rod.status.sentence().first_bytes(7)
     if seen.last() != word { seen.push(word) }
-    for _ in 0..10 { world.step() }
+    run_steps(edit world, 10)
   }
 
   expect seen == ["It's ab", "Settlin", "Measuri", "A clear", "Dividin"]
 }
 
 test "a rod's bars dip below the mark at its middle" {
-  var world = with_rod(24)
-  for _ in 0..800 { world.step() }
+  var world = with_rod_of(24)
+  run_steps(edit world, 800)
   rod = notes_on(world, Hand(), 1).chosen else panic("it's gone")
   lowest = rod.bars.find_where(bar => bar.is_lowest) else panic("none is lowest")
   expect (2 * lowest + 1 - rod.bars.size).abs() <= 2 and rod.bars.count(bar => bar.is_lowest) == 1
@@ -35,7 +38,7 @@ test "a rod's bars dip below the mark at its middle" {
 }
 
 test "a short rod can't be cut, and a flooded one has no clear low" {
-  var short = with_rod(10), flooded = with_rod(24)
+  var short = with_rod_of(10), flooded = with_rod_of(24)
   flooded.fill(1, 0, Amounts { min_e: 9000 })
   for _ in 0..1500 {
     short.step()
@@ -47,7 +50,7 @@ test "a short rod can't be cut, and a flooded one has no clear low" {
 }
 
 test "the notes give each protein's own counts, and each daughter's own share" {
-  var world = with_rod(24)
+  var world = with_rod_of(24)
   while world.last_division is none and world.steps < 2400 { world.step() }
   shares = notes_on(world, Hand(), none).last_division?.shares else panic("it didn't divide")
   expect shares.0 != shares.1
@@ -70,47 +73,13 @@ test "a bar is its cut's average as a percentage of the whole lining's" {
   expect bars_of(measured) == [Bar { percent: 79, is_lowest: true }]
 }
 
-// Holds a tool down at one place, for this many sixtieths of a second.
-fn hold(edit world: World, tool: Tool, place: Vec2, steps: Int) {
-  var hand = Hand()
-  hand.tool = tool
-  hand.press(edit world, place)
-  for _ in 0..steps {
-    hand.work(edit world)
-    world.step()
-  }
-}
-
-// Drags for 24 patches through the dish's middle, and returns the hand, which is still pressed.
-fn begin_rod(edit world: World, fills: Bool) -> Hand {
-  var hand = Hand()
-  hand.fills = fills
-  hand.press(edit world, vec2(-12, 0))
-  hand.place = vec2(12, 0)
-  hand.work(edit world)
-  hand
-}
-
-fn draw_rod(edit world: World, fills: Bool) {
-  var hand = begin_rod(edit world, fills)
-  hand.release(edit world)
-}
-
-fn run(edit world: World, seconds: Int) {
-  for _ in 0..seconds * 60 { world.step() }
-}
-
-fn page_of(world: World, id: Int, hand: Hand = Hand()) -> CellNotes {
-  notes_on(world, hand, id).chosen else panic("it has no notes")
-}
-
 test "a cell that lacks MinE is told that its flask is empty, until a rinse refills it" {
   set_time_limit(2m)
   var world = World()
   _ = world.add(figure.stroke([vec2(-50, -30), vec2(50, -30)], 6.8), Pose {})
   while world.dish.flasks.min_e > 0 { hold(edit world, :pour_min_e, vec2(0, -30), 60) }
-  draw_rod(edit world, true)
-  run(edit world, 2)
+  drag(edit world, rod_path())
+  run(edit world, 2s)
   expect percents_of(page_of(world, 2)) == [100, 0]
   expect page_of(world, 2).status.sentence()
     == "It has no MinE, and the MinE flask is empty. Rinsing a cell refills it."
@@ -144,8 +113,7 @@ fn told_to_pour(words: Str) -> List<Protein> {
 
 test "whatever a cell lacks and whichever flasks are empty, it's told what will work" {
   (held, empty) = (any_proteins[each(0..4)], any_proteins[each(0..4)])
-  var world = World()
-  draw_rod(edit world, false)
+  var world = with_drawn_rod(fills: false)
   for protein in held {
     hold(edit world, if protein == :min_d { :pour_min_d } else { :pour_min_e }, vec2(0, 0), 1)
   }
@@ -158,8 +126,7 @@ test "whatever a cell lacks and whichever flasks are empty, it's told what will 
 }
 
 test "a rod that's drawn while paused is about to be filled" {
-  var world = World()
-  draw_rod(edit world, true)
+  var world = with_drawn_rod()
   expect page_of(world, 1).status.sentence() == "It's about to be filled with MinD and MinE."
 }
 
@@ -170,15 +137,15 @@ type Making = drawn | added_to | only_touched | beside_another | on_a_slide
 fn make(edit world: World, making: Making, fills: Bool) -> Hand {
   var hand = Hand()
   hand.fills = fills
-  if making == :drawn { return begin_rod(edit world, fills) }
+  if making == :drawn { return begin_drag(edit world, rod_path(), fills: fills) }
   if making == :on_a_slide {
     specimens.lay_out(edit world, :starfish)
     return hand
   }
 
-  draw_rod(edit world, false)
+  drag(edit world, rod_path(), fills: false)
   hand.press(edit world, vec2(0, if making == :beside_another { -30 } else { 0 }))
-  if making == :added_to { hand.place = vec2(0, 15) }
+  if making == :added_to { hand.move_to(edit world, vec2(0, 15)) }
   hand.work(edit world)
   hand
 }
@@ -215,42 +182,39 @@ test "a percentage is of the usual dose for the cell's area, and is rounded down
 
   var world = World()
   world.fill(world.add(figure.disc(vec2(0, 0), each(5, 9)), Pose {}), 0, dose)
-  run(edit world, 1)
+  run(edit world, 1s)
   expect percents_of(page_of(world, 1)) == [percents.0, percents.1]
 }
 
 test "a rod with a trace of MinE has no rhythm for want of it, and divides all the same" {
-  var world = World()
-  draw_rod(edit world, false)
+  var world = with_drawn_rod(fills: false)
   hold(edit world, :pour_min_d, vec2(-12, 0), 180)
   hold(edit world, :pour_min_e, vec2(12, 0), 0)
-  run(edit world, 17)
+  run(edit world, 17s)
   expect percents_of(page_of(world, 1))[1] < 5
   expect page_of(world, 1).beat.sentence() == "It has no rhythm. MinE is too scarce."
 
   // These are the step and the share from before the notebook said so.
-  run(edit world, 10)
+  run(edit world, 10s)
   expect world.last_division?.step == 1532 and world.last_division?.shares.0.min_d == 384_423
 }
 
 test "a rod that has had a second's pouring of each protein has too little of both" {
-  var world = World()
-  draw_rod(edit world, false)
+  var world = with_drawn_rod(fills: false)
   hold(edit world, :pour_min_d, vec2(each(-12, 0), 0), 60)
   hold(edit world, :pour_min_e, vec2(each(0, 12), 0), 60)
-  run(edit world, 30)
+  run(edit world, 30s)
   expect percents_of(page_of(world, 1)) == [39, 50]
   expect page_of(world, 1).beat.sentence() == "It has no rhythm. MinD and MinE are too scarce."
 }
 
 test "it listens for 15 seconds from when a cell has both proteins, however long that took" {
-  var world = World()
-  draw_rod(edit world, false)
+  var world = with_drawn_rod(fills: false)
   hold(edit world, :pour_min_d, vec2(0, 0), 30)
-  run(edit world, each(0, 20))
+  run(edit world, each(0s, 20s))
   expect page_of(world, 1).beat.sentence() == "Listening at its tip for a rhythm."
   hold(edit world, :pour_min_e, vec2(0, 0), 0)
-  for _ in 0..15 * 60 - 1 { world.step() }
+  run_steps(edit world, 15 * 60 - 1)
   expect page_of(world, 1).beat == :listening
   world.step()
   expect page_of(world, 1).beat is :no_rhythm(_)
@@ -278,8 +242,7 @@ test "only a protein that's under 60% is too scarce, and only if there's no rhyt
 
 // It beats from the middle to both ends.
 fn with_rod_filled_at_its_middle() -> World {
-  var world = World()
-  draw_rod(edit world, false)
+  var world = with_drawn_rod(fills: false)
   hold(edit world, :pour_min_d, vec2(0, 0), 150)
   hold(edit world, :pour_min_e, vec2(0, 0), 120)
   world
@@ -293,7 +256,7 @@ test "after 40 seconds of measuring, a pattern with no clear low gets advice, un
     page = page_of(world, 1)
     expect (page.stalemate is not none) == (readings_of(world) >= 40 * 15)
     if page.stalemate is not none and page.status is :holding(_) { dips += 1 }
-    for _ in 0..4 { world.step() }
+    run_steps(edit world, 4)
   }
 
   // The advice stayed while its best cut dipped under the mark with each beat.
@@ -310,19 +273,18 @@ test "that advice goes once a low has held for a whole beat, before the wall beg
   while notes_on(world, Hand(), id).chosen is some(page) and world.steps < 6000 {
     advised_and_dividing = (page.stalemate is not none, page.status == :dividing)
     if seen.last() != advised_and_dividing { seen.push(advised_and_dividing) }
-    for _ in 0..10 { world.step() }
+    run_steps(edit world, 10)
   }
 
   expect seen == [(false, false), (true, false), (false, false), (false, true)]
 }
 
 test "a cell with no rhythm, or with no cuts, gets no such advice" {
-  var faint = World(), short = with_rod(16)
-  draw_rod(edit faint, false)
+  var faint = with_drawn_rod(fills: false), short = with_rod_of(16)
   hold(edit faint, :pour_min_d, vec2(0, 0), 60)
   hold(edit faint, :pour_min_e, vec2(0, 0), 60)
-  run(edit faint, 45)
-  run(edit short, 45)
+  run(edit faint, 45s)
+  run(edit short, 45s)
   (quiet, uncut) = (page_of(faint, 1), page_of(short, 1))
   expect quiet.status is :no_clear_low(_) and quiet.beat is :no_rhythm(_)
   expect uncut.status == :uncuttable and uncut.beat is :period(_)
@@ -332,7 +294,7 @@ test "a cell with no rhythm, or with no cuts, gets no such advice" {
 test "that advice only says to pour from a flask that has some" {
   empty = any_proteins[each(0..4)]
   var world = with_rod_filled_at_its_middle()
-  run(edit world, 45)
+  run(edit world, 45s)
   use_up(edit world, empty)
   words = page_of(world, 1).stalemate?.advice() else panic("it has no advice")
   expect told_to_pour(words) == Protein.all.filter(protein => not empty.has(protein))
@@ -346,8 +308,8 @@ test "the switch is only suggested for a cell with no cuts that would grow" {
     (F32(24), Status.uncuttable, false),
   )
 
-  var world = with_rod(length)
-  run(edit world, 2)
+  var world = with_rod_of(length)
+  run(edit world, 2s)
   cell = world.dish.cells.get(1) else panic("it's gone")
   expect (progress_of(cell, status, none) == :switched_off) == is_suggested
 }

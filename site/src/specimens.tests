@@ -1,3 +1,5 @@
+import ./world_helpers { run, run_steps }
+
 test "no two specimens on a slide overlap, and the flasks can fill them all" {
   slide = each(Slide.all)
   var world = World()
@@ -35,11 +37,11 @@ test "the spiral keeps turning one way, and so has no clear low to divide at" {
   set_time_limit(3m)
   var world = World()
   lay_out(edit world, :spiral)
-  for _ in 0..900 { world.step() }
+  run(edit world, 15s)
   var turned: F32 = 0
   for _ in 0..60 {
     before = heading_of_wave(world)
-    for _ in 0..10 { world.step() }
+    run_steps(edit world, 10)
     turned += before.cross(heading_of_wave(world)).atan2(before.dot(heading_of_wave(world)))
   }
 

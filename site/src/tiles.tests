@@ -1,10 +1,8 @@
-import ./figure
+import ./world_helpers { wall_age, with_placed_rod }
 
 test "the shaders see a neck where a wall is closing, and a whole cell elsewhere" {
-  var world = World()
-  id = world.add(figure.stroke([vec2(-12, 0), vec2(12, 0)], 6.8), Pose {})
-  world.fill(id, 0, usual_dose)
-  while (world.dish.cells.get(id)?.wall?.age else 0) < 1000 { world.step() }
+  var world = with_placed_rod()
+  while wall_age(world, 1) < 1000 { world.step() }
 
   sheet = sheet_of(world, none)
   texels = gpu.Buffer.of(sheet.texels)

@@ -1,10 +1,9 @@
 // Windows that change shape, in a lab with no page.
 import random
 import shading { Vec2, vec2 }
-import ./figure
-import ./hand { Hand }
 import ./lab { Lab, Order, Settings }
 import ./world { World }
+import ./world_helpers { expect_apart, run_steps }
 
 // The picture's proportions on a phone of 780 by 390, and of 390 by 780.
 const on_its_side: F32 = 764.0 / 224.0
@@ -39,20 +38,6 @@ fn three_rods() -> Lab {
   drag(edit lab, vec2(-60, 30), vec2(-30, 30))
   drag(edit lab, vec2(20, 0), vec2(120, 0))
   lab
-}
-
-// The whole dish is in view, every patch is inside its rim, and none is inside another cell's
-// outline.
-fn expect_apart(world: World) {
-  expect world.size.x < world.view.x + 0.01 and world.size.y < world.view.y + 0.01
-  for id, body in world.bodies {
-    for spot in world.dish.cells.get(id)?.shape.spots else panic("a body has a cell") {
-      place = body.pose.to_dish(figure.point_of(spot))
-      room = world.size / 2 - place.abs()
-      expect min(room.x, room.y) > 1.5
-      expect world.bodies.all((other_id, other) => other_id == id or other.cover_at(place) < 0.5)
-    }
-  }
 }
 
 test "turning a phone leaves long rods apart, even in a kept dish, and a rinse can be undone" {
@@ -100,11 +85,8 @@ test "drawing at the picture's edge after each turn doesn't make the dish ever l
 fn any_aspect(edit rng: random.Rng) -> F32 { F32(4).pow(F32(rng.float()) * 2 - 1) }
 
 fn draw_anywhere(edit world: World, edit rng: random.Rng) {
-  var hand = Hand()
   from = (vec2(F32(rng.float()), F32(rng.float())) - 0.5) * world.size
-  hand.press(edit world, from)
-  hand.move_to(edit world, from + shading.direction(F32(rng.float()) * 6.283) * 60)
-  hand.release(edit world)
+  world_helpers.drag(edit world, [from, from + shading.direction(F32(rng.float()) * 6.283) * 60])
 }
 
 test "whatever shapes the window takes, every cell stays in the dish and off the rest" (seed: u64) {
@@ -118,7 +100,7 @@ test "whatever shapes the window takes, every cell stays in the dish and off the
     for _ in 0..=rng.below(3) { world.resize(any_aspect(edit rng)) }
     _ = world.undo_rinse()
     expect_apart(world)
-    for _ in 0..10 { world.step() }
+    run_steps(edit world, 10)
     expect_apart(world)
   }
 }

@@ -1,37 +1,15 @@
 // Rinses that are undone, in a world with no page.
-import shading { Vec2, vec2 }
+import shading { vec2 }
 import ./body { Pose }
-import ./cell { Cell }
 import ./dish
 import ./figure
-import ./hand { Hand }
 import ./record
 import ./samples { box }
 import ./specimens { Slide }
 import ./stock { Amounts }
 import ./world { Refusal, World }
-
-fn drag(edit world: World, from: Vec2, to: Vec2) {
-  var hand = Hand()
-  hand.press(edit world, from)
-  hand.place = to
-  hand.release(edit world)
-}
-
-fn tap(edit world: World, place: Vec2) { drag(edit world, place, place) }
-
-fn with_rod() -> World {
-  var world = World()
-  drag(edit world, vec2(-12, 0), vec2(12, 0))
-  world
-}
-
-fn run(edit world: World, seconds: Int) {
-  for _ in 0..seconds * 60 { world.step() }
-}
-
-fn cell_in(world: World, id: Int) -> read Cell {
-  world.dish.cells.get(id) else panic("no such cell")
+import ./world_helpers {
+  cell_in, drag, lies_apart, numbers_in, run, run_steps, wall_age, with_drawn_rod,
 }
 
 fn expect_refused(edit world: World, refusal: Refusal) {
@@ -42,12 +20,12 @@ fn expect_refused(edit world: World, refusal: Refusal) {
 }
 
 test "a rod comes back where it lay, and divides at the age that it would have" {
-  var world = with_rod()
-  run(edit world, 10)
+  var world = with_drawn_rod()
+  run(edit world, 10s)
   before = copy world
   expect world.undo_rinse() is none and world == before
   world.rinse(1)
-  run(edit world, 30)
+  run(edit world, 30s)
   expect world.dish.flasks == dish.whole_stock
 
   expect world.undo_rinse() == 1
@@ -55,48 +33,48 @@ test "a rod comes back where it lay, and divides at the age that it would have" 
   expect cell_in(world, 1).stock.supplied == Amounts { min_d: 457_000, min_e: 365_600 }
   expect world.dish.flasks == Amounts { min_d: 11_543_000, min_e: 9_634_400 }
   expect world.undo_rinse() is none
-  run(edit world, 11)
+  run(edit world, 11s)
   expect record.csv_of(world.dish.record).lines()[1..] == ["50,1,1,20,457,2,222,3,235,48"]
 }
 
 test "a wall that was closing waits, and then goes on at the same cut" {
-  var world = with_rod()
-  while (cell_in(world, 1).wall?.age else 0) < 500 { world.step() }
+  var world = with_drawn_rod()
+  while wall_age(world, 1) < 500 { world.step() }
   wall = copy cell_in(world, 1).wall
   world.rinse(1)
-  run(edit world, 10)
+  run(edit world, 10s)
   expect world.dish.record == []
   expect world.undo_rinse() == 1 and cell_in(world, 1).wall == wall
-  run(edit world, 6)
+  run(edit world, 6s)
   expect world.dish.record.map(row => (row.first_patches, row.second_patches)) == [(222, 235)]
 }
 
 test "a cell that's drawn meanwhile is left alone, and no number is used twice" {
-  var world = with_rod()
+  var world = with_drawn_rod()
   world.rinse(1)
-  tap(edit world, vec2(50, 35))
-  run(edit world, 5)
+  drag(edit world, [vec2(50, 35)])
+  run(edit world, 5s)
   other = copy cell_in(world, 2)
   expect world.undo_rinse() == 1 and cell_in(world, 2) == other
-  tap(edit world, vec2(-50, -35))
-  expect world.dish.cells.keys().sorted() == [1, 2, 3]
+  drag(edit world, [vec2(-50, -35)])
+  expect numbers_in(world) == [1, 2, 3]
 }
 
 test "a cell that's rinsed as it's being filled gets the rest, and gets it once" {
-  var world = with_rod()
-  for _ in 0..each(0, 20) { world.step() }
+  var world = with_drawn_rod()
+  run_steps(edit world, each(0, 20))
   world.rinse(1)
-  run(edit world, each(0, 2))
+  run(edit world, each(0s, 2s))
   expect world.undo_rinse() == 1 and world.will_fill(1, :min_d)
-  run(edit world, 2)
+  run(edit world, 2s)
   expect cell_in(world, 1).stock.supplied == Amounts { min_d: 457_000, min_e: 365_600 }
 }
 
 test "a cell comes back if the flasks have just enough for it, and not if one is a molecule short" {
   (less_d, less_e) = (each(0, 1), each(0, 1))
   left = Amounts { min_d: 457_000 - less_d, min_e: 365_600 - less_e }
-  var world = with_rod()
-  run(edit world, 2)
+  var world = with_drawn_rod()
+  run(edit world, 2s)
   world.rinse(1)
   dose = Amounts { min_d: 12_000_000 - left.min_d, min_e: 10_000_000 - left.min_e }
   world.fill(world.add(box(10, 10), Pose { at: vec2(40, 30) }), 99, dose)
@@ -122,25 +100,16 @@ test "a cell comes back if that makes just 7,500 patches, and not if it makes on
   }
 }
 
-// No patch of this cell is inside another's outline.
-fn lies_apart(world: World, id: Int) -> Bool {
-  pose = world.bodies.get(id)?.pose else panic("no such cell")
-  places = cell_in(world, id).shape.spots.map(spot => pose.to_dish(figure.point_of(spot)))
-  world.bodies.all(
-    (other_id, other) => other_id == id or places.all(at => other.cover_at(at) < 0.5)
-  )
-}
-
 test "a cell that's in the way is nudged aside, and the rod still comes back where it lay" {
   (from, to) =
     each((vec2(-12, 0), vec2(12, 0)), (vec2(0, 0), vec2(0, 0)), (vec2(0, 0), vec2(0, 24)))
 
-  var world = with_rod()
+  var world = with_drawn_rod()
   body = copy world.bodies.get(1)
   world.rinse(1)
-  drag(edit world, from, to)
+  drag(edit world, [from, to])
   expect world.undo_rinse() == 1 and world.bodies.get(1) == body and not lies_apart(world, 1)
-  run(edit world, 3)
+  run(edit world, 3s)
   expect lies_apart(world, 1) and lies_apart(world, 2)
 }
 
@@ -172,15 +141,15 @@ test "a colony makes way for a cell whose gap it has closed, until it has filled
   set_time_limit(10m)
   var world = World()
   specimens.lay_out(edit world, :colony)
-  run(edit world, 135)
+  run(edit world, 135s)
   id = world.bodies.keys()[0]
   world.rinse(id)
-  run(edit world, 10)
+  run(edit world, 10s)
   var left_away = copy world
   expect world.undo_rinse() == id and not lies_apart(world, id)
-  run(edit world, 2)
+  run(edit world, 2s)
   expect world.bodies.keys().all(other => lies_apart(world, other))
 
-  run(edit left_away, 30)
+  run(edit left_away, 30s)
   expect_refused(edit left_away, :dish_full)
 }

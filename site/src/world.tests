@@ -1,25 +1,16 @@
 import ./cell
-import ./figure
 import ./watch
-
-fn with_rod(pose: Pose) -> World {
-  var world = World()
-  id = world.add(figure.stroke([vec2(-12, 0), vec2(12, 0)], 6.8), pose)
-  world.fill(id, 0, usual_dose)
-  world
-}
+import ./world_helpers { cell_in, dose_for, patches_of, run, run_steps, with_placed_rod }
 
 test "filling gives every patch one dose, and then stops" {
-  var world = with_rod(Pose {})
-  for _ in 0..200 { world.step() }
-  rod = world.dish.cells.get(1) else panic("it's gone")
-  area = rod.shape.spots.size
-  expect rod.stock.supplied == Amounts { min_d: 1000 * area, min_e: 800 * area }
+  var world = with_placed_rod()
+  run_steps(edit world, 200)
+  expect cell_in(world, 1).stock.supplied == dose_for(patches_of(world, 1))
   expect world.ripples.is_empty()
 }
 
 test "a rod pinches in at its middle, and its daughters start where its halves were" {
-  var world = with_rod(Pose { at: vec2(30, 10), angle: 1.57 })
+  var world = with_placed_rod(pose: Pose { at: vec2(30, 10), angle: 1.57 })
   var mother = world.bodies.values()[0]
   while world.last_division is none and world.steps < 2400 {
     mother = world.bodies.values()[0]
@@ -36,8 +27,8 @@ test "a rod pinches in at its middle, and its daughters start where its halves w
 }
 
 test "both daughters keep a rhythm, and each has her own" {
-  var world = with_rod(Pose {})
-  for _ in 0..2700 { world.step() }
+  var world = with_placed_rod()
+  run(edit world, 45s)
   periods = world.bodies.values().map(body => body.rhythm.period() else 0)
   expect periods.size == 2 and periods.all(period => 150 < period < 300)
   expect periods[0] != periods[1]
