@@ -1,6 +1,6 @@
 import test_tabs { BrowserTab, css, wait }
 import ./eyes {
-  brightness, color_at, draw_rod, hold, is_dark, look, open_dish, open_empty_dish, point_at,
+  brightness, choose, color_at, draw_rod, hold, is_dark, look, open_dish, open_empty_dish, point_at,
   rinse_cell,
 }
 import ./hand { Tool }
@@ -9,11 +9,6 @@ with test_tabs
 
 const back = "Back to my dish"
 const undo = "Undo rinse"
-
-fn choose(tab: BrowserTab, label: Str) {
-  tab.click(label)
-  wait(140ms)
-}
 
 test "a dish comes back with its notebook, and the controls stay as they're set" {
   set_time_limit(2m)

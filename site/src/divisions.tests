@@ -1,15 +1,10 @@
 import test_tabs { BoundingBox, BrowserTab, css, wait }
-import ./eyes { draw_rod, open_dish, rinse_cell, open_empty_dish }
+import ./eyes { choose, draw_rod, open_dish, open_empty_dish, rinse_cell }
 
 with test_tabs
 
 const header =
   "seconds,mother,generation,age,patches,first,first_patches,second,second_patches,percent\n"
-
-fn choose(tab: BrowserTab, label: Str) {
-  tab.click(label)
-  wait(140ms)
-}
 
 fn saved(tab: BrowserTab) -> Text {
   choose(tab, "Save as CSV")

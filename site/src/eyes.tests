@@ -53,10 +53,15 @@ pub fn is_gold(color: TestColor) -> Bool {
 
 pub fn brightness(color: TestColor) -> Int { color.r + color.g + color.b }
 
+// Clicks a control, and waits until the page shows what that did.
+pub fn choose(tab: BrowserTab, label: Str) {
+  tab.click(label)
+  wait(140ms)
+}
+
 pub fn open_empty_dish() -> BrowserTab {
   tab = open_dish()
-  tab.click("An empty dish")
-  wait(140ms)
+  choose(tab, "An empty dish")
   tab
 }
 

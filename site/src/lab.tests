@@ -1,28 +1,38 @@
 import shading { vec2 }
 import ./body { Pose }
-import ./dish
 import ./figure
+import ./lab_helpers {
+  Move, draw_rod, expect_in_order, glance_at, lab_of_rods, lineage_of, make_move, order, paused,
+  play, play_steps, point_of, point_on, press_at, rinse_cell, rinsing, try_to_undo,
+}
 import ./notes
-import ./patch { Protein }
-import ./shape
-import ./stock { Amounts }
-import ./tiles
 import ./record
-
-fn run(edit lab: Lab, seconds: Int) {
-  for _ in 0..seconds * 60 { lab.step(Settings {}) }
+import ./stock { Amounts }
+import ./world_helpers {
+  expect_one_dose_each, numbers_in, patches_in, run, wall_age, with_placed_rod,
 }
 
+// A new lab shows a slide, and has run for a while. This one hasn't, and has no tour.
+pub fn empty_lab() -> Lab { Lab {} }
+
+// The tour takes this world for the slide, if one is given.
+pub fn lab_with(take world: World, slide: Slide? = none) -> Lab {
+  Lab { world, tour: Tour { slide } }
+}
+
+// Rinses a cell with no press, so the hand and the tour know nothing of it.
+pub fn rinse_unseen(edit lab: Lab, id: Int) { lab.world.rinse(id) }
+
 // An empty dish that counts as the last slide, since nothing ever happens in it.
-fn quiet_lab() -> Lab { Lab { tour: Tour { slide: :colony } } }
+fn quiet_lab() -> Lab { lab_with(World(), slide: :colony) }
 
 test "after a long lull, the picture fades out and the first slide comes round again" {
   var lab = quiet_lab()
-  run(edit lab, 50)
+  play(edit lab, 50s)
   expect lab.tour.veil == 0 and lab.world.dish.cells.is_empty()
-  run(edit lab, 1)
+  play(edit lab, 1s)
   expect lab.tour.veil > 0.5 and lab.world.dish.cells.size == 5
-  run(edit lab, 1)
+  play(edit lab, 1s)
   expect lab.tour.veil == 0 and lab.tour.slide == :sampler
 }
 
@@ -30,16 +40,16 @@ test "moving the pointer puts off the next slide, and pressing ends the tour" {
   var watched = quiet_lab(), touched = quiet_lab()
   touched.obey(:press(vec2(0.5, 0.5)), Settings { tool: :rinse })
   touched.obey(:release, Settings { tool: :rinse })
-  run(edit touched, 200)
-  run(edit watched, 40)
+  play(edit touched, 200s)
+  play(edit watched, 40s)
   watched.obey(:move(vec2(0.5, 0.5)), Settings {})
-  run(edit watched, 40)
+  play(edit watched, 40s)
   expect watched.world.dish.cells.is_empty() and touched.world.dish.cells.is_empty()
 }
 
 test "a tall window gets the same cells, all inside its dish" {
   slide = each(Slide.all)
-  var lab = Lab {}
+  var lab = empty_lab()
   lab.resize(0.6)
   lab.obey(:show(slide), Settings {})
   for _, body in lab.world.bodies {
@@ -51,10 +61,8 @@ test "a tall window gets the same cells, all inside its dish" {
 }
 
 test "a division puts off the next slide" {
-  var lab = quiet_lab()
-  id = lab.world.add(figure.stroke([vec2(-12, 0), vec2(12, 0)], 6.8), Pose {})
-  lab.world.fill(id, 0, dish.usual_dose)
-  run(edit lab, 30)
+  var lab = lab_with(with_placed_rod(), slide: :colony)
+  play(edit lab, 30s)
   division = lab.world.last_division else panic("it didn't divide")
   while lab.tour.veil == 0 and lab.world.steps < 9000 { lab.step(Settings {}) }
   expect lab.world.steps == division.step + 50 * 60 + 1
@@ -72,75 +80,16 @@ test "the slides come in turn" {
   expect seen == [:rods, :spiral, :rings, :starfish, :coil, :colony, :sampler]
 }
 
-type Move = press(Tool, i8, i8) | move(i8, i8) | release | wait(u8) | set_growth(Bool) | undo_rinse
-
-// Every molecule is counted a patch at a time, and what the page reads is worked out.
-fn expect_in_order(lab: Lab) {
-  cells = lab.world.dish.cells.values()
-  for (protein, whole) in [(Protein.min_d, 12_000_000), (Protein.min_e, 10_000_000)] {
-    in_cells = cells.sum(cell => cell.stock.patches.sum(patch => patch.total(protein)))
-    expect lab.world.dish.flasks.of(protein) + in_cells == whole
-  }
-
-  for cell in cells {
-    expect Set.of(cell.shape.spots).size == cell.shape.spots.size
-    expect shape.pieces(cell.shape.spots.size, cell.shape.links).count == 1
-  }
-
-  expect (notes.notes_on(lab.world, lab.hand, lab.chosen).chosen is none) == cells.is_empty()
-  expect tiles.sheet_of(lab.world, lab.chosen).tiles.size == cells.size
-}
-
-// Does a move near the dish's middle. A press also picks its tool.
-fn make(edit lab: Lab, edit settings: Settings, move: Move) {
-  match move {
-    :press(tool, x, y) => {
-      settings.tool = tool
-      lab.obey(:press(vec2(F32(x), F32(y)) / 800 + 0.5), settings)
-    }
-    :move(x, y) => lab.obey(:move(vec2(F32(x), F32(y)) / 800 + 0.5), settings)
-    :release => lab.obey(:release, settings)
-    :set_growth(is_on) => lab.obey(:set_growth(is_on), settings)
-    :wait(steps) => for _ in 0..steps { lab.step(settings) }
-
-    // A line may have crossed its place, and the dish has to be in order after a refusal too.
-    :undo_rinse => lab.obey(:undo_rinse, settings) catch why {
-      if why != :place_taken { fail why }
-    }
-  }
-}
-
 test "whatever is done to a cell as it divides, the dish stays in order" (moves: [Move; 8]) {
   set_time_limit(2m)
-  var lab = Lab {}, settings = Settings {}
-  id = lab.world.add(figure.stroke([vec2(-12, 0), vec2(12, 0)], 6.8), Pose {})
-  lab.world.fill(id, 0, dish.usual_dose)
-  while (lab.world.dish.cells.get(id)?.wall?.age else 0) < 1000 and lab.world.steps < 2400 {
-    lab.world.step()
-  }
-
+  var world = with_placed_rod()
+  while wall_age(world, 1) < 1000 and world.steps < 2400 { world.step() }
+  var lab = lab_with(world), settings = Settings {}
   for move in moves {
-    make(edit lab, edit settings, move)
+    make_move(edit lab, edit settings, move)
     lab.step(settings)
     expect_in_order(lab)
   }
-}
-
-// Rods that are just alike, 30 patches apart, which all divide in the same step.
-fn lab_of_rods(count: Int) -> Lab {
-  var lab = Lab {}
-  for k in 0..count {
-    pose = Pose { at: vec2(0, F32(k * 30 - 30)) }
-    id = lab.world.add(figure.stroke([vec2(-12, 0), vec2(12, 0)], 6.8), pose)
-    lab.world.fill(id, 0, dish.usual_dose)
-  }
-
-  lab
-}
-
-fn glance_at(edit lab: Lab, place: Vec2) {
-  lab.obey(:move(place / lab.world.view + 0.5), Settings {})
-  lab.obey(:leave, Settings {})
 }
 
 test "the notebook follows its own cell's daughter when another cell divides at the same time" {
@@ -174,36 +123,36 @@ test "the notebook is open at a cell from the very first frame" {
 test "pausing as the picture fades keeps the slide" {
   var lab = quiet_lab()
   while lab.tour.veil < 0.3 { lab.step(Settings {}) }
-  for _ in 0..120 { lab.step(Settings { speed: :paused }) }
+  play(edit lab, 2s, settings: paused)
   expect lab.tour.slide == :colony and lab.tour.veil == 0
 }
 
 test "at whatever moment of the tour it's paused, the world stays just as it was" {
   var lab = quiet_lab()
-  for _ in 0..each(0..=12) * 10 + 50 * 60 - 20 { lab.step(Settings {}) }
+  play_steps(edit lab, each(0..=12) * 10 + 50 * 60 - 20)
   before = copy lab.world
-  for _ in 0..120 { lab.step(Settings { speed: :paused }) }
+  play(edit lab, 2s, settings: paused)
   expect lab.world == before and lab.tour.veil == 0
 }
 
 test "a sixtieth of a second is no steps when paused, one at normal speed, and three when fast" {
   (speed, steps) = each((Speed.paused, 0), (Speed.normal, 1), (Speed.fast, 3))
-  var lab = Lab {}
+  var lab = empty_lab()
   lab.step(Settings { speed })
   expect lab.world.steps == steps
 }
 
 test "what's drawn is filled only if the switch is on" {
   settings = Settings { fills: each(false, true) }
-  var lab = Lab {}
+  var lab = empty_lab()
   lab.obey(:press(vec2(0.5, 0.5)), settings)
   lab.obey(:release, settings)
-  run(edit lab, 1)
+  play(edit lab, 1s)
   expect lab.world.dish.cells.get(1)?.stock.has_both_proteins() == settings.fills
 }
 
 test "the notebook's advice on a line that's being drawn follows the fill switch" {
-  var lab = Lab {}
+  var lab = empty_lab()
   lab.obey(:press(vec2(0.5, 0.5)), Settings {})
   for (fills, start) in [(true, "It's about to be filled"), (false, "It needs")] {
     lab.step(Settings { fills })
@@ -212,22 +161,11 @@ test "the notebook's advice on a line that's being drawn follows the fill switch
   }
 }
 
-fn order(edit lab: Lab, orders: [Order]) {
-  for one in orders { lab.obey(one, Settings {}) }
-}
-
-fn point_of(lab: Lab, x: F32, y: F32) -> Vec2 { vec2(x, y) / lab.world.view + 0.5 }
-
-// Drags for 24 patches along a row.
-fn draw_rod(edit lab: Lab, y: F32) {
-  order(edit lab, [:press(point_of(lab, -12, y)), :move(point_of(lab, 12, y)), :release, :leave])
-}
-
 test "a dish that's put aside as its wall closes comes back as it was, and divides the same" {
   set_time_limit(3m)
-  var lab = Lab {}
+  var lab = empty_lab()
   draw_rod(edit lab, 0)
-  while (lab.world.dish.cells.get(1)?.wall?.age else 0) < 500 { lab.step(Settings {}) }
+  while wall_age(lab.world, 1) < 500 { lab.step(Settings {}) }
   var left = copy lab.world
 
   order(edit lab, [:show(:coil)])
@@ -237,13 +175,13 @@ test "a dish that's put aside as its wall closes comes back as it was, and divid
   expect lab.world.dish.flasks == Amounts { min_d: 11_543_000, min_e: 9_634_400 }
 
   // The tour would have moved on by then.
-  run(edit lab, 60)
-  for _ in 0..60 * 60 { left.step() }
+  play(edit lab, 60s)
+  run(edit left, 60s)
   expect lab.world == left and left.dish.cells.keys() == [2, 3]
 }
 
 test "going back swaps two dishes of the student's, and an empty one isn't kept" {
-  var lab = Lab {}, counts = List<Int>()
+  var lab = empty_lab(), counts = List<Int>()
   draw_rod(edit lab, 0)
   order(edit lab, [:clear])
   draw_rod(edit lab, -20)
@@ -257,7 +195,7 @@ test "going back swaps two dishes of the student's, and an empty one isn't kept"
 }
 
 test "a slide isn't the student's for being pointed at, or pressed on where nothing can be drawn" {
-  var lab = Lab {}
+  var lab = empty_lab()
   order(edit lab, [:show(:rods), :move(vec2(0, 0))])
   if each(false, true) { order(edit lab, [:press(vec2(0, 0)), :release]) }
   order(edit lab, [:show(:starfish), :go_back])
@@ -265,18 +203,18 @@ test "a slide isn't the student's for being pointed at, or pressed on where noth
 }
 
 test "a line that's still being drawn is kept, and filled when its dish comes back" {
-  var lab = Lab {}
-  order(edit lab, [:press(point_of(lab, -12, 0)), :move(point_of(lab, 12, 0))])
+  var lab = empty_lab()
+  order(edit lab, [:press(point_of(lab, vec2(-12, 0))), :move(point_of(lab, vec2(12, 0)))])
   lab.step(Settings {})
-  order(edit lab, [:clear, :move(point_of(lab, 12, 30)), :release, :go_back])
-  run(edit lab, 2)
+  order(edit lab, [:clear, :move(point_of(lab, vec2(12, 30))), :release, :go_back])
+  play(edit lab, 2s)
   expect lab.world.dish.cells.get(1)?.stock.supplied == Amounts { min_d: 457_000, min_e: 365_600 }
 }
 
 test "a tool that's held down as the dish is replaced draws nothing in it" {
-  var lab = Lab {}
+  var lab = empty_lab()
   draw_rod(edit lab, 0)
-  lab.obey(:press(point_of(lab, 0, 30)), Settings { tool: each(Tool.rinse, :pour_min_d) })
+  lab.obey(:press(point_of(lab, vec2(0, 30))), Settings { tool: each(Tool.rinse, :pour_min_d) })
   left = copy lab.world
 
   // This button picks the brush as it's clicked.
@@ -285,8 +223,8 @@ test "a tool that's held down as the dish is replaced draws nothing in it" {
 }
 
 test "a dish comes back to fit the window as it now is, with the notebook at the same cell" {
-  var lab = Lab {}
-  order(edit lab, [:press(point_of(lab, 62, 0)), :release])
+  var lab = empty_lab()
+  order(edit lab, [:press(point_of(lab, vec2(62, 0))), :release])
   draw_rod(edit lab, 30)
   glance_at(edit lab, vec2(62, 0))
   order(edit lab, [:show(:rods)])
@@ -296,7 +234,7 @@ test "a dish comes back to fit the window as it now is, with the notebook at the
   // The dab reaches to 68, and cells keep 4 patches from the sides.
   expect lab.world.size == vec2(144, 220) and lab.chosen == 1
   expect (lab.world.view - vec2(144, 288)).length() < 0.001
-  run(edit lab, 3)
+  play(edit lab, 3s)
   for _, body in lab.world.bodies {
     expect body.feelers.all(feeler => body.pose.to_dish(feeler.point).x.abs() < 69)
   }
@@ -308,17 +246,17 @@ test "whatever is chosen, the dish to go back to is the last one of the student'
   choices: [Choice; 12],
 ) {
   set_time_limit(2m)
-  var lab = Lab {}, is_changed = false
+  var lab = empty_lab(), is_changed = false
   var mine: World? = none
   for choice in choices {
     before = copy lab.world
     replaced = if is_changed and before.dish.cells.size > 0 { some(before) } else { none }
     match choice {
       :dab(x) => {
-        order(edit lab, [:press(point_of(lab, F32(x % 4) * 30 - 45, -40)), :release])
+        order(edit lab, [:press(point_of(lab, vec2(F32(x % 4) * 30 - 45, -40))), :release])
         if lab.world.dish != before.dish { is_changed = true }
       }
-      :rinse_all => for id in before.bodies.keys() { lab.world.rinse(id) }
+      :rinse_all => for id in before.bodies.keys() { rinse_unseen(edit lab, id) }
       :watch | :clear => {
         order(edit lab, [if choice == :watch { Order.show(:starfish) } else { Order.clear }])
         if replaced is not none { mine = replaced }
@@ -329,7 +267,7 @@ test "whatever is chosen, the dish to go back to is the last one of the student'
         expect lab.world == (mine else before)
         if mine is not none { (mine, is_changed) = (replaced, true) }
       }
-      :wait => for _ in 0..5 { lab.step(Settings {}) }
+      :wait => play_steps(edit lab, 5)
     }
 
     expect lab.kept?.world == mine
@@ -339,10 +277,10 @@ test "whatever is chosen, the dish to go back to is the last one of the student'
 }
 
 test "a division adds one row, with the dish's time and the mother's own age" {
-  var lab = Lab {}
-  run(edit lab, 7)
+  var lab = empty_lab()
+  play(edit lab, 7s)
   draw_rod(edit lab, 0)
-  run(edit lab, 25)
+  play(edit lab, 25s)
   expect lab.world.dish.record == [
     record.Row {
       seconds: 27,
@@ -359,19 +297,15 @@ test "a division adds one row, with the dish's time and the mother's own age" {
   ]
 }
 
-fn lineage_of(lab: Lab, id: Int) -> Text {
-  notes.notes_on(lab.world, lab.hand, id).chosen?.lineage() else panic("it has no notes")
-}
-
 test "a daughter that's drawn on keeps her generation, her mother and her age" {
-  var lab = Lab {}
+  var lab = empty_lab()
   draw_rod(edit lab, 0)
-  run(edit lab, 30)
+  play(edit lab, 30s)
   tip = lab.world.bodies.get(3)?.pose.at else panic("it didn't divide")
-  order(edit lab, [:press(point_of(lab, tip.x, tip.y)), :move(point_of(lab, tip.x + 19, tip.y))])
+  order(edit lab, [:press(point_of(lab, tip)), :move(point_of(lab, tip + vec2(19, 0)))])
   order(edit lab, [:release])
   expect lineage_of(lab, 3).ends_with("generation 2, from cell 1")
-  run(edit lab, 30)
+  play(edit lab, 30s)
   [first, second] = lab.world.dish.record else panic("it didn't divide again")
   expect (second.mother, second.generation) == (3, 2)
   expect (second.seconds - first.seconds - second.age) is 0 | 1
@@ -380,10 +314,10 @@ test "a daughter that's drawn on keeps her generation, her mother and her age" {
 
 test "cells that divide in the same step each get a row, which a rinse leaves alone" {
   var lab = lab_of_rods(3)
-  run(edit lab, 25)
+  play(edit lab, 25s)
   rows = copy lab.world.dish.record
   expect rows.map(row => (row.mother, row.first, row.second)) == [(1, 4, 5), (2, 6, 7), (3, 8, 9)]
-  for id in 4..=8 { lab.world.rinse(id) }
+  for id in 4..=8 { rinse_unseen(edit lab, id) }
   expect lab.world.dish.record == rows and lineage_of(lab, 9).ends_with("from cell 3")
 
   order(edit lab, [:clear])
@@ -393,13 +327,13 @@ test "cells that divide in the same step each get a row, which a rinse leaves al
 }
 
 test "a cell rests under a brush that's held on it, so no patch that it grows is filled twice" {
-  var lab = Lab {}
+  var lab = empty_lab()
   order(edit lab, [:set_growth(true), :press(vec2(0.5, 0.5)), :release])
-  run(edit lab, 5)
+  play(edit lab, 5s)
   order(edit lab, [:press(vec2(0.5, 0.5))])
-  run(edit lab, 4)
+  play(edit lab, 4s)
   order(edit lab, [:release])
-  run(edit lab, 5)
+  play(edit lab, 5s)
   cell = lab.world.dish.cells.get(1) else panic("it's gone")
   expect cell.shape.spots.size > 200 and cell.stock.supplied.min_d == 1000 * cell.shape.spots.size
 }
@@ -407,9 +341,9 @@ test "a cell rests under a brush that's held on it, so no patch that it grows is
 // Drags for 48 patches, in a number of moves. Which end the rod sheds, and how much, turns on the
 // order in which its patches were drawn.
 fn draw_long_rod(edit lab: Lab, moves: Int) {
-  order(edit lab, [:press(point_of(lab, -24, 0))])
+  order(edit lab, [:press(point_of(lab, vec2(-24, 0)))])
   for k in 1..=moves {
-    order(edit lab, [:move(point_of(lab, -24 + 48 * F32(k) / F32(moves), 0))])
+    order(edit lab, [:move(point_of(lab, vec2(-24 + 48 * F32(k) / F32(moves), 0)))])
     lab.step(Settings {})
   }
 
@@ -425,20 +359,20 @@ test "a long rod divides as it always has, and only its smaller daughter grows" 
     (8, 1325, (599, 170), 22, (599, 310)),
   )
 
-  var lab = Lab {}
+  var lab = empty_lab()
   order(edit lab, [:set_growth(true)])
   draw_long_rod(edit lab, moves)
   while lab.world.last_division is none and lab.world.steps < 2400 { lab.step(Settings {}) }
   [row] = lab.world.dish.record else panic("it didn't divide")
   expect lab.world.steps == step and (row.first_patches, row.second_patches) == shares
   expect row.patches == 769 and row.percent == percent
-  run(edit lab, 10)
+  play(edit lab, 10s)
   expect lab.world.dish.cells.values().map(cell => cell.shape.spots.size) == [later.0, later.1]
 }
 
 test "growth is on in Colony alone, and an empty dish leaves the switch as it is" {
   (slide, was_on) = (each(Slide.all), each(false, true))
-  var lab = Lab {}
+  var lab = empty_lab()
   order(edit lab, [:set_growth(was_on), :clear])
   expect lab.world.cells_grow == was_on
   order(edit lab, [:show(slide)])
@@ -446,91 +380,75 @@ test "growth is on in Colony alone, and an empty dish leaves the switch as it is
 }
 
 test "the tour switches growth on for Colony, and off again after it" {
-  var lab = Lab { tour: Tour { slide: :coil } }
-  run(edit lab, 52)
+  var lab = lab_with(World(), slide: :coil)
+  play(edit lab, 52s)
   expect lab.tour.slide == :colony and lab.world.cells_grow
-  lab.world.rinse(1)
-  run(edit lab, 52)
+  rinse_unseen(edit lab, 1)
+  play(edit lab, 52s)
   expect lab.tour.slide == :sampler and not lab.world.cells_grow
 }
 
 test "a colony that's put aside comes back with its own switch, record and cells" {
   set_time_limit(2m)
-  var lab = Lab {}
+  var lab = empty_lab()
   order(edit lab, [:set_growth(true)])
   draw_rod(edit lab, 0)
   while lab.world.dish.cells.size < 4 and lab.world.steps < 5400 { lab.step(Settings {}) }
   left = copy lab.world
   order(edit lab, [:show(:rods)])
-  run(edit lab, 5)
+  play(edit lab, 5s)
   expect not lab.world.cells_grow and lab.world.dish.record == []
   order(edit lab, [:go_back])
   expect lab.world == left and left.cells_grow and left.dish.record.size == 3
 }
 
-fn patches_in(lab: Lab) -> Int {
-  lab.world.dish.cells.values().sum(cell => cell.shape.spots.size)
-}
-
 test "Colony has four cells within 90 seconds, and is the student's once growth is switched off" {
   set_time_limit(2m)
-  var lab = Lab {}
+  var lab = empty_lab()
   order(edit lab, [:show(:colony)])
   expect lab.world.dish.cells.size == 1
-  run(edit lab, 90)
+  play(edit lab, 90s)
   expect lab.world.dish.cells.size >= 4 and lab.tour.slide == :colony
   order(edit lab, [:set_growth(false)])
-  before = patches_in(lab)
-  run(edit lab, 80)
-  expect lab.tour.slide is none and patches_in(lab) == before
+  before = patches_in(lab.world)
+  play(edit lab, 80s)
+  expect lab.tour.slide is none and patches_in(lab.world) == before
 }
 
 test "nothing grows while it's paused" {
-  var lab = Lab {}
+  var lab = empty_lab()
   order(edit lab, [:set_growth(true), :press(vec2(0.5, 0.5)), :release])
-  run(edit lab, 5)
-  before = patches_in(lab)
-  for _ in 0..120 { lab.step(Settings { speed: :paused }) }
-  expect before > 145 and patches_in(lab) == before
+  play(edit lab, 5s)
+  before = patches_in(lab.world)
+  play(edit lab, 2s, settings: paused)
+  expect before > 145 and patches_in(lab.world) == before
 }
 
 test "whatever the brush does to a growing cell, each patch gets just one dose" (
   strokes: [(i8, i8, u8); 4],
 ) {
   set_time_limit(2m)
-  var lab = Lab {}
+  var lab = empty_lab()
   order(edit lab, [:set_growth(true), :press(vec2(0.5, 0.5)), :release])
-  run(edit lab, 4)
+  play(edit lab, 4s)
   for (x, y, steps) in strokes {
-    order(edit lab, [:press(vec2(0.5, 0.5)), :move(point_of(lab, F32(x) / 32, F32(y) / 32))])
-    for _ in 0..steps { lab.step(Settings {}) }
+    order(edit lab, [:press(vec2(0.5, 0.5)), :move(point_of(lab, vec2(F32(x) / 32, F32(y) / 32)))])
+    play_steps(edit lab, steps)
     order(edit lab, [:release])
-    for _ in 0..255 - steps { lab.step(Settings {}) }
+    play_steps(edit lab, 255 - steps)
   }
 
-  run(edit lab, 1)
-  expect lab.world.dish.flasks.min_d == 12_000_000 - 1000 * patches_in(lab)
-  expect lab.world.dish.flasks.min_e == 10_000_000 - 800 * patches_in(lab)
+  play(edit lab, 1s)
+  expect_one_dose_each(lab.world)
   expect_in_order(lab)
 }
 
-const rinsing = Settings { tool: :rinse }
-
-fn point_on(lab: Lab, id: Int) -> Vec2 {
-  place = lab.world.bodies.get(id)?.pose.at else panic("no such cell")
-  point_of(lab, place.x, place.y)
-}
-
-fn rinse_at(edit lab: Lab, point: Vec2) {
-  for one in [Order.press(point), :release] { lab.obey(one, rinsing) }
-}
-
 test "only the last cell to be rinsed comes back, and only once" {
-  var lab = Lab {}
+  var lab = empty_lab()
   draw_rod(edit lab, 0)
-  run(edit lab, 25)
-  for point in [point_on(lab, 2), point_on(lab, 3), point_of(lab, 0, 40)] {
-    rinse_at(edit lab, point)
+  play(edit lab, 25s)
+  for point in [point_on(lab, 2), point_on(lab, 3), point_of(lab, vec2(0, 40))] {
+    press_at(edit lab, point, :rinse)
   }
 
   order(edit lab, [:undo_rinse])
@@ -542,34 +460,33 @@ test "only the last cell to be rinsed comes back, and only once" {
 }
 
 test "a growing cell comes back while it's paused, and then grows on with no new rest" {
-  paused = Settings { speed: :paused }
-  var lab = Lab {}
+  var lab = empty_lab()
   order(edit lab, [:set_growth(true), :press(vec2(0.5, 0.5)), :release])
-  run(edit lab, 6)
-  (cells, patches) = (copy lab.world.dish.cells, patches_in(lab))
-  rinse_at(edit lab, point_on(lab, 1))
+  play(edit lab, 6s)
+  (cells, patches) = (copy lab.world.dish.cells, patches_in(lab.world))
+  rinse_cell(edit lab, 1)
   lab.step(paused)
   expect lab.world.dish.cells.is_empty()
   lab.obey(:undo_rinse, paused)
   lab.step(paused)
   expect lab.world.dish.cells == cells and 145 < patches < 400
-  run(edit lab, 1)
-  expect patches_in(lab) == patches + 20
-  run(edit lab, 15)
-  expect patches_in(lab) == 420
+  play(edit lab, 1s)
+  expect patches_in(lab.world) == patches + 20
+  play(edit lab, 15s)
+  expect patches_in(lab.world) == 420
 }
 
 test "a new dish has no rinse to undo, and a kept one has its own, unless it has no cells" {
-  var lab = Lab {}
+  var lab = empty_lab()
   draw_rod(edit lab, 0)
-  run(edit lab, 25)
-  rinse_at(edit lab, point_on(lab, 2))
+  play(edit lab, 25s)
+  rinse_cell(edit lab, 2)
   order(edit lab, [:show(:rods), :undo_rinse])
   expect lab.world.dish.rinsed is none and lab.world.dish.cells.size == 6
   expect lab.tour.slide == :rods
 
   // Each of the two dishes has now lost its own cell 2.
-  rinse_at(edit lab, point_on(lab, 2))
+  rinse_cell(edit lab, 2)
   for lineage in [
     "222 patches, generation 2, from cell 1",
     "423 patches, generation 1, with no mother",
@@ -580,16 +497,16 @@ test "a new dish has no rinse to undo, and a kept one has its own, unless it has
 
   order(edit lab, [:clear])
   draw_rod(edit lab, 0)
-  rinse_at(edit lab, point_on(lab, 1))
+  rinse_cell(edit lab, 1)
   order(edit lab, [:clear, :undo_rinse])
   expect lab.world.dish.cells.is_empty() and lab.kept?.world.dish.cells.size == 6
 }
 
 test "the notebook opens at the cell that comes back, though the tool rests on another" {
   var lab = lab_of_rods(2)
-  rinse_at(edit lab, point_on(lab, 1))
+  rinse_cell(edit lab, 1)
   order(edit lab, [:move(point_on(lab, 2)), :undo_rinse])
-  run(edit lab, 1)
+  play(edit lab, 1s)
   expect lab.chosen == 1
   order(edit lab, [:move(point_on(lab, 2))])
   expect lab.chosen == 2
@@ -604,18 +521,18 @@ test "a Rinse that's still held down doesn't take the cell again, until it's pre
   }
 
   expect lab.world.dish.cells.has(1)
-  rinse_at(edit lab, point)
+  press_at(edit lab, point, :rinse)
   expect lab.world.dish.rinsed?.id == 1
 }
 
 test "a cell that's rinsed in the middle of its line is filled when it comes back" {
-  var lab = Lab {}
-  order(edit lab, [:press(point_of(lab, -12, 0)), :move(point_of(lab, 12, 0))])
+  var lab = empty_lab()
+  order(edit lab, [:press(point_of(lab, vec2(-12, 0))), :move(point_of(lab, vec2(12, 0)))])
   lab.step(Settings {})
   lab.step(rinsing)
   expect lab.world.dish.cells.is_empty()
   order(edit lab, [:release, :undo_rinse])
-  run(edit lab, 2)
+  play(edit lab, 2s)
   expect lab.world.dish.cells.get(1)?.stock.supplied == Amounts { min_d: 457_000, min_e: 365_600 }
 }
 
@@ -624,14 +541,14 @@ type Slip = dab(u8) | rinse(u8) | undo | wait
 // There are three places, which are too far apart for a cell at one to be in the way at another.
 test "whatever is done, an undo brings back just the last cell to be rinsed" (slips: [Slip; 16]) {
   set_time_limit(2m)
-  var lab = Lab {}
+  var lab = empty_lab()
   var away: (Int, World)? = none
   for slip in slips {
     before = copy lab.world
     match slip {
-      :dab(k) => order(edit lab, [:press(point_of(lab, F32(k % 3) * 50 - 50, 0)), :release])
+      :dab(k) => order(edit lab, [:press(point_of(lab, vec2(F32(k % 3) * 50 - 50, 0))), :release])
       :rinse(k) => {
-        rinse_at(edit lab, point_of(lab, F32(k % 3) * 50 - 50, 0))
+        press_at(edit lab, point_of(lab, vec2(F32(k % 3) * 50 - 50, 0)), :rinse)
         gone = before.bodies.keys().first_where(id => not lab.world.bodies.has(id))
         if gone is some(id) { away = (id, before) }
       }
@@ -645,7 +562,7 @@ test "whatever is done, an undo brings back just the last cell to be rinsed" (sl
         order(edit lab, [:undo_rinse])
         expect lab.world.dish.cells == cells and lab.world.bodies == bodies
       }
-      :wait => for _ in 0..5 { lab.step(Settings {}) }
+      :wait => play_steps(edit lab, 5)
     }
 
     expect lab.world.dish.rinsed?.id == away.map(((id, _)) => id)
@@ -656,26 +573,20 @@ test "whatever is done, an undo brings back just the last cell to be rinsed" (sl
 
 // Draws the rod, and then shows Rods, in a phone's tall dish.
 fn rods_after_my_own() -> Lab {
-  var lab = Lab {}
+  var lab = empty_lab()
   lab.resize(0.8)
   draw_rod(edit lab, 0)
   order(edit lab, [:show(:rods)])
   lab
 }
 
-fn hold_at(edit lab: Lab, point: Vec2, tool: Tool, steps: Int) {
-  lab.obey(:press(point), Settings { tool })
-  for _ in 0..steps { lab.step(Settings { tool }) }
-  lab.obey(:release, Settings { tool })
-}
-
-fn bare_corner(lab: Lab) -> Vec2 { point_of(lab, 48, 64) }
+fn bare_corner(lab: Lab) -> Vec2 { point_of(lab, vec2(48, 64)) }
 
 test "a tap that changes nothing puts out a slide's light, and doesn't cost the kept dish" {
   (tool, is_on_cell) = each((Tool.draw, true), (Tool.rinse, false), (Tool.pour_min_d, false))
   var lab = rods_after_my_own()
   mine = copy lab.kept?.world
-  hold_at(edit lab, if is_on_cell { point_on(lab, 2) } else { bare_corner(lab) }, tool, 6)
+  press_at(edit lab, if is_on_cell { point_on(lab, 2) } else { bare_corner(lab) }, tool, steps: 6)
   expect lab.tour.slide is none and lab.chosen == (if is_on_cell { 2 } else { 6 })
   order(edit lab, [:show(:spiral), :go_back])
   expect lab.world.dish.cells.size == 1 and lab.world == mine and lab.kept is none
@@ -685,8 +596,8 @@ test "a slide is the student's once it's poured into, rinsed, drawn on or has it
   var lab = rods_after_my_own()
   (tool, cells) = each((some(Tool.rinse), 5), (some(:pour_min_d), 6), (some(:draw), 7), (none, 6))
   match tool {
-    some(:draw) => hold_at(edit lab, bare_corner(lab), :draw, 0)
-    some(other) => hold_at(edit lab, point_on(lab, 2), other, 30)
+    some(:draw) => press_at(edit lab, bare_corner(lab), :draw)
+    some(other) => press_at(edit lab, point_on(lab, 2), other, steps: 30)
     none => order(edit lab, [:set_growth(true)])
   }
 
@@ -700,12 +611,12 @@ test "whatever is done to a slide, it takes the kept dish's place just if it has
   moves: [Move; 6],
 ) {
   set_time_limit(2m)
-  var lab = Lab {}, settings = Settings { speed: :paused }, is_changed = false
+  var lab = empty_lab(), settings = paused, is_changed = false
   draw_rod(edit lab, 0)
   order(edit lab, [:show(:colony)])
   (mine, slide) = (copy lab.kept?.world, copy lab.world)
   for move in moves {
-    make(edit lab, edit settings, move)
+    make_move(edit lab, edit settings, move)
     if lab.world.dish != slide.dish or not lab.world.cells_grow { is_changed = true }
 
     // Any line ends as its dish is put aside, which may add to its cell.
@@ -718,12 +629,12 @@ test "whatever is done to a slide, it takes the kept dish's place just if it has
 }
 
 test "a slide that was pressed on and then left to divide is still only watched" {
-  var lab = Lab {}
+  var lab = empty_lab()
   draw_rod(edit lab, 0)
   order(edit lab, [:show(:colony)])
   mine = copy lab.kept?.world
-  hold_at(edit lab, point_on(lab, 1), :draw, 6)
-  run(edit lab, 30)
+  press_at(edit lab, point_on(lab, 1), :draw, steps: 6)
+  play(edit lab, 30s)
   expect lab.world.dish.cells.size == 2
   order(edit lab, [:go_back])
   expect lab.world == mine and lab.kept is none
@@ -731,18 +642,16 @@ test "a slide that was pressed on and then left to divide is still only watched"
 
 const rinsing_paused = Settings { tool: :rinse, speed: :paused }
 
-fn numbers_in(lab: Lab) -> List<Int> { lab.world.dish.cells.keys().sorted() }
-
 fn paused_rods() -> Lab {
-  var lab = Lab {}
+  var lab = empty_lab()
   order(edit lab, [:show(:rods)])
-  run(edit lab, 5)
+  play(edit lab, 5s)
   lab
 }
 
 test "a drag of Rinse takes only the first cell that it touches, however quick it is" {
   var lab = paused_rods()
-  (start, steps) = (point_of(lab, -70, -34), each(1, 0))
+  (start, steps) = (point_of(lab, vec2(-70, -34)), each(1, 0))
 
   // The quickest drag passes over cell 1 between two of the pointer's reports.
   path = [1, 2, 3].map(id => point_on(lab, id))[each(0, 1)..].list()
@@ -750,39 +659,39 @@ test "a drag of Rinse takes only the first cell that it touches, however quick i
   expect lab.world.dish.rinsed is none
   for point in path {
     lab.obey(:move(point), rinsing_paused)
-    for _ in 0..steps { lab.step(rinsing_paused) }
+    play_steps(edit lab, steps, settings: rinsing_paused)
   }
 
   lab.obey(:release, rinsing_paused)
-  expect numbers_in(lab) == [2, 3, 4, 5, 6]
+  expect numbers_in(lab.world) == [2, 3, 4, 5, 6]
   order(edit lab, [:undo_rinse])
-  expect numbers_in(lab) == [1, 2, 3, 4, 5, 6]
+  expect numbers_in(lab.world) == [1, 2, 3, 4, 5, 6]
 }
 
 test "two clicks of Rinse take two cells, and the second comes back" {
   var lab = paused_rods()
-  for id in [2, 3] { rinse_at(edit lab, point_on(lab, id)) }
-  expect numbers_in(lab) == [1, 4, 5, 6]
+  for id in [2, 3] { rinse_cell(edit lab, id) }
+  expect numbers_in(lab.world) == [1, 4, 5, 6]
   order(edit lab, [:undo_rinse])
-  expect numbers_in(lab) == [1, 3, 4, 5, 6]
+  expect numbers_in(lab.world) == [1, 3, 4, 5, 6]
 }
 
 test "Rinse that's held where two cells overlap takes one, which comes back" {
-  var lab = Lab {}
+  var lab = empty_lab()
   draw_rod(edit lab, 0)
-  run(edit lab, 3)
-  rinse_at(edit lab, point_on(lab, 1))
-  order(edit lab, [:press(point_of(lab, -4, 4)), :move(point_of(lab, 20, 4)), :release])
-  run(edit lab, 3)
+  play(edit lab, 3s)
+  rinse_cell(edit lab, 1)
+  order(edit lab, [:press(point_of(lab, vec2(-4, 4))), :move(point_of(lab, vec2(20, 4))), :release])
+  play(edit lab, 3s)
   order(edit lab, [:undo_rinse])
   expect lab.world.bodies.count((_, body) => body.cover_at(vec2(4, 2)) > 0.5) == 2
 
-  lab.obey(:press(point_of(lab, 4, 2)), rinsing_paused)
-  for _ in 0..60 { lab.step(rinsing_paused) }
+  lab.obey(:press(point_of(lab, vec2(4, 2))), rinsing_paused)
+  play(edit lab, 1s, settings: rinsing_paused)
   lab.obey(:release, rinsing_paused)
-  expect numbers_in(lab).size == 1
+  expect numbers_in(lab.world).size == 1
   order(edit lab, [:undo_rinse])
-  expect numbers_in(lab) == [1, 2]
+  expect numbers_in(lab.world) == [1, 2]
 }
 
 type Meanwhile = move(i8, i8) | leave | pick(Tool) | undo | wait
@@ -794,22 +703,21 @@ test "whatever happens while Rinse is held, the press takes one cell at most" (
   events: [Meanwhile; 8],
 ) {
   set_time_limit(2m)
-  var lab = Lab {}, settings = rinsing_paused
+  var world = World()
   for (x, y) in places {
-    _ = lab.world.add(figure.disc(vec2(0, 0), 6.8), Pose { at: vec2(F32(x), F32(y)) / 8 })
+    _ = world.add(figure.disc(vec2(0, 0), 6.8), Pose { at: vec2(F32(x), F32(y)) / 8 })
   }
 
-  lab.obey(:press(point_of(lab, F32(start.0) / 6, F32(start.1) / 6)), settings)
+  var lab = lab_with(world), settings = rinsing_paused
+  lab.obey(:press(point_of(lab, vec2(F32(start.0) / 6, F32(start.1) / 6))), settings)
   var taken = 4 - lab.world.dish.cells.size
   for event in events {
-    before = numbers_in(lab)
+    before = numbers_in(lab.world)
     match event {
-      :move(x, y) => lab.obey(:move(point_of(lab, F32(x) / 6, F32(y) / 6)), settings)
+      :move(x, y) => lab.obey(:move(point_of(lab, vec2(F32(x) / 6, F32(y) / 6))), settings)
       :leave => lab.obey(:leave, settings)
       :pick(tool) => settings.tool = tool
-      :undo => lab.obey(:undo_rinse, settings) catch why {
-        if why != :place_taken { fail why }
-      }
+      :undo => try_to_undo(edit lab, settings)
       :wait => lab.step(settings)
     }
 

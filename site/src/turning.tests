@@ -1,42 +1,26 @@
 // Windows that change shape, in a lab with no page.
 import random
-import shading { Vec2, vec2 }
-import ./lab { Lab, Order, Settings }
+import shading { vec2 }
+import ./lab { Lab, empty_lab }
+import ./lab_helpers { draw_line, draw_rod, order, play, rinse_cell }
 import ./world { World }
-import ./world_helpers { expect_apart, run_steps }
+import ./world_helpers { drag, expect_apart, numbers_in, run_steps }
 
 // The picture's proportions on a phone of 780 by 390, and of 390 by 780.
 const on_its_side: F32 = 764.0 / 224.0
 const upright: F32 = 374.0 / 472.0
 
-fn order(edit lab: Lab, orders: [Order]) {
-  for one in orders { lab.obey(one, Settings {}) }
-}
-
-fn point_of(lab: Lab, place: Vec2) -> Vec2 { place / lab.world.view + 0.5 }
-
-fn drag(edit lab: Lab, from: Vec2, to: Vec2) {
-  order(edit lab, [:press(point_of(lab, from)), :move(point_of(lab, to)), :release])
-}
-
-fn rinse(edit lab: Lab, id: Int) {
-  place = lab.world.bodies.get(id)?.pose.at else panic("no such cell")
-  for one in [Order.press(point_of(lab, place)), :release] {
-    lab.obey(one, Settings { tool: :rinse })
-  }
-}
-
-fn empty_lab(aspect: F32) -> Lab {
-  var lab = Lab(aspect)
-  order(edit lab, [:clear])
+fn phone_on_its_side() -> Lab {
+  var lab = empty_lab()
+  lab.resize(on_its_side)
   lab
 }
 
 fn three_rods() -> Lab {
-  var lab = empty_lab(on_its_side)
-  drag(edit lab, vec2(20, 40), vec2(110, 40))
-  drag(edit lab, vec2(-60, 30), vec2(-30, 30))
-  drag(edit lab, vec2(20, 0), vec2(120, 0))
+  var lab = phone_on_its_side()
+  draw_line(edit lab, vec2(20, 40), vec2(110, 40))
+  draw_line(edit lab, vec2(-60, 30), vec2(-30, 30))
+  draw_line(edit lab, vec2(20, 0), vec2(120, 0))
   lab
 }
 
@@ -47,12 +31,12 @@ test "turning a phone leaves long rods apart, even in a kept dish, and a rinse c
   if is_kept { order(edit lab, [:show(:spiral)]) }
   lab.resize(upright)
   if is_kept { order(edit lab, [:go_back]) }
-  for _ in 0..15 * 60 { lab.step(Settings {}) }
+  play(edit lab, 15s)
   expect_apart(lab.world)
-  rinse(edit lab, 1)
+  rinse_cell(edit lab, 1)
   expect not lab.world.dish.cells.has(1)
   order(edit lab, [:undo_rinse])
-  expect lab.world.dish.cells.keys().sorted() == [1, 2, 3]
+  expect numbers_in(lab.world) == [1, 2, 3]
 }
 
 test "a dish is only drawn smaller while its cells need that" {
@@ -65,7 +49,7 @@ test "a dish is only drawn smaller while its cells need that" {
 
   lab.resize(upright)
   order(edit lab, [:clear])
-  drag(edit lab, vec2(-12, 0), vec2(12, 0))
+  draw_rod(edit lab, 0)
   fresh = copy lab.world
   expect fresh.view == fresh.size and fresh.size.x < 120
   lab.resize(on_its_side)
@@ -73,7 +57,7 @@ test "a dish is only drawn smaller while its cells need that" {
 }
 
 test "drawing at the picture's edge after each turn doesn't make the dish ever larger" {
-  var lab = empty_lab(on_its_side)
+  var lab = phone_on_its_side()
   for turn in 0..8 {
     order(edit lab, [:press(vec2(0.5, 0.5)), :move(vec2(1, 1)), :release])
     lab.resize(if turn % 2 == 0 { upright } else { on_its_side })
@@ -86,7 +70,7 @@ fn any_aspect(edit rng: random.Rng) -> F32 { F32(4).pow(F32(rng.float()) * 2 - 1
 
 fn draw_anywhere(edit world: World, edit rng: random.Rng) {
   from = (vec2(F32(rng.float()), F32(rng.float())) - 0.5) * world.size
-  world_helpers.drag(edit world, [from, from + shading.direction(F32(rng.float()) * 6.283) * 60])
+  drag(edit world, [from, from + shading.direction(F32(rng.float()) * 6.283) * 60])
 }
 
 test "whatever shapes the window takes, every cell stays in the dish and off the rest" (seed: u64) {
