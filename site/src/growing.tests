@@ -1,16 +1,19 @@
-// Cells that grow, in a world with no page.
+// Cells that grow, and the switch that lets them.
 import shading { vec2 }
 import ./body { Pose }
 import ./dish { usual_dose }
 import ./figure
 import ./hand { Hand }
+import ./lab { Lab, Settings, empty_lab, lab_with, rinse_unseen }
+import ./lab_helpers { expect_in_order, order, paused, play, play_steps, point_of }
 import ./notes
 import ./samples { box, is_one_piece }
+import ./specimens { Slide }
 import ./stock { Amounts }
 import ./world { World }
 import ./world_helpers {
-  cell_in, drag, expect_apart, flasks_after, patches_in, patches_of, place_cell, rod_path, run,
-  run_steps, run_until_divided,
+  cell_in, drag, expect_apart, expect_one_dose_each, flasks_after, patches_in, patches_of,
+  place_cell, rod_path, run, run_steps, run_until_divided,
 }
 
 fn growing_world() -> World {
@@ -23,46 +26,57 @@ fn words_on(world: World, id: Int) -> Text {
   notes.notes_on(world, Hand(), id).chosen?.sentence() else panic("it has no notes")
 }
 
-test "daughters stay stubs until growth is on, and then grow into rods and find their middles" {
-  set_time_limit(2m)
-  var world = World()
-  drag(edit world, rod_path())
-  run(edit world, 85s)
-  expect (patches_of(world, 2), patches_of(world, 3)) == (222, 235)
-  expect world.dish.flasks == Amounts { min_d: 11_543_000, min_e: 9_634_400 }
-  expect words_on(world, 2)
-    == "It's too small to divide. Switch on “Cells grow”, or draw on it to add more."
-
-  world.set_growth(true)
-  run(edit world, 5s)
-  expect (patches_of(world, 2), patches_of(world, 3)) == (322, 335)
-  for id in [2, 3] {
-    expect words_on(world, id) == "Growing. It's measured once it stops."
+// Drags for 48 patches, in a number of moves. Which end the rod sheds, and how much, turns on the
+// order in which its patches were drawn.
+fn draw_long_rod(edit lab: Lab, moves: Int) {
+  order(edit lab, [:press(point_of(lab, vec2(-24, 0)))])
+  for k in 1..=moves {
+    order(edit lab, [:move(point_of(lab, vec2(-24 + 48 * F32(k) / F32(moves), 0)))])
+    lab.step(Settings {})
   }
 
-  run(edit world, 15s)
-  for id in [2, 3] {
-    expect patches_of(world, id) == 420
-    expect cell_in(world, id).shape.spots.all(spot => spot.y.abs() <= 6)
-  }
-
-  expect world.dish.flasks == flasks_after(840)
-  run_until_divided(edit world, 3, 40s)
-  expect world.dish.record[1..].map(row => row.percent >= 40) == [true, true]
-  expect world.dish.cells.values().map(one => one.generation) == [3, 3, 3, 3]
-}
-
-test "a dab and a short drag each grow into a rod, and divide near the middle within a minute" {
-  (length, patches) = each((F32(0), 145), (F32(16), 353))
-  var world = growing_world()
-  drag(edit world, rod_path(length: length))
-  run(edit world, 3s)
-  expect patches_of(world, 1) == patches
-  run_until_divided(edit world, 1, 57s)
-  expect world.dish.record[0].patches == 420 and world.dish.record[0].percent >= 40
+  order(edit lab, [:release, :leave])
 }
 
 type Upset = born | drawn_on | filled | poured_into
+
+// ## The switch
+
+test "growth is on in Colony alone, and an empty dish leaves the switch as it is" {
+  (slide, was_on) = (each(Slide.all), each(false, true))
+  var lab = empty_lab()
+  order(edit lab, [:set_growth(was_on), :clear])
+  expect lab.world.cells_grow == was_on
+  order(edit lab, [:show(slide)])
+  expect lab.world.cells_grow == (slide.label == "Colony")
+}
+
+test "the tour switches growth on for Colony, and off again after it" {
+  var lab = lab_with(World(), slide: :coil)
+  play(edit lab, 52s)
+  expect lab.tour.slide == :colony and lab.world.cells_grow
+  rinse_unseen(edit lab, 1)
+  play(edit lab, 52s)
+  expect lab.tour.slide == :sampler and not lab.world.cells_grow
+}
+
+test "Colony has four cells within 90 seconds, and is the student's once growth is switched off" {
+  set_time_limit(2m)
+  var lab = empty_lab()
+  order(edit lab, [:show(:colony)])
+  expect lab.world.dish.cells.size == 1
+  play(edit lab, 90s)
+  expect lab.world.dish.cells.size >= 4 and lab.tour.slide == :colony
+  order(edit lab, [:set_growth(false)])
+  before = patches_in(lab.world)
+  play(edit lab, 80s)
+  expect lab.tour.slide is none and patches_in(lab.world) == before
+  colony = copy lab.world
+  order(edit lab, [:show(:spiral), :go_back])
+  expect lab.world == colony
+}
+
+// ## When a cell grows
 
 test "a cell rests for three seconds after it's born, drawn on, filled or poured into" {
   var world = growing_world()
@@ -99,18 +113,28 @@ test "a cell doesn't grow without both proteins, nor while its wall is closing" 
   expect world.dish.record[0].patches == 405 and patches_in(world) == before
 }
 
-test "growing starts the measuring over, while the trace carries on from the cell's tip" {
-  var world = World()
-  drag(edit world, rod_path(length: 0))
-  run(edit world, 5s)
-  world.set_growth(true)
-  run(edit world, 1s)
-  expect cell_in(world, 1).watch is none and world.bodies.get(1)?.rhythm.samples.size == 72
-  run(edit world, 14s)
-  body = world.bodies.get(1) else panic("it's gone")
-  tip = figure.point_of(cell_in(world, 1).shape.spots[body.rhythm.tip])
-  expect (tip - body.pose.pivot).length() > 16 and cell_in(world, 1).watch is not none
+test "nothing grows while it's paused" {
+  var lab = empty_lab()
+  order(edit lab, [:set_growth(true), :press(vec2(0.5, 0.5)), :release])
+  play(edit lab, 5s)
+  before = patches_in(lab.world)
+  play(edit lab, 2s, settings: paused)
+  expect before > 145 and patches_in(lab.world) == before
 }
+
+test "a cell rests under a brush that's held on it, so no patch that it grows is filled twice" {
+  var lab = empty_lab()
+  order(edit lab, [:set_growth(true), :press(vec2(0.5, 0.5)), :release])
+  play(edit lab, 5s)
+  order(edit lab, [:press(vec2(0.5, 0.5))])
+  play(edit lab, 4s)
+  order(edit lab, [:release])
+  play(edit lab, 5s)
+  cell = lab.world.dish.cells.get(1) else panic("it's gone")
+  expect cell.shape.spots.size > 200 and cell.stock.supplied.min_d == 1000 * cell.shape.spots.size
+}
+
+// ## What it takes from the flasks
 
 test "a patch is only grown if both flasks have its whole dose, and a rinse lets it go on" {
   (left, grown, short) = each(
@@ -158,6 +182,112 @@ test "a cell that has stopped short is measured, says both things, and divides a
   run(edit plain, 25s)
   expect world.dish.record.size == 1 and world.dish == plain.dish
 }
+
+test "whatever the brush does to a growing cell, each patch gets just one dose" (
+  strokes: [(i8, i8, u8); 4],
+) {
+  set_time_limit(2m)
+  var lab = empty_lab()
+  order(edit lab, [:set_growth(true), :press(vec2(0.5, 0.5)), :release])
+  play(edit lab, 4s)
+  for (x, y, steps) in strokes {
+    order(edit lab, [:press(vec2(0.5, 0.5)), :move(point_of(lab, vec2(F32(x) / 32, F32(y) / 32)))])
+    play_steps(edit lab, steps)
+    order(edit lab, [:release])
+    play_steps(edit lab, 255 - steps)
+  }
+
+  play(edit lab, 1s)
+  expect_one_dose_each(lab.world)
+  expect_in_order(lab)
+}
+
+// ## Growing into a rod, and dividing
+
+test "daughters stay stubs until growth is on, and then grow into rods and find their middles" {
+  set_time_limit(2m)
+  var world = World()
+  drag(edit world, rod_path())
+  run(edit world, 85s)
+  expect (patches_of(world, 2), patches_of(world, 3)) == (222, 235)
+  expect world.dish.flasks == Amounts { min_d: 11_543_000, min_e: 9_634_400 }
+  expect words_on(world, 2)
+    == "It's too small to divide. Switch on “Cells grow”, or draw on it to add more."
+
+  world.set_growth(true)
+  run(edit world, 5s)
+  expect (patches_of(world, 2), patches_of(world, 3)) == (322, 335)
+  for id in [2, 3] {
+    expect words_on(world, id) == "Growing. It's measured once it stops."
+  }
+
+  run(edit world, 15s)
+  for id in [2, 3] {
+    expect patches_of(world, id) == 420
+    expect cell_in(world, id).shape.spots.all(spot => spot.y.abs() <= 6)
+  }
+
+  expect world.dish.flasks == flasks_after(840)
+  run_until_divided(edit world, 3, 40s)
+  expect world.dish.record[1..].map(row => row.percent >= 40) == [true, true]
+  expect world.dish.cells.values().map(one => one.generation) == [3, 3, 3, 3]
+}
+
+test "a dab and a short drag each grow into a rod, and divide near the middle within a minute" {
+  (length, patches) = each((F32(0), 145), (F32(16), 353))
+  var world = growing_world()
+  drag(edit world, rod_path(length: length))
+  run(edit world, 3s)
+  expect patches_of(world, 1) == patches
+  run_until_divided(edit world, 1, 57s)
+  expect world.dish.record[0].patches == 420 and world.dish.record[0].percent >= 40
+}
+
+// The steps and the shares were recorded before cells could grow.
+test "a long rod divides as it always has, and only its smaller daughter grows" {
+  set_time_limit(2m)
+  (moves, step, shares, percent, later) = each(
+    (3, 1312, (248, 521), 32, (389, 521)),
+    (4, 1317, (222, 547), 28, (362, 547)),
+    (8, 1325, (599, 170), 22, (599, 310)),
+  )
+
+  var lab = empty_lab()
+  order(edit lab, [:set_growth(true)])
+  draw_long_rod(edit lab, moves)
+  while lab.world.last_division is none and lab.world.steps < 2400 { lab.step(Settings {}) }
+  [row] = lab.world.dish.record else panic("it didn't divide")
+  expect lab.world.steps == step and (row.first_patches, row.second_patches) == shares
+  expect row.patches == 769 and row.percent == percent
+  play(edit lab, 10s)
+  expect lab.world.dish.cells.values().map(cell => cell.shape.spots.size) == [later.0, later.1]
+}
+
+test "growing starts the measuring over, while the trace carries on from the cell's tip" {
+  var world = World()
+  drag(edit world, rod_path(length: 0))
+  run(edit world, 5s)
+  world.set_growth(true)
+  run(edit world, 1s)
+  expect cell_in(world, 1).watch is none and world.bodies.get(1)?.rhythm.samples.size == 72
+  run(edit world, 14s)
+  body = world.bodies.get(1) else panic("it's gone")
+  tip = figure.point_of(cell_in(world, 1).shape.spots[body.rhythm.tip])
+  expect (tip - body.pose.pivot).length() > 16 and cell_in(world, 1).watch is not none
+}
+
+test "a growing cell's beat is heard as it is, whichever end it grows at" {
+  var world = growing_world()
+  drag(edit world, rod_path())
+  run_until_divided(edit world, 1, 30s)
+  run(edit world, 9s)
+  for _ in 0..12 {
+    run(edit world, 1s)
+    for _, body in world.bodies { expect 150 < (body.rhythm.period() else 0) < 300 }
+  }
+}
+
+// ## Room to grow
 
 test "a cell whose end is against the side of the dish grows at its other end" {
   var world = growing_world()
@@ -215,15 +345,4 @@ test "one rod becomes a colony that fills the dish, and a rinse lets a cell grow
 
   run(edit world, 2s)
   expect patches_of(world, stunted) == before + 40 and world.dish.record == rows
-}
-
-test "a growing cell's beat is heard as it is, whichever end it grows at" {
-  var world = growing_world()
-  drag(edit world, rod_path())
-  run_until_divided(edit world, 1, 30s)
-  run(edit world, 9s)
-  for _ in 0..12 {
-    run(edit world, 1s)
-    for _, body in world.bodies { expect 150 < (body.rhythm.period() else 0) < 300 }
-  }
 }

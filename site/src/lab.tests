@@ -2,13 +2,12 @@ import shading { vec2 }
 import ./body { Pose }
 import ./figure
 import ./lab_helpers {
-  Move, draw_rod, expect_in_order, glance_at, lab_of_rods, lineage_of, make_move, order, paused,
-  play, play_steps, point_of, point_on, press_at, rinse_cell, rinsing, try_to_undo,
+  Move, draw_rod, expect_in_order, lab_of_rods, lineage_of, make_move, order, paused, play,
+  play_steps, point_of, point_on, press_at, rinse_cell, rinsing, try_to_undo,
 }
 import ./notes
-import ./record
 import ./stock { Amounts }
-import ./world_helpers { expect_one_dose_each, numbers_in, patches_in, wall_age, with_placed_rod }
+import ./world_helpers { numbers_in, patches_in, wall_age, with_placed_rod }
 
 // A new lab shows a slide, and has run for a while. This one hasn't, and has no tour.
 pub fn empty_lab() -> Lab { Lab {} }
@@ -20,19 +19,6 @@ pub fn lab_with(take world: World, slide: Slide? = none) -> Lab {
 
 // Rinses a cell with no press, so the hand and the tour know nothing of it.
 pub fn rinse_unseen(edit lab: Lab, id: Int) { lab.world.rinse(id) }
-
-test "a tall window gets the same cells, all inside its dish" {
-  slide = each(Slide.all)
-  var lab = empty_lab()
-  lab.resize(0.6)
-  lab.obey(:show(slide), Settings {})
-  for _, body in lab.world.bodies {
-    for feeler in body.feelers {
-      room = lab.world.size / 2 - body.pose.to_dish(feeler.point).abs()
-      expect min(room.x, room.y) > 0
-    }
-  }
-}
 
 test "whatever is done to a cell as it divides, the dish stays in order" (moves: [Move; 8]) {
   set_time_limit(2m)
@@ -70,180 +56,6 @@ test "the notebook's advice on a line that's being drawn follows the fill switch
     page = notes.notes_on(lab.world, lab.hand, lab.chosen).chosen else panic("it has no notes")
     expect page.status.sentence().starts_with(start)
   }
-}
-
-test "a dish comes back to fit the window as it now is, with the notebook at the same cell" {
-  var lab = empty_lab()
-  order(edit lab, [:press(point_of(lab, vec2(62, 0))), :release])
-  draw_rod(edit lab, 30)
-  glance_at(edit lab, vec2(62, 0))
-  order(edit lab, [:show(:rods)])
-  lab.resize(0.5)
-  order(edit lab, [:go_back])
-
-  // The dab reaches to 68, and cells keep 4 patches from the sides.
-  expect lab.world.size == vec2(144, 220) and lab.chosen == 1
-  expect (lab.world.view - vec2(144, 288)).length() < 0.001
-  play(edit lab, 3s)
-  for _, body in lab.world.bodies {
-    expect body.feelers.all(feeler => body.pose.to_dish(feeler.point).x.abs() < 69)
-  }
-}
-
-test "a division adds one row, with the dish's time and the mother's own age" {
-  var lab = empty_lab()
-  play(edit lab, 7s)
-  draw_rod(edit lab, 0)
-  play(edit lab, 25s)
-  expect lab.world.dish.record == [
-    record.Row {
-      seconds: 27,
-      mother: 1,
-      generation: 1,
-      age: 20,
-      patches: 457,
-      first: 2,
-      first_patches: 222,
-      second: 3,
-      second_patches: 235,
-      percent: 48,
-    },
-  ]
-}
-
-test "a daughter that's drawn on keeps her generation, her mother and her age" {
-  var lab = empty_lab()
-  draw_rod(edit lab, 0)
-  play(edit lab, 30s)
-  tip = lab.world.bodies.get(3)?.pose.at else panic("it didn't divide")
-  order(edit lab, [:press(point_of(lab, tip)), :move(point_of(lab, tip + vec2(19, 0)))])
-  order(edit lab, [:release])
-  expect lineage_of(lab, 3).ends_with("generation 2, from cell 1")
-  play(edit lab, 30s)
-  [first, second] = lab.world.dish.record else panic("it didn't divide again")
-  expect (second.mother, second.generation) == (3, 2)
-  expect (second.seconds - first.seconds - second.age) is 0 | 1
-  expect lineage_of(lab, 5) == "{second.second_patches} patches, generation 3, from cell 3"
-}
-
-test "cells that divide in the same step each get a row, which a rinse leaves alone" {
-  var lab = lab_of_rods(3)
-  play(edit lab, 25s)
-  rows = copy lab.world.dish.record
-  expect rows.map(row => (row.mother, row.first, row.second)) == [(1, 4, 5), (2, 6, 7), (3, 8, 9)]
-  for id in 4..=8 { rinse_unseen(edit lab, id) }
-  expect lab.world.dish.record == rows and lineage_of(lab, 9).ends_with("from cell 3")
-
-  order(edit lab, [:clear])
-  expect lab.world.dish.record == []
-  order(edit lab, [:go_back])
-  expect lab.world.dish.record == rows
-}
-
-test "a cell rests under a brush that's held on it, so no patch that it grows is filled twice" {
-  var lab = empty_lab()
-  order(edit lab, [:set_growth(true), :press(vec2(0.5, 0.5)), :release])
-  play(edit lab, 5s)
-  order(edit lab, [:press(vec2(0.5, 0.5))])
-  play(edit lab, 4s)
-  order(edit lab, [:release])
-  play(edit lab, 5s)
-  cell = lab.world.dish.cells.get(1) else panic("it's gone")
-  expect cell.shape.spots.size > 200 and cell.stock.supplied.min_d == 1000 * cell.shape.spots.size
-}
-
-// Drags for 48 patches, in a number of moves. Which end the rod sheds, and how much, turns on the
-// order in which its patches were drawn.
-fn draw_long_rod(edit lab: Lab, moves: Int) {
-  order(edit lab, [:press(point_of(lab, vec2(-24, 0)))])
-  for k in 1..=moves {
-    order(edit lab, [:move(point_of(lab, vec2(-24 + 48 * F32(k) / F32(moves), 0)))])
-    lab.step(Settings {})
-  }
-
-  order(edit lab, [:release, :leave])
-}
-
-// The steps and the shares were recorded before cells could grow.
-test "a long rod divides as it always has, and only its smaller daughter grows" {
-  set_time_limit(2m)
-  (moves, step, shares, percent, later) = each(
-    (3, 1312, (248, 521), 32, (389, 521)),
-    (4, 1317, (222, 547), 28, (362, 547)),
-    (8, 1325, (599, 170), 22, (599, 310)),
-  )
-
-  var lab = empty_lab()
-  order(edit lab, [:set_growth(true)])
-  draw_long_rod(edit lab, moves)
-  while lab.world.last_division is none and lab.world.steps < 2400 { lab.step(Settings {}) }
-  [row] = lab.world.dish.record else panic("it didn't divide")
-  expect lab.world.steps == step and (row.first_patches, row.second_patches) == shares
-  expect row.patches == 769 and row.percent == percent
-  play(edit lab, 10s)
-  expect lab.world.dish.cells.values().map(cell => cell.shape.spots.size) == [later.0, later.1]
-}
-
-test "growth is on in Colony alone, and an empty dish leaves the switch as it is" {
-  (slide, was_on) = (each(Slide.all), each(false, true))
-  var lab = empty_lab()
-  order(edit lab, [:set_growth(was_on), :clear])
-  expect lab.world.cells_grow == was_on
-  order(edit lab, [:show(slide)])
-  expect lab.world.cells_grow == (slide.label == "Colony")
-}
-
-test "the tour switches growth on for Colony, and off again after it" {
-  var lab = lab_with(World(), slide: :coil)
-  play(edit lab, 52s)
-  expect lab.tour.slide == :colony and lab.world.cells_grow
-  rinse_unseen(edit lab, 1)
-  play(edit lab, 52s)
-  expect lab.tour.slide == :sampler and not lab.world.cells_grow
-}
-
-test "Colony has four cells within 90 seconds, and is the student's once growth is switched off" {
-  set_time_limit(2m)
-  var lab = empty_lab()
-  order(edit lab, [:show(:colony)])
-  expect lab.world.dish.cells.size == 1
-  play(edit lab, 90s)
-  expect lab.world.dish.cells.size >= 4 and lab.tour.slide == :colony
-  order(edit lab, [:set_growth(false)])
-  before = patches_in(lab.world)
-  play(edit lab, 80s)
-  expect lab.tour.slide is none and patches_in(lab.world) == before
-  colony = copy lab.world
-  order(edit lab, [:show(:spiral), :go_back])
-  expect lab.world == colony
-}
-
-test "nothing grows while it's paused" {
-  var lab = empty_lab()
-  order(edit lab, [:set_growth(true), :press(vec2(0.5, 0.5)), :release])
-  play(edit lab, 5s)
-  before = patches_in(lab.world)
-  play(edit lab, 2s, settings: paused)
-  expect before > 145 and patches_in(lab.world) == before
-}
-
-test "whatever the brush does to a growing cell, each patch gets just one dose" (
-  strokes: [(i8, i8, u8); 4],
-) {
-  set_time_limit(2m)
-  var lab = empty_lab()
-  order(edit lab, [:set_growth(true), :press(vec2(0.5, 0.5)), :release])
-  play(edit lab, 4s)
-  for (x, y, steps) in strokes {
-    order(edit lab, [:press(vec2(0.5, 0.5)), :move(point_of(lab, vec2(F32(x) / 32, F32(y) / 32)))])
-    play_steps(edit lab, steps)
-    order(edit lab, [:release])
-    play_steps(edit lab, 255 - steps)
-  }
-
-  play(edit lab, 1s)
-  expect_one_dose_each(lab.world)
-  expect_in_order(lab)
 }
 
 test "only the last cell to be rinsed comes back, and only once" {

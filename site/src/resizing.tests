@@ -1,8 +1,9 @@
-// Windows that change shape, in a lab with no page.
+// Windows that change shape.
 import random
 import shading { vec2 }
-import ./lab { Lab, empty_lab }
-import ./lab_helpers { draw_line, draw_rod, order, play, rinse_cell }
+import ./lab { Lab, Settings, empty_lab }
+import ./lab_helpers { draw_line, draw_rod, glance_at, order, play, point_of, rinse_cell }
+import ./specimens { Slide }
 import ./world { World }
 import ./world_helpers { drag, expect_apart, numbers_in, run_steps }
 
@@ -22,6 +23,26 @@ fn three_rods() -> Lab {
   draw_line(edit lab, vec2(-60, 30), vec2(-30, 30))
   draw_line(edit lab, vec2(20, 0), vec2(120, 0))
   lab
+}
+
+fn any_aspect(edit rng: random.Rng) -> F32 { F32(4).pow(F32(rng.float()) * 2 - 1) }
+
+fn draw_anywhere(edit world: World, edit rng: random.Rng) {
+  from = (vec2(F32(rng.float()), F32(rng.float())) - 0.5) * world.size
+  drag(edit world, [from, from + shading.direction(F32(rng.float()) * 6.283) * 60])
+}
+
+test "a tall window gets the same cells, all inside its dish" {
+  slide = each(Slide.all)
+  var lab = empty_lab()
+  lab.resize(0.6)
+  lab.obey(:show(slide), Settings {})
+  for _, body in lab.world.bodies {
+    for feeler in body.feelers {
+      room = lab.world.size / 2 - body.pose.to_dish(feeler.point).abs()
+      expect min(room.x, room.y) > 0
+    }
+  }
 }
 
 test "turning a phone leaves long rods apart, even in a kept dish, and a rinse can be undone" {
@@ -66,11 +87,22 @@ test "drawing at the picture's edge after each turn doesn't make the dish ever l
   }
 }
 
-fn any_aspect(edit rng: random.Rng) -> F32 { F32(4).pow(F32(rng.float()) * 2 - 1) }
+test "a dish comes back to fit the window as it now is, with the notebook at the same cell" {
+  var lab = empty_lab()
+  order(edit lab, [:press(point_of(lab, vec2(62, 0))), :release])
+  draw_rod(edit lab, 30)
+  glance_at(edit lab, vec2(62, 0))
+  order(edit lab, [:show(:rods)])
+  lab.resize(0.5)
+  order(edit lab, [:go_back])
 
-fn draw_anywhere(edit world: World, edit rng: random.Rng) {
-  from = (vec2(F32(rng.float()), F32(rng.float())) - 0.5) * world.size
-  drag(edit world, [from, from + shading.direction(F32(rng.float()) * 6.283) * 60])
+  // The dab reaches to 68, and cells keep 4 patches from the sides.
+  expect lab.world.size == vec2(144, 220) and lab.chosen == 1
+  expect (lab.world.view - vec2(144, 288)).length() < 0.001
+  play(edit lab, 3s)
+  for _, body in lab.world.bodies {
+    expect body.feelers.all(feeler => body.pose.to_dish(feeler.point).x.abs() < 69)
+  }
 }
 
 test "whatever shapes the window takes, every cell stays in the dish and off the rest" (seed: u64) {
