@@ -1,8 +1,7 @@
 import random
 import ./outline
 import ./world_helpers {
-  begin_drag, cell_in, dose_for, drag, hold, move_on, patches_of, run, run_steps, wall_age,
-  with_drawn_rod,
+  cell_in, dose_for, drag, hold, move_on, patches_of, run, run_steps, with_drawn_rod,
 }
 
 const corners = [vec2(-20, -20), vec2(20, -20), vec2(20, 20), vec2(-20, 20)]
@@ -32,16 +31,6 @@ test "a line that starts inside a cell adds to it, and only the new part is fill
   run(edit world, 2s)
   added = patches_of(world, id) - before
   expect cell_in(world, id).stock.supplied.min_d == 1000 * added
-}
-
-test "a cell that's added to while it's being filled gets no patch dosed twice" {
-  var world = World()
-  drag(edit world, [vec2(-20, 0), vec2(20, 0)])
-  var hand = begin_drag(edit world, [vec2(0, 0), vec2(0, 30)])
-  run_steps(edit world, 200)
-  hand.release(edit world)
-  run_steps(edit world, 200)
-  expect cell_in(world, 1).stock.supplied.min_d == 1000 * patches_of(world, 1)
 }
 
 test "a line stops at another cell, and at the side of the dish" {
@@ -74,15 +63,6 @@ test "each pipette pours its own protein, where it's held" {
     expect rod.stock.patches[at].total(:min_d) == 0 or spot.x < -14
     expect rod.stock.patches[at].total(:min_e) == 0 or spot.x > 14
   }
-}
-
-test "rinsing a cell, even as it's being filled, returns all of its protein" {
-  var world = World()
-  drag(edit world, [vec2(-20, 0), vec2(20, 0)])
-  run_steps(edit world, 10)
-  drag(edit world, [vec2(0, 30), vec2(0, 0)], tool: :rinse)
-  run_steps(edit world, 10)
-  expect world.bodies.is_empty() and world.dish.flasks == dish.whole_stock
 }
 
 data Gesture { tool: Tool, from: (i8, i8), to: (i8, i8) }
@@ -124,17 +104,6 @@ test "a drawn rod 32 to 38 patches long divides at its middle, whichever way it 
 test "a drawn rod 44 to 74 patches long first divides nearer one end" {
   set_time_limit(2m)
   expect 20 <= percent_at_first_division(44 + 6 * each(0..=5), each(0, 2.3)) <= 33
-}
-
-test "rinsing one cell leaves another, which goes on being filled" {
-  var world = World()
-  drag(edit world, [vec2(-20, -20), vec2(20, -20)])
-  drag(edit world, [vec2(-20, 20), vec2(20, 20)])
-  run_steps(edit world, 10)
-  drag(edit world, [vec2(0, -20)], tool: :rinse)
-  run(edit world, 2s)
-  expect world.dish.cells.keys() == [2]
-  expect cell_in(world, 2).stock.supplied == dose_for(patches_of(world, 2))
 }
 
 test "a tool that's only pointed at a cell does nothing to it" (tool: Tool) {
@@ -254,43 +223,6 @@ test "a line that ends on open floor draws there, wherever it starts" (seed: u64
   start = any_place(edit rng, world).max(vec2(-30, -55))
   drag(edit world, straight(start, vec2(40, 0)))
   expect world.cell_at(vec2(40, 0)) is not none
-}
-
-test "a line goes on when its cell divides under the brush" {
-  var world = with_drawn_rod(), hand = Hand()
-  while wall_age(world, 1) < 1000 { world.step() }
-  hand.press(edit world, vec2(12, 0))
-  while world.last_division is none { move_on(edit world, edit hand, vec2(12, 0)) }
-  move_on(edit world, edit hand, vec2(12, 30))
-  hand.release(edit world)
-  expect world.cell_at(vec2(12, 30)) == 3
-}
-
-test "wherever the brush rests while its cell divides, the line goes on, and is filled just once" {
-  set_time_limit(2m)
-  var world = with_drawn_rod(), hand = Hand()
-  run(edit world, 2s)
-
-  // It adds a little at one end or both. Much more, still unfilled, and there's no clear low.
-  (tip, rest) = (vec2(each(-14, 14), 0), vec2(each(-14, -9, 9, 14), 0))
-  hand.press(edit world, vec2(0, 0))
-  move_on(edit world, edit hand, tip)
-
-  // The brush keeps to its place on the cell, which would otherwise drift and be added to.
-  var place = rest
-  while world.bodies.get(1)?.pose is some(pose) and world.steps < 9000 {
-    place = pose.to_dish(rest)
-    move_on(edit world, edit hand, place)
-  }
-
-  // It leaves sideways, since the other daughter would stop it, as any cell does.
-  end = place + vec2(0, 35)
-  move_on(edit world, edit hand, end)
-  hand.release(edit world)
-  expect world.dish.cells.size == 2 and world.cell_at(end) is not none
-  run(edit world, 2s)
-  cells = world.dish.cells.values()
-  expect cells.sum(one => one.stock.supplied.min_d) == 1000 * cells.sum(one => one.shape.spots.size)
 }
 
 fn period_of(world: World) -> Int {

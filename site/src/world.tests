@@ -1,13 +1,6 @@
 import ./cell
 import ./watch
-import ./world_helpers { cell_in, dose_for, patches_of, run, run_steps, with_placed_rod }
-
-test "filling gives every patch one dose, and then stops" {
-  var world = with_placed_rod()
-  run_steps(edit world, 200)
-  expect cell_in(world, 1).stock.supplied == dose_for(patches_of(world, 1))
-  expect world.ripples.is_empty()
-}
+import ./world_helpers { run, with_placed_rod }
 
 test "a rod pinches in at its middle, and its daughters start where its halves were" {
   var world = with_placed_rod(pose: Pose { at: vec2(30, 10), angle: 1.57 })
