@@ -1,7 +1,7 @@
 import test_tabs { BrowserTab, TestColor, css, open_tab, role, wait }
 import ./eyes {
-  brightness, color_at, colors_along, draw_rod, hold, is_dark, is_gold, is_min_d, is_min_e, look,
-  open_dish, open_empty_dish, point_at,
+  brightness, choose, color_at, colors_along, draw_rod, hold, is_dark, is_gold, is_min_d, is_min_e,
+  look, open_dish, open_empty_dish, point_at, press_key,
 }
 import ./hand { Tool }
 
@@ -184,6 +184,18 @@ test "a daughter's thin neck is in the picture, so each body has a number" {
   // This is the way from the drop to the rod, and then the floor in the crook between them.
   expect not colors_along(tab, span(-21, -12), -15.5).any(is_dark)
   expect is_dark(color_at(tab, -15.0, -23.0))
+
+  // The tools meet the neck as it's drawn.
+  choose(tab, "Pause")
+  point_at(tab, -16.0, -15.5)
+  wait(140ms)
+  expect tab.texts(css(".lineage")) == ["734 patches, generation 3, from cell 3"]
+  choose(tab, "Rinse")
+  hold(tab, -16.0, -15.5, 70ms)
+  expect tab.texts(css(".numbers span")).sorted() == ["4", "6", "7"]
+  press_key(tab, "u")
+  expect tab.texts(css(".numbers span")).sorted() == ["4", "5", "6", "7"]
+  expect tab.texts(css(".lineage")) == ["734 patches, generation 3, from cell 3"]
 }
 
 fn is_peak(color: TestColor) -> Bool { color.g > color.r + 40 and color.b > color.r + 60 }
@@ -296,9 +308,32 @@ test "a phone that's turned shows all of its dish, and a tool still lands where 
   expect bench == tab.color_at(eyes.canvas, 1.0, 1.0) and floor.b > bench.b + 10
   eyes.rinse_cell(tab, "1")
   expect tab.texts(numbers).sorted() == ["2", "3"]
-  tab.press("u")
-  wait(140ms)
+  press_key(tab, "u")
   expect tab.texts(numbers).sorted() == ["1", "2", "3"]
+}
+
+test "a cell that's rinsed before a turn comes back in view, and the bare bench can't be drawn on" {
+  set_time_limit(4m)
+  numbers = css(".numbers span")
+  tab = open_empty_dish()
+  tab.resize(780, 390)
+  wait(140ms)
+  draw_rod(tab, 130.0, 0.0)
+  wait(3s)
+  choose(tab, "Pause")
+  eyes.rinse_cell(tab, "1")
+  tab.resize(390, 780)
+  wait(140ms)
+  press_key(tab, "u")
+  dish = tab.bounding_box(eyes.canvas)
+  expect dish.width * 0.8 < eyes.pixel_of_cell(tab, "1").0 < dish.width
+
+  choose(tab, "Draw")
+  eyes.tap(tab, dish.width / 2.0, 20.0)
+  expect tab.texts(numbers) == ["1"]
+  eyes.tap(tab, dish.width / 2.0, dish.height / 2.0)
+  expect tab.texts(numbers) == ["1", "2"]
+  expect tab.texts(css(".lineage")) == ["145 patches, generation 1, with no mother"]
 }
 
 test "a browser with no GPU is told so" {

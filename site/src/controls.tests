@@ -1,7 +1,7 @@
-import test_tabs { BrowserTab, css, wait }
+import test_tabs { BrowserTab, css, role, wait }
 import ./eyes {
   brightness, choose, color_at, draw_rod, hold, is_dark, look, open_dish, open_empty_dish, point_at,
-  rinse_cell,
+  press_key, rinse_cell,
 }
 import ./hand { Tool }
 
@@ -9,6 +9,14 @@ with test_tabs
 
 const back = "Back to my dish"
 const undo = "Undo rinse"
+
+fn lit(tab: BrowserTab) -> List<Text> {
+  labels = tab.texts(css(".slides .primary"))
+  expect tab.texts(css(`.slides [aria-pressed="true"]`)) == labels
+  labels
+}
+
+type Holder = mouse | finger | space
 
 test "a dish comes back with its notebook, and the controls stay as they're set" {
   set_time_limit(2m)
@@ -47,12 +55,6 @@ test "the button swaps two dishes of the student's, and a reload forgets them" {
   tab.reload()
   wait(140ms)
   expect not tab.is_visible(back)
-}
-
-fn lit(tab: BrowserTab) -> List<Text> {
-  labels = tab.texts(css(".slides .primary"))
-  expect tab.texts(css(`.slides [aria-pressed="true"]`)) == labels
-  labels
 }
 
 test "only the slide that's showing is lit, until it's pressed on" {
@@ -110,6 +112,41 @@ test "the growth switch shows the dish's own setting, and flipping it puts out t
   expect tab.is_checked("Cells grow")
 }
 
+test "a slide whose switch is flipped and flipped back is the student's" {
+  set_time_limit(4m)
+  tab = open_empty_dish()
+  draw_rod(tab, 0.0, 0.0)
+  for label in ["Rods", "Cells grow", "Cells grow", "Spiral", back] { choose(tab, label) }
+  expect tab.is_visible("6 cells in the dish")
+  expect not tab.is_checked("Cells grow") and not tab.is_visible(back)
+}
+
+test "an empty dish isn't kept for having its switch flipped" {
+  set_time_limit(4m)
+  tab = open_empty_dish()
+  draw_rod(tab, 0.0, 0.0)
+  for label in ["An empty dish", "Cells grow", back] { choose(tab, label) }
+  expect tab.texts(css(".lineage")) == ["457 patches, generation 1, with no mother"]
+  expect not tab.is_checked("Cells grow") and not tab.is_visible(back)
+}
+
+test "P pauses and then plays at normal speed, A switches the view, and a digit picks a tool" {
+  set_time_limit(4m)
+  tab = open_empty_dish()
+  choose(tab, "Fast")
+  for (key, pressed, other) in [
+    ("p", "Pause", "Fast"),
+    ("p", "Play", "Fast"),
+    ("a", "Averages", "Waves"),
+    ("a", "Waves", "Averages"),
+    ("3", "Pour MinE", "Draw"),
+  ] {
+    press_key(tab, key)
+    expect tab.attribute(role(:button, pressed), "aria-pressed") == "true"
+    expect tab.attribute(role(:button, other), "aria-pressed") == "false"
+  }
+}
+
 test "the button comes with a rinse, brings the cell back while it's paused, and goes" {
   set_time_limit(4m)
   tab = open_empty_dish()
@@ -133,17 +170,12 @@ test "the button comes with a rinse, brings the cell back while it's paused, and
 
   // The keys still work, though the button had the focus when it went.
   rinse_cell(tab, "1")
-  press_u(tab)
+  press_key(tab, "u")
   expect tab.texts(css("aside section")) == notebook
   rinse_cell(tab, "1")
   tab.reload()
   wait(140ms)
   expect not tab.is_visible(undo)
-}
-
-fn press_u(tab: BrowserTab) {
-  tab.press("u")
-  wait(140ms)
 }
 
 test "the offer goes with its dish, and U brings back only the last cell to be rinsed" {
@@ -155,7 +187,7 @@ test "the offer goes with its dish, and U brings back only the last cell to be r
   wait(25s / 3)
   rinse_cell(tab, "2")
   choose(tab, "Rods")
-  press_u(tab)
+  press_key(tab, "u")
   expect not tab.is_visible(undo) and tab.count(numbers) == 6
   for label in [back, undo] { choose(tab, label) }
   expect tab.texts(css(".lineage")) == ["222 patches, generation 2, from cell 1"]
@@ -163,7 +195,7 @@ test "the offer goes with its dish, and U brings back only the last cell to be r
   for number in ["2", "3"] { rinse_cell(tab, number) }
   hold(tab, 0.0, 40.0, 70ms)
   for _ in 0..2 {
-    press_u(tab)
+    press_key(tab, "u")
     expect tab.texts(numbers) == ["3"] and not tab.is_visible(undo)
     expect tab.texts(css(".lineage")) == ["235 patches, generation 2, from cell 1"]
   }
@@ -172,8 +204,6 @@ test "the offer goes with its dish, and U brings back only the last cell to be r
   choose(tab, "Divisions")
   expect tab.texts(css(".record td:nth-child(2)")) == ["1"]
 }
-
-type Holder = mouse | finger | space
 
 test "a drag of Rinse over three cells takes the first, by the mouse, a finger or Space" {
   set_time_limit(8m)
@@ -209,7 +239,7 @@ test "a drag of Rinse over three cells takes the first, by the mouse, a finger o
 
     wait(140ms)
     expect tab.texts(numbers).sorted() == ["2", "3", "4", "5", "6"]
-    press_u(tab)
+    press_key(tab, "u")
     expect tab.count(numbers) == 6
   }
 }

@@ -59,6 +59,11 @@ pub fn choose(tab: BrowserTab, label: Str) {
   wait(140ms)
 }
 
+pub fn press_key(tab: BrowserTab, key: Str) {
+  tab.press(key)
+  wait(140ms)
+}
+
 pub fn open_empty_dish() -> BrowserTab {
   tab = open_dish()
   choose(tab, "An empty dish")
@@ -106,12 +111,17 @@ pub fn pixel_of_cell(tab: BrowserTab, number: Str) -> (F64, F64) {
   (box.x + box.width / 2.0 - dish.x, box.y + box.height / 2.0 - dish.y)
 }
 
-// Picks Rinse, and touches the cell that shows this number.
-pub fn rinse_cell(tab: BrowserTab, number: Str) {
-  tab.press("4")
-  (across, down) = pixel_of_cell(tab, number)
+// A click at a pixel of the picture.
+pub fn tap(tab: BrowserTab, across: F64, down: F64) {
   tab.point_at(canvas, across, down)
   tab.pointer_down()
   tab.pointer_up()
   wait(140ms)
+}
+
+// Picks Rinse, and touches the cell that shows this number.
+pub fn rinse_cell(tab: BrowserTab, number: Str) {
+  tab.press("4")
+  (across, down) = pixel_of_cell(tab, number)
+  tap(tab, across, down)
 }

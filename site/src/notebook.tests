@@ -1,15 +1,28 @@
 import test_tabs { BrowserTab, css, role, wait }
-import ./eyes { draw_rod, hold, open_dish, open_empty_dish, point_at }
+import ./eyes {
+  choose, draw_line, draw_rod, hold, open_dish, open_empty_dish, point_at, press_key, rinse_cell,
+}
 
 with test_tabs
 
 const cell_tallies = css(`[aria-label="The chosen cell"] .tally`)
 
-fn numbers_in(text: Str) -> List<Int> {
+fn figures_in(text: Str) -> List<Int> {
   text.replace(",", "").split(' ').list().filter_map(word => word.to_int())
 }
 
-fn flasks(tab: BrowserTab) -> List<Int> { tab.texts(css(".flasks .tally")).flat_map(numbers_in) }
+fn flasks(tab: BrowserTab) -> List<Int> { tab.texts(css(".flasks .tally")).flat_map(figures_in) }
+
+// Draws a long cell along the top of the dish, and pours into it until that flask reads 0.
+fn empty_flask(tab: BrowserTab, protein: Protein) {
+  point_at(tab, -55.0, -35.0)
+  tab.pointer_down()
+  point_at(tab, 55.0, -35.0)
+  tab.pointer_up()
+  for label in ["Pause", "Pour {protein.label}"] { tab.click(label) }
+  while flasks(tab)[Int(protein)] > 0 { hold(tab, 0.0, -35.0, 5s) }
+  tab.click("Play")
+}
 
 test "an empty dish has full flasks, and a new cell asks for what it lacks" {
   set_time_limit(2m)
@@ -21,7 +34,7 @@ test "an empty dish has full flasks, and a new cell asks for what it lacks" {
   tab.click("Pour MinE")
   hold(tab, 0.0, 0.0, 300ms)
   expect tab.is_visible("It needs MinD. Pour some in.")
-  poured = numbers_in(tab.texts(cell_tallies)[1])[0]
+  poured = figures_in(tab.texts(cell_tallies)[1])[0]
   expect poured > 0 and flasks(tab) == [12_000_000, 10_000_000 - poured]
 }
 
@@ -40,7 +53,7 @@ test "the figures add up, before a division and after it" {
   supplies = [457_000, 365_600]
   expect flasks(tab) == [12_000_000 - supplies[0], 10_000_000 - supplies[1]]
   for k, tally in tab.texts(cell_tallies) {
-    [supplied, attached, free] = numbers_in(tally) else panic("a figure is missing")
+    [supplied, attached, free] = figures_in(tally) else panic("a figure is missing")
     expect supplied == supplies[k] and attached + free == supplied and attached > 0
     if k == 1 { expect free > attached }
   }
@@ -51,9 +64,9 @@ test "the figures add up, before a division and after it" {
   expect tab.texts(css(".lineage")) == ["222 patches, generation 2, from cell 1"]
   expect tab.texts(css(".shares p"))[0] == "Cell 1 was the last to divide:"
   for k, row in tab.texts(css(".shares p"))[1..] {
-    [whole, first, second] = numbers_in(row) else panic("a figure is missing")
+    [whole, first, second] = figures_in(row) else panic("a figure is missing")
     expect whole == supplies[k] and first + second == whole
-    expect numbers_in(tab.texts(cell_tallies)[k])[0] == first
+    expect figures_in(tab.texts(cell_tallies)[k])[0] == first
   }
 }
 
@@ -70,19 +83,59 @@ test "the notebook turns to the cell that's pointed at" {
   expect tab.texts(css("h2"))[1].starts_with("Cell 6 ")
 }
 
-test "the page says when the dish is full" {
-  set_time_limit(2m)
+test "when its cell is rinsed, the notebook turns to another, and still has the last division" {
+  set_time_limit(8m)
   tab = open_empty_dish()
-  point_at(tab, -60.0, -40.0)
-  tab.pointer_down()
-  for (x, y) in [(60.0, -40.0), (60.0, 40.0), (-60.0, 40.0), (-60.0, -38.0)] {
-    point_at(tab, x, y)
-    wait(70ms)
-  }
+  draw_rod(tab, 0.0, 0.0)
+  tab.click("Fast")
+  wait(25s / 3)
+  choose(tab, "Pause")
+  rinse_cell(tab, "2")
+  expect tab.texts(css("h2"))[1].starts_with("Cell 3 ")
+  expect tab.texts(css(".lineage")) == ["235 patches, generation 2, from cell 1"]
+  expect flasks(tab) == [11_761_442, 9_799_391]
+  expect tab.texts(css(".shares p")) == [
+    "Cell 1 was the last to divide:",
+    "MinD 457,000 = 218,442 + 238,558",
+    "MinE 365,600 = 164,991 + 200,609",
+  ]
+}
 
-  tab.pointer_up()
-  wait(140ms)
-  expect tab.texts(role(:status)) == ["The dish is full. Rinse a cell away to make room."]
+test "a line that's added with filling off takes nothing, and lowers both percentages" {
+  set_time_limit(4m)
+  tab = open_empty_dish()
+  draw_rod(tab, 0.0, 0.0)
+  wait(3s)
+  tab.click("Fill what I draw with both proteins")
+  draw_line(tab, [(0.0, 0.0), (0.0, 20.0)])
+  wait(3s)
+  expect tab.is_visible("1 cell in the dish") and flasks(tab) == [11_543_000, 9_634_400]
+
+  // The rod has drifted, which decides just how many patches the line adds.
+  patches = figures_in(tab.texts(css(".lineage"))[0])[0]
+  expect 713 <= patches <= 733
+  expect tab.texts(css(".dose")) == List.filled(2, "{45_700 / patches}% of usual dose")
+}
+
+test "the page says when the dish is full" {
+  set_time_limit(8m)
+  full = "The dish is full. Rinse a cell away to make room."
+  tab = open_empty_dish()
+  draw_line(tab, [(-60.0, -40.0), (60.0, -40.0), (60.0, 40.0), (-60.0, 40.0), (-60.0, -38.0)])
+  wait(70ms)
+  expect tab.texts(role(:status)) == [full]
+  wait(8s)
+  choose(tab, "Pause")
+  notebook = tab.texts(css(".lineage, .hint"))
+  expect notebook == [full, "7,500 patches, generation 1, with no mother"]
+  expect flasks(tab) == [4_500_000, 4_000_000]
+
+  // A rinse makes room, and undoing it fills the dish again.
+  rinse_cell(tab, "1")
+  choose(tab, "Draw")
+  expect flasks(tab) == [12_000_000, 10_000_000] and tab.has_text(role(:status), "Drag to draw")
+  press_key(tab, "u")
+  expect tab.texts(css(".lineage, .hint")) == notebook and flasks(tab) == [4_500_000, 4_000_000]
 }
 
 test "a rod that's drawn while paused is about to be filled, and then has the usual dose" {
@@ -120,17 +173,6 @@ test "a rod that's filled at its middle gets advice in the end, which goes when 
   expect tab.count(css(".stalemate")) == 0
 }
 
-// Draws a long cell along the top of the dish, and pours into it until that flask reads 0.
-fn empty_flask(tab: BrowserTab, protein: Protein) {
-  point_at(tab, -55.0, -35.0)
-  tab.pointer_down()
-  point_at(tab, 55.0, -35.0)
-  tab.pointer_up()
-  for label in ["Pause", "Pour {protein.label}"] { tab.click(label) }
-  while flasks(tab)[Int(protein)] > 0 { hold(tab, 0.0, -35.0, 5s) }
-  tab.click("Play")
-}
-
 test "the hint says when a pipette's own flask is empty, until a rinse refills it" {
   set_time_limit(4m)
   (empty, other) = each((Protein.min_d, Protein.min_e), (Protein.min_e, Protein.min_d))
@@ -166,10 +208,10 @@ test "the notebook says why a short cell doesn't grow, and then that it does" {
     "It can't grow, because the MinE flask is short. Rinsing a cell refills it.",
   ]
 
-  expect numbers_in(tab.texts(cell_tallies)[0])[0] == 353_000
+  expect figures_in(tab.texts(cell_tallies)[0])[0] == 353_000
   tab.click("Rinse")
   hold(tab, 0.0, -35.0, 140ms)
   wait(1s)
   expect tab.texts(css(".status-line")) == ["Growing. It's measured once it stops."]
-  expect 370 <= numbers_in(tab.texts(css(".lineage"))[0])[0] <= 380
+  expect 370 <= figures_in(tab.texts(css(".lineage"))[0])[0] <= 380
 }

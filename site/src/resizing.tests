@@ -60,6 +60,17 @@ test "turning a phone leaves long rods apart, even in a kept dish, and a rinse c
   expect numbers_in(lab.world) == [1, 2, 3]
 }
 
+test "the sides stop short of a rinsed cell's place, so all of it comes back inside them" {
+  var lab = phone_on_its_side()
+  draw_line(edit lab, vec2(118, 0), vec2(142, 0))
+  play(edit lab, 3s)
+  rinse_cell(edit lab, 1)
+  lab.resize(upright)
+  order(edit lab, [:undo_rinse])
+  expect lab.world.cell_at(vec2(142, 0)) == 1
+  expect_apart(lab.world)
+}
+
 test "a dish is only drawn smaller while its cells need that" {
   var lab = three_rods()
   before = copy lab.world
