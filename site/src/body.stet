@@ -79,7 +79,7 @@ fn Body.of(spots: [Spot], pose: Pose, take rhythm: Rhythm, take courses: List<Li
 
 // Takes in the last of the spots, which the cell has just grown. Its trace and its drifting go on,
 // and its number glides after its tip.
-pub fn Body.lengthen(edit self, spots: [Spot]) {
+pub fn Body.grow(edit self, spots: [Spot]) {
   @rhythm.follow_tip(spots)
   for edit ahead in @courses { ahead.retain(spot => spot != spots.last()) }
 

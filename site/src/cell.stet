@@ -22,14 +22,14 @@ pub data Wall { cut: Cut, sides: List<Bool>, age: Size = 0, is_sealed: Bool = fa
 
 // `calm_for` is the number of ticks since the cell was last poured into or reshaped, and `age` the
 // number since it was born or first drawn. If that last change was its own growing, it
-// `has_lengthened`, and needs no rest.
+// `has_grown`, and needs no rest.
 pub type Cell {
   pub readonly shape: Shape,
   pub readonly stock: Stock,
   pub readonly watch: Watch? = none,
   pub readonly wall: Wall? = none,
   pub readonly calm_for: Size = 0,
-  pub readonly has_lengthened: Bool = false,
+  pub readonly has_grown: Bool = false,
   pub readonly age: Size = 0,
   pub readonly generation: Size = 1,
 }
@@ -71,12 +71,12 @@ pub fn Cell.new(take spots: List<Spot>) -> Cell {
 pub spec fn Cell.is_unmeasured(self) -> Bool { @watch is none and @wall is none and @calm_for == 0 }
 
 // Its rest has just begun too.
-pub spec fn Cell.is_fresh(self) -> Bool { @is_unmeasured() and not @has_lengthened }
+pub spec fn Cell.is_fresh(self) -> Bool { @is_unmeasured() and not @has_grown }
 
 // What was measured says nothing about the changed cell, so the watch starts over, and any wall is
 // given up.
 fn Cell.disturb(edit self) {
-  (@watch, @wall, @calm_for, @has_lengthened) = (none, none, 0, false)
+  (@watch, @wall, @calm_for, @has_grown) = (none, none, 0, false)
 }
 
 pub fn Cell.pour(edit self, at: Size, amounts: Amounts) {
@@ -90,7 +90,7 @@ pub fn Cell.pour(edit self, at: Size, amounts: Amounts) {
 }
 
 // Adds those of the spots that join on. They bring no protein with them.
-pub fn Cell.grow(edit self, offered: [Spot]) {
+pub fn Cell.draw_on(edit self, offered: [Spot]) {
   claim @stock.supplied == old @stock.supplied
   claim @shape.spots == old (@shape.spots + @shape.adjoining(offered))
   claim @stock.patches[..old @stock.patches.size] == old @stock.patches
@@ -115,19 +115,19 @@ pub fn Cell.is_young(self) -> Bool {
 }
 
 pub fn Cell.is_resting(self) -> Bool {
-  claim result == (not @has_lengthened and @calm_for < 1080)
+  claim result == (not @has_grown and @calm_for < 1080)
 
-  not @has_lengthened and @calm_for < resting_time
+  not @has_grown and @calm_for < resting_time
 }
 
 // Grows one patch by itself, which comes with a dose.
-pub fn Cell.lengthen(edit self, spot: Spot, dose: Amounts) {
+pub fn Cell.grow(edit self, spot: Spot, dose: Amounts) {
   proved require @is_young() and not @is_resting()
   require @shape.is_beside(spot)
   claim @has_grown_from(old self, dose) and @shape.spots == old @shape.spots + [spot]
 
   @disturb()
-  @has_lengthened = true
+  @has_grown = true
   @shape = Shape(@shape.spots + [spot])
   @stock.add_empty_patches(1)
   @stock.pour(@shape.spots.size - 1, dose)
@@ -141,13 +141,13 @@ pub spec fn Cell.has_grown_from(self, before: Cell, dose: Amounts) -> Bool {
     and @stock.supplied.min_d == before.stock.supplied.min_d + dose.min_d
     and @stock.supplied.min_e == before.stock.supplied.min_e + dose.min_e
     and @is_unmeasured()
-    and @has_lengthened
+    and @has_grown
 }
 
 pub fn Cell.tick(edit self) {
   claim @stock.supplied == old @stock.supplied and identical(@shape, old @shape)
   claim @calm_for == old @calm_for + 1 and @age == old @age + 1
-  claim @has_lengthened == old @has_lengthened
+  claim @has_grown == old @has_grown
 
   // The watch only changes by a reading of this cell's patches, as they are now.
   claim if @watch is some(watch) {
@@ -193,7 +193,7 @@ pub spec fn Cell.has_run_from(self, before: Cell, ticks: Int) -> Bool {
   identical(@shape, before.shape)
     and @stock.supplied == before.stock.supplied
     and @calm_for == before.calm_for + ticks
-    and @has_lengthened == before.has_lengthened
+    and @has_grown == before.has_grown
     and @age == before.age + ticks
     and @generation == before.generation
     and if before.wall is some(started) {

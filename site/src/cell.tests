@@ -49,15 +49,17 @@ test "a cell that's flooded with MinE has no clear low, and waits" {
   expect rod.wall is none and (rod.watch?.readings else 0) > 400
 }
 
-test "pouring or growing calls off a wall, and starts the watch over" {
+test "pouring or drawing calls off a wall, and starts the watch over" {
   var poured = filled_rod(36, 11)
   while poured.wall is none { poured.tick() }
-  var grown = copy poured, untouched = copy poured
+  var drawn_on = copy poured, untouched = copy poured
   poured.pour(0, Amounts { min_e: 1 })
-  grown.grow([Spot { x: 36, y: 0 }])
-  untouched.grow([Spot { x: 50, y: 50 }])
+  drawn_on.draw_on([Spot { x: 36, y: 0 }])
+  untouched.draw_on([Spot { x: 50, y: 50 }])
   expect poured.wall is none and poured.watch is none
-  expect grown.wall is none and grown.watch is none and grown.stock.patches.size == 36 * 11 + 1
+  expect drawn_on.wall is none
+    and drawn_on.watch is none
+    and drawn_on.stock.patches.size == 36 * 11 + 1
   expect untouched.wall is not none
 }
 

@@ -69,7 +69,7 @@ pub fn Dish.add(edit self, take spots: List<Spot>) -> Int {
   @next_id - 1
 }
 
-pub fn Dish.grow(edit self, id: Int, spots: [Spot]) {
+pub fn Dish.draw_on(edit self, id: Int, spots: [Spot]) {
   claim @flasks == old @flasks and @differs_only_in(old self, [id])
   claim @cells.get(id)?.stock.supplied == (old @cells).get(id)?.stock.supplied
 
@@ -84,7 +84,7 @@ pub fn Dish.grow(edit self, id: Int, spots: [Spot]) {
       }
   }
 
-  if edit @cells.get(id) is some(cell) { cell.grow(spots) }
+  if edit @cells.get(id) is some(cell) { cell.draw_on(spots) }
 }
 
 // The flasks that have less left than is wanted.
@@ -96,7 +96,7 @@ pub fn Dish.short_flasks(self, wanted: Amounts) -> List<Protein> {
 }
 
 // A cell grows one patch, which brings exactly the usual dose out of the flasks.
-pub fn Dish.lengthen(edit self, id: Int, spot: Spot) {
+pub fn Dish.grow(edit self, id: Int, spot: Spot) {
   proved require @cells.get(id) is some(cell) and cell.is_young() and not cell.is_resting()
   proved require @flasks.min_d >= 1000 and @flasks.min_e >= 800
   claim @flasks.min_d == old @flasks.min_d - 1000 and @flasks.min_e == old @flasks.min_e - 800
@@ -107,7 +107,7 @@ pub fn Dish.lengthen(edit self, id: Int, spot: Spot) {
     and cell.shape.spots == before.shape.spots + [spot]
 
   if edit @cells.get(id) is some(cell) {
-    cell.lengthen(spot, usual_dose)
+    cell.grow(spot, usual_dose)
     @flasks.min_d -= usual_dose.min_d
     @flasks.min_e -= usual_dose.min_e
   }

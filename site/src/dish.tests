@@ -32,14 +32,14 @@ test "a mother is replaced by two daughters with new numbers" {
   expect count_all(dish, :min_d) == 12_000_000 and count_all(dish, :min_e) == 10_000_000
 }
 
-type Deed = add | grow(u8) | pour(id: u8, min_d: u32, min_e: u32) | rinse(u8) | run
+type Deed = add | draw_on(u8) | pour(id: u8, min_d: u32, min_e: u32) | rinse(u8) | run
 
 test "nothing that a student does makes or loses a molecule" (deeds: List<Deed>) {
   var dish = Dish()
   for deed in deeds {
     match deed {
       :add => _ = dish.add(box(2, 2))
-      :grow(id) => dish.grow(id % 4, box(3, 2))
+      :draw_on(id) => dish.draw_on(id % 4, box(3, 2))
       :pour(id, min_d, min_e) => dish.pour(id % 4, 3, Amounts { min_d, min_e })
       :rinse(id) => dish.rinse(id % 4)
       :run => dish.run(5)
@@ -54,7 +54,7 @@ test "each cell holds just what was poured into it" (deeds: List<Deed>) {
   for deed in [Deed.add, :add] + deeds {
     match deed {
       :add => ledger[dish.add(box(2, 2))] = (0, 0)
-      :grow(id) => dish.grow(id % 4, box(3, 2))
+      :draw_on(id) => dish.draw_on(id % 4, box(3, 2))
       :pour(id, min_d, min_e) => {
         left_d = 12_000_000 - ledger.values().sum(held => held.0)
         left_e = 10_000_000 - ledger.values().sum(held => held.1)

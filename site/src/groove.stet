@@ -9,10 +9,10 @@ import ./shape { Shape }
 // At a `depth` of 1.0, each spot in the outline's bounds loses as much cover as `dents` says.
 pub data Groove { dents: List<F32> = [], depth: F32 = 0, is_closing: Bool = false }
 
-// This leaves a neck open until the daughters part.
+// This leaves the wall's last gap open until the daughters part.
 const deepest: F32 = 0.88
 
-// A cell's skin is drawn just outside its edge, so a neck still shows with this much less cover.
+// A cell's skin is drawn just outside its edge, so a part still shows with this much less cover.
 const skin: F32 = 0.03
 
 pub fn Groove.dent_at(self, number: Int) -> F32 { (@dents.get(number) else 0) * @depth }

@@ -181,19 +181,19 @@ fn Line.extend(edit self, edit world: World, place: Vec2) {
   swept = figure.stroke([@tip, to], brush_radius)
   @tip = to
   @trail.extend(swept)
-  world.grow(@id, swept)
+  world.draw_on(@id, swept)
 }
 
 fn Line.finish(self, edit world: World) {
   if @trail.is_empty() { return }
 
   // A crack that's too narrow to see is closed, so that what looks joined is joined.
-  world.grow(@id, world.bodies.get(@id)?.outline.spots() else return)
+  world.draw_on(@id, world.bodies.get(@id)?.outline.spots() else return)
 
   // Likewise, a loop is closed if it looks closed.
   swept = @trail.keys()
   looks = Outline.of(swept, Bounds.around(swept)).spots()
-  world.grow(@id, figure.enclosed_by(swept + looks))
+  world.draw_on(@id, figure.enclosed_by(swept + looks))
 }
 
 // Gives the usual dose to the patches that this line added to a cell, which come after the rest.

@@ -7,7 +7,7 @@ import ./outline
 // A feeler is pushed away once it finds this much cover, which leaves a gap between cells.
 pub const touching: F32 = 0.06
 
-// Feelers are kept this far from the picture's edge, and the dish's corners have this radius.
+// Feelers are kept this far from the dish's sides, and its corners have this radius.
 const margin: F32 = 4
 const corner_radius: F32 = 6
 

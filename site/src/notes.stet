@@ -154,7 +154,7 @@ fn progress_of(cell: Cell, status: Status, growth: Growth?) -> Progress? {
 
     // A cell that's pushing for room is blocked between one patch and the next. It has only stopped
     // once it has settled, or the words would flicker.
-    some(:no_room) => if cell.has_lengthened and status == :settling { :growing } else { :no_room }
+    some(:no_room) => if cell.has_grown and status == :settling { :growing } else { :no_room }
   }
 }
 

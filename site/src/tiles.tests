@@ -1,6 +1,6 @@
 import ./world_helpers { wall_age, with_placed_rod }
 
-test "the shaders see a neck where a wall is closing, and a whole cell elsewhere" {
+test "the shaders see a groove where a wall is closing, and a whole cell elsewhere" {
   var world = with_placed_rod()
   while wall_age(world, 1) < 1000 { world.step() }
 

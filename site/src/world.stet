@@ -72,7 +72,7 @@ pub type World {
     @is_students
       == (old @is_students or not identical(@dish, old @dish) or @cells_grow != old @cells_grow)
   }
-  claim every method except [mark_as_slide, set_growth, add, grow, pour, rinse] {
+  claim every method except [mark_as_slide, set_growth, add, draw_on, pour, rinse] {
     @is_students == old @is_students
   }
   // A rinsed cell has its belongings, and no time passes for either.
@@ -193,13 +193,13 @@ pub fn World.add(edit self, spots: [Spot], pose: Pose) -> Int {
   id
 }
 
-pub fn World.grow(edit self, id: Int, spots: [Spot]) {
+pub fn World.draw_on(edit self, id: Int, spots: [Spot]) {
   pose = @bodies.get(id)?.pose else return
   shape = @dish.cells.get(id)?.shape else return
   added = thickness.reachable(@free_among(shape.adjoining(spots), pose, id), shape.spots)
   if added.is_empty() { return }
   had = shape.spots.size
-  @dish.grow(id, added)
+  @dish.draw_on(id, added)
   if @dish.cells.get(id) is some(cell) {
     @bodies[id] = Body(cell.shape.spots, pose)
     if cell.shape.spots.size > had { @is_students = true }
@@ -312,7 +312,8 @@ pub fn World.step(edit self, drawn_on: Int? = none) {
   claim every id, before in old @dish.cells {
     if not (old @fillings.map(filling => filling.id)).has(id) {
       if @dish.cells.get(id) is some(cell) {
-        cell.has_run_from(before, 6) or (@cells_grow and id != drawn_on and has_grown(cell, before))
+        cell.has_run_from(before, 6)
+          or (@cells_grow and id != drawn_on and has_grown_in_a_step(cell, before))
       } else {
         before.wall is not none
       }
@@ -324,7 +325,7 @@ pub fn World.step(edit self, drawn_on: Int? = none) {
 
   @dish.run(ticks_a_step)
   @divide_all_ready()
-  @lengthen_all(drawn_on)
+  @grow_all(drawn_on)
 
   for id, edit body in @bodies {
     cell = @dish.cells.get(id) else continue
@@ -339,9 +340,9 @@ pub fn World.step(edit self, drawn_on: Int? = none) {
 }
 
 // It was young and had rested, and now has one more patch and exactly the usual dose more.
-spec fn has_grown(cell: Cell, before: Cell) -> Bool {
+spec fn has_grown_in_a_step(cell: Cell, before: Cell) -> Bool {
   before.is_young()
-    and (before.has_lengthened or before.calm_for + 6 >= 1080)
+    and (before.has_grown or before.calm_for + 6 >= 1080)
     and cell.shape.spots.size == before.shape.spots.size + 1
     and cell.stock.supplied.min_d == before.stock.supplied.min_d + 1000
     and cell.stock.supplied.min_e == before.stock.supplied.min_e + 800
@@ -393,7 +394,7 @@ fn World.divide_if_ready(edit self, id: Int) {
     }
   }
 
-  (neck, supplied) = (@neck_of(id), @supplied_to(id))
+  (parting, supplied) = (@middle_of_wall(id), @supplied_to(id))
   (first, second) = @dish.divide(id) else return
   mother = @bodies.swap_remove(id) else panic("every cell has a body")
   for daughter in [first, second] {
@@ -404,11 +405,11 @@ fn World.divide_if_ready(edit self, id: Int) {
   shares = (@supplied_to(first), @supplied_to(second))
   @last_division = Division { mother: id, supplied, shares, step: @steps }
 
-  if neck is some(place) { @ripple(place, 22, palette.gold) }
+  if parting is some(place) { @ripple(place, 22, palette.gold) }
 }
 
 // The cells take turns, which spreads the work over the steps.
-fn World.lengthen_all(edit self, drawn_on: Int?) {
+fn World.grow_all(edit self, drawn_on: Int?) {
   claim @has_only_grown_since(old self, drawn_on)
 
   // Growing never takes the dish beyond its 7,500 patches.
@@ -421,7 +422,7 @@ fn World.lengthen_all(edit self, drawn_on: Int?) {
       identical(@dish.cells.get(other), (old @dish).cells.get(other))
     }
 
-    if (@steps + id) % steps_a_patch == 0 { @lengthen(id, drawn_on) }
+    if (@steps + id) % steps_a_patch == 0 { @grow(id, drawn_on) }
   }
 }
 
@@ -438,14 +439,14 @@ spec fn World.has_only_grown_since(self, before: World, drawn_on: Int?) -> Bool 
   }
 }
 
-fn World.lengthen(edit self, id: Int, drawn_on: Int?) {
+fn World.grow(edit self, id: Int, drawn_on: Int?) {
   claim @has_only_grown_since(old self, drawn_on) and @dish.differs_only_in(old @dish, [id])
   claim @patches() <= max(old @patches(), 7500)
 
   some(:growing(spot)) = @growth_of(id, drawn_on) else return
-  @dish.lengthen(id, spot)
+  @dish.grow(id, spot)
   cell = @dish.cells.get(id) else panic("it has just grown")
-  if edit @bodies.get(id) is some(body) { body.lengthen(cell.shape.spots) }
+  if edit @bodies.get(id) is some(body) { body.grow(cell.shape.spots) }
 }
 
 fn World.supplied_to(self, id: Int) -> Amounts {
@@ -458,7 +459,7 @@ fn World.place_of(self, id: Int, at: Size) -> Vec2? {
   @bodies.get(id)?.pose.to_dish(figure.point_of(spot))
 }
 
-fn World.neck_of(self, id: Int) -> Vec2? {
+fn World.middle_of_wall(self, id: Int) -> Vec2? {
   cell = try @dish.cells.get(id)
   wall = try cell.wall
   @bodies.get(id)?.pose
