@@ -34,7 +34,6 @@ pub data Body {
   rhythm: Rhythm,
   courses: List<List<Spot>>,  // The spots that each end has yet to grow into.
   label: Vec2 = Vec2.zero(),  // Where its number is shown, in its own lattice.
-  mother: Int? = none,        // The cell that it parted from, until it's drawn on.
   groove: Groove = Groove {},
   velocity: Vec2 = Vec2.zero(),  // In patches for each step.
   spin: F32 = 0,                 // In radians for each step.
@@ -85,13 +84,12 @@ pub fn Body.grow(edit self, spots: [Spot]) {
 
   grown = Body.of(spots, @pose, @rhythm, @courses)
   label = @label.mix(grown.place_for_label(spots), 0.1)
-  self = Body { ..grown, label, mother: @mother, velocity: @velocity, spin: @spin }
+  self = Body { ..grown, label, velocity: @velocity, spin: @spin }
 }
 
 // The body of a daughter, who starts out just where her spots were.
-pub fn Body.daughter(self, mother: Int, spots: [Spot]) -> Body {
+pub fn Body.daughter(self, spots: [Spot]) -> Body {
   var daughter = Body(spots, @pose)
-  daughter.mother = mother
   daughter.groove = @groove.inherited(@outline, daughter.outline)
   daughter
 }

@@ -30,6 +30,6 @@ test "a cell is one body as its wall closes, and so is each daughter as she's bo
   mother.groove = Groove { dents: dents_of(wall, cell, mother.outline), depth: deepest }
   expect parts_over(mother, 0.47) == 1
   for side in [true, false] {
-    expect parts_over(mother.daughter(1, cell.spots_on(wall.sides, side)), 0.47) == 1
+    expect parts_over(mother.daughter(cell.spots_on(wall.sides, side)), 0.47) == 1
   }
 }

@@ -7,6 +7,7 @@ import ./jostle
 import ./outline { Bounds, Outline }
 import ./palette
 import ./patch { Protein }
+import ./record
 import ./ripples { Ring }
 import ./shape { Shape, Spot }
 import ./thickness
@@ -146,7 +147,9 @@ fn Hand.draw(edit self, edit world: World, place: Vec2) {
 // If the line's cell has divided, it goes on in the daughter that's nearer the brush. Daughters
 // keep their mother's lattice.
 fn Hand.follow_division(edit self, edit world: World) {
-  if edit @line is some(line) and world.daughters_of(line.id) is [first, second] {
+  if edit @line is some(line)
+      and not world.dish.cells.has(line.id)
+      and record.daughters_of(line.id, world.dish.record) is some((first, second)) {
     is_on_first = line.distance_to(world, first) <= line.distance_to(world, second)
     line.id = if is_on_first { first } else { second }
     if @fills {

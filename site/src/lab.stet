@@ -2,6 +2,7 @@
 // page.
 import shading { Vec2 }
 import ./hand { Hand, Tool }
+import ./record
 import ./specimens { Slide }
 import ./tour { Tour }
 import ./world { World }
@@ -238,7 +239,7 @@ fn Lab.choose(self) -> Int? {
 
   if @chosen is some(id) {
     if @world.dish.cells.has(id) { return id }
-    if @world.daughters_of(id) is [first, ..] { return first }
+    if record.daughters_of(id, @world.dish.record) is some((first, _)) { return first }
   }
 
   @world.dish.cells.keys().last()

@@ -1,4 +1,4 @@
-// The record of a dish's divisions.
+// The record of a dish's divisions. It's the only place that says which cell came from which.
 import csv
 import fields
 
@@ -47,4 +47,9 @@ pub fn csv_of(rows: [Row]) -> Text {
 // The cell that this one parted from, or none if it was drawn or came with a slide.
 pub fn mother_of(id: Int, rows: [Row]) -> Int? {
   rows.last_where(row => row.first == id or row.second == id)?.mother
+}
+
+// The two cells that this one became, if it has divided. They may have gone since.
+pub fn daughters_of(id: Int, rows: [Row]) -> (Int, Int)? {
+  rows.last_where(row => row.mother == id).map(row => (row.first, row.second))
 }

@@ -33,6 +33,12 @@ test "the file has the oldest row first, and plain numbers" {
     """
 }
 
+test "the rows say who a cell's mother is, and who her daughters are" {
+  rows = [row_of(1, 40), row_of(3, 50)]
+  expect [1, 2, 3, 7].map(id => mother_of(id, rows)) == [none, some(1), some(1), some(3)]
+  expect [1, 2, 3].map(id => daughters_of(id, rows)) == [some((2, 3)), none, some((6, 7))]
+}
+
 test "a division adds one row, with the dish's time and the mother's own age" {
   var lab = empty_lab()
   play(edit lab, 7s)

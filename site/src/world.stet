@@ -122,11 +122,6 @@ pub fn World.first_cell_between(self, from: Vec2, to: Vec2) -> Int? {
   none
 }
 
-// The two cells that this one has just become, if it has divided.
-pub fn World.daughters_of(self, mother: Int) -> List<Int> {
-  @bodies.keys().filter(id => @bodies.get(id)?.mother == mother).sorted()
-}
-
 spec fn World.patches(self) -> Int { @dish.cells.values().sum(cell => cell.shape.spots.size) }
 
 fn World.room_left(self) -> Int {
@@ -399,7 +394,7 @@ fn World.divide_if_ready(edit self, id: Int) {
   mother = @bodies.swap_remove(id) else panic("every cell has a body")
   for daughter in [first, second] {
     cell = @dish.cells.get(daughter) else panic("a daughter is in the dish")
-    @bodies[daughter] = mother.daughter(id, cell.shape.spots)
+    @bodies[daughter] = mother.daughter(cell.shape.spots)
   }
 
   shares = (@supplied_to(first), @supplied_to(second))
