@@ -16,12 +16,6 @@ import ./world_helpers {
   place_cell, rod_path, run, run_steps, run_until_divided,
 }
 
-fn growing_world() -> World {
-  var world = World()
-  world.set_growth(true)
-  world
-}
-
 fn words_on(world: World, id: Int) -> Text {
   notes.notes_on(world, Hand(), id).chosen?.sentence() else panic("it has no notes")
 }
@@ -79,7 +73,7 @@ test "Colony has four cells within 90 seconds, and is the student's once growth 
 // ## When a cell grows
 
 test "a cell rests for three seconds after it's born, drawn on, filled or poured into" {
-  var world = growing_world()
+  var world = World(cells_grow: true)
   drag(edit world, rod_path())
   run_until_divided(edit world, 1, 30s)
   upset = each(Upset.all)
@@ -235,7 +229,7 @@ test "daughters stay stubs until growth is on, and then grow into rods and find 
 
 test "a dab and a short drag each grow into a rod, and divide near the middle within a minute" {
   (length, patches) = each((F32(0), 145), (F32(16), 353))
-  var world = growing_world()
+  var world = World(cells_grow: true)
   drag(edit world, rod_path(length: length))
   run(edit world, 3s)
   expect patches_of(world, 1) == patches
@@ -277,7 +271,7 @@ test "growing starts the measuring over, while the trace carries on from the cel
 }
 
 test "a growing cell's beat is heard as it is, whichever end it grows at" {
-  var world = growing_world()
+  var world = World(cells_grow: true)
   drag(edit world, rod_path())
   run_until_divided(edit world, 1, 30s)
   run(edit world, 9s)
@@ -290,7 +284,7 @@ test "a growing cell's beat is heard as it is, whichever end it grows at" {
 // ## Room to grow
 
 test "a cell whose end is against the side of the dish grows at its other end" {
-  var world = growing_world()
+  var world = World(cells_grow: true)
   side: F32 = each(-1, 1)
   place_cell(edit world, box(16, 13), pose: Pose { at: vec2(side * 64 - 7.5, 0) })
   for _ in 0..15 {
@@ -303,7 +297,7 @@ test "a cell whose end is against the side of the dish grows at its other end" {
 
 test "a colony of rods that lie on the diagonal doesn't crowd into itself" {
   set_time_limit(10m)
-  var world = growing_world()
+  var world = World(cells_grow: true)
   reach = shading.direction(0.8) * 12
   drag(edit world, [-reach, reach])
   for _ in 0..180 {
@@ -316,7 +310,7 @@ test "a colony of rods that lie on the diagonal doesn't crowd into itself" {
 
 test "one rod becomes a colony that fills the dish, and a rinse lets a cell grow again" {
   set_time_limit(10m)
-  var world = growing_world()
+  var world = World(cells_grow: true)
   drag(edit world, rod_path())
   run(edit world, 2s)
   for _ in 2..240 {

@@ -86,8 +86,8 @@ test "whatever is done to a slide, it takes the kept dish's place just if it has
     var ended = copy lab.world, hand = copy lab.hand, later = copy lab
     hand.end_line(edit ended)
     later.obey(:clear, settings)
-    is_students = (is_changed or ended.dish != slide.dish) and not ended.dish.cells.is_empty()
-    expect later.kept?.world == (if is_students { some(ended) } else { mine })
+    is_theirs = (is_changed or ended.dish != slide.dish) and not ended.dish.cells.is_empty()
+    expect later.kept?.world == (if is_theirs { some(ended) } else { mine })
   }
 }
 

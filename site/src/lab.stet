@@ -50,9 +50,9 @@ pub type Lab {
   // There's never an empty dish to go back to.
   claim if @kept is some(kept) { not kept.world.dish.cells.is_empty() }
   // Nor is there ever a slide that the student hasn't changed.
-  claim if @kept is some(kept) { kept.world.is_students }
+  claim if @kept is some(kept) { kept.world.belongs_to_student }
   // The tour only has a slide that's as it was laid out, and that no tool is at work on.
-  claim if @tour.slide is not none { not @world.is_students and @hand.is_idle() }
+  claim if @tour.slide is not none { not @world.belongs_to_student and @hand.is_idle() }
 
 // The first picture is of cells that are already filled and alive.
 const head_start = 350
@@ -77,12 +77,12 @@ pub fn Lab.resize(edit self, aspect: F32) {
 pub fn Lab.obey(edit self, order: Order, settings: Settings) {
   spec goes_back = order is :go_back and old @kept is not none
   spec replaces = goes_back or order is :show(_) | :clear
-  spec was_students = old @world.is_students and not old @world.dish.cells.is_empty()
+  spec was_theirs = old @world.belongs_to_student and not old @world.dish.cells.is_empty()
 
   // A dish of the student's is never replaced without being kept, and no other dish ever is kept.
   claim if not replaces { identical(@kept, old @kept) }
   claim if replaces and not old @hand.has_line() {
-    if was_students {
+    if was_theirs {
       @kept is some(kept) and identical(kept.world, old @world)
     } else {
       identical(@kept, if goes_back { none } else { old @kept })
@@ -90,8 +90,8 @@ pub fn Lab.obey(edit self, order: Order, settings: Settings) {
   }
 
   // A slide starts out as only watched, and a dish of the student's stays theirs.
-  claim if order is :show(_) { not @world.is_students }
-  claim if old @world.is_students and not replaces { @world.is_students }
+  claim if order is :show(_) { not @world.belongs_to_student }
+  claim if old @world.belongs_to_student and not replaces { @world.belongs_to_student }
 
   // It comes back just as it was left.
   claim if order is :go_back {
@@ -173,7 +173,7 @@ fn Lab.place_of(self, point: Vec2) -> Vec2 { (point.map(shading.saturate) - 0.5)
 // would never be filled.
 fn Lab.put_aside(edit self) {
   @hand.end_line(edit @world)
-  if @world.is_students and not @world.dish.cells.is_empty() {
+  if @world.belongs_to_student and not @world.dish.cells.is_empty() {
     @kept = Kept { world: @world, chosen: @chosen }
   }
 }
@@ -192,15 +192,17 @@ fn Lab.undo_rinse(edit self) {
 }
 
 fn Lab.start_over(edit self, slide: Slide?) {
-  var empty = World()
-  if slide is none { empty.set_growth(@world.cells_grow) }
-  @bring_out(empty, slide)
-  if slide is some(chosen) { specimens.lay_out(edit @world, chosen) }
+  fresh = match slide {
+    some(chosen) => specimens.lay_out(chosen, @world.aspect)
+    none => World(cells_grow: @world.cells_grow)
+  }
+
+  @bring_out(fresh, slide)
 }
 
 // Replaces the dish in view, and fits the new one to the window.
 fn Lab.bring_out(edit self, take world: World, slide: Slide?) {
-  proved require slide is none or not world.is_students
+  proved require slide is none or not world.belongs_to_student
 
   aspect = @world.aspect
   (@world, @hand, @chosen) = (world, Hand(), none)
@@ -213,7 +215,7 @@ pub fn Lab.step(edit self, settings: Settings) {
   // No time passes for a dish that's put aside, and the tour never replaces one of the student's.
   claim identical(@kept, old @kept)
   claim if old @tour.slide is none { @tour.slide is none and Lab.bring_out never called }
-  claim if old @world.is_students { @world.is_students }
+  claim if old @world.belongs_to_student { @world.belongs_to_student }
 
   // However long a press is held, it rinses one cell at most.
   claim World.rinse.calls.size <= (if old @hand.may_rinse() { 1 } else { 0 })

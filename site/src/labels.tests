@@ -3,9 +3,7 @@ import ./specimens { Slide }
 import ./world_helpers { place_cell }
 
 test "each cell's number is on that cell, whatever its shape, in a wide window or a tall one" {
-  var world = World()
-  world.resize(each(1.6, 0.6))
-  specimens.lay_out(edit world, each(Slide.all))
+  world = specimens.lay_out(each(Slide.all), each(1.6, 0.6))
   labels = labels_on(world)
   expect labels.map(label => label.id) == world.dish.cells.keys()
   for Label { id, at } in labels {

@@ -6,7 +6,8 @@ import ./hand { Hand }
 import ./shape
 import ./specimens
 import ./world_helpers {
-  begin_drag, drag, hold, rod_path, run, run_steps, with_drawn_rod, with_placed_rod,
+  begin_drag, drag, hold, place_cell, rod_path, run, run_steps, with_drawn_rod, with_placed_rod,
+  with_slide,
 }
 
 // A rod that's placed along a path of this length, from the dish's middle.
@@ -15,6 +16,62 @@ fn with_rod_of(length: F32) -> World { with_placed_rod(path: [vec2(0, 0), vec2(l
 fn page_of(world: World, id: Int, hand: Hand = Hand()) -> CellNotes {
   notes_on(world, hand, id).chosen else panic("it has no notes")
 }
+
+const any_proteins: List<List<Protein>> = [[], [:min_d], [:min_e], [:min_d, :min_e]]
+
+// Empties these flasks into a small cell, out of the way.
+fn use_up(edit world: World, proteins: [Protein]) {
+  id = world.add(figure.disc(vec2(0, 0), 3), Pose { at: vec2(50, 35) })
+  for protein in proteins { world.fill(id, 0, Amounts.only(protein, 99_000_000)) }
+
+  world.step()
+}
+
+// What a reader would pour: the proteins that are named with the word, or else just before it. If
+// none is named, that could be either.
+fn told_to_pour(words: Str) -> List<Protein> {
+  sentences = words.split('.').list()
+  at = sentences.find_where(sentence => sentence.lower_ascii().contains("pour")) else return []
+  for sentence in reverse sentences[max(at - 1, 0)..=at] {
+    named = Protein.all.filter(protein => sentence.contains(protein.label))
+    if not named.is_empty() { return named }
+  }
+
+  Protein.all
+}
+
+// Ways to come by a cell that has no protein yet.
+type Making = drawn | added_to | only_touched | beside_another | on_a_slide
+
+// The hand is still pressed, if it was used.
+fn make(edit world: World, making: Making, fills: Bool) -> Hand {
+  var hand = Hand()
+  hand.fills = fills
+  if making == :drawn { return begin_drag(edit world, rod_path(), fills: fills) }
+  if making == :on_a_slide {
+    // A slide is a dish of its own, so its cell is put in this one, whose flasks may be empty.
+    place_cell(edit world, specimens.specimens_on(:starfish)[0].spots)
+    return hand
+  }
+
+  drag(edit world, rod_path(), fills: false)
+  hand.press(edit world, vec2(0, if making == :beside_another { -30 } else { 0 }))
+  if making == :added_to { hand.move_to(edit world, vec2(0, 15)) }
+  hand.work(edit world)
+  hand
+}
+
+fn percents_of(page: CellNotes) -> List<Int> { page.counts.map(count => count.percent) }
+
+// It beats from the middle to both ends.
+fn with_rod_filled_at_its_middle() -> World {
+  var world = with_drawn_rod(fills: false)
+  hold(edit world, :pour_min_d, vec2(0, 0), 150)
+  hold(edit world, :pour_min_e, vec2(0, 0), 120)
+  world
+}
+
+fn readings_of(world: World) -> Int { world.dish.cells.get(1)?.watch?.readings else 0 }
 
 test "a rod goes through each stage in turn" {
   var world = with_rod_of(24), seen = List<Text>()
@@ -88,29 +145,6 @@ test "a cell that lacks MinE is told that its flask is empty, until a rinse refi
   expect page_of(world, 2).status.sentence() == "It needs MinE. Pour some in."
 }
 
-const any_proteins: List<List<Protein>> = [[], [:min_d], [:min_e], [:min_d, :min_e]]
-
-// Empties these flasks into a small cell, out of the way.
-fn use_up(edit world: World, proteins: [Protein]) {
-  id = world.add(figure.disc(vec2(0, 0), 3), Pose { at: vec2(50, 35) })
-  for protein in proteins { world.fill(id, 0, Amounts.only(protein, 99_000_000)) }
-
-  world.step()
-}
-
-// What a reader would pour: the proteins that are named with the word, or else just before it. If
-// none is named, that could be either.
-fn told_to_pour(words: Str) -> List<Protein> {
-  sentences = words.split('.').list()
-  at = sentences.find_where(sentence => sentence.lower_ascii().contains("pour")) else return []
-  for sentence in reverse sentences[max(at - 1, 0)..=at] {
-    named = Protein.all.filter(protein => sentence.contains(protein.label))
-    if not named.is_empty() { return named }
-  }
-
-  Protein.all
-}
-
 test "whatever a cell lacks and whichever flasks are empty, it's told what will work" {
   (held, empty) = (any_proteins[each(0..4)], any_proteins[each(0..4)])
   var world = with_drawn_rod(fills: false)
@@ -125,29 +159,9 @@ test "whatever a cell lacks and whichever flasks are empty, it's told what will 
   expect words.contains("Rinsing a cell refills") == lacking.any(protein => empty.has(protein))
 }
 
-test "a rod that's drawn while paused is about to be filled" {
-  var world = with_drawn_rod()
+test "a rod that's drawn while paused is about to be filled, and so is a new slide's cell" {
+  world = if each(false, true) { with_slide(:starfish) } else { with_drawn_rod() }
   expect page_of(world, 1).status.sentence() == "It's about to be filled with MinD and MinE."
-}
-
-// Ways to come by a cell that has no protein yet.
-type Making = drawn | added_to | only_touched | beside_another | on_a_slide
-
-// The hand is still pressed, if it was used.
-fn make(edit world: World, making: Making, fills: Bool) -> Hand {
-  var hand = Hand()
-  hand.fills = fills
-  if making == :drawn { return begin_drag(edit world, rod_path(), fills: fills) }
-  if making == :on_a_slide {
-    specimens.lay_out(edit world, :starfish)
-    return hand
-  }
-
-  drag(edit world, rod_path(), fills: false)
-  hand.press(edit world, vec2(0, if making == :beside_another { -30 } else { 0 }))
-  if making == :added_to { hand.move_to(edit world, vec2(0, 15)) }
-  hand.work(edit world)
-  hand
 }
 
 test "the notebook says that a cell's about to be filled just if it is, and never to pour too" {
@@ -170,8 +184,6 @@ test "the notebook says that a cell's about to be filled just if it is, and neve
     == Protein.all.filter(one => not coming.has(one) and not empty.has(one))
   expect words.contains("Rinsing a cell refills") == not empty.is_empty()
 }
-
-fn percents_of(page: CellNotes) -> List<Int> { page.counts.map(count => count.percent) }
 
 test "a percentage is of the usual dose for the cell's area, and is rounded down" {
   (dose, percents) = each(
@@ -239,16 +251,6 @@ test "only a protein that's under 60% is too scarce, and only if there's no rhyt
   pulse.samples = List.filled_by(180, at => Sample { min_d: at % 30 * 30, min_e: 0 })
   expect beat_of(pulse, counts).sentence() == "Its tip lights up every 2.5 seconds."
 }
-
-// It beats from the middle to both ends.
-fn with_rod_filled_at_its_middle() -> World {
-  var world = with_drawn_rod(fills: false)
-  hold(edit world, :pour_min_d, vec2(0, 0), 150)
-  hold(edit world, :pour_min_e, vec2(0, 0), 120)
-  world
-}
-
-fn readings_of(world: World) -> Int { world.dish.cells.get(1)?.watch?.readings else 0 }
 
 test "after 40 seconds of measuring, a pattern with no clear low gets advice, until it's poured on" {
   var world = with_rod_filled_at_its_middle(), dips = 0

@@ -1,12 +1,10 @@
 // Dishes that are ready to watch.
 import math { pi, tau }
 import shading { Vec2, direction, vec2 }
-import ./body { Pose }
-import ./dish { usual_dose }
 import ./figure { point_of, stroke }
 import ./shape { Spot }
 import ./stock { Amounts }
-import ./world { World }
+import ./world { Specimen, World }
 
 pub table Slide | label: Str {
   sampler       | "Sampler"
@@ -20,8 +18,6 @@ pub table Slide | label: Str {
 
 // A wide cell needs this much MinD to keep a spiral turning.
 const rich_dose = Amounts { min_d: 1600, min_e: 800 }
-
-pub data Specimen { spots: List<Spot>, at: Vec2, angle: F32 = 0, dose: Amounts = usual_dose }
 
 // These are laid out for a dish that's lying down.
 pub fn specimens_on(slide: Slide) -> List<Specimen> {
@@ -54,16 +50,12 @@ pub fn specimens_on(slide: Slide) -> List<Specimen> {
   }
 }
 
-pub fn lay_out(edit world: World, slide: Slide) {
-  world.set_growth(slide == :colony)
-  turn: F32 = if world.size.x >= world.size.y { 0 } else { 0.5 * F32(pi) }
-  for specimen in specimens_on(slide) {
-    pose = Pose { at: specimen.at.rotate(direction(turn)), angle: specimen.angle + turn }
-    id = world.add(specimen.spots, pose)
-    world.fill(id, 0, specimen.dose)
-  }
-
-  world.mark_as_slide()
+// A new dish with this slide, for a picture of these proportions. In a tall one, it's turned.
+pub fn lay_out(slide: Slide, aspect: F32) -> World {
+  turn: F32 = if aspect >= 1 { 0 } else { 0.5 * F32(pi) }
+  specimens = specimens_on(slide)
+    .map(one => Specimen { ..one, at: one.at.rotate(direction(turn)), angle: one.angle + turn })
+  World(aspect: aspect, cells_grow: slide == :colony, specimens: specimens)
 }
 
 const girth: F32 = 6.8

@@ -1,9 +1,9 @@
-import ./world_helpers { run, run_steps }
+import ./dish
+import ./world_helpers { run, run_steps, with_slide }
 
 test "no two specimens on a slide overlap, and the flasks can fill them all" {
   slide = each(Slide.all)
-  var world = World()
-  lay_out(edit world, slide)
+  world = with_slide(slide)
   for id, body in world.bodies {
     for feeler in body.feelers {
       place = body.pose.to_dish(feeler.point)
@@ -35,8 +35,7 @@ fn heading_of_wave(world: World) -> Vec2 {
 
 test "the spiral keeps turning one way, and so has no clear low to divide at" {
   set_time_limit(3m)
-  var world = World()
-  lay_out(edit world, :spiral)
+  var world = with_slide(:spiral)
   run(edit world, 15s)
   var turned: F32 = 0
   for _ in 0..60 {
@@ -61,8 +60,7 @@ test "each slide's cells divide when and where they always have" {
     (Slide.coil, "1290 1 2778555"),
   )
 
-  var world = World(), seen = List<Text>()
-  lay_out(edit world, slide)
+  var world = with_slide(slide), seen = List<Text>()
   for _ in 0..1800 {
     world.step()
     if world.last_division is some(division) and division.step == world.steps {

@@ -15,6 +15,7 @@ import ./stock { Amounts }
 import ./world { Refusal, World }
 import ./world_helpers {
   cell_in, drag, lies_apart, numbers_in, patches_in, run, run_steps, wall_age, with_drawn_rod,
+  with_slide,
 }
 
 fn expect_refused(edit world: World, refusal: Refusal) {
@@ -266,8 +267,7 @@ test "a cell doesn't come back across another, inside one, or round one" {
 
 test "any cell of any slide comes straight back, even a sister who has only just parted" {
   set_time_limit(4m)
-  var world = World()
-  specimens.lay_out(edit world, each(Slide.all))
+  var world = with_slide(each(Slide.all))
   while world.dish.record.is_empty() and world.steps < 1500 { world.step() }
   before = copy world
   for id in before.bodies.keys() {
@@ -280,8 +280,7 @@ test "any cell of any slide comes straight back, even a sister who has only just
 
 test "a colony makes way for a cell whose gap it has closed, until it has filled the dish" {
   set_time_limit(10m)
-  var world = World()
-  specimens.lay_out(edit world, :colony)
+  var world = with_slide(:colony)
   run(edit world, 135s)
   id = world.bodies.keys()[0]
   world.rinse(id)

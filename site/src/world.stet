@@ -23,6 +23,9 @@ pub const ticks_a_step = 6
 // The most patches that all the cells together may have. It leaves them room to move apart.
 const most_patches = 7500
 
+// A cell that a dish starts out with.
+pub data Specimen { spots: List<Spot>, at: Vec2, angle: F32 = 0, dose: Amounts = usual_dose }
+
 // `size` is the dish's, and `view` is all that the picture shows, whose width over its height is
 // `aspect`. They're the same unless the cells need a dish of another shape.
 pub type World {
@@ -35,7 +38,7 @@ pub type World {
   pub readonly last_division: Division? = none,
   pub readonly ripples: List<Ripple> = [],
   pub readonly cells_grow: Bool = false,
-  pub readonly is_students: Bool = false,
+  pub readonly belongs_to_student: Bool = false,
   fillings: List<Filling> = [],
   belongings: Belongings? = none,
 }
@@ -46,15 +49,17 @@ pub type World {
     @dish.record.size >= old @dish.record.size
       and @dish.record[..old @dish.record.size] == old @dish.record
   }
-  // Only the student, or a slide, flips the switch.
+  // Only the student flips the switch.
   claim every method except [set_growth] { @cells_grow == old @cells_grow }
   // A dish becomes the student's when they change it or flip its switch, and in no other way.
-  claim every pub method except [mark_as_slide, undo_rinse, step] {
-    @is_students
-      == (old @is_students or not identical(@dish, old @dish) or @cells_grow != old @cells_grow)
+  claim every pub method except [undo_rinse, step] {
+    @belongs_to_student
+      == (old @belongs_to_student
+        or not identical(@dish, old @dish)
+        or @cells_grow != old @cells_grow)
   }
-  claim every method except [mark_as_slide, set_growth, add, draw_on, pour, rinse] {
-    @is_students == old @is_students
+  claim every method except [set_growth, add, draw_on, pour, rinse] {
+    @belongs_to_student == old @belongs_to_student
   }
   // A rinsed cell has its belongings, and no time passes for either.
   claim (@belongings is none) == (@dish.rinsed is none)
@@ -62,7 +67,29 @@ pub type World {
     identical(@dish.rinsed, old @dish.rinsed) and identical(@belongings, old @belongings)
   }
 
-pub fn World.new() -> World { World {} }
+// The student hasn't changed it yet, whatever it starts out with.
+pub fn World.new(
+  aspect: F32 = long_side / short_side,
+  cells_grow: Bool = false,
+  specimens: [Specimen] = [],
+) -> World {
+  claim not result.belongs_to_student and result.cells_grow == cells_grow
+  claim result.dish.rinsed is none
+
+  var world = World { cells_grow }
+  world.resize(aspect)
+  for Specimen { spots, at, angle, dose } in specimens {
+    world.fill(world.put_in(spots, Pose { at, angle }), 0, dose)
+  }
+
+  world
+}
+
+fn World.put_in(edit self, spots: [Spot], pose: Pose) -> Int {
+  id = @dish.add(spots)
+  @bodies[id] = Body(spots, pose)
+  id
+}
 
 // A clock for decoration. It starts over each hour, since an F32 would get coarse.
 pub fn World.seconds(self) -> F32 { F32(@steps % (3600 * steps_a_second)) / F32(steps_a_second) }

@@ -7,6 +7,7 @@ import ./figure
 import ./hand { Hand, Tool }
 import ./samples
 import ./shape { Spot }
+import ./specimens { Slide }
 import ./stock { Amounts }
 import ./world { World }
 
@@ -95,6 +96,9 @@ pub fn with_placed_rod(path: [Vec2] = rod_path(), pose: Pose = Pose {}) -> World
   place_cell(edit world, samples.stroke_along(path), pose: pose)
   world
 }
+
+// In a dish of the same size as an empty one.
+pub fn with_slide(slide: Slide) -> World { specimens.lay_out(slide, World().aspect) }
 
 // ## Looking at the dish
 

@@ -1,19 +1,15 @@
-// The five ways in which the student changes a dish. Each of them makes it theirs.
+// The five ways in which the student changes a dish. Each makes it theirs, and nothing else sets
+// `belongs_to_student` or takes it back. A slide is laid out without them, by World.new.
 part of world
 
-// What's been done so far was the laying out of a slide, and not the student's work.
-pub fn World.mark_as_slide(edit self) { @is_students = false }
-
 pub fn World.set_growth(edit self, cells_grow: Bool) {
-  if cells_grow != @cells_grow { (@cells_grow, @is_students) = (cells_grow, true) }
+  if cells_grow != @cells_grow { (@cells_grow, @belongs_to_student) = (cells_grow, true) }
 }
 
 // Adds an empty cell, and returns its number.
 pub fn World.add(edit self, spots: [Spot], pose: Pose) -> Int {
-  id = @dish.add(spots)
-  @bodies[id] = Body(spots, pose)
-  @is_students = true
-  id
+  @belongs_to_student = true
+  @put_in(spots, pose)
 }
 
 pub fn World.draw_on(edit self, id: Int, spots: [Spot]) {
@@ -25,7 +21,7 @@ pub fn World.draw_on(edit self, id: Int, spots: [Spot]) {
   @dish.draw_on(id, added)
   if @dish.cells.get(id) is some(cell) {
     @bodies[id] = Body(cell.shape.spots, pose)
-    if cell.shape.spots.size > had { @is_students = true }
+    if cell.shape.spots.size > had { @belongs_to_student = true }
   }
 }
 
@@ -36,12 +32,12 @@ pub fn World.pour(edit self, place: Vec2, radius: F32, protein: Protein) {
   spots = copy @dish.cells.get(id)?.shape.spots else return
   if @dish.flasks.of(protein) == 0 { return }
   for at, spot in spots {
-    invariant (identical(@dish, old @dish) and @is_students == old @is_students)
-      or (@is_students and @dish.flasks.of(protein) < old @dish.flasks.of(protein))
+    invariant (identical(@dish, old @dish) and @belongs_to_student == old @belongs_to_student)
+      or (@belongs_to_student and @dish.flasks.of(protein) < old @dish.flasks.of(protein))
 
     if (figure.point_of(spot) - point).length() > radius { continue }
     @dish.pour(id, at, Amounts.only(protein, 30 + spots.size / 50))
-    @is_students = true
+    @belongs_to_student = true
   }
 
   // A pipette that's held squirts 60 times a second, which would be too many ripples.
@@ -62,7 +58,7 @@ pub fn World.rinse(edit self, id: Int) {
 
   body = @bodies.swap_remove(id) else return
   @dish.rinse(id)
-  @is_students = true
+  @belongs_to_student = true
   @belongings = Belongings { body, fillings: @fillings.filter(filling => filling.id == id) }
   @fillings.retain(filling => filling.id != id)
   @ripple(body.pose.at, body.reach + 6, palette.envelope)
