@@ -6,8 +6,8 @@ import ./lab_helpers { play }
 import ./notes
 import ./world { World }
 import ./world_helpers {
-  begin_drag, cell_in, dose_for, drag, expect_one_dose_each, keep_holding, move_on, patches_in,
-  patches_of, run, run_steps, steps_in, wall_age, with_drawn_rod, with_placed_rod,
+  begin_drag, cell_in, dose_for, drag, expect_one_dose_each, keep_holding, move_on, numbers_in,
+  patches_in, patches_of, run, run_steps, steps_in, wall_age, with_drawn_rod, with_placed_rod,
 }
 
 fn rod_whose_wall_is_closing() -> World {
@@ -15,6 +15,8 @@ fn rod_whose_wall_is_closing() -> World {
   run(edit world, 19s)
   world
 }
+
+type Ending = released | broken_off | rinsed
 
 test "filling gives every patch one dose, and then stops" {
   var world = with_placed_rod()
@@ -118,5 +120,33 @@ test "wherever a line goes as its cell divides, each patch gets just one dose" (
 
   hand.release(edit world)
   while world.bodies.any((id, _) => world.will_fill(id, :min_d)) { world.step() }
+  expect_one_dose_each(world)
+}
+
+test "however a press ends in the very step that its cell divides, each patch gets one dose" {
+  set_time_limit(2m)
+  var world = with_drawn_rod()
+  run(edit world, 2s)
+
+  // It adds a little at both ends, and rests off the picture, where it adds no more.
+  var hand = begin_drag(edit world, [vec2(0, 0), vec2(-14, 0), vec2(14, 0)])
+  hand.leave()
+  while world.dish.record.is_empty() and world.steps < 9000 {
+    keep_holding(edit world, edit hand, 1)
+  }
+
+  expect hand.drawn_on() == 1 and numbers_in(world) == [2, 3] and patches_in(world) > 457
+  match each(Ending.all) {
+    :released => hand.release(edit world)
+    :broken_off => hand.break_off(edit world)
+    :rinsed => {
+      hand.tool = :rinse
+      hand.move_to(edit world, world.bodies.get(each(2, 3))?.pose.at else panic("it's gone"))
+      hand.release(edit world)
+      expect world.undo_rinse() is not none
+    }
+  }
+
+  run(edit world, 1s)
   expect_one_dose_each(world)
 }

@@ -1,3 +1,4 @@
+import shading { vec2 }
 import ./samples { is_one_piece }
 import ./world_helpers { cell_in, drag, run_steps }
 

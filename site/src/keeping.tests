@@ -84,7 +84,7 @@ test "whatever is done to a slide, it takes the kept dish's place just if it has
 
     // Any line ends as its dish is put aside, which may add to its cell.
     var ended = copy lab.world, hand = copy lab.hand, later = copy lab
-    hand.end_line(edit ended)
+    hand.break_off(edit ended)
     later.obey(:clear, settings)
     is_theirs = (is_changed or ended.dish != slide.dish) and not ended.dish.cells.is_empty()
     expect later.kept?.world == (if is_theirs { some(ended) } else { mine })

@@ -146,7 +146,7 @@ pub fn Lab.obey(edit self, order: Order, settings: Settings) {
     }
     :move(point) => @hand.move_to(edit @world, @place_of(point))
     :release => @hand.release(edit @world)
-    :leave => @hand.place = none
+    :leave => @hand.leave()
     :show(slide) => {
       @put_aside()
       @start_over(slide)
@@ -172,7 +172,7 @@ fn Lab.place_of(self, point: Vec2) -> Vec2 { (point.map(shading.saturate) - 0.5)
 // Keeps the dish in view if it's the student's. A line that's still being drawn ends first, or it
 // would never be filled.
 fn Lab.put_aside(edit self) {
-  @hand.end_line(edit @world)
+  @hand.break_off(edit @world)
   if @world.belongs_to_student and not @world.dish.cells.is_empty() {
     @kept = Kept { world: @world, chosen: @chosen }
   }
@@ -187,7 +187,7 @@ fn Lab.go_back(edit self) {
 
 fn Lab.undo_rinse(edit self) {
   id = @world.undo_rinse() else return
-  @hand.stop_rinsing()
+  @hand.let_go_of_rinse()
   (@chosen, @follows_tool) = (id, false)
 }
 

@@ -102,14 +102,6 @@ pub fn World.cell_at(self, place: Vec2) -> Int? {
   none
 }
 
-pub fn World.first_cell_between(self, from: Vec2, to: Vec2) -> Int? {
-  for place in figure.points_between(from, to) {
-    if @cell_at(place) is some(id) { return id }
-  }
-
-  none
-}
-
 spec fn World.patches(self) -> Int { @dish.cells.values().sum(cell => cell.shape.spots.size) }
 
 fn World.room_left(self) -> Int {
