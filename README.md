@@ -1,347 +1,374 @@
 # Finding the Cell's Middle
 
-Some microbes find their middle with two proteins. **MinD** (blue-green) sticks to the cell's lining
-where its own kind has stuck, **MinE** (pink) pries it loose, and both spread through the interior.
-Their waves slosh from end to end, or spiral, and the place that they visit least becomes a golden
-wall. The cell parts there, and each daughter takes up a rhythm of her own.
+This page lets a biology student watch how some microbes find their middle before they divide.
 
-    stet run     # serves it at http://127.0.0.1:8080, for a browser that has WebGPU
-    stet test    # runs the tests, some of them in Chromium
-    stet prove   # proves the claims
+They do it with two proteins. **MinD** (blue-green) sticks to the cell's lining where its own kind
+has stuck, **MinE** (pink) pries it loose, and both spread through the interior. Their waves slosh
+from end to end, or spiral, and the place that they visit least becomes a golden wall. The cell
+parts there, and each daughter takes up a rhythm of her own. The student can draw a cell of any
+shape, change how much of each protein it has, and see where it divides.
 
-## What the owner has settled
+The chemistry follows published models of the Min system, but its rates were tuned for watching, and
+aren't measurements.
 
-**A student's dish is kept.** A dish is the student's once they have changed it, so long as it has a
-cell. When a slide's button or "An empty dish" replaces such a dish, it's put aside.
+## Run it, and watch a cell divide
 
-- They change it by drawing a patch, pouring in some protein, rinsing a cell or flipping "Cells
-  grow". Any other press still stops the tour, but the slide counts as only watched.
-- "Back to my dish" brings it back as it was left: its cells and their numbers, the counts, the
-  measuring, any closing wall or filling, and the flasks. No time passes for it meanwhile. It fits
-  the window as that now is, and the tour doesn't take it away.
-- One dish is kept. A later dish of the student's takes its place. A slide that was only watched
-  never does, nor does a dish with no cells.
-- If the dish in view is also the student's, going back swaps the two. Otherwise the button goes.
-- Going back leaves the tool, the view, the speed and the fill switch as they are set.
-- **A reload is final,** and loses the kept dish too.
-- Only the slide that's showing is lit, until the student presses on it.
+You need Stet, and a browser that has WebGPU. Run this from the project's top:
 
-**Dividing follows the brief, with no added noise and no further wait.** So a long rod may divide
-off its middle, a rod that's filled at its very middle may wait for good, and a cell with no waves
-may divide at a clear low. The page explains what's going on:
+    stet run
 
-- Beside each protein's amount is its percentage of the usual dose for that cell's area, rounded
-  down. The usual dose is 1,000 MinD and 800 MinE for each patch.
-- If a cell has both proteins, and 15 seconds of listening find no rhythm, the notebook says so. It
-  names each protein that's under 60% of the usual dose as too scarce.
-- If a cell has a rhythm, has been measured for 40 seconds and has no clear low, it adds that such a
-  pattern can last, and that pouring near one end or drawing on it may change it.
-- For a protein that a cell lacks, it says that the flask is empty and that rinsing a cell refills
-  it, or else that the cell is about to be filled, or else to pour some in. It never says to pour
-  from an empty flask.
-- The averages have a key, which says that a low near a tip may be too close to the end for a wall.
-- When a pouring tool's flask is empty, the hint under the dish says so.
+1. Open http://127.0.0.1:8080, and click **Colony**. A single rod appears, and fills with protein.
+2. Watch the waves slosh. A golden thread marks the middle, and then a wall closes there. After
+   about 20 seconds, cell 1 has become cells 2 and 3.
+3. Point at cell 2. The panel beside the picture says "generation 2, from cell 1".
+4. Click **Divisions**, and then **Save as CSV**. The file begins with these lines:
 
-**Cells grow while the switch "Cells grow" is on.** With it off, every cell divides just as it
-would if there were no such switch, and the notebook suggests it for one that's too small to divide.
+       seconds,mother,generation,age,patches,first,first_patches,second,second_patches,percent
+       20,1,1,20,457,2,222,3,235,48
 
-- A cell grows if it has both proteins, has under 420 patches and has no wall closing. It first
-  rests for three seconds after it's born, drawn on, filled or poured into.
-- It lengthens along its longest direction and keeps its width, by 20 patches a second, until it
-  has 420. It grows at one end, and at the other if that's blocked.
+To make a cell of your own, click **An empty dish**. Then drag in the picture until the cell is a
+little under three times as long as it's wide. It divides near its middle in the same way.
+
+## The rules
+
+SPEC.md is the owner's short brief, and the rules are all here.
+
+### Words
+
+- The **dish** is where the cells lie flat and drift. The picture shows it from above.
+- A **patch** is one square of a cell, with some interior and some lining. Sizes are given in
+  patches, and the brush is about 13 wide. A molecule is either free in a patch's interior or
+  attached to its lining.
+- The two **flasks** hold whatever MinD and MinE isn't in a cell.
+- The **usual dose** is 1,000 molecules of MinD and 800 of MinE for each patch. To **fill** patches
+  is to give each of them a dose from the flasks.
+- A **line** is what the Draw tool makes, from when it's pressed until it's let go.
+- A **cut** is a place where a cell might divide, and a **wall** is what closes along the chosen
+  one. The cell that divides is the **mother**, and the two that she becomes are her **daughters**.
+- A **neck** is a thin part of a cell, which joins two thicker ones.
+- The **notebook** is the panel that describes one cell and the flasks. The **hint** is the sentence
+  under the dish, and the **record** is the dish's list of its divisions.
+- A **slide** is one of seven ready-made dishes, such as Colony. The **tour** shows them in turn.
+
+### Controls and time
+
+- The keys 1 to 4 pick the tools, which are Draw, Pour MinD, Pour MinE and Rinse.
+- A tool works with the mouse, a finger or the keyboard. Tab to the dish, move the tool with the
+  arrows, and hold Space to use it.
+- The key A switches between the waves and a contour map of the averages that a cell decides by. The
+  map's key says that a low near a tip may be too close to the end for a wall.
+- The key P pauses the dish, or plays it at normal speed. Fast runs it three times as fast. All
+  times, here and on the page, are those of normal speed.
+
+### The proteins
+
+- Each dish has a fixed stock, of 12,000,000 MinD and 10,000,000 MinE. Molecules are counted in
+  whole numbers, and none is ever made or lost. The specks in a cell are drawn in proportion to
+  those counts, and aren't single molecules.
+- A pouring tool moves its protein from the flask into the cell, where it's held. When that flask is
+  empty, the hint says so.
+- More MinE quickens the waves, and a flood of it can keep a cell from dividing.
+
+### Drawing
+
+- A line that starts inside a cell adds to it, and any other begins a new cell. It stops at another
+  cell, and slides along the side of the dish.
+- Whatever one line closes off becomes part of the cell, so a ring has to be drawn as two lines.
+- A drawn cell is nowhere thinner than about 4 patches, since a thinner part wouldn't show.
+- A dish holds 7,500 patches at most. Drawing and growing stop there, so a large loop may only
+  get part of its inside.
+- While the fill switch, "Fill what I draw with both proteins", is on, each patch that a line adds
+  gets the usual dose just once, as long as the flasks last. If the cell divides under the brush,
+  that holds whichever daughter the patch ends up in.
+
+### Dividing
+
+A cell chooses among its **candidate cuts.**
+
+- A candidate is straight, and leaves exactly two daughters, each in one piece. It may cross the
+  cell any number of times, and may spare an arm that it runs through. Candidates face a multiple of
+  15 degrees, and parallel ones are a patch and a half apart.
+- Each daughter needs 140 patches and a fifth of her mother. Nor can she be a sliver, whose area is
+  under 9 times the length of her new wall in whole patches. A cell of under 380 patches has no
+  candidates.
+
+It **measures** each of them, and waits for a clear low.
+
+- A cell is measured once it has both proteins, and has been left alone for two thirds of a second.
+  There are then 15 readings a second, until it has a wall.
+- A cut's average is of attached MinD, over the patches on both sides of it. Each reading forgets a
+  200th of what came before.
+- A **clear low** is under 80% of the whole lining's average, and has been for 90 readings in a row
+  (6 seconds), after 130 to warm up. It needn't beat a second low elsewhere.
+- Pouring in any protein, drawing any patch or growing starts the measuring over. The first two also
+  call off a wall that's closing.
+
+A **wall** starts as soon as the lowest candidate is a clear low, and a tie goes to the first.
+
+- The wall takes about three seconds to close. Its last gap stays open for up to about four more,
+  until the MinD is nearly level. That's when each daughter has her share by area, to within 4% of
+  the smaller share.
+- Every patch then goes to one daughter with all that it holds, and both start measuring afresh.
+- No noise is added, and there's no further wait. So a long rod may divide off its middle, and a
+  cell with no waves may divide at a clear low. A steady spiral, or a rod that's filled at its very
+  middle, may have no clear low and wait for good.
+
+Each cell **shows as one body.**
+
+- A closing wall never pinches right through the picture.
+- A wall may leave a daughter a neck that's too thin to show. It's then drawn 5 to 7 patches wide,
+  and the tools and her neighbors meet it as it's drawn. She has no more patches for that, and it
+  doesn't affect how she divides, though a line that's drawn on her may widen the neck for real.
+
+### Growing
+
+- Cells only grow while the switch "Cells grow" is on. The switch belongs to the dish. It's on in
+  Colony and off in the other six slides, and "An empty dish" leaves it as it is.
+- A cell grows if it has both proteins, has under 420 patches and has no wall closing.
+- It first rests for three seconds after it's born, drawn on, filled or poured into. It also rests
+  while the brush is held on it, even if the line adds nothing.
+- It gains 20 patches a second along its longest direction, which is square to where it's narrowest.
+  It keeps its width, by pushing out a round cap that's as wide as the end that it comes from.
+- It starts at its blunter end, which is where a daughter was cut, and turns to the other end if
+  that's blocked.
 - Each new patch brings the usual dose out of the flasks, whatever the fill switch says. If either
   flask is short of that, the patch isn't grown.
-- It never grows over another cell, past the dish's sides, or beyond the dish's 7,500 patches. It
-  goes on when there's room or protein again.
-- Growing starts the measuring over, but the trace of its rhythm carries on. A cell that isn't
-  growing is measured, and divides or waits, as any other does.
-- The notebook says that a cell is resting or growing, that it has no room, or which flask is short.
-- The switch belongs to the dish. It's on in the slide "Colony", and off in the other six. "An empty
-  dish" leaves it as it is, and "Back to my dish" brings back that dish's own. Flipping it also
-  counts as pressing on the dish.
+- It never grows over another cell or past the dish's sides. But its end may come nearer to them
+  than cells drift, without touching, and that pushes them apart. Otherwise a cell with a sister at
+  each end would never grow.
+- A cell that has stopped for want of room or protein goes on when there's some again. One that
+  isn't growing is measured as any other is, so it may divide short of 420 patches.
 
-**Every division adds a row to the dish's record,** with growth on or off, and a row never changes.
+### Rinsing, and undoing it
 
-- The dish shows each cell's number, and the notebook gives its patches, generation and mother. A
-  drawn cell or a slide's is of generation 1, and a daughter is one later than her mother.
-- A row has the dish's time, the mother's number, generation, age and patches, each daughter's
-  number and patches, and the smaller daughter's percentage of the patches. Times are in whole
-  seconds, and everything is rounded down. A division is **near the middle** at 40% or more.
-- "Divisions" opens and closes the record, while the dish stays in view and keeps running. It has
-  the rows, newest first, how many were near the middle, and a chart of the percentage against the
-  mother's patches. "Save as CSV" saves divisions.csv, oldest row first.
-- A rinse leaves the record alone. A new dish starts an empty one, and a kept dish keeps its own.
-- The table's patches have a comma in their thousands, and the file's don't.
+Rinse takes a cell out of the dish, and returns its protein to the flasks. One press takes one cell
+at most, which is the first that it touches, however long it's held and wherever it's dragged. Where
+cells overlap, it takes just one of them.
 
-**A press of Rinse takes one cell at most,** which is the first that it touches, however long it's
-held and wherever it's dragged. Where cells overlap, it takes just one of them. That goes for the
-mouse, a finger and Space.
+"Undo rinse", or U, brings back the cell that was last rinsed from this dish.
 
-**"Undo rinse" brings back the cell that was last rinsed from this dish.** A cell that comes back is
-just as it was when it was rinsed. A rinse is undone once at most, so no cell is ever there twice.
-
-- It comes back where it lay, with its number, shape, proteins, generation, mother and age. Its
-  measuring, its growing and any closing wall go on. No time passes for it while it's away.
-- The notebook opens at it. The tool, the view and the speed stay, and it works while paused.
-- Nothing else is wound back. The dish's time, the record and the other cells carry on.
-- There's one step only. A later rinse takes the earlier one's place, but a press of Rinse that
-  touches no cell doesn't. Once the cell is back, the button goes.
-- The offer belongs to the dish. A new dish has none, and a kept dish keeps its own.
+- No time passes for the cell while it's away. It comes back where it lay, with its number, shape,
+  proteins, generation, mother and age. Its measuring, growing, filling and any closing wall go on.
+  A line that was still being drawn on it ended when it was rinsed.
+- Nothing else is wound back, so the dish's time, the record and the other cells carry on. The tool,
+  the view and the speed stay as they're set, and it works while the dish is paused.
+- There's one step only, so no cell is ever there twice. A later rinse takes the earlier one's
+  place, but a press that touches no cell doesn't. Once the cell is back, the button goes.
+- The offer belongs to the dish, so a new dish has none.
+- An undo lets go of Rinse, if that's held down.
 - The button is in view with the record open or shut, and on a phone. The dish doesn't change size
   when it comes or goes.
 
-**A rinsed cell's protein and room aren't held for it,** since a rinse is how a student frees them.
-So they may be gone by the time of the undo. In just these cases it's refused, even in a full
-colony. Nothing changes, and a notice says why:
+A rinsed cell's protein and room aren't held for it, since a rinse is how a student frees them. So
+an undo is refused in just these three cases. Nothing changes then, and a notice says why.
 
-- A flask has less than the cell held. The stock is fixed, and the cell can't come back with less.
-- The cell would take the dish beyond its 7,500 patches. In a full colony that's growing, the other
-  cells start on its room at once, so a rinse there can only be undone if the dish was paused.
-- Another cell lies across its place or inside it, or hems it in, so that five seconds of nudging
-  wouldn't part them. A cell that's merely in the way is nudged aside as the dish plays.
+1. A flask has less than the cell held, and it can't come back with less.
+2. The dish has no room for its patches. In a full colony that's growing, the other cells start on
+   that room at once, so a rinse there can only be undone if the dish was paused.
+3. Another cell lies across its place or inside it, or hems it in, so that five seconds of nudging
+   wouldn't part them. A cell that's merely in the way is nudged aside as the dish plays.
 
 The button stays after a refusal. But only a rinse frees protein or patches, and that takes the
 earlier one's place, so in the first two cases the cell is lost.
 
-**Each cell shows as one body.** A wall may leave a daughter a neck that's too thin to show. It's
-then drawn 5 to 7 patches wide, and the tools and her neighbors meet it as it's drawn. She has no
-more patches for that, and divides as she would have, though a line that's drawn on her may fill the
-neck out. A closing wall never pinches right through.
+### The notebook
 
-**A change in the window's shape leaves the cells apart,** and so does going back to a dish that was
-kept at another shape. The dish takes the new shape as far as it can, but a side stops short of any
-cell, and of the place of a rinsed one that can be brought back. The whole dish is then shown
-smaller, with bare bench beside it, until the window next changes. There's no limit to this.
+- The dish shows each cell's number, and the notebook is open at the cell that was last pointed at.
+  After an undo it opens at the cell that came back. It stays there until the tool is next moved or
+  pressed, even if that's resting on another.
+- It gives the cell's patches, generation and mother, its counts, a trace of its rhythm, and the
+  averages of the cuts that are parallel to its lowest.
+- Beside each protein's amount is its percentage of the usual dose for the cell's area, rounded
+  down.
+- For a protein that a cell lacks, it says that the flask is empty and that rinsing a cell refills
+  it, or else that the cell is about to be filled, or else to pour some in.
+- None of its advice says to pour from an empty flask.
+- It listens for a rhythm for 15 seconds from when a cell has both proteins. If it finds none, it
+  says so, and names each protein that's under 60% of the usual dose as too scarce. Drawing on the
+  cell starts the listening over, but the trace carries on through pouring and growing.
+- If a cell has a rhythm, has been measured for 40 seconds and has no clear low, it says that such a
+  pattern can last, and that pouring near one end or drawing on the cell may change it. A cut may
+  dip under 80% once in each beat, so that advice only goes when a low has held for a whole beat.
+- With growth off, it suggests the switch for a cell that's too small to divide. With growth on, it
+  says that a cell is resting or growing, or which flask is short. If neither is short, it says that
+  a cell has no room once that has been blocked for two thirds of a second.
 
-**With filling on, each patch that a line adds gets the usual dose just once,** while the flasks
-last, whichever daughter it ends up in.
+### The record
 
-**A loop fills in only as far as the dish's 7,500 patches allow.**
+- Every division adds a row to its dish's record, and a row never changes, even for a rinse. A new
+  dish starts with no rows.
+- A row has the dish's time, and the mother's number, generation, age and patches. It then has each
+  daughter's number and patches, with the lower number first, and the smaller daughter's percentage
+  of the patches. Times are in whole seconds, and everything is rounded down.
+- A drawn cell or a slide's is of generation 1, and a daughter is one later than her mother. Its age
+  counts from its birth, or from when it was first drawn. Drawing on a cell changes neither.
+- "Divisions" opens and closes the record. It takes the notebook's place, while the dish stays in
+  view and keeps running, and it stays open through an undo and from dish to dish. On a phone the
+  dish is then drawn smaller, in the same proportions.
+- It shows the rows, newest first, and a chart of the percentage against the mother's patches. It
+  also counts the divisions that were **near the middle,** which is 40% or more.
+- "Save as CSV" saves divisions.csv, with the oldest row first. The table's patches have a comma in
+  their thousands, and the file's don't.
 
-**An open record doesn't hold the tour.** Pausing or pressing on the dish does.
+### Slides and the tour
 
-## What you can do
+- The next slide comes up after 50 seconds in which nothing has divided, the tool hasn't moved and
+  the dish hasn't been paused. An open record doesn't hold it back.
+- Any press on the dish, or a flip of "Cells grow", stops the tour until a slide is next chosen. The
+  button of the slide that's showing is lit until the tour stops, and no other is.
+- "An empty dish" gives a dish that has no cells and no tour, and picks the Draw tool.
 
-- **Draw** a cell of any shape (key 1). A line that starts inside a cell adds to it. A line stops at
-  another cell, and slides along the side of the dish. Whatever one line closes off fills in, so
-  draw a ring as two lines. What you draw is filled with both proteins while the flasks last, unless
-  you switch that off.
-- **Pour** in more MinD (2) or MinE (3). More MinE quickens the waves, and a flood of it can leave
-  no clear low, so that the cell waits.
-- **Rinse** a cell away (4), which returns its protein to the flasks, and **undo** that (U).
-- **See the averages** (A) that a cell decides by, as a contour map. Pause (P), or run it three
-  times as fast. All times, here and in the notebook, are those of normal speed.
-- **Let cells grow,** with the switch or the slide "Colony", and open **Divisions** to compare them.
-- **Point at a cell** to read its counts, its rhythm, and the cuts that are parallel to its lowest.
-- **Use the keyboard.** Tab to the dish, move the tool with the arrows, and hold Space to use it.
-- **Just watch.** There are seven slides. The next one comes up after 50 seconds in which nothing has
-  divided, the tool hasn't moved and it hasn't been paused. Pressing on the dish stops that, until
-  you choose a slide.
+### The student's own dish
 
-## Its rules
+- A dish is **the student's** once they have changed it, by drawing a patch, pouring in some
+  protein, rinsing a cell or flipping "Cells grow". After any other press, a slide is still only
+  watched.
+- When a slide's button or "An empty dish" replaces a dish of the student's that has a cell, that
+  dish is **kept.** A line that's still being drawn on it ends there, and is filled as usual.
+- Only one dish is kept, so a later one takes its place. A slide that was only watched never does,
+  and nor does a dish with no cells.
+- No time passes for a kept dish. "Back to my dish" brings it back as it was left, with its cells
+  and their numbers, counts and measuring, any closing wall or filling, its flasks, its record, its
+  growth switch and its offer of an undo. The tour doesn't take it away.
+- If the dish in view would be kept too, going back swaps the two. Otherwise the button goes.
+- Going back leaves the tool, the view, the speed and the fill switch as they're set.
+- A reload is final, and loses the kept dish too.
 
-A cell lies flat, on a lattice of patches that each have some interior and some lining. Molecules
-are counted in whole numbers. The chemistry follows published models of the Min system, but its
-rates were tuned for watching, and aren't measurements.
+### The window
 
-The brief leaves these open, and they were decided as follows.
+- The dish takes the window's shape when that changes, and so does a kept dish when it comes back.
+- The cells are left apart, since a side stops short of any cell, and of the place of a rinsed one
+  that can be brought back. The whole dish is then shown smaller, with no limit, until the window
+  next changes. Beside it is bare **bench,** where nothing can be drawn.
 
-- A drawn cell is nowhere thinner than about 4 patches, since a thinner part wouldn't show.
-- A **candidate cut** is a straight wall that leaves exactly two daughters, each in one piece. It
-  may cross the cell any number of times, and may spare an arm that its line runs through. Walls
-  face a multiple of 15 degrees, and parallel ones are a patch and a half apart.
-- Each daughter needs 140 patches and a fifth of her mother. Nor can she be a **sliver**, whose area
-  is under 9 times the length of her new wall in whole patches. A cell of under 380 patches has no
-  candidates.
-- The **measured average** is of attached MinD, over the patches on both sides of the wall. Each
-  reading forgets a 200th of what came before. There are 15 readings a second, at normal speed.
-- A **clear low** is under 80% of the whole lining's average, and has been for 90 readings in a row
-  (6 seconds), after 130 to warm up. It needn't beat a second low elsewhere, and a tie goes to the
-  first candidate. A steady spiral may have no clear low, and then it waits.
-- A cell is only measured once it has both proteins, and has been left alone for two thirds of a
-  second. Pouring or drawing on it starts the measuring over, and calls off a wall that's closing.
-- A wall takes about three seconds to close. Its last gap stays open for up to about four more,
-  until the MinD is nearly level: each daughter has her share by area, to within 4% of the smaller
-  share.
-- The 15 seconds of **listening** count from when a cell has both proteins. Drawing on it starts
-  them over, and pouring doesn't.
-- A cut may dip under 80% once in each beat, as in a rod that's filled at its middle. The **advice
-  on a lasting pattern** stays through those dips, and goes when a low has held for a whole beat.
-  If a flask is empty, it only suggests pouring from the other.
-- A line that's still being drawn when its dish is **put aside** ends there, and is filled as usual.
-- "An empty dish" also picks the Draw tool.
-- A cell's **longest direction** is square to where it's narrowest. It grows a round cap, as wide as
-  the end that it comes from, and starts at its blunter end, which is where a daughter was cut.
-- A growing end may come nearer to a neighbor or a side than cells drift, though not so near as to
-  touch. That **pushes them apart,** or a cell with a sister at each end would never grow.
-- A cell **rests while the brush is held on it,** even if the line adds nothing.
-- The notebook says "no room" once a cell has been blocked for two thirds of a second. If a flask is
-  short too, it names the flask. A cell of 380 or more that has stopped short may divide as it is.
-- A cell's **age** counts from its birth, or from when it was first drawn. Drawing on it changes
-  neither that nor its generation.
-- The open **record takes the notebook's place,** and stays open from dish to dish. On a phone the
-  dish is then drawn smaller, in the same proportions, so that it keeps its shape.
-- A cell that's **rinsed as it's being filled** gets the rest when it comes back. A line that's
-  still being drawn on it ends first.
-- **Undoing a rinse lets go of Rinse,** if that's held down. The notebook then stays at the cell
-  until the tool is next moved or pressed, even if it's resting on another. An open record stays
-  open, so the notebook shows the cell once that's shut.
+### Two limits that remain
+
+- Holding P down flips Pause on each repeat of the key.
+- In a window of 667 by 331, you have to scroll to reach "Undo rinse".
+
+## What is proved, and what is only tested
+
+    stet prove   # proves the claims
+    stet test    # runs the tests, some of them in Chromium
+
+What's proved holds for any shape and any sequence of actions, for calls that return. It isn't
+proved that nothing panics or runs forever. The claims count time in ticks, of which there are 360
+in a second and six in a step of the world, and they count filling as pouring. They're about what
+happens to a cell once it's picked, and not about which cell a tool picks or what the page shows.
 
 ### Proved
 
-These hold for any shape and any sequence of actions, for calls that return. That nothing panics or
-runs forever isn't proved. They count time in ticks, of which there are 360 a second, and a step of
-the world is six ticks. Filling what's drawn counts as pouring.
-
-They're about what happens to a cell once it's picked. Which cells and patches a tool or a filling
-acts on, and what the page shows, are only tested.
-
-**The proteins** (stock.stet, cell.stet, dish.stet)
+**The proteins**
 
 - In every cell, each protein's free and attached counts sum to the amount supplied. The flasks and
-  the cells together always hold the whole stock.
-- Only pouring and growing change a cell's amount. All that a pour takes from the flasks goes into
-  the patch that it's aimed at, and rinsing returns just what the cell held.
+  the cells together always hold the whole stock, and two daughters share their mother's exactly,
+  patch by patch.
+- Only pouring and growing change a cell's amount. All that a pour takes goes into the patch that
+  it's aimed at, and rinsing returns just what the cell held.
 - Adding, drawing on, growing, pouring into, rinsing or dividing one cell leaves every other's
-  shape, proteins and measuring as they were.
-- While one cell is being filled, every other runs or grows as usual. Left alone, a cell only leaves
-  the dish once it has a wall.
-- Two daughters share each protein exactly, and every patch goes to one of them with all that it
-  holds.
+  shape, proteins and measuring as they were. While one is being filled, the others run as usual.
 
-**The candidates** (cuts.stet, shape.stet)
+**Dividing**
 
-- They're just the walls that are described above, in twelve fixed directions. Each is straight and
-  leaves two daughters that are in one piece and large enough, and no such wall is left out.
-- "In one piece" means joined through patches that are side by side. This relies on a cell never
-  having two patches at the same spot, which is only tested.
+- The candidates are just the cuts that the rules describe, in twelve fixed directions. "In one
+  piece" means joined through patches that are side by side, and relies on no two being at the same
+  spot.
+- A cell's own patches are read just when the rules say, and its measuring starts over when they
+  say.
+- A wall starts as soon as the lowest candidate is a clear low, never before, and only there. A
+  lining that's visited evenly never starts one.
+- Unless it's called off or rinsed away, a wall is sealed at the same cut within 2,616 ticks, and
+  the cell parts in that very step. Left alone, a cell only leaves the dish once it has a wall.
+- A division adds one row, whose figures are true, and nothing else touches the record. No mother is
+  there twice, and nothing changes a cell's generation.
 
-**Dividing** (watch.stet, cell.stet, world.stet)
+**Growing**
 
-- A cell with both proteins is first read once it has been left alone for 240 ticks, and then every
-  24, until it has a wall. Each reading adds the MinD that's attached to its own patches, and
-  forgets a 200th.
-- It divides only along the candidate whose measured average was the lowest when its wall started.
-  The wall starts as soon as the lowest has been a clear low for 90 readings in a row, and never
-  before. A lining that's visited evenly never starts one.
-- A wall that has started is sealed within 2,616 ticks, at the same cut, unless the cell is poured
-  into, drawn on or rinsed away. The cell parts in that very step of the world.
-- A pour that brings any protein, or a line that adds any patch, starts the measuring over and calls
-  off the wall. Daughters start afresh.
+- A cell only grows if the switch is on, and it has both proteins, under 420 patches, no wall and a
+  full rest. With growth off, one that's left alone keeps its shape and amounts until it divides.
+- Each new patch takes and holds exactly the usual dose, and the others keep what they had.
+- Neither growing nor an undo takes the dish beyond 7,500 patches.
+- Choosing a slide, choosing an empty dish and going back each set the switch as the rules say.
 
-**Growing** (cell.stet, dish.stet, world.stet, lab.stet)
-
-- Each patch that a cell grows takes exactly 1,000 MinD and 800 MinE out of the flasks, and holds
-  just that. Its other patches keep what they had, and its measuring starts over.
-- A cell only grows if the switch is on, it has both proteins, it has under 420 patches, no wall is
-  closing, and it has rested for 1,080 ticks since it was born, poured into or added to by a line.
-  That it then does grow is only tested.
-- Growing never takes the dish beyond 7,500 patches.
-- With growth off, a cell that's left alone keeps its shape and its amounts until it divides.
-- Choosing a slide turns the switch on just for Colony. An empty dish leaves it, going back brings
-  that dish's own, and flipping it ends the tour.
-
-**The record** (dish.stet, cell.stet, world.stet)
-
-- A division adds one row, and nothing else touches a dish's record. No row ever changes, and no
-  mother is there twice.
-- A row has the dish's time, the mother's number, generation, age and patches, and her daughters'
-  numbers and patches, which add up to hers. The first daughter has the lower number, and the times
-  and the percentage are rounded down. Showing and saving the rows is only tested.
-- A new cell is of generation 1, a daughter is one later than her mother, and nothing changes that.
-
-**The kept dish** (world.stet, lab.stet)
-
-- A slide starts out as only watched. It becomes the student's just when drawing, pouring, rinsing
-  or the switch changes it, and then stays theirs. Time passing never makes it so.
-- A dish of the student's that's replaced is kept just as it was. If a line was being drawn on it,
-  keeping it is only tested.
-- A slide that was only watched never takes its place, and a dish with no cells is never kept.
-- Nothing changes it while it's put aside. It comes back the same in all but the size of the dish
-  and its picture, so it and its flasks hold the whole stock. A dish of the student's that was in
-  view is kept in turn.
-- The tour never replaces a dish that has been pressed on, changed or brought back.
-
-**Rinsing, and undoing it** (dish.stet, world.stet, lab.stet)
+**Rinsing, and undoing it**
 
 - From one press to the next, one cell at most is rinsed.
-- A rinse keeps its cell just as it is, in place of any earlier one, and rinsing no cell changes
-  nothing. Nothing changes that cell while it's away, and a new dish has none.
-- It comes back the same in every part, with its number and where it lay, and takes just what it
-  held out of the flasks. The other cells, the record and the dish's time stay as they are, and the
-  notebook turns to it. That an unfinished filling then goes on is only tested.
-- A rinse is undone once at most. The cell that's on offer is never in the dish or a mother in the
-  record, and no new cell gets its number.
-- An undo never takes the dish beyond 7,500 patches, and one that's refused changes nothing.
-- It's only refused for want of protein or patches, or because its place is judged to be taken.
-  That judging is only tested, so **it isn't proved that a cell can come back,** even straight after
-  its rinse.
+- The last cell to be rinsed is kept unchanged. It comes back the same in every part, once at most,
+  and takes just what it held out of the flasks. Nothing else is wound back, and the notebook turns
+  to it. A new dish has no such cell, and no new cell gets its number.
+- An undo is only refused for want of protein or patches, or because its place is judged to be
+  taken, and then nothing changes. That judging is only tested, so **it isn't proved that a cell can
+  come back,** even straight after its rinse.
 
-**The notebook** (notes.stet)
+**The notebook**
 
-- The proteins that it lists for pouring never include one whose flask is empty. Putting that list
-  into words is only tested.
-- A percentage is of the usual dose for the cell's area, rounded down.
-- When it blames the flasks for a cell that can't grow, it lists just those that lack a dose.
+- The proteins that it lists for pouring never include one whose flask is empty. When it blames the
+  flasks for a cell that can't grow, it lists just those that lack a dose.
+- Each percentage of the usual dose is right.
+
+**The student's own dish**
+
+- A slide starts out as only watched. It becomes the student's just when they change it, and then
+  stays theirs.
+- A dish of the student's that has a cell is kept just as it was when it's replaced, and no other
+  dish is ever kept. If a line was being drawn on it, keeping it is only tested.
+- Nothing changes a kept dish, and it comes back the same in all but the size of the dish and its
+  picture.
+- The tour never replaces a dish that has been pressed on, changed or brought back.
 
 ### Checked as it runs
 
-- No count of molecules goes below zero.
-- A patch that a cell grows is a new one, and is beside one that it has.
-- A cut severs at least one link. The proof about an even lining relies on that.
+No count of molecules goes below zero. A patch that a cell grows is a new one, and is beside one
+that it has. A cut severs at least one link between patches, which the proof about an even lining
+relies on.
 
 ### Only tested
 
-- That the table's twelve directions are 15 degrees apart. The candidates are also compared with a
-  slow search that shares no code with them (plain_cuts.tests).
-- Which spots a line adds to a cell, and so that a drawn cell is in one piece, shows as one, and has
-  no spot twice. Also that drawing stops at the dish's 7,500 patches.
-- That a cell of any shape shows as one body, even as its wall closes or just after it's born.
-- Which cell and patches a tool or a filling pours into, and how much it asks for, and so that each
-  patch of a line gets one dose. Also which cell a press of Rinse takes, and that the page reports
-  each press just once.
-- That the page steps the world, and so how long anything takes in seconds.
-- That a tick runs the chemistry and that this makes waves, that a rod's daughters keep a rhythm,
-  and that the spiral keeps turning.
-- Where a drawn rod divides, with the usual dose. One that's 32 to 38 patches long does so at its
-  middle, and the smaller daughter gets at least 44% of it. **A longer rod needn't.** From 44 to 74
-  patches, its least visited cut is nearer one end, and the first division cuts off a fifth to a
-  third. How much, and at which end, turns on the pace of the drag. Other lengths aren't tested.
-- That each slide's cells first divide at the steps, and with the shares, that were recorded.
-- Where and how fast a cell grows: that it keeps its width, shows as one piece, turns to its other
-  end, stays off other cells and inside the rim, and that its trace carries on. Also that a line
-  doesn't fill what a cell grew, and that the tour sets the switch.
-- That one rod becomes a colony, in which at least nine in ten divisions are near the middle.
-- The record's table, count, chart and file, and that they fit a phone. Also the numbers on the
-  cells, a cell's mother, and the hint about an empty flask.
-- That a cell which comes back is nudged clear of any in its way, or else refused. Also the button,
-  the key and the notice, that a held Rinse lets go, and that the notebook stays at the cell.
-- That a dish fits the window, and that its sides stop short of the cells, when the window changes
-  or the dish comes back.
-- The notebook's words, and when it says that a cell is about to be filled, has no rhythm, or has a
-  pattern that can last, or is resting, growing or out of room. Also the lit slide, the button to go
-  back, and the key.
-- The tools, the keys, the tour, the drifting, the notebook's figures and the picture. Page tests
-  look at pixels for both proteins, the outline, the wall, the gap between daughters, the averages
-  and the ripples. They use a software GPU, and the page hasn't been tried on a real one.
+Every other rule is only tested, and so is everything that the page shows. These are worth naming.
 
-## The code
+- The twelve directions are 15 degrees apart, and the candidates match those of a slow, separate
+  search.
+- A drawn cell is in one piece, has no two patches at one spot, and stays within the dish's limit. A
+  cell of any shape shows as one body.
+- Each patch that's filled gets one dose, even after an undo. The page reports each press just once,
+  and steps the world at the right pace.
+- The chemistry makes waves, a rod's daughters keep a rhythm, and the spiral keeps turning. Each
+  slide's cells first divide at the steps, and with the shares, that were recorded.
+- With the usual dose, a drawn rod of 32 to 38 patches in length divides at its middle, and the
+  smaller daughter gets at least 44%. **A longer rod needn't.** From 44 to 74, the first division
+  cuts off a fifth to a third, and the pace of the drag decides how much and at which end. Other
+  lengths aren't tested.
+- A cell that may grow does so, and one rod becomes a colony in which at least nine in ten divisions
+  are near the middle.
 
-It's all in site/src. The lemmas about shapes and cuts are in site/src/proofs.
+Page tests look at the picture's pixels on a software GPU. The page hasn't been tried on a real one.
+
+## Finding your way in the code
+
+The code and its tests are in site/src. The CPU moves the molecules, so that their counts can be
+proved and outlive a lost GPU.
 
 | Part | Files |
 |-|-|
-| The rules, in whole numbers | patch, shape, stock, partings, slices, cuts, watch, cell, dish, record |
-| Where cells lie, and what's done to them | world, body, course, outline, necks, groove, jostle, rhythm, figure, thickness, hand, specimens, tour, lab |
+| The rules, in whole numbers | patch, shape, stock, partings, slices, cuts, watch, cell, dish, record, and lemmas in proofs/ |
+| The dish with its cells in place | world, and a part for each subject in world/ |
+| Where a cell lies, and how it looks | body, course, outline, necks, groove, jostle, rhythm, figure, thickness |
+| What the student does | hand, line, specimens, tour, lab |
 | The picture | picture, tiles, stain, threads, ripples, palette, labels |
 | The page | app, session, controls, notes, notebook, divisions, chart |
 
-The CPU moves the molecules, so that their counts can be proved and outlive a lost GPU. The specks
-in a cell are drawn in proportion to those counts, and aren't single molecules.
+A file's own tests are beside it. Rules that span several files are tested by subject, in drawing,
+filling, dividing, growing, rinsing, undoing, choosing (the notebook's cell), keeping (the student's
+dish) and resizing. The tests in app, controls, notebook and divisions open the page. Shared helpers
+are in world_helpers, lab_helpers, eyes and samples.
+
+Some checks repeat the code on purpose, so that one slip can't change both. They are
+plain_cuts.tests, the spec functions, the numbers that claims spell out, and the counting of bodies
+in necks.tests.
 
 The page uses Stet's look, icons, shortcuts and tooltips, extra/data_table for the record, and a
-toast for an undo that's refused. It leaves out dialog's Sheet, which would shut off the dish while
-the record is open; extra/panes, since moving a divider would reshape the dish; extra/zoomable,
-since the whole dish is always in view and a drag has to draw; other toasts, since divisions come
-too often to announce, and the way back to a dish or a cell has to stay in view; and extra/undo,
-since it winds a whole value back, and the rest of a dish has to carry on.
+toast for an undo that's refused. It has no other toasts, since divisions come too often to
+announce, and a way back has to stay in view. It leaves out dialog's Sheet, which would shut off the
+dish while the record is open, and extra/panes, whose divider would reshape the dish. It leaves out
+extra/zoomable, since the whole dish is always in view and a drag has to draw, and extra/undo, which
+winds a whole value back.

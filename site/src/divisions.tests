@@ -37,6 +37,27 @@ fn points(tab: BrowserTab) -> List<(Int, Int)> {
 
 fn middle_of(box: BoundingBox) -> (F64, F64) { (box.x + box.width / 2.0, box.y + box.height / 2.0) }
 
+fn is_within(box: BoundingBox, width: Int, height: Int) -> Bool {
+  box.x >= 0.0
+    and box.y >= 0.0
+    and box.x + box.width <= F64(width)
+    and box.y + box.height <= F64(height)
+}
+
+test "the example in README.md runs as it's shown" {
+  set_time_limit(8m)
+  tab = open_dish()
+  tab.click("Colony")
+  wait(21s)
+  expect tab.texts(css(".numbers span")) == ["2", "3"]
+  (across, down) = eyes.pixel_of_cell(tab, "2")
+  tab.point_at(eyes.canvas, across, down)
+  wait(140ms)
+  expect tab.has_text(css(".lineage"), "generation 2, from cell 1")
+  choose(tab, "Divisions")
+  expect saved(tab) == header + "20,1,1,20,457,2,222,3,235,48\n"
+}
+
 test "a rod's division comes into the open record, and goes with its dish" {
   set_time_limit(4m)
   tab = open_empty_dish()
@@ -74,13 +95,6 @@ test "the rows are newest first on the page, and oldest first in the file" {
     "20,4,1,20,457,9,222,10,235,48",
     "21,5,1,21,849,11,210,12,639,24",
   ]
-}
-
-fn is_within(box: BoundingBox, width: Int, height: Int) -> Bool {
-  box.x >= 0.0
-    and box.y >= 0.0
-    and box.x + box.width <= F64(width)
-    and box.y + box.height <= F64(height)
 }
 
 test "on a phone the dish, the chart and the rows are in view together, and nothing runs off" {
