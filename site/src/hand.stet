@@ -41,7 +41,7 @@ pub fn Hand.new() -> Hand { Hand {} }
 
 pub spec fn Hand.has_line(self) -> Bool { @line is not none }
 pub spec fn Hand.is_idle(self) -> Bool { @stage == :up and @line is none }
-pub fn Hand.may_rinse(self) -> Bool { @stage == :down }
+pub spec fn Hand.may_rinse(self) -> Bool { @stage == :down }
 
 // ## A press, from start to end
 
@@ -54,8 +54,9 @@ pub fn Hand.press(edit self, edit world: World, place: Vec2) {
 
 // Rinse doesn't wait for the next step, by when a quick drag may have passed its first cell.
 pub fn Hand.move_to(edit self, edit world: World, place: Vec2) {
-  if @tool == :rinse and @may_rinse() and first_touch(world, @place else place, place) is some(at) {
-    @place = at
+  from = @place else place
+  if @tool == :rinse and @stage == :down and first_touch(world, from, place) is some(touch) {
+    @place = touch
     @work(edit world)
   }
 
@@ -75,7 +76,7 @@ pub fn Hand.work(edit self, edit world: World) {
     :draw => @draw(edit world, place)
     :pour_min_d => world.pour(place, pipette_radius, :min_d)
     :pour_min_e => world.pour(place, pipette_radius, :min_e)
-    :rinse => if @may_rinse() { @rinse(edit world, place) }
+    :rinse => if @stage == :down { @rinse(edit world, place) }
   }
 }
 
