@@ -13,6 +13,67 @@ fn span(from: Int, to: Int, stride: Int = 1) -> List<Int> {
   List.filled_by((to - from) / stride + 1, k => from + k * stride)
 }
 
+// The rod drifts by a few patches while it's watched. Taking the darker of two rows leaves out
+// specks.
+fn across_middle(tab: BrowserTab) -> List<TestColor> {
+  List.filled_by(41, k => {
+    (upper, lower) =
+      (color_at(tab, -28.0 + F64(k) * 0.35, 10.0), color_at(tab, -28.0 + F64(k) * 0.35, 10.7))
+    if brightness(upper) < brightness(lower) { upper } else { lower }
+  })
+}
+
+// Whether there's a dark stretch with a bright edge close by on each side.
+fn has_gap(colors: [TestColor]) -> Bool {
+  List.filled_by(colors.size - 20, k => k + 10).any(k => {
+    edge = brightness(colors[k]) + 120
+    colors[k - 10..k].any(c => brightness(c) > edge)
+      and colors[k..k + 10].any(c => brightness(c) > edge)
+  })
+}
+
+fn is_peak(color: TestColor) -> Bool { color.g > color.r + 40 and color.b > color.r + 60 }
+fn is_valley(color: TestColor) -> Bool { color.r > color.b + 80 }
+
+fn fill_of(tab: BrowserTab, end: Str) -> TestColor {
+  fill = tab.attribute(css(".key rect:{end}-child"), "fill") else panic("it has no fill")
+  [r, g, b] = fill[4..fill.size - 1].split(' ').list().filter_map(word => word.to_int())
+    else panic("it isn't a color")
+  TestColor { r, g, b, a: 255 }
+}
+
+// Draws two rods, drags a tool down from the left one, and returns what the notebook then says. An
+// arrow key moves by a 60th of the picture, and 200 ms is just three frames.
+fn notebook_after(tab: BrowserTab, tool: Tool, uses_keys: Bool) -> List<Text> {
+  for label in ["Pause", "An empty dish", "Draw"] { tab.click(label) }
+  draw_rod(tab, -50.0, 0.0)
+  draw_rod(tab, 0.0, 0.0)
+  tab.click(tool.label)
+  point_at(tab, 0.0, 0.0)
+  if uses_keys {
+    tab.focus(eyes.canvas)
+    for _ in 0..20 { tab.press("left") }
+    tab.key_down("space")
+    wait(200ms)
+    for _ in 0..10 { tab.press("down") }
+    wait(200ms)
+    tab.key_up("space")
+  } else {
+    box = tab.bounding_box(eyes.canvas)
+    tab.point_at(eyes.canvas, box.width / 6.0, box.height / 2.0)
+    tab.pointer_down()
+    wait(200ms)
+    tab.point_at(eyes.canvas, box.width / 6.0, box.height * 4.0 / 6.0)
+    wait(200ms)
+    tab.pointer_up()
+  }
+
+  wait(200ms)
+  tab.click("Play")
+  wait(1400ms)
+  tab.texts(css("h2")) + tab.texts(css(".flasks .tally"))
+}
+
 test "the first screen has both proteins in the round cell, and a dark dish beside it" {
   set_time_limit(2m)
   tab = open_dish()
@@ -121,25 +182,6 @@ test "pausing holds the waves still" {
   expect colors_along(tab, span(-15, 15, 5), 0.0) != before
 }
 
-// The rod drifts by a few patches while it's watched. Taking the darker of two rows leaves out
-// specks.
-fn across_middle(tab: BrowserTab) -> List<TestColor> {
-  List.filled_by(41, k => {
-    (upper, lower) =
-      (color_at(tab, -28.0 + F64(k) * 0.35, 10.0), color_at(tab, -28.0 + F64(k) * 0.35, 10.7))
-    if brightness(upper) < brightness(lower) { upper } else { lower }
-  })
-}
-
-// Whether there's a dark stretch with a bright edge close by on each side.
-fn has_gap(colors: [TestColor]) -> Bool {
-  List.filled_by(colors.size - 20, k => k + 10).any(k => {
-    edge = brightness(colors[k]) + 120
-    colors[k - 10..k].any(c => brightness(c) > edge)
-      and colors[k..k + 10].any(c => brightness(c) > edge)
-  })
-}
-
 test "a rod gets a golden wall at its middle, and parts there" {
   set_time_limit(12m)
   tab = open_empty_dish()
@@ -198,9 +240,6 @@ test "a daughter's thin neck is in the picture, so each body has a number" {
   expect tab.texts(css(".lineage")) == ["734 patches, generation 3, from cell 3"]
 }
 
-fn is_peak(color: TestColor) -> Bool { color.g > color.r + 40 and color.b > color.r + 60 }
-fn is_valley(color: TestColor) -> Bool { color.r > color.b + 80 }
-
 test "a rod's averages are high at both ends, with an orange valley between" {
   set_time_limit(8m)
   tab = open_empty_dish()
@@ -210,13 +249,6 @@ test "a rod's averages are high at both ends, with an orange valley between" {
   look(tab)
   for end in colors_along(tab, [-14, 14], 0.0) { expect is_peak(end) }
   expect colors_along(tab, span(-6, 6), 0.0).count(is_valley) >= 3
-}
-
-fn fill_of(tab: BrowserTab, end: Str) -> TestColor {
-  fill = tab.attribute(css(".key rect:{end}-child"), "fill") else panic("it has no fill")
-  [r, g, b] = fill[4..fill.size - 1].split(' ').list().filter_map(word => word.to_int())
-    else panic("it isn't a color")
-  TestColor { r, g, b, a: 255 }
 }
 
 test "the averages have a key in their own colors, in view on a phone too, and the waves don't" {
@@ -354,38 +386,6 @@ test "a cell can be drawn with the keyboard alone" {
   expect tab.has_text(css("aside"), "1 cell in the dish")
   expect not colors_along(tab, span(10, 28, 2), 0.0).all(is_dark)
   expect is_dark(color_at(tab, -24.0, 0.0))
-}
-
-// Draws two rods, drags a tool down from the left one, and returns what the notebook then says. An
-// arrow key moves by a 60th of the picture, and 200 ms is just three frames.
-fn notebook_after(tab: BrowserTab, tool: Tool, uses_keys: Bool) -> List<Text> {
-  for label in ["Pause", "An empty dish", "Draw"] { tab.click(label) }
-  draw_rod(tab, -50.0, 0.0)
-  draw_rod(tab, 0.0, 0.0)
-  tab.click(tool.label)
-  point_at(tab, 0.0, 0.0)
-  if uses_keys {
-    tab.focus(eyes.canvas)
-    for _ in 0..20 { tab.press("left") }
-    tab.key_down("space")
-    wait(200ms)
-    for _ in 0..10 { tab.press("down") }
-    wait(200ms)
-    tab.key_up("space")
-  } else {
-    box = tab.bounding_box(eyes.canvas)
-    tab.point_at(eyes.canvas, box.width / 6.0, box.height / 2.0)
-    tab.pointer_down()
-    wait(200ms)
-    tab.point_at(eyes.canvas, box.width / 6.0, box.height * 4.0 / 6.0)
-    wait(200ms)
-    tab.pointer_up()
-  }
-
-  wait(200ms)
-  tab.click("Play")
-  wait(1400ms)
-  tab.texts(css("h2")) + tab.texts(css(".flasks .tally"))
 }
 
 test "each tool does the same from the keyboard as it does under the pointer" {

@@ -11,7 +11,7 @@ fn filled_rod(length: Int, width: Int) -> Cell {
   rod
 }
 
-fn run_until_divided(edit cell: Cell, most_ticks: Int) -> (Cell, Cell)? {
+fn tick_until_divided(edit cell: Cell, most_ticks: Int) -> (Cell, Cell)? {
   for _ in 0..most_ticks {
     cell.tick()
     if cell.daughters() is some(both) { return both }
@@ -23,7 +23,7 @@ fn run_until_divided(edit cell: Cell, most_ticks: Int) -> (Cell, Cell)? {
 test "a rod divides at its middle, and its daughters share its protein exactly" {
   var rod = filled_rod(36, 11)
   supplied = rod.stock.supplied
-  (left, right) = run_until_divided(edit rod, 10_000) else panic("it didn't divide")
+  (left, right) = tick_until_divided(edit rod, 10_000) else panic("it didn't divide")
   expect left.shape.spots.size + right.shape.spots.size == 36 * 11
   expect (left.shape.spots.size - right.shape.spots.size).abs() <= 3 * 11
   expect left.shape.spots.all(spot => spot.x < 21) and right.shape.spots.all(spot => spot.x >= 15)
@@ -39,13 +39,13 @@ test "a rod divides at its middle, and its daughters share its protein exactly" 
 test "a cell with only one of the proteins isn't measured" (protein: patch.Protein) {
   var rod = Cell(box(36, 11))
   rod.pour(0, Amounts.only(protein, 400_000))
-  expect run_until_divided(edit rod, 600) is none and rod.watch is none
+  expect tick_until_divided(edit rod, 600) is none and rod.watch is none
 }
 
 test "a cell that's flooded with MinE has no clear low, and waits" {
   var rod = filled_rod(36, 11)
   for at in 0..36 * 11 { rod.pour(at, Amounts { min_e: 9000 }) }
-  expect run_until_divided(edit rod, 10_000) is none
+  expect tick_until_divided(edit rod, 10_000) is none
   expect rod.wall is none and (rod.watch?.readings else 0) > 400
 }
 
@@ -69,7 +69,7 @@ test "an upright rod is cut straight across too" {
     rod.pour(at, Amounts { min_d: 1100 - 5 * spot.y, min_e: 800 })
   }
 
-  (top, bottom) = run_until_divided(edit rod, 10_000) else panic("it didn't divide")
+  (top, bottom) = tick_until_divided(edit rod, 10_000) else panic("it didn't divide")
   expect rod.watch?.candidates.count(candidate => candidate.cut.facing == Spot { x: 0, y: 64 }) == 7
   expect top.shape.spots.all(spot => spot.y < 21) and bottom.shape.spots.all(spot => spot.y >= 15)
 }
@@ -90,8 +90,8 @@ test "a wall closes in the end, even if the MinD never comes level" {
   var rod = Cell(box(36, 11))
   rod.pour(0, Amounts { min_d: 100_000, min_e: 1 })
   while rod.wall is none and rod.calm_for < 10_000 { rod.tick() }
-  expect run_until_divided(edit rod, 2615) is none
-  expect run_until_divided(edit rod, 1) is not none
+  expect tick_until_divided(edit rod, 2615) is none
+  expect tick_until_divided(edit rod, 1) is not none
 }
 
 test "being watched or pinched doesn't change the waves" {

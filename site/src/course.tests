@@ -2,7 +2,8 @@ import random
 import shading { vec2 }
 import ./figure
 import ./outline { Bounds, Outline }
-import ./samples { box, is_one_piece }
+import ./samples { box, is_one_piece, stroke_along }
+import ./world_helpers { rod_path }
 
 test "a dab grows into a rod of its own width, at either end" {
   dab = figure.disc(vec2(0, 0), 6.8)
@@ -13,7 +14,7 @@ test "a dab grows into a rod of its own width, at either end" {
 
 test "a daughter grows first where she was cut, and straight on even if the cut was slanting" {
   slant = each(-1, 0, 1)
-  rod = figure.stroke([vec2(-12, 0), vec2(12, 0)], 6.8)
+  rod = stroke_along(rod_path())
   half = rod.filter(spot => spot.x * 4 + spot.y * slant < 0)
   [first, second] = courses_of(half, 200) else panic("a cell has two ends")
   expect first.all(spot => spot.x > -3) and second.all(spot => spot.x < -12)

@@ -16,6 +16,20 @@ fn expect_two_whole_daughters(body: Shape, cut: Cut) {
   expect Set.of(body.links.filter(link => sides[link.a] != sides[link.b])) == Set.of(cut.severed)
 }
 
+// Each candidate is one that the slow search finds, and none is missing or there twice.
+fn expect_all_candidates(spots: [Spot]) {
+  body = Shape(spots)
+  var missing = Set.of(plain_cuts(spots))
+  for cut in candidates(body) {
+    sides = cut.sides(body)
+    expect missing.swap_remove(PlainCut { facing: cut.facing, level: cut.level, sides })
+    between = body.links.filter(link => sides[link.a] != sides[link.b])
+    expect cut.severed.size == between.size and Set.of(cut.severed) == Set.of(between)
+  }
+
+  expect missing.map(cut => (cut.facing, cut.level)) == []
+}
+
 test "a rod can be cut across anywhere but near its ends, and never along its length" {
   rod = Shape(box(40, 10))
   cuts = candidates(rod)
@@ -57,20 +71,6 @@ test "any candidate leaves two whole daughters, in any shape" (bits: u16, pick: 
   if not cuts.is_empty() {
     expect_two_whole_daughters(body, cuts[Int(pick) % cuts.size])
   }
-}
-
-// Each candidate is one that the slow search finds, and none is missing or there twice.
-fn expect_all_candidates(spots: [Spot]) {
-  body = Shape(spots)
-  var missing = Set.of(plain_cuts(spots))
-  for cut in candidates(body) {
-    sides = cut.sides(body)
-    expect missing.swap_remove(PlainCut { facing: cut.facing, level: cut.level, sides })
-    between = body.links.filter(link => sides[link.a] != sides[link.b])
-    expect cut.severed.size == between.size and Set.of(cut.severed) == Set.of(between)
-  }
-
-  expect missing.map(cut => (cut.facing, cut.level)) == []
 }
 
 test "a window frame with four panes is cut in three places at once" {

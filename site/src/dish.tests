@@ -7,6 +7,8 @@ fn count_all(dish: Dish, protein: Protein) -> Int {
   dish.flasks.of(protein) + in_cells
 }
 
+type Deed = add | draw_on(u8) | pour(id: u8, min_d: u32, min_e: u32) | rinse(u8) | run
+
 test "pouring stops when a flask runs dry, and rinsing fills it again" {
   var dish = Dish()
   id = dish.add(box(3, 3))
@@ -31,8 +33,6 @@ test "a mother is replaced by two daughters with new numbers" {
   expect dish.cells.keys() == [2, 3]
   expect count_all(dish, :min_d) == 12_000_000 and count_all(dish, :min_e) == 10_000_000
 }
-
-type Deed = add | draw_on(u8) | pour(id: u8, min_d: u32, min_e: u32) | rinse(u8) | run
 
 test "nothing that a student does makes or loses a molecule" (deeds: List<Deed>) {
   var dish = Dish()

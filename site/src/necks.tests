@@ -21,6 +21,19 @@ fn is_plainly_one(body: Body) -> Bool {
   [F32(0.47), 0.5, 0.55, 0.6].all(level => parts_over(body, level) == 1)
 }
 
+// Up to five lumps of any size, on necks of any length that may be only one patch wide.
+fn any_shape(edit rng: random.Rng) -> List<Spot> {
+  var spots = figure.disc(vec2(0, 0), 6), at = vec2(0, 0)
+  for _ in 0..=rng.below(4) {
+    next = at + shading.direction(F32(rng.float()) * 6.283) * F32(rng.below(22))
+    spots += figure.stroke([at, next], 0.8 + F32(rng.float()) * 1.6)
+    spots += figure.disc(next, F32(rng.float()) * 7)
+    at = next
+  }
+
+  spots[..1] + Shape(spots[..1]).adjoining(spots)
+}
+
 test "a daughter who's a drop and a rod on a thin neck shows as one body, with her number" {
   set_time_limit(2m)
   var world = World()
@@ -43,19 +56,6 @@ test "a daughter whose two lobes meet at a point is plainly one body" {
   drag(edit world, [vec2(15, 0), vec2(-20, 20), vec2(0, 30)])
   run(edit world, 75s)
   expect world.bodies.has(7) and world.bodies.all((_, body) => is_plainly_one(body))
-}
-
-// Up to five lumps of any size, on necks of any length that may be only one patch wide.
-fn any_shape(edit rng: random.Rng) -> List<Spot> {
-  var spots = figure.disc(vec2(0, 0), 6), at = vec2(0, 0)
-  for _ in 0..=rng.below(4) {
-    next = at + shading.direction(F32(rng.float()) * 6.283) * F32(rng.below(22))
-    spots += figure.stroke([at, next], 0.8 + F32(rng.float()) * 1.6)
-    spots += figure.disc(next, F32(rng.float()) * 7)
-    at = next
-  }
-
-  spots[..1] + Shape(spots[..1]).adjoining(spots)
 }
 
 test "whatever shape a cell has, it's plainly one body, and has all of its lumps" (seed: u64) {

@@ -1,6 +1,17 @@
 import ./dish
 import ./world_helpers { run, run_steps, with_slide }
 
+// The direction from the cell's middle toward the MinD that's attached near it.
+fn heading_of_wave(world: World) -> Vec2 {
+  cell = world.dish.cells.get(1) else panic("it divided")
+  var sum = vec2(0, 0)
+  for at, spot in cell.shape.spots {
+    if point_of(spot).length() < 18 { sum += point_of(spot) * F32(cell.stock.patches[at].stuck) }
+  }
+
+  sum.normalize_or_zero()
+}
+
 test "no two specimens on a slide overlap, and the flasks can fill them all" {
   slide = each(Slide.all)
   world = with_slide(slide)
@@ -20,17 +31,6 @@ test "each specimen is in one piece, and has no spot twice" {
     expect Set.of(specimen.spots).size == specimen.spots.size
     expect shape.pieces(specimen.spots.size, shape.Shape(specimen.spots).links).count == 1
   }
-}
-
-// The direction from the cell's middle toward the MinD that's attached near it.
-fn heading_of_wave(world: World) -> Vec2 {
-  cell = world.dish.cells.get(1) else panic("it divided")
-  var sum = vec2(0, 0)
-  for at, spot in cell.shape.spots {
-    if point_of(spot).length() < 18 { sum += point_of(spot) * F32(cell.stock.patches[at].stuck) }
-  }
-
-  sum.normalize_or_zero()
 }
 
 test "the spiral keeps turning one way, and so has no clear low to divide at" {
