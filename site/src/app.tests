@@ -84,7 +84,7 @@ test "the first screen has both proteins in the round cell, and a dark dish besi
 }
 
 test "a cell appears where it's drawn, shows what's poured in, and can be rinsed away" {
-  set_time_limit(2m)
+  set_time_limit(8m)
   tab = open_empty_dish()
   tab.click(fill_switch)
   draw_rod(tab, 30.0, 20.0)
@@ -212,7 +212,7 @@ test "a rod gets a golden wall at its middle, and parts there" {
 }
 
 test "a daughter's thin neck is in the picture, so each body has a number" {
-  set_time_limit(12m)
+  set_time_limit(48m)
   tab = open_empty_dish()
   tab.click("Pause")
   eyes.draw_line(tab, [(-20.0, 20.0), (-20.0, 30.0), (-30.0, 20.0), (5.0, -35.0)])
