@@ -66,8 +66,8 @@ pub fn Hand.move_to(edit self, edit world: World, place: Vec2) {
 pub fn Hand.leave(edit self) { @place = none }
 
 // Uses the tool where it is, if it's pressed. This is called 60 times a second, however fast the
-// world is running. A cell may have divided since the last call, so whatever else changes the dish
-// has to call this first.
+// world is running. A cell may have divided since the last call, so whatever else the hand does
+// to the dish has to call this first.
 pub fn Hand.work(edit self, edit world: World) {
   @follow_division(edit world)
   place = @place else return
