@@ -280,7 +280,7 @@ happens to a cell once it's picked, and not about which cell a tool picks or wha
 - Unless it's called off or rinsed away, a wall is sealed at the same cut within 2,616 ticks, and
   the cell parts in that very step. Left alone, a cell only leaves the dish once it has a wall.
 - A division adds one row, whose figures are true, and nothing else touches the record. No mother is
-  there twice, and nothing changes a cell's generation.
+  there twice. Generations are counted as the rules say, and nothing changes a cell's.
 
 **Growing**
 
